@@ -1,0 +1,25 @@
+import ./helpers { station_json }
+
+// Returns why the test station is refused once `from` has been replaced.
+fn refusal(from: Str, to: Str) -> Text {
+  _ = parse(station_json.replace(from, to)) catch e { return "{e}" }
+  "accepted"
+}
+
+test "settings that are left out take their defaults" {
+  station = parse(station_json)
+  expect station.detectors.map(detector => detector.name).join(" ") == "A B C D"
+  expect (station.min_detectors, station.silence_ms, station.interval_seconds) == (3, 2000, 60)
+}
+
+test "a station that can't work is refused, with the reason" {
+  window = `"window_ns": 1000`
+  expect refusal(window, `"window_ns": 0`).contains("window_ns")
+  expect refusal(window, `"window": 1000`).contains("window")
+  expect refusal(window, window + `, "min_detectors": 1`).contains("must be 2 or more")
+  expect refusal(window, window + `, "min_detectors": 5`).contains("more than the station has")
+  expect refusal(window, window + `, "silence_ms": 30001`).contains("more than half an interval")
+  expect refusal("-0.7", "0.7").contains("must be -10 to 0")
+  expect refusal(`"B"`, `"a"`).contains("the same name")
+  expect refusal(`"B"`, `"../B"`).contains("must be letters")
+}
