@@ -1,0 +1,137 @@
+// Works out when each detector was working, and when enough of them were.
+//
+// A detector is working from one of its hits up to the next, if they're at most `silence` apart.
+import ./hits { HitTimes }
+import ./station { DetectorId }
+
+pub spec fn is_working(detector: HitTimes, silence: Int, at: Int) -> Bool {
+  any i in 1..detector.times.size {
+    detector.times[i - 1] <= at < detector.times[i]
+      and detector.times[i] - detector.times[i - 1] <= silence
+  }
+}
+
+// A detector's state, which doesn't change before `until`.
+data State { is_working: Bool, until: Int }
+
+spec fn holds_from(state: State, detector: HitTimes, silence: Int, from: Int) -> Bool {
+  every at in from..state.until { is_working(detector, silence, at) == state.is_working }
+}
+
+// Looks no further ahead than `limit`.
+fn state_at(detector: HitTimes, silence: Int, at: Int, limit: Int) -> State {
+  proved require at < limit
+  claim at < result.until <= limit and holds_from(result, detector, silence, at)
+
+  times = detector.times[..]
+  var next = times.partition_point(time => time <= at)
+  if next == times.size { return State { is_working: false, until: limit } }
+  if next == 0 or times[next] - times[next - 1] > silence {
+    return State { is_working: false, until: min(times[next], limit) }
+  }
+
+  while times[next] < limit and next + 1 < times.size and times[next + 1] - times[next] <= silence {
+    next += 1
+  }
+
+  State { is_working: true, until: min(times[next], limit) }
+}
+
+// A span of time in which no detector started or stopped working.
+pub data Stretch { from: Int, to: Int, working: List<DetectorId> }
+
+pub fn Stretch.length(self) -> Int { @to - @from }
+
+// The stretch lists, once each, just the detectors that were working at every moment of it. The
+// others were working at none.
+spec fn is_accurate(stretch: Stretch, detectors: [HitTimes], silence: Int) -> Bool {
+  stretch.from < stretch.to
+    and (every i in 1..stretch.working.size { stretch.working[i - 1] < stretch.working[i] })
+    and (every id in stretch.working { id < detectors.size })
+    and every id, detector in detectors, at in stretch.from..stretch.to {
+      stretch.working.has(id) == is_working(detector, silence, at)
+    }
+}
+
+// Cuts the time from `from` up to `to` into stretches.
+pub fn stretches(detectors: [HitTimes], silence: Int, from: Int, to: Int) -> List<Stretch> {
+  require from < to
+
+  // They cover that time exactly, with no gap and no overlap.
+  claim result.size > 0 and result[0].from == from and result[result.size - 1].to == to
+  claim every i in 1..result.size { result[i - 1].to == result[i].from }
+  claim every stretch in result { is_accurate(stretch, detectors, silence) }
+
+  var states = List.filled(detectors.size, State { is_working: false, until: from })
+  var found = List<Stretch>(), at = from
+  while at < to {
+    invariant states.size == detectors.size
+    invariant every id, state in states { holds_from(state, detectors[id], silence, at) }
+    invariant every stretch in found { is_accurate(stretch, detectors, silence) }
+
+    stretch = next_stretch(detectors, silence, edit states, at, to)
+    at = stretch.to
+    found.push(stretch)
+  }
+
+  found
+}
+
+// `states` remembers how far each detector has been looked at, so that its hits are read just once.
+fn next_stretch(
+  detectors: [HitTimes],
+  silence: Int,
+  edit states: List<State>,
+  from: Int,
+  limit: Int,
+) -> Stretch {
+  proved require from < limit and states.size == detectors.size
+  proved require every id, state in states { holds_from(state, detectors[id], silence, from) }
+  claim states.size == detectors.size
+  claim every id, state in states { holds_from(state, detectors[id], silence, from) }
+  claim result.from == from and result.to <= limit and is_accurate(result, detectors, silence)
+
+  var to = limit, working = List<DetectorId>()
+  for id, detector in detectors {
+    invariant states.size == detectors.size and from < to <= limit
+    invariant every other, state in states { holds_from(state, detectors[other], silence, from) }
+    invariant every other in working { other < id }
+    invariant every other in 0..id {
+      to <= states[other].until and working.has(other) == states[other].is_working
+    }
+
+    if states[id].until <= from { states[id] = state_at(detector, silence, from, limit) }
+    if states[id].is_working { working.push(id) }
+    to = min(to, states[id].until)
+  }
+
+  Stretch { from, to, working }
+}
+
+// The stretches in which at least `needed` of the `kept` detectors were working. Each lists just
+// those detectors.
+pub fn live_stretches(all: [Stretch], kept: [DetectorId], needed: Int) -> List<Stretch> {
+  claim every live in result {
+    live.working.size >= needed and any stretch in all {
+      (live.from, live.to) == (stretch.from, stretch.to)
+        and live.working == stretch.working.filter(id => kept.has(id))
+    }
+  }
+
+  claim result.size == all.count(stretch => stretch.working.count(id => kept.has(id)) >= needed)
+
+  all
+    .map(stretch => Stretch { ..stretch, working: stretch.working.filter(id => kept.has(id)) })
+    .filter(stretch => stretch.working.size >= needed)
+}
+
+pub fn total_length(all: [Stretch]) -> Int { all.sum(stretch => stretch.length()) }
+
+// When the detector first started working and last stopped, if it has ever worked.
+pub fn working_life(detector: HitTimes, silence: Int) -> (Int, Int)? {
+  times = detector.times[..]
+  var first = 1, last = times.size - 1
+  while first <= last and times[first] - times[first - 1] > silence { first += 1 }
+  while first <= last and times[last] - times[last - 1] > silence { last -= 1 }
+  if first <= last { (times[first - 1], times[last]) } else { none }
+}
