@@ -1,0 +1,34 @@
+// Estimates how often unrelated hits fall close enough together to pass for a shower.
+import ./showers { Rule }
+import ./times
+
+// The chance groupings per second among detectors that have these hits per second.
+//
+// Any detector's hit can open a window, and it's a grouping if enough of the others fire in it. For
+// two detectors that's the usual 2 × rate × rate × window. It's a little high once a window is
+// likely to hold a hit, since it takes no account of the time that showers use up.
+pub fn groupings_per_second(hit_rates: [F64], rule: Rule) -> F64 {
+  window = times.in_seconds(rule.window)
+  fires = hit_rates.map(rate => 1.0 - (-rate * window).exp())
+  var total = 0.0
+  for opener, probability in fires {
+    others = fires[..opener] + fires[opener + 1..]
+    total += probability / window * at_least(rule.min_detectors - 1, others)
+  }
+
+  total
+}
+
+// The probability that at least `needed` of these independent events happen.
+fn at_least(needed: Int, probabilities: [F64]) -> F64 {
+  require needed >= 1
+
+  // reached[n] is the probability that n or more of the events so far have happened.
+  var reached = List.filled(needed + 1, 0.0)
+  reached[0] = 1.0
+  for probability in probabilities {
+    for n in reverse 1..needed + 1 { reached[n] += (reached[n - 1] - reached[n]) * probability }
+  }
+
+  reached[needed]
+}
