@@ -1,0 +1,32 @@
+import ./helpers { is_near }
+import ./times { minute, second }
+
+const correction = PressureCorrection {
+  reference_hpa: 650.0,
+  shower_percent_per_hpa: -0.7,
+  hit_percent_per_hpa: -0.2,
+}
+
+test "a rate is raised under thick air, and lowered under thin air" {
+  expect is_near(factors(660.0, correction).showers, 1.072508, 1e-6)
+  expect is_near(factors(640.0, correction).hits, 0.980199, 1e-6)
+  expect factors(650.0, correction) == Factors { showers: 1.0, hits: 1.0 }
+  expect factors(none, correction) == Factors { showers: 1.0, hits: 1.0 }
+}
+
+test "a reading that no weather could give is refused" {
+  expect parse("60\t 652.5", correction) == Reading { time: 60 * second, hpa: 652.5 }
+  line = each("60 0", "60 65250", "60 nan", "60 inf", "60", "60 650 1", "noon 650")
+  expect parse(line, correction) is none
+}
+
+test "a period takes its own readings, or else a recent one" {
+  var barometer = Barometer.new()
+  barometer.add([Reading { time: 11 * minute, hpa: 700.0 }])
+  barometer.add([10, 12].map(at => Reading { time: at * minute, hpa: 640.0 + F64(at) }))
+  expect barometer.during(9 * minute, 10 * minute) is none
+  expect barometer.during(10 * minute, 13 * minute) == 652.0
+  expect barometer.during(10 * minute, 11 * minute) == 650.0
+  expect barometer.during(72 * minute, 73 * minute) == 652.0
+  expect barometer.during(73 * minute, 74 * minute) is none
+}
