@@ -3,10 +3,14 @@
 // The earliest hit that's in no shower opens a window. If enough different detectors fire within
 // it, all the hits in the window are one shower. Otherwise the next hit opens a window.
 import ./hits { Hit, in_order }
-import ./station { DetectorId, MinDetectors, WindowNs }
+import ./station { DetectorId, MinDetectors, Station, WindowNs }
 import ./times { Time }
 
 pub data Rule { window: WindowNs, min_detectors: MinDetectors }
+
+pub fn Rule.of(station: Station) -> Rule {
+  Rule { window: station.window_ns, min_detectors: station.min_detectors }
+}
 
 // `end` is the last nanosecond of the window.
 pub data Shower { start: Time, end: Int, detectors: List<DetectorId> }

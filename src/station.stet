@@ -1,5 +1,6 @@
 // The station's settings, as station.json gives them.
 import json { Json }
+import ./times
 
 // A detector's position in the station's list.
 pub type DetectorId = Size
@@ -50,6 +51,10 @@ pub Station is Json
 pub fn parse(source: [u8]) -> Station {
   json.decode_strict<Station>(source, accepts_non_finite: false)
 }
+
+// These two are in nanoseconds, like all times in the panel.
+pub fn Station.silence(self) -> Int { @silence_ms * 1_000_000 }
+pub fn Station.interval(self) -> Int { @interval_seconds * times.second }
 
 fn is_plain_name(name: Str) -> Bool {
   not name.is_empty() and name.bytes.all(c => c.is_letter() or c.is_digit() or c is '-' | '_')

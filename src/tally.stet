@@ -1,0 +1,109 @@
+// What was counted in one interval, and the shower rate that follows from it.
+import ./chance
+import ./hits { HitTimes }
+import ./pressure { Factors }
+import ./showers { Rule, Shower }
+import ./station { DetectorId, Station }
+import ./times
+import ./uptime { Stretch }
+
+// The hits that a detector had while it was working.
+pub data DetectorTally { hits: Int, working_time: Int }
+
+pub fn DetectorTally.per_second(self) -> F64? {
+  if @working_time > 0 { F64(@hits) / times.in_seconds(@working_time) } else { none }
+}
+
+pub data Tally {
+  from: Int,
+  to: Int,
+  // One for each of the station's detectors, even one that's removed.
+  detectors: List<DetectorTally>,
+  // How long enough detectors were working. `showers` and `chance` cover just that time.
+  live_time: Int,
+  showers: Size,
+  chance: F64,
+  hpa: F64?,
+  factors: Factors,
+}
+
+// Counts the interval that starts at `from`. `found` has the showers that start in it.
+pub fn Tally.count(
+  station: Station,
+  detectors: [HitTimes],
+  kept: [DetectorId],
+  found: [Shower],
+  hpa: F64?,
+  from: Int,
+) -> Tally {
+  to = from + station.interval()
+  stretches = uptime.stretches(detectors, station.silence(), from, to)
+  live = uptime.live_stretches(stretches, kept, station.min_detectors)
+  tallies = List.filled_by(detectors.size, id => count_hits(detectors[id], id, stretches))
+  Tally {
+    from,
+    to,
+    detectors: tallies,
+    live_time: uptime.total_length(live),
+    showers: count_showers(found, live),
+    chance: chance_groupings(tallies, live, Rule.of(station)),
+    hpa,
+    factors: pressure.factors(hpa, station.pressure),
+  }
+}
+
+fn count_hits(detector: HitTimes, id: DetectorId, stretches: [Stretch]) -> DetectorTally {
+  working = stretches.filter(stretch => stretch.working.has(id))
+  DetectorTally {
+    hits: working.sum(stretch => detector.between(stretch.from, stretch.to).size),
+    working_time: uptime.total_length(working),
+  }
+}
+
+// A shower outside the live time would add to the count but not to the time that it's divided by.
+fn count_showers(found: [Shower], live: [Stretch]) -> Size {
+  found.count(shower => live.any(stretch => stretch.from <= shower.start < stretch.to))
+}
+
+fn chance_groupings(tallies: [DetectorTally], live: [Stretch], rule: Rule) -> F64 {
+  var total = 0.0
+  for stretch in live {
+    hit_rates = stretch.working.filter_map(id => tallies[id].per_second())
+    total += chance.groupings_per_second(hit_rates, rule) * times.in_seconds(stretch.length())
+  }
+
+  total
+}
+
+// Each of these is per minute of live time.
+pub data Rate {
+  measured: F64,
+  chance: F64,
+  // With the chance groupings taken off, and then corrected for pressure.
+  corrected: F64,
+  // One standard deviation of `corrected`.
+  error: F64,
+}
+
+// The rate over these intervals together, or none if they have no live time.
+pub fn rate(tallies: [Tally]) -> Rate? {
+  live_time = tallies.sum(tally => tally.live_time)
+  if live_time == 0 { return none }
+
+  var showers = 0.0, by_chance = 0.0, corrected = 0.0, variance = 0.0
+  for tally in tallies {
+    showers += F64(tally.showers)
+    by_chance += tally.chance
+    corrected += (F64(tally.showers) - tally.chance) * tally.factors.showers
+    variance += F64(tally.showers) * tally.factors.showers.powi(2)
+  }
+
+  minutes = times.in_seconds(live_time) / 60.0
+  Rate {
+    measured: showers / minutes,
+    chance: by_chance / minutes,
+    corrected: corrected / minutes,
+    // Seeing no showers doesn't make the rate exactly 0.
+    error: max(variance, 1.0).sqrt() / minutes,
+  }
+}
