@@ -24,7 +24,9 @@ pub fn HitTimes.add(edit self, arrived: [Time]) {
 }
 
 // The position of the first hit that's at `at` or later.
-pub fn HitTimes.position_of(self, at: Int) -> Size { @times.partition_point(time => time < at) }
+fn HitTimes.position_of(self, at: Int) -> Size { @times.partition_point(time => time < at) }
+
+pub fn HitTimes.first_from(self, at: Int) -> Time? { @times.get(@position_of(at)) }
 
 // The hits from `from` up to, but not including, `to`.
 pub fn HitTimes.between(self, from: Int, to: Int) -> [Time] {

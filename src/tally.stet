@@ -66,10 +66,15 @@ fn count_showers(found: [Shower], live: [Stretch]) -> Size {
 }
 
 fn chance_groupings(tallies: [DetectorTally], live: [Stretch], rule: Rule) -> F64 {
-  var total = 0.0
+  var time_by_working = Map<List<DetectorId>, Int>()
   for stretch in live {
-    hit_rates = stretch.working.filter_map(id => tallies[id].per_second())
-    total += chance.groupings_per_second(hit_rates, rule) * times.in_seconds(stretch.length())
+    time_by_working.get_or_insert(stretch.working, 0) += stretch.length()
+  }
+
+  var total = 0.0
+  for working, time in time_by_working {
+    hit_rates = working.filter_map(id => tallies[id].per_second())
+    total += chance.groupings_per_second(hit_rates, rule) * times.in_seconds(time)
   }
 
   total
