@@ -5,3 +5,36 @@ pub fn median(values: [F64]) -> F64? {
   ordered = values.sorted_by(value => value)
   (ordered[(ordered.size - 1) / 2] + ordered[ordered.size / 2]) / 2.0
 }
+
+// `exposure` is what the events are in proportion to: seconds, weighted for the pressure.
+pub data Count { events: F64, exposure: F64 }
+
+pub fn Count.rate(self) -> F64 { @events / @exposure }
+
+pub type Direction = rose | fell
+pub type Trend = unknown | steady | moved(Direction)
+
+// A night has tens of thousands of comparisons, so a lower bar would raise false alarms.
+const min_sigmas = 5.0
+
+// Compares a count with the usual one. `unseen_pause` is the share of the time for which counting
+// could have stopped without anyone knowing, and a fall has to be more than that explains.
+pub fn trend(now: Count, usual: Count, unseen_pause: F64) -> Trend {
+  if sigmas(now, usual) >= min_sigmas { return :moved(:rose) }
+  shortened = Count { ..now, exposure: now.exposure * (1.0 - unseen_pause) }
+  if sigmas(shortened, usual) <= -min_sigmas { :moved(:fell) } else { :steady }
+}
+
+// By how many standard deviations the first rate is above the second. This is equation 17 of Li and
+// Ma (1983), which holds for small counts, and allows for the error in both.
+fn sigmas(one: Count, other: Count) -> F64 {
+  shared_rate = (one.events + other.events) / (one.exposure + other.exposure)
+  var surprise = 0.0
+  for count in [one, other] {
+    if count.events > 0.0 { surprise += count.events * (count.rate() / shared_rate).ln() }
+  }
+
+  // Rounding can leave equal rates just below 0.
+  size = (2.0 * max(surprise, 0.0)).sqrt()
+  if one.events * other.exposure > other.events * one.exposure { size } else { -size }
+}

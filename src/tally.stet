@@ -80,6 +80,14 @@ fn chance_groupings(tallies: [DetectorTally], live: [Stretch], rule: Rule) -> F6
   total
 }
 
+// Whether this much time is at least half of the interval.
+pub fn Tally.is_mostly(self, time: Int) -> Bool { 2 * time >= @to - @from }
+
+// A rate that's corrected for pressure can't be compared with one that isn't.
+pub fn Tally.is_comparable_with(self, other: Tally) -> Bool {
+  (@hpa is none) == (other.hpa is none)
+}
+
 // Each of these is per minute of live time.
 pub data Rate {
   measured: F64,

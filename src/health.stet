@@ -1,0 +1,94 @@
+// Judges each detector by its own past, and by what the others are doing.
+import math { pi }
+import ./station { DetectorId, Station }
+import ./statistics { Count, Trend }
+import ./tally { Tally }
+import ./times
+
+// How many earlier intervals it takes to know what's usual.
+pub const min_history = 10
+
+pub table Health | is_fault: Bool {
+  removed        | false
+  silent         | true
+  learning       | false
+  ok             | false
+  noisy          | true
+  weak           | true
+}
+
+// `trend` and `ratio` compare the detector's hit rate with its usual one.
+pub data Checkup { health: Health, trend: Trend = :unknown, ratio: F64? = none }
+
+data Comparison { now: Count, usual: Count, unseen_pause: F64 }
+
+fn Comparison.ratio(self) -> F64 { @now.rate() / @usual.rate() }
+
+// The trend if the usual rate were `scale` times what it is.
+fn Comparison.trend(self, scale: F64) -> Trend {
+  statistics.trend(@now, Count { ..@usual, exposure: @usual.exposure / scale }, @unseen_pause)
+}
+
+// Returns a checkup for each of the station's detectors.
+pub fn check_all(
+  station: Station,
+  kept: [DetectorId],
+  now: Tally,
+  earlier: [Tally],
+) -> List<Checkup> {
+  comparisons = List.filled_by(now.detectors.size, id => {
+    if kept.has(id) { compare(station, id, now, earlier) } else { none }
+  })
+
+  List.filled_by(now.detectors.size, id => {
+    if not kept.has(id) { return Checkup { health: :removed } }
+    if hit_count(now, id) is none { return Checkup { health: :silent } }
+    own = comparisons[id] else return Checkup { health: :learning }
+    others = comparisons[..id] + comparisons[id + 1..]
+    check(own, others.filter_map(other => other?.ratio()))
+  })
+}
+
+// A detector is at fault if it has moved, and further than the others have.
+fn check(own: Comparison, other_ratios: [F64]) -> Checkup {
+  trend = own.trend(1.0)
+  health: Health = match (trend, own.trend(statistics.median(other_ratios) else 1.0)) {
+    (:moved(:rose), :moved(:rose)) => :noisy
+    (:moved(:fell), :moved(:fell)) => :weak
+    else => :ok
+  }
+
+  Checkup { health, trend, ratio: own.ratio() }
+}
+
+fn compare(station: Station, id: DetectorId, now: Tally, earlier: [Tally]) -> Comparison? {
+  Comparison {
+    now: try hit_count(now, id),
+    usual: try usual_count(id, now, earlier),
+    unseen_pause: F64(station.silence()) / F64(now.detectors[id].working_time),
+  }
+}
+
+// None if the detector was silent for most of the interval.
+fn hit_count(tally: Tally, id: DetectorId) -> Count? {
+  detector = tally.detectors[id]
+  if detector.hits == 0 or not tally.is_mostly(detector.working_time) { return none }
+  Count {
+    events: F64(detector.hits),
+    exposure: times.in_seconds(detector.working_time) / tally.factors.hits,
+  }
+}
+
+// The usual rate is a median, so that a spell of noise doesn't shift it.
+fn usual_count(id: DetectorId, now: Tally, earlier: [Tally]) -> Count? {
+  counts = earlier.filter_map(tally => {
+    if tally.is_comparable_with(now) { hit_count(tally, id) } else { none }
+  })
+
+  if counts.size < min_history { return none }
+  rate = try statistics.median(counts.map(count => count.rate()))
+
+  // A median is as uncertain as a mean of 2/π as much data.
+  exposure = math.sum_of(counts, count => count.exposure) * 2.0 / pi
+  Count { events: rate * exposure, exposure }
+}

@@ -1,0 +1,60 @@
+import ./helpers { station_json }
+import ./tally { DetectorTally }
+import ./times { minute }
+import ./pressure
+
+const peak = station.parse(station_json)
+
+// A minute in which the detectors had these hits. One with none was silent.
+fn minute_with(counts: [Int], hpa: F64? = 650.0) -> Tally {
+  Tally {
+    from: 0,
+    to: minute,
+    detectors: counts.map(hits => DetectorTally { hits, working_time: minute * hits.sign() }),
+    live_time: minute,
+    showers: 0,
+    chance: 0.0,
+    hpa,
+    factors: pressure.factors(hpa, peak.pressure),
+  }
+}
+
+fn usual_minutes(count: Size) -> List<Tally> {
+  List.filled(count, minute_with([100_000, 100_000, 200_000, 50_000]))
+}
+
+fn healths(now: Tally, earlier: [Tally] = usual_minutes(10)) -> List<Health> {
+  check_all(peak, [0, 1, 2, 3], now, earlier).map(checkup => checkup.health)
+}
+
+test "a detector that moves alone is at fault" {
+  expect healths(minute_with([100_300, 150_000, 200_000, 50_000])) == [:ok, :noisy, :ok, :ok]
+  expect healths(minute_with([100_000, 100_000, 150_000, 0])) == [:ok, :ok, :weak, :silent]
+}
+
+test "detectors that move together aren't at fault, unless one goes further" {
+  expect healths(minute_with([120_000, 120_000, 240_000, 60_000])) == [:ok, :ok, :ok, :ok]
+  expect healths(minute_with([120_000, 500_000, 240_000, 60_000])) == [:ok, :noisy, :ok, :ok]
+}
+
+test "a rise that the pressure explains isn't a trend" {
+  thin_air = minute_with([106_184, 106_184, 212_367, 53_092], 620.0)
+  expect check_all(peak, [0, 1, 2, 3], thin_air, usual_minutes(10)).all(it => it.trend is :steady)
+}
+
+test "it takes ten comparable intervals to learn what's usual" {
+  counts = [100_000, 150_000, 200_000, 50_000]
+  expect healths(minute_with(counts), usual_minutes(9)).all(health => health is :learning)
+  expect healths(minute_with(counts, none)).all(health => health is :learning)
+}
+
+test "a spell of noise doesn't make a detector look weak afterward" {
+  earlier = usual_minutes(10) + List.filled(8, minute_with([100_000, 900_000, 200_000, 50_000]))
+  expect healths(usual_minutes(1)[0], earlier) == [:ok, :ok, :ok, :ok]
+}
+
+test "a removed detector isn't judged, and isn't one of the others" {
+  now = minute_with([150_000, 150_000, 300_000, 50_000])
+  expect check_all(peak, [0, 3], now, usual_minutes(10)).map(checkup => checkup.health)
+    == [:noisy, :removed, :removed, :ok]
+}
