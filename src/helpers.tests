@@ -1,5 +1,8 @@
 // What the tests of several modules share.
 import random
+import ./night { Night }
+import ./pressure { Reading }
+import ./station
 import ./times { Time }
 
 pub const station_json = `
@@ -30,3 +33,42 @@ pub fn random_times(edit rng: random.Rng, rate: F64, from: Time, to: Time) -> Li
     drawn.push(at)
   }
 }
+
+// What the test station's four detectors go through in one minute.
+pub data Minute {
+  // Unrelated hits per second.
+  background: [F64; 4] = [10.0; 4],
+  showers_per_second: F64 = 1.0,
+  // The share of showers that each detector sees.
+  efficiency: [F64; 4] = [0.8; 4],
+  hpa: F64? = 650.0,
+}
+
+// 2027-01-07 at 03:00 UTC.
+pub const dusk = 1_799_290_800 * times.second
+
+// The test station's night, from `dusk`. A few more seconds follow, so that every minute is judged.
+pub fn night_of(minutes: [Minute], seed: Int = 1, settings: Str = station_json) -> Night {
+  var rng = random.new(seed), night = Night.new(station.parse(settings))
+  for at, minute in minutes {
+    from = dusk + at * times.minute
+    to = from + times.minute + if at == minutes.size - 1 { 5 * times.second } else { 0 }
+    showers = random_times(edit rng, minute.showers_per_second, from, to)
+    for id in 0..4 {
+      night.add_hits(id, random_times(edit rng, minute.background[id], from, to))
+      for start in showers {
+        if rng.chance(minute.efficiency[id]) {
+          night.add_hits(id, [start + rng.below(night.station.window_ns)])
+        }
+      }
+    }
+
+    if minute.hpa is some(hpa) { night.add_readings([Reading { time: from, hpa }]) }
+  }
+
+  night.update()
+  night
+}
+
+// Twelve usual minutes, and then these.
+pub fn after_calm(minutes: [Minute]) -> List<Minute> { List.filled(12, Minute {}) + minutes }

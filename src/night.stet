@@ -5,12 +5,14 @@
 import ./hits { HitTimes }
 import ./pressure { Barometer, Reading }
 import ./showers { Rule, ShowerLog }
+import ./sky { Verdict }
 import ./station { DetectorId, Station }
 import ./tally { Tally }
 import ./times { Time }
 import ./uptime
 
-pub data Interval { tally: Tally }
+// How many earlier intervals an interval is compared with.
+const max_history = 360
 
 // The part of the record that's worked out. `latest` is the panel's idea of the present.
 pub data Extent { from: Int, latest: Int }
@@ -23,11 +25,13 @@ pub type Night {
   pub readonly kept: List<DetectorId>,
   pub readonly extent: Extent? = none,
   pub readonly log: ShowerLog,
-  // In order. An interval in which no detector worked is left out.
-  pub readonly intervals: List<Interval> = [],
+  // One of each for every interval, in order. An interval in which no detector worked is left out.
+  pub readonly tallies: List<Tally> = [],
+  pub readonly verdicts: List<Verdict> = [],
   // The earliest time that has been affected since the last update.
   stale_from: Int? = none,
 }
+  claim @tallies.size == @verdicts.size
 
 pub fn Night.new(station: Station) -> Night {
   Night {
@@ -71,7 +75,7 @@ fn Night.reach(self) -> Int { max(@station.silence(), @station.window_ns) }
 
 fn Night.interval_start(self, at: Int) -> Int { at - at.floor_mod(@station.interval()) }
 
-// Brings the showers and the intervals up to date.
+// Brings the showers, the tallies and the verdicts up to date.
 pub fn Night.update(edit self) {
   stale_from = @stale_from.take() else return
   before = replace(edit @extent, @find_extent())
@@ -87,7 +91,7 @@ pub fn Night.update(edit self) {
   }
 
   while @next_interval_with_hits(from) is some(start) and start <= extent.latest {
-    @work_out(start)
+    @work_out(start, extent.latest)
     from = start + @station.interval()
   }
 }
@@ -104,12 +108,14 @@ fn Night.find_extent(self) -> Extent? {
 
 fn Night.forget_from(edit self, from: Int) {
   @log.forget_from(from)
-  @intervals.truncate(@position_of(from))
+  count = @position_of(from)
+  @tallies.truncate(count)
+  @verdicts.truncate(count)
 }
 
 // The position of the first interval that starts at `at` or later.
 pub fn Night.position_of(self, at: Int) -> Size {
-  @intervals.partition_point(interval => interval.tally.from < at)
+  @tallies.partition_point(tally => tally.from < at)
 }
 
 fn Night.next_interval_with_hits(self, from: Int) -> Int? {
@@ -117,7 +123,7 @@ fn Night.next_interval_with_hits(self, from: Int) -> Int? {
   @interval_start(try next_hits.min())
 }
 
-fn Night.work_out(edit self, from: Int) {
+fn Night.work_out(edit self, from: Int, latest: Int) {
   to = from + @station.interval()
   merged = hits.merge(@detectors, @kept, from, to + @station.window_ns)
   @log.search(merged, to)
@@ -125,5 +131,13 @@ fn Night.work_out(edit self, from: Int) {
   hpa = @barometer.during(from, to)
   tally = Tally.count(@station, @detectors, @kept, @log.between(from, to), hpa, from)
   if @kept.all(id => tally.detectors[id].working_time == 0) { return }
-  @intervals.push(Interval { tally })
+
+  verdict = if to + @reach() <= latest {
+    sky.judge(@station, @kept, tally, @tallies.last_items(max_history))
+  } else {
+    Verdict.pending()
+  }
+
+  @tallies.push(tally)
+  @verdicts.push(verdict)
 }

@@ -25,7 +25,7 @@ test "one detector's wrong clock doesn't move the night" {
   night.add_hits(1, tenths([5, 70_000_000_000]))
   night.update()
   expect night.extent == Extent { from: 100 * second, latest: 1012 * second / 10 }
-  expect night.intervals.map(interval => interval.tally.from) == [100 * second, 101 * second]
+  expect night.tallies.map(tally => tally.from) == [100 * second, 101 * second]
 }
 
 test "hits that arrive late can make the night start earlier" {
@@ -45,7 +45,7 @@ test "years with no hits are stepped over" {
   }
 
   night.update()
-  expect night.intervals.size == 2 and night.log.showers.size == 2
+  expect night.tallies.size == 2 and night.log.showers.size == 2
 }
 
 type OneOfFour = Int where 0 <= it < 4
@@ -85,11 +85,11 @@ test "following the files gives what reading them at the end does, in any order"
   expect followed == afterward
 }
 
-// All that's worked out, apart from the row of detector D.
-fn Night.without_last_row(self) -> List<Interval> {
-  var intervals = @intervals
-  for edit interval in intervals { interval.tally.detectors.truncate(3) }
-  intervals
+// The tallies, apart from the row of detector D.
+fn Night.without_last_row(self) -> List<Tally> {
+  var tallies = @tallies
+  for edit tally in tallies { tally.detectors.truncate(3) }
+  tallies
 }
 
 test "a removed detector's hits make no difference" (steps: Steps) {
@@ -107,4 +107,5 @@ test "a removed detector's hits make no difference" (steps: Steps) {
   without_hits.update()
   expect with_hits.log == without_hits.log and with_hits.extent == without_hits.extent
   expect with_hits.without_last_row() == without_hits.without_last_row()
+  expect with_hits.verdicts == without_hits.verdicts
 }
