@@ -6,7 +6,7 @@ import ./tally { Tally }
 import ./times
 
 // How many earlier intervals it takes to know what's usual.
-pub const min_history = 10
+const min_history = 10
 
 pub table Health | is_fault: Bool {
   removed        | false

@@ -5,7 +5,7 @@
 import ./hits { HitTimes }
 import ./pressure { Barometer, Reading }
 import ./showers { Rule, ShowerLog }
-import ./sky { Verdict }
+import ./sky { History, Verdict }
 import ./station { DetectorId, Station }
 import ./tally { Tally }
 import ./times { Time }
@@ -133,7 +133,12 @@ fn Night.work_out(edit self, from: Int, latest: Int) {
   if @kept.all(id => tally.detectors[id].working_time == 0) { return }
 
   verdict = if to + @reach() <= latest {
-    sky.judge(@station, @kept, tally, @tallies.last_items(max_history))
+    history = History {
+      tallies: @tallies.last_items(max_history),
+      verdicts: @verdicts.last_items(max_history),
+    }
+
+    sky.judge(@station, @kept, tally, merged, history)
   } else {
     Verdict.pending()
   }

@@ -94,8 +94,19 @@ fn is_crowded(hits: [Hit], at: Size, rule: Rule) -> Bool {
     and hits[at + rule.min_detectors - 1].time - hits[at].time <= rule.window
 }
 
+// Leaves out hits that can't be in a shower, whichever detectors are later ignored.
+pub fn candidates(hits: [Hit], rule: Rule) -> List<Hit> {
+  var kept = List<Hit>(), keep_before = 0
+  for at, hit in hits {
+    if is_crowded(hits, at, rule) { keep_before = at + rule.min_detectors }
+    if at < keep_before { kept.push(hit) }
+  }
+
+  kept
+}
+
 // The position of the first shower that starts at `at` or later.
-pub fn ShowerLog.position_of(self, at: Int) -> Size {
+fn ShowerLog.position_of(self, at: Int) -> Size {
   @showers.partition_point(shower => shower.start < at)
 }
 

@@ -66,3 +66,14 @@ test "searching in two parts finds the same showers" (drawn: List<(Early, OneOfF
   parts.forget_from(cut)
   expect parts.showers == whole.between(0, cut)
 }
+
+test "the candidates hold every shower, with or without a detector" (
+  drawn: List<(Early, OneOfFour)>,
+) {
+  all = sorted_hits(drawn.map(((time, detector)) => (Time(time), Size(detector))))
+  ignored = each(0..=4)
+  var expected = ShowerLog.new(threefold), log = ShowerLog.new(threefold)
+  expected.search(all.filter(hit => hit.detector != ignored), 60)
+  log.search(candidates(all, threefold).filter(hit => hit.detector != ignored), 60)
+  expect log == expected
+}

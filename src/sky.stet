@@ -1,5 +1,7 @@
 // Decides whether the sky has changed.
 import ./health { Checkup }
+import ./hits { Hit }
+import ./sample { Sample, Trends }
 import ./station { DetectorId, MinDetectors, Station }
 import ./statistics { Direction, Trend }
 import ./tally { Tally }
@@ -9,29 +11,34 @@ pub type Sky =
   | too_few_detectors
   | learning
   | steady
-  | changed(Direction)
+  | changed(Direction, Sign)
   | unclear(Direction, Doubt)
 
-// Why a change can't be put down to the sky.
-pub type Doubt = no_pressure
+// Which rates a change showed in.
+pub type Sign = hits | showers
 
-pub data Verdict { sky: Sky, checkups: List<Checkup> }
+// Why a change can't be put down to the sky.
+pub type Doubt = no_pressure | one_detector
+
+pub data Verdict { sky: Sky, checkups: List<Checkup>, sample: Sample? = none }
 
 data Evidence {
   min_detectors: MinDetectors,
   has_pressure: Bool,
   // The trend of each detector's hit rate.
   hits: List<Trend>,
-}
+  showers: Trends,
+} where showers.without.size == hits.size
 
 // Whether the change is still there if this detector is ignored.
 spec fn stands_without(evidence: Evidence, suspect: Int, direction: Direction) -> Bool {
-  any other, trend in evidence.hits { other != suspect and trend == :moved(direction) }
+  evidence.showers.without[suspect] == :moved(direction)
+    or any other, trend in evidence.hits { other != suspect and trend == :moved(direction) }
 }
 
 fn decide(evidence: Evidence) -> Sky {
   // One detector alone is never a change in the sky, and nor is what may be the weather.
-  claim if result is :changed(direction) {
+  claim if result is :changed(direction, _) {
     evidence.has_pressure
       and every suspect in 0..evidence.hits.size { stands_without(evidence, suspect, direction) }
   }
@@ -41,16 +48,22 @@ fn decide(evidence: Evidence) -> Sky {
     if evidence.has_pressure
         and evidence.hits.size >= evidence.min_detectors
         and evidence.hits.all(trend => trend == :moved(direction)) {
-      result == :changed(direction)
+      result == :changed(direction, :hits)
     }
   }
 
   if common_direction(evidence) is some(direction) {
-    return if evidence.has_pressure {
-      :changed(direction)
-    } else {
-      :unclear(direction, :no_pressure)
+    if not evidence.has_pressure { return :unclear(direction, :no_pressure) }
+    return :changed(direction, :hits)
+  }
+
+  if evidence.showers.all is :moved(direction) {
+    if evidence.showers.without.any(trend => trend != :moved(direction)) {
+      return :unclear(direction, :one_detector)
     }
+
+    if not evidence.has_pressure { return :unclear(direction, :no_pressure) }
+    return :changed(direction, :showers)
   }
 
   if known_count(evidence.hits) >= evidence.min_detectors { :steady } else { :learning }
@@ -70,18 +83,47 @@ fn common_direction(evidence: Evidence) -> Direction? {
 
 fn known_count(trends: [Trend]) -> Size { trends.count(trend => trend is not :unknown) }
 
-// Judges an interval that's over, by the ones before it.
-pub fn judge(station: Station, kept: [DetectorId], now: Tally, earlier: [Tally]) -> Verdict {
-  checkups = health.check_all(station, kept, now, earlier)
+// The intervals before the one that's being judged, oldest first.
+pub data History { tallies: [Tally], verdicts: [Verdict] } where tallies.size == verdicts.size
+
+// Judges an interval that's over. `merged` has its hits, and those of one window more.
+pub fn judge(
+  station: Station,
+  kept: [DetectorId],
+  now: Tally,
+  merged: [Hit],
+  history: History,
+) -> Verdict {
+  checkups = health.check_all(station, kept, now, history.tallies)
   if not now.is_mostly(now.live_time) { return Verdict { sky: :too_few_detectors, checkups } }
 
+  sound = kept.filter(id => {
+    not checkups[id].health.is_fault and now.detectors[id].working_time == station.interval()
+  })
+
+  sample = Sample.new(station, sound, now, merged)
   evidence = Evidence {
     min_detectors: station.min_detectors,
     has_pressure: now.hpa is not none,
     hits: checkups.map(checkup => checkup.trend),
+    showers: sample.trends(station, calm_samples(history, now)),
   }
 
-  Verdict { sky: decide(evidence), checkups }
+  Verdict { sky: decide(evidence), checkups, sample }
+}
+
+// A burst mustn't become part of what's usual, or its end would be reported as a fall.
+fn calm_samples(history: History, now: Tally) -> List<read Sample> {
+  var calm = List<read Sample>()
+  for at, verdict in history.verdicts {
+    if verdict.sky is :steady | :learning
+        and history.tallies[at].is_comparable_with(now)
+        and verdict.sample is some(sample) {
+      calm.push(sample)
+    }
+  }
+
+  calm
 }
 
 // The verdict on an interval that isn't over, in which a file that's behind would look silent.

@@ -1,5 +1,5 @@
 // These tests judge simulated nights, from the hits up.
-import ./helpers { Minute, after_calm, night_of }
+import ./helpers { Minute, after_calm, night_of, station_json }
 
 fn verdicts_after_calm(minutes: [Minute]) -> List<Verdict> {
   copy night_of(after_calm(minutes)).verdicts[12..12 + minutes.size]
@@ -18,7 +18,7 @@ test "a calm night is learned, and then steady" {
 
 test "hit rates that move together are a change in the sky" {
   minutes = [Minute { background: [15.0; 4] }, Minute {}, Minute { background: [6.0; 4] }]
-  expect skies_after_calm(minutes) == [:changed(:rose), :steady, :changed(:fell)]
+  expect skies_after_calm(minutes) == [:changed(:rose, :hits), :steady, :changed(:fell, :hits)]
 }
 
 test "one detector rising alone is that detector's fault" {
@@ -42,4 +42,45 @@ test "the sky isn't blamed when detectors stop" {
   one_dead = Minute { background: [10.0, 10.0, 10.0, 0.0], efficiency: [0.8, 0.8, 0.8, 0.0] }
   two_dead = Minute { background: [10.0, 10.0, 0.0, 0.0], efficiency: [0.8, 0.8, 0.0, 0.0] }
   expect skies_after_calm([one_dead, two_dead, Minute {}]) == [:steady, :too_few_detectors, :steady]
+}
+
+// A burst of showers that's lost among this many other hits.
+const busy = Minute { background: [60.0; 4] }
+const burst = Minute { ..busy, showers_per_second: 3.5 }
+
+test "a burst of showers is a change in the sky, and its end isn't another" {
+  night = night_of(List.filled(10, busy) + List.filled(8, burst) + [busy])
+  expect night.verdicts[10..19].map(verdict => verdict.sky)
+    == List.filled(8, Sky.changed(:rose, :showers)) + [Sky.steady]
+}
+
+test "a burst is seen as a detector fails" {
+  minute = Minute { ..burst, background: [60.0, 60.0, 60.0, 600.0] }
+  verdict = night_of(List.filled(10, busy) + [minute], 1, pairs_within(1000)).verdicts[10]
+  expect verdict.sky == :changed(:rose, :showers) and verdict.checkups[3].health is :noisy
+}
+
+test "showers that one detector adds aren't a change in the sky" {
+  dull = Minute { ..busy, showers_per_second: 3.0, efficiency: [0.5, 0.5, 0.5, 0.0] }
+  keen = Minute { ..dull, efficiency: [0.5, 0.5, 0.5, 1.0] }
+  expect night_of(List.filled(10, dull) + [keen]).verdicts[10].sky == :unclear(:rose, :one_detector)
+}
+
+test "more showers under thinner air aren't a change in the sky" {
+  usual = Minute { ..busy, showers_per_second: 4.0 }
+  thin = Minute { background: [70.0; 4], showers_per_second: 4.0 * 1.878, hpa: 560.0 }
+  expect night_of(List.filled(10, usual) + [thin]).verdicts[10].sky is :steady
+}
+
+fn pairs_within(window_ns: Int) -> Text {
+  station_json.replace(`"window_ns": 1000`, "\"window_ns\": {window_ns}, \"min_detectors\": 2")
+}
+
+// With pairs and a wide window, noise makes showers of the others' hits and splits the real ones.
+test "noise that swamps the showers is never a change in the sky, however long it lasts" {
+  noisy = Minute { background: [10.0, 10.0, 10.0, 300.0] }
+  minutes = after_calm(List.filled(16, noisy) + List.filled(4, Minute {}))
+  night = night_of(minutes, 1, pairs_within(2_000_000))
+  expect night.tallies[12].showers > 5 * night.tallies[11].showers
+  expect night.verdicts.all(verdict => verdict.sky is not :changed(_, _))
 }
