@@ -27,6 +27,7 @@ pub fn HitTimes.add(edit self, arrived: [Time]) {
 fn HitTimes.position_of(self, at: Int) -> Size { @times.partition_point(time => time < at) }
 
 pub fn HitTimes.first_from(self, at: Int) -> Time? { @times.get(@position_of(at)) }
+pub fn HitTimes.last_before(self, at: Int) -> Time? { @times.get(@position_of(at) - 1) }
 
 // The hits from `from` up to, but not including, `to`.
 pub fn HitTimes.between(self, from: Int, to: Int) -> [Time] {

@@ -6,6 +6,9 @@ import io
 import screen_io { ScreenIo }
 import terminal
 import extra/term_ui as ui
+import ./app { App }
+import ./feeds { Feeds }
+import ./night { Night }
 import ./station { Station }
 import ./view
 
@@ -17,10 +20,22 @@ Options is cli.Cli { folder as "FOLDER" }
 // How long the program has to finish after a signal such as SIGTERM.
 const time_to_stop = 5s
 
+// How often the files are read.
+const poll_period = 100ms
+
 // Takes over the terminal, runs the view until it ends, and then puts the terminal back.
-fn run_on_screen(settings: Station) -> ui.Ending {
+fn run_on_screen(folder: Path, settings: Station) -> ui.Ending {
+  var app = App.new(Night.new(settings)), feeds = Feeds.new(folder, settings)
   (ending, received) = terminal.full_screen(time_to_stop, screen => with ScreenIo = screen.io() {
-    ui.run_without_undo((edit provider) => with ui.View = edit provider { view.show(settings) })
+    // A night's hits are too many to copy at each event, as `ui.run` would.
+    ui.run_without_undo((edit provider) => with ui.View = edit provider {
+      if ui.every("poll", poll_period) {
+        feeds.poll(edit app.night)
+        app.note_poll(feeds.problems(), ui.elapsed())
+      }
+
+      view.show(edit app)
+    })
   })
 
   // If a signal stopped the program, it exits by that signal once main has returned.
@@ -36,7 +51,7 @@ fn main() -> u8 {
     return io.report(2, "shower-panel: station.json: {e}")
   }
 
-  ending = run_on_screen(settings) catch e {
+  ending = run_on_screen(folder, settings) catch e {
     return io.report(1, "shower-panel: can't use the terminal: {e}")
   }
 

@@ -106,6 +106,13 @@ fn Night.find_extent(self) -> Extent? {
   Extent { from: @interval_start(starts[1]), latest: ends[ends.size - 2] }
 }
 
+// How far behind the others a detector's last hit is, if that's too far for one that's working.
+pub fn Night.silent_for(self, id: DetectorId) -> Int? {
+  extent = try @extent
+  last_hit = @detectors[id].last_before(extent.latest + @station.silence()) else extent.from
+  if extent.latest - last_hit > @station.silence() { extent.latest - last_hit } else { none }
+}
+
 fn Night.forget_from(edit self, from: Int) {
   @log.forget_from(from)
   count = @position_of(from)

@@ -38,3 +38,9 @@ pub fn clock(at: Int) -> Text {
   day = time.time_of_day(Moment.from_seconds(at / second))
   "{day.hour.zero_pad(2)}:{day.minute.zero_pad(2)}:{day.second.zero_pad(2)}"
 }
+
+// A length of time in its largest unit, as in "45 s" or "3 h".
+pub fn roughly(length: Int) -> Text {
+  if length < 100 * second { return "{length / second} s" }
+  if length < 100 * minute { "{length / minute} min" } else { "{length / (60 * minute)} h" }
+}

@@ -1,0 +1,43 @@
+// The state of the panel, and what the observer can do to it. There are no ports here, so the
+// caller says what time it is, as the time since the panel opened.
+import ./night { Night }
+import ./station { DetectorId }
+
+// How long the files can stand still, beyond the station's silence, before the panel says so.
+const stall_time = 3s
+
+pub data App {
+  night: Night,
+  // What's wrong with the files, or none before they've been read.
+  file_problems: List<Text>? = none,
+  selected: DetectorId = 0,
+  // The night's latest time, and when that last moved on.
+  latest: Int? = none,
+  latest_moved_at: Duration = 0s,
+}
+
+pub fn App.new(take night: Night) -> App { App { night } }
+
+// Call this whenever the files have been read into the night.
+pub fn App.note_poll(edit self, take file_problems: List<Text>, now: Duration) {
+  @file_problems = file_problems
+  if replace(edit @latest, @night.extent?.latest) != @latest { @latest_moved_at = now }
+}
+
+// How long it is since new hits came from more than one detector, if that's too long.
+pub fn App.stalled_for(self, now: Duration) -> Duration? {
+  waited = now - @latest_moved_at
+  if waited >= stall_time + Duration.from_ms(@night.station.silence_ms) { waited } else { none }
+}
+
+// Removes the selected detector, or puts it back.
+pub fn App.toggle_selected(edit self) {
+  @night.toggle(@selected)
+  @night.update()
+}
+
+// The position of the interval that the screen describes: the latest that has been judged, if any.
+pub fn App.shown(self) -> Size? {
+  verdicts = @night.verdicts[..]
+  verdicts.find_last_where(verdict => verdict.sky is not :counting) else Size.of(verdicts.size - 1)
+}

@@ -1,0 +1,75 @@
+// A Session runs the view with no terminal.
+import ./helpers { Minute, after_calm, night_of }
+
+const down = "\x1b[B"
+
+type Panel { app: App, session: ui.Session }
+
+fn Panel.new(minutes: [Minute], size: (Int, Int) = (80, 24)) -> Panel {
+  var app = App.new(night_of(minutes))
+  app.note_poll([], 0s)
+  Panel { app, session: ui.Session.new(size) }
+}
+
+// Types the keys, and returns the text on the screen.
+fn Panel.press(edit self, keys: Str) -> Text {
+  @session.send_keys(keys)
+  @session.render((edit provider) => with ui.View = edit provider { show(edit @app) }).text()
+}
+
+// Whether some line has these words in a row, however they're spaced.
+fn has_words(screen: Str, expected: Str) -> Bool {
+  screen.lines().any(line => line.words().list().join(" ").contains(expected))
+}
+
+const b_is_noisy = Minute { background: [10.0, 50.0, 10.0, 10.0] }
+
+test "a noisy detector is named, and x removes it and puts it back" {
+  var panel = Panel.new(after_calm([b_is_noisy]))
+  before = panel.press(down)
+  expect has_words(before, "03:12:00 Sky steady Fault: B noisy") and before.contains("x remove")
+
+  removed = panel.press("x")
+  expect panel.app.night.kept == [0, 2, 3] and removed.contains("x restore")
+  expect removed.contains("removed") and not removed.contains("noisy")
+  expect panel.press("x") == before
+}
+
+test "with every detector removed, they can still be put back" {
+  var panel = Panel.new([Minute {}])
+  expect panel.press("x{down}x{down}x{down}x").contains("Waiting for two working detectors")
+  expect panel.press("x\x1b[Ax").contains("Too few detectors working")
+}
+
+test "a change in the sky is announced" {
+  var panel = Panel.new(after_calm([Minute { background: [15.0; 4] }]))
+  screen = panel.press("")
+  expect screen.contains("SKY CHANGE: most detectors rose together")
+    and not screen.contains("Fault")
+}
+
+test "a detector that stops is shown at once" {
+  var panel = Panel.new([Minute {}])
+  for id in 0..3 {
+    panel.app.night.add_hits(id, List.filled_by(8, n => helpers.dusk + (66 + n) * times.second))
+  }
+
+  panel.app.night.update()
+  expect panel.press("").contains("silent 8 s")
+}
+
+test "files that stand still aren't called live" {
+  var panel = Panel.new([Minute {}])
+  expect has_words(panel.press(""), "2027-01-07 03:01:04 UTC LIVE")
+  panel.session.advance(7s)
+  panel.app.note_poll([], 7s)
+  expect panel.press("").contains("STALLED 7 s")
+}
+
+test "the files' problems take turns" {
+  var panel = Panel.new([])
+  panel.app.note_poll(["first", "second"], 0s)
+  expect panel.press("").contains("(1/2) first")
+  panel.session.advance(3s)
+  expect panel.press("").contains("(2/2) second")
+}
