@@ -1,10 +1,13 @@
 // The state of the panel, and what the observer can do to it. There are no ports here, so the
 // caller says what time it is, as the time since the panel opened.
 import ./night { Night }
+import ./showers { Shower }
 import ./station { DetectorId }
 
 // How long the files can stand still, beyond the station's silence, before the panel says so.
 const stall_time = 3s
+
+const flash_time = 400ms
 
 pub data App {
   night: Night,
@@ -14,14 +17,31 @@ pub data App {
   // The night's latest time, and when that last moved on.
   latest: Int? = none,
   latest_moved_at: Duration = 0s,
+  newest_shower: Shower? = none,
+  flashed_at: Map<DetectorId, Duration> = Map(),
 }
 
 pub fn App.new(take night: Night) -> App { App { night } }
 
 // Call this whenever the files have been read into the night.
 pub fn App.note_poll(edit self, take file_problems: List<Text>, now: Duration) {
+  // The showers that were in the files when the panel opened are old news.
+  if @file_problems is not none { @flash_new_showers(now) }
+  @newest_shower = @night.log.showers.last()
   @file_problems = file_problems
   if replace(edit @latest, @night.extent?.latest) != @latest { @latest_moved_at = now }
+}
+
+// A shower is also new if a file that was behind has added a detector to it.
+fn App.flash_new_showers(edit self, now: Duration) {
+  for shower in @night.log.between(@newest_shower?.start else 0, Int.max_value()) {
+    if shower == @newest_shower { continue }
+    for id in shower.detectors { @flashed_at[id] = now }
+  }
+}
+
+pub fn App.is_lit(self, id: DetectorId, now: Duration) -> Bool {
+  @flashed_at.get(id) is some(at) and now < at + flash_time
 }
 
 // How long it is since new hits came from more than one detector, if that's too long.
@@ -34,6 +54,8 @@ pub fn App.stalled_for(self, now: Duration) -> Duration? {
 pub fn App.toggle_selected(edit self) {
   @night.toggle(@selected)
   @night.update()
+  @newest_shower = @night.log.showers.last()
+  @flashed_at.clear()
 }
 
 // The position of the interval that the screen describes: the latest that has been judged, if any.

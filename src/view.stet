@@ -2,6 +2,7 @@
 import extra/term_ui as ui
 import extra/tui { Run }
 import ./app { App }
+import ./array_map
 import ./detector_list
 import ./styles
 import ./times
@@ -10,7 +11,11 @@ import ./words
 pub fn show(edit app: App) {
   title_line(app)
   verdict_line(app)
-  ui.panel("Detectors", height: :fill, () => detector_list.show(edit app))
+  ui.row(height: :fill, () => {
+    ui.panel("Map, north up", width: :fill, () => array_map.show(app))
+    ui.panel("Detectors", width: :fixed(44), () => detector_list.show(edit app))
+  })
+
   message_line(app)
   handle_keys(edit app)
   ui.key_help()

@@ -73,3 +73,22 @@ test "the files' problems take turns" {
   panel.session.advance(3s)
   expect panel.press("").contains("(2/2) second")
 }
+
+test "a new shower flashes its detectors on the map, for a moment" {
+  var panel = Panel.new([Minute {}])
+  expect not panel.press("").contains("*")
+
+  for id in [0, 1, 3] {
+    panel.app.night.add_hits(id, [helpers.dusk + 65 * times.second])
+  }
+
+  panel.app.night.update()
+  panel.app.note_poll([], 0s)
+  screen = panel.press("")
+  expect ["* A", "* B", "○ C", "* D"].all(mark => screen.contains(mark))
+  expect screen.contains("Last shower 03:01:05: A B D")
+
+  panel.session.advance(400ms)
+  panel.app.note_poll([], 400ms)
+  expect not panel.press("").contains("*")
+}
