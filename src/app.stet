@@ -14,6 +14,11 @@ pub data App {
   // What's wrong with the files, or none before they've been read.
   file_problems: List<Text>? = none,
   selected: DetectorId = 0,
+  // The start of the interval that's being looked at, or none to follow the latest. It's a time and
+  // not a position, since intervals come and go when a detector is removed.
+  cursor: Int? = none,
+  // How many intervals a column of the graph covers.
+  zoom: Size = 1,
   // The night's latest time, and when that last moved on.
   latest: Int? = none,
   latest_moved_at: Duration = 0s,
@@ -58,8 +63,23 @@ pub fn App.toggle_selected(edit self) {
   @flashed_at.clear()
 }
 
-// The position of the interval that the screen describes: the latest that has been judged, if any.
+// The position of the interval that the screen describes. With no cursor, it's the latest that has
+// been judged, if any has.
 pub fn App.shown(self) -> Size? {
-  verdicts = @night.verdicts[..]
-  verdicts.find_last_where(verdict => verdict.sky is not :counting) else Size.of(verdicts.size - 1)
+  last = try Size.of(@night.tallies.size - 1)
+  if @cursor is some(at) { return min(@night.position_of(at), last) }
+  @night.verdicts.find_last_where(verdict => verdict.sky is not :counting) else last
+}
+
+// Moves by columns of the graph. Moving past the last interval goes back to following.
+pub fn App.move_cursor(edit self, columns: Int) {
+  target = (@shown() else return) + columns * @zoom
+  @cursor = @night.tallies.get(max(target, 0))?.from
+}
+
+pub fn App.zoom_in(edit self) { @zoom = max(@zoom / 2, 1) }
+
+// It stops once a single column would hold the night.
+pub fn App.zoom_out(edit self) {
+  if @zoom < @night.tallies.size { @zoom *= 2 }
 }

@@ -46,7 +46,7 @@ pub data Status { text: Text, symbol: Str, style: Style }
 
 pub fn status_of(app: App, id: DetectorId) -> Status {
   // The observer shouldn't have to wait for the end of an interval to see a detector stop.
-  if app.night.kept.has(id) and app.night.silent_for(id) is some(length) {
+  if app.cursor is none and app.night.kept.has(id) and app.night.silent_for(id) is some(length) {
     return Status { text: "silent {times.roughly(length)}", symbol: "?", style: styles.warning }
   }
 

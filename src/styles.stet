@@ -9,6 +9,7 @@ pub const good = Style { color: :green }
 pub const warning = Style { color: :yellow }
 pub const fault = Style { color: :red, bold: true }
 pub const sky_change = Style { color: :magenta, bold: true }
+pub const bar = Style { color: :cyan }
 pub const flash = Style { color: :yellow, bold: true, reverse: true }
 
 pub fn of_sky(sky: Sky) -> Style {

@@ -4,6 +4,7 @@ import extra/tui { Run }
 import ./app { App }
 import ./array_map
 import ./detector_list
+import ./graph
 import ./styles
 import ./times
 import ./words
@@ -11,20 +12,45 @@ import ./words
 pub fn show(edit app: App) {
   title_line(app)
   verdict_line(app)
-  ui.row(height: :fill, () => {
+  ui.row(height: :percent(42), () => {
     ui.panel("Map, north up", width: :fill, () => array_map.show(app))
     ui.panel("Detectors", width: :fixed(44), () => detector_list.show(edit app))
   })
 
+  ui.panel(graph.title(app), height: :fill, () => graph.show(app))
   message_line(app)
+  help_line(app)
   handle_keys(edit app)
-  ui.key_help()
 }
 
+// The table of detectors takes the up and down arrows.
 fn handle_keys(edit app: App) {
-  toggle_help = if app.night.kept.has(app.selected) { "remove" } else { "restore" }
-  if ui.is_pressed(:char('x'), help: toggle_help) { app.toggle_selected() }
-  if ui.is_pressed(:char('q'), help: "quit") { ui.quit() }
+  if ui.is_pressed(:char('x')) { app.toggle_selected() }
+  if ui.is_pressed(:left) { app.move_cursor(-1) }
+  if ui.is_pressed(:right) { app.move_cursor(1) }
+  if ui.is_pressed(:char('+')) or ui.is_pressed(:char('=')) { app.zoom_in() }
+  if ui.is_pressed(:char('-')) { app.zoom_out() }
+  if ui.is_pressed(:char('l')) { app.cursor = none }
+  if ui.is_pressed(:char('q')) { ui.quit() }
+}
+
+// `ui.key_help` has an entry for each key, which wouldn't fit in 80 columns.
+fn help_line(app: App) {
+  entries = [
+    ("↑↓", "pick"),
+    ("x", if app.night.kept.has(app.selected) { "remove" } else { "restore" }),
+    ("←→", "time"),
+    ("+-", "zoom"),
+    ("l", "live"),
+    ("q", "quit"),
+  ]
+  var runs = List<Run>()
+  for (keys, action) in entries {
+    runs.push(Run { text: if runs.is_empty() { keys } else { "  {keys}" }, style: styles.title })
+    runs.push(Run { text: " {action}", style: styles.faint })
+  }
+
+  ui.styled_text(runs, wraps: false)
 }
 
 fn title_line(app: App) {
@@ -34,6 +60,8 @@ fn title_line(app: App) {
       ui.label("{times.date(extent.latest)} {times.clock(extent.latest)} UTC")
       if app.stalled_for(ui.elapsed()) is some(waited) {
         ui.label("STALLED {times.roughly(waited.ms() * 1_000_000)}", style: styles.fault)
+      } else if app.cursor is not none {
+        ui.label("LOOKING BACK", style: styles.warning)
       } else {
         ui.label("LIVE", style: styles.good)
       }
@@ -62,7 +90,7 @@ fn verdict_line(app: App) {
 // Several problems take turns, so that one that lasts can't hide the others.
 fn message_line(app: App) {
   problems = app.file_problems else []
-  if problems.is_empty() { return ui.label("") }
+  if problems.is_empty() { return ui.label(graph.legend, style: styles.faint) }
   turn = ui.elapsed().ms() / 3000 % problems.size
   place = if problems.size > 1 { "({turn + 1}/{problems.size}) " } else { "" }
   ui.label(place + problems[turn], style: styles.warning)

@@ -2,6 +2,8 @@
 import ./helpers { Minute, after_calm, night_of }
 
 const down = "\x1b[B"
+const right = "\x1b[C"
+const left = "\x1b[D"
 
 type Panel { app: App, session: ui.Session }
 
@@ -91,4 +93,27 @@ test "a new shower flashes its detectors on the map, for a moment" {
   panel.session.advance(400ms)
   panel.app.note_poll([], 400ms)
   expect not panel.press("").contains("*")
+}
+
+test "the arrows look back through the night, and l returns" {
+  var panel = Panel.new(after_calm([b_is_noisy, Minute { hpa: 660.0 }]))
+  live = panel.press("")
+  expect live.contains("in 60.0 s live × 1.073 for 660.0 hPa") and not live.contains("noisy")
+  expect has_words(panel.press(left), "03:12:00 Sky steady Fault: B noisy")
+  expect has_words(panel.press(left.repeat(20)), "03:00:00 Learning")
+  expect has_words(panel.press("--{right}"), "03:04:00 Learning")
+  expect panel.press("").contains("LOOKING BACK") and panel.press("++l") == live
+  expect panel.press(right).contains("Still counting") and panel.press(right) == live
+}
+
+test "any keys can be pressed at any size" (choices: List<u8>, columns: u8, rows: u8) {
+  var panel = Panel.new([Minute {}, Minute {}], (Int(columns), rows % 60))
+  _ = panel.press("")
+  for choice in choices.first_items(30) {
+    events = panel.session.active_events()
+    if events.is_empty() { return }
+    panel.session.send_event(events[choice % events.size])
+    _ = panel.press("")
+    expect panel.app.selected < 4 and panel.app.zoom >= 1
+  }
 }

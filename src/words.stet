@@ -1,6 +1,8 @@
-// How verdicts are put into words.
+// How verdicts and rates are put into words.
 import ./sky { Sky, Verdict }
 import ./station { Station }
+import ./tally { Tally }
+import ./times
 
 pub fn of_sky(sky: Sky) -> Text {
   match sky {
@@ -26,4 +28,27 @@ pub fn of_faults(verdict: Verdict, station: Station) -> Text {
   }
 
   faults.join(", ")
+}
+
+// An interval's shower rate, with the working that leads to it.
+pub fn of_rate(counted: Tally) -> Text {
+  rate = tally.rate([counted]) else return "No rate: there was no live time"
+  correction = if counted.hpa is some(hpa) {
+    " × {counted.factors.showers.to_fixed(3)} for {hpa.to_fixed(1)} hPa"
+  } else {
+    ", not corrected"
+  }
+
+  live = times.in_seconds(counted.live_time).to_fixed(1)
+  "{rate.corrected.to_fixed(1)} ± {rate.error.to_fixed(1)}/min"
+    + " = ({counted.showers} - {small_number(counted.chance)} chance) in {live} s live{correction}"
+}
+
+// Chance groupings are often far below one.
+fn small_number(value: F64) -> Text {
+  if 0.0 < value < 0.001 {
+    "<0.001"
+  } else {
+    value.to_fixed(if value < 1.0 { 3 } else { 1 })
+  }
 }

@@ -1,0 +1,51 @@
+import ./helpers { Minute, after_calm, night_of }
+
+const dead = Minute { background: [0.0; 4], showers_per_second: 0.0 }
+
+fn eventful_app() -> App {
+  App.new(night_of(after_calm([
+    Minute { background: [15.0; 4], showers_per_second: 3.0 },
+    Minute {},
+    dead,
+    dead,
+    Minute { background: [10.0, 50.0, 10.0, 10.0] },
+  ])))
+}
+
+fn drawn(app: App, columns: Int) -> Text {
+  var frame = Frame.new((columns, 6))
+  draw(edit frame, app, app.shown() else panic("the night has intervals"))
+  frame.text()
+}
+
+test "the graph has a bar and a mark for each minute, and a gap where nothing worked" {
+  expect drawn(eventful_app(), 30).lines() == [
+    "   150┐            █",
+    "      │            █",
+    "      │▄▃▄▁▄▅▂ ▂▁▂▄█▂  ▁▂",
+    "      │██████████████  ██",
+    "     0└────────────▲─××!…",
+    "       ╵03:00         ╵03:15",
+  ]
+}
+
+test "zooming out keeps what's unusual in sight" {
+  var app = eventful_app()
+  app.zoom = 4
+  expect drawn(app, 30).contains("└───▲!")
+}
+
+test "the graph scrolls to keep the cursor in sight" {
+  app = App { ..eventful_app(), cursor: helpers.dusk }
+  shown = each(0..app.night.tallies.size)
+  bars = bars_around(app, shown, 5)
+  expect bars.size == 5
+  expect bars.filter(bar => bar.is_chosen).map(bar => bar.from) == [app.night.tallies[shown].from]
+}
+
+test "chance groupings are drawn at their own height" {
+  var frame = Frame.new((1, 4))
+  rate = Rate { measured: 10.0, chance: 7.0, corrected: 3.0, error: 1.0 }
+  draw_bar(edit frame, 0, Bar { from: 0, rate, mark: :usual, is_chosen: false }, 8.0, 4)
+  expect frame.text().lines() == ["·", "", "▄", "█"]
+}
