@@ -1,6 +1,7 @@
 // The state of the panel, and what the observer can do to it. There are no ports here, so the
 // caller says what time it is, as the time since the panel opened.
 import ./night { Night }
+import ./periods
 import ./showers { Shower }
 import ./station { DetectorId }
 
@@ -17,6 +18,8 @@ pub data App {
   // The start of the interval that's being looked at, or none to follow the latest. It's a time and
   // not a position, since intervals come and go when a detector is removed.
   cursor: Int? = none,
+  // The answer to the last key, which is shown for a few seconds.
+  notice: Text = "",
   // How many intervals a column of the graph covers.
   zoom: Size = 1,
   // The night's latest time, and when that last moved on.
@@ -75,6 +78,20 @@ pub fn App.shown(self) -> Size? {
 pub fn App.move_cursor(edit self, columns: Int) {
   target = (@shown() else return) + columns * @zoom
   @cursor = @night.tallies.get(max(target, 0))?.from
+}
+
+pub fn App.go_to_next_period(edit self) {
+  shown = @shown() else return
+  @go_to(periods.starts(@night).first_where(start => start > shown), "Nothing unusual after this")
+}
+
+pub fn App.go_to_previous_period(edit self) {
+  before = if @cursor is none { @night.tallies.size } else { @shown() else return }
+  @go_to(periods.starts(@night).last_where(start => start < before), "Nothing unusual before this")
+}
+
+fn App.go_to(edit self, position: Size?, otherwise: Str) {
+  if position is some(at) { @cursor = @night.tallies[at].from } else { @notice = otherwise }
 }
 
 pub fn App.zoom_in(edit self) { @zoom = max(@zoom / 2, 1) }

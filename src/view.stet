@@ -9,6 +9,9 @@ import ./styles
 import ./times
 import ./words
 
+const notice_time = 6s
+const problem_time = 3s
+
 pub fn show(edit app: App) {
   title_line(app)
   verdict_line(app)
@@ -18,7 +21,7 @@ pub fn show(edit app: App) {
   })
 
   ui.panel(graph.title(app), height: :fill, () => graph.show(app))
-  message_line(app)
+  message_line(edit app)
   help_line(app)
   handle_keys(edit app)
 }
@@ -28,6 +31,8 @@ fn handle_keys(edit app: App) {
   if ui.is_pressed(:char('x')) { app.toggle_selected() }
   if ui.is_pressed(:left) { app.move_cursor(-1) }
   if ui.is_pressed(:right) { app.move_cursor(1) }
+  if ui.is_pressed(:char('n')) { app.go_to_next_period() }
+  if ui.is_pressed(:char('p')) { app.go_to_previous_period() }
   if ui.is_pressed(:char('+')) or ui.is_pressed(:char('=')) { app.zoom_in() }
   if ui.is_pressed(:char('-')) { app.zoom_out() }
   if ui.is_pressed(:char('l')) { app.cursor = none }
@@ -40,6 +45,7 @@ fn help_line(app: App) {
     ("↑↓", "pick"),
     ("x", if app.night.kept.has(app.selected) { "remove" } else { "restore" }),
     ("←→", "time"),
+    ("n/p", "event"),
     ("+-", "zoom"),
     ("l", "live"),
     ("q", "quit"),
@@ -87,11 +93,19 @@ fn verdict_line(app: App) {
   ui.styled_text(runs, wraps: false)
 }
 
-// Several problems take turns, so that one that lasts can't hide the others.
-fn message_line(app: App) {
+fn message_line(edit app: App) {
+  if not app.notice.is_empty() {
+    ui.label(app.notice, style: styles.title)
+
+    // The timer is named after the notice, so a new one gets its full time.
+    if ui.after(app.notice, notice_time) { app.notice.clear() }
+    return
+  }
+
+  // Problems take turns, so that one that lasts can't hide the others.
   problems = app.file_problems else []
   if problems.is_empty() { return ui.label(graph.legend, style: styles.faint) }
-  turn = ui.elapsed().ms() / 3000 % problems.size
+  turn = ui.elapsed().ms() / problem_time.ms() % problems.size
   place = if problems.size > 1 { "({turn + 1}/{problems.size}) " } else { "" }
   ui.label(place + problems[turn], style: styles.warning)
 }

@@ -117,3 +117,14 @@ test "any keys can be pressed at any size" (choices: List<u8>, columns: u8, rows
     expect panel.app.selected < 4 and panel.app.zoom >= 1
   }
 }
+
+test "n and p step between unusual periods" {
+  var panel = Panel.new(after_calm([b_is_noisy, b_is_noisy, Minute {}, b_is_noisy]))
+  expect has_words(panel.press("p"), "03:15:00 Sky steady Fault: B noisy")
+  expect has_words(panel.press("p"), "03:12:00 Sky steady Fault: B noisy")
+  expect panel.press("p").contains("Nothing unusual before this")
+  expect has_words(panel.press("n"), "03:15:00 Sky steady")
+
+  panel.session.advance(notice_time)
+  expect not panel.press("").contains("Nothing unusual")
+}

@@ -1,0 +1,46 @@
+// Finds unusual periods, which are runs of intervals with the same thing to report.
+import ./health { Health }
+import ./night { Night }
+import ./station { DetectorId }
+import ./statistics { Direction }
+
+// From `from` up to, but not including, `to`. Both are edges of intervals.
+pub data Period { from: Int, to: Int } where from < to
+
+// A detector that fails during a change in the sky doesn't cut that period in two.
+type Story = rates(Direction) | faults(List<(DetectorId, Health)>)
+
+fn story_at(night: Night, at: Size) -> Story? {
+  verdict = night.verdicts[at]
+  if verdict.sky is :changed(direction, _) | :unclear(direction, _) { return :rates(direction) }
+
+  var faults = List<(DetectorId, Health)>()
+  for id, checkup in verdict.checkups {
+    if checkup.health.is_fault { faults.push((id, checkup.health)) }
+  }
+
+  if faults.is_empty() { none } else { :faults(faults) }
+}
+
+// Whether this interval carries on an unusual period from the one just before it.
+fn continues(night: Night, at: Size) -> Bool {
+  0 < at < night.tallies.size
+    and night.tallies[at - 1].to == night.tallies[at].from
+    and story_at(night, at) is some(story)
+    and story_at(night, at - 1) == story
+}
+
+// The position of each unusual period's first interval.
+pub fn starts(night: Night) -> List<Size> {
+  List
+    .filled_by(night.tallies.size, at => Size(at))
+    .filter(at => story_at(night, at) is not none and not continues(night, at))
+}
+
+// The unusual period that an interval is part of, or else just that interval.
+pub fn around(night: Night, at: Size) -> Period {
+  var first = at, last = at
+  while continues(night, first) { first -= 1 }
+  while continues(night, last + 1) { last += 1 }
+  Period { from: night.tallies[first].from, to: night.tallies[last].to }
+}
