@@ -117,5 +117,13 @@ pub fn ShowerLog.between(self, from: Int, to: Int) -> [Shower] {
   @showers[@position_of(from)..@position_of(to)]
 }
 
+// The start of the one shower, if any, that a hit at this time belongs to.
+pub fn ShowerLog.start_of_shower_at(self, time: Time) -> Time? {
+  claim every shower in @showers { shower.covers(time) == (result == shower.start) }
+
+  shower = try @showers.get(@position_of(time + 1) - 1)
+  if shower.covers(time) { shower.start } else { none }
+}
+
 // Forgets the showers that start at `at` or later, so that they can be searched for again.
 pub fn ShowerLog.forget_from(edit self, at: Int) { @showers.truncate(@position_of(at)) }

@@ -1,0 +1,76 @@
+import sim
+import system { FakeDisk }
+import tasks
+import ./helpers { station_json }
+import ./station
+import ./times { minute, second }
+
+with Fs, Disk, FileInfo, FileControl = FakeDisk.new()
+
+const second_minute = Period { from: minute, to: 2 * minute }
+
+// One shower crosses each end of the second minute. D has been removed.
+fn small_night() -> Night {
+  var night = Night.new(station.parse(station_json))
+  for id in 0..4 {
+    night.add_hits(id, [second, 2 * second, 200 * second, 201 * second])
+  }
+
+  night.add_hits(0, [minute - 1, 90 * second, 91 * second, 2 * minute - 1])
+  night.add_hits(1, [minute, 2 * minute + 5, 2 * minute + 1000])
+  night.add_hits(2, [minute + 1, 2 * minute])
+  night.add_hits(3, [minute + 2])
+  night.toggle(3)
+  night.update()
+  night
+}
+
+test "a saved period has its report and every raw hit, even a removed detector's" {
+  expect save("peak", small_night(), second_minute) == "saved/1970-01-01_000100-000200.csv"
+  text = io.read_text("peak/saved/1970-01-01_000100-000200.csv")
+  lines = text.lines()
+  expect station.parse(lines[0].trim_prefix("# Station: ")) == station.parse(station_json)
+  expect lines[1..] == [
+    "# Period: 1970-01-01 00:01:00 to 1970-01-01 00:02:00 UTC",
+    "# Removed: D",
+    "# 00:01:00 Too few detectors working; A silent, B silent, C silent; No rate: there was no live time",
+    "time,detector,shower",
+    "60.000000000,B,59.999999999",
+    "60.000000001,C,59.999999999",
+    "60.000000002,D,",
+    "90.000000000,A,",
+    "91.000000000,A,",
+    "119.999999999,A,119.999999999",
+    "120.000000000,C,119.999999999",
+    "120.000000005,B,119.999999999",
+  ]
+}
+
+test "a long period loses no hit and repeats none" {
+  night = helpers.night_of(List.filled(4, helpers.Minute {}))
+  period = Period { from: helpers.dusk, to: helpers.dusk + 5 * minute }
+  text = io.read_text("peak/saved/{save("peak", night, period).trim_prefix("saved/")}")
+  for id, detector in night.station.detectors {
+    rows = text.lines().filter(line => line.contains(",{detector.name},"))
+    expect rows.filter_map(line => times.parse(line.cut(',').0)) == night.detectors[id].times
+  }
+}
+
+test "panels that save the same period at once each get a file" {
+  night = small_night()
+  names = simulate(only: [], () => tasks.map([1, 2, 3], _ => save("peak", night, second_minute)))
+  expect Set.of(names).size == 3 and io.list_names("peak/saved").size == 3
+}
+
+test "a save that the power cuts short is whole or missing, and spares the one before" {
+  night = small_night()
+  _ = save("peak", night, second_minute)
+  whole = io.read("peak/saved/1970-01-01_000100-000200.csv")
+  Disk.power_loss_after = each(0..10)
+  _ = save("peak", night, second_minute) catch _ { "" }
+  Disk.restart(each(0..5))
+
+  names = io.list_names("peak/saved").filter(name => name.ends_with(".csv"))
+  expect names.has("1970-01-01_000100-000200.csv")
+  expect names.all(name => io.read("peak/saved/{name}") == whole)
+}
