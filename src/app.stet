@@ -1,7 +1,7 @@
 // The state of the panel, and what the observer can do to it. There are no ports here, so the
 // caller says what time it is, as the time since the panel opened.
 import ./night { Night }
-import ./periods
+import ./periods { Period }
 import ./showers { Shower }
 import ./station { DetectorId }
 
@@ -18,6 +18,8 @@ pub data App {
   // The start of the interval that's being looked at, or none to follow the latest. It's a time and
   // not a position, since intervals come and go when a detector is removed.
   cursor: Int? = none,
+  // The interval that the observer has marked, as one end of a period to save.
+  mark: Period? = none,
   // The answer to the last key, which is shown for a few seconds.
   notice: Text = "",
   // How many intervals a column of the graph covers.
@@ -92,6 +94,28 @@ pub fn App.go_to_previous_period(edit self) {
 
 fn App.go_to(edit self, position: Size?, otherwise: Str) {
   if position is some(at) { @cursor = @night.tallies[at].from } else { @notice = otherwise }
+}
+
+pub fn App.toggle_mark(edit self) {
+  if @mark.take() is not none {
+    @notice = "Mark cleared"
+    return
+  }
+
+  tally = @night.tallies[@shown() else return]
+  @mark = Period { from: tally.from, to: tally.to }
+  @notice = "Marked. Move to the other end of the period, and press s"
+}
+
+// From the mark to the interval that's shown, whichever comes first.
+pub fn App.marked_period(self) -> Period? {
+  mark = try @mark
+  tally = @night.tallies[try @shown()]
+  Period { from: min(mark.from, tally.from), to: max(mark.to, tally.to) }
+}
+
+pub fn App.period_to_save(self) -> Period? {
+  @marked_period() else periods.around(@night, try @shown())
 }
 
 pub fn App.zoom_in(edit self) { @zoom = max(@zoom / 2, 1) }

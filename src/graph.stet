@@ -86,10 +86,13 @@ fn draw(edit frame: Frame, app: App, shown: Size) {
   top = scale_top(bars)
   draw_axis(edit frame, top, height)
   length = bar_length(app)
+  marked = app.marked_period()
   for n, bar in bars {
     column = axis_width + n
     draw_bar(edit frame, column, bar, top, height)
-    frame.put(column, height, bar.mark.symbol, Style { ..bar.mark.style, reverse: bar.is_chosen })
+    is_marked = marked is some(period) and period.from < bar.from + length and bar.from < period.to
+    style = Style { ..bar.mark.style, reverse: bar.is_chosen or is_marked }
+    frame.put(column, height, bar.mark.symbol, style)
     if bar.from / length % columns_per_tick == 0 {
       clock = times.clock(bar.from)
       label = if length % times.minute == 0 { clock.first_bytes(5) } else { clock }

@@ -34,7 +34,7 @@ fn run_on_screen(folder: Path, settings: Station) -> ui.Ending {
         app.note_poll(feeds.problems(), ui.elapsed())
       }
 
-      view.show(edit app)
+      view.show(edit app, folder)
     })
   })
 

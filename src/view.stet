@@ -5,6 +5,7 @@ import ./app { App }
 import ./array_map
 import ./detector_list
 import ./graph
+import ./saving
 import ./styles
 import ./times
 import ./words
@@ -12,7 +13,8 @@ import ./words
 const notice_time = 6s
 const problem_time = 3s
 
-pub fn show(edit app: App) {
+// `folder` is the station's, where periods are saved.
+pub fn show(edit app: App, folder: Path) {
   title_line(app)
   verdict_line(app)
   ui.row(height: :percent(42), () => {
@@ -23,11 +25,11 @@ pub fn show(edit app: App) {
   ui.panel(graph.title(app), height: :fill, () => graph.show(app))
   message_line(edit app)
   help_line(app)
-  handle_keys(edit app)
+  handle_keys(edit app, folder)
 }
 
 // The table of detectors takes the up and down arrows.
-fn handle_keys(edit app: App) {
+fn handle_keys(edit app: App, folder: Path) {
   if ui.is_pressed(:char('x')) { app.toggle_selected() }
   if ui.is_pressed(:left) { app.move_cursor(-1) }
   if ui.is_pressed(:right) { app.move_cursor(1) }
@@ -36,7 +38,17 @@ fn handle_keys(edit app: App) {
   if ui.is_pressed(:char('+')) or ui.is_pressed(:char('=')) { app.zoom_in() }
   if ui.is_pressed(:char('-')) { app.zoom_out() }
   if ui.is_pressed(:char('l')) { app.cursor = none }
+  if ui.is_pressed(:char('m')) { app.toggle_mark() }
+  if ui.is_pressed(:char('s')) { app.notice = save(edit app, folder) }
   if ui.is_pressed(:char('q')) { ui.quit() }
+}
+
+// Returns what to tell the observer. After a failure the mark is kept, for another try.
+fn save(edit app: App, folder: Path) -> Text {
+  period = app.period_to_save() else return "There's nothing to save yet"
+  name = saving.save(folder, app.night, period) catch e { return "NOT SAVED: {e.reason}" }
+  app.mark = none
+  "Wrote {name}"
 }
 
 // `ui.key_help` has an entry for each key, which wouldn't fit in 80 columns.
@@ -48,6 +60,8 @@ fn help_line(app: App) {
     ("n/p", "event"),
     ("+-", "zoom"),
     ("l", "live"),
+    ("m", "mark"),
+    ("s", "save"),
     ("q", "quit"),
   ]
   var runs = List<Run>()

@@ -1,5 +1,9 @@
 // A Session runs the view with no terminal.
+import io
+import system { FakeDisk }
 import ./helpers { Minute, after_calm, night_of }
+
+with Fs, Disk, FileInfo, FileControl = FakeDisk.new()
 
 const down = "\x1b[B"
 const right = "\x1b[C"
@@ -16,7 +20,9 @@ fn Panel.new(minutes: [Minute], size: (Int, Int) = (80, 24)) -> Panel {
 // Types the keys, and returns the text on the screen.
 fn Panel.press(edit self, keys: Str) -> Text {
   @session.send_keys(keys)
-  @session.render((edit provider) => with ui.View = edit provider { show(edit @app) }).text()
+  @session
+    .render((edit provider) => with ui.View = edit provider { show(edit @app, "peak") })
+    .text()
 }
 
 // Whether some line has these words in a row, however they're spaced.
@@ -127,4 +133,25 @@ test "n and p step between unusual periods" {
 
   panel.session.advance(notice_time)
   expect not panel.press("").contains("Nothing unusual")
+}
+
+test "s saves the whole of the unusual period that's shown" {
+  var panel = Panel.new(after_calm([b_is_noisy, b_is_noisy, Minute {}]))
+  expect panel.press("ps").contains("Wrote saved/2027-01-07_031200-031400.csv")
+  expect io.read_text("peak/saved/2027-01-07_031200-031400.csv")
+    .contains("# 03:13:00 Sky steady; B noisy; ")
+}
+
+test "m marks one end of any period, and outlasts a save that fails" {
+  var panel = Panel.new(List.filled(4, Minute {}))
+  Fs.free_bytes = 0
+  expect panel.press("m{left}{left}s").contains("NOT SAVED: ")
+  Fs.free_bytes = 1 << 20
+  expect panel.press("s").contains("Wrote saved/2027-01-07_030100-030400.csv")
+  expect panel.press("mm{left}s").contains("Wrote saved/2027-01-07_030000-030100.csv")
+}
+
+test "with no hits there's nothing to save" {
+  var panel = Panel.new([])
+  expect panel.press("ms").contains("There's nothing to save yet")
 }
