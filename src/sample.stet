@@ -31,6 +31,8 @@ pub type Sample {
 
 // `merged` has the interval's hits, and those of one window more.
 pub fn Sample.new(station: Station, sound: [DetectorId], tally: Tally, merged: [Hit]) -> Sample {
+  proved require in_order(merged)
+
   hits = showers.candidates(merged, Rule.of(station)).filter(hit => sound.has(hit.detector))
   Sample {
     detectors: sound,

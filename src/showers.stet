@@ -96,6 +96,9 @@ fn is_crowded(hits: [Hit], at: Size, rule: Rule) -> Bool {
 
 // Leaves out hits that can't be in a shower, whichever detectors are later ignored.
 pub fn candidates(hits: [Hit], rule: Rule) -> List<Hit> {
+  proved require in_order(hits)
+  claim in_order(result)
+
   var kept = List<Hit>(), keep_before = 0
   for at, hit in hits {
     if is_crowded(hits, at, rule) { keep_before = at + rule.min_detectors }

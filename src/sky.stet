@@ -1,6 +1,6 @@
 // Decides whether the sky has changed.
 import ./health { Checkup }
-import ./hits { Hit }
+import ./hits { Hit, in_order }
 import ./sample { Sample, Trends }
 import ./station { DetectorId, MinDetectors, Station }
 import ./statistics { Direction, Trend }
@@ -52,6 +52,13 @@ fn decide(evidence: Evidence) -> Sky {
     }
   }
 
+  // So is a change in the showers that's there without any one detector.
+  claim if evidence.has_pressure
+      and evidence.showers.all is :moved(_)
+      and evidence.showers.without.all(trend => trend == evidence.showers.all) {
+    result is :changed(_, _)
+  }
+
   if common_direction(evidence) is some(direction) {
     if not evidence.has_pressure { return :unclear(direction, :no_pressure) }
     return :changed(direction, :hits)
@@ -94,6 +101,8 @@ pub fn judge(
   merged: [Hit],
   history: History,
 ) -> Verdict {
+  proved require in_order(merged)
+
   checkups = health.check_all(station, kept, now, history.tallies)
   if not now.is_mostly(now.live_time) { return Verdict { sky: :too_few_detectors, checkups } }
 
