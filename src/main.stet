@@ -23,15 +23,28 @@ const time_to_stop = 5s
 // How often the files are read.
 const poll_period = 100ms
 
+// A detector whose clock is hours slow makes every poll redo those hours. Resting for as long as a
+// poll took, up to this, leaves time for the keys.
+const max_rest = 2s
+
+// Reads the files, and returns the earliest time to do so again.
+fn poll(edit feeds: Feeds, edit app: App) -> MonotonicTime {
+  started = Clock.monotonic()
+  feeds.poll(edit app.night)
+  finished = Clock.monotonic()
+  app.note_poll(feeds.problems(), ui.elapsed() + (finished - started))
+  finished + min(finished - started, max_rest)
+}
+
 // Takes over the terminal, runs the view until it ends, and then puts the terminal back.
 fn run_on_screen(folder: Path, settings: Station) -> ui.Ending {
   var app = App.new(Night.new(settings)), feeds = Feeds.new(folder, settings)
+  var rest_until = Clock.monotonic()
   (ending, received) = terminal.full_screen(time_to_stop, screen => with ScreenIo = screen.io() {
     // A night's hits are too many to copy at each event, as `ui.run` would.
     ui.run_without_undo((edit provider) => with ui.View = edit provider {
-      if ui.every("poll", poll_period) {
-        feeds.poll(edit app.night)
-        app.note_poll(feeds.problems(), ui.elapsed())
+      if ui.every("poll", poll_period) and Clock.monotonic() >= rest_until {
+        rest_until = poll(edit feeds, edit app)
       }
 
       view.show(edit app, folder)
