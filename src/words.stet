@@ -44,11 +44,17 @@ pub fn of_rate(counted: Tally) -> Text {
     + " = ({counted.showers} - {small_number(counted.chance)} chance) in {live} s live{correction}"
 }
 
-// Chance groupings are often far below one.
+// Chance groupings are often far below one, and are then written as in "2.5e-4".
 fn small_number(value: F64) -> Text {
-  if 0.0 < value < 0.001 {
-    "<0.001"
-  } else {
-    value.to_fixed(if value < 1.0 { 3 } else { 1 })
-  }
+  if value >= 1.0 or value <= 0.0 { return value.to_fixed(1) }
+  if value >= 0.01 { return value.to_fixed(3) }
+  exponent = value.log10().floor()
+  "{(value / F64(10).pow(exponent)).to_fixed(1)}e{exponent}"
+}
+
+test small_number {
+  0.0     => "0.0"
+  0.00025 => "2.5e-4"
+  0.25    => "0.250"
+  12.34   => "12.3"
 }
