@@ -1,6 +1,5 @@
-// Types into the built program, PROGRAM, on a terminal of its own, and checks what it draws.
-//
-// Keep this to starting, a key or two and quitting. Test whole screens with a ui.Session.
+// Runs the built program, PROGRAM, on a terminal of its own. The station has a whole night of hits,
+// seven million of them, and more are added as it runs.
 import exec
 import io
 import net
@@ -8,25 +7,24 @@ import settings
 import tasks
 import extra/tui
 
-const station_json = `
-  {
-    "name": "Test Peak",
-    "window_ns": 1000,
-    "min_detectors": 2,
-    "pressure": {"reference_hpa": 650, "shower_percent_per_hpa": -0.7, "hit_percent_per_hpa": -0.2},
-    "detectors": [{"name": "A", "east": 0, "north": 0}, {"name": "B", "east": 40, "north": 0}]
-  }
-  `
-
 // Plays the program's output on `screen`, which is a terminal emulator, until that shows `text`.
 fn wait_for(terminal: net.Conn, edit screen: tui.Pane, text: Str) {
   while not screen.frame(0).text().contains(text) {
-    output = tasks.limit_waits(10s, () => terminal.next()) catch _ { none }
+    output = tasks.limit_waits(60s, () => terminal.next()) catch _ { none }
     _ = screen.push(output else panic("it didn't show {text}, but {screen.frame(0).text()}"))
   }
 }
 
+fn make_station() {
+  programs = Env.get("BIN") else panic("BIN isn't set")
+  maker: Path = "{programs}/sample-station"
+  command: Command = "{maker} peak --past 720 --live 0"
+  :started(child) = exec.start(command, exec.Start {}) else panic("sample-station didn't start")
+  if not exec.wait_for_end(child) is :exited(0) { panic("sample-station failed") }
+}
+
 fn main() {
+  make_station()
   program = settings.program("PROGRAM") else panic("PROGRAM isn't set")
   options = exec.Start {
     input: :terminal,
@@ -36,15 +34,28 @@ fn main() {
     input_permit: exec.any_input(),
   }
 
-  io.make_folders("peak")
-  io.save("peak/station.json", station_json)
   :started(child) = exec.start("{program} peak", options) else panic("it didn't start")
   terminal = Exec.stream(child, :input) else panic("it has no terminal")
   var screen = tui.Pane.new(80, 24, 0)
-  wait_for(terminal, edit screen, "Test Peak")
+  wait_for(terminal, edit screen, "▲▲▲▲▲")
+
+  // A shower at noon on 1 January 2200, which is sure to be the latest.
+  for name in ["B", "D", "G"] {
+    io.append_lines("peak/hits/{name}.txt", "7258161600\n7258161601\n")
+  }
+
+  wait_for(terminal, edit screen, "Last shower 12:00:01: B D G")
+
+  terminal.add("x".bytes)
+  wait_for(terminal, edit screen, "removed")
+  terminal.add("s".bytes)
+  wait_for(terminal, edit screen, "Wrote saved/")
+  [saved] = io.list_names("peak/saved") else panic("there should be one saved file")
+  if not io.read_text("peak/saved/{saved}").contains("# Removed: A\n") { panic("A isn't removed") }
+
   terminal.add("q".bytes)
 
   // Read to the end, since it can't end while the terminal's buffer is full.
-  while tasks.limit_waits(10s, () => terminal.next()) is not none {}
+  while tasks.limit_waits(60s, () => terminal.next()) is not none {}
   if not exec.wait_for_end(child) is :exited(0) { panic("it didn't end cleanly") }
 }
