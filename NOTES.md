@@ -20,3 +20,31 @@ SPEC.md is a brief, so these were decided without the owner.
 5. A detector that I've removed has no say in any shower, rate or report.
 6. What I see doesn't depend on which file was written first, or on when I started the panel.
 7. A saved period has every raw hit of that period, and never replaces an earlier save.
+
+## Other rules
+- Times are shown in UTC, and intervals start at whole multiples of their length since 1970.
+- A hit that's in no shower opens a window. If enough detectors fire in it, up to and including its
+  last nanosecond, every hit in it belongs to that shower.
+- The same time twice in one file is one hit. Digits past the nanosecond are dropped.
+- Blank lines and those that start with `#` are ignored. Any other line that can't be read is skipped
+  and reported, as is a missing file. A line isn't used until its newline has been written.
+- A file that's replaced or emptied is read again from the top, and the hits already read are kept.
+- The present is the latest time that two detectors have reached, and not the computer's clock. The
+  panel says STALLED if that stands still for 3 seconds longer than the station's silence.
+- An interval is judged one silence after its end, and again if hits for it arrive later. So a
+  detector whose file is behind shows as silent until it catches up.
+- An interval with less than half of its time live has a rate, but no verdict on the sky.
+- A detector's usual hit rate is its median over the last 360 intervals, so a change that lasts for
+  more than half of them becomes the usual.
+- The usual shower rate is from the last 60 calm intervals of those 360, counted with just the
+  detectors that are sound now. The graph counts every detector that isn't removed.
+- "Most detectors" is more than half of those whose usual rate is known, and at least `min_detectors`.
+- A fall isn't reported if one pause, too short to count as a silence, would explain it.
+- An interval's pressure is the median of its readings, or else the last one of the hour before. A
+  reading more than 100 hPa from the reference is a bad line. Intervals with no pressure are left
+  uncorrected, marked `~`, and compared only with each other.
+- A removal lasts until the panel is closed. A removed detector's hits are still read and saved.
+- A save takes in the end of a shower that starts within its period. A second save of the same
+  period gets a number after its name.
+- The panel follows no link that leads out of the station's folder.
+- It exits with 0 after `q`, 1 if there's no terminal, 2 for bad settings and 130 after Ctrl-C.
