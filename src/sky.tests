@@ -84,3 +84,29 @@ test "noise that swamps the showers is never a change in the sky, however long i
   expect night.tallies[12].showers > 5 * night.tallies[11].showers
   expect night.verdicts.all(verdict => verdict.sky is not :changed(_, _))
 }
+
+type OneOfFour = Int where 0 <= it < 4
+type Surge = List<u8> where it.size <= 4
+
+test "however one detector rises, the sky doesn't change" (
+  seed: u32,
+  id: OneOfFour,
+  surge: Surge,
+  is_in_pairs: Bool,
+) {
+  var minutes = List.filled(11, Minute {})
+  for extra in surge {
+    var minute = Minute {}
+    minute.background[id] += F64(extra)
+    minute.efficiency[id] = 1.0
+    minutes.push(minute)
+  }
+
+  night = night_of(minutes, seed, if is_in_pairs { pairs_within(1_000_000) } else { station_json })
+  expect night.verdicts.all(verdict => verdict.sky is not :changed(_, _))
+}
+
+test "with no barometer, a burst of showers could be the weather" {
+  minutes = List.filled(10, Minute { ..busy, hpa: none }) + [Minute { ..burst, hpa: none }]
+  expect night_of(minutes).verdicts[10].sky == :unclear(:rose, :no_pressure)
+}

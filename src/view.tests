@@ -155,3 +155,17 @@ test "with no hits there's nothing to save" {
   var panel = Panel.new([])
   expect panel.press("ms").contains("There's nothing to save yet")
 }
+
+test "a rate with no pressure reading says so" {
+  var panel = Panel.new(List.filled(3, Minute { hpa: none }))
+  screen = panel.press("")
+  expect screen.contains("s live, not corrected") and screen.contains("└~~~…")
+}
+
+test "looking back shows a detector as it was then" {
+  ailing = Minute { background: [10.0, 10.0, 5.0, 0.0], efficiency: [0.8, 0.8, 0.8, 0.0] }
+  var panel = Panel.new(after_calm([ailing, Minute {}]))
+  screen = panel.press("p")
+  expect screen.contains("Fault: C weak, D silent")
+  expect screen.contains("! C") and screen.contains("? D")
+}
