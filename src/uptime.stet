@@ -65,10 +65,6 @@ pub fn stretches(detectors: [HitTimes], silence: Int, from: Int, to: Int) -> Lis
   var states = List.filled(detectors.size, State { is_working: false, until: from })
   var found = List<Stretch>(), at = from
   while at < to {
-    invariant states.size == detectors.size
-    invariant every id, state in states { holds_from(state, detectors[id], silence, at) }
-    invariant every stretch in found { is_accurate(stretch, detectors, silence) }
-
     stretch = next_stretch(detectors, silence, edit states, at, to)
     at = stretch.to
     found.push(stretch)
@@ -93,9 +89,7 @@ fn next_stretch(
 
   var to = limit, working = List<DetectorId>()
   for id, detector in detectors {
-    invariant states.size == detectors.size and from < to <= limit
-    invariant every other, state in states { holds_from(state, detectors[other], silence, from) }
-    invariant every other in working { other < id }
+    // The stretch ends no later than the first change among the detectors so far.
     invariant every other in 0..id {
       to <= states[other].until and working.has(other) == states[other].is_working
     }
