@@ -34,6 +34,13 @@ pub fn random_times(edit rng: random.Rng, rate: F64, from: Time, to: Time) -> Li
   }
 }
 
+// The test station with three more detectors, which have a usual minute whatever the four have.
+pub fn seven_detectors() -> Text {
+  more = ["E", "F", "G"].map(name => `, {"name": "` + name + `", "east": 80, "north": 0}`)
+  last = `"east": 40, "north": 40}`
+  station_json.replace(last, last + more.join(""))
+}
+
 // What the test station's four detectors go through in one minute.
 pub data Minute {
   // Unrelated hits per second.
@@ -41,6 +48,8 @@ pub data Minute {
   showers_per_second: F64 = 1.0,
   // The share of showers that each detector sees.
   efficiency: [F64; 4] = [0.8; 4],
+  // How long each detector is off for, at the start of the minute.
+  seconds_off: [Int; 4] = [0; 4],
   hpa: F64? = 650.0,
 }
 
@@ -54,10 +63,12 @@ pub fn night_of(minutes: [Minute], seed: Int = 1, settings: Str = station_json) 
     from = dusk + at * times.minute
     to = from + times.minute + if at == minutes.size - 1 { 5 * times.second } else { 0 }
     showers = random_times(edit rng, minute.showers_per_second, from, to)
-    for id in 0..4 {
-      night.add_hits(id, random_times(edit rng, minute.background[id], from, to))
+    for id in 0..night.detectors.size {
+      own = if id < 4 { minute } else { Minute {} }
+      on = from + own.seconds_off[id % 4] * times.second
+      night.add_hits(id, random_times(edit rng, own.background[id % 4], on, to))
       for start in showers {
-        if rng.chance(minute.efficiency[id]) {
+        if start >= on and rng.chance(own.efficiency[id % 4]) {
           night.add_hits(id, [start + rng.below(night.station.window_ns)])
         }
       }

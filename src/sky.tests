@@ -1,5 +1,6 @@
 // These tests judge simulated nights, from the hits up.
-import ./helpers { Minute, after_calm, night_of, station_json }
+import ./helpers { Minute, after_calm, night_of, seven_detectors, station_json }
+import ./times { second }
 
 fn verdicts_after_calm(minutes: [Minute]) -> List<Verdict> {
   copy night_of(after_calm(minutes)).verdicts[12..12 + minutes.size]
@@ -31,6 +32,26 @@ test "one detector rising alone is that detector's fault" {
 
 test "half of the detectors aren't enough" {
   expect skies_after_calm([Minute { background: [30.0, 30.0, 10.0, 10.0] }]) == [:steady]
+}
+
+test "three detectors of seven aren't most of them, but four are" {
+  three = Minute { background: [30.0, 30.0, 30.0, 10.0] }
+  four = Minute { background: [30.0; 4] }
+  night = night_of(after_calm([three, four]), 1, seven_detectors())
+  expect night.verdicts[12..14].map(verdict => verdict.sky) == [:steady, :changed(:rose, :hits)]
+}
+
+test "exactly half of the detectors aren't most of them, even if they could make a shower" {
+  minutes = after_calm([Minute { background: [30.0, 30.0, 10.0, 10.0] }])
+  expect night_of(minutes, 1, pairs_within(1000)).verdicts[12].sky is :steady
+}
+
+test "three detectors are most of seven once two have been removed" {
+  three = Minute { background: [30.0, 30.0, 30.0, 10.0] }
+  var night = night_of(after_calm([three]), 1, seven_detectors())
+  for id in [5, 6] { night.toggle(id) }
+  night.update()
+  expect night.verdicts[12].sky == :changed(:rose, :hits)
 }
 
 test "with no barometer, a change could be the weather" {
@@ -109,4 +130,42 @@ test "however one detector rises, the sky doesn't change" (
 test "with no barometer, a burst of showers could be the weather" {
   minutes = List.filled(10, Minute { ..busy, hpa: none }) + [Minute { ..burst, hpa: none }]
   expect night_of(minutes).verdicts[10].sky == :unclear(:rose, :no_pressure)
+}
+
+test "an interval with less than half of its time live has a rate, but no verdict" {
+  night = night_of(after_calm([Minute { seconds_off: [0, 0, 35, 35] }]))
+  expect night.verdicts[12].sky is :too_few_detectors
+    and tally.rate([night.tallies[12]]) is not none
+
+  (live_time, expected) =
+    each((30 * second - 1, Sky.too_few_detectors), (30 * second, Sky.learning))
+  now = Tally { ..night.tallies[11], live_time }
+  no_history = History { tallies: night.tallies[..0], verdicts: night.verdicts[..0] }
+  expect judge(night.station, night.kept, now, [], no_history).sky == expected
+}
+
+// So many showers that a comparison which isn't like for like would show as a change.
+const dense = Minute { showers_per_second: 10.0 }
+
+test "showers that were missed while detectors were off aren't a fall" {
+  minute = Minute { ..dense, seconds_off: each([0, 0, 0, 29], [0, 0, 25, 25], [25; 4]) }
+  verdict = night_of(List.filled(10, dense) + [minute]).verdicts[10]
+  expect verdict.sky is :steady and verdict.checkups.all(checkup => checkup.health is :ok)
+}
+
+test "showers that detectors add by starting late aren't a rise" {
+  early = Minute { ..dense, efficiency: [0.5; 4], seconds_off: each([0, 0, 0, 60], [0, 0, 60, 60]) }
+  late = Minute { ..early, seconds_off: [0; 4] }
+  night = night_of(List.filled(10, early) + List.filled(8, late), 1, pairs_within(1000))
+  expect night.verdicts[10..18].all(verdict => verdict.sky is :steady)
+}
+
+test "a barometer that starts or stops doesn't change the shower rate" {
+  thin = Minute { ..dense, hpa: 560.0 }
+  unmeasured = Minute { ..dense, hpa: none }
+  expect night_of(List.filled(10, unmeasured) + [thin]).verdicts[10].sky is :learning
+
+  // The last reading stands in for an hour.
+  night = night_of(List.filled(2, thin) + List.filled(61, unmeasured))
+  expect night.verdicts[61..63].map(verdict => verdict.sky) == [:steady, :learning]
 }
