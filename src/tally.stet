@@ -5,7 +5,7 @@ import ./pressure { Factors }
 import ./showers { Rule, Shower }
 import ./station { DetectorId, Station }
 import ./times
-import ./uptime { Stretch }
+import ./uptime { Stretch, is_working }
 
 // The hits that a detector had while it was working.
 pub data DetectorTally { hits: Int, working_time: Int }
@@ -27,6 +27,11 @@ pub data Tally {
   factors: Factors,
 }
 
+// Whether enough of the detectors that haven't been removed were working at this nanosecond.
+pub spec fn is_live(station: Station, detectors: [HitTimes], kept: [DetectorId], at: Int) -> Bool {
+  uptime.is_live(detectors, kept, station.silence(), station.min_detectors, at)
+}
+
 // Counts the interval that starts at `from`. `found` has the showers that start in it.
 pub fn Tally.count(
   station: Station,
@@ -36,10 +41,50 @@ pub fn Tally.count(
   hpa: F64?,
   from: Int,
 ) -> Tally {
+  claim result.from == from and result.to == from + station.interval()
+  claim identical(result.hpa, hpa) and result.detectors.size == detectors.size
+
+  // The live time is the time when enough detectors were working, and just its showers are counted.
+  claim result.live_time
+    == range_list(from, result.to).count(at => is_live(station, detectors, kept, at))
+  claim result.showers == found.count(shower => {
+    from <= shower.start < result.to and is_live(station, detectors, kept, shower.start)
+  })
+
+  // A detector's own hit rate is over the time when it was working.
+  claim every id, detector in detectors {
+    result.detectors[id].working_time
+      == range_list(from, result.to).count(at => is_working(detector, station.silence(), at))
+  }
+
   to = from + station.interval()
   stretches = uptime.stretches(detectors, station.silence(), from, to)
   live = uptime.live_stretches(stretches, kept, station.min_detectors)
   tallies = List.filled_by(detectors.size, id => count_hits(detectors[id], id, stretches))
+  proof uptime.live_stretches_are_the_live_time(
+    detectors,
+    kept,
+    station.silence(),
+    station.min_detectors,
+    from,
+    to,
+    stretches,
+    live,
+  )
+  prove every id, detector in detectors {
+    tallies[id].working_time
+      == range_list(from, to).count(at => is_working(detector, station.silence(), at))
+  } by {
+    uptime.listed_stretches_are_the_working_time(
+      detectors,
+      id,
+      station.silence(),
+      from,
+      to,
+      stretches,
+    )
+  }
+
   Tally {
     from,
     to,

@@ -1,6 +1,8 @@
 // Works out when each detector was working, and when enough of them were.
 //
 // A detector is working from one of its hits up to the next, if they're at most `silence` apart.
+part proofs/uptime
+
 import ./hits { HitTimes }
 import ./station { DetectorId }
 
@@ -9,6 +11,19 @@ pub spec fn is_working(detector: HitTimes, silence: Int, at: Int) -> Bool {
     detector.times[i - 1] <= at < detector.times[i]
       and detector.times[i] - detector.times[i - 1] <= silence
   }
+}
+
+// Whether at least `needed` of the `kept` detectors were working at this nanosecond.
+pub spec fn is_live(
+  detectors: [HitTimes],
+  kept: [DetectorId],
+  silence: Int,
+  needed: Int,
+  at: Int,
+) -> Bool {
+  range_list(0, detectors.size).count(id => {
+    kept.has(id) and detectors.get(id) is some(detector) and is_working(detector, silence, at)
+  }) >= needed
 }
 
 // A detector's state, which doesn't change before `until`.
@@ -53,18 +68,26 @@ spec fn is_accurate(stretch: Stretch, detectors: [HitTimes], silence: Int) -> Bo
     }
 }
 
+// The stretches cover the time from `from` up to `to` exactly, with no gap and no overlap.
+spec fn tile(all: [Stretch], from: Int, to: Int) -> Bool {
+  all.size > 0
+    and all[0].from == from
+    and all[all.size - 1].to == to
+    and (every i in 1..all.size { all[i - 1].to == all[i].from })
+    and every stretch in all { stretch.from < stretch.to }
+}
+
 // Cuts the time from `from` up to `to` into stretches.
 pub fn stretches(detectors: [HitTimes], silence: Int, from: Int, to: Int) -> List<Stretch> {
   require from < to
-
-  // They cover that time exactly, with no gap and no overlap.
-  claim result.size > 0 and result[0].from == from and result[result.size - 1].to == to
-  claim every i in 1..result.size { result[i - 1].to == result[i].from }
+  claim tile(result, from, to)
   claim every stretch in result { is_accurate(stretch, detectors, silence) }
 
   var states = List.filled(detectors.size, State { is_working: false, until: from })
   var found = List<Stretch>(), at = from
   while at < to {
+    invariant if found.is_empty() { at == from } else { tile(found, from, at) }
+
     stretch = next_stretch(detectors, silence, edit states, at, to)
     at = stretch.to
     found.push(stretch)
@@ -105,21 +128,28 @@ fn next_stretch(
 // The stretches in which at least `needed` of the `kept` detectors were working. Each lists just
 // those detectors.
 pub fn live_stretches(all: [Stretch], kept: [DetectorId], needed: Int) -> List<Stretch> {
-  claim every live in result {
-    live.working.size >= needed and any stretch in all {
-      (live.from, live.to) == (stretch.from, stretch.to)
-        and live.working == stretch.working.filter(id => kept.has(id))
-    }
-  }
-
-  claim result.size == all.count(stretch => stretch.working.count(id => kept.has(id)) >= needed)
+  claim are_live_parts(result, all, kept, needed)
 
   all
+    .filter(stretch => stretch.working.count(id => kept.has(id)) >= needed)
     .map(stretch => Stretch { ..stretch, working: stretch.working.filter(id => kept.has(id)) })
-    .filter(stretch => stretch.working.size >= needed)
 }
 
-pub fn total_length(all: [Stretch]) -> Int { all.sum(stretch => stretch.length()) }
+// `live` has each of the stretches in which enough were working, once and in order, and no other.
+spec fn are_live_parts(live: [Stretch], all: [Stretch], kept: [DetectorId], needed: Int) -> Bool {
+  enough = all.filter(stretch => stretch.working.count(id => kept.has(id)) >= needed)
+  live.size == enough.size and every i in 0..live.size {
+    live[i].from == enough[i].from
+      and live[i].to == enough[i].to
+      and live[i].working == enough[i].working.filter(id => kept.has(id))
+  }
+}
+
+pub fn total_length(all: [Stretch]) -> Int {
+  claim result == all.sum(stretch => stretch.to - stretch.from)
+
+  all.sum(stretch => stretch.length())
+}
 
 // When the detector first started working and last stopped, if it has ever worked.
 pub fn working_life(detector: HitTimes, silence: Int) -> (Int, Int)? {
