@@ -14,6 +14,11 @@ pub fn HitTimes.new() -> HitTimes { HitTimes {} }
 // Takes hits in any order. A time that's already here is the same hit, so it does no harm to read a
 // file twice.
 pub fn HitTimes.add(edit self, arrived: [Time]) {
+  // No hit is lost, and none is made up.
+  claim every time: Time {
+    @times.has(time) == ((old @times).has(time) or arrived.has(time))
+  }
+
   earliest = arrived.min() else return
   kept = @times.partition_point(time => time < earliest)
   var rest = @times.split_off(kept)
@@ -32,6 +37,8 @@ pub fn HitTimes.last_before(self, at: Int) -> Time? { @times.get(@position_of(at
 // The hits from `from` up to, but not including, `to`.
 pub fn HitTimes.between(self, from: Int, to: Int) -> [Time] {
   require from <= to
+  claim every time: Time { result.has(time) == (@times.has(time) and from <= time < to) }
+  claim every i in 0..result.size, j in i + 1..result.size { result[i] < result[j] }
 
   @times[@position_of(from)..@position_of(to)]
 }
@@ -40,14 +47,45 @@ pub spec fn in_order(hits: [Hit]) -> Bool {
   every i in 0..hits.size, j in i..hits.size { hits[i].time <= hits[j].time }
 }
 
+// Whether this hit is in its detector's list.
+pub spec fn was_read(detectors: [HitTimes], hit: Hit) -> Bool {
+  hit.detector < detectors.size and detectors[hit.detector].times.has(hit.time)
+}
+
 // Merges the hits that the `chosen` detectors had from `from` up to `to`.
 pub fn merge(detectors: [HitTimes], chosen: [DetectorId], from: Int, to: Int) -> List<Hit> {
   require from <= to
   claim in_order(result)
 
+  // It has just those hits, and has each of them once.
+  claim every hit: Hit {
+    result.has(hit)
+      == (was_read(detectors, hit) and chosen.has(hit.detector) and from <= hit.time < to)
+  }
+
+  claim if chosen.all_distinct(id => id) { result.all_distinct(hit => hit) }
+
   var merged = List<Hit>()
-  for detector in chosen {
-    for time in detectors[detector].between(from, to) { merged.push(Hit { time, detector }) }
+  for done, detector in chosen {
+    invariant every hit: Hit {
+      merged.has(hit)
+        == (was_read(detectors, hit) and chosen[..done].has(hit.detector) and from <= hit.time < to)
+    }
+
+    invariant if chosen.all_distinct(id => id) { merged.all_distinct(hit => hit) }
+
+    spec before = merged
+    times = detectors[detector].between(from, to)
+    for at, time in times {
+      invariant every hit: Hit {
+        merged.has(hit)
+          == (before.has(hit) or (hit.detector == detector and times[..at].has(hit.time)))
+      }
+
+      invariant if chosen.all_distinct(id => id) { merged.all_distinct(hit => hit) }
+
+      merged.push(Hit { time, detector })
+    }
   }
 
   merged.sort_by_int(hit => hit.time)
