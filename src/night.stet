@@ -2,9 +2,9 @@
 //
 // Files are written at their own pace, so a hit can arrive after its interval has been counted.
 // Rather than wait for it or drop it, the night is worked out again from that interval on.
-import ./hits { HitTimes }
+import ./hits { Hit, HitTimes, was_read }
 import ./pressure { Barometer, Reading }
-import ./showers { Rule, ShowerLog }
+import ./showers { Rule, Shower, ShowerLog }
 import ./sky { History, Verdict }
 import ./station { DetectorId, Station }
 import ./tally { Tally }
@@ -32,6 +32,15 @@ pub type Night {
   stale_from: Int? = none,
 }
   claim @tallies.size == @verdicts.size
+  claim @log.rule == Rule.of(@station)
+  // Each of a shower's detectors had a hit during it, and hasn't been removed.
+  claim every shower in @log.showers, id in shower.detectors {
+    @kept.has(id) and had_hit_during(@detectors, id, shower)
+  }
+
+spec fn had_hit_during(detectors: [HitTimes], id: DetectorId, shower: Shower) -> Bool {
+  id < detectors.size and any time in detectors[id].times { shower.start <= time <= shower.end }
+}
 
 pub fn Night.new(station: Station) -> Night {
   Night {
@@ -43,8 +52,14 @@ pub fn Night.new(station: Station) -> Night {
   }
 }
 
-// This and the next two take effect at the next `update`.
+// After this or either of the next two, call `update`.
 pub fn Night.add_hits(edit self, id: DetectorId, arrived: [Time]) {
+  // The hits go to that detector and no other, even if it has been removed.
+  claim @kept == old @kept and every hit: Hit {
+    was_read(@detectors, hit)
+      == (was_read(old @detectors, hit) or (hit.detector == id and arrived.has(hit.time)))
+  }
+
   if arrived.is_empty() { return }
   @detectors[id].add(arrived)
 
@@ -63,7 +78,13 @@ pub fn Night.add_readings(edit self, arrived: [Reading]) {
 // Removes a detector from the whole night, or puts it back.
 pub fn Night.toggle(edit self, id: DetectorId) {
   require id < @detectors.size
+  claim every other: DetectorId {
+    @kept.has(other) == ((old @kept).has(other) != (other == id))
+  }
 
+  claim @detectors == old @detectors
+
+  @forget_from(0)
   if @kept.has(id) { @kept.retain(other => other != id) } else { @kept = (@kept + [id]).sorted() }
   @mark_stale(0)
 }
@@ -77,6 +98,8 @@ fn Night.interval_start(self, at: Int) -> Int { at - at.floor_mod(@station.inter
 
 // Brings the showers, the tallies and the verdicts up to date.
 pub fn Night.update(edit self) {
+  claim @kept == old @kept and @detectors == old @detectors
+
   stale_from = @stale_from.take() else return
   before = replace(edit @extent, @find_extent())
   extent = @extent else return @forget_from(0)

@@ -129,4 +129,9 @@ pub fn ShowerLog.start_of_shower_at(self, time: Time) -> Time? {
 }
 
 // Forgets the showers that start at `at` or later, so that they can be searched for again.
-pub fn ShowerLog.forget_from(edit self, at: Int) { @showers.truncate(@position_of(at)) }
+pub fn ShowerLog.forget_from(edit self, at: Int) {
+  claim @rule == old @rule and (old @showers).starts_with(@showers)
+  claim every i, shower in old @showers { (i < @showers.size) == (shower.start < at) }
+
+  @showers.truncate(@position_of(at))
+}
