@@ -2,6 +2,8 @@
 //
 // The earliest hit that's in no shower opens a window. If enough different detectors fire within
 // it, all the hits in the window are one shower. Otherwise the next hit opens a window.
+part proofs/showers
+
 import ./hits { Hit, in_order }
 import ./station { DetectorId, MinDetectors, Station, WindowNs }
 import ./times { Time }
@@ -35,11 +37,34 @@ spec fn are_different(detectors: [DetectorId]) -> Bool {
   every i in 0..detectors.size, j in i + 1..detectors.size { detectors[i] != detectors[j] }
 }
 
-// Each of the shower's detectors really had a hit during it.
+// The different detectors that have a hit from `start` up to and including `end`.
+pub spec fn fired(hits: [Hit], start: Int, end: Int) -> [DetectorId] {
+  claim are_different(result)
+  claim every id: DetectorId {
+    result.has(id) == any hit in hits { hit.detector == id and start <= hit.time <= end }
+  }
+
+  last = hits.last() else return []
+  before = fired(hits[..hits.size - 1], start, end)
+  is_new = start <= last.time <= end and not before.has(last.detector)
+  if is_new { before + [last.detector] } else { before }
+}
+
+// Whether enough different detectors fire in the window from `start`.
+pub spec fn has_enough(hits: [Hit], rule: Rule, start: Int) -> Bool {
+  fired(hits, start, start + rule.window).size >= rule.min_detectors
+}
+
+// Whether a shower starts at this nanosecond, unless it's part of an earlier one.
+pub spec fn opens(hits: [Hit], rule: Rule, at: Int) -> Bool {
+  (any hit in hits { hit.time == at }) and has_enough(hits, rule, at)
+}
+
+// The shower lists just the detectors that had a hit during it.
 spec fn is_borne_out(shower: Shower, hits: [Hit]) -> Bool {
-  every detector in shower.detectors {
-    any hit in hits {
-      hit.detector == detector and shower.start <= hit.time <= shower.end
+  every id: DetectorId {
+    shower.detectors.has(id) == any hit in hits {
+      hit.detector == id and shower.start <= hit.time <= shower.end
     }
   }
 }
@@ -57,30 +82,94 @@ pub fn ShowerLog.new(rule: Rule) -> ShowerLog { ShowerLog { rule } }
 pub fn ShowerLog.search(edit self, hits: [Hit], limit: Int) {
   proved require in_order(hits)
   claim @rule == old @rule and @showers.starts_with(old @showers)
-  claim every i in old @showers.size..@showers.size { is_borne_out(@showers[i], hits) }
+  claim every i in old @showers.size..@showers.size {
+    @showers[i].start < limit
+      and opens(hits, @rule, @showers[i].start)
+      and is_borne_out(@showers[i], hits)
+  }
 
+  // No shower is missed.
+  claim every hit in hits {
+    if hit.time < limit and has_enough(hits, @rule, hit.time) {
+      is_accounted_for(hit.time, old @showers, @showers)
+    }
+  }
+
+  spec earlier = @showers
   for at, first in hits {
+    invariant @rule == old @rule and @showers.starts_with(earlier)
+    invariant every i in earlier.size..@showers.size {
+      @showers[i].start < limit
+        and opens(hits, @rule, @showers[i].start)
+        and is_borne_out(@showers[i], hits)
+        and at > 0
+        and @showers[i].start <= hits[at - 1].time
+    }
+
+    invariant every i in 0..at {
+      if has_enough(hits, @rule, hits[i].time) { is_accounted_for(hits[i].time, earlier, @showers) }
+    }
+
     if first.time >= limit { break }
     if @showers.last() is some(last) and first.time <= last.end { continue }
     if shower_opened_by(hits, at, @rule) is some(shower) { @showers.push(shower) }
   }
 }
 
+// A hit at this time is in one of the showers `after` a search, or was passed over by it.
+spec fn is_accounted_for(time: Int, before: [Shower], after: [Shower]) -> Bool {
+  (before.last() is some(last) and time <= last.end)
+    or any shower in after { shower.start <= time <= shower.end }
+}
+
 fn shower_opened_by(hits: [Hit], at: Size, rule: Rule) -> Shower? {
   proved require at < hits.size and in_order(hits)
   claim if result is some(shower) {
-    shower.start == hits[at].time and follows(shower, rule) and is_borne_out(shower, hits)
+    shower.start == hits[at].time and follows(shower, rule) and has_enough(hits, rule, shower.start)
   }
 
-  if not is_crowded(hits, at, rule) { return none }
+  // It doesn't look back at hits of the same nanosecond, which have had their turn.
+  claim if at == 0 or hits[at - 1].time < hits[at].time {
+    if result is some(shower) {
+      is_borne_out(shower, hits)
+    } else {
+      not has_enough(hits, rule, hits[at].time)
+    }
+  }
+
+  spec is_first = at == 0 or hits[at - 1].time < hits[at].time
+  spec all = fired(hits, hits[at].time, hits[at].time + rule.window)
+  if not is_crowded(hits, at, rule) {
+    prove if is_first { all.size < rule.min_detectors } by {
+      no_more_detectors_than_hits(
+        hits,
+        rule,
+        hits[at].time,
+        at,
+        min(at + rule.min_detectors - 1, hits.size),
+      )
+    }
+
+    return none
+  }
+
   start = hits[at].time
   end = start + rule.window
   var detectors = List<DetectorId>()
   for next in at..hits.size {
+    invariant are_different(detectors)
+    invariant every id in detectors {
+      any i in at..next { hits[i].detector == id }
+    }
+
+    invariant every i in at..next { hits[i].time <= end and detectors.has(hits[i].detector) }
+
     if hits[next].time > end { break }
     detectors.push_unique(hits[next].detector)
   }
 
+  proof pigeonhole(detectors, id => id, all)
+  prove if is_first { all.size <= detectors.size } by { pigeonhole(all, id => id, detectors) }
   if detectors.size < rule.min_detectors { return none }
   Shower { start, end, detectors }
 }
