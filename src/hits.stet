@@ -47,6 +47,15 @@ pub spec fn in_order(hits: [Hit]) -> Bool {
   every i in 0..hits.size, j in i..hits.size { hits[i].time <= hits[j].time }
 }
 
+// The hits that the chosen detectors had.
+pub spec fn of_detectors(hits: [Hit], chosen: [DetectorId]) -> [Hit] {
+  claim every hit: Hit {
+    result.has(hit) == (hits.has(hit) and chosen.has(hit.detector))
+  }
+
+  hits.filter(hit => chosen.has(hit.detector))
+}
+
 // Whether this hit is in its detector's list.
 pub spec fn was_read(detectors: [HitTimes], hit: Hit) -> Bool {
   hit.detector < detectors.size and detectors[hit.detector].times.has(hit.time)

@@ -4,7 +4,7 @@
 // both sides of a comparison are searched again, with just the detectors that are sound now.
 import math
 import ./hits { Hit, in_order }
-import ./showers { Rule, ShowerLog }
+import ./showers { Rule }
 import ./station { DetectorId, Station }
 import ./statistics { Count, Trend }
 import ./tally { Tally }
@@ -57,9 +57,7 @@ fn count(station: Station, chosen: [DetectorId], hits: [Hit], to: Int) -> Counts
 fn count_showers(rule: Rule, chosen: [DetectorId], hits: [Hit], to: Int) -> Size {
   proved require in_order(hits)
 
-  var log = ShowerLog.new(rule)
-  log.search(hits.filter(hit => chosen.has(hit.detector)), to)
-  log.showers.size
+  showers.count(hits.filter(hit => chosen.has(hit.detector)), rule, to)
 }
 
 // The trend of the shower rate, and what it would be without each of the station's detectors.

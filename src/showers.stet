@@ -4,7 +4,7 @@
 // it, all the hits in the window are one shower. Otherwise the next hit opens a window.
 part proofs/showers
 
-import ./hits { Hit, in_order }
+import ./hits { Hit, in_order, of_detectors }
 import ./station { DetectorId, MinDetectors, Station, WindowNs }
 import ./times { Time }
 
@@ -66,6 +66,19 @@ spec fn is_borne_out(shower: Shower, hits: [Hit]) -> Bool {
     shower.detectors.has(id) == any hit in hits {
       hit.detector == id and shower.start <= hit.time <= shower.end
     }
+  }
+}
+
+// How many showers start from `from` up to `to`, going a nanosecond at a time.
+pub spec fn shower_count(hits: [Hit], rule: Rule, from: Int, to: Int) -> Int {
+  claim result >= 0
+  decreases max(to - from, 0)
+
+  if from >= to { return 0 }
+  if opens(hits, rule, from) {
+    1 + shower_count(hits, rule, from + rule.window + 1, to)
+  } else {
+    shower_count(hits, rule, from + 1, to)
   }
 }
 
@@ -183,15 +196,55 @@ fn is_crowded(hits: [Hit], at: Size, rule: Rule) -> Bool {
     and hits[at + rule.min_detectors - 1].time - hits[at].time <= rule.window
 }
 
+// How many showers start before `limit`.
+pub fn count(hits: [Hit], rule: Rule, limit: Int) -> Size {
+  proved require in_order(hits)
+  claim result == shower_count(hits, rule, 0, limit)
+
+  var log = ShowerLog.new(rule)
+  log.search(hits, limit)
+  proof all_are_counted(log.showers, hits, rule, 0, limit)
+  log.showers.size
+}
+
+// `kept` has none but these hits, and has all those of each window in which enough detectors fire.
+pub spec fn are_candidates(kept: [Hit], hits: [Hit], rule: Rule) -> Bool {
+  (every hit in kept { hits.has(hit) }) and every opener in hits, hit in hits {
+    if opener.time <= hit.time <= opener.time + rule.window
+        and has_enough(hits, rule, opener.time) {
+      kept.has(hit)
+    }
+  }
+}
+
 // Leaves out hits that can't be in a shower, whichever detectors are later ignored.
 pub fn candidates(hits: [Hit], rule: Rule) -> List<Hit> {
   proved require in_order(hits)
-  claim in_order(result)
+  claim in_order(result) and are_candidates(result, hits, rule)
 
   var kept = List<Hit>(), keep_before = 0
   for at, hit in hits {
+    invariant every other in kept { hits[..at].has(other) }
+    invariant every first in 0..at {
+      if starts_crowd(hits, rule, first) { first + rule.min_detectors <= keep_before }
+    }
+
+    invariant keep_before <= at + rule.min_detectors
+    invariant every first in 0..at, i in first..at {
+      if starts_crowd(hits, rule, first) and i < first + rule.min_detectors { kept.has(hits[i]) }
+    }
+
     if is_crowded(hits, at, rule) { keep_before = at + rule.min_detectors }
     if at < keep_before { kept.push(hit) }
+  }
+
+  prove every opener in hits, i, hit in hits {
+    if opener.time <= hit.time <= opener.time + rule.window
+        and has_enough(hits, rule, opener.time) {
+      kept.has(hit)
+    }
+  } by {
+    is_in_a_crowd(hits, rule, opener.time, i)
   }
 
   kept
