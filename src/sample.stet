@@ -2,8 +2,10 @@
 //
 // An array with a dead detector sees fewer showers, and one with a noisy detector sees more. So
 // both sides of a comparison are searched again, with just the detectors that are sound now.
+part proofs/sample
+
 import math
-import ./hits { Hit, in_order }
+import ./hits { Hit, in_order, of_detectors }
 import ./showers { Rule }
 import ./station { DetectorId, Station }
 import ./statistics { Count, Trend }
@@ -18,9 +20,21 @@ const max_history = 60
 // The showers that some detectors saw, and how many they'd have seen without each of the station's.
 data Counts { all: Size, without: List<Size> }
 
+// How many showers the chosen detectors saw before `to`. No other detector's hits come into it.
+pub spec fn showers_seen(hits: [Hit], chosen: [DetectorId], rule: Rule, to: Int) -> Int {
+  showers.shower_count(of_detectors(hits, chosen), rule, 0, to)
+}
+
+spec fn are_right(counts: Counts, hits: [Hit], chosen: [DetectorId], rule: Rule, to: Int) -> Bool {
+  counts.all == showers_seen(hits, chosen, rule, to) and every left_out, count in counts.without {
+    count == showers_seen(hits, chosen.filter(id => id != left_out), rule, to)
+  }
+}
+
 // What the detectors that were sound for a whole interval saw in it.
 pub type Sample {
-  detectors: List<DetectorId>,
+  rule: Rule,
+  pub readonly detectors: List<DetectorId>,
   // Just those of their hits that could be part of a shower.
   hits: List<Hit>,
   to: Int,
@@ -28,34 +42,66 @@ pub type Sample {
   counts: Counts,
 }
   claim in_order(@hits)
+  claim are_right(@counts, @hits, @detectors, @rule, @to)
+
+spec fn Sample.showers_seen_by(self, chosen: [DetectorId]) -> Int {
+  showers_seen(@hits, chosen, @rule, @to)
+}
+
+// For any choice among its detectors, the sample has as many showers as these raw hits do.
+pub spec fn Sample.stands_for(self, merged: [Hit], rule: Rule, to: Int) -> Bool {
+  every chosen: List<DetectorId> {
+    if chosen.all(id => @detectors.has(id)) {
+      @showers_seen_by(chosen) == showers_seen(merged, chosen, rule, to)
+    }
+  }
+}
 
 // `merged` has the interval's hits, and those of one window more.
 pub fn Sample.new(station: Station, sound: [DetectorId], tally: Tally, merged: [Hit]) -> Sample {
   proved require in_order(merged)
+  claim result.detectors == sound and result.stands_for(merged, Rule.of(station), tally.to)
 
-  hits = showers.candidates(merged, Rule.of(station)).filter(hit => sound.has(hit.detector))
+  rule = Rule.of(station)
+  candidates = showers.candidates(merged, rule)
+  hits = candidates.filter(hit => sound.has(hit.detector))
+  prove every chosen: List<DetectorId> {
+    if chosen.all(id => sound.has(id)) {
+      showers_seen(hits, chosen, rule, tally.to) == showers_seen(merged, chosen, rule, tally.to)
+    }
+  } by {
+    prove of_detectors(hits, chosen) == of_detectors(candidates, chosen) by {
+      choosing_twice(candidates, sound, chosen)
+    }
+
+    showers.candidates_lose_no_shower(candidates, merged, rule, chosen, tally.to)
+  }
+
   Sample {
+    rule,
     detectors: sound,
     to: tally.to,
     exposure: times.in_seconds(station.interval()) / tally.factors.showers,
-    counts: count(station, sound, hits, tally.to),
+    counts: count(station.detectors.size, rule, sound, hits, tally.to),
     hits,
   }
 }
 
-fn count(station: Station, chosen: [DetectorId], hits: [Hit], to: Int) -> Counts {
+fn count(station_size: Size, rule: Rule, chosen: [DetectorId], hits: [Hit], to: Int) -> Counts {
   proved require in_order(hits)
+  claim are_right(result, hits, chosen, rule, to)
 
   Counts {
-    all: count_showers(Rule.of(station), chosen, hits, to),
-    without: List.filled_by(station.detectors.size, left_out => {
-      count_showers(Rule.of(station), chosen.filter(id => id != left_out), hits, to)
+    all: count_showers(rule, chosen, hits, to),
+    without: List.filled_by(station_size, left_out => {
+      count_showers(rule, chosen.filter(id => id != left_out), hits, to)
     }),
   }
 }
 
 fn count_showers(rule: Rule, chosen: [DetectorId], hits: [Hit], to: Int) -> Size {
   proved require in_order(hits)
+  claim result == showers_seen(hits, chosen, rule, to)
 
   showers.count(hits.filter(hit => chosen.has(hit.detector)), rule, to)
 }
@@ -63,8 +109,31 @@ fn count_showers(rule: Rule, chosen: [DetectorId], hits: [Hit], to: Int) -> Size
 // The trend of the shower rate, and what it would be without each of the station's detectors.
 pub data Trends { all: Trend, without: List<Trend> }
 
+// The trend of the showers that the chosen detectors saw, now and in the latest of the earlier
+// samples that have all of this one's detectors.
+pub spec fn Sample.trend_seen_by(
+  self,
+  chosen: [DetectorId],
+  station: Station,
+  earlier: [read Sample],
+) -> Trend {
+  usable = earlier.filter(other => @detectors.all(id => other.detectors.has(id)))
+  if @detectors.size < station.min_detectors or usable.size < min_history { return :unknown }
+  recent = usable[max(usable.size - max_history, 0)..]
+  seen = @showers_seen_by(chosen)
+  usual = recent.sum(other => other.showers_seen_by(chosen))
+  if not (0 <= seen <= Int.max_value() and 0 <= usual <= Int.max_value()) { return :unknown }
+  @trend(station, seen, usual, total_exposure(recent))
+}
+
 // `earlier` has the samples of calm intervals, oldest first.
 pub fn Sample.trends(self, station: Station, earlier: [read Sample]) -> Trends {
+  claim result.all == @trend_seen_by(@detectors, station, earlier)
+  claim result.without.size == station.detectors.size
+  claim every left_out, trend in result.without {
+    trend == @trend_seen_by(@detectors.filter(id => id != left_out), station, earlier)
+  }
+
   size = station.detectors.size
   usable = earlier.filter(other => @detectors.all(id => other.detectors.has(id)))
   if @detectors.size < station.min_detectors or usable.size < min_history {
@@ -72,18 +141,49 @@ pub fn Sample.trends(self, station: Station, earlier: [read Sample]) -> Trends {
   }
 
   recent = usable.last_items(max_history)
-  exposure = math.sum_of(recent, other => other.exposure)
-  usual = recent.map(other => other.counts_with(station, @detectors))
-  Trends {
-    all: @trend(station, @counts.all, usual.sum(counts => counts.all), exposure),
-    without: List.filled_by(size, id => {
-      @trend(station, @counts.without[id], usual.sum(counts => counts.without[id]), exposure)
-    }),
+  exposure = total_exposure(recent)
+  usual = recent.map(other => other.counts_with(size, @detectors))
+  all = @trend(station, @counts.all, usual.sum(counts => counts.all), exposure)
+  without = List.filled_by(size, id => {
+    @trend(station, @counts.without[id], total_without(usual, id), exposure)
+  })
+
+  prove identical(recent, usable[max(usable.size - max_history, 0)..])
+  prove every i in 0..recent.size {
+    are_right(usual[i], recent[i].hits, @detectors, recent[i].rule, recent[i].to)
   }
+
+  proof totals_are_right(usual, recent, @detectors, 0)
+  prove all == @trend_seen_by(@detectors, station, earlier)
+  prove every left_out in 0..size {
+    without[left_out] == @trend_seen_by(@detectors.filter(id => id != left_out), station, earlier)
+  } by {
+    totals_are_right(usual, recent, @detectors, left_out)
+    others = @detectors.filter(id => id != left_out)
+    prove identical(
+      without[left_out],
+      @trend(station, @counts.without[left_out], total_without(usual, left_out), exposure),
+    )
+    prove @counts.without[left_out] == @showers_seen_by(others)
+    prove total_without(usual, left_out) == recent.sum(other => other.showers_seen_by(others))
+  }
+
+  Trends { all, without }
 }
 
-fn Sample.counts_with(self, station: Station, chosen: [DetectorId]) -> Counts {
-  if chosen == @detectors { @counts } else { count(station, chosen, @hits, @to) }
+fn total_without(usual: [Counts], left_out: Size) -> Int {
+  claim usual.all(counts => left_out < counts.without.size)
+  claim result == usual.sum(counts => counts.without.get(left_out) else 0)
+
+  usual.sum(counts => counts.without[left_out])
+}
+
+fn total_exposure(samples: [read Sample]) -> F64 { math.sum_of(samples, sample => sample.exposure) }
+
+fn Sample.counts_with(self, station_size: Size, chosen: [DetectorId]) -> Counts {
+  claim are_right(result, @hits, chosen, @rule, @to)
+
+  if chosen == @detectors { @counts } else { count(station_size, @rule, chosen, @hits, @to) }
 }
 
 fn Sample.trend(self, station: Station, seen: Int, usual: Int, usual_exposure: F64) -> Trend {
