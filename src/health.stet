@@ -1,4 +1,6 @@
 // Judges each detector by its own past, and by what the others are doing.
+part proofs/health
+
 import math { pi }
 import ./station { DetectorId, Station }
 import ./statistics { Count, Trend }
@@ -29,6 +31,11 @@ fn Comparison.trend(self, scale: F64) -> Trend {
   statistics.trend(@now, Count { ..@usual, exposure: @usual.exposure / scale }, @unseen_pause)
 }
 
+// How a detector's hit rate compares with its usual one.
+pub fn own_trend(station: Station, id: DetectorId, now: Tally, earlier: [Tally]) -> Trend {
+  (compare(station, id, now, earlier) else return :unknown).trend(1.0)
+}
+
 // Returns a checkup for each of the station's detectors.
 pub fn check_all(
   station: Station,
@@ -36,6 +43,13 @@ pub fn check_all(
   now: Tally,
   earlier: [Tally],
 ) -> List<Checkup> {
+  claim result.size == now.detectors.size
+  claim every id, checkup in result {
+    (checkup.health is :removed) == not kept.has(id)
+      and checkup.trend
+        == if kept.has(id) { own_trend(station, id, now, earlier) } else { :unknown }
+  }
+
   comparisons = List.filled_by(now.detectors.size, id => {
     if kept.has(id) { compare(station, id, now, earlier) } else { none }
   })
@@ -64,7 +78,7 @@ fn check(own: Comparison, other_ratios: [F64]) -> Checkup {
 fn compare(station: Station, id: DetectorId, now: Tally, earlier: [Tally]) -> Comparison? {
   Comparison {
     now: try hit_count(now, id),
-    usual: try usual_count(id, now, earlier),
+    usual: try usual_count(earlier_counts(id, now, earlier)),
     unseen_pause: F64(station.silence()) / F64(now.detectors[id].working_time),
   }
 }
@@ -79,12 +93,17 @@ fn hit_count(tally: Tally, id: DetectorId) -> Count? {
   }
 }
 
-// The usual rate is a median, so that a spell of noise doesn't shift it.
-fn usual_count(id: DetectorId, now: Tally, earlier: [Tally]) -> Count? {
-  counts = earlier.filter_map(tally => {
-    if tally.is_comparable_with(now) { hit_count(tally, id) } else { none }
-  })
+// Its counts in those of the earlier intervals that can be compared with this one.
+fn earlier_counts(id: DetectorId, now: Tally, earlier: [Tally]) -> List<Count> {
+  earlier.filter_map(tally => comparable_count(id, now, tally))
+}
 
+fn comparable_count(id: DetectorId, now: Tally, earlier: Tally) -> Count? {
+  if earlier.is_comparable_with(now) { hit_count(earlier, id) } else { none }
+}
+
+// The usual rate is a median, so that a spell of noise doesn't shift it.
+fn usual_count(counts: [Count]) -> Count? {
   if counts.size < min_history { return none }
   rate = try statistics.median(counts.map(count => count.rate()))
 

@@ -1,0 +1,44 @@
+// Why one detector can't move another's trend.
+part of health
+
+// Two tallies are of the same time and pressure, and have the same row for this detector.
+spec fn agree_on(id: DetectorId, one: Tally, other: Tally) -> Bool {
+  id < one.detectors.size
+    and id < other.detectors.size
+    and one.detectors[id] == other.detectors[id]
+    and (one.from, one.to) == (other.from, other.to)
+    and identical(one.hpa, other.hpa)
+    and identical(one.factors, other.factors)
+}
+
+// A detector's trend is the same whatever the other detectors count, now or earlier.
+pub proof fn trend_ignores_other_detectors(
+  station: Station,
+  id: DetectorId,
+  now: Tally,
+  earlier: [Tally],
+  other_now: Tally,
+  other_earlier: [Tally],
+) {
+  require agree_on(id, now, other_now) and earlier.size == other_earlier.size
+  require every i in 0..earlier.size { agree_on(id, earlier[i], other_earlier[i]) }
+  claim if own_trend(station, id, now, earlier) returns one {
+    if own_trend(station, id, other_now, other_earlier) returns other { one == other }
+  }
+
+  same_counts(id, now, earlier, other_now, other_earlier)
+}
+
+proof fn same_counts(
+  id: DetectorId,
+  now: Tally,
+  earlier: [Tally],
+  other_now: Tally,
+  other_earlier: [Tally],
+) {
+  require agree_on(id, now, other_now) and earlier.size == other_earlier.size
+  require every i in 0..earlier.size { agree_on(id, earlier[i], other_earlier[i]) }
+  claim if earlier_counts(id, now, earlier) returns one {
+    if earlier_counts(id, other_now, other_earlier) returns other { identical(one, other) }
+  }
+}
