@@ -2,6 +2,7 @@
 import ./health { Checkup }
 import ./hits { Hit, in_order }
 import ./sample { Sample, Trends }
+import ./showers { Rule }
 import ./station { DetectorId, MinDetectors, Station }
 import ./statistics { Direction, Trend }
 import ./tally { Tally }
@@ -36,11 +37,22 @@ spec fn stands_without(evidence: Evidence, suspect: Int, direction: Direction) -
     or any other, trend in evidence.hits { other != suspect and trend == :moved(direction) }
 }
 
+spec fn most_moved(trends: [Trend], at_least: Int, direction: Direction) -> Bool {
+  moved = trends.count(trend => trend == :moved(direction))
+  moved >= at_least and moved > trends.count(trend => trend is :moved(_) | :steady) - moved
+}
+
 fn decide(evidence: Evidence) -> Sky {
   // One detector alone is never a change in the sky, and nor is what may be the weather.
   claim if result is :changed(direction, _) {
     evidence.has_pressure
       and every suspect in 0..evidence.hits.size { stands_without(evidence, suspect, direction) }
+  }
+
+  // The hit rates show a change just when most of those that are known have moved the same way.
+  claim every direction: Direction {
+    (result == :changed(direction, :hits))
+      == (evidence.has_pressure and most_moved(evidence.hits, evidence.min_detectors, direction))
   }
 
   // A change that every detector sees is always reported.
@@ -59,6 +71,7 @@ fn decide(evidence: Evidence) -> Sky {
     result is :changed(_, _)
   }
 
+  proof most_cannot_go_both_ways(evidence.hits)
   if common_direction(evidence) is some(direction) {
     if not evidence.has_pressure { return :unclear(direction, :no_pressure) }
     return :changed(direction, :hits)
@@ -90,8 +103,21 @@ fn common_direction(evidence: Evidence) -> Direction? {
 
 fn known_count(trends: [Trend]) -> Size { trends.count(trend => trend is not :unknown) }
 
+proof fn most_cannot_go_both_ways(trends: [Trend]) {
+  claim trends.count(trend => trend is not :unknown)
+    == trends.count(trend => trend is :moved(_) | :steady)
+  claim trends.count(trend => trend == :moved(:rose))
+      + trends.count(trend => trend == :moved(:fell))
+    <= trends.count(trend => trend is not :unknown)
+}
+
 // The intervals before the one that's being judged, oldest first.
 pub data History { tallies: [Tally], verdicts: [Verdict] } where tallies.size == verdicts.size
+
+spec fn was_sound(station: Station, now: Tally, checkups: [Checkup], id: DetectorId) -> Bool {
+  checkups.get(id)?.health is some(:ok | :learning)
+    and now.detectors.get(id)?.working_time == station.interval()
+}
 
 // Judges an interval that's over. `merged` has its hits, and those of one window more.
 pub fn judge(
@@ -102,6 +128,63 @@ pub fn judge(
   history: History,
 ) -> Verdict {
   proved require in_order(merged)
+
+  // There's a verdict on the sky just when at least half of the interval was live.
+  claim (result.sky is :too_few_detectors) == (2 * now.live_time < now.to - now.from)
+  claim (result.sample is none) == (result.sky is :too_few_detectors)
+    and result.sky is not :counting
+
+  // A detector's trend is its own, and a removed one has none.
+  claim result.checkups.size == now.detectors.size and every id, checkup in result.checkups {
+    checkup.trend
+      == if kept.has(id) { health.own_trend(station, id, now, history.tallies) } else { :unknown }
+  }
+
+  // Showers are compared by the raw hits of just the detectors that were sound all through.
+  claim if result.sample is some(sample) {
+    sample.stands_for(merged, Rule.of(station), now.to) and every id: DetectorId {
+      sample.detectors.has(id) == (kept.has(id) and was_sound(station, now, result.checkups, id))
+    }
+  }
+
+  // Whichever detector is suspected, a change shows in another's hits, or in the others' showers.
+  claim if result.sky is :changed(direction, _) {
+    now.hpa is not none
+      and result.sample is some(sample)
+      and every suspect in 0..station.detectors.size {
+        (any other, checkup in result.checkups {
+          other != suspect and checkup.trend == :moved(direction)
+        })
+          or sample.trend_seen_by(
+            sample.detectors.filter(id => id != suspect),
+            station,
+            calm_samples(history, now),
+          ) == :moved(direction)
+      }
+  }
+
+  // Given a pressure reading, a change in most of the hit rates is reported, and no other in them.
+  claim every direction: Direction {
+    (result.sky == :changed(direction, :hits))
+      == (now.hpa is not none
+        and result.sample is not none
+        and most_moved(
+          result.checkups.map(checkup => checkup.trend),
+          station.min_detectors,
+          direction,
+        ))
+  }
+
+  // So is a change in the showers that's there without any one detector.
+  claim if now.hpa is not none and result.sample is some(sample) {
+    calm = calm_samples(history, now)
+    trend = sample.trend_seen_by(sample.detectors, station, calm)
+    if trend is :moved(_) and every suspect in 0..station.detectors.size {
+      sample.trend_seen_by(sample.detectors.filter(id => id != suspect), station, calm) == trend
+    } {
+      result.sky is :changed(_, _)
+    }
+  }
 
   checkups = health.check_all(station, kept, now, history.tallies)
   if not now.is_mostly(now.live_time) { return Verdict { sky: :too_few_detectors, checkups } }
@@ -123,6 +206,16 @@ pub fn judge(
 
 // A burst mustn't become part of what's usual, or its end would be reported as a fall.
 fn calm_samples(history: History, now: Tally) -> List<read Sample> {
+  // Each is of a calm interval, and is corrected for pressure just if this one is.
+  claim every sample in result {
+    any at, verdict in history.verdicts {
+      verdict.sample is some(own)
+        and identical(own, sample)
+        and verdict.sky is :steady | :learning
+        and (history.tallies[at].hpa is none) == (now.hpa is none)
+    }
+  }
+
   var calm = List<read Sample>()
   for at, verdict in history.verdicts {
     if verdict.sky is :steady | :learning
