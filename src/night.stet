@@ -2,12 +2,14 @@
 //
 // Files are written at their own pace, so a hit can arrive after its interval has been counted.
 // Rather than wait for it or drop it, the night is worked out again from that interval on.
+part proofs/night
+
 import ./hits { Hit, HitTimes, was_read }
 import ./pressure { Barometer, Reading }
 import ./showers { Rule, Shower, ShowerLog }
 import ./sky { History, Verdict }
 import ./station { DetectorId, Station }
-import ./tally { Tally }
+import ./tally { Tally, is_live }
 import ./times { Time }
 import ./uptime
 
@@ -37,6 +39,39 @@ pub type Night {
   claim every shower in @log.showers, id in shower.detectors {
     @kept.has(id) and had_hit_during(@detectors, id, shower)
   }
+  // The intervals are whole ones, in order, within the night.
+  claim if @extent is some(extent) { extent.from >= 0 }
+  claim every tally in @tallies {
+    tally.to == tally.from + @station.interval()
+      and tally.from.floor_mod(@station.interval()) == 0
+      and @extent is some(extent)
+      and extent.from <= tally.from
+  }
+  claim every i in 0..@tallies.size, j in i + 1..@tallies.size {
+    @tallies[i].to <= @tallies[j].from
+  }
+  // Each is counted right for all the hits so far, unless it's waiting for the next update.
+  claim every tally in @tallies {
+    (@stale_from is some(stale_from) and stale_from < tally.to)
+      or is_counted_right(tally, @station, @detectors, @kept, @log.showers)
+  }
+
+// Its live time is when enough detectors were working, and it has just the showers of that time.
+spec fn is_counted_right(
+  counted: Tally,
+  station: Station,
+  detectors: [HitTimes],
+  kept: [DetectorId],
+  found: [Shower],
+) -> Bool {
+  opaque
+
+  counted.live_time
+      == range_list(counted.from, counted.to).count(at => is_live(station, detectors, kept, at))
+    and counted.showers == found.count(shower => {
+      counted.from <= shower.start < counted.to and is_live(station, detectors, kept, shower.start)
+    })
+}
 
 spec fn had_hit_during(detectors: [HitTimes], id: DetectorId, shower: Shower) -> Bool {
   id < detectors.size and any time in detectors[id].times { shower.start <= time <= shower.end }
@@ -61,13 +96,24 @@ pub fn Night.add_hits(edit self, id: DetectorId, arrived: [Time]) {
   }
 
   if arrived.is_empty() { return }
-  @detectors[id].add(arrived)
 
   // A hit from before the night can only matter by moving the night's start, which every update
   // looks for. So a clock that has gone back to 1970 doesn't have the whole night redone each time.
   start = @extent?.from else 0
   relevant = arrived.filter(time => time + @reach() >= start)
   @mark_stale((relevant.min() else Int.max_value()) - @reach())
+  spec before = @detectors
+  spec reach = @reach()
+  @detectors[id].add(arrived)
+  prove every tally in @tallies {
+    (@stale_from is some(stale_from) and stale_from < tally.to)
+      or is_counted_right(tally, @station, @detectors, @kept, @log.showers)
+  } by {
+    if not (@stale_from is some(stale_from) and stale_from < tally.to) {
+      prove every time in arrived { time + reach < tally.from or time - reach >= tally.to }
+      far_hits_change_nothing(tally, @station, before, @detectors, @kept, @log.showers, id, arrived)
+    }
+  }
 }
 
 pub fn Night.add_readings(edit self, arrived: [Reading]) {
@@ -94,26 +140,37 @@ fn Night.mark_stale(edit self, from: Int) { @stale_from = min(@stale_from else f
 // How far away in time a hit can make a difference, to a shower or to who was working.
 fn Night.reach(self) -> Int { max(@station.silence(), @station.window_ns) }
 
-fn Night.interval_start(self, at: Int) -> Int { at - at.floor_mod(@station.interval()) }
+fn Night.interval_start(self, at: Int) -> Int {
+  claim result <= at < result + @station.interval() and result.floor_mod(@station.interval()) == 0
+
+  at - at.floor_mod(@station.interval())
+}
 
 // Brings the showers, the tallies and the verdicts up to date.
 pub fn Night.update(edit self) {
   claim @kept == old @kept and @detectors == old @detectors
 
-  stale_from = @stale_from.take() else return
-  before = replace(edit @extent, @find_extent())
-  extent = @extent else return @forget_from(0)
+  claim @stale_from is none
 
-  var from = extent.from
-  if before is some(earlier) and earlier.from == extent.from {
+  stale_from = @stale_from else return
+  found = @find_extent()
+  var from = 0
+  if @extent is some(earlier) and found is some(extent) and earlier.from == extent.from {
     unfinished_from = min(earlier.latest, extent.latest) - @reach()
-    from = max(from, @interval_start(min(stale_from, unfinished_from)))
-    @forget_from(from)
-  } else {
-    @forget_from(0)
+    from = @interval_start(min(stale_from, unfinished_from))
   }
 
+  @forget_from(from)
+  (@extent, @stale_from) = (found, none)
+  extent = found else return
+
+  from = max(from, extent.from)
   while @next_interval_with_hits(from) is some(start) and start <= extent.latest {
+    invariant @stale_from is none and @extent == found and extent.from <= from
+    invariant @kept == old @kept and @detectors == old @detectors and @station == old @station
+    invariant from.floor_mod(@station.interval()) == 0
+      and every tally in @tallies { tally.to <= from }
+
     @work_out(start, extent.latest)
     from = start + @station.interval()
   }
@@ -122,6 +179,10 @@ pub fn Night.update(edit self) {
 // The night runs from when a second detector started working until the last but one stopped, so
 // that one detector with a wrong clock can't carry the panel off to another year.
 fn Night.find_extent(self) -> Extent? {
+  claim if result is some(extent) {
+    extent.from >= 0 and extent.from.floor_mod(@station.interval()) == 0
+  }
+
   lives = @kept.filter_map(id => uptime.working_life(@detectors[id], @station.silence()))
   if lives.size < 2 { return none }
   starts = lives.map(life => life.0).sorted()
@@ -137,10 +198,22 @@ pub fn Night.silent_for(self, id: DetectorId) -> Int? {
 }
 
 fn Night.forget_from(edit self, from: Int) {
-  @log.forget_from(from)
+  proved require from.floor_mod(@station.interval()) == 0
+  claim every tally in @tallies { tally.to <= from }
+  claim every shower in @log.showers { shower.start < from }
+
   count = @position_of(from)
   @tallies.truncate(count)
   @verdicts.truncate(count)
+  spec before = @log.showers
+  @log.forget_from(from)
+  prove every tally in @tallies { tally.to <= from } by {
+    starts_are_an_interval_apart(tally.from, from, @station.interval())
+  }
+
+  proof later_showers_change_nothing(
+    @tallies, @station, @detectors, @kept, @log.showers, before, from,
+  )
 }
 
 // The position of the first interval that starts at `at` or later.
@@ -149,17 +222,41 @@ pub fn Night.position_of(self, at: Int) -> Size {
 }
 
 fn Night.next_interval_with_hits(self, from: Int) -> Int? {
+  proved require from.floor_mod(@station.interval()) == 0
+  claim if result is some(start) { start >= from and start.floor_mod(@station.interval()) == 0 }
+
   next_hits = @kept.filter_map(id => @detectors[id].first_from(from))
   @interval_start(try next_hits.min())
 }
 
 fn Night.work_out(edit self, from: Int, latest: Int) {
+  proved require from.floor_mod(@station.interval()) == 0
+  proved require @extent is some(extent) and extent.from <= from
+  proved require every tally in @tallies { tally.to <= from }
+  claim every tally in @tallies { tally.to <= from + @station.interval() }
+
   to = from + @station.interval()
   merged = hits.merge(@detectors, @kept, from, to + @station.window_ns)
+  spec before = @log.showers
   @log.search(merged, to)
+  proof later_showers_change_nothing(
+    @tallies, @station, @detectors, @kept, before, @log.showers, from,
+  )
 
   hpa = @barometer.during(from, to)
   tally = Tally.count(@station, @detectors, @kept, @log.between(from, to), hpa, from)
+  prove is_counted_right(tally, @station, @detectors, @kept, @log.showers) by {
+    other_showers_are_not_counted(
+      @log.showers,
+      @log.between(from, to),
+      @station,
+      @detectors,
+      @kept,
+      from,
+      to,
+    )
+  }
+
   if @kept.all(id => tally.detectors[id].working_time == 0) { return }
 
   verdict = if to + @reach() <= latest {

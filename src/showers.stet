@@ -258,6 +258,7 @@ fn ShowerLog.position_of(self, at: Int) -> Size {
 // The showers that start from `from` up to, but not including, `to`.
 pub fn ShowerLog.between(self, from: Int, to: Int) -> [Shower] {
   require from <= to
+  claim result == @showers.filter(shower => from <= shower.start < to)
 
   @showers[@position_of(from)..@position_of(to)]
 }

@@ -154,3 +154,18 @@ proof fn lengths_add_up(
   prove range_list(last.from, to).count(is_counted)
     == if is_chosen(last) { to - last.from } else { 0 }
 }
+
+// A detector that was working still is with any hits added, or any taken away that aren't near.
+pub proof fn only_near_hits_matter(one: HitTimes, other: HitTimes, silence: Int, at: Int) {
+  require every time in one.times {
+    if at - silence <= time <= at + silence { other.times.has(time) }
+  }
+
+  claim if is_working(one, silence, at) { is_working(other, silence, at) }
+
+  if is_working(one, silence, at) {
+    next = other.times.find_where(time => time > at) else 0
+    prove next > 0 and other.times[next - 1] <= at < other.times[next]
+    prove other.times[next] - other.times[next - 1] <= silence
+  }
+}
