@@ -55,6 +55,8 @@ pub type Night {
     (@stale_from is some(stale_from) and stale_from < tally.to)
       or is_counted_right(tally, @station, @detectors, @kept, @log.showers)
   }
+  // A removed detector has no say in any verdict, and no verdict rests on one detector's hit rate.
+  claim every verdict in @verdicts { verdict.uses_only(@kept) and verdict.has_a_second_witness() }
 
 // Its live time is when enough detectors were working, and it has just the showers of that time.
 spec fn is_counted_right(

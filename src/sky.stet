@@ -23,6 +23,19 @@ pub type Doubt = no_pressure | one_detector
 
 pub data Verdict { sky: Sky, checkups: List<Checkup>, sample: Sample? = none }
 
+// Any other detector is shown as removed, has no trend, and isn't in the sample of showers.
+pub spec fn Verdict.uses_only(self, kept: [DetectorId]) -> Bool {
+  (every id, checkup in @checkups {
+    kept.has(id) or (checkup.health is :removed and checkup.trend is :unknown)
+  }) and if @sample is some(sample) { sample.detectors.all(id => kept.has(id)) } else { true }
+}
+
+// If it says that the hit rates have changed, more than one of them has.
+pub spec fn Verdict.has_a_second_witness(self) -> Bool {
+  :changed(direction, :hits) = @sky else return true
+  @checkups.count(checkup => checkup.trend == :moved(direction)) >= 2
+}
+
 data Evidence {
   min_detectors: MinDetectors,
   has_pressure: Bool,
@@ -133,6 +146,8 @@ pub fn judge(
   claim (result.sky is :too_few_detectors) == (2 * now.live_time < now.to - now.from)
   claim (result.sample is none) == (result.sky is :too_few_detectors)
     and result.sky is not :counting
+
+  claim result.uses_only(kept) and result.has_a_second_witness()
 
   // A detector's trend is its own, and a removed one has none.
   claim result.checkups.size == now.detectors.size and every id, checkup in result.checkups {
