@@ -1,9 +1,14 @@
+import random
 import ./helpers { station_json }
 import ./times { second }
 
-// Intervals of a second, a silence of 0.4 s and a window of 0.1 s, so that a few hits make a night.
-fn tiny_night() -> Night {
-  settings = `"window_ns": 100000000, "min_detectors": 2, "silence_ms": 400, "interval_seconds": 1`
+// The window and the silence are in tenths of a second.
+data Setup { window: Int = 1, silence: Int = 4, needed: Int = 2 }
+
+// Its intervals are a second long, so that a few hits make a night.
+fn tiny_night(setup: Setup = Setup {}) -> Night {
+  settings = "\"window_ns\": {setup.window * second / 10}, \"min_detectors\": {setup.needed}, "
+    + "\"silence_ms\": {100 * setup.silence}, \"interval_seconds\": 1"
   Night.new(station.parse(station_json.replace(`"window_ns": 1000`, settings)))
 }
 
@@ -108,4 +113,139 @@ test "a removed detector's hits make no difference" (steps: Steps) {
   expect with_hits.log == without_hits.log and with_hits.extent == without_hits.extent
   expect with_hits.without_last_row() == without_hits.without_last_row()
   expect with_hits.verdicts == without_hits.verdicts
+}
+
+test "a batch of readings changes each interval that it's about, and no other" {
+  var night = tiny_night()
+  for id in 0..2 { night.take_step(:run(id, 0, 39, 1)) }
+  night.update()
+  night.add_readings([
+    Reading { time: 3 * second, hpa: 660.0 },
+    Reading { time: second, hpa: 640.0 },
+  ])
+  night.update()
+  expect night.tallies.map(tally => tally.hpa) == [none, 640.0, 640.0, 660.0]
+}
+
+// A whole night as NOTES.md describes it, a tenth of a second at a time. It shares no code with the
+// panel. `fired` has, for each detector, whether it had a hit at each tenth.
+data Model {
+  setup: Setup,
+  fired: [[Bool; 170]; 4] = [[false; 170]; 4],
+  is_kept: [Bool; 4] = [true; 4],
+}
+
+data Interval { from: Int, live_time: Int, showers: Int, is_judged: Bool }
+
+fn Model.take_step(edit self, step: Step) {
+  match step {
+    :run(id, one, other, gap) => for at in min(one, other)..=max(one, other) {
+      if (at - min(one, other)) % gap == 0 { @fired[id][at] = true }
+    }
+    :hit(id, at) => @fired[id][at] = true
+    :reading(_) => {}
+    :toggle(id) => @is_kept[id] = not @is_kept[id]
+  }
+}
+
+// For each detector that isn't removed, whether it was working at each tenth.
+fn Model.working(self) -> List<[Bool; 170]> {
+  var all = List<[Bool; 170]>()
+  for id, fired in @fired {
+    var working = [false; 170]
+    for from in 0..150 {
+      for to in from..=from + @setup.silence {
+        if fired[from] and fired[to] {
+          for at in from..to { working[at] = true }
+        }
+      }
+    }
+
+    if @is_kept[id] { all.push(working) }
+  }
+
+  all
+}
+
+fn Model.showers(self, from: Int, to: Int) -> List<(Int, List<Int>)> {
+  var found = List<(Int, List<Int>)>(), at = from
+  while at < to {
+    ids = [0, 1, 2, 3].filter(
+      id => @is_kept[id] and @fired[id][at..at + @setup.window + 1].has(true)
+    )
+    if ids.size >= @setup.needed and ids.any(id => @fired[id][at]) {
+      found.push((at, ids))
+      at += @setup.window
+    }
+
+    at += 1
+  }
+
+  found
+}
+
+fn Model.night(self) -> (List<(Int, List<Int>)>, List<Interval>) {
+  working = @working()
+  starts = working.filter_map(tenths => tenths.find(true)).sorted()
+  ends = working.filter_map(tenths => tenths.find_last_where(it => it)).sorted().reversed()
+  if starts.size < 2 { return ([], []) }
+  (first, latest) = (starts[1] / 10, ends[1] + 1)
+  found = @showers(10 * first, 10 * (latest / 10 + 1))
+
+  var intervals = List<Interval>()
+  for from in 10 * first..=latest by 10 {
+    if not working.any(tenths => tenths[from..from + 10].has(true)) { continue }
+    live =
+      List.filled_by(10, n => from + n).filter(at => working.count(it => it[at]) >= @setup.needed)
+    intervals.push(Interval {
+      from,
+      live_time: live.size,
+      showers: found.count(shower => live.has(shower.0)),
+      is_judged: from + 10 + max(@setup.silence, @setup.window) <= latest,
+    })
+  }
+
+  (found, intervals)
+}
+
+fn Night.in_tenths(self) -> (List<(Int, List<Int>)>, List<Interval>) {
+  tenth = second / 10
+  found = @log.showers.map(it => (it.start / tenth, it.detectors.map(id => Int(id)).sorted()))
+  intervals = List.filled_by(@tallies.size, at => Interval {
+    from: @tallies[at].from / tenth,
+    live_time: @tallies[at].live_time / tenth,
+    showers: @tallies[at].showers,
+    is_judged: @verdicts[at].sky is not :counting,
+  })
+
+  (found, intervals)
+}
+
+// Generated lists of steps are mostly too short and too early to make a night.
+fn random_step(edit rng: random.Rng) -> Step {
+  (id, at) = (rng.below(4), rng.below(150))
+  match rng.below(8) {
+    0 => :toggle(id)
+    1 => :reading(at)
+    2 | 3 => :hit(id, at)
+    else => :run(id, at, min(at + rng.below(60), 149), 1 + rng.below(5))
+  }
+}
+
+test "after every step, the night is what a plain model and a new panel make of it" (seed: u32) {
+  setup = each(Setup {}, Setup { window: 6, silence: 2 }, Setup { silence: 5, needed: 3 })
+  var rng = random.new(seed), night = tiny_night(setup), model = Model { setup }
+  var unread = tiny_night(setup)
+  for _ in 0..24 {
+    step = random_step(edit rng)
+    model.take_step(step)
+    unread.take_step(step)
+    night.take_step(step)
+    night.update()
+    expect night.in_tenths() == model.night()
+
+    var opened_now = copy unread
+    opened_now.update()
+    expect night == opened_now
+  }
 }
