@@ -49,3 +49,14 @@ test "chance groupings are drawn at their own height" {
   draw_bar(edit frame, 0, Bar { from: 0, rate, mark: :usual, is_chosen: false }, 8.0, 4)
   expect frame.text().lines() == ["·", "", "▄", "█"]
 }
+
+test "a wide bar's rate is over the live time of all its intervals" {
+  var app = eventful_app()
+  app.zoom = 4
+
+  // Two of these four minutes were dead.
+  bar = bar_at(app, helpers.dusk + 12 * times.minute, 0)
+  live = app.night.tallies[12..14]
+  expected = F64(live.sum(it => it.showers)) / 2.0
+  expect helpers.is_near(bar.rate?.measured else 0.0, expected, 0.01)
+}

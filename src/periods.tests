@@ -11,3 +11,9 @@ test "a period lasts for as long as there's the same thing to report" {
   (at, from, to) = each((0, 0, 1), (12, 12, 14), (13, 12, 14), (15, 14, 16), (18, 18, 19))
   expect around(night, at) == Period { from: dusk + from * minute, to: dusk + to * minute }
 }
+
+test "a gap with no working detector ends a period" {
+  noisy = Minute { background: [10.0, 50.0, 10.0, 10.0] }
+  night = night_of(after_calm([noisy, Minute { seconds_off: [60; 4] }, noisy]))
+  expect starts(night).map(at => night.tallies[at].from) == [dusk + 12 * minute, dusk + 14 * minute]
+}

@@ -69,7 +69,11 @@ test "a detector that stops is shown at once" {
 test "files that stand still aren't called live" {
   var panel = Panel.new([Minute {}])
   expect has_words(panel.press(""), "2027-01-07 03:01:04 UTC LIVE")
-  panel.session.advance(7s)
+  panel.session.advance(4999ms)
+  expect panel.press("").contains("UTC  LIVE")
+  panel.session.advance(1ms)
+  expect panel.press("").contains("STALLED 5 s")
+  panel.session.advance(2s)
   panel.app.note_poll([], 7s)
   expect panel.press("").contains("STALLED 7 s")
 }
@@ -168,4 +172,47 @@ test "looking back shows a detector as it was then" {
   screen = panel.press("p")
   expect screen.contains("Fault: C weak, D silent")
   expect screen.contains("! C") and screen.contains("? D")
+}
+
+test "showers that one detector adds are shown and saved as unclear, and not as the sky" {
+  dull = Minute { background: [60.0; 4], showers_per_second: 3.0, efficiency: [0.5, 0.5, 0.5, 0.0] }
+  keen = Minute { ..dull, efficiency: [0.5, 0.5, 0.5, 1.0] }
+  var panel = Panel.new(List.filled(10, dull) + [keen, keen])
+  screen = panel.press("")
+  expect has_words(screen, "03:11:00 Unclear: showers rose, maybe from one detector")
+  expect screen.contains("─??…") and not screen.contains("SKY CHANGE")
+
+  expect panel.press("s").contains("Wrote saved/2027-01-07_031000-031200.csv")
+  saved = io.read_text("peak/saved/2027-01-07_031000-031200.csv")
+  expect saved.contains("# 03:10:00 Unclear: showers rose") and not saved.contains("SKY CHANGE")
+}
+
+test "a fall in the showers is announced and marked as a fall" {
+  usual = Minute { background: [60.0; 4], showers_per_second: 3.5 }
+  var panel = Panel.new(List.filled(10, usual) + [Minute { ..usual, showers_per_second: 1.0 }])
+  screen = panel.press("")
+  expect screen.contains("SKY CHANGE: showers fell") and screen.contains("─▼…")
+}
+
+// Adds a hit for each of these detectors, just after the first minute's last, and polls.
+fn Panel.fire(edit self, ids: [Int], now: Duration) {
+  for id in ids { @app.night.add_hits(id, [helpers.dusk + 65 * times.second]) }
+  @app.night.update()
+  @app.note_poll([], now)
+}
+
+test "a removed detector leaves the flash and the last shower at once" {
+  var panel = Panel.new([Minute {}])
+  panel.fire([0, 1, 2, 3], 0s)
+  expect panel.press("").contains("* A")
+  screen = panel.press("x")
+  expect screen.contains("Last shower 03:01:05: B C D") and not screen.contains("* A")
+}
+
+test "a detector whose file is behind flashes when its hit joins the last shower" {
+  var panel = Panel.new([Minute {}])
+  panel.fire([0, 1, 2], 0s)
+  panel.session.advance(1s)
+  panel.fire([3], 1s)
+  expect panel.press("").contains("* D")
 }

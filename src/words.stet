@@ -5,6 +5,9 @@ import ./tally { Tally }
 import ./times
 
 pub fn of_sky(sky: Sky) -> Text {
+  // Nothing else is announced as one.
+  claim result.starts_with("SKY CHANGE") == (sky is :changed(_, _))
+
   match sky {
     :counting => "Still counting"
     :too_few_detectors => "Too few detectors working"
