@@ -31,7 +31,13 @@ pub fn HitTimes.add(edit self, arrived: [Time]) {
 // The position of the first hit that's at `at` or later.
 fn HitTimes.position_of(self, at: Int) -> Size { @times.partition_point(time => time < at) }
 
-pub fn HitTimes.first_from(self, at: Int) -> Time? { @times.get(@position_of(at)) }
+pub fn HitTimes.first_from(self, at: Int) -> Time? {
+  claim if result is some(first) { @times.has(first) and first >= at }
+  claim every time in @times { time < at or (result is some(first) and first <= time) }
+
+  @times.get(@position_of(at))
+}
+
 pub fn HitTimes.last_before(self, at: Int) -> Time? { @times.get(@position_of(at) - 1) }
 
 // The hits from `from` up to, but not including, `to`.

@@ -1,10 +1,10 @@
 // Saves a period as one CSV file: a report in comment lines, and then every raw hit.
 import io
 import json
-import ./hits
+import ./hits { Hit, HitTimes, was_read }
 import ./night { Night }
 import ./periods { Period }
-import ./times
+import ./times { Time }
 import ./words
 
 // Saves it in the station's folder, and returns the file's name within that.
@@ -37,6 +37,17 @@ fn file_name(period: Period, copy_number: Int) -> Text {
 }
 
 fn write<E>(night: Night, period: Period, add: fn([u8]) fails E) {
+  // Every raw hit of the period gets a row, even a removed detector's, and no row is made up.
+  claim if succeeds {
+    every hit: Hit {
+      if was_read(night.detectors, hit) and period.from <= hit.time < period.to {
+        add_row(hit: hit) returned _
+      }
+    }
+  }
+
+  claim before add_row(_, hit, _) { was_read(night.detectors, hit) and period.from <= hit.time }
+
   add(report(night, period))
   add("time,detector,shower\n")
 
@@ -46,19 +57,47 @@ fn write<E>(night: Night, period: Period, add: fn([u8]) fails E) {
 
   // A minute at a time, to spare memory.
   everyone = List.filled_by(night.detectors.size, id => Size(id))
+  prove every id in 0..night.detectors.size { everyone[id] == id and everyone.has(id) }
   var at = period.from
-  while everyone.filter_map(id => night.detectors[id].first_from(at)).min() is some(from)
-      and from < to {
+  while next_hit(night.detectors, at) is some(from) and from < to {
+    invariant period.from <= at
+    invariant every hit: Hit {
+      if was_read(night.detectors, hit) and period.from <= hit.time < at {
+        add_row(hit: hit) returned _
+      }
+    }
+
     at = min(from + times.minute, to)
-    for hit in hits.merge(night.detectors, everyone, from, at) { add(row(night, hit)) }
+    merged = hits.merge(night.detectors, everyone, from, at)
+    for done, next in merged {
+      invariant every hit: Hit {
+        if was_read(night.detectors, hit) and period.from <= hit.time < from {
+          add_row(hit: hit) returned _
+        }
+      }
+
+      invariant every hit in merged[..done] { add_row(hit: hit) returned _ }
+
+      add_row(night, next, add)
+    }
   }
 }
 
+// The time of the first hit, of any detector, that's at `at` or later.
+fn next_hit(detectors: [HitTimes], at: Int) -> Time? {
+  claim if result is some(first) { first >= at }
+  claim every detector in detectors, time in detector.times {
+    time < at or (result is some(first) and first <= time)
+  }
+
+  detectors.filter_map(detector => detector.first_from(at)).min()
+}
+
 // A shower is named by its start, which is the same in every save.
-fn row(night: Night, hit: hits.Hit) -> Text {
+fn add_row<E>(night: Night, hit: Hit, add: fn([u8]) fails E) {
   start = if night.kept.has(hit.detector) { night.log.start_of_shower_at(hit.time) } else { none }
   shower = start.map(time => times.format(time)) else ""
-  "{times.format(hit.time)},{night.station.detectors[hit.detector].name},{shower}\n"
+  add("{times.format(hit.time)},{night.station.detectors[hit.detector].name},{shower}\n")
 }
 
 fn report(night: Night, period: Period) -> Text {

@@ -74,3 +74,23 @@ test "a save that the power cuts short is whole or missing, and spares the one b
   expect names.has("1970-01-01_000100-000200.csv")
   expect names.all(name => io.read("peak/saved/{name}") == whole)
 }
+
+fn saved_rows(night: Night) -> List<Text> {
+  text = io.read_text("peak/saved/{save("peak", night, second_minute).trim_prefix("saved/")}")
+  text.cut_text("time,detector,shower\n").1?.lines().map(line => "{line}") else []
+}
+
+test "a shower is saved to the last nanosecond of its window" {
+  var night = small_night()
+  night.add_hits(2, [2 * minute + 999])
+  night.update()
+  expect saved_rows(night).last() == "120.000000999,C,119.999999999"
+}
+
+test "a period in which only a removed detector had hits still has them" {
+  var night = Night.new(station.parse(station_json))
+  night.add_hits(3, [minute - 1, minute, 2 * minute - 1, 2 * minute])
+  night.toggle(3)
+  night.update()
+  expect saved_rows(night) == ["60.000000000,D,", "119.999999999,D,"]
+}
