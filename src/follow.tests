@@ -57,3 +57,9 @@ test "no line is broken by the size of a read" {
 
   expect count == 10_000
 }
+
+test "only a plain file is opened" {
+  io.make_folders("log")
+  var follower = Follower.new("log")
+  expect follower.new_lines() fails io.Error { reason: :not_file, .. }
+}

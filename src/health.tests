@@ -58,3 +58,21 @@ test "a removed detector isn't judged, and isn't one of the others" {
   expect check_all(peak, [0, 3], now, usual_minutes(10)).map(checkup => checkup.health)
     == [:noisy, :removed, :removed, :ok]
 }
+
+test "a detector is measured against the others, and not against itself" {
+  // B is no further out than the middle of all four, but it is than the middle of the rest.
+  now = minute_with([100_000, 102_500, 205_000, 50_000])
+  expect healths(now) == [:ok, :noisy, :noisy, :ok]
+}
+
+test "a fall that one unseen pause would explain isn't a fault" {
+  // Five standard deviations are 1.7%, and a silence is 3.3% of a minute.
+  expect healths(minute_with([100_000, 96_000, 200_000, 50_000])) == [:ok, :ok, :ok, :ok]
+  expect healths(minute_with([100_000, 94_000, 200_000, 50_000])) == [:ok, :weak, :ok, :ok]
+}
+
+test "the bar for a rise allows for the doubt in a median of ten" {
+  // Five standard deviations are 5 × √(100,000 × (1 + π/20)), or about 1,700.
+  expect healths(minute_with([100_000, 101_690, 200_000, 50_000]))[1] is :ok
+  expect healths(minute_with([100_000, 101_720, 200_000, 50_000]))[1] is :noisy
+}

@@ -249,3 +249,12 @@ test "after every step, the night is what a plain model and a new panel make of 
     expect night == opened_now
   }
 }
+
+test "a change that lasts for half of the last 360 intervals becomes the usual" {
+  var night = tiny_night()
+  for id in 0..3 { night.add_hits(id, tenths(List.filled_by(2000, n => 3 * n))) }
+  night.add_hits(3, List.filled_by(400 * 100, n => Time(n * second / 100)))
+  night.add_hits(3, List.filled_by(200 * 200, n => Time(400 * second + n * second / 200)))
+  night.update()
+  expect night.verdicts.count(verdict => verdict.checkups.get(3)?.health == :noisy) == 180
+}

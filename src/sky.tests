@@ -169,3 +169,8 @@ test "a barometer that starts or stops doesn't change the shower rate" {
   night = night_of(List.filled(2, thin) + List.filled(61, unmeasured))
   expect night.verdicts[61..63].map(verdict => verdict.sky) == [:steady, :learning]
 }
+
+test "the sky isn't called steady until enough detectors' usual rates are known" {
+  late = Minute { seconds_off: [0, 0, 60, 60] }
+  expect night_of(List.filled(10, late) + [Minute {}]).verdicts[10].sky is :learning
+}

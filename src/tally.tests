@@ -51,3 +51,7 @@ test "chance groupings come off before the pressure correction" {
   expect is_near(result.corrected, 40.0 * 1.072508, 1e-6)
   expect is_near(result.error, 10.0 * 1.072508, 1e-6)
 }
+
+test "a rate of no showers still has an error" {
+  expect rate([Tally { ..first_minute([0, 1, 2, 3]), showers: 0 }])?.error == 2.0
+}

@@ -1,0 +1,53 @@
+import ./helpers { station_json }
+import ./night { Night }
+import ./times { Time, minute, second }
+
+const peak = station.parse(station_json)
+
+// A minute in which all four detectors saw this many showers, and nothing else.
+fn sample_of(count: Size, hpa: F64 = 650.0) -> Sample {
+  merged = List.filled_by(4 * count, n => Hit { time: n / 4 * 2000, detector: n % 4 })
+  tally = Tally.count(peak, [], [], [], hpa, 0)
+  Sample.new(peak, [0, 1, 2, 3], tally, merged.sorted_by(hit => hit.time))
+}
+
+fn trend_after(earlier: [Sample], now: Sample) -> Trend {
+  var borrowed = List<read Sample>()
+  for sample in earlier { borrowed.push(sample) }
+  now.trends(peak, borrowed).all
+}
+
+test "it takes five calm intervals to know the usual shower rate" {
+  expect trend_after(List.filled(4, sample_of(100)), sample_of(200)) is :unknown
+  expect trend_after(List.filled(5, sample_of(100)), sample_of(200)) == :moved(:rose)
+}
+
+test "the usual shower rate is from the last 60 calm intervals" {
+  usual = sample_of(100)
+  expect trend_after([sample_of(20_000)] + List.filled(59, usual), usual) == :moved(:fell)
+  expect trend_after([sample_of(20_000)] + List.filled(60, usual), usual) is :steady
+}
+
+test "each earlier interval is corrected for its own pressure" {
+  // Air that's 90 hPa thinner lets 1.878 times as many through.
+  earlier = [sample_of(1000)] + List.filled(9, sample_of(1878, 560.0))
+  expect trend_after(earlier, sample_of(1000)) is :steady
+}
+
+test "a fall in the showers that one unseen pause would explain isn't a trend" {
+  // Five standard deviations are 2.7%, and a silence is 3.3% of a minute.
+  earlier = List.filled(5, sample_of(40_000))
+  expect trend_after(earlier, sample_of(38_400)) is :steady
+  expect trend_after(earlier, sample_of(37_200)) == :moved(:fell)
+}
+
+test "a shower across the end of an interval is in that interval's sample" {
+  var night = Night.new(peak)
+  for id in 0..4 {
+    night.add_hits(id, List.filled_by(130, n => Time(n * second + (id + 1) * 10_000)))
+    night.add_hits(id, [2 * minute - 1 + id])
+  }
+
+  night.update()
+  expect night.verdicts[1].sample?.counts == Counts { all: 1, without: [0, 1, 1, 1] }
+}
