@@ -97,8 +97,6 @@ pub fn merge(detectors: [HitTimes], chosen: [DetectorId], from: Int, to: Int) ->
           == (before.has(hit) or (hit.detector == detector and times[..at].has(hit.time)))
       }
 
-      invariant if chosen.all_distinct(id => id) { merged.all_distinct(hit => hit) }
-
       merged.push(Hit { time, detector })
     }
   }

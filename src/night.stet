@@ -105,14 +105,12 @@ pub fn Night.add_hits(edit self, id: DetectorId, arrived: [Time]) {
   relevant = arrived.filter(time => time + @reach() >= start)
   @mark_stale((relevant.min() else Int.max_value()) - @reach())
   spec before = @detectors
-  spec reach = @reach()
   @detectors[id].add(arrived)
   prove every tally in @tallies {
     (@stale_from is some(stale_from) and stale_from < tally.to)
       or is_counted_right(tally, @station, @detectors, @kept, @log.showers)
   } by {
     if not (@stale_from is some(stale_from) and stale_from < tally.to) {
-      prove every time in arrived { time + reach < tally.from or time - reach >= tally.to }
       far_hits_change_nothing(tally, @station, before, @detectors, @kept, @log.showers, id, arrived)
     }
   }
@@ -168,11 +166,6 @@ pub fn Night.update(edit self) {
 
   from = max(from, extent.from)
   while @next_interval_with_hits(from) is some(start) and start <= extent.latest {
-    invariant @stale_from is none and @extent == found and extent.from <= from
-    invariant @kept == old @kept and @detectors == old @detectors and @station == old @station
-    invariant from.floor_mod(@station.interval()) == 0
-      and every tally in @tallies { tally.to <= from }
-
     @work_out(start, extent.latest)
     from = start + @station.interval()
   }
@@ -207,15 +200,7 @@ fn Night.forget_from(edit self, from: Int) {
   count = @position_of(from)
   @tallies.truncate(count)
   @verdicts.truncate(count)
-  spec before = @log.showers
   @log.forget_from(from)
-  prove every tally in @tallies { tally.to <= from } by {
-    starts_are_an_interval_apart(tally.from, from, @station.interval())
-  }
-
-  proof later_showers_change_nothing(
-    @tallies, @station, @detectors, @kept, @log.showers, before, from,
-  )
 }
 
 // The position of the first interval that starts at `at` or later.

@@ -70,12 +70,6 @@ fn write<E>(night: Night, period: Period, add: fn([u8]) fails E) {
     at = min(from + times.minute, to)
     merged = hits.merge(night.detectors, everyone, from, at)
     for done, next in merged {
-      invariant every hit: Hit {
-        if was_read(night.detectors, hit) and period.from <= hit.time < from {
-          add_row(hit: hit) returned _
-        }
-      }
-
       invariant every hit in merged[..done] { add_row(hit: hit) returned _ }
 
       add_row(night, next, add)

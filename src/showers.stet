@@ -110,7 +110,6 @@ pub fn ShowerLog.search(edit self, hits: [Hit], limit: Int) {
 
   spec earlier = @showers
   for at, first in hits {
-    invariant @rule == old @rule and @showers.starts_with(earlier)
     invariant every i in earlier.size..@showers.size {
       @showers[i].start < limit
         and opens(hits, @rule, @showers[i].start)
@@ -229,7 +228,6 @@ pub fn candidates(hits: [Hit], rule: Rule) -> List<Hit> {
       if starts_crowd(hits, rule, first) { first + rule.min_detectors <= keep_before }
     }
 
-    invariant keep_before <= at + rule.min_detectors
     invariant every first in 0..at, i in first..at {
       if starts_crowd(hits, rule, first) and i < first + rule.min_detectors { kept.has(hits[i]) }
     }

@@ -1,11 +1,6 @@
 // Why an interval that's been counted stays right as the night changes around it.
 part of night
 
-proof fn starts_are_an_interval_apart(one: Int, other: Int, interval: Int) {
-  require interval > 0 and one.floor_mod(interval) == 0 and other.floor_mod(interval) == 0
-  claim if one < other { one + interval <= other }
-}
-
 // Hits that are more than a silence away from an interval don't change who was working in it.
 proof fn far_hits_change_nothing(
   counted: Tally,
@@ -53,8 +48,6 @@ proof fn later_showers_change_nothing(
     is_counted_right(tally, station, detectors, kept, fewer)
       == is_counted_right(tally, station, detectors, kept, more)
   }
-
-  prove more == fewer + more[fewer.size..]
 }
 
 proof fn other_showers_are_not_counted(

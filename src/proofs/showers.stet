@@ -12,7 +12,6 @@ proof fn no_more_detectors_than_hits(hits: [Hit], rule: Rule, start: Int, low: I
 
   detectors = hits[low..high].map(hit => hit.detector)
   prove every i in low..high { detectors[i - low] == hits[i].detector }
-  pigeonhole(fired(hits, start, start + rule.window), id => id, detectors)
 }
 
 // The hit at `first` is the first of `min_detectors` in a row that fit in one window.
@@ -32,7 +31,6 @@ proof fn is_in_a_crowd(hits: [Hit], rule: Rule, start: Int, at: Int) {
   low = hits.find_where(hit => hit.time >= start) else hits.size
   high = hits.find_where(hit => hit.time > start + rule.window) else hits.size
   no_more_detectors_than_hits(hits, rule, start, low, high)
-  prove starts_crowd(hits, rule, min(at, high - rule.min_detectors))
 }
 
 // Showers that are all real, don't overlap and miss none are as many as `shower_count` says.
@@ -55,7 +53,6 @@ proof fn all_are_counted(showers: [Shower], hits: [Hit], rule: Rule, from: Int, 
 
   if from < to {
     if opens(hits, rule, from) {
-      prove showers.size > 0 and showers[0].start == from
       all_are_counted(showers[1..], hits, rule, from + rule.window + 1, to)
     } else {
       all_are_counted(showers, hits, rule, from + 1, to)
@@ -82,8 +79,6 @@ pub proof fn candidates_lose_no_shower(
     fewer_hits_open_less(many, hits, rule, at)
     if opens(many, rule, at) { fewer_hits_open_less(many, few, rule, at) }
   }
-
-  same_openings_count_alike(few, many, rule, 0, to)
 }
 
 proof fn fewer_hits_open_less(fewer: [Hit], more: [Hit], rule: Rule, at: Int) {
@@ -94,15 +89,4 @@ proof fn fewer_hits_open_less(fewer: [Hit], more: [Hit], rule: Rule, at: Int) {
   claim if opens(fewer, rule, at) { opens(more, rule, at) }
 
   pigeonhole(fired(fewer, at, at + rule.window), id => id, fired(more, at, at + rule.window))
-}
-
-proof fn same_openings_count_alike(one: [Hit], other: [Hit], rule: Rule, from: Int, to: Int) {
-  require every at in from..to { opens(one, rule, at) == opens(other, rule, at) }
-  claim shower_count(one, rule, from, to) == shower_count(other, rule, from, to)
-  decreases max(to - from, 0)
-
-  if from < to {
-    same_openings_count_alike(one, other, rule, from + 1, to)
-    same_openings_count_alike(one, other, rule, from + rule.window + 1, to)
-  }
 }

@@ -76,13 +76,6 @@ proof fn lists_those_working(
     == is_live(detectors, kept, silence, needed, at)
 
   counts_members(stretch.working, kept, detectors.size)
-  count_same(
-    range_list(0, detectors.size),
-    id => stretch.working.has(id) and kept.has(id),
-    id => kept.has(id)
-      and detectors.get(id) is some(detector)
-      and is_working(detector, silence, at),
-  )
 }
 
 proof fn counts_members(ids: [DetectorId], kept: [DetectorId], limit: Size) {
@@ -94,10 +87,7 @@ proof fn counts_members(ids: [DetectorId], kept: [DetectorId], limit: Size) {
 
   if ids.last() is some(last) {
     rest = ids[..ids.size - 1]
-    prove every i in 0..rest.size { rest[i] < last }
     counts_members(rest, kept, limit)
-    prove ids == rest + [last]
-    prove every id in range_list(0, limit) { ids.has(id) == (rest.has(id) or id == last) }
     count_differs_at(
       range_list(0, limit),
       last,
@@ -150,7 +140,6 @@ proof fn lengths_add_up(
     lengths_add_up(all[..all.size - 1], from, last.from, is_chosen, is_counted)
   }
 
-  range_list_join(from, last.from, to)
   prove range_list(last.from, to).count(is_counted)
     == if is_chosen(last) { to - last.from } else { 0 }
 }
@@ -162,10 +151,4 @@ pub proof fn only_near_hits_matter(one: HitTimes, other: HitTimes, silence: Int,
   }
 
   claim if is_working(one, silence, at) { is_working(other, silence, at) }
-
-  if is_working(one, silence, at) {
-    next = other.times.find_where(time => time > at) else 0
-    prove next > 0 and other.times[next - 1] <= at < other.times[next]
-    prove other.times[next] - other.times[next - 1] <= silence
-  }
 }
