@@ -34,7 +34,7 @@ pub type Night {
   stale_from: Int? = none,
 }
   claim @tallies.size == @verdicts.size
-  claim @log.rule == Rule.of(@station)
+  claim @log.rule.window == @station.window_ns and @log.rule.min_detectors == @station.min_detectors
   // Each of a shower's detectors had a hit during it, and hasn't been removed.
   claim every shower in @log.showers, id in shower.detectors {
     @kept.has(id) and had_hit_during(@detectors, id, shower)
@@ -55,7 +55,7 @@ pub type Night {
     (@stale_from is some(stale_from) and stale_from < tally.to)
       or is_counted_right(tally, @station, @detectors, @kept, @log.showers)
   }
-  // A removed detector has no say in any verdict, and no verdict rests on one detector's hit rate.
+  // A removed detector has no say in any verdict, and a change in the hit rates is in two or more.
   claim every verdict in @verdicts { verdict.uses_only(@kept) and verdict.has_a_second_witness() }
 
 // Its live time is when enough detectors were working, and it has just the showers of that time.
@@ -149,7 +149,6 @@ fn Night.interval_start(self, at: Int) -> Int {
 // Brings the showers, the tallies and the verdicts up to date.
 pub fn Night.update(edit self) {
   claim @kept == old @kept and @detectors == old @detectors
-
   claim @stale_from is none
 
   stale_from = @stale_from else return
