@@ -11,6 +11,8 @@ SPEC.md is a brief, so these were decided without the owner.
   files say nothing else about its health.
 - **Does removing a detector change the past?** Yes. Its noise is already in the graph by the time
   that the observer sees it, so the whole night is worked out again without it.
+- **Does rule 6 cover a file that's replaced or emptied?** No. A panel that was running keeps the hits
+  that it had read, and one that's started later can't know of them.
 
 ## Rules that must always hold
 1. A hit belongs to at most one shower.
