@@ -174,3 +174,12 @@ test "the sky isn't called steady until enough detectors' usual rates are known"
   late = Minute { seconds_off: [0, 0, 60, 60] }
   expect night_of(List.filled(10, late) + [Minute {}]).verdicts[10].sky is :learning
 }
+
+test "a detector that rises alone isn't the sky because two others were already noisy" {
+  minutes = [[30.0, 10.0, 10.0, 10.0], [30.0, 30.0, 10.0, 10.0], [30.0, 30.0, 30.0, 10.0]].map(
+    background => Minute { background }
+  )
+  verdict = verdicts_after_calm(minutes)[2]
+  expect verdict.sky is not :changed(_, _)
+  expect verdict.checkups.map(checkup => checkup.health) == [:noisy, :noisy, :noisy, :ok]
+}
