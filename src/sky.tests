@@ -1,4 +1,5 @@
 // These tests judge simulated nights, from the hits up.
+import random
 import ./helpers { Minute, after_calm, night_of, seven_detectors, station_json }
 import ./times { second }
 
@@ -182,4 +183,21 @@ test "a detector that rises alone isn't the sky because two others were already 
   verdict = verdicts_after_calm(minutes)[2]
   expect verdict.sky is not :changed(_, _)
   expect verdict.checkups.map(checkup => checkup.health) == [:noisy, :noisy, :noisy, :ok]
+}
+
+// In each minute another detector goes noisy or weak, and stays so. Some follow a power cut.
+test "faults that start one at a time never add up to a change in the sky" (seed: u32) {
+  settings = each(station_json, pairs_within(1000))
+  var rng = random.new(seed), minute = Minute { background: [30.0; 4] }
+  var minutes = List.filled(12, minute), order = [0, 1, 2, 3]
+  rng.shuffle(edit order)
+  share_noisy = rng.float()
+  for id in order {
+    if rng.chance(0.3) { minutes.push(Minute { ..minute, seconds_off: [40; 4] }) }
+    minute.background[id] = if rng.chance(share_noisy) { 60.0 + F64(rng.below(60)) } else { 12.0 }
+    minutes.push(minute)
+  }
+
+  night = night_of(minutes, seed, settings)
+  expect night.verdicts.all(verdict => verdict.sky is not :changed(_, _))
 }
