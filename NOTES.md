@@ -41,6 +41,8 @@ SPEC.md is a brief, so these were decided without the owner.
 - The usual shower rate is from the last 60 calm intervals of those 360, counted with just the
   detectors that are sound now. The graph counts every detector that isn't removed.
 - "Most detectors" is more than half of those whose usual rate is known, and at least `min_detectors`.
+- A detector that's found noisy or weak, other than while most move together, is "already faulty"
+  until an interval finds it at its usual rate. Till then the others aren't measured against it.
 - A fall isn't reported if one pause, too short to count as a silence, would explain it.
 - An interval's pressure is the median of its readings, or else the last one of the hour before. A
   reading more than 100 hPa from the reference is a bad line. Intervals with no pressure are left

@@ -20,7 +20,18 @@ pub table Health | is_fault: Bool {
 }
 
 // `trend` and `ratio` compare the detector's hit rate with its usual one.
-pub data Checkup { health: Health, trend: Trend = :unknown, ratio: F64? = none }
+pub data Checkup {
+  health: Health,
+  trend: Trend = :unknown,
+  ratio: F64? = none,
+  // It had gone wrong by itself before this interval.
+  was_faulty: Bool = false,
+}
+
+// What the detector says about the sky, which is nothing if it had already gone wrong.
+pub fn Checkup.trusted_trend(self) -> Trend {
+  if @was_faulty { :unknown } else { @trend }
+}
 
 data Comparison { now: Count, usual: Count, unseen_pause: F64 }
 
@@ -36,10 +47,12 @@ pub fn own_trend(station: Station, id: DetectorId, now: Tally, earlier: [Tally])
   (compare(station, id, now, earlier) else return :unknown).trend(1.0)
 }
 
-// Returns a checkup for each of the station's detectors.
+// Returns a checkup for each of the station's detectors. `faulty` has those that had already gone
+// wrong, which are no measure for the others.
 pub fn check_all(
   station: Station,
   kept: [DetectorId],
+  faulty: [DetectorId],
   now: Tally,
   earlier: [Tally],
 ) -> List<Checkup> {
@@ -48,6 +61,7 @@ pub fn check_all(
     (checkup.health is :removed) == not kept.has(id)
       and checkup.trend
         == if kept.has(id) { own_trend(station, id, now, earlier) } else { :unknown }
+      and (checkup.trend is :unknown or checkup.was_faulty == faulty.has(id))
   }
 
   comparisons = List.filled_by(now.detectors.size, id => {
@@ -58,8 +72,9 @@ pub fn check_all(
     if not kept.has(id) { return Checkup { health: :removed } }
     if hit_count(now, id) is none { return Checkup { health: :silent } }
     own = comparisons[id] else return Checkup { health: :learning }
-    others = comparisons[..id] + comparisons[id + 1..]
-    check(own, others.filter_map(other => other?.ratio()))
+    others = kept.filter(other => other != id and not faulty.has(other))
+    checkup = check(own, others.filter_map(other => comparisons[other]?.ratio()))
+    Checkup { ..checkup, was_faulty: faulty.has(id) }
   })
 }
 

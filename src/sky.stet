@@ -19,7 +19,7 @@ pub type Sky =
 pub type Sign = hits | showers
 
 // Why a change can't be put down to the sky.
-pub type Doubt = no_pressure | one_detector
+pub type Doubt = no_pressure | one_detector | earlier_faults
 
 pub data Verdict { sky: Sky, checkups: List<Checkup>, sample: Sample? = none }
 
@@ -30,10 +30,10 @@ pub spec fn Verdict.uses_only(self, kept: [DetectorId]) -> Bool {
   }) and if @sample is some(sample) { sample.detectors.all(id => kept.has(id)) } else { true }
 }
 
-// If it says that the hit rates have changed, more than one of them has.
+// If it says that the hit rates have changed, more than one has, besides any that were faulty.
 pub spec fn Verdict.has_a_second_witness(self) -> Bool {
   :changed(direction, :hits) = @sky else return true
-  @checkups.count(checkup => checkup.trend == :moved(direction)) >= 2
+  @checkups.count(checkup => checkup.trusted_trend() == :moved(direction)) >= 2
 }
 
 data Evidence {
@@ -41,6 +41,8 @@ data Evidence {
   has_pressure: Bool,
   // The trend of each detector's hit rate.
   hits: List<Trend>,
+  // The same, but unknown for a detector that had already gone wrong.
+  trusted_hits: List<Trend>,
   showers: Trends,
 } where showers.without.size == hits.size
 
@@ -62,17 +64,21 @@ fn decide(evidence: Evidence) -> Sky {
       and every suspect in 0..evidence.hits.size { stands_without(evidence, suspect, direction) }
   }
 
-  // The hit rates show a change just when most of those that are known have moved the same way.
+  // The hit rates show a change just when most of those that are known have moved the same way,
+  // both with and without the detectors that had already gone wrong.
   claim every direction: Direction {
     (result == :changed(direction, :hits))
-      == (evidence.has_pressure and most_moved(evidence.hits, evidence.min_detectors, direction))
+      == (evidence.has_pressure
+        and most_moved(evidence.hits, evidence.min_detectors, direction)
+        and most_moved(evidence.trusted_hits, evidence.min_detectors, direction))
   }
 
-  // A change that every detector sees is always reported.
+  // A change that every detector sees is always reported, if none had gone wrong.
   claim every direction: Direction {
     if evidence.has_pressure
         and evidence.hits.size >= evidence.min_detectors
-        and evidence.hits.all(trend => trend == :moved(direction)) {
+        and evidence.hits.all(trend => trend == :moved(direction))
+        and evidence.trusted_hits == evidence.hits {
       result == :changed(direction, :hits)
     }
   }
@@ -85,7 +91,10 @@ fn decide(evidence: Evidence) -> Sky {
   }
 
   proof most_cannot_go_both_ways(evidence.hits)
-  if common_direction(evidence) is some(direction) {
+  proof most_cannot_go_both_ways(evidence.trusted_hits)
+  common = common_direction(evidence.hits, evidence.min_detectors)
+  if common is some(direction)
+      and common_direction(evidence.trusted_hits, evidence.min_detectors) == direction {
     if not evidence.has_pressure { return :unclear(direction, :no_pressure) }
     return :changed(direction, :hits)
   }
@@ -99,16 +108,15 @@ fn decide(evidence: Evidence) -> Sky {
     return :changed(direction, :showers)
   }
 
+  if common is some(direction) { return :unclear(direction, :earlier_faults) }
   if known_count(evidence.hits) >= evidence.min_detectors { :steady } else { :learning }
 }
 
 // The way that most of the hit rates have moved, if they're of enough detectors.
-fn common_direction(evidence: Evidence) -> Direction? {
+fn common_direction(trends: [Trend], at_least: Int) -> Direction? {
   for direction in [Direction.rose, :fell] {
-    moved = evidence.hits.count(trend => trend == :moved(direction))
-    if moved >= evidence.min_detectors and 2 * moved > known_count(evidence.hits) {
-      return direction
-    }
+    moved = trends.count(trend => trend == :moved(direction))
+    if moved >= at_least and 2 * moved > known_count(trends) { return direction }
   }
 
   none
@@ -155,6 +163,13 @@ pub fn judge(
       == if kept.has(id) { health.own_trend(station, id, now, history.tallies) } else { :unknown }
   }
 
+  // One that the last verdict blamed for moving by itself is no witness now.
+  claim every id, checkup in result.checkups {
+    if history.verdicts.last() is some(last) and last.blames(id) {
+      checkup.trusted_trend() is :unknown
+    }
+  }
+
   // Showers are compared by the raw hits of just the detectors that were sound all through.
   claim if result.sample is some(sample) {
     sample.stands_for(merged, Rule.of(station), now.to) and every id: DetectorId {
@@ -187,6 +202,11 @@ pub fn judge(
           result.checkups.map(checkup => checkup.trend),
           station.min_detectors,
           direction,
+        )
+        and most_moved(
+          result.checkups.map(checkup => checkup.trusted_trend()),
+          station.min_detectors,
+          direction,
         ))
   }
 
@@ -201,7 +221,8 @@ pub fn judge(
     }
   }
 
-  checkups = health.check_all(station, kept, now, history.tallies)
+  faulty = kept.filter(id => has_standing_fault(id, history.verdicts))
+  checkups = health.check_all(station, kept, faulty, now, history.tallies)
   if not now.is_mostly(now.live_time) { return Verdict { sky: :too_few_detectors, checkups } }
 
   sound = kept.filter(id => {
@@ -213,10 +234,34 @@ pub fn judge(
     min_detectors: station.min_detectors,
     has_pressure: now.hpa is not none,
     hits: checkups.map(checkup => checkup.trend),
+    trusted_hits: checkups.map(checkup => checkup.trusted_trend()),
     showers: sample.trends(station, calm_samples(history, now)),
   }
 
+  prove every direction: Direction {
+    evidence.trusted_hits.count(trend => trend == :moved(direction))
+      == checkups.count(checkup => checkup.trusted_trend() == :moved(direction))
+  }
+
   Verdict { sky: decide(evidence), checkups, sample }
+}
+
+// Whether it found this detector noisy or weak, other than while most of them moved together.
+fn Verdict.blames(self, id: DetectorId) -> Bool {
+  @sky is not :changed(_, :hits) | :unclear(_, :no_pressure)
+    and @checkups.get(id)?.health is some(:noisy | :weak)
+}
+
+// Whether the detector has been blamed, and hasn't been back to its usual rate since. Otherwise
+// faults that start one at a time would add up to most of the detectors.
+fn has_standing_fault(id: DetectorId, earlier: [Verdict]) -> Bool {
+  claim if earlier.last() is some(last) and last.blames(id) { result }
+
+  last = earlier.find_last_where(verdict => {
+    verdict.blames(id) or verdict.checkups.get(id)?.trend is some(:steady)
+  })
+
+  last is some(at) and earlier[at].blames(id)
 }
 
 // A burst mustn't become part of what's usual, or its end would be reported as a fall.

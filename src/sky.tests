@@ -38,8 +38,9 @@ test "half of the detectors aren't enough" {
 test "three detectors of seven aren't most of them, but four are" {
   three = Minute { background: [30.0, 30.0, 30.0, 10.0] }
   four = Minute { background: [30.0; 4] }
-  night = night_of(after_calm([three, four]), 1, seven_detectors())
-  expect night.verdicts[12..14].map(verdict => verdict.sky) == [:steady, :changed(:rose, :hits)]
+  night = night_of(after_calm([three, Minute {}, four]), 1, seven_detectors())
+  expect night.verdicts[12..15].map(verdict => verdict.sky)
+    == [:steady, :steady, :changed(:rose, :hits)]
 }
 
 test "exactly half of the detectors aren't most of them, even if they could make a shower" {
@@ -181,7 +182,7 @@ test "a detector that rises alone isn't the sky because two others were already 
     background => Minute { background }
   )
   verdict = verdicts_after_calm(minutes)[2]
-  expect verdict.sky is not :changed(_, _)
+  expect verdict.sky == :unclear(:rose, :earlier_faults)
   expect verdict.checkups.map(checkup => checkup.health) == [:noisy, :noisy, :noisy, :ok]
 }
 
@@ -200,4 +201,18 @@ test "faults that start one at a time never add up to a change in the sky" (seed
 
   night = night_of(minutes, seed, settings)
   expect night.verdicts.all(verdict => verdict.sky is not :changed(_, _))
+}
+
+test "a change in the sky is still seen beside a noisy detector, and after one has recovered" {
+  noisy = Minute { background: [50.0, 10.0, 10.0, 10.0] }
+  expect skies_after_calm([noisy, Minute { background: [75.0, 15.0, 15.0, 15.0] }])
+    == [:steady, :changed(:rose, :hits)]
+  expect skies_after_calm([noisy, Minute {}, Minute { background: [15.0, 15.0, 15.0, 10.0] }])
+    == [:steady, :steady, :changed(:rose, :hits)]
+}
+
+test "a detector that goes further than the others in a change is still a witness to it" {
+  uneven = Minute { background: [50.0, 15.0, 15.0, 10.0] }
+  verdicts = verdicts_after_calm([uneven, uneven])
+  expect verdicts.all(it => it.sky == :changed(:rose, :hits) and it.checkups[0].health is :noisy)
 }
