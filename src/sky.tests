@@ -216,3 +216,8 @@ test "a detector that goes further than the others in a change is still a witnes
   verdicts = verdicts_after_calm([uneven, uneven])
   expect verdicts.all(it => it.sky == :changed(:rose, :hits) and it.checkups[0].health is :noisy)
 }
+
+test "a burst of showers is seen though the whole array paused for three seconds" {
+  paused = Minute { ..burst, seconds_off: [3; 4] }
+  expect night_of(List.filled(10, busy) + [paused]).verdicts[10].sky == :changed(:rose, :showers)
+}
