@@ -1,4 +1,5 @@
 // These tests judge simulated nights, from the hits up.
+import arrays
 import random
 import ./helpers { Minute, after_calm, night_of, seven_detectors, station_json }
 import ./times { second }
@@ -220,4 +221,19 @@ test "a detector that goes further than the others in a change is still a witnes
 test "a burst of showers is seen though the whole array paused for three seconds" {
   paused = Minute { ..burst, seconds_off: [3; 4] }
   expect night_of(List.filled(10, busy) + [paused]).verdicts[10].sky == :changed(:rose, :showers)
+}
+
+// The array is off for up to 20 seconds, and its detectors come back within a second or two.
+fn with_pause(edit rng: random.Rng, minute: Minute) -> Minute {
+  length = rng.below(20)
+  Minute { ..minute, seconds_off: arrays.map(minute.seconds_off, _ => length + rng.below(2)) }
+}
+
+test "however the array pauses, a burst is reported, and nothing else is" (seed: u32) {
+  var rng = random.new(seed)
+  usual = Minute { background: [40.0; 4], efficiency: [0.9; 4] }
+  minutes = List.filled(6, usual) + [Minute { ..usual, showers_per_second: 5.0 }, usual]
+  night = night_of(minutes.map(minute => with_pause(edit rng, minute)), seed)
+  expect night.verdicts[6].sky == :changed(:rose, :showers)
+  expect night.verdicts.count(verdict => verdict.sky is :changed(_, _) | :unclear(_, _)) == 1
 }
