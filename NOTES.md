@@ -38,6 +38,9 @@ SPEC.md is a brief, so these were decided without the owner.
 - An interval with less than half of its time live has a rate, but no verdict on the sky.
 - A detector's usual hit rate is its median over the last 360 intervals, so a change that lasts for
   more than half of them becomes the usual.
+- To judge the sky, showers are counted with the sound detectors, over the time when they all worked.
+  A detector is sound if it isn't at fault, and taking it in, in the station's order, leaves nine
+  tenths of the live time.
 - The usual shower rate is from the last 60 calm intervals of those 360, counted with just the
   detectors that are sound now. The graph counts every detector that isn't removed.
 - "Most detectors" is more than half of those whose usual rate is known, and at least `min_detectors`.

@@ -251,7 +251,9 @@ fn Night.work_out(edit self, from: Int, latest: Int) {
       verdicts: @verdicts.last_items(max_history),
     }
 
-    sky.judge(@station, @kept, tally, merged, history)
+    stretches = uptime.stretches(@detectors, @station.silence(), from, to)
+    live = uptime.live_stretches(stretches, @kept, @station.min_detectors)
+    sky.judge(@station, @kept, tally, live, merged, history)
   } else {
     Verdict.pending()
   }

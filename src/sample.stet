@@ -12,8 +12,7 @@ import ./statistics { Count, Trend }
 import ./tally { Tally }
 import ./times
 
-// How many earlier samples a comparison uses. It takes fewer than hit rates do, since no detector
-// works for all of the night's first interval, and both should be ready together.
+// How many earlier samples a comparison uses.
 const min_history = 5
 const max_history = 60
 
@@ -31,7 +30,7 @@ spec fn are_right(counts: Counts, hits: [Hit], chosen: [DetectorId], rule: Rule,
   }
 }
 
-// What the detectors that were sound for a whole interval saw in it.
+// What the sound detectors saw in an interval, while all of them were working.
 pub type Sample {
   rule: Rule,
   pub readonly detectors: List<DetectorId>,
@@ -39,6 +38,7 @@ pub type Sample {
   hits: List<Hit>,
   to: Int,
   exposure: F64,
+  unseen_pause: F64,
   counts: Counts,
 }
   claim in_order(@hits)
@@ -57,8 +57,14 @@ pub spec fn Sample.stands_for(self, merged: [Hit], rule: Rule, to: Int) -> Bool 
   }
 }
 
-// `merged` has the interval's hits, and those of one window more.
-pub fn Sample.new(station: Station, sound: [DetectorId], tally: Tally, merged: [Hit]) -> Sample {
+// `merged` has the hits of the `time` for which they all worked, and those of one window more.
+pub fn Sample.new(
+  station: Station,
+  sound: [DetectorId],
+  time: Int,
+  tally: Tally,
+  merged: [Hit],
+) -> Sample {
   proved require in_order(merged)
   claim result.detectors == sound and result.stands_for(merged, Rule.of(station), tally.to)
 
@@ -81,7 +87,8 @@ pub fn Sample.new(station: Station, sound: [DetectorId], tally: Tally, merged: [
     rule,
     detectors: sound,
     to: tally.to,
-    exposure: times.in_seconds(station.interval()) / tally.factors.showers,
+    exposure: times.in_seconds(time) / tally.factors.showers,
+    unseen_pause: min(F64(station.silence()) / F64(time), 1.0),
     counts: count(station.detectors.size, rule, sound, hits, tally.to),
     hits,
   }
@@ -123,7 +130,7 @@ pub spec fn Sample.trend_seen_by(
   seen = @showers_seen_by(chosen)
   usual = recent.sum(other => other.showers_seen_by(chosen))
   if not (0 <= seen <= Int.max_value() and 0 <= usual <= Int.max_value()) { return :unknown }
-  @trend(station, seen, usual, total_exposure(recent))
+  @trend(seen, usual, total_exposure(recent))
 }
 
 // `earlier` has the samples of calm intervals, oldest first.
@@ -143,9 +150,9 @@ pub fn Sample.trends(self, station: Station, earlier: [read Sample]) -> Trends {
   recent = usable.last_items(max_history)
   exposure = total_exposure(recent)
   usual = recent.map(other => other.counts_with(size, @detectors))
-  all = @trend(station, @counts.all, usual.sum(counts => counts.all), exposure)
+  all = @trend(@counts.all, usual.sum(counts => counts.all), exposure)
   without = List.filled_by(size, id => {
-    @trend(station, @counts.without[id], total_without(usual, id), exposure)
+    @trend(@counts.without[id], total_without(usual, id), exposure)
   })
 
   prove identical(recent, usable[max(usable.size - max_history, 0)..])
@@ -162,7 +169,7 @@ pub fn Sample.trends(self, station: Station, earlier: [read Sample]) -> Trends {
     others = @detectors.filter(id => id != left_out)
     prove identical(
       without[left_out],
-      @trend(station, @counts.without[left_out], total_without(usual, left_out), exposure),
+      @trend(@counts.without[left_out], total_without(usual, left_out), exposure),
     )
     prove @counts.without[left_out] == @showers_seen_by(others)
     prove total_without(usual, left_out) == recent.sum(other => other.showers_seen_by(others))
@@ -186,10 +193,10 @@ fn Sample.counts_with(self, station_size: Size, chosen: [DetectorId]) -> Counts 
   if chosen == @detectors { @counts } else { count(station_size, @rule, chosen, @hits, @to) }
 }
 
-fn Sample.trend(self, station: Station, seen: Int, usual: Int, usual_exposure: F64) -> Trend {
+fn Sample.trend(self, seen: Int, usual: Int, usual_exposure: F64) -> Trend {
   statistics.trend(
     Count { events: F64(seen), exposure: @exposure },
     Count { events: F64(usual), exposure: usual_exposure },
-    F64(station.silence()) / F64(station.interval()),
+    @unseen_pause,
   )
 }

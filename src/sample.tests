@@ -8,7 +8,7 @@ const peak = station.parse(station_json)
 fn sample_of(count: Size, hpa: F64 = 650.0) -> Sample {
   merged = List.filled_by(4 * count, n => Hit { time: n / 4 * 2000, detector: n % 4 })
   tally = Tally.count(peak, [], [], [], hpa, 0)
-  Sample.new(peak, [0, 1, 2, 3], tally, merged.sorted_by(hit => hit.time))
+  Sample.new(peak, [0, 1, 2, 3], minute, tally, merged.sorted_by(hit => hit.time))
 }
 
 fn trend_after(earlier: [Sample], now: Sample) -> Trend {

@@ -6,6 +6,8 @@ import ./showers { Rule }
 import ./station { DetectorId, MinDetectors, Station }
 import ./statistics { Direction, Trend }
 import ./tally { Tally }
+import ./uptime { Stretch }
+import ./watch { Watch }
 
 pub type Sky =
   | counting  // The interval isn't over.
@@ -135,9 +137,8 @@ proof fn most_cannot_go_both_ways(trends: [Trend]) {
 // The intervals before the one that's being judged, oldest first.
 pub data History { tallies: [Tally], verdicts: [Verdict] } where tallies.size == verdicts.size
 
-spec fn was_sound(station: Station, now: Tally, checkups: [Checkup], id: DetectorId) -> Bool {
+spec fn was_healthy(checkups: [Checkup], id: DetectorId) -> Bool {
   checkups.get(id)?.health is some(:ok | :learning)
-    and now.detectors.get(id)?.working_time == station.interval()
 }
 
 // Judges an interval that's over. `merged` has its hits, and those of one window more.
@@ -145,6 +146,7 @@ pub fn judge(
   station: Station,
   kept: [DetectorId],
   now: Tally,
+  live: [Stretch],
   merged: [Hit],
   history: History,
 ) -> Verdict {
@@ -170,11 +172,21 @@ pub fn judge(
     }
   }
 
-  // Showers are compared by the raw hits of just the detectors that were sound all through.
+  // Showers are counted with no detector that's at fault, and with every other that never stopped.
   claim if result.sample is some(sample) {
-    sample.stands_for(merged, Rule.of(station), now.to) and every id: DetectorId {
-      sample.detectors.has(id) == (kept.has(id) and was_sound(station, now, result.checkups, id))
-    }
+    (every id in sample.detectors { kept.has(id) and was_healthy(result.checkups, id) })
+      and every id in kept {
+        if was_healthy(result.checkups, id) and live.all(stretch => stretch.working.has(id)) {
+          sample.detectors.has(id)
+        }
+      }
+  }
+
+  // They're counted from the raw hits of the time when those detectors were all working.
+  claim if result.sample is some(sample) {
+    watched = watch_of(kept, result.checkups, live)
+    sample.detectors == watched.detectors
+      and sample.stands_for(watched.hits_in(merged, now.to), Rule.of(station), now.to)
   }
 
   // Whichever detector is suspected, a change shows in another's hits, or in the others' showers.
@@ -225,11 +237,9 @@ pub fn judge(
   checkups = health.check_all(station, kept, faulty, now, history.tallies)
   if not now.is_mostly(now.live_time) { return Verdict { sky: :too_few_detectors, checkups } }
 
-  sound = kept.filter(id => {
-    not checkups[id].health.is_fault and now.detectors[id].working_time == station.interval()
-  })
-
-  sample = Sample.new(station, sound, now, merged)
+  watched = watch_of(kept, checkups, live)
+  sample =
+    Sample.new(station, watched.detectors, watched.length(), now, watched.hits_in(merged, now.to))
   evidence = Evidence {
     min_detectors: station.min_detectors,
     has_pressure: now.hpa is not none,
@@ -244,6 +254,10 @@ pub fn judge(
   }
 
   Verdict { sky: decide(evidence), checkups, sample }
+}
+
+fn watch_of(kept: [DetectorId], checkups: [Checkup], live: [Stretch]) -> Watch {
+  watch.choose(kept.filter(id => not checkups[id].health.is_fault), live)
 }
 
 // Whether it found this detector noisy or weak, other than while most of them moved together.

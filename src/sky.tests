@@ -144,7 +144,7 @@ test "an interval with less than half of its time live has a rate, but no verdic
     each((30 * second - 1, Sky.too_few_detectors), (30 * second, Sky.learning))
   now = Tally { ..night.tallies[11], live_time }
   no_history = History { tallies: night.tallies[..0], verdicts: night.verdicts[..0] }
-  expect judge(night.station, night.kept, now, [], no_history).sky == expected
+  expect judge(night.station, night.kept, now, [], [], no_history).sky == expected
 }
 
 // So many showers that a comparison which isn't like for like would show as a change.
