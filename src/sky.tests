@@ -237,3 +237,11 @@ test "however the array pauses, a burst is reported, and nothing else is" (seed:
   expect night.verdicts[6].sky == :changed(:rose, :showers)
   expect night.verdicts.count(verdict => verdict.sky is :changed(_, _) | :unclear(_, _)) == 1
 }
+
+test "a burst is seen as a detector joins the array, and its end isn't a fall" {
+  early = Minute { ..busy, seconds_off: [0, 0, 0, 60] }
+  strong = Minute { ..busy, showers_per_second: 5.0 }
+  night = night_of(List.filled(10, early) + List.filled(7, strong) + [busy], 1, pairs_within(1000))
+  expect night.verdicts[10..18].map(verdict => verdict.sky)
+    == List.filled(7, Sky.changed(:rose, :showers)) + [Sky.steady]
+}
