@@ -245,3 +245,15 @@ test "a burst is seen as a detector joins the array, and its end isn't a fall" {
   expect night.verdicts[10..18].map(verdict => verdict.sky)
     == List.filled(7, Sky.changed(:rose, :showers)) + [Sky.steady]
 }
+
+test "whenever detectors join the array, a burst is reported, and nothing else is" (seed: u32) {
+  var rng = random.new(seed), minutes = List.filled(9, Minute {})
+  minutes[7].showers_per_second = 5.0
+  for id in 0..3 {
+    for at in 0..rng.below(9) { minutes[at].seconds_off[id] = 60 }
+  }
+
+  night = night_of(minutes, seed, seven_detectors())
+  expect night.verdicts[7].sky == :changed(:rose, :showers)
+  expect night.verdicts.count(verdict => verdict.sky is :changed(_, _) | :unclear(_, _)) == 1
+}
