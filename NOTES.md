@@ -42,7 +42,7 @@ SPEC.md is a brief, so these were decided without the owner.
   A detector is sound if it isn't at fault, and taking it in, in the station's order, leaves nine
   tenths of the live time.
 - The usual shower rate is from the last 60 calm intervals of those 360, counted with just the
-  detectors that are sound now. The graph counts every detector that isn't removed.
+  detectors that are sound now, less any that has been sound in too few of them. The graph counts every detector that isn't removed.
 - "Most detectors" is more than half of those whose usual rate is known, and at least `min_detectors`.
 - A detector that's found noisy or weak, other than while most move together, is "already faulty"
   until an interval finds it at its usual rate. Till then the others aren't measured against it.

@@ -113,19 +113,36 @@ fn count_showers(rule: Rule, chosen: [DetectorId], hits: [Hit], to: Int) -> Size
   showers.count(hits.filter(hit => chosen.has(hit.detector)), rule, to)
 }
 
+// Those of its detectors that enough of the earlier samples have too. One that has just joined the
+// array is left out, or there would be nothing to compare with.
+pub fn Sample.detectors_with_history(self, earlier: [read Sample]) -> List<DetectorId> {
+  claim every id in result { @detectors.has(id) }
+
+  var chosen = List<DetectorId>(), usable = List.filled_by(earlier.size, at => Size(at))
+  for id in @detectors {
+    left = usable.filter(at => earlier[at].detectors.has(id))
+    if left.size < min_history { continue }
+    chosen.push(id)
+    usable = left
+  }
+
+  chosen
+}
+
 // The trend of the shower rate, and what it would be without each of the station's detectors.
 pub data Trends { all: Trend, without: List<Trend> }
 
 // The trend of the showers that the chosen detectors saw, now and in the latest of the earlier
-// samples that have all of this one's detectors.
+// samples that have all of the `compared` ones.
 pub spec fn Sample.trend_seen_by(
   self,
   chosen: [DetectorId],
+  compared: [DetectorId],
   station: Station,
   earlier: [read Sample],
 ) -> Trend {
-  usable = earlier.filter(other => @detectors.all(id => other.detectors.has(id)))
-  if @detectors.size < station.min_detectors or usable.size < min_history { return :unknown }
+  usable = earlier.filter(other => compared.all(id => other.detectors.has(id)))
+  if compared.size < station.min_detectors or usable.size < min_history { return :unknown }
   recent = usable[max(usable.size - max_history, 0)..]
   seen = @showers_seen_by(chosen)
   usual = recent.sum(other => other.showers_seen_by(chosen))
@@ -134,44 +151,50 @@ pub spec fn Sample.trend_seen_by(
 }
 
 // `earlier` has the samples of calm intervals, oldest first.
-pub fn Sample.trends(self, station: Station, earlier: [read Sample]) -> Trends {
-  claim result.all == @trend_seen_by(@detectors, station, earlier)
+pub fn Sample.trends(
+  self,
+  compared: [DetectorId],
+  station: Station,
+  earlier: [read Sample],
+) -> Trends {
+  claim result.all == @trend_seen_by(compared, compared, station, earlier)
   claim result.without.size == station.detectors.size
   claim every left_out, trend in result.without {
-    trend == @trend_seen_by(@detectors.filter(id => id != left_out), station, earlier)
+    trend == @trend_seen_by(compared.filter(id => id != left_out), compared, station, earlier)
   }
 
   size = station.detectors.size
-  usable = earlier.filter(other => @detectors.all(id => other.detectors.has(id)))
-  if @detectors.size < station.min_detectors or usable.size < min_history {
+  usable = earlier.filter(other => compared.all(id => other.detectors.has(id)))
+  if compared.size < station.min_detectors or usable.size < min_history {
     return Trends { all: :unknown, without: List.filled(size, Trend.unknown) }
   }
 
   recent = usable.last_items(max_history)
   exposure = total_exposure(recent)
-  usual = recent.map(other => other.counts_with(size, @detectors))
-  all = @trend(@counts.all, usual.sum(counts => counts.all), exposure)
-  without = List.filled_by(size, id => {
-    @trend(@counts.without[id], total_without(usual, id), exposure)
-  })
+  now = @counts_with(size, compared)
+  usual = recent.map(other => other.counts_with(size, compared))
+  all = @trend(now.all, usual.sum(counts => counts.all), exposure)
+  without =
+    List.filled_by(size, id => { @trend(now.without[id], total_without(usual, id), exposure) })
 
   prove identical(recent, usable[max(usable.size - max_history, 0)..])
   prove every i in 0..recent.size {
-    are_right(usual[i], recent[i].hits, @detectors, recent[i].rule, recent[i].to)
+    are_right(usual[i], recent[i].hits, compared, recent[i].rule, recent[i].to)
   }
 
-  proof totals_are_right(usual, recent, @detectors, 0)
-  prove all == @trend_seen_by(@detectors, station, earlier)
+  proof totals_are_right(usual, recent, compared, 0)
+  prove all == @trend_seen_by(compared, compared, station, earlier)
   prove every left_out in 0..size {
-    without[left_out] == @trend_seen_by(@detectors.filter(id => id != left_out), station, earlier)
+    without[left_out]
+      == @trend_seen_by(compared.filter(id => id != left_out), compared, station, earlier)
   } by {
-    totals_are_right(usual, recent, @detectors, left_out)
-    others = @detectors.filter(id => id != left_out)
+    totals_are_right(usual, recent, compared, left_out)
+    others = compared.filter(id => id != left_out)
     prove identical(
       without[left_out],
-      @trend(@counts.without[left_out], total_without(usual, left_out), exposure),
+      @trend(now.without[left_out], total_without(usual, left_out), exposure),
     )
-    prove @counts.without[left_out] == @showers_seen_by(others)
+    prove now.without[left_out] == @showers_seen_by(others)
     prove total_without(usual, left_out) == recent.sum(other => other.showers_seen_by(others))
   }
 

@@ -14,7 +14,7 @@ fn sample_of(count: Size, hpa: F64 = 650.0) -> Sample {
 fn trend_after(earlier: [Sample], now: Sample) -> Trend {
   var borrowed = List<read Sample>()
   for sample in earlier { borrowed.push(sample) }
-  now.trends(peak, borrowed).all
+  now.trends(now.detectors, peak, borrowed).all
 }
 
 test "it takes five calm intervals to know the usual shower rate" {

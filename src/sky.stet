@@ -23,7 +23,13 @@ pub type Sign = hits | showers
 // Why a change can't be put down to the sky.
 pub type Doubt = no_pressure | one_detector | earlier_faults
 
-pub data Verdict { sky: Sky, checkups: List<Checkup>, sample: Sample? = none }
+pub data Verdict {
+  sky: Sky,
+  checkups: List<Checkup>,
+  sample: Sample? = none,
+  // Those of the sample's detectors whose showers were compared with earlier ones.
+  compared: List<DetectorId> = [],
+}
 
 // Any other detector is shown as removed, has no trend, and isn't in the sample of showers.
 pub spec fn Verdict.uses_only(self, kept: [DetectorId]) -> Bool {
@@ -175,6 +181,7 @@ pub fn judge(
   // Showers are counted with no detector that's at fault, and with every other that never stopped.
   claim if result.sample is some(sample) {
     (every id in sample.detectors { kept.has(id) and was_healthy(result.checkups, id) })
+      and (every id in result.compared { sample.detectors.has(id) })
       and every id in kept {
         if was_healthy(result.checkups, id) and live.all(stretch => stretch.working.has(id)) {
           sample.detectors.has(id)
@@ -198,7 +205,8 @@ pub fn judge(
           other != suspect and checkup.trend == :moved(direction)
         })
           or sample.trend_seen_by(
-            sample.detectors.filter(id => id != suspect),
+            result.compared.filter(id => id != suspect),
+            result.compared,
             station,
             calm_samples(history, now),
           ) == :moved(direction)
@@ -225,9 +233,10 @@ pub fn judge(
   // So is a change in the showers that's there without any one detector.
   claim if now.hpa is not none and result.sample is some(sample) {
     calm = calm_samples(history, now)
-    trend = sample.trend_seen_by(sample.detectors, station, calm)
+    compared = result.compared
+    trend = sample.trend_seen_by(compared, compared, station, calm)
     if trend is :moved(_) and every suspect in 0..station.detectors.size {
-      sample.trend_seen_by(sample.detectors.filter(id => id != suspect), station, calm) == trend
+      sample.trend_seen_by(compared.filter(id => id != suspect), compared, station, calm) == trend
     } {
       result.sky is :changed(_, _)
     }
@@ -240,12 +249,14 @@ pub fn judge(
   watched = watch_of(kept, checkups, live)
   sample =
     Sample.new(station, watched.detectors, watched.length(), now, watched.hits_in(merged, now.to))
+  calm = calm_samples(history, now)
+  compared = sample.detectors_with_history(calm)
   evidence = Evidence {
     min_detectors: station.min_detectors,
     has_pressure: now.hpa is not none,
     hits: checkups.map(checkup => checkup.trend),
     trusted_hits: checkups.map(checkup => checkup.trusted_trend()),
-    showers: sample.trends(station, calm_samples(history, now)),
+    showers: sample.trends(compared, station, calm),
   }
 
   prove every direction: Direction {
@@ -253,7 +264,7 @@ pub fn judge(
       == checkups.count(checkup => checkup.trusted_trend() == :moved(direction))
   }
 
-  Verdict { sky: decide(evidence), checkups, sample }
+  Verdict { sky: decide(evidence), checkups, sample, compared }
 }
 
 fn watch_of(kept: [DetectorId], checkups: [Checkup], live: [Stretch]) -> Watch {
