@@ -257,3 +257,8 @@ test "whenever detectors join the array, a burst is reported, and nothing else i
   expect night.verdicts[7].sky == :changed(:rose, :showers)
   expect night.verdicts.count(verdict => verdict.sky is :changed(_, _) | :unclear(_, _)) == 1
 }
+
+test "the sky isn't called steady when too few detectors are sound to compare the showers" {
+  minute = Minute { ..burst, background: [60.0, 60.0, 600.0, 600.0] }
+  expect night_of(List.filled(10, busy) + [minute]).verdicts[10].sky is not :steady
+}
