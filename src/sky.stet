@@ -98,6 +98,13 @@ fn decide(evidence: Evidence) -> Sky {
     result is :changed(_, _)
   }
 
+  // The sky is only called steady if the showers were compared, and nothing moved together.
+  claim if result is :steady {
+    evidence.showers.all is :steady and every direction: Direction {
+      not most_moved(evidence.hits, evidence.min_detectors, direction)
+    }
+  }
+
   proof most_cannot_go_both_ways(evidence.hits)
   proof most_cannot_go_both_ways(evidence.trusted_hits)
   common = common_direction(evidence.hits, evidence.min_detectors)
@@ -240,6 +247,17 @@ pub fn judge(
     } {
       result.sky is :changed(_, _)
     }
+  }
+
+  // It's only called steady if the showers were compared with earlier ones, and hadn't moved.
+  claim if result.sky is :steady {
+    result.sample is some(sample)
+      and sample.trend_seen_by(
+        result.compared,
+        result.compared,
+        station,
+        calm_samples(history, now),
+      ) is :steady
   }
 
   faulty = kept.filter(id => has_standing_fault(id, history.verdicts))
