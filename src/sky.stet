@@ -12,6 +12,7 @@ import ./watch { Watch }
 pub type Sky =
   | counting  // The interval isn't over.
   | too_few_detectors
+  | too_few_sound  // Enough were working, but faults and stops left too few to compare the showers.
   | learning
   | steady
   | changed(Direction, Sign)
@@ -52,6 +53,7 @@ data Evidence {
   // The same, but unknown for a detector that had already gone wrong.
   trusted_hits: List<Trend>,
   showers: Trends,
+  sound_count: Size,
 } where showers.without.size == hits.size
 
 // Whether the change is still there if this detector is ignored.
@@ -124,6 +126,8 @@ fn decide(evidence: Evidence) -> Sky {
   }
 
   if common is some(direction) { return :unclear(direction, :earlier_faults) }
+  if evidence.sound_count < evidence.min_detectors { return :too_few_sound }
+  if evidence.showers.all is :unknown { return :learning }
   if known_count(evidence.hits) >= evidence.min_detectors { :steady } else { :learning }
 }
 
@@ -275,6 +279,7 @@ pub fn judge(
     hits: checkups.map(checkup => checkup.trend),
     trusted_hits: checkups.map(checkup => checkup.trusted_trend()),
     showers: sample.trends(compared, station, calm),
+    sound_count: sample.detectors.size,
   }
 
   prove every direction: Direction {

@@ -33,7 +33,7 @@ test "one detector rising alone is that detector's fault" {
 }
 
 test "half of the detectors aren't enough" {
-  expect skies_after_calm([Minute { background: [30.0, 30.0, 10.0, 10.0] }]) == [:steady]
+  expect skies_after_calm([Minute { background: [30.0, 30.0, 10.0, 10.0] }]) == [:too_few_sound]
 }
 
 test "three detectors of seven aren't most of them, but four are" {
@@ -260,5 +260,5 @@ test "whenever detectors join the array, a burst is reported, and nothing else i
 
 test "the sky isn't called steady when too few detectors are sound to compare the showers" {
   minute = Minute { ..burst, background: [60.0, 60.0, 600.0, 600.0] }
-  expect night_of(List.filled(10, busy) + [minute]).verdicts[10].sky is not :steady
+  expect night_of(List.filled(10, busy) + [minute]).verdicts[10].sky is :too_few_sound
 }

@@ -11,6 +11,7 @@ pub fn of_sky(sky: Sky) -> Text {
   match sky {
     :counting => "Still counting"
     :too_few_detectors => "Too few detectors working"
+    :too_few_sound => "Too few sound detectors to judge"
     :learning => "Learning the usual rates"
     :steady => "Sky steady"
     :changed(direction, :hits) => "SKY CHANGE: most detectors {direction.name} together"
