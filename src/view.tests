@@ -216,3 +216,15 @@ test "a detector whose file is behind flashes when its hit joins the last shower
   panel.fire([3], 1s)
   expect panel.press("").contains("* D")
 }
+
+test "a save says so if a detector's file hasn't reached the end of the period" {
+  var panel = Panel.new([Minute {}])
+  for id in 0..3 {
+    panel.app.night.add_hits(id, List.filled_by(60, n => helpers.dusk + (65 + n) * times.second))
+  }
+
+  panel.app.night.update()
+  expect panel.press("s").contains("Wrote saved/2027-01-07_030100-030200.csv. May be incomplete: D")
+  expect io.read_text("peak/saved/2027-01-07_030100-030200.csv")
+    .contains("\n# May be incomplete: D\n")
+}
