@@ -1,3 +1,4 @@
+import random
 import sim
 import system { FakeDisk }
 import tasks
@@ -93,4 +94,28 @@ test "a period in which only a removed detector had hits still has them" {
   night.toggle(3)
   night.update()
   expect saved_rows(night) == ["60.000000000,D,", "119.999999999,D,"]
+}
+
+test "a save has all of a detector's hits, or else names it, however far its file has got" (
+  seed: u32,
+) {
+  var rng = random.new(seed), night = Night.new(station.parse(station_json))
+  whole = List.filled_by(180, n => Time(n * second))
+  reached = List.filled_by(4, id => if id < 2 { 179 } else { 110 + rng.below(20) })
+  for id, last in reached { night.add_hits(id, whole[..last + 1]) }
+
+  // Neither a removal nor a stray line from the future excuses it.
+  if rng.chance(0.5) { night.toggle(2) }
+  if rng.chance(0.5) { night.add_hits(3, [1000 * minute]) }
+  night.update()
+
+  lines = io.read_text("peak/saved/{save("peak", night, second_minute).trim_prefix("saved/")}")
+    .lines()
+    .map(line => "{line}")
+  warning = lines.first_where(line => line.starts_with("# May be incomplete:")) else ""
+  for id, detector in night.station.detectors {
+    is_named = warning.words().has(detector.name)
+    expect is_named or lines.count(line => line.contains(",{detector.name},")) == 60
+    expect is_named == (reached[id] < 120)
+  }
 }
