@@ -21,7 +21,8 @@ SPEC.md is a brief, so these were decided without the owner.
 4. One detector rising alone is never reported as a change in the sky.
 5. A detector that I've removed has no say in any shower, rate or report.
 6. What I see doesn't depend on which file was written first, or on when I started the panel.
-7. A saved period has every raw hit of that period, and never replaces an earlier save.
+7. A saved period has every raw hit of that period, or says whose may still be to come. It never
+   replaces an earlier save.
 
 ## Other rules
 - Times are shown in UTC, and intervals start at whole multiples of their length since 1970.
@@ -53,5 +54,7 @@ SPEC.md is a brief, so these were decided without the owner.
 - A removal lasts until the panel is closed. A removed detector's hits are still read and saved.
 - A save takes in the end of a shower that starts within its period. A second save of the same
   period gets a number after its name.
+- A save names, after "May be incomplete", each detector that has had no hit since the period ended,
+  whether it has stopped or its file is behind. It says so both on the screen and in the file.
 - The panel follows no link that leads out of the station's folder.
 - It exits with 0 after `q`, 1 if there's no terminal, 2 for bad settings and 130 after Ctrl-C.

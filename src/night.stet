@@ -191,6 +191,12 @@ pub fn Night.silent_for(self, id: DetectorId) -> Int? {
   if extent.latest - last_hit > @station.silence() { extent.latest - last_hit } else { none }
 }
 
+// Whether a detector's file has got as far as this time. A stray hit from the future doesn't count.
+pub fn Night.has_reached(self, id: DetectorId, at: Int) -> Bool {
+  extent = @extent else return false
+  @detectors[id].first_from(at) is some(next) and next <= extent.latest + @station.silence()
+}
+
 fn Night.forget_from(edit self, from: Int) {
   proved require from.floor_mod(@station.interval()) == 0
   claim every tally in @tallies { tally.to <= from }

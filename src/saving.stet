@@ -29,6 +29,17 @@ pub fn save(folder: Path, night: Night, period: Period) -> Text {
   }
 }
 
+// Names the detectors that have had no hit since the period ended. There's no telling one that has
+// stopped from one whose file is behind, and has more of the period's hits to come.
+pub fn warning(night: Night, period: Period) -> Text? {
+  var names = List<Text>()
+  for id, detector in night.station.detectors {
+    if not night.has_reached(id, period.to) { names.push(detector.name) }
+  }
+
+  if names.is_empty() { none } else { "May be incomplete: {names.join(" ")}" }
+}
+
 // As in "2027-01-07_031200-031400.csv". Some disks don't allow a colon in a name.
 fn file_name(period: Period, copy_number: Int) -> Text {
   clocks = "{times.clock(period.from)}-{times.clock(period.to)}".replace(":", "")
@@ -103,6 +114,7 @@ fn report(night: Night, period: Period) -> Text {
   var text = "# Station: {json.encode(night.station)}\n"
   text.add("# Period: {date_and_clock(period.from)} to {date_and_clock(period.to)} UTC\n")
   if not removed.is_empty() { text.add("# Removed: {removed.join(" ")}\n") }
+  if warning(night, period) is some(line) { text.add("# {line}\n") }
   for at in night.position_of(period.from)..night.position_of(period.to) {
     text.add("# {times.clock(night.tallies[at].from)} {words.of_sky(night.verdicts[at].sky)}; ")
     faults = words.of_faults(night.verdicts[at], night.station)

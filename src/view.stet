@@ -48,7 +48,11 @@ fn save(edit app: App, folder: Path) -> Text {
   period = app.period_to_save() else return "There's nothing to save yet"
   name = saving.save(folder, app.night, period) catch e { return "NOT SAVED: {e.reason}" }
   app.mark = none
-  "Wrote {name}"
+  if saving.warning(app.night, period) is some(line) {
+    "Wrote {name}. {line}"
+  } else {
+    "Wrote {name}"
+  }
 }
 
 // `ui.key_help` has an entry for each key, which wouldn't fit in 80 columns.
