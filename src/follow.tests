@@ -63,3 +63,15 @@ test "only a plain file is opened" {
   var follower = Follower.new("log")
   expect follower.new_lines() fails io.Error { reason: :not_file, .. }
 }
+
+test "lines that reach a file after an empty one has taken its name aren't lost" {
+  var follower = Follower.new("log")
+  append("log", "a\n")
+  _ = follower.new_lines()
+  io.rename("log", "log.1")
+  append("log", "")
+  _ = follower.new_lines()
+  append("log.1", "b\n")
+  append("log", "c\n")
+  expect follower.new_lines() == "2:b 1:c"
+}
