@@ -1,3 +1,4 @@
+import random
 import system { FakeDisk }
 
 with Fs, Disk, FileInfo, FileControl = FakeDisk.new()
@@ -74,4 +75,30 @@ test "lines that reach a file after an empty one has taken its name aren't lost"
   append("log.1", "b\n")
   append("log", "c\n")
   expect follower.new_lines() == "2:b 1:c"
+}
+
+test "whenever the polls fall in a rotation, each line is read once, in order" (seed: u32) {
+  var rng = random.new(seed), follower = Follower.new("log")
+  var written = List<Text>(), seen = List<Text>()
+  append("log", "")
+  for round in 0..3 {
+    writer = io.open_to_write("log")
+    for step in 0..4 {
+      if step == 2 { io.rename("log", "log.{round}") }
+      if step == 3 { append("log", "") }
+
+      // A file that comes and goes between two polls can't be seen at all.
+      if step == 1 or rng.chance(0.5) {
+        follower.poll(
+          (_, line) => seen.push(line.utf8_lossy())
+        ) catch io.Error { reason: :missing, .. } {}
+      }
+
+      written.push("{round}.{step}")
+      writer.add("{round}.{step}\n")
+    }
+  }
+
+  follower.poll((_, line) => seen.push(line.utf8_lossy()))
+  expect seen == written
 }
