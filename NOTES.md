@@ -32,6 +32,7 @@ SPEC.md is a brief, so these were decided without the owner.
 - Blank lines and those that start with `#` are ignored. Any other line that can't be read is skipped
   and reported, as is a missing file. A line isn't used until its newline has been written.
 - A file that's replaced or emptied is read again from the top, and the hits already read are kept.
+  One that's moved aside is followed until the new one has something in it.
 - The present is the latest time that two detectors have reached, and not the computer's clock. The
   panel says STALLED if that stands still for 3 seconds longer than the station's silence.
 - An interval is judged one silence after its end, and again if hits for it arrive later. So a

@@ -21,18 +21,23 @@ pub fn Follower.new(path: Path) -> Follower { Follower { path } }
 // Passes on each line that has been finished since the last call, with its number. If the file has
 // been replaced or rewritten, it begins again at line 1.
 pub fn Follower.poll(edit self, on_line: fn(Size, [u8])) {
-  // A file that's been moved aside may have last lines that haven't been read.
-  if edit @reader is some(reader) {
-    if reader.is_intact() { reader.read_new(on_line) } else { @reader = none }
-  }
-
+  @read_open_file(on_line)
   named = io.stat(@path) else fail io.error(@path, :missing)
   if @reader is some(reader) and reader.file.stat().is_same_file(named) { return }
 
   // Opening a pipe would freeze the screen until someone wrote to it.
   if named.kind is not :file { fail io.error(@path, :not_file) }
+
+  // A file that's been moved aside may be written to right up until the new one is.
+  if @reader is not none and named.size == 0 { return }
+  @read_open_file(on_line)
   @reader = Reader { file: io.open(@path) }
-  if edit @reader is some(reader) { reader.read_new(on_line) }
+  @read_open_file(on_line)
+}
+
+fn Follower.read_open_file(edit self, on_line: fn(Size, [u8])) {
+  edit reader = @reader else return
+  if reader.is_intact() { reader.read_new(on_line) } else { @reader = none }
 }
 
 fn Reader.is_intact(self) -> Bool { @file.read_exact(@at - @tail.size, @tail.size) == @tail }
