@@ -228,3 +228,15 @@ test "a save says so if a detector's file hasn't reached the end of the period" 
   expect io.read_text("peak/saved/2027-01-07_030100-030200.csv")
     .contains("\n# May be incomplete: D\n")
 }
+
+test "a shower that a late file completes flashes, though a later one has been found" {
+  var panel = Panel.new([Minute {}])
+  earlier = helpers.dusk + 64 * times.second
+  for id in [0, 1] { panel.app.night.add_hits(id, [earlier]) }
+  panel.fire([0, 1, 2], 0s)
+  panel.session.advance(1s)
+  panel.app.night.add_hits(3, [earlier])
+  panel.fire([], 1s)
+  screen = panel.press("")
+  expect ["* A", "* B", "○ C", "* D"].all(mark => screen.contains(mark))
+}
