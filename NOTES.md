@@ -35,6 +35,7 @@ SPEC.md is a brief, so these were decided without the owner.
   One that's moved aside is followed until the new one has something in it.
 - The present is the latest time that two detectors have reached, and not the computer's clock. The
   panel says STALLED if that stands still for 3 seconds longer than the station's silence.
+- A shower flashes when it's found, or gains a detector, unless it's over 5 minutes before the newest.
 - An interval is judged one silence after its end, and again if hits for it arrive later. So a
   detector whose file is behind shows as silent until it catches up.
 - An interval with less than half of its time live has a rate, but no verdict on the sky.

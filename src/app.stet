@@ -4,11 +4,15 @@ import ./night { Night }
 import ./periods { Period }
 import ./showers { Shower }
 import ./station { DetectorId }
+import ./times
 
 // How long the files can stand still, beyond the station's silence, before the panel says so.
 const stall_time = 3s
 
 const flash_time = 400ms
+
+// How long before the newest shower one can be, and still flash when a late file brings it.
+const max_lateness = 5 * times.minute
 
 pub data App {
   night: Night,
@@ -27,7 +31,8 @@ pub data App {
   // The night's latest time, and when that last moved on.
   latest: Int? = none,
   latest_moved_at: Duration = 0s,
-  newest_shower: Shower? = none,
+  // The showers as they were at the last poll, from `max_lateness` before the newest.
+  recent_showers: List<Shower> = [],
   flashed_at: Map<DetectorId, Duration> = Map(),
 }
 
@@ -37,17 +42,27 @@ pub fn App.new(take night: Night) -> App { App { night } }
 pub fn App.note_poll(edit self, take file_problems: List<Text>, now: Duration) {
   // The showers that were in the files when the panel opened are old news.
   if @file_problems is not none { @flash_new_showers(now) }
-  @newest_shower = @night.log.showers.last()
+  @remember_showers()
   @file_problems = file_problems
   if replace(edit @latest, @night.extent?.latest) != @latest { @latest_moved_at = now }
 }
 
 // A shower is also new if a file that was behind has added a detector to it.
 fn App.flash_new_showers(edit self, now: Duration) {
-  for shower in @night.log.between(@newest_shower?.start else 0, Int.max_value()) {
-    if shower == @newest_shower { continue }
+  for shower in showers_since(@night, @recent_showers.last()) {
+    at = @recent_showers.partition_point(known => known.start < shower.start)
+    if @recent_showers.get(at) == shower { continue }
     for id in shower.detectors { @flashed_at[id] = now }
   }
+}
+
+fn App.remember_showers(edit self) {
+  @recent_showers = copy showers_since(@night, @night.log.showers.last())
+}
+
+// The showers from `max_lateness` before this one on, or else all of them.
+fn showers_since(night: Night, newest: read Shower?) -> [Shower] {
+  night.log.between((newest?.start else 0) - max_lateness, Int.max_value())
 }
 
 pub fn App.is_lit(self, id: DetectorId, now: Duration) -> Bool {
@@ -64,7 +79,7 @@ pub fn App.stalled_for(self, now: Duration) -> Duration? {
 pub fn App.toggle_selected(edit self) {
   @night.toggle(@selected)
   @night.update()
-  @newest_shower = @night.log.showers.last()
+  @remember_showers()
   @flashed_at.clear()
 }
 

@@ -13,7 +13,7 @@ const columns_per_row = 2.0
 pub fn show(app: App) {
   now = ui.elapsed()
   ui.canvas((edit frame) => draw(edit frame, app, now))
-  if app.newest_shower is some(shower) {
+  if app.recent_showers.last() is some(shower) {
     names = shower.detectors.sorted().map(id => app.night.station.detectors[id].name)
     ui.label("Last shower {times.clock(shower.start)}: {names.join(" ")}", style: styles.faint)
   } else {
