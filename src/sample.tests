@@ -51,3 +51,18 @@ test "a shower across the end of an interval is in that interval's sample" {
   night.update()
   expect night.verdicts[1].sample?.counts == Counts { all: 1, without: [0, 1, 1, 1] }
 }
+
+// A recount of every sample without every detector would take a hundred times as long.
+test "a large array with a faulty detector is quick to judge while nothing moves" {
+  set_time_limit(20s)
+  everyone = List.filled_by(100, id => Size(id))
+  detectors = everyone.map(id => station.Detector { name: "D{id}", east: 0.0, north: 0.0 })
+  large = Station { ..peak, detectors }
+  merged = List.filled_by(6000, n => Hit { time: n / 30 * 2000, detector: n % 100 })
+  sample = Sample.new(large, everyone, minute, Tally.count(large, [], [], [], 650.0, 0), merged)
+  var earlier = List<read Sample>()
+  for _ in 0..60 { earlier.push(sample) }
+  for faulty in 0..40 {
+    expect sample.trends(everyone.filter(id => id != faulty), large, earlier).all is :steady
+  }
+}
