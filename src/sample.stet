@@ -129,7 +129,8 @@ pub fn Sample.detectors_with_history(self, earlier: [read Sample]) -> List<Detec
   chosen
 }
 
-// The trend of the shower rate, and what it would be without each of the station's detectors.
+// The trend of the shower rate, and what it would be without each of the station's detectors. Those
+// take long to work out for a large array, so they're left unknown unless the rate has moved.
 pub data Trends { all: Trend, without: List<Trend> }
 
 // The trend of the showers that the chosen detectors saw, now and in the latest of the earlier
@@ -160,7 +161,12 @@ pub fn Sample.trends(
   claim result.all == @trend_seen_by(compared, compared, station, earlier)
   claim result.without.size == station.detectors.size
   claim every left_out, trend in result.without {
-    trend == @trend_seen_by(compared.filter(id => id != left_out), compared, station, earlier)
+    trend
+      == if result.all is :moved(_) {
+        @trend_seen_by(compared.filter(id => id != left_out), compared, station, earlier)
+      } else {
+        :unknown
+      }
   }
 
   size = station.detectors.size
@@ -171,19 +177,22 @@ pub fn Sample.trends(
 
   recent = usable.last_items(max_history)
   exposure = total_exposure(recent)
+  all = @trend(@count_with(compared), total_with(recent, compared), exposure)
+  prove identical(recent, usable[max(usable.size - max_history, 0)..])
+  prove all == @trend_seen_by(compared, compared, station, earlier)
+  if all is not :moved(_) {
+    return Trends { all, without: List.filled(size, Trend.unknown) }
+  }
+
   now = @counts_with(size, compared)
   usual = recent.map(other => other.counts_with(size, compared))
-  all = @trend(now.all, usual.sum(counts => counts.all), exposure)
   without =
     List.filled_by(size, id => { @trend(now.without[id], total_without(usual, id), exposure) })
 
-  prove identical(recent, usable[max(usable.size - max_history, 0)..])
   prove every i in 0..recent.size {
     are_right(usual[i], recent[i].hits, compared, recent[i].rule, recent[i].to)
   }
 
-  proof totals_are_right(usual, recent, compared, 0)
-  prove all == @trend_seen_by(compared, compared, station, earlier)
   prove every left_out in 0..size {
     without[left_out]
       == @trend_seen_by(compared.filter(id => id != left_out), compared, station, earlier)
@@ -201,6 +210,19 @@ pub fn Sample.trends(
   Trends { all, without }
 }
 
+fn total_with(samples: [read Sample], chosen: [DetectorId]) -> Int {
+  claim result == samples.sum(sample => sample.showers_seen_by(chosen))
+
+  var total = 0
+  for at, sample in samples {
+    invariant total == samples[..at].sum(other => other.showers_seen_by(chosen))
+
+    total += sample.count_with(chosen)
+  }
+
+  total
+}
+
 fn total_without(usual: [Counts], left_out: Size) -> Int {
   claim usual.all(counts => left_out < counts.without.size)
   claim result == usual.sum(counts => counts.without.get(left_out) else 0)
@@ -209,6 +231,12 @@ fn total_without(usual: [Counts], left_out: Size) -> Int {
 }
 
 fn total_exposure(samples: [read Sample]) -> F64 { math.sum_of(samples, sample => sample.exposure) }
+
+fn Sample.count_with(self, chosen: [DetectorId]) -> Size {
+  claim result == @showers_seen_by(chosen)
+
+  if chosen == @detectors { @counts.all } else { count_showers(@rule, chosen, @hits, @to) }
+}
 
 fn Sample.counts_with(self, station_size: Size, chosen: [DetectorId]) -> Counts {
   claim are_right(result, @hits, chosen, @rule, @to)

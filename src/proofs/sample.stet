@@ -20,7 +20,6 @@ proof fn totals_are_right(
     are_right(usual[i], recent[i].hits, chosen, recent[i].rule, recent[i].to)
   }
 
-  claim usual.sum(counts => counts.all) == recent.sum(other => other.showers_seen_by(chosen))
   claim if usual.all(counts => left_out < counts.without.size) {
     usual.sum(counts => counts.without.get(left_out) else 0)
       == recent.sum(other => other.showers_seen_by(chosen.filter(id => id != left_out)))
