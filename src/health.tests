@@ -77,3 +77,11 @@ test "the bar for a rise allows for the doubt in a median of ten" {
   expect healths(minute_with([100_000, 101_690, 200_000, 50_000]))[1] is :ok
   expect healths(minute_with([100_000, 101_720, 200_000, 50_000]))[1] is :noisy
 }
+
+test "a large detector isn't noisy because the small ones count too few hits to match it" {
+  earlier = List.filled(10, minute_with([60_000, 600, 600, 600]))
+
+  // All of them rose by 40%. The small ones are within one standard deviation of that.
+  expect healths(minute_with([84_000, 815, 820, 850]), earlier) == [:ok, :ok, :ok, :ok]
+  expect healths(minute_with([120_000, 815, 820, 850]), earlier) == [:noisy, :ok, :ok, :ok]
+}
