@@ -1,3 +1,4 @@
+import random
 import ./helpers { station_json }
 import ./tally { DetectorTally }
 import ./times { minute }
@@ -84,4 +85,16 @@ test "a large detector isn't noisy because the small ones count too few hits to 
   // All of them rose by 40%. The small ones are within one standard deviation of that.
   expect healths(minute_with([84_000, 815, 820, 850]), earlier) == [:ok, :ok, :ok, :ok]
   expect healths(minute_with([120_000, 815, 820, 850]), earlier) == [:noisy, :ok, :ok, :ok]
+}
+
+test "detectors of any sizes that move together are never at fault" (seed: u32) {
+  var rng = random.new(seed)
+  usual = List.filled_by(4, _ => 500.0 * F64(1000).pow(rng.float()))
+  scale = 0.5 + rng.float()
+
+  // Each count is up to two standard deviations from what the sky gives it.
+  now = usual.map(hits => hits * scale + (4.0 * rng.float() - 2.0) * (hits * scale).sqrt())
+  earlier = List.filled(10, minute_with(usual.map(hits => hits.to_int_clamped(0, 1_000_000))))
+  expect healths(minute_with(now.map(hits => hits.to_int_clamped(0, 1_000_000))), earlier)
+    == [:ok, :ok, :ok, :ok]
 }
