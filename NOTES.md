@@ -47,6 +47,8 @@ SPEC.md is a brief, so these were decided without the owner.
 - The usual shower rate is from the last 60 calm intervals of those 360, counted with just the
   detectors that are sound now, less any that has been sound in too few of them. The graph counts every detector that isn't removed.
 - "Most detectors" is more than half of those whose usual rate is known, and at least `min_detectors`.
+- A detector has moved further than the others if it's five standard deviations from their median.
+  If most of them moved too, it has to be that far from their combined count as well.
 - A detector that's found noisy or weak, other than while most move together, is "already faulty"
   until an interval finds it at its usual rate. Till then the others aren't measured against it.
 - A fall isn't reported if one pause, too short to count as a silence, would explain it.

@@ -37,6 +37,11 @@ data Comparison { now: Count, usual: Count, unseen_pause: F64 }
 
 fn Comparison.ratio(self) -> F64 { @now.rate() / @usual.rate() }
 
+// The hits that it had, against those that it usually would have.
+fn Comparison.against_usual(self) -> Count {
+  Count { events: @now.events, exposure: @usual.rate() * @now.exposure }
+}
+
 // The trend if the usual rate were `scale` times what it is.
 fn Comparison.trend(self, scale: F64) -> Trend {
   statistics.trend(@now, Count { ..@usual, exposure: @usual.exposure / scale }, @unseen_pause)
@@ -73,21 +78,36 @@ pub fn check_all(
     if hit_count(now, id) is none { return Checkup { health: :silent } }
     own = comparisons[id] else return Checkup { health: :learning }
     others = kept.filter(other => other != id and not faulty.has(other))
-    checkup = check(own, others.filter_map(other => comparisons[other]?.ratio()))
+    checkup = check(own, others.filter_map(other => comparisons[other]))
     Checkup { ..checkup, was_faulty: faulty.has(id) }
   })
 }
 
 // A detector is at fault if it has moved, and further than the others have.
-fn check(own: Comparison, other_ratios: [F64]) -> Checkup {
+fn check(own: Comparison, others: [Comparison]) -> Checkup {
   trend = own.trend(1.0)
-  health: Health = match (trend, own.trend(statistics.median(other_ratios) else 1.0)) {
+  middle = statistics.median(others.map(other => other.ratio())) else 1.0
+  health: Health = match (trend, own.trend(middle)) {
+    _ if is_in_step(own, others) => :ok
     (:moved(:rose), :moved(:rose)) => :noisy
     (:moved(:fell), :moved(:fell)) => :weak
     else => :ok
   }
 
   Checkup { health, trend, ratio: own.ratio() }
+}
+
+// Whether most of the others have moved the same way, and by as much as their counts can tell. The
+// median of small detectors can be well off a large one's ratio by chance.
+fn is_in_step(own: Comparison, others: [Comparison]) -> Bool {
+  trend = own.trend(1.0)
+  alike = others.filter(other => other.trend(1.0) == trend).map(other => other.against_usual())
+  together = Count {
+    events: math.sum_of(alike, count => count.events),
+    exposure: math.sum_of(alike, count => count.exposure),
+  }
+
+  2 * alike.size > others.size and statistics.trend(own.against_usual(), together, 0.0) is :steady
 }
 
 fn compare(station: Station, id: DetectorId, now: Tally, earlier: [Tally]) -> Comparison? {

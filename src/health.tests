@@ -90,7 +90,9 @@ test "a large detector isn't noisy because the small ones count too few hits to 
 test "detectors of any sizes that move together are never at fault" (seed: u32) {
   var rng = random.new(seed)
   usual = List.filled_by(4, _ => 500.0 * F64(1000).pow(rng.float()))
-  scale = 0.5 + rng.float()
+
+  // Even the smallest sees this much. A change that just one can see is that one's fault.
+  scale = each(0.2, 1.45) + 0.35 * rng.float()
 
   // Each count is up to two standard deviations from what the sky gives it.
   now = usual.map(hits => hits * scale + (4.0 * rng.float() - 2.0) * (hits * scale).sqrt())
