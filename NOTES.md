@@ -14,6 +14,25 @@ SPEC.md is a brief, so these were decided without the owner.
 - **Does rule 6 cover a file that's replaced or emptied?** No. A panel that was running keeps the hits
   that it had read, and one that's started later can't know of them.
 
+Each of these can give a wrong answer today, and the cure depends on the station.
+
+- **Can the barometer be trusted?** It is, within 100 hPa. One reading that's 70 hPa off gives a SKY
+  CHANGE for its interval. A limit on how fast pressure can move would stop that.
+- **Can the shared clock jump ahead?** It's taken not to. If two detectors log a second of hits a
+  month ahead, the panel stays STALLED, flashes nothing and judges each interval before it's over,
+  until those lines are deleted and it's reopened. It could refuse hits that are ahead of the
+  computer's clock, if that can be trusted.
+- **Is the window ever as wide as a millisecond?** It's taken to be microseconds. With pairs, 1 ms and
+  four detectors at 20 hits a second, chance is overestimated, and 58 showers a minute graph as about
+  20. That would need another way of estimating it.
+- **Does the array stall for less than a silence?** Several such stalls in one interval count as live
+  time, and can be reported as a fall in the sky. A log of dead time would settle it.
+- **Should a long change become the usual?** It does, and its end is then reported as the opposite
+  change. That takes three hours, but only as long as the record so far if that's shorter. The
+  alternative is to hold the usual rate until the observer resets it.
+- **Can interference reach most detectors at once?** It's reported as the sky. The alternative is to
+  call it unclear unless the showers moved too, which would miss a change in the hit rates alone.
+
 ## Rules that must always hold
 1. A hit belongs to at most one shower.
 2. A shower needs several different detectors.
@@ -39,7 +58,7 @@ SPEC.md is a brief, so these were decided without the owner.
 - An interval is judged one silence after its end, and again if hits for it arrive later. So a
   detector whose file is behind shows as silent until it catches up.
 - An interval with less than half of its time live has a rate, but no verdict on the sky.
-- A detector's usual hit rate is its median over the last 360 intervals, so a change that lasts for
+- A detector's usual hit rate is its median over up to 360 earlier intervals, so a change that lasts for
   more than half of them becomes the usual.
 - To judge the sky, showers are counted with the sound detectors, over the time when they all worked.
   A detector is sound if it isn't at fault, and taking it in, in the station's order, leaves nine
@@ -49,8 +68,9 @@ SPEC.md is a brief, so these were decided without the owner.
 - "Most detectors" is more than half of those whose usual rate is known, and at least `min_detectors`.
 - A detector has moved further than the others if it's five standard deviations from their median.
   If most of them moved too, it has to be that far from their combined count as well.
-- A detector that's found noisy or weak, other than while most move together, is "already faulty"
-  until an interval finds it at its usual rate. Till then the others aren't measured against it.
+- A detector that's found noisy or weak is "already faulty" until an interval finds it at its usual
+  rate, and the others aren't measured against it. That doesn't start in an interval whose verdict is
+  that most detectors moved together, or that rates moved with no pressure reading.
 - A fall isn't reported if one pause, too short to count as a silence, would explain it.
 - An interval's pressure is the median of its readings, or else the last one of the hour before. A
   reading more than 100 hPa from the reference is a bad line. Intervals with no pressure are left

@@ -5,8 +5,8 @@ import ./times
 // The chance groupings per second among detectors that have these hits per second.
 //
 // Any detector's hit can open a window, and it's a grouping if enough of the others fire in it. For
-// two detectors that's the usual 2 × rate × rate × window. It's a little high once a window is
-// likely to hold a hit, since it takes no account of the time that showers use up.
+// two detectors that's the usual 2 × rate × rate × window. It's too high for a wide window, since
+// it takes no account of the time that showers use up, and the rates include the showers' own hits.
 pub fn groupings_per_second(hit_rates: [F64], rule: Rule) -> F64 {
   window = times.in_seconds(rule.window)
   fires = hit_rates.map(rate => 1.0 - (-rate * window).exp())
