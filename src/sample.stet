@@ -186,12 +186,7 @@ pub fn Sample.trends(
 
   now = @counts_with(size, compared)
   usual = recent.map(other => other.counts_with(size, compared))
-  without =
-    List.filled_by(size, id => { @trend(now.without[id], total_without(usual, id), exposure) })
-
-  prove every i in 0..recent.size {
-    are_right(usual[i], recent[i].hits, compared, recent[i].rule, recent[i].to)
-  }
+  without = List.filled_by(size, id => @trend(now.without[id], total_without(usual, id), exposure))
 
   prove every left_out in 0..size {
     without[left_out]
@@ -199,10 +194,6 @@ pub fn Sample.trends(
   } by {
     totals_are_right(usual, recent, compared, left_out)
     others = compared.filter(id => id != left_out)
-    prove identical(
-      without[left_out],
-      @trend(now.without[left_out], total_without(usual, left_out), exposure),
-    )
     prove now.without[left_out] == @showers_seen_by(others)
     prove total_without(usual, left_out) == recent.sum(other => other.showers_seen_by(others))
   }
@@ -213,14 +204,7 @@ pub fn Sample.trends(
 fn total_with(samples: [read Sample], chosen: [DetectorId]) -> Int {
   claim result == samples.sum(sample => sample.showers_seen_by(chosen))
 
-  var total = 0
-  for at, sample in samples {
-    invariant total == samples[..at].sum(other => other.showers_seen_by(chosen))
-
-    total += sample.count_with(chosen)
-  }
-
-  total
+  samples.sum(sample => sample.count_with(chosen))
 }
 
 fn total_without(usual: [Counts], left_out: Size) -> Int {
