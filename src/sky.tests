@@ -1,5 +1,4 @@
 // These tests judge simulated nights, from the hits up.
-import arrays
 import random
 import ./helpers { Minute, after_calm, night_of, seven_detectors, station_json }
 import ./times { second }
@@ -226,7 +225,9 @@ test "a burst of showers is seen though the whole array paused for three seconds
 // The array is off for up to 20 seconds, and its detectors come back within a second or two.
 fn with_pause(edit rng: random.Rng, minute: Minute) -> Minute {
   length = rng.below(20)
-  Minute { ..minute, seconds_off: arrays.map(minute.seconds_off, _ => length + rng.below(2)) }
+  var seconds_off = [length; 4]
+  for edit seconds in seconds_off { seconds += rng.below(2) }
+  Minute { ..minute, seconds_off }
 }
 
 test "however the array pauses, a burst is reported, and nothing else is" (seed: u32) {
