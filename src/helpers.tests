@@ -34,7 +34,7 @@ pub fn random_times(edit rng: random.Rng, rate: F64, from: Time, to: Time) -> Li
   }
 }
 
-// The test station with three more detectors, which have a usual minute whatever the four have.
+// The test station with three more detectors, which never stop and see a usual share of showers.
 pub fn seven_detectors() -> Text {
   more = ["E", "F", "G"].map(name => `, {"name": "` + name + `", "east": 80, "north": 0}`)
   last = `"east": 40, "north": 40}`
@@ -45,6 +45,8 @@ pub fn seven_detectors() -> Text {
 pub data Minute {
   // Unrelated hits per second.
   background: [F64; 4] = [10.0; 4],
+  // The same for each of the others, at a station that has more.
+  others_background: F64 = 10.0,
   showers_per_second: F64 = 1.0,
   // The share of showers that each detector sees.
   efficiency: [F64; 4] = [0.8; 4],
@@ -56,15 +58,20 @@ pub data Minute {
 // 2027-01-07 at 03:00 UTC.
 pub const dusk = 1_799_290_800 * times.second
 
-// The test station's night, from `dusk`. A few more seconds follow, so that every minute is judged.
-pub fn night_of(minutes: [Minute], seed: Int = 1, settings: Str = station_json) -> Night {
+// The test station's night. A few more seconds follow, so that every minute is judged.
+pub fn night_of(
+  minutes: [Minute],
+  seed: Int = 1,
+  settings: Str = station_json,
+  begin: Int = dusk,
+) -> Night {
   var rng = random.new(seed), night = Night.new(station.parse(settings))
   for at, minute in minutes {
-    from = dusk + at * times.minute
+    from = begin + at * times.minute
     to = from + times.minute + if at == minutes.size - 1 { 5 * times.second } else { 0 }
     showers = random_times(edit rng, minute.showers_per_second, from, to)
     for id in 0..night.detectors.size {
-      own = if id < 4 { minute } else { Minute {} }
+      own = if id < 4 { minute } else { Minute { background: [minute.others_background; 4] } }
       on = from + own.seconds_off[id % 4] * times.second
       night.add_hits(id, random_times(edit rng, own.background[id % 4], on, to))
       for start in showers {
@@ -83,3 +90,29 @@ pub fn night_of(minutes: [Minute], seed: Int = 1, settings: Str = station_json) 
 
 // Twelve usual minutes, and then these.
 pub fn after_calm(minutes: [Minute]) -> List<Minute> { List.filled(12, Minute {}) + minutes }
+
+// The owner's station has seven detectors, and its nights start at 00:00.
+pub fn ridge_json() -> Text {
+  seven_detectors().replace(`"window_ns": 1000`, `"window_ns": 2000`)
+}
+
+pub const midnight = dusk - 180 * times.minute
+
+pub fn ridge_night(minutes: [Minute]) -> Night { night_of(minutes, 1, ridge_json(), midnight) }
+
+// Its usual minute has 20 hits a second in each detector, and about 55 showers.
+pub const at_ridge = Minute {
+  background: [19.3; 4],
+  others_background: 19.3,
+  showers_per_second: 0.92,
+}
+
+// The same, with every detector's hit rate multiplied.
+pub fn ridge_times(scale: F64) -> Minute {
+  Minute { ..at_ridge, background: [19.3 * scale; 4], others_background: 19.3 * scale }
+}
+
+// A night there that's usual apart from the minutes from `from` up to `to`.
+pub fn ridge_night_with(unusual: Minute, from: Size, to: Size, length: Size) -> Night {
+  ridge_night(List.filled_by(length, at => if from <= at < to { unusual } else { at_ridge }))
+}

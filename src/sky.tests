@@ -1,6 +1,9 @@
 // These tests judge simulated nights, from the hits up.
 import random
-import ./helpers { Minute, after_calm, night_of, seven_detectors, station_json }
+import ./helpers {
+  Minute, after_calm, at_ridge, night_of, ridge_night_with, ridge_times, seven_detectors,
+  station_json,
+}
 import ./times { second }
 
 fn verdicts_after_calm(minutes: [Minute]) -> List<Verdict> {
@@ -262,4 +265,31 @@ test "whenever detectors join the array, a burst is reported, and nothing else i
 test "the sky isn't called steady when too few detectors are sound to compare the showers" {
   minute = Minute { ..burst, background: [60.0, 60.0, 600.0, 600.0] }
   expect night_of(List.filled(10, busy) + [minute]).verdicts[10].sky is :too_few_sound
+}
+
+test "a long change is reported to its end, and its end isn't another" {
+  raised = Minute { ..ridge_times(1.3), showers_per_second: 1.3 * at_ridge.showers_per_second }
+  night = ridge_night_with(raised, 15, 60, 90)
+  expect night.verdicts[15..90].map(verdict => verdict.sky)
+    == List.filled(45, Sky.changed(:rose, :hits)) + List.filled(30, Sky.steady)
+}
+
+test "a detector is noisy until it's repaired, and then ok" {
+  var noisy = at_ridge
+  noisy.background[2] = 100.0
+  verdicts = copy ridge_night_with(noisy, 15, 60, 90).verdicts[15..90]
+  expect verdicts.map(verdict => verdict.checkups[2].health)
+    == List.filled(45, health.Health.noisy) + List.filled(30, health.Health.ok)
+  expect verdicts.all(verdict => verdict.sky is :steady)
+}
+
+test "a change that outlasts the history is learned afresh" {
+  set_time_limit(120s)
+  night = ridge_night_with(ridge_times(1.5), 30, 400, 400)
+
+  // It's a change up to and including 06:20, and steady from 06:31.
+  expect night.verdicts[30..400].map(verdict => verdict.sky)
+    == List.filled(351, Sky.changed(:rose, :hits))
+      + List.filled(10, Sky.learning)
+      + List.filled(9, Sky.steady)
 }

@@ -1,7 +1,9 @@
 // A Session runs the view with no terminal.
 import io
 import system { FakeDisk }
-import ./helpers { Minute, after_calm, night_of }
+import ./helpers { Minute, after_calm, at_ridge, midnight, night_of, ridge_night_with, ridge_times }
+import ./night { Night }
+import ./periods
 
 with Fs, Disk, FileInfo, FileControl = FakeDisk.new()
 
@@ -12,7 +14,11 @@ const left = "\x1b[D"
 type Panel { app: App, session: ui.Session }
 
 fn Panel.new(minutes: [Minute], size: (Int, Int) = (80, 24)) -> Panel {
-  var app = App.new(night_of(minutes))
+  Panel.showing(night_of(minutes), size)
+}
+
+fn Panel.showing(take night: Night, size: (Int, Int) = (80, 24)) -> Panel {
+  var app = App.new(night)
   app.note_poll([], 0s)
   Panel { app, session: ui.Session.new(size) }
 }
@@ -239,4 +245,16 @@ test "a shower that a late file completes flashes, though a later one has been f
   panel.fire([], 1s)
   screen = panel.press("")
   expect ["* A", "* B", "○ C", "* D"].all(mark => screen.contains(mark))
+}
+
+test "s saves the whole of a long change, from any of its intervals" {
+  raised = Minute { ..ridge_times(1.3), showers_per_second: 1.3 * at_ridge.showers_per_second }
+  var panel = Panel.showing(ridge_night_with(raised, 15, 60, 90))
+  whole = periods.Period { from: midnight + 15 * times.minute, to: midnight + 60 * times.minute }
+  for at in 15..60 {
+    panel.app.cursor = midnight + at * times.minute
+    expect panel.app.period_to_save() == whole
+  }
+
+  expect panel.press("s").contains("Wrote saved/2027-01-07_001500-010000.csv")
 }
