@@ -4,6 +4,7 @@ import ./helpers {
   Minute, after_calm, at_ridge, night_of, ridge_night_with, ridge_times, seven_detectors,
   station_json,
 }
+import ./night { Night }
 import ./times { second }
 
 fn verdicts_after_calm(minutes: [Minute]) -> List<Verdict> {
@@ -292,4 +293,50 @@ test "a change that outlasts the history is learned afresh" {
     == List.filled(351, Sky.changed(:rose, :hits))
       + List.filled(10, Sky.learning)
       + List.filled(9, Sky.steady)
+}
+
+// All of the hit rates move, or some of them do, or the showers do as the hit rates creep up.
+fn unusual_minute(edit rng: random.Rng, usual: Minute) -> Minute {
+  rate = if rng.chance(0.5) { 60.0 + F64(rng.below(60)) } else { 12.0 }
+  var minute = usual
+  match rng.below(3) {
+    0 => minute.background = [rate; 4]
+    1 => for _ in 0..=rng.below(3) { minute.background[rng.below(4)] = rate }
+    else => minute.showers_per_second = 3.0
+  }
+
+  minute
+}
+
+// The median of a detector's hit rates in those of the first `count` intervals that reported
+// neither a change nor a fault of its own.
+fn unreported_rate(night: Night, id: DetectorId, count: Size) -> F64? {
+  var rates = List<F64>()
+  for at, verdict in night.verdicts[..count] {
+    if verdict.sky is :changed(_, _) | :unclear(_, _) { continue }
+    if verdict.checkups[id].health is :noisy | :weak | :silent { continue }
+    rates.push(try night.tallies[at].detectors[id].per_second())
+  }
+
+  if rates.size < 10 { none } else { statistics.median(rates) }
+}
+
+test "whatever is reported, and for however long, it doesn't become the usual" (seed: u32) {
+  usual = Minute { background: [30.0; 4], hpa: each(650.0, none) }
+  var rng = random.new(seed), minutes = List.filled(11, usual)
+  for _ in 0..2 {
+    minutes += List.filled(1 + rng.below(14), unusual_minute(edit rng, usual)) + [usual]
+  }
+
+  night = night_of(minutes, seed)
+  for at in 10..minutes.size {
+    for id, checkup in night.verdicts[at].checkups {
+      rate = night.tallies[at].detectors[id].per_second() else panic("it never stops")
+      usual_rate = unreported_rate(night, id, at) else panic("the night starts calm")
+      expect helpers.is_near(checkup.ratio else 0.0, rate / usual_rate, 1e-9)
+      if minutes[at] == usual {
+        expect checkup.health is :ok and night.verdicts[at].sky is :steady
+      }
+    }
+  }
 }
