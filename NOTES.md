@@ -27,9 +27,6 @@ Each of these can give a wrong answer today, and the cure depends on the station
   20. That would need another way of estimating it.
 - **Does the array stall for less than a silence?** Several such stalls in one interval count as live
   time, and can be reported as a fall in the sky. A log of dead time would settle it.
-- **Should a long change become the usual?** It does, and its end is then reported as the opposite
-  change. That takes three hours, but only as long as the record so far if that's shorter. The
-  alternative is to hold the usual rate until the observer resets it.
 - **Can interference reach most detectors at once?** It's reported as the sky. The alternative is to
   call it unclear unless the showers moved too, which would miss a change in the hit rates alone.
 
@@ -42,6 +39,7 @@ Each of these can give a wrong answer today, and the cure depends on the station
 6. What I see doesn't depend on which file was written first, or on when I started the panel.
 7. A saved period has every raw hit of that period, or says whose may still be to come. It never
    replaces an earlier save.
+8. What's reported as a change or a fault never teaches a usual hit rate.
 
 ## Other rules
 - Times are shown in UTC, and intervals start at whole multiples of their length since 1970.
@@ -58,8 +56,9 @@ Each of these can give a wrong answer today, and the cure depends on the station
 - An interval is judged one silence after its end, and again if hits for it arrive later. So a
   detector whose file is behind shows as silent until it catches up.
 - An interval with less than half of its time live has a rate, but no verdict on the sky.
-- A detector's usual hit rate is its median over up to 360 earlier intervals, so a change that lasts for
-  more than half of them becomes the usual.
+- A detector's usual hit rate is its median over the last 360 intervals, less those whose verdict is a
+  change or unclear, and those that found it noisy, weak or silent. With fewer than ten left, it's
+  "learning" until there are ten again.
 - To judge the sky, showers are counted with the sound detectors, over the time when they all worked.
   A detector is sound if it isn't at fault, and taking it in, in the station's order, leaves nine
   tenths of the live time.

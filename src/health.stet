@@ -48,29 +48,30 @@ fn Comparison.trend(self, scale: F64) -> Trend {
 }
 
 // How a detector's hit rate compares with its usual one.
-pub fn own_trend(station: Station, id: DetectorId, now: Tally, earlier: [Tally]) -> Trend {
+pub fn own_trend(station: Station, id: DetectorId, now: Tally, earlier: [read Tally]) -> Trend {
   (compare(station, id, now, earlier) else return :unknown).trend(1.0)
 }
 
 // Returns a checkup for each of the station's detectors. `faulty` has those that had already gone
-// wrong, which are no measure for the others.
+// wrong, which are no measure for the others. `lessons` has, for each detector, the earlier
+// intervals that its usual rate is learned from.
 pub fn check_all(
   station: Station,
   kept: [DetectorId],
   faulty: [DetectorId],
   now: Tally,
-  earlier: [Tally],
+  lessons: [List<read Tally>],
 ) -> List<Checkup> {
   claim result.size == now.detectors.size
   claim every id, checkup in result {
     (checkup.health is :removed) == not kept.has(id)
       and checkup.trend
-        == if kept.has(id) { own_trend(station, id, now, earlier) } else { :unknown }
+        == if kept.has(id) { own_trend(station, id, now, lessons[id]) } else { :unknown }
       and (checkup.trend is :unknown or checkup.was_faulty == faulty.has(id))
   }
 
   comparisons = List.filled_by(now.detectors.size, id => {
-    if kept.has(id) { compare(station, id, now, earlier) } else { none }
+    if kept.has(id) { compare(station, id, now, lessons[id]) } else { none }
   })
 
   List.filled_by(now.detectors.size, id => {
@@ -110,7 +111,7 @@ fn is_in_step(own: Comparison, others: [Comparison]) -> Bool {
   2 * alike.size > others.size and statistics.trend(own.against_usual(), together, 0.0) is :steady
 }
 
-fn compare(station: Station, id: DetectorId, now: Tally, earlier: [Tally]) -> Comparison? {
+fn compare(station: Station, id: DetectorId, now: Tally, earlier: [read Tally]) -> Comparison? {
   Comparison {
     now: try hit_count(now, id),
     usual: try usual_count(earlier_counts(id, now, earlier)),
@@ -129,7 +130,7 @@ fn hit_count(tally: Tally, id: DetectorId) -> Count? {
 }
 
 // Its counts in those of the earlier intervals that can be compared with this one.
-fn earlier_counts(id: DetectorId, now: Tally, earlier: [Tally]) -> List<Count> {
+fn earlier_counts(id: DetectorId, now: Tally, earlier: [read Tally]) -> List<Count> {
   earlier.filter_map(tally => comparable_count(id, now, tally))
 }
 
@@ -137,7 +138,7 @@ fn comparable_count(id: DetectorId, now: Tally, earlier: Tally) -> Count? {
   if earlier.is_comparable_with(now) { hit_count(earlier, id) } else { none }
 }
 
-// The usual rate is a median, so that a spell of noise doesn't shift it.
+// The usual rate is a median, so that noise that wasn't reported doesn't shift it.
 fn usual_count(counts: [Count]) -> Count? {
   if counts.size < min_history { return none }
   rate = try statistics.median(counts.map(count => count.rate()))

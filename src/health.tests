@@ -24,8 +24,15 @@ fn usual_minutes(count: Size) -> List<Tally> {
   List.filled(count, minute_with([100_000, 100_000, 200_000, 50_000]))
 }
 
+// Every detector learns from all of the earlier minutes.
+fn checkups(kept: [DetectorId], now: Tally, earlier: [Tally]) -> List<Checkup> {
+  var lessons = List<read Tally>()
+  for tally in earlier { lessons.push(tally) }
+  check_all(peak, kept, [], now, List.filled(4, lessons))
+}
+
 fn healths(now: Tally, earlier: [Tally] = usual_minutes(10)) -> List<Health> {
-  check_all(peak, [0, 1, 2, 3], [], now, earlier).map(checkup => checkup.health)
+  checkups([0, 1, 2, 3], now, earlier).map(checkup => checkup.health)
 }
 
 test "a detector that moves alone is at fault" {
@@ -40,8 +47,7 @@ test "detectors that move together aren't at fault, unless one goes further" {
 
 test "a rise that the pressure explains isn't a trend" {
   thin_air = minute_with([106_184, 106_184, 212_367, 53_092], 620.0)
-  expect check_all(peak, [0, 1, 2, 3], [], thin_air, usual_minutes(10))
-    .all(it => it.trend is :steady)
+  expect checkups([0, 1, 2, 3], thin_air, usual_minutes(10)).all(it => it.trend is :steady)
 }
 
 test "it takes ten comparable intervals to learn what's usual" {
@@ -57,7 +63,7 @@ test "a spell of noise doesn't make a detector look weak afterward" {
 
 test "a removed detector isn't judged, and isn't one of the others" {
   now = minute_with([150_000, 150_000, 300_000, 50_000])
-  expect check_all(peak, [0, 3], [], now, usual_minutes(10)).map(checkup => checkup.health)
+  expect checkups([0, 3], now, usual_minutes(10)).map(checkup => checkup.health)
     == [:noisy, :removed, :removed, :ok]
 }
 

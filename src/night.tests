@@ -1,4 +1,5 @@
 import random
+import ./health { Health }
 import ./helpers { station_json }
 import ./times { second }
 
@@ -250,11 +251,13 @@ test "after every step, the night is what a plain model and a new panel make of 
   }
 }
 
-test "a change that lasts for half of the last 360 intervals becomes the usual" {
+test "a fault is reported until fewer than ten of the last 360 intervals are free of it" {
   var night = tiny_night()
-  for id in 0..3 { night.add_hits(id, tenths(List.filled_by(2000, n => 3 * n))) }
+  for id in 0..3 { night.add_hits(id, tenths(List.filled_by(2600, n => 3 * n))) }
   night.add_hits(3, List.filled_by(400 * 100, n => Time(n * second / 100)))
-  night.add_hits(3, List.filled_by(200 * 200, n => Time(400 * second + n * second / 200)))
+  night.add_hits(3, List.filled_by(380 * 300, n => Time(400 * second + n * second / 300)))
   night.update()
-  expect night.verdicts.count(verdict => verdict.checkups.get(3)?.health == :noisy) == 180
+  expect night.verdicts.count(verdict => verdict.checkups.get(3)?.health == :noisy) == 351
+  expect night.verdicts[751..762].map(verdict => verdict.checkups[3].health)
+    == List.filled(10, Health.learning) + [Health.ok]
 }

@@ -179,7 +179,11 @@ pub fn judge(
   // A detector's trend is its own, and a removed one has none.
   claim result.checkups.size == now.detectors.size and every id, checkup in result.checkups {
     checkup.trend
-      == if kept.has(id) { health.own_trend(station, id, now, history.tallies) } else { :unknown }
+      == if kept.has(id) {
+        health.own_trend(station, id, now, lessons_for(id, history))
+      } else {
+        :unknown
+      }
   }
 
   // One that the last verdict blamed for moving by itself is no witness now.
@@ -265,7 +269,8 @@ pub fn judge(
   }
 
   faulty = kept.filter(id => has_standing_fault(id, history.verdicts))
-  checkups = health.check_all(station, kept, faulty, now, history.tallies)
+  lessons = List.filled_by(now.detectors.size, id => lessons_for(id, history))
+  checkups = health.check_all(station, kept, faulty, now, lessons)
   if not now.is_mostly(now.live_time) { return Verdict { sky: :too_few_detectors, checkups } }
 
   watched = watch_of(kept, checkups, live)
@@ -310,6 +315,33 @@ fn has_standing_fault(id: DetectorId, earlier: [Verdict]) -> Bool {
   })
 
   last is some(at) and earlier[at].blames(id)
+}
+
+// Whether it reported a change or a doubt about one, or found this detector noisy or weak.
+fn Verdict.is_unusual_for(self, id: DetectorId) -> Bool {
+  @sky is :changed(_, _) | :unclear(_, _) or @checkups.get(id)?.health is some(:noisy | :weak)
+}
+
+// The intervals that teach a detector's usual hit rate. If what was reported did, it would be
+// dropped while it lasted, and its end would be an alarm.
+fn lessons_for(id: DetectorId, history: History) -> List<read Tally> {
+  claim every tally in result {
+    any at, verdict in history.verdicts {
+      identical(history.tallies[at], tally)
+        and verdict.sky is not :changed(_, _) | :unclear(_, _)
+        and verdict.checkups.get(id)?.health is not some(:noisy | :weak)
+    }
+  }
+
+  // All of the others do.
+  claim result.size == history.verdicts.count(verdict => not verdict.is_unusual_for(id))
+
+  var lessons = List<read Tally>()
+  for at, verdict in history.verdicts {
+    if not verdict.is_unusual_for(id) { lessons.push(history.tallies[at]) }
+  }
+
+  lessons
 }
 
 // A burst mustn't become part of what's usual, or its end would be reported as a fall.

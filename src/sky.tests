@@ -1,5 +1,6 @@
 // These tests judge simulated nights, from the hits up.
 import random
+import ./health { Health }
 import ./helpers {
   Minute, after_calm, at_ridge, night_of, ridge_night_with, ridge_times, seven_detectors,
   station_json,
@@ -280,7 +281,7 @@ test "a detector is noisy until it's repaired, and then ok" {
   noisy.background[2] = 100.0
   verdicts = copy ridge_night_with(noisy, 15, 60, 90).verdicts[15..90]
   expect verdicts.map(verdict => verdict.checkups[2].health)
-    == List.filled(45, health.Health.noisy) + List.filled(30, health.Health.ok)
+    == List.filled(45, Health.noisy) + List.filled(30, Health.ok)
   expect verdicts.all(verdict => verdict.sky is :steady)
 }
 

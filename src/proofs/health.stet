@@ -11,14 +11,15 @@ spec fn agree_on(id: DetectorId, one: Tally, other: Tally) -> Bool {
     and identical(one.factors, other.factors)
 }
 
-// A detector's trend is the same whatever the other detectors count, now or earlier.
+// A detector's trend is the same whatever the other detectors count, now or in the intervals that
+// it's compared with.
 pub proof fn trend_ignores_other_detectors(
   station: Station,
   id: DetectorId,
   now: Tally,
-  earlier: [Tally],
+  earlier: [read Tally],
   other_now: Tally,
-  other_earlier: [Tally],
+  other_earlier: [read Tally],
 ) {
   require agree_on(id, now, other_now) and earlier.size == other_earlier.size
   require every i in 0..earlier.size { agree_on(id, earlier[i], other_earlier[i]) }
@@ -32,9 +33,9 @@ pub proof fn trend_ignores_other_detectors(
 proof fn same_counts(
   id: DetectorId,
   now: Tally,
-  earlier: [Tally],
+  earlier: [read Tally],
   other_now: Tally,
-  other_earlier: [Tally],
+  other_earlier: [read Tally],
 ) {
   require agree_on(id, now, other_now) and earlier.size == other_earlier.size
   require every i in 0..earlier.size { agree_on(id, earlier[i], other_earlier[i]) }
