@@ -7,6 +7,7 @@ import ./helpers {
 }
 import ./night { Night }
 import ./times { second }
+import ./words
 
 fn verdicts_after_calm(minutes: [Minute]) -> List<Verdict> {
   copy night_of(after_calm(minutes)).verdicts[12..12 + minutes.size]
@@ -339,5 +340,24 @@ test "whatever is reported, and for however long, it doesn't become the usual" (
         expect checkup.health is :ok and night.verdicts[at].sky is :steady
       }
     }
+  }
+}
+
+test "four noisy detectors of seven aren't the sky" {
+  night = ridge_night_with(Minute { ..at_ridge, background: [100.0; 4] }, 30, 45, 50)
+  for verdict in night.verdicts[30..45] {
+    expect verdict.sky is :unclear(:rose, _)
+    expect words.of_faults(verdict, night.station) == "A noisy, B noisy, C noisy, D noisy"
+  }
+
+  expect night.verdicts[45..50].all(verdict => verdict.sky is :steady)
+}
+
+test "a change in six detectors is the sky, though the seventh is noisy" {
+  uneven = Minute { ..at_ridge, background: [39.3, 25.3, 25.3, 25.3], others_background: 25.3 }
+  night = ridge_night_with(uneven, 30, 45, 50)
+  for verdict in night.verdicts[30..45] {
+    expect verdict.sky == :changed(:rose, :hits)
+    expect words.of_faults(verdict, night.station) == "A noisy"
   }
 }
