@@ -39,10 +39,15 @@ pub spec fn Verdict.uses_only(self, kept: [DetectorId]) -> Bool {
   }) and if @sample is some(sample) { sample.detectors.all(id => kept.has(id)) } else { true }
 }
 
-// If it says that the hit rates have changed, more than one has, besides any that were faulty.
+// If it says that the hit rates have changed, more than one has, besides any that were faulty or
+// that it calls faulty itself.
 pub spec fn Verdict.has_a_second_witness(self) -> Bool {
   :changed(direction, :hits) = @sky else return true
-  @checkups.count(checkup => checkup.trusted_trend() == :moved(direction)) >= 2
+  @checkups.count(checkup => is_sound(checkup) and checkup.trend == :moved(direction)) >= 2
+}
+
+spec fn is_sound(checkup: Checkup) -> Bool {
+  not checkup.was_faulty and checkup.health is not :noisy | :weak
 }
 
 data Evidence {
@@ -193,6 +198,15 @@ pub fn judge(
     }
   }
 
+  // A change in the hit rates stands on the word of the sound detectors alone.
+  claim if result.sky is :changed(direction, :hits) {
+    most_moved(
+      result.checkups.map(checkup => if is_sound(checkup) { checkup.trend } else { Trend.unknown }),
+      station.min_detectors,
+      direction,
+    )
+  }
+
   // Showers are counted with no detector that's at fault, and with every other that never stopped.
   claim if result.sample is some(sample) {
     (every id in sample.detectors { kept.has(id) and was_healthy(result.checkups, id) })
@@ -289,7 +303,7 @@ pub fn judge(
 
   prove every direction: Direction {
     evidence.trusted_hits.count(trend => trend == :moved(direction))
-      == checkups.count(checkup => checkup.trusted_trend() == :moved(direction))
+      == checkups.count(checkup => is_sound(checkup) and checkup.trend == :moved(direction))
   }
 
   Verdict { sky: decide(evidence), checkups, sample, compared }
