@@ -40,6 +40,7 @@ Each of these can give a wrong answer today, and the cure depends on the station
 7. A saved period has every raw hit of that period, or says whose may still be to come. It never
    replaces an earlier save.
 8. What's reported as a change or a fault never teaches a usual hit rate.
+9. A detector that a report calls noisy or weak is never its evidence for a sky change.
 
 ## Other rules
 - Times are shown in UTC, and intervals start at whole multiples of their length since 1970.
@@ -65,6 +66,8 @@ Each of these can give a wrong answer today, and the cure depends on the station
 - The usual shower rate is from the last 60 calm intervals of those 360, counted with just the
   detectors that are sound now, less any that has been sound in too few of them. The graph counts every detector that isn't removed.
 - "Most detectors" is more than half of those whose usual rate is known, and at least `min_detectors`.
+  It has to hold both with and without those that are noisy, weak or already faulty. If it only holds
+  with them, the verdict is "Unclear", "maybe from faults", unless the showers have moved too.
 - A detector has moved further than the others if it's five standard deviations from their median.
   If most of them moved too, it has to be that far from their combined count as well.
 - A detector that's found noisy or weak is "already faulty" until an interval finds it at its usual

@@ -28,9 +28,9 @@ pub data Checkup {
   was_faulty: Bool = false,
 }
 
-// What the detector says about the sky, which is nothing if it had already gone wrong.
+// What the detector says about the sky, which is nothing if it has gone wrong, now or earlier.
 pub fn Checkup.trusted_trend(self) -> Trend {
-  if @was_faulty { :unknown } else { @trend }
+  if @was_faulty or @health is :noisy | :weak { :unknown } else { @trend }
 }
 
 data Comparison { now: Count, usual: Count, unseen_pause: F64 }

@@ -22,7 +22,7 @@ pub type Sky =
 pub type Sign = hits | showers
 
 // Why a change can't be put down to the sky.
-pub type Doubt = no_pressure | one_detector | earlier_faults
+pub type Doubt = no_pressure | one_detector | faults
 
 pub data Verdict {
   sky: Sky,
@@ -55,7 +55,7 @@ data Evidence {
   has_pressure: Bool,
   // The trend of each detector's hit rate.
   hits: List<Trend>,
-  // The same, but unknown for a detector that had already gone wrong.
+  // The same, but unknown for a detector that has gone wrong, now or earlier.
   trusted_hits: List<Trend>,
   showers: Trends,
   sound_count: Size,
@@ -80,7 +80,7 @@ fn decide(evidence: Evidence) -> Sky {
   }
 
   // The hit rates show a change just when most of those that are known have moved the same way,
-  // both with and without the detectors that had already gone wrong.
+  // both with and without the detectors that have gone wrong.
   claim every direction: Direction {
     (result == :changed(direction, :hits))
       == (evidence.has_pressure
@@ -88,7 +88,7 @@ fn decide(evidence: Evidence) -> Sky {
         and most_moved(evidence.trusted_hits, evidence.min_detectors, direction))
   }
 
-  // A change that every detector sees is always reported, if none had gone wrong.
+  // A change that every detector sees is always reported, if none has gone wrong.
   claim every direction: Direction {
     if evidence.has_pressure
         and evidence.hits.size >= evidence.min_detectors
@@ -130,7 +130,7 @@ fn decide(evidence: Evidence) -> Sky {
     return :changed(direction, :showers)
   }
 
-  if common is some(direction) { return :unclear(direction, :earlier_faults) }
+  if common is some(direction) { return :unclear(direction, :faults) }
   if evidence.sound_count < evidence.min_detectors { return :too_few_sound }
   if evidence.showers.all is :unknown { return :learning }
   if known_count(evidence.hits) >= evidence.min_detectors { :steady } else { :learning }

@@ -46,7 +46,7 @@ test "three detectors of seven aren't most of them, but four are" {
   four = Minute { background: [30.0; 4] }
   night = night_of(after_calm([three, Minute {}, four]), 1, seven_detectors())
   expect night.verdicts[12..15].map(verdict => verdict.sky)
-    == [:steady, :steady, :changed(:rose, :hits)]
+    == [:steady, :steady, :unclear(:rose, :faults)]
 }
 
 test "exactly half of the detectors aren't most of them, even if they could make a shower" {
@@ -59,7 +59,7 @@ test "three detectors are most of seven once two have been removed" {
   var night = night_of(after_calm([three]), 1, seven_detectors())
   for id in [5, 6] { night.toggle(id) }
   night.update()
-  expect night.verdicts[12].sky == :changed(:rose, :hits)
+  expect night.verdicts[12].sky == :unclear(:rose, :faults)
 }
 
 test "with no barometer, a change could be the weather" {
@@ -188,7 +188,7 @@ test "a detector that rises alone isn't the sky because two others were already 
     background => Minute { background }
   )
   verdict = verdicts_after_calm(minutes)[2]
-  expect verdict.sky == :unclear(:rose, :earlier_faults)
+  expect verdict.sky == :unclear(:rose, :faults)
   expect verdict.checkups.map(checkup => checkup.health) == [:noisy, :noisy, :noisy, :ok]
 }
 
@@ -217,10 +217,18 @@ test "a change in the sky is still seen beside a noisy detector, and after one h
     == [:steady, :steady, :changed(:rose, :hits)]
 }
 
-test "a detector that goes further than the others in a change is still a witness to it" {
+test "a detector that goes further than the others in a change is no witness to it" {
   uneven = Minute { background: [50.0, 15.0, 15.0, 10.0] }
   verdicts = verdicts_after_calm([uneven, uneven])
-  expect verdicts.all(it => it.sky == :changed(:rose, :hits) and it.checkups[0].health is :noisy)
+  expect verdicts.all(it => it.sky == :unclear(:rose, :faults) and it.checkups[0].health is :noisy)
+}
+
+test "a detector that was noisy only during a change is a witness again once it's in step" {
+  minutes =
+    [[50.0, 15.0, 15.0, 15.0], [15.0, 15.0, 15.0, 10.0]].map(background => Minute { background })
+  verdicts = verdicts_after_calm(minutes)
+  expect verdicts.all(verdict => verdict.sky == :changed(:rose, :hits))
+  expect verdicts.map(verdict => verdict.checkups[0].health) == [:noisy, :ok]
 }
 
 test "a burst of showers is seen though the whole array paused for three seconds" {
@@ -346,7 +354,7 @@ test "whatever is reported, and for however long, it doesn't become the usual" (
 test "four noisy detectors of seven aren't the sky" {
   night = ridge_night_with(Minute { ..at_ridge, background: [100.0; 4] }, 30, 45, 50)
   for verdict in night.verdicts[30..45] {
-    expect verdict.sky is :unclear(:rose, _)
+    expect verdict.sky == :unclear(:rose, :faults)
     expect words.of_faults(verdict, night.station) == "A noisy, B noisy, C noisy, D noisy"
   }
 

@@ -258,3 +258,12 @@ test "s saves the whole of a long change, from any of its intervals" {
 
   expect panel.press("s").contains("Wrote saved/2027-01-07_001500-010000.csv")
 }
+
+test "a rise in most detectors that are called noisy is put down to faults" {
+  var panel =
+    Panel.showing(ridge_night_with(Minute { ..at_ridge, background: [100.0; 4] }, 12, 13, 13))
+  screen = panel.press("")
+  expect has_words(screen, "00:12:00 Unclear: rates rose, maybe from faults")
+  expect ["A", "B", "C", "D"].all(name => screen.contains("! {name}"))
+  expect screen.count("% noisy") == 4 and not screen.contains("SKY CHANGE")
+}

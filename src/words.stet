@@ -17,8 +17,7 @@ pub fn of_sky(sky: Sky) -> Text {
     :changed(direction, :hits) => "SKY CHANGE: most detectors {direction.name} together"
     :changed(direction, :showers) => "SKY CHANGE: showers {direction.name}"
     :unclear(direction, :no_pressure) => "Unclear: rates {direction.name}, but there's no pressure"
-    :unclear(direction, :earlier_faults) =>
-      "Unclear: rates {direction.name}, maybe from earlier faults"
+    :unclear(direction, :faults) => "Unclear: rates {direction.name}, maybe from faults"
     :unclear(direction, :one_detector) =>
       "Unclear: showers {direction.name}, maybe from one detector"
   }
