@@ -30,3 +30,10 @@ test "a period takes its own readings, or else a recent one" {
   expect barometer.during(72 * minute, 73 * minute) == 652.0
   expect barometer.during(73 * minute, 74 * minute) is none
 }
+
+test "a fall of 10 hPa an hour is weather, and all of it is used" {
+  readings = List.filled_by(121, at => Reading { time: at * minute, hpa: 650.0 - F64(at) / 6.0 })
+  var barometer = Barometer.new()
+  barometer.add(readings)
+  expect readings.all(it => barometer.during(it.time, it.time + minute) == it.hpa)
+}
