@@ -1,3 +1,4 @@
+import random
 import ./helpers { is_near }
 import ./times { minute, second }
 
@@ -36,4 +37,44 @@ test "a fall of 10 hPa an hour is weather, and all of it is used" {
   var barometer = Barometer.new()
   barometer.add(readings)
   expect readings.all(it => barometer.during(it.time, it.time + minute) == it.hpa)
+}
+
+// A reading at a whole minute, in whole tenths of a hPa, so that the model needs no floats.
+data Plain { at: Int, tenths: Int }
+
+fn Plain.reading(self) -> Reading { Reading { time: @at * minute, hpa: F64(@tenths) / 10.0 } }
+
+// The rule as NOTES.md gives it. It shares no code with the panel.
+fn Plain.is_believed(self, all: [Plain]) -> Bool {
+  recent = all.filter(it => @at - 30 <= it.at <= @at).map(it => it.tenths).sorted()
+  twice_median = recent[(recent.size - 1) / 2] + recent[recent.size / 2]
+  (2 * @tenths - twice_median).abs() <= 100
+}
+
+test "in any order and any batches, just the readings that fit the recent ones are used" (
+  seed: u32,
+) {
+  // Floats are spaced differently on the two sides of 512 and of 1024.
+  usual = each(5090, 6500, 10_210)
+  var rng = random.new(seed), drawn = List<Plain>(), at = 0
+  for _ in 0..40 {
+    at += [1, 1, 1, 2, 15, 29, 30, 31][rng.below(8)]
+    drawn.push(Plain {
+      at,
+      tenths: usual + rng.below(3) + [0, 0, 0, 50, -50, 100, 700][rng.below(7)],
+    })
+  }
+
+  rng.shuffle(edit drawn)
+  var barometer = Barometer.new(), read = List<Plain>()
+  for batch in drawn.chunks(1 + rng.below(12)) {
+    // A file may be read twice.
+    for _ in 0..=rng.below(2) { barometer.add(batch.map(it => it.reading())) }
+    read.extend(batch)
+    believed = read.filter(it => it.is_believed(read))
+    for now in read {
+      latest = believed.filter(it => now.at - 60 <= it.at <= now.at).max_by(it => it.at)
+      expect barometer.during(now.at * minute, (now.at + 1) * minute) == latest?.reading().hpa
+    }
+  }
 }
