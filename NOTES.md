@@ -16,8 +16,6 @@ SPEC.md is a brief, so these were decided without the owner.
 
 Each of these can give a wrong answer today, and the cure depends on the station.
 
-- **Can the barometer be trusted?** It is, within 100 hPa. One reading that's 70 hPa off gives a SKY
-  CHANGE for its interval. A limit on how fast pressure can move would stop that.
 - **Can the shared clock jump ahead?** It's taken not to. If two detectors log a second of hits a
   month ahead, the panel stays STALLED, flashes nothing and judges each interval before it's over,
   until those lines are deleted and it's reopened. It could refuse hits that are ahead of the
@@ -77,6 +75,9 @@ Each of these can give a wrong answer today, and the cure depends on the station
 - An interval's pressure is the median of its readings, or else the last one of the hour before. A
   reading more than 100 hPa from the reference is a bad line. Intervals with no pressure are left
   uncorrected, marked `~`, and compared only with each other.
+- A reading is skipped if it's more than 5 hPa from the median of those from 30 minutes before it up to
+  its own time. That median takes in the reading itself and other skipped ones, but no bad lines. The
+  screen says how many were skipped. Of two readings for the same time, the file's first is taken.
 - A removal lasts until the panel is closed. A removed detector's hits are still read and saved.
 - A save takes in the end of a shower that starts within its period. A second save of the same
   period gets a number after its name.

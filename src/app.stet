@@ -65,6 +65,18 @@ fn showers_since(night: Night, newest: read Shower?) -> [Shower] {
   night.log.between((newest?.start else 0) - max_lateness, Int.max_value())
 }
 
+// What's wrong with the files, or with what they say.
+pub fn App.problems(self) -> List<Text> {
+  var problems: List<Text> = @file_problems else []
+  skipped = @night.barometer.skipped_count()
+  if skipped > 0 {
+    count = skipped.with_noun("reading", "readings")
+    problems.push("pressure.txt: {count} skipped, over 5 hPa from the recent median")
+  }
+
+  problems
+}
+
 pub fn App.is_lit(self, id: DetectorId, now: Duration) -> Bool {
   @flashed_at.get(id) is some(at) and now < at + flash_time
 }

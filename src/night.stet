@@ -22,7 +22,7 @@ pub data Extent { from: Int, latest: Int }
 pub type Night {
   pub readonly station: Station,
   pub readonly detectors: List<HitTimes>,
-  barometer: Barometer,
+  pub readonly barometer: Barometer,
   // The detectors that haven't been removed, in order.
   pub readonly kept: List<DetectorId>,
   pub readonly extent: Extent? = none,

@@ -121,11 +121,11 @@ test "a batch of readings changes each interval that it's about, and no other" {
   for id in 0..2 { night.take_step(:run(id, 0, 39, 1)) }
   night.update()
   night.add_readings([
-    Reading { time: 3 * second, hpa: 660.0 },
+    Reading { time: 3 * second, hpa: 648.0 },
     Reading { time: second, hpa: 640.0 },
   ])
   night.update()
-  expect night.tallies.map(tally => tally.hpa) == [none, 640.0, 640.0, 660.0]
+  expect night.tallies.map(tally => tally.hpa) == [none, 640.0, 640.0, 648.0]
 }
 
 // A whole night as NOTES.md describes it, a tenth of a second at a time. It shares no code with the

@@ -23,7 +23,7 @@ test "a reading that no weather could give is refused" {
 
 test "a period takes its own readings, or else a recent one" {
   var barometer = Barometer.new()
-  barometer.add([Reading { time: 11 * minute, hpa: 700.0 }])
+  barometer.add([Reading { time: 11 * minute, hpa: 658.0 }])
   barometer.add([10, 12].map(at => Reading { time: at * minute, hpa: 640.0 + F64(at) }))
   expect barometer.during(9 * minute, 10 * minute) is none
   expect barometer.during(10 * minute, 13 * minute) == 652.0
@@ -72,6 +72,7 @@ test "in any order and any batches, just the readings that fit the recent ones a
     for _ in 0..=rng.below(2) { barometer.add(batch.map(it => it.reading())) }
     read.extend(batch)
     believed = read.filter(it => it.is_believed(read))
+    expect barometer.skipped_count() == read.size - believed.size
     for now in read {
       latest = believed.filter(it => now.at - 60 <= it.at <= now.at).max_by(it => it.at)
       expect barometer.during(now.at * minute, (now.at + 1) * minute) == latest?.reading().hpa

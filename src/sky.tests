@@ -98,7 +98,10 @@ test "showers that one detector adds aren't a change in the sky" {
 test "more showers under thinner air aren't a change in the sky" {
   usual = Minute { ..busy, showers_per_second: 4.0 }
   thin = Minute { background: [70.0; 4], showers_per_second: 4.0 * 1.878, hpa: 560.0 }
-  expect night_of(List.filled(10, usual) + [thin]).verdicts[10].sky is :steady
+
+  // After half an hour with no reading, the next is believed whatever it is.
+  night = night_of(List.filled(10, usual) + List.filled(30, Minute { ..usual, hpa: none }) + [thin])
+  expect night.verdicts[40].sky is :steady
 }
 
 fn pairs_within(window_ns: Int) -> Text {

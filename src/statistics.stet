@@ -1,8 +1,13 @@
 // The statistics that the panel needs.
 
 pub fn median(values: [F64]) -> F64? {
-  if values.is_empty() { return none }
-  ordered = values.sorted_by(value => value)
+  if values.is_empty() { none } else { middle(values.sorted_by(value => value)) }
+}
+
+// The median of values that are already in order.
+pub fn middle(ordered: [F64]) -> F64 {
+  require not ordered.is_empty()
+
   (ordered[(ordered.size - 1) / 2] + ordered[ordered.size / 2]) / 2.0
 }
 

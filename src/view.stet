@@ -121,7 +121,7 @@ fn message_line(edit app: App) {
   }
 
   // Problems take turns, so that one that lasts can't hide the others.
-  problems = app.file_problems else []
+  problems = app.problems()
   if problems.is_empty() { return ui.label(graph.legend, style: styles.faint) }
   turn = ui.elapsed().ms() / problem_time.ms() % problems.size
   place = if problems.size > 1 { "({turn + 1}/{problems.size}) " } else { "" }

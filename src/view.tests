@@ -113,9 +113,9 @@ test "a new shower flashes its detectors on the map, for a moment" {
 }
 
 test "the arrows look back through the night, and l returns" {
-  var panel = Panel.new(after_calm([b_is_noisy, Minute { hpa: 660.0 }]))
+  var panel = Panel.new(after_calm([b_is_noisy, Minute { hpa: 655.0 }]))
   live = panel.press("")
-  expect live.contains("in 60.0 s live × 1.073 for 660.0 hPa") and not live.contains("noisy")
+  expect live.contains("in 60.0 s live × 1.036 for 655.0 hPa") and not live.contains("noisy")
   expect has_words(panel.press(left), "03:12:00 Sky steady Fault: B noisy")
   expect has_words(panel.press(left.repeat(20)), "03:00:00 Learning")
   expect has_words(panel.press("--{right}"), "03:04:00 Learning")
