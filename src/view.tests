@@ -5,6 +5,7 @@ import ./feeds { Feeds }
 import ./helpers { Minute, after_calm, at_ridge, midnight, night_of, ridge_night_with, ridge_times }
 import ./night { Night }
 import ./periods
+import ./times { Time }
 
 with Fs, Disk, FileInfo, FileControl = FakeDisk.new()
 
@@ -305,4 +306,84 @@ test "a reading may be 5 hPa from the median, and no more" {
   screen = panel.press("")
   expect screen.contains("for {used.to_fixed(1)} hPa")
     and screen.contains("skipped") == (used != hpa)
+}
+
+// Reads those of the source's hits that came from `from` up to `to`, and polls. `logged` gives the
+// time that a detector's file has for a hit.
+fn Panel.read(
+  edit self,
+  source: Night,
+  from: Int,
+  to: Int,
+  now: Duration,
+  logged: fn(Int, Time) -> Time,
+) {
+  for id, detector in source.detectors {
+    @app.night.add_hits(id, detector.between(from, to).map(time => logged(id, time)))
+  }
+
+  @app.night.update()
+  @app.note_poll([], now)
+}
+
+fn at_clock(hours: Int, minutes: Int, seconds: Int = 0) -> Int {
+  midnight + (3600 * hours + 60 * minutes + seconds) * times.second
+}
+
+// A and B log the second from 00:20:00 thirty days ahead.
+fn with_glitch(id: Int, time: Time) -> Time {
+  is_wrong = id < 2 and at_clock(0, 20) <= time < at_clock(0, 20, 1)
+  if is_wrong { time + 30 * 24 * 60 * times.minute } else { time }
+}
+
+test "a second of hits from next month doesn't end the night" {
+  source = helpers.ridge_night(List.filled(30, at_ridge))
+  var panel = Panel.showing(Night.new(source.station))
+  panel.read(source, midnight, at_clock(0, 29, 50), 0s, with_glitch)
+  panel.session.advance(15s)
+  panel.read(source, at_clock(0, 29, 50), at_clock(0, 31), 15s, with_glitch)
+  screen = panel.press("")
+  expect has_words(screen, "2027-01-07 00:30:04 UTC LIVE")
+    and has_words(screen, "00:29:00 Sky steady")
+  expect screen.contains("* C") and not screen.contains("silent")
+  expect screen.lines().has("Ahead, after a break of over an hour: A B")
+
+  // The hits are kept, and a panel that's opened now shows the same once the flash is over.
+  expect panel.app.night.detectors[0].times.size == source.detectors[0].times.size
+  var reopened = Panel.showing(Night.new(source.station))
+  reopened.read(source, midnight, at_clock(0, 31), 0s, with_glitch)
+  panel.session.advance(1s)
+  expect reopened.press("") == panel.press("")
+}
+
+// The whole array stopped at 00:30.
+fn stopped_panel() -> Panel {
+  source = helpers.ridge_night(List.filled(30, at_ridge))
+  var panel = Panel.showing(Night.new(source.station))
+  panel.read(source, midnight, at_clock(0, 30), 0s, (_, time) => time)
+  panel
+}
+
+test "after a stop of over an hour, the present follows once the array has worked for a minute" {
+  var panel = stopped_panel()
+  before = panel.app.night.extent
+  resumed = night_of([at_ridge, at_ridge], 2, helpers.ridge_json(), at_clock(2, 0))
+  panel.read(resumed, at_clock(2, 0), at_clock(2, 0, 50), 0s, (_, time) => time)
+  waiting = panel.press("")
+  expect panel.app.night.extent == before and waiting.contains("00:29:59 UTC")
+  expect waiting.contains("Ahead, after a break of over an hour: A B C D E F G")
+
+  panel.read(resumed, at_clock(2, 0, 50), at_clock(2, 1, 10), 0s, (_, time) => time)
+  following = panel.press("")
+  expect following.contains("02:01:09 UTC") and not following.lower_ascii().contains("ahead")
+  expect panel.app.night.tallies[30].from == at_clock(2, 0)
+  expect panel.app.night.tallies[30].showers == resumed.tallies[0].showers > 40
+}
+
+test "after a stop of under an hour, the present follows at once" {
+  var panel = stopped_panel()
+  resumed = night_of([at_ridge], 2, helpers.ridge_json(), at_clock(1, 20))
+  panel.read(resumed, at_clock(1, 20), at_clock(1, 20, 2), 0s, (_, time) => time)
+  screen = panel.press("")
+  expect screen.contains("01:20:01 UTC") and not screen.lower_ascii().contains("ahead")
 }
