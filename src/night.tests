@@ -261,3 +261,67 @@ test "a fault is reported until fewer than ten of the last 360 intervals are fre
   expect night.verdicts[751..762].map(verdict => verdict.checkups[3].health)
     == List.filled(10, Health.learning) + [Health.ok]
 }
+
+// A plain model of the present, for hits at whole seconds and a silence of two. It's apart from the
+// model above, whose nights are too short for a break. It shares no code with the panel.
+fn seconds_worked(fired: Set<Int>) -> List<Int> {
+  var worked = Set<Int>()
+  for at in fired {
+    if fired.has(at + 1) { worked.add(at) }
+    if fired.has(at + 2) { worked.extend([at, at + 1]) }
+  }
+
+  worked.keys().sorted()
+}
+
+// Those that come before any break of over an hour that has had less than a minute's work since.
+fn seconds_that_count(worked: [Int]) -> [Int] {
+  for at in 1..worked.size {
+    if worked[at] - (worked[at - 1] + 1) > 3600 and worked.size - at < 60 { return worked[..at] }
+  }
+
+  worked
+}
+
+// Each detector's spells of a hit every second. Their lengths and the breaks are near the limits.
+fn random_spells(edit rng: random.Rng) -> List<(Int, List<Int>)> {
+  var spells = List<(Int, List<Int>)>()
+  for id in 0..4 {
+    var at = rng.below(100)
+    for _ in 0..=rng.below(4) {
+      length = [0, 1, 1, 29, 30, 59, 60, 61][rng.below(8)]
+      spells.push((id, List.filled_by(length + 1, n => at + n)))
+      at += length + [2, 3, 1800, 3600, 3601, 3601, 30 * 86_400][rng.below(7)]
+    }
+  }
+
+  rng.shuffle(edit spells)
+  spells
+}
+
+test "whatever the breaks, and in any order, the present is where a plain model has it" (
+  seed: u32,
+) {
+  var rng = random.new(seed), night = Night.new(station.parse(station_json)), unread = copy night
+  var fired = List.filled(4, Set<Int>())
+  for (id, seconds) in random_spells(edit rng) {
+    fired[id].extend(seconds)
+    arrived = seconds.map(at => Time(at * second))
+    night.add_hits(id, arrived)
+    unread.add_hits(id, arrived)
+    if rng.chance(0.15) {
+      night.toggle(id)
+      unread.toggle(id)
+    }
+
+    night.update()
+    worked = fired.map(it => seconds_worked(it))
+    ends =
+      night.kept.filter_map(kept => seconds_that_count(worked[kept]).last()).sorted().reversed()
+    expect night.extent?.latest == ends.get(1).map(last => (last + 1) * second)
+
+    var opened_now = copy unread
+    opened_now.update()
+    expect night == opened_now
+  }
+}
