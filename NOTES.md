@@ -16,10 +16,6 @@ SPEC.md is a brief, so these were decided without the owner.
 
 Each of these can give a wrong answer today, and the cure depends on the station.
 
-- **Can the shared clock jump ahead?** It's taken not to. If two detectors log a second of hits a
-  month ahead, the panel stays STALLED, flashes nothing and judges each interval before it's over,
-  until those lines are deleted and it's reopened. It could refuse hits that are ahead of the
-  computer's clock, if that can be trusted.
 - **Is the window ever as wide as a millisecond?** It's taken to be microseconds. With pairs, 1 ms and
   four detectors at 20 hits a second, chance is overestimated, and 58 showers a minute graph as about
   20. That would need another way of estimating it.
@@ -51,6 +47,10 @@ Each of these can give a wrong answer today, and the cure depends on the station
   One that's moved aside is followed until the new one has something in it.
 - The present is the latest time that two detectors have reached, and not the computer's clock. The
   panel says STALLED if that stands still for 3 seconds longer than the station's silence.
+- When a detector starts working more than an hour after it last worked, those hits don't move the
+  present until it has worked for 60 seconds in all since that break, even past a later break.
+  Meanwhile they're kept, and the message line names it as ahead, unless it's removed. So does the
+  live view's table, unless it's at fault.
 - A shower flashes when it's found, or gains a detector, unless it's over 5 minutes before the newest.
 - An interval is judged one silence after its end, and again if hits for it arrive later. So a
   detector whose file is behind shows as silent until it catches up.

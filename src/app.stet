@@ -74,6 +74,12 @@ pub fn App.problems(self) -> List<Text> {
     problems.push("pressure.txt: {count} skipped, over 5 hPa from the recent median")
   }
 
+  ahead = @night.kept.filter(id => @night.is_ahead(id))
+  if not ahead.is_empty() {
+    names = ahead.map(id => @night.station.detectors[id].name)
+    problems.push("Ahead, after a break of over an hour: {names.join(" ")}")
+  }
+
   problems
 }
 

@@ -54,6 +54,11 @@ pub fn status_of(app: App, id: DetectorId) -> Status {
   match checkup_of(app, id)?.health else unjudged {
     :removed => Status { text: "removed", symbol: "×", style: styles.faint }
     :silent => Status { text: "silent", symbol: "?", style: styles.warning }
+    :learning | :ok if app.cursor is none and app.night.is_ahead(id) => Status {
+      text: "ahead",
+      symbol: "○",
+      style: styles.warning,
+    }
     :learning => Status { text: "learning", symbol: "○", style: styles.plain }
     :ok => Status { text: "ok", symbol: "○", style: styles.good }
     :noisy => Status { text: "noisy", symbol: "!", style: styles.fault }

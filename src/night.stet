@@ -179,9 +179,14 @@ fn Night.find_extent(self) -> Extent? {
 
   lives = @kept.filter_map(id => uptime.working_life(@detectors[id], @station.silence()))
   if lives.size < 2 { return none }
-  starts = lives.map(life => life.0).sorted()
-  ends = lives.map(life => life.1).sorted()
+  starts = lives.map(life => life.from).sorted()
+  ends = lives.map(life => life.to).sorted()
   Extent { from: @interval_start(starts[1]), latest: ends[ends.size - 2] }
+}
+
+// Whether a detector has hits, after a long break, that don't move the present yet.
+pub fn Night.is_ahead(self, id: DetectorId) -> Bool {
+  @kept.has(id) and uptime.working_life(@detectors[id], @station.silence())?.is_ahead == true
 }
 
 // How far behind the others a detector's last hit is, if that's too far for one that's working.

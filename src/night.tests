@@ -47,11 +47,11 @@ test "hits that arrive late can make the night start earlier" {
 test "years with no hits are stepped over" {
   var night = tiny_night()
   for id in 0..2 {
-    night.add_hits(id, tenths([1, 2, 80_000_000_000, 80_000_000_001]))
+    night.add_hits(id, tenths([1, 2] + List.filled_by(151, n => 80_000_000_000 + 4 * n)))
   }
 
   night.update()
-  expect night.tallies.size == 2 and night.log.showers.size == 2
+  expect night.tallies.size == 1 + 60 and night.log.showers.size == 1 + 151
 }
 
 type OneOfFour = Int where 0 <= it < 4
@@ -319,6 +319,9 @@ test "whatever the breaks, and in any order, the present is where a plain model 
     ends =
       night.kept.filter_map(kept => seconds_that_count(worked[kept]).last()).sorted().reversed()
     expect night.extent?.latest == ends.get(1).map(last => (last + 1) * second)
+    for other, own in worked {
+      expect night.is_ahead(other) == (night.kept.has(other) and seconds_that_count(own) != own)
+    }
 
     var opened_now = copy unread
     opened_now.update()

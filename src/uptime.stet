@@ -5,6 +5,7 @@ part proofs/uptime
 
 import ./hits { HitTimes }
 import ./station { DetectorId }
+import ./times { Time, minute }
 
 pub spec fn is_working(detector: HitTimes, silence: Int, at: Int) -> Bool {
   any i in 1..detector.times.size {
@@ -151,11 +152,33 @@ pub fn total_length(all: [Stretch]) -> Int {
   all.sum(stretch => stretch.length())
 }
 
-// When the detector first started working and last stopped, if it has ever worked.
-pub fn working_life(detector: HitTimes, silence: Int) -> (Int, Int)? {
+// A longer break may be a jump in the detector's clock, so the hits after one aren't trusted until
+// it has worked for `probation` since.
+const max_break = 60 * minute
+const probation = minute
+
+// When a detector first started working, and when it last stopped. If it has worked since `to`, in
+// hits that aren't trusted yet, it's ahead.
+pub data Life { from: Time, to: Time, is_ahead: Bool }
+
+// None if it has never worked.
+pub fn working_life(detector: HitTimes, silence: Int) -> Life? {
   times = detector.times[..]
   var first = 1, last = times.size - 1
   while first <= last and times[first] - times[first - 1] > silence { first += 1 }
   while first <= last and times[last] - times[last - 1] > silence { last -= 1 }
-  if first <= last { (times[first - 1], times[last]) } else { none }
+  if first > last { return none }
+
+  // Goes back through its last minute of work, to the earliest break in that.
+  var to = times[last], resumed = times[last], worked = 0
+  for at in reverse first..last + 1 {
+    gap = times[at] - times[at - 1]
+    if gap > silence { continue }
+    if resumed - times[at] > max_break { to = times[at] }
+    resumed = times[at - 1]
+    worked += gap
+    if worked >= probation { break }
+  }
+
+  Life { from: times[first - 1], to, is_ahead: to < times[last] }
 }

@@ -347,10 +347,15 @@ test "a second of hits from next month doesn't end the night" {
     and has_words(screen, "00:29:00 Sky steady")
   expect screen.contains("* C") and not screen.contains("silent")
   expect screen.lines().has("Ahead, after a break of over an hour: A B")
+    and screen.count("% ahead") == 2
 
   // The hits are kept, and a panel that's opened now shows the same once the flash is over.
   expect panel.app.night.detectors[0].times.size == source.detectors[0].times.size
-  var reopened = Panel.showing(Night.new(source.station))
+  var reopened = Panel {
+    app: App.new(Night.new(source.station)),
+    session: ui.Session.new((80, 24)),
+  }
+
   reopened.read(source, midnight, at_clock(0, 31), 0s, with_glitch)
   panel.session.advance(1s)
   expect reopened.press("") == panel.press("")

@@ -23,6 +23,12 @@ fn make_station() {
   if not exec.wait_for_end(child) is :exited(0) { panic("sample-station failed") }
 }
 
+// A shower at each of these seconds after noon on 1 January 2200, which are sure to be the latest.
+fn add_showers(from: Int, to: Int) {
+  lines = List.filled_by(to - from, n => "{7258161600 + from + n}\n").join("")
+  for name in ["B", "D", "G"] { io.append_lines("peak/hits/{name}.txt", lines) }
+}
+
 fn main() {
   make_station()
   program = settings.program("PROGRAM") else panic("PROGRAM isn't set")
@@ -39,12 +45,11 @@ fn main() {
   var screen = tui.Pane.new(80, 24, 0)
   wait_for(terminal, edit screen, "▲▲▲▲▲")
 
-  // A shower at noon on 1 January 2200, which is sure to be the latest.
-  for name in ["B", "D", "G"] {
-    io.append_lines("peak/hits/{name}.txt", "7258161600\n7258161601\n")
-  }
-
-  wait_for(terminal, edit screen, "Last shower 12:00:01: B D G")
+  // A second of hits from 2200 doesn't move the present, but a minute of them does.
+  add_showers(0, 2)
+  wait_for(terminal, edit screen, "Ahead, after a break of over an hour: B D G")
+  add_showers(2, 61)
+  wait_for(terminal, edit screen, "Last shower 12:01:00: B D G")
 
   terminal.add("x".bytes)
   wait_for(terminal, edit screen, "removed")
