@@ -392,3 +392,22 @@ test "after a stop of under an hour, the present follows at once" {
   screen = panel.press("")
   expect screen.contains("01:20:01 UTC") and not screen.lower_ascii().contains("ahead")
 }
+
+fn ridge_in_pairs(window_ns: Int) -> Night {
+  settings = helpers.ridge_json()
+    .replace(`"window_ns": 2000`, "\"window_ns\": {window_ns}, \"min_detectors\": 2")
+  night_of([at_ridge], 1, settings, midnight)
+}
+
+test "a wide window's rate comes with a warning, on the screen and in a save" {
+  (window_ns, rate, is_wide) =
+    each((1_000_000, "-58.9 ± 30.1/min", true), (2000, "52.0 ± 7.4/min", false))
+  var panel = Panel.showing(ridge_in_pairs(window_ns))
+  screen = panel.press("s")
+  saved = io.read_text("peak/saved/2027-01-07_000000-000100.csv")
+  line = saved.lines().first_where(it => it.starts_with("# 00:00:00")) else panic("it's missing")
+  for text in [screen[..], line] {
+    expect text.contains(rate)
+    expect text.contains("chance is overestimated and the rate runs low") == is_wide
+  }
+}
