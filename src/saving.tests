@@ -119,3 +119,33 @@ test "a save has all of a detector's hits, or else names it, however far its fil
     expect is_named == (reached[id] < 120)
   }
 }
+
+test "an interval is saved with a warning just when over 1% of its windows have a hit" (seed: u32) {
+  var rng = random.new(seed)
+  window_ns = [2000, 100_000, 125_000, 250_000, 1_000_000][rng.below(5)]
+  settings = station_json.replace(`"window_ns": 1000`, "\"window_ns\": {window_ns}")
+  var night = Night.new(station.parse(settings)), totals = [0, 0]
+  for id in 0..4 {
+    is_removed = id >= 2 and rng.chance(0.3)
+    if is_removed { night.toggle(id) }
+
+    // It has its own rate in each of two minutes, and may stop halfway through the second.
+    for at in 0..2 {
+      rate = 10 * (1 + rng.below(4))
+      seconds = if at == 1 and rng.chance(0.3) { 30 } else { 60 }
+      night.add_hits(
+        id,
+        List.filled_by(rate * seconds + 1, n => Time(at * minute + n * second / rate)),
+      )
+      if not is_removed { totals[at] += rate }
+    }
+  }
+
+  night.update()
+  text = report(night, Period { from: 0, to: 2 * minute })
+  for at, total in totals {
+    line =
+      text.lines().first_where(it => it.starts_with("# 00:0{at}:00")) else panic("it's missing")
+    expect line.contains("chance is overestimated") == (100 * total * window_ns > second)
+  }
+}
