@@ -16,9 +16,6 @@ SPEC.md is a brief, so these were decided without the owner.
 
 Each of these can give a wrong answer today, and the cure depends on the station.
 
-- **Is the window ever as wide as a millisecond?** It's taken to be microseconds. With pairs, 1 ms and
-  four detectors at 20 hits a second, chance is overestimated, and 58 showers a minute graph as about
-  20. That would need another way of estimating it.
 - **Does the array stall for less than a silence?** Several such stalls in one interval count as live
   time, and can be reported as a fall in the sky. A log of dead time would settle it.
 - **Can interference reach most detectors at once?** It's reported as the sky. The alternative is to
@@ -78,6 +75,9 @@ Each of these can give a wrong answer today, and the cure depends on the station
 - A reading is skipped if it's more than 5 hPa from the median of those from 30 minutes before it up to
   its own time. That median takes in the reading itself and other skipped ones, but no bad lines. The
   screen says how many were skipped. Of two readings for the same time, the file's first is taken.
+- An interval's rate has a warning, on the screen and in its saved line, if the hits a second of the
+  detectors that aren't removed, added up and times the window in seconds, are over 0.01. Each
+  detector's are over the time when it was working, as in the table.
 - A removal lasts until the panel is closed. A removed detector's hits are still read and saved.
 - A save takes in the end of a shower that starts within its period. A second save of the same
   period gets a number after its name.

@@ -1,4 +1,5 @@
 // Estimates how often unrelated hits fall close enough together to pass for a shower.
+import math
 import ./showers { Rule }
 import ./times
 
@@ -17,6 +18,12 @@ pub fn groupings_per_second(hit_rates: [F64], rule: Rule) -> F64 {
   }
 
   total
+}
+
+// Whether that estimate is too high to go by, as it is once there's a hit in more than one window
+// in a hundred.
+pub fn is_overestimated(hit_rates: [F64], rule: Rule) -> Bool {
+  math.sum_of(hit_rates, rate => rate) * F64(100 * rule.window) > F64(times.second)
 }
 
 // The probability that at least `needed` of these independent events happen.

@@ -53,7 +53,9 @@ pub fn title(app: App) -> Text {
 pub fn show(app: App) {
   shown = app.shown() else return
   ui.canvas((edit frame) => draw(edit frame, app, shown))
-  ui.label(words.of_rate(app.night.tallies[shown]))
+  counted = app.night.tallies[shown]
+  ui.label(words.of_rate(counted))
+  if words.rate_warning(counted) is some(line) { ui.label(line, style: styles.warning) }
 }
 
 // The bars to draw. They end at the present, unless that would leave out the interval that's shown.

@@ -15,6 +15,7 @@ fn minute_with(counts: [Int], hpa: F64? = 650.0) -> Tally {
     live_time: minute,
     showers: 0,
     chance: 0.0,
+    is_chance_overestimated: false,
     hpa,
     factors: pressure.factors(hpa, peak.pressure),
   }

@@ -119,7 +119,9 @@ fn report(night: Night, period: Period) -> Text {
     text.add("# {times.clock(night.tallies[at].from)} {words.of_sky(night.verdicts[at].sky)}; ")
     faults = words.of_faults(night.verdicts[at], night.station)
     if not faults.is_empty() { text.add("{faults}; ") }
-    text.add("{words.of_rate(night.tallies[at])}\n")
+    text.add(words.of_rate(night.tallies[at]))
+    if words.rate_warning(night.tallies[at]) is some(line) { text.add("; {line}") }
+    text.add("\n")
   }
 
   text

@@ -23,6 +23,7 @@ pub data Tally {
   live_time: Int,
   showers: Size,
   chance: F64,
+  is_chance_overestimated: Bool,
   hpa: F64?,
   factors: Factors,
 }
@@ -92,6 +93,7 @@ pub fn Tally.count(
     live_time: uptime.total_length(live),
     showers: count_showers(found, live),
     chance: chance_groupings(tallies, live, Rule.of(station)),
+    is_chance_overestimated: chance.is_overestimated(hit_rates(tallies, kept), Rule.of(station)),
     hpa,
     factors: pressure.factors(hpa, station.pressure),
   }
@@ -118,11 +120,15 @@ fn chance_groupings(tallies: [DetectorTally], live: [Stretch], rule: Rule) -> F6
 
   var total = 0.0
   for working, time in time_by_working {
-    hit_rates = working.filter_map(id => tallies[id].per_second())
-    total += chance.groupings_per_second(hit_rates, rule) * times.in_seconds(time)
+    total += chance.groupings_per_second(hit_rates(tallies, working), rule) * times.in_seconds(time)
   }
 
   total
+}
+
+// The hits a second of those of the chosen detectors that worked at all.
+fn hit_rates(tallies: [DetectorTally], chosen: [DetectorId]) -> List<F64> {
+  chosen.filter_map(id => tallies[id].per_second())
 }
 
 // Whether this much time is at least half of the interval.

@@ -49,6 +49,11 @@ pub fn of_rate(counted: Tally) -> Text {
     + " = ({counted.showers} - {small_number(counted.chance)} chance) in {live} s live{correction}"
 }
 
+pub fn rate_warning(counted: Tally) -> Text? {
+  if not counted.is_chance_overestimated { return none }
+  "Warning: chance is overestimated and the rate runs low"
+}
+
 // Chance groupings are often far below one, and are then written as in "2.5e-4".
 fn small_number(value: F64) -> Text {
   if value >= 1.0 or value <= 0.0 { return value.to_fixed(1) }
