@@ -1,25 +1,10 @@
 # Notes
 
 ## Open questions
-SPEC.md is a brief, so these were decided without the owner.
-
-- **What do the station's files look like?** README.md gives the layout that was chosen. All
-  detectors are taken to share one clock, with their cable delays already subtracted.
-- **How many detectors are "several", and how many are "enough"?** Both are the station's
-  `min_detectors`, which is 3 unless it's set, and never less than 2.
-- **When is a detector "working"?** Between any two of its hits that are close enough in time. The
-  files say nothing else about its health.
-- **Does removing a detector change the past?** Yes. Its noise is already in the graph by the time
-  that the observer sees it, so the whole night is worked out again without it.
-- **Does rule 6 cover a file that's replaced or emptied?** No. A panel that was running keeps the hits
-  that it had read, and one that's started later can't know of them.
-
-Each of these can give a wrong answer today, and the cure depends on the station.
-
-- **Does the array stall for less than a silence?** Several such stalls in one interval count as live
-  time, and can be reported as a fall in the sky. A log of dead time would settle it.
-- **Can interference reach most detectors at once?** It's reported as the sky. The alternative is to
-  call it unclear unless the showers moved too, which would miss a change in the hit rates alone.
+- **Is a detector "ahead" if it comes back after an hour in which the others kept working?** It's named
+  so until it has worked for a minute, as the rule below says, though its hits are on time and are
+  counted. If it stops again sooner, it stays named. The alternative is to name it only while it has
+  hits beyond the present.
 
 ## Rules that must always hold
 1. A hit belongs to at most one shower.
@@ -34,6 +19,9 @@ Each of these can give a wrong answer today, and the cure depends on the station
 9. A detector that a report calls noisy or weak is never its evidence for a sky change.
 
 ## Other rules
+- All detectors are taken to share one clock, with their cable delays already subtracted.
+- "Several" detectors and "enough" are both the station's `min_detectors`, which is never less than 2.
+- A detector is working between any two of its hits that are at most a silence apart.
 - Times are shown in UTC, and intervals start at whole multiples of their length since 1970.
 - A hit that's in no shower opens a window. If enough detectors fire in it, up to and including its
   last nanosecond, every hit in it belongs to that shower.
@@ -41,7 +29,8 @@ Each of these can give a wrong answer today, and the cure depends on the station
 - Blank lines and those that start with `#` are ignored. Any other line that can't be read is skipped
   and reported, as is a missing file. A line isn't used until its newline has been written.
 - A file that's replaced or emptied is read again from the top, and the hits already read are kept.
-  One that's moved aside is followed until the new one has something in it.
+  One that's moved aside is followed until the new one has something in it. Rule 6 doesn't cover
+  such a file, since a panel that's started later can't know of the hits that were in it.
 - The present is the latest time that two detectors have reached, and not the computer's clock. The
   panel says STALLED if that stands still for 3 seconds longer than the station's silence.
 - When a detector starts working more than an hour after it last worked, those hits don't move the
@@ -78,7 +67,8 @@ Each of these can give a wrong answer today, and the cure depends on the station
 - An interval's rate has a warning, on the screen and in its saved line, if the hits a second of the
   detectors that aren't removed, added up and times the window in seconds, are over 0.01. Each
   detector's are over the time when it was working, as in the table.
-- A removal lasts until the panel is closed. A removed detector's hits are still read and saved.
+- A removal changes the past too, and lasts until the panel is closed. A removed detector's hits are
+  still read and saved.
 - A save takes in the end of a shower that starts within its period. A second save of the same
   period gets a number after its name.
 - A save names, after "May be incomplete", each detector that has had no hit since the period ended,
