@@ -72,6 +72,7 @@
 - A save takes in the end of a shower that starts within its period. A second save of the same
   period gets a number after its name.
 - A save names, after "May be incomplete", each detector that has had no hit since the period ended,
-  whether it has stopped or its file is behind. It says so both on the screen and in the file.
+  whether it has stopped or its file is behind. Hits that are ahead of the present don't count. It says
+  so both on the screen and in the file.
 - The panel follows no link that leads out of the station's folder.
 - It exits with 0 after `q`, 1 if there's no terminal, 2 for bad settings and 130 after Ctrl-C.
