@@ -1,10 +1,9 @@
 # Notes
 
 ## Open questions
-- **Is a detector "ahead" if it comes back after an hour in which the others kept working?** It's named
-  so until it has worked for a minute, as the rule below says, though its hits are on time and are
-  counted. If it stops again sooner, it stays named. The alternative is to name it only while it has
-  hits beyond the present.
+- **Should `s` catch the onset of a drift too?** I took "drifting" to be a span's verdict on a
+  detector, so a period of faults that begins with one is saved from the start of that span. The
+  alternative is to do so only for a verdict on the sky.
 
 ## Rules that must always hold
 1. A hit belongs to at most one shower.
@@ -17,6 +16,8 @@
    replaces an earlier save.
 8. What's reported as a change or a fault never teaches a usual hit rate.
 9. A detector that a report calls noisy or weak is never its evidence for a sky change.
+10. Hits that an interval alone reported, as a change or a fault, never count in a span.
+11. One detector drifting alone is never a change in the sky.
 
 ## Other rules
 - All detectors are taken to share one clock, with their cable delays already subtracted.
@@ -35,20 +36,22 @@
   panel says STALLED if that stands still for 3 seconds longer than the station's silence.
 - When a detector starts working more than an hour after it last worked, those hits don't move the
   present until it has worked for 60 seconds in all since that break, even past a later break.
-  Meanwhile they're kept, and the message line names it as ahead, unless it's removed. So does the
-  live view's table, unless it's at fault.
+  Meanwhile they're kept. While it has worked to over a silence beyond the present in them, the message
+  line names it as ahead, unless it's removed. So does the live view's table, unless it's at fault.
 - A shower flashes when it's found, or gains a detector, unless it's over 5 minutes before the newest.
 - An interval is judged one silence after its end, and again if hits for it arrive later. So a
   detector whose file is behind shows as silent until it catches up.
 - An interval with less than half of its time live has a rate, but no verdict on the sky.
 - A detector's usual hit rate is its median over the last 360 intervals, less those whose verdict is a
-  change or unclear, and those that found it noisy, weak or silent. With fewer than ten left, it's
-  "learning" until there are ten again.
+  change or unclear, those that found it noisy, weak or silent, and those of any earlier span that was
+  a change or unclear, or found it drifting. With fewer than ten left, it's "learning" until there are
+  ten again.
 - To judge the sky, showers are counted with the sound detectors, over the time when they all worked.
   A detector is sound if it isn't at fault, and taking it in, in the station's order, leaves nine
   tenths of the live time.
 - The usual shower rate is from the last 60 calm intervals of those 360, counted with just the
-  detectors that are sound now, less any that has been sound in too few of them. The graph counts every detector that isn't removed.
+  detectors that are sound now, less any that has been sound in too few of them. An interval isn't calm
+  once a span that it's in is a change or unclear. The graph counts every detector that isn't removed.
 - "Most detectors" is more than half of those whose usual rate is known, and at least `min_detectors`.
   It has to hold both with and without those that are noisy, weak or already faulty. If it only holds
   with them, the verdict is "Unclear", "maybe from faults", unless the showers have moved too.
@@ -76,3 +79,30 @@
   so both on the screen and in the file.
 - The panel follows no link that leads out of the station's folder.
 - It exits with 0 after `q`, 1 if there's no terminal, 2 for bad settings and 130 after Ctrl-C.
+
+### Spans
+- Whenever an interval is judged, so are the spans that end with it. A span is a length of time, so an
+  interval in which no detector worked takes up its place in one.
+- A span pools those of its intervals that have a pressure and, judged alone, were steady. A detector's
+  own count also leaves out those that found it noisy, weak or silent. With fewer than half of the
+  span's intervals left, there's no verdict, on the sky or on that detector.
+- Its usual rates are learned as an interval's are, from those of the last 360 intervals that come
+  before it. It needs as many as it's long, and at least ten. The usual shower rate is from the last 60
+  calm ones, or from as many as it needs if that's more.
+- It's judged as an interval is, but a rate also has to be `slow_percent` from usual to have moved. That
+  doesn't apply to how far a detector is from the others. A fall is allowed one unseen pause in all.
+- Its showers are counted with the same detectors throughout, in the pooled intervals in which they
+  were all sound. A detector is taken in, in the station's order, if that leaves nine tenths of the
+  pooled intervals and half of the span.
+- A detector that a span would call noisy or weak is drifting, and is no witness in that span. Nor is
+  one that the span's last interval found noisy or weak, since they're reported together (rule 9).
+- From the next interval, a drifting detector is "already faulty" in intervals and in every span. That
+  lasts until a span of the same length finds it usual, or has too few intervals left to know its usual
+  rate, and so learns it afresh.
+- A detector is shown as drifting while a span that ends with the interval finds it so, unless it's
+  noisy, weak or silent. A list of faults has those first.
+- A span's change or unclear verdict is shown only in place of "Sky steady": a change first, and then
+  the shortest span. A change in the showers has no size if the usual count is 0.
+- An unusual period that begins with a span's verdict is saved from the start of that span. If several
+  spans find a drift, it's the shortest.
+- In the hit rate graph, a bar of several intervals is the mean of those that have a figure.
