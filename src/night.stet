@@ -184,9 +184,13 @@ fn Night.find_extent(self) -> Extent? {
   Extent { from: @interval_start(starts[1]), latest: ends[ends.size - 2] }
 }
 
-// Whether a detector has hits, after a long break, that don't move the present yet.
+// Whether a detector has hits, after a long break, that don't move the present yet, and are over a
+// silence beyond it.
 pub fn Night.is_ahead(self, id: DetectorId) -> Bool {
-  @kept.has(id) and uptime.working_life(@detectors[id], @station.silence())?.is_ahead == true
+  extent = @extent else return false
+  @kept.has(id)
+    and uptime.working_life(@detectors[id], @station.silence())?.untrusted_to is some(last)
+    and last > extent.latest + @station.silence()
 }
 
 // How far behind the others a detector's last hit is, if that's too far for one that's working.

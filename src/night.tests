@@ -320,11 +320,25 @@ test "whatever the breaks, and in any order, the present is where a plain model 
       night.kept.filter_map(kept => seconds_that_count(worked[kept]).last()).sorted().reversed()
     expect night.extent?.latest == ends.get(1).map(last => (last + 1) * second)
     for other, own in worked {
-      expect night.is_ahead(other) == (night.kept.has(other) and seconds_that_count(own) != own)
+      is_beyond = own.last() is some(last) and ends.get(1) is some(present) and last > present + 2
+      expect night.is_ahead(other)
+        == (night.kept.has(other) and seconds_that_count(own) != own and is_beyond)
     }
 
     var opened_now = copy unread
     opened_now.update()
     expect night == opened_now
   }
+}
+
+test "a detector that returns after a long break is ahead from just over a silence beyond" {
+  var night = Night.new(station.parse(station_json))
+  for id in 0..2 {
+    night.add_hits(id, List.filled_by(4001, n => Time(n * second)))
+  }
+
+  (last, is_ahead) = each((4002 * second, false), (4002 * second + 1, true))
+  night.add_hits(2, [0, second, 4001 * second, last])
+  night.update()
+  expect night.extent?.latest == 4000 * second and night.is_ahead(2) == is_ahead
 }

@@ -158,8 +158,8 @@ const max_break = 60 * minute
 const probation = minute
 
 // When a detector first started working, and when it last stopped. If it has worked since `to`, in
-// hits that aren't trusted yet, it's ahead.
-pub data Life { from: Time, to: Time, is_ahead: Bool }
+// hits that aren't trusted yet, `untrusted_to` is the last of those.
+pub data Life { from: Time, to: Time, untrusted_to: Time? }
 
 // None if it has never worked.
 pub fn working_life(detector: HitTimes, silence: Int) -> Life? {
@@ -180,5 +180,9 @@ pub fn working_life(detector: HitTimes, silence: Int) -> Life? {
     if worked >= probation { break }
   }
 
-  Life { from: times[first - 1], to, is_ahead: to < times[last] }
+  Life {
+    from: times[first - 1],
+    to,
+    untrusted_to: if to < times[last] { times[last] } else { none },
+  }
 }

@@ -18,7 +18,7 @@ test "live time stops while too few detectors work" {
 
 test "a stray hit isn't part of a detector's working life" {
   expect working_life(detector_with([0, 50, 55, 80, 90, 500]), 10)
-    == Life { from: 50, to: 90, is_ahead: false }
+    == Life { from: 50, to: 90, untrusted_to: none }
   expect working_life(detector_with([0, 50]), 10) is none
   expect working_life(detector_with([]), 10) is none
 }

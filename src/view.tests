@@ -393,6 +393,16 @@ test "after a stop of under an hour, the present follows at once" {
   expect screen.contains("01:20:01 UTC") and not screen.lower_ascii().contains("ahead")
 }
 
+test "a detector that returns on time after over an hour isn't ahead, and a wrong clock still is" {
+  source = ridge_night_with(Minute { ..at_ridge, seconds_off: [0, 0, 60, 0] }, 10, 80, 81)
+  var panel = Panel.showing(Night.new(source.station))
+  panel.read(source, midnight, at_clock(1, 20, 30), 0s, (_, time) => time)
+  expect not panel.press("").lower_ascii().contains("ahead")
+
+  panel.read(source, at_clock(0, 20), at_clock(0, 20, 1), 0s, with_glitch)
+  expect panel.press("").lines().has("Ahead, after a break of over an hour: A B")
+}
+
 fn ridge_in_pairs(window_ns: Int) -> Night {
   settings = helpers.ridge_json()
     .replace(`"window_ns": 2000`, "\"window_ns\": {window_ns}, \"min_detectors\": 2")
