@@ -5,6 +5,7 @@
 part proofs/sample
 
 import math
+import ./digest { Counts, Digest, showers_seen }
 import ./hits { Hit, in_order, of_detectors }
 import ./showers { Rule }
 import ./station { DetectorId, Station }
@@ -16,36 +17,19 @@ import ./times
 const min_history = 5
 const max_history = 60
 
-// The showers that some detectors saw, and how many they'd have seen without each of the station's.
-data Counts { all: Size, without: List<Size> }
-
-// How many showers the chosen detectors saw before `to`. No other detector's hits come into it.
-pub spec fn showers_seen(hits: [Hit], chosen: [DetectorId], rule: Rule, to: Int) -> Int {
-  showers.shower_count(of_detectors(hits, chosen), rule, 0, to)
-}
-
-spec fn are_right(counts: Counts, hits: [Hit], chosen: [DetectorId], rule: Rule, to: Int) -> Bool {
-  counts.all == showers_seen(hits, chosen, rule, to) and every left_out, count in counts.without {
-    count == showers_seen(hits, chosen.filter(id => id != left_out), rule, to)
-  }
-}
-
 // What the sound detectors saw in an interval, while all of them were working.
 pub type Sample {
-  rule: Rule,
   pub readonly detectors: List<DetectorId>,
-  // Just those of their hits that could be part of a shower.
-  hits: List<Hit>,
-  to: Int,
+  // Of just those of their hits that could be part of a shower.
+  digest: Digest,
   exposure: F64,
   unseen_pause: F64,
   counts: Counts,
 }
-  claim in_order(@hits)
-  claim are_right(@counts, @hits, @detectors, @rule, @to)
+  claim @digest.has_counts(@counts, @detectors)
 
 spec fn Sample.showers_seen_by(self, chosen: [DetectorId]) -> Int {
-  showers_seen(@hits, chosen, @rule, @to)
+  @digest.showers_seen_by(chosen)
 }
 
 // For any choice among its detectors, the sample has as many showers as these raw hits do.
@@ -83,34 +67,14 @@ pub fn Sample.new(
     showers.candidates_lose_no_shower(candidates, merged, rule, chosen, tally.to)
   }
 
+  digest = Digest.new(hits, rule, tally.to)
   Sample {
-    rule,
     detectors: sound,
-    to: tally.to,
     exposure: times.in_seconds(time) / tally.factors.showers,
     unseen_pause: min(F64(station.silence()) / F64(time), 1.0),
-    counts: count(station.detectors.size, rule, sound, hits, tally.to),
-    hits,
+    counts: digest.counts(station.detectors.size, sound),
+    digest,
   }
-}
-
-fn count(station_size: Size, rule: Rule, chosen: [DetectorId], hits: [Hit], to: Int) -> Counts {
-  proved require in_order(hits)
-  claim are_right(result, hits, chosen, rule, to)
-
-  Counts {
-    all: count_showers(rule, chosen, hits, to),
-    without: List.filled_by(station_size, left_out => {
-      count_showers(rule, chosen.filter(id => id != left_out), hits, to)
-    }),
-  }
-}
-
-fn count_showers(rule: Rule, chosen: [DetectorId], hits: [Hit], to: Int) -> Size {
-  proved require in_order(hits)
-  claim result == showers_seen(hits, chosen, rule, to)
-
-  showers.count(hits.filter(hit => chosen.has(hit.detector)), rule, to)
 }
 
 // Those of its detectors that enough of the earlier samples have too. One that has just joined the
@@ -219,13 +183,13 @@ fn total_exposure(samples: [read Sample]) -> F64 { math.sum_of(samples, sample =
 fn Sample.count_with(self, chosen: [DetectorId]) -> Size {
   claim result == @showers_seen_by(chosen)
 
-  if chosen == @detectors { @counts.all } else { count_showers(@rule, chosen, @hits, @to) }
+  if chosen == @detectors { @counts.all } else { @digest.count(chosen) }
 }
 
 fn Sample.counts_with(self, station_size: Size, chosen: [DetectorId]) -> Counts {
-  claim are_right(result, @hits, chosen, @rule, @to)
+  claim @digest.has_counts(result, chosen)
 
-  if chosen == @detectors { @counts } else { count(station_size, @rule, chosen, @hits, @to) }
+  if chosen == @detectors { @counts } else { @digest.counts(station_size, chosen) }
 }
 
 fn Sample.trend(self, seen: Int, usual: Int, usual_exposure: F64) -> Trend {

@@ -16,9 +16,7 @@ proof fn totals_are_right(
   left_out: Int,
 ) {
   require usual.size == recent.size and left_out >= 0
-  require every i in 0..recent.size {
-    are_right(usual[i], recent[i].hits, chosen, recent[i].rule, recent[i].to)
-  }
+  require every i in 0..recent.size { recent[i].digest.has_counts(usual[i], chosen) }
 
   claim if usual.all(counts => left_out < counts.without.size) {
     usual.sum(counts => counts.without.get(left_out) else 0)

@@ -81,7 +81,7 @@ pub proof fn candidates_lose_no_shower(
   }
 }
 
-proof fn fewer_hits_open_less(fewer: [Hit], more: [Hit], rule: Rule, at: Int) {
+pub proof fn fewer_hits_open_less(fewer: [Hit], more: [Hit], rule: Rule, at: Int) {
   require every hit in fewer {
     if at <= hit.time <= at + rule.window { more.has(hit) }
   }
