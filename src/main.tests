@@ -49,3 +49,22 @@ test "it says what's wrong with the station's settings" {
   Stdin.after(1s, "q")
   expect main() == 2 and Log.lines.any(line => line.contains("reference_hpa"))
 }
+
+test "it refuses spans and percentages that are out of bounds, and names the setting" {
+  (name, value) = each(
+    ("spans", "[1]"),
+    ("spans", "[181]"),
+    ("spans", "[5, 10, 20, 40]"),
+    ("spans", "[2.5]"),
+    ("spans", "10"),
+    ("spans", "null"),
+    ("slow_percent", "-1"),
+    ("slow_percent", "50.1"),
+    ("slow_percent", `"1"`),
+    ("slow_percent", "null"),
+  )
+  settings = station_json.replace(`"window_ns"`, "\"{name}\": {value}, \"window_ns\"")
+  Fs.write_file("peak/station.json", settings)
+  Stdin.after(1s, "q")
+  expect main() == 2 and Log.lines.any(line => line.contains(name))
+}

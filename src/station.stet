@@ -19,6 +19,9 @@ pub type WindowNs = Int where 0 < it <= 1_000_000_000
 pub type MinDetectors = Int where it >= 2, "must be 2 or more"
 type SilenceMs = Int where 0 < it <= 43_200_000
 type IntervalSeconds = Int where 0 < it <= 86_400
+pub type SpanLength = Int where 2 <= it <= 180, "must be 2 to 180"
+type SpanLengths = List<SpanLength> where it.size <= 3, "must have at most three lengths"
+type SlowPercent = F64 where 0.0 <= it <= 50.0, "must be 0 to 50"
 type Hectopascals = F64 where 100.0 <= it <= 1100.0, "must be 100 to 1100"
 
 // Thicker air lets fewer particles through. Refusing a positive number keeps a station that uses
@@ -39,8 +42,11 @@ pub data Station {
   min_detectors: MinDetectors = 3,
   // The longest gap between two hits of a working detector.
   silence_ms: SilenceMs = 2000,
-  // The span of time that each rate is counted over.
+  // The time that each rate is counted over.
   interval_seconds: IntervalSeconds = 60,
+  // How many intervals are pooled to look for slow changes, and how large one has to be.
+  spans: SpanLengths = [10, 60],
+  slow_percent: SlowPercent = 1.0,
   pressure: PressureCorrection,
 }
   where min_detectors <= detectors.size, "min_detectors is more than the station has",

@@ -10,6 +10,7 @@ test "settings that are left out take their defaults" {
   station = parse(station_json)
   expect station.detectors.map(detector => detector.name).join(" ") == "A B C D"
   expect (station.min_detectors, station.silence_ms, station.interval_seconds) == (3, 2000, 60)
+  expect station.spans == [10, 60] and station.slow_percent == 1.0
 }
 
 test "a station that can't work is refused, with the reason" {
@@ -22,4 +23,15 @@ test "a station that can't work is refused, with the reason" {
   expect refusal("-0.7", "0.7").contains("must be -10 to 0")
   expect refusal(`"B"`, `"a"`).contains("the same name")
   expect refusal(`"B"`, `"../B"`).contains("must be letters")
+}
+
+test "spans and slow_percent may be anything up to their limits" {
+  setting = each(
+    `"spans": []`,
+    `"spans": [180, 2, 2]`,
+    `"slow_percent": 0`,
+    `"slow_percent": 0.5`,
+    `"slow_percent": 50`,
+  )
+  expect refusal(`"window_ns"`, setting + `, "window_ns"`) == "accepted"
 }
