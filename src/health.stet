@@ -33,7 +33,8 @@ pub fn Checkup.trusted_trend(self) -> Trend {
   if @was_faulty or @health is :noisy | :weak { :unknown } else { @trend }
 }
 
-data Comparison { now: Count, usual: Count, unseen_pause: F64 }
+// A rate that's less than `min_percent` from usual hasn't moved.
+data Comparison { now: Count, usual: Count, unseen_pause: F64, min_percent: F64 = 0.0 }
 
 fn Comparison.ratio(self) -> F64 { @now.rate() / @usual.rate() }
 
@@ -42,14 +43,18 @@ fn Comparison.against_usual(self) -> Count {
   Count { events: @now.events, exposure: @usual.rate() * @now.exposure }
 }
 
-// The trend if the usual rate were `scale` times what it is.
-fn Comparison.trend(self, scale: F64) -> Trend {
+fn Comparison.trend(self) -> Trend {
+  statistics.trend_of_at_least(@min_percent, @now, @usual, @unseen_pause)
+}
+
+// The trend, however small, if the usual rate were `scale` times what it is.
+fn Comparison.trend_against(self, scale: F64) -> Trend {
   statistics.trend(@now, Count { ..@usual, exposure: @usual.exposure / scale }, @unseen_pause)
 }
 
 // How a detector's hit rate compares with its usual one.
 pub fn own_trend(station: Station, id: DetectorId, now: Tally, earlier: [read Tally]) -> Trend {
-  (compare(station, id, now, earlier) else return :unknown).trend(1.0)
+  (compare(station, id, now, earlier) else return :unknown).trend()
 }
 
 // Returns a checkup for each of the station's detectors. `faulty` has those that had already gone
@@ -77,18 +82,50 @@ pub fn check_all(
   List.filled_by(now.detectors.size, id => {
     if not kept.has(id) { return Checkup { health: :removed } }
     if hit_count(now, id) is none { return Checkup { health: :silent } }
-    own = comparisons[id] else return Checkup { health: :learning }
-    others = kept.filter(other => other != id and not faulty.has(other))
-    checkup = check(own, others.filter_map(other => comparisons[other]))
-    Checkup { ..checkup, was_faulty: faulty.has(id) }
+    check_among(id, kept, faulty, comparisons)
   })
+}
+
+// The same for a span. `pooled` has, for each detector, the intervals that count for it. It takes
+// `min_pooled` of those, and `min_lessons` of the lessons.
+pub fn check_span(
+  station: Station,
+  kept: [DetectorId],
+  faulty: [DetectorId],
+  pooled: [List<read Tally>],
+  min_pooled: Int,
+  lessons: [List<read Tally>],
+  min_lessons: Int,
+) -> List<Checkup> {
+  comparisons = List.filled_by(pooled.size, id => {
+    if not kept.has(id) or pooled[id].size < min_pooled { return none }
+    compare_span(station, id, pooled[id], lessons[id], min_lessons)
+  })
+
+  List.filled_by(pooled.size, id => {
+    if not kept.has(id) { return Checkup { health: :removed } }
+    if pooled[id].size < min_pooled { return Checkup { health: :silent } }
+    check_among(id, kept, faulty, comparisons)
+  })
+}
+
+fn check_among(
+  id: DetectorId,
+  kept: [DetectorId],
+  faulty: [DetectorId],
+  comparisons: [Comparison?],
+) -> Checkup {
+  own = comparisons[id] else return Checkup { health: :learning }
+  others = kept.filter(other => other != id and not faulty.has(other))
+  checkup = check(own, others.filter_map(other => comparisons[other]))
+  Checkup { ..checkup, was_faulty: faulty.has(id) }
 }
 
 // A detector is at fault if it has moved, and further than the others have.
 fn check(own: Comparison, others: [Comparison]) -> Checkup {
-  trend = own.trend(1.0)
+  trend = own.trend()
   middle = statistics.median(others.map(other => other.ratio())) else 1.0
-  health: Health = match (trend, own.trend(middle)) {
+  health: Health = match (trend, own.trend_against(middle)) {
     _ if is_in_step(own, others) => :ok
     (:moved(:rose), :moved(:rose)) => :noisy
     (:moved(:fell), :moved(:fell)) => :weak
@@ -101,21 +138,40 @@ fn check(own: Comparison, others: [Comparison]) -> Checkup {
 // Whether most of the others have moved the same way, and by as much as their counts can tell. The
 // median of small detectors can be well off a large one's ratio by chance.
 fn is_in_step(own: Comparison, others: [Comparison]) -> Bool {
-  trend = own.trend(1.0)
-  alike = others.filter(other => other.trend(1.0) == trend).map(other => other.against_usual())
-  together = Count {
-    events: math.sum_of(alike, count => count.events),
-    exposure: math.sum_of(alike, count => count.exposure),
-  }
+  trend = own.trend()
+  alike = others.filter(other => other.trend() == trend).map(other => other.against_usual())
+  2 * alike.size > others.size
+    and statistics.trend(own.against_usual(), total(alike), 0.0) is :steady
+}
 
-  2 * alike.size > others.size and statistics.trend(own.against_usual(), together, 0.0) is :steady
+fn total(counts: [Count]) -> Count {
+  Count {
+    events: math.sum_of(counts, count => count.events),
+    exposure: math.sum_of(counts, count => count.exposure),
+  }
 }
 
 fn compare(station: Station, id: DetectorId, now: Tally, earlier: [read Tally]) -> Comparison? {
   Comparison {
     now: try hit_count(now, id),
-    usual: try usual_count(earlier_counts(id, now, earlier)),
+    usual: try usual_count(earlier_counts(id, now, earlier), min_history),
     unseen_pause: F64(station.silence()) / F64(now.detectors[id].working_time),
+  }
+}
+
+fn compare_span(
+  station: Station,
+  id: DetectorId,
+  pooled: [read Tally],
+  earlier: [read Tally],
+  needed: Int,
+) -> Comparison? {
+  working_time = pooled.sum(tally => tally.detectors[id].working_time)
+  Comparison {
+    now: total(pooled.filter_map(tally => hit_count(tally, id))),
+    usual: try usual_count(earlier_counts(id, try pooled.first(), earlier), needed),
+    unseen_pause: F64(station.silence()) / F64(working_time),
+    min_percent: station.slow_percent,
   }
 }
 
@@ -139,8 +195,8 @@ fn comparable_count(id: DetectorId, now: Tally, earlier: Tally) -> Count? {
 }
 
 // The usual rate is a median, so that noise that wasn't reported doesn't shift it.
-fn usual_count(counts: [Count]) -> Count? {
-  if counts.size < min_history { return none }
+fn usual_count(counts: [Count], needed: Int) -> Count? {
+  if counts.size < needed { return none }
   rate = try statistics.median(counts.map(count => count.rate()))
 
   // A median is as uncertain as a mean of 2/π as much data.

@@ -116,3 +116,13 @@ pub fn ridge_times(scale: F64) -> Minute {
 pub fn ridge_night_with(unusual: Minute, from: Size, to: Size, length: Size) -> Night {
   ridge_night(List.filled_by(length, at => if from <= at < to { unusual } else { at_ridge }))
 }
+
+// The same, with the showers multiplied too.
+pub fn ridge_sky(scale: F64) -> Minute {
+  Minute { ..ridge_times(scale), showers_per_second: scale * at_ridge.showers_per_second }
+}
+
+// The ridge's settings, with more of them.
+pub fn ridge_json_with(settings: Str) -> Text {
+  ridge_json().replace(`"window_ns"`, "{settings}, \"window_ns\"")
+}

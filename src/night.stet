@@ -8,6 +8,7 @@ import ./hits { Hit, HitTimes, was_read }
 import ./pressure { Barometer, Reading }
 import ./showers { Rule, Shower, ShowerLog }
 import ./sky { History, Verdict }
+import ./spans
 import ./station { DetectorId, Station }
 import ./tally { Tally, is_live }
 import ./times { Time }
@@ -275,4 +276,16 @@ fn Night.work_out(edit self, from: Int, latest: Int) {
 
   @tallies.push(tally)
   @verdicts.push(verdict)
+  if to + @reach() <= latest { @judge_spans() }
+}
+
+// Judges the spans that end with the last interval.
+fn Night.judge_spans(edit self) {
+  history = History {
+    tallies: @tallies.last_items(max_history + 1),
+    verdicts: @verdicts.last_items(max_history + 1),
+  }
+
+  judged = spans.judge_all(@station, @kept, history)
+  @verdicts[@verdicts.size - 1].spans = judged
 }

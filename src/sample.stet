@@ -22,6 +22,9 @@ pub type Sample {
   pub readonly detectors: List<DetectorId>,
   // Of just those of their hits that could be part of a shower.
   digest: Digest,
+  // When the interval ended, and for how much of it they were all working.
+  pub readonly to: Int,
+  time: Int,
   exposure: F64,
   unseen_pause: F64,
   counts: Counts,
@@ -70,6 +73,8 @@ pub fn Sample.new(
   digest = Digest.new(hits, rule, tally.to)
   Sample {
     detectors: sound,
+    to: tally.to,
+    time,
     exposure: times.in_seconds(time) / tally.factors.showers,
     unseen_pause: min(F64(station.silence()) / F64(time), 1.0),
     counts: digest.counts(station.detectors.size, sound),
@@ -82,10 +87,22 @@ pub fn Sample.new(
 pub fn Sample.detectors_with_history(self, earlier: [read Sample]) -> List<DetectorId> {
   claim every id in result { @detectors.has(id) }
 
-  var chosen = List<DetectorId>(), usable = List.filled_by(earlier.size, at => Size(at))
-  for id in @detectors {
-    left = usable.filter(at => earlier[at].detectors.has(id))
-    if left.size < min_history { continue }
+  shared_detectors(@detectors, earlier, min_history)
+}
+
+// Takes each of the `candidates` in turn, if that leaves `needed` samples that have all those
+// taken.
+pub fn shared_detectors(
+  candidates: [DetectorId],
+  samples: [read Sample],
+  needed: Int,
+) -> List<DetectorId> {
+  claim every id in result { candidates.has(id) }
+
+  var chosen = List<DetectorId>(), usable = List.filled_by(samples.size, at => Size(at))
+  for id in candidates {
+    left = usable.filter(at => samples[at].detectors.has(id))
+    if left.size < needed { continue }
     chosen.push(id)
     usable = left
   }
@@ -163,6 +180,67 @@ pub fn Sample.trends(
   }
 
   Trends { all, without }
+}
+
+// The same for a span's samples together, with their rate as a share of the usual one. It takes
+// `needed` of the earlier samples.
+pub fn span_trends(
+  pooled: [read Sample],
+  compared: [DetectorId],
+  station: Station,
+  earlier: [read Sample],
+  needed: Size,
+) -> (Trends, F64?) {
+  size = station.detectors.size
+  (now, usable) = (with_all_of(compared, pooled), with_all_of(compared, earlier))
+  if compared.size < station.min_detectors or usable.size < needed {
+    return (Trends { all: :unknown, without: List.filled(size, Trend.unknown) }, none)
+  }
+
+  recent = usable.last_items(max(max_history, needed))
+  exposures = Exposures.of(station, now, recent)
+  (seen, usual) = (total_with(now, compared), total_with(recent, compared))
+  all = exposures.trend(seen, usual)
+  if all is not :moved(_) {
+    return (Trends { all, without: List.filled(size, Trend.unknown) }, none)
+  }
+
+  now_counts = now.map(sample => sample.counts_with(size, compared))
+  usual_counts = recent.map(sample => sample.counts_with(size, compared))
+  without = List.filled_by(size, id => {
+    exposures.trend(total_without(now_counts, id), total_without(usual_counts, id))
+  })
+
+  (Trends { all, without }, exposures.ratio(seen, usual))
+}
+
+fn with_all_of(compared: [DetectorId], samples: [read Sample]) -> List<read Sample> {
+  samples.filter(sample => compared.all(id => sample.detectors.has(id)))
+}
+
+// All that it takes to compare a span's count of showers with the usual one.
+data Exposures { now: F64, usual: F64, unseen_pause: F64, min_percent: F64 }
+
+fn Exposures.of(station: Station, now: [read Sample], usual: [read Sample]) -> Exposures {
+  Exposures {
+    now: total_exposure(now),
+    usual: total_exposure(usual),
+    unseen_pause: min(F64(station.silence()) / F64(now.sum(sample => sample.time)), 1.0),
+    min_percent: station.slow_percent,
+  }
+}
+
+fn Exposures.trend(self, seen: Int, usual: Int) -> Trend {
+  statistics.trend_of_at_least(
+    @min_percent,
+    Count { events: F64(seen), exposure: @now },
+    Count { events: F64(usual), exposure: @usual },
+    @unseen_pause,
+  )
+}
+
+fn Exposures.ratio(self, seen: Int, usual: Int) -> F64? {
+  if usual == 0 { none } else { F64(seen) / @now / (F64(usual) / @usual) }
 }
 
 fn total_with(samples: [read Sample], chosen: [DetectorId]) -> Int {

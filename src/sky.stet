@@ -3,6 +3,7 @@ import ./health { Checkup }
 import ./hits { Hit, in_order }
 import ./sample { Sample, Trends }
 import ./showers { Rule }
+import ./spans { Span }
 import ./station { DetectorId, MinDetectors, Station }
 import ./statistics { Direction, Trend }
 import ./tally { Tally }
@@ -24,12 +25,15 @@ pub type Sign = hits | showers
 // Why a change can't be put down to the sky.
 pub type Doubt = no_pressure | one_detector | faults
 
+// `sky` and `checkups` are of the interval alone.
 pub data Verdict {
   sky: Sky,
   checkups: List<Checkup>,
   sample: Sample? = none,
   // Those of the sample's detectors whose showers were compared with earlier ones.
   compared: List<DetectorId> = [],
+  // The spans that end with the interval, shortest first.
+  spans: List<Span> = [],
 }
 
 // Any other detector is shown as removed, has no trend, and isn't in the sample of showers.
@@ -50,7 +54,7 @@ spec fn is_sound(checkup: Checkup) -> Bool {
   not checkup.was_faulty and checkup.health is not :noisy | :weak
 }
 
-data Evidence {
+pub data Evidence {
   min_detectors: MinDetectors,
   has_pressure: Bool,
   // The trend of each detector's hit rate.
@@ -72,7 +76,7 @@ spec fn most_moved(trends: [Trend], at_least: Int, direction: Direction) -> Bool
   moved >= at_least and moved > trends.count(trend => trend is :moved(_) | :steady) - moved
 }
 
-fn decide(evidence: Evidence) -> Sky {
+pub fn decide(evidence: Evidence) -> Sky {
   // One detector alone is never a change in the sky, and nor is what may be the weather.
   claim if result is :changed(direction, _) {
     evidence.has_pressure
@@ -313,15 +317,18 @@ fn watch_of(kept: [DetectorId], checkups: [Checkup], live: [Stretch]) -> Watch {
   watch.choose(kept.filter(id => not checkups[id].health.is_fault), live)
 }
 
+pub fn Verdict.calls_noisy_or_weak(self, id: DetectorId) -> Bool {
+  @checkups.get(id)?.health is some(:noisy | :weak)
+}
+
 // Whether it found this detector noisy or weak, other than while most of them moved together.
 fn Verdict.blames(self, id: DetectorId) -> Bool {
-  @sky is not :changed(_, :hits) | :unclear(_, :no_pressure)
-    and @checkups.get(id)?.health is some(:noisy | :weak)
+  @sky is not :changed(_, :hits) | :unclear(_, :no_pressure) and @calls_noisy_or_weak(id)
 }
 
 // Whether the detector has been blamed, and hasn't been back to its usual rate since. Otherwise
 // faults that start one at a time would add up to most of the detectors.
-fn has_standing_fault(id: DetectorId, earlier: [Verdict]) -> Bool {
+pub fn has_standing_fault(id: DetectorId, earlier: [Verdict]) -> Bool {
   claim if earlier.last() is some(last) and last.blames(id) { result }
 
   last = earlier.find_last_where(verdict => {
@@ -333,12 +340,12 @@ fn has_standing_fault(id: DetectorId, earlier: [Verdict]) -> Bool {
 
 // Whether it reported a change or a doubt about one, or found this detector noisy or weak.
 fn Verdict.is_unusual_for(self, id: DetectorId) -> Bool {
-  @sky is :changed(_, _) | :unclear(_, _) or @checkups.get(id)?.health is some(:noisy | :weak)
+  @sky is :changed(_, _) | :unclear(_, _) or @calls_noisy_or_weak(id)
 }
 
 // The intervals that teach a detector's usual hit rate. If what was reported did, it would be
 // dropped while it lasted, and its end would be an alarm.
-fn lessons_for(id: DetectorId, history: History) -> List<read Tally> {
+pub fn lessons_for(id: DetectorId, history: History) -> List<read Tally> {
   claim every tally in result {
     any at, verdict in history.verdicts {
       identical(history.tallies[at], tally)
@@ -359,7 +366,7 @@ fn lessons_for(id: DetectorId, history: History) -> List<read Tally> {
 }
 
 // A burst mustn't become part of what's usual, or its end would be reported as a fall.
-fn calm_samples(history: History, now: Tally) -> List<read Sample> {
+pub fn calm_samples(history: History, now: Tally) -> List<read Sample> {
   // Each is of a calm interval, and is corrected for pressure just if this one is.
   claim every sample in result {
     any at, verdict in history.verdicts {

@@ -30,6 +30,12 @@ pub fn trend(now: Count, usual: Count, unseen_pause: F64) -> Trend {
   if sigmas(shortened, usual) <= -min_sigmas { :moved(:fell) } else { :steady }
 }
 
+// The same, but a rate that's less than `min_percent` from the usual one hasn't moved.
+pub fn trend_of_at_least(min_percent: F64, now: Count, usual: Count, unseen_pause: F64) -> Trend {
+  is_small = 100.0 * (now.rate() - usual.rate()).abs() < min_percent * usual.rate()
+  if is_small { :steady } else { trend(now, usual, unseen_pause) }
+}
+
 // By how many standard deviations the first rate is above the second. This is equation 17 of Li and
 // Ma (1983), which holds for small counts, and allows for the error in both.
 fn sigmas(one: Count, other: Count) -> F64 {

@@ -1,0 +1,125 @@
+// Looks for changes that are too small to show in one interval, by pooling the latest intervals.
+import ./health { Checkup }
+import ./sample { Sample }
+import ./sky { Evidence, History, Sky, Verdict }
+import ./station { DetectorId, SpanLength, Station }
+import ./statistics
+import ./tally { Tally }
+
+// The fewest earlier intervals that a span's usual rates are learned from, however short it is.
+const min_history = 10
+
+// The verdict on the time from `from` up to `to`. With less than half of it left to pool, the sky
+// is `too_few_detectors`, and a detector is `silent`.
+pub data Span {
+  from: Int,
+  to: Int,
+  sky: Sky,
+  checkups: List<Checkup>,
+  // The rate that a change showed in, as a share of the usual one.
+  ratio: F64? = none,
+}
+
+// Judges the spans that end with the last interval of `history`, which has been judged alone. They
+// come shortest first.
+pub fn judge_all(station: Station, kept: [DetectorId], history: History) -> List<Span> {
+  if station.spans.is_empty() { return [] }
+  last = history.verdicts[history.verdicts.size - 1]
+
+  // One that's called noisy or weak beside a span's verdict mustn't be the evidence for it.
+  suspects = kept.filter(id => last.calls_noisy_or_weak(id))
+  faulty = kept.filter(id => suspects.has(id) or sky.has_standing_fault(id, history.verdicts))
+  lessons = List.filled_by(station.detectors.size, id => sky.lessons_for(id, history))
+  station.spans.sorted()
+    .map(length => judge(station, kept, suspects, faulty, length, history, lessons))
+}
+
+fn judge(
+  station: Station,
+  kept: [DetectorId],
+  suspects: [DetectorId],
+  faulty: [DetectorId],
+  length: SpanLength,
+  history: History,
+  lessons: [List<read Tally>],
+) -> Span {
+  to = history.tallies[history.tallies.size - 1].to
+  from = to - length * station.interval()
+  (half, needed) = (length.ceil_div(2), max(length, min_history))
+  pooled = pool(history, from)
+  checkups = health.check_span(
+    station,
+    kept,
+    faulty,
+    List.filled_by(lessons.size, id => tallies_for(id, pooled)),
+    half,
+    lessons.map(own => own.filter(tally => tally.to <= from)),
+    needed,
+  )
+
+  if pooled.size < half { return Span { from, to, sky: :too_few_detectors, checkups } }
+
+  // The showers are counted with the same detectors throughout, so that one that stops or returns
+  // doesn't move their rate.
+  samples = samples_of(pooled)
+  healthy = kept.filter(id => not suspects.has(id) and not checkups[id].health.is_fault)
+  sound = sample.shared_detectors(healthy, samples, max(samples.size - samples.size / 10, half))
+  calm = sky.calm_samples(history, pooled[0].tally).filter(earlier => earlier.to <= from)
+  compared = sample.shared_detectors(sound, calm, needed)
+  (showers, shower_ratio) = sample.span_trends(samples, compared, station, calm, needed)
+  verdict = sky.decide(Evidence {
+    min_detectors: station.min_detectors,
+    has_pressure: true,
+    hits: checkups.map(checkup => checkup.trend),
+    trusted_hits: checkups.map(checkup => checkup.trusted_trend()),
+    showers,
+    sound_count: sound.size,
+  })
+
+  ratio = match verdict {
+    :changed(_, :hits) => median_of_sound(checkups)
+    :changed(_, :showers) => shower_ratio
+    else => none
+  }
+
+  Span { from, to, sky: verdict, checkups, ratio }
+}
+
+data Interval { tally: read Tally, verdict: read Verdict }
+
+// The intervals from `from` on that count in a span.
+fn pool(history: History, from: Int) -> List<Interval> {
+  var pooled = List<Interval>()
+  for at, tally in history.tallies {
+    verdict = history.verdicts[at]
+    if tally.from >= from and tally.hpa is not none and verdict.sky is :steady {
+      pooled.push(Interval { tally, verdict })
+    }
+  }
+
+  pooled
+}
+
+// Those of the pooled intervals that count for this detector.
+fn tallies_for(id: DetectorId, pooled: [Interval]) -> List<read Tally> {
+  var own = List<read Tally>()
+  for interval in pooled {
+    if not interval.verdict.checkups[id].health.is_fault { own.push(interval.tally) }
+  }
+
+  own
+}
+
+fn samples_of(pooled: [Interval]) -> List<read Sample> {
+  var samples = List<read Sample>()
+  for interval in pooled {
+    if interval.verdict.sample is some(sample) { samples.push(sample) }
+  }
+
+  samples
+}
+
+fn median_of_sound(checkups: [Checkup]) -> F64? {
+  sound = checkups.filter(checkup => checkup.trusted_trend() is not :unknown)
+  statistics.median(sound.filter_map(checkup => checkup.ratio))
+}

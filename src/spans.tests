@@ -1,0 +1,190 @@
+import random
+import ./health { Health }
+import ./helpers {
+  Minute, at_ridge, is_near, midnight, night_of, ridge_json_with, ridge_night, ridge_night_with,
+  ridge_sky, station_json,
+}
+import ./night { Night }
+import ./pressure { Reading }
+import ./times { Time, minute, second }
+
+// A second of an exact night, in which nothing is left to chance. The hit rates are besides the
+// showers, which every working detector sees. A detector with a rate of 0 is off.
+data Exact { hits: [Int; 5] = [400; 5], showers: Int = 20, has_pressure: Bool = true }
+
+fn all_at(hits: Int) -> Exact { Exact { hits: [hits; 5] } }
+
+// Five detectors, with intervals of a second. Alone, one shows a move of about 27% in the hits.
+fn exact_night(seconds: [Exact], settings: Str) -> Night {
+  last = `"east": 40, "north": 40}`
+  source = station_json
+    .replace(last, last + `, {"name": "E", "east": 80, "north": 0}`)
+    .replace(`"window_ns"`, settings + `, "silence_ms": 20, "interval_seconds": 1, "window_ns"`)
+  var night = Night.new(station.parse(source))
+  for at, exact in seconds + [Exact {}] {
+    for id, rate in exact.hits {
+      if rate == 0 { continue }
+      night.add_hits(id, evenly(at, rate, 10_000 * (id + 1)) + evenly(at, exact.showers, 0))
+    }
+
+    if exact.has_pressure {
+      night.add_readings([Reading { time: at * second, hpa: 650.0 }])
+    }
+  }
+
+  night.update()
+  night
+}
+
+// This many times in a second. They're on a grid, so that different offsets never meet.
+fn evenly(at: Int, count: Int, offset: Int) -> List<Time> {
+  List.filled_by(count, n => Time(at * second + n * 10_000 / count * 100_000 + offset))
+}
+
+fn usual(count: Size) -> List<Exact> { List.filled(count, Exact {}) }
+
+// The last interval's only span.
+fn last_span(seconds: [Exact], settings: Str = `"spans": [10]`) -> Span {
+  exact_night(seconds, settings).verdicts[seconds.size - 1].spans[0]
+}
+
+fn Span.healths(self) -> List<Health> { @checkups.map(checkup => checkup.health) }
+
+test "a span finds a change that no interval does, and its size" {
+  night = exact_night(usual(20) + List.filled(10, all_at(337)), `"spans": [10]`)
+  expect night.verdicts[10..30].all(verdict => verdict.sky is :steady)
+  span = night.verdicts[29].spans[0]
+  expect (span.from, span.to, span.sky) == (20 * second, 30 * second, :changed(:fell, :hits))
+  expect is_near(span.ratio else 0.0, 0.85, 0.002)
+}
+
+test "a rate has to be slow_percent from usual" {
+  (changed, percent, expected) = each(
+    (all_at(337), "14.9", Sky.changed(:fell, :hits)),
+    (all_at(337), "15.1", Sky.steady),
+    (Exact { hits: [570; 5], showers: 130 }, "29.9", Sky.changed(:rose, :showers)),
+    (Exact { hits: [570; 5], showers: 130 }, "30.1", Sky.steady),
+  )
+  before = if changed.showers == 20 { Exact {} } else { Exact { hits: [600; 5], showers: 100 } }
+  seconds = List.filled(40, before) + List.filled(10, changed)
+  expect last_span(seconds, "\"spans\": [10], \"slow_percent\": {percent}").sky == expected
+}
+
+test "a span needs as many earlier intervals as it's long, and at least ten" {
+  (length, first) = each((2, 11), (10, 19), (25, 49))
+  night = exact_night(usual(50), "\"spans\": [{length}]")
+  expect night.verdicts.find_where(verdict => verdict.spans.any(it => it.sky is :steady)) == first
+}
+
+test "the longest span just fits in the history" {
+  set_time_limit(120s)
+  seconds = List.filled(380, Exact { hits: [60; 5], showers: 2 })
+  night = exact_night(seconds, `"spans": [180]`)
+  expect night.verdicts[358..380].map(verdict => verdict.spans[0].sky)
+    == [Sky.learning] + List.filled(21, Sky.steady)
+}
+
+test "there's no verdict with less than half of the span left" {
+  unpooled = each(all_at(0), all_at(800), Exact { hits: [400, 400, 0, 0, 0] })
+  (length, left, is_judged) = each((10, 5, true), (10, 4, false), (9, 5, true), (9, 4, false))
+  seconds = usual(30) + List.filled(length - left, unpooled) + usual(left)
+  span = exact_night(seconds, "\"spans\": [{length}]").verdicts
+    .last_where(it => it.sky is :steady)?.spans
+    .first()
+  expect span?.sky == if is_judged { Sky.steady } else { :too_few_detectors }
+}
+
+test "nor is there one on a detector that's left with less than half" {
+  rate = each(0, 200, 800)
+  (left, health) = each((5, Health.ok), (4, Health.silent))
+  span = last_span(
+    usual(30) + List.filled(10 - left, Exact { hits: [400, rate, 400, 400, 400] }) + usual(left)
+  )
+  expect span.sky is :steady and span.healths() == [:ok, health, :ok, :ok, :ok]
+}
+
+test "intervals with no pressure are neither pooled nor learned from" {
+  unmeasured = List.filled(30, Exact { has_pressure: false })
+  expect last_span(unmeasured + usual(4)).sky is :too_few_detectors
+  expect last_span(unmeasured + usual(19)).sky is not :steady
+  expect last_span(unmeasured + usual(20)).sky is :steady
+}
+
+test "a detector that the last interval calls noisy is no witness in its spans" {
+  three = Exact { hits: [470, 470, 470, 440, 440] }
+  before = usual(30) + List.filled(9, three)
+  expect last_span(before + [three]).checkups[0].trusted_trend() == :moved(:rose)
+  span = last_span(before + [Exact { hits: [900, 470, 470, 440, 440] }])
+  expect span.checkups[0].trend == :moved(:rose) and span.checkups[0].trusted_trend() is :unknown
+}
+
+// So many showers that a comparison which isn't like for like would show as a change.
+const dense = Minute { showers_per_second: 6.0, efficiency: [0.5; 4] }
+
+test "however detectors stop and return, no span is unusual" (seed: u32) {
+  var rng = random.new(seed), minutes = List.filled(26, dense)
+  for id in 0..3 {
+    from = rng.below(26)
+    for at in from..min(from + rng.below(8), 26) {
+      minutes[at].seconds_off[id] = [60, 60, 25, 4][rng.below(4)]
+    }
+  }
+
+  night = night_of(minutes, seed, ridge_json_with(`"spans": [4, 10]`))
+  expect night.verdicts[..26].all(verdict => verdict.spans.all(span => is_quiet(span)))
+  expect night.verdicts.any(verdict => verdict.spans.any(span => span.sky is :steady))
+}
+
+fn is_quiet(span: Span) -> Bool {
+  span.sky is not :changed(_, _) | :unclear(_, _)
+    and span.checkups.all(checkup => checkup.health is not :noisy | :weak)
+}
+
+test "a change in the showers is found though each detector misses an interval of the span" {
+  var seconds = usual(60) + List.filled(50, Exact { hits: [390; 5], showers: 30 })
+  for id in 0..5 { seconds[70 + 5 * id].hits[id] = 0 }
+  span = last_span(seconds, `"spans": [50]`)
+  expect span.sky == :changed(:rose, :showers) and is_near(span.ratio else 0.0, 1.5, 0.01)
+}
+
+test "a change that intervals report is in no span" {
+  set_time_limit(120s)
+  verdicts = copy ridge_night_with(ridge_sky(1.3), 120, 135, 240).verdicts[..240]
+  for at, verdict in verdicts {
+    expect (verdict.sky == :changed(:rose, :hits)) == (120 <= at < 135)
+    expect verdict.spans.all(span => is_quiet(span))
+  }
+}
+
+test "nor is a fault that they report" {
+  set_time_limit(120s)
+  var noisy = at_ridge
+  noisy.background[2] = 99.3
+  verdicts = copy ridge_night_with(noisy, 120, 125, 240).verdicts[120..240]
+  expect verdicts.map(verdict => verdict.checkups[2].health)
+    == List.filled(5, Health.noisy) + List.filled(115, Health.ok)
+  expect verdicts.all(verdict => verdict.spans.all(span => is_quiet(span)))
+}
+
+test "the weather, a dead detector and a stop of the whole array are no change and no drift" {
+  set_time_limit(120s)
+  night = ridge_night(List.filled_by(300, at => {
+    fall = 15.0 * F64(at) / 300.0
+    var now = Minute {
+      ..helpers.ridge_times((0.002 * fall).exp()),
+      showers_per_second: at_ridge.showers_per_second * (0.007 * fall).exp(),
+      hpa: 650.0 - fall,
+    }
+
+    if 120 <= at < 180 { now.seconds_off[2] = 60 }
+    if 210 <= at < 220 { now = Minute { ..helpers.ridge_sky(0.0), hpa: now.hpa } }
+    now
+  }))
+
+  for verdict in night.verdicts {
+    expect verdict.sky is not :changed(_, _) | :unclear(_, _)
+    expect verdict.spans.all(span => is_quiet(span))
+  }
+
+  expect night.verdicts[289].spans.map(span => span.sky) == [:steady, :steady]
+}
