@@ -27,10 +27,10 @@ table Mark    | symbol: Str | style: Style      | bar_style: Style {
 }
 
 fn mark_of(verdict: Verdict, has_pressure: Bool) -> Mark {
-  claim (result is :sky_rose) == (verdict.sky is :changed(:rose, _))
-  claim (result is :sky_fell) == (verdict.sky is :changed(:fell, _))
+  claim (result is :sky_rose) == (verdict.shown_sky() is :changed(:rose, _))
+  claim (result is :sky_fell) == (verdict.shown_sky() is :changed(:fell, _))
 
-  match verdict.sky {
+  match verdict.shown_sky() {
     :changed(:rose, _) => :sky_rose
     :changed(:fell, _) => :sky_fell
     :unclear(_, _) => :unclear

@@ -12,7 +12,9 @@ type Story = rates(Direction) | faults(List<(DetectorId, Health)>)
 
 fn story_at(night: Night, at: Size) -> Story? {
   verdict = night.verdicts[at]
-  if verdict.sky is :changed(direction, _) | :unclear(direction, _) { return :rates(direction) }
+  if verdict.shown_sky() is :changed(direction, _) | :unclear(direction, _) {
+    return :rates(direction)
+  }
 
   var faults = List<(DetectorId, Health)>()
   for id, checkup in verdict.checkups {
@@ -37,10 +39,12 @@ pub fn starts(night: Night) -> List<Size> {
     .filter(at => story_at(night, at) is not none and not continues(night, at))
 }
 
-// The unusual period that an interval is part of, or else just that interval.
+// The unusual period that an interval is part of, or else just that interval. One that begins with
+// a span's verdict is taken from the start of that span, to catch the onset.
 pub fn around(night: Night, at: Size) -> Period {
   var first = at, last = at
   while continues(night, first) { first -= 1 }
   while continues(night, last + 1) { last += 1 }
-  Period { from: night.tallies[first].from, to: night.tallies[last].to }
+  from = night.verdicts[first].shown_span()?.from else night.tallies[first].from
+  Period { from, to: night.tallies[last].to }
 }

@@ -116,7 +116,7 @@ fn report(night: Night, period: Period) -> Text {
   if not removed.is_empty() { text.add("# Removed: {removed.join(" ")}\n") }
   if warning(night, period) is some(line) { text.add("# {line}\n") }
   for at in night.position_of(period.from)..night.position_of(period.to) {
-    text.add("# {times.clock(night.tallies[at].from)} {words.of_sky(night.verdicts[at].sky)}; ")
+    text.add("# {times.clock(night.tallies[at].from)} {words.of_verdict(night.verdicts[at])}; ")
     faults = words.of_faults(night.verdicts[at], night.station)
     if not faults.is_empty() { text.add("{faults}; ") }
     text.add(words.of_rate(night.tallies[at]))

@@ -36,6 +36,15 @@ pub data Verdict {
   spans: List<Span> = [],
 }
 
+// The span whose verdict is shown in place of the interval's own.
+pub fn Verdict.shown_span(self) -> read Span? {
+  if @sky is not :steady { return none }
+  @spans.first_where(span => span.sky is :changed(_, _))
+    else @spans.first_where(span => span.sky is :unclear(_, _))
+}
+
+pub fn Verdict.shown_sky(self) -> Sky { @shown_span()?.sky else @sky }
+
 // Any other detector is shown as removed, has no trend, and isn't in the sample of showers.
 pub spec fn Verdict.uses_only(self, kept: [DetectorId]) -> Bool {
   (every id, checkup in @checkups {

@@ -7,6 +7,8 @@ import ./helpers {
 import ./night { Night }
 import ./pressure { Reading }
 import ./times { Time, minute, second }
+import ./words
+import ./periods
 
 // A second of an exact night, in which nothing is left to chance. The hit rates are besides the
 // showers, which every working detector sees. A detector with a rate of 0 is off.
@@ -187,4 +189,70 @@ test "the weather, a dead detector and a stop of the whole array are no change a
   }
 
   expect night.verdicts[289].spans.map(span => span.sky) == [:steady, :steady]
+}
+
+fn reports(night: Night) -> List<Text> { night.verdicts.map(verdict => words.of_verdict(verdict)) }
+
+test "an interval's own verdict stands, and then come a change and the shortest span" {
+  (alone, short, long, expected) = each(
+    (Sky.steady, Sky.steady, Sky.too_few_sound, "Sky steady"),
+    (Sky.steady, Sky.learning, Sky.too_few_detectors, "Sky steady"),
+    (Sky.too_few_sound, Sky.changed(:rose, :hits), Sky.steady, "Too few sound detectors to judge"),
+    (
+      Sky.changed(:fell, :showers),
+      Sky.changed(:rose, :hits),
+      Sky.steady,
+      "SKY CHANGE: showers fell",
+    ),
+    (
+      Sky.steady,
+      Sky.changed(:fell, :hits),
+      Sky.changed(:rose, :showers),
+      "SKY CHANGE: most detectors fell 7.9% over 90 s",
+    ),
+    (
+      Sky.steady,
+      Sky.unclear(:rose, :faults),
+      Sky.changed(:rose, :showers),
+      "SKY CHANGE: showers rose 38.2% over 120 min",
+    ),
+    (
+      Sky.steady,
+      Sky.unclear(:rose, :faults),
+      Sky.unclear(:fell, :faults),
+      "Unclear: rates rose, maybe from faults, over 90 s",
+    ),
+  )
+  spans: List<Span> = [
+    Span { from: 0, to: 90 * second, sky: short, checkups: [], ratio: 0.921 },
+    Span { from: 0, to: 120 * minute, sky: long, checkups: [], ratio: 1.382 },
+  ]
+  expect words.of_verdict(Verdict { sky: alone, checkups: [], spans }) == expected
+}
+
+test "the shortest span is shown, in whatever order the settings have them" {
+  night = exact_night(usual(40) + List.filled(15, all_at(337)), `"spans": [15, 5, 10]`)
+  expect reports(night)[54] == "SKY CHANGE: most detectors fell 15.0% over 5 s"
+}
+
+test "showers where there were none have no size" {
+  seconds = List.filled(40, Exact { showers: 0 }) + List.filled(10, Exact { showers: 2 })
+  expect reports(exact_night(seconds, `"spans": [10]`))[49] == "SKY CHANGE: showers rose over 10 s"
+}
+
+test "a period that begins with an interval's own verdict is saved from that interval" {
+  seconds = usual(30) + [all_at(200)] + List.filled(9, all_at(337))
+  night = exact_night(seconds, `"spans": [10]`)
+  expect night.verdicts[30].sky is :changed(_, _) and night.verdicts[39].shown_span() is not none
+  expect periods.around(night, 30).from == 30 * second
+}
+
+test "a fall of 8% isn't seen with no spans, a high slow_percent or no pressure" {
+  set_time_limit(120s)
+  (settings, hpa) =
+    each((`"spans": []`, 650.0), (`"slow_percent": 25`, 650.0), (`"spans": [10, 60]`, none))
+  minutes =
+    List.filled_by(270, at => Minute { ..ridge_sky(if 120 <= at < 180 { 0.92 } else { 1.0 }), hpa })
+  night = night_of(minutes, 1, ridge_json_with(settings), midnight)
+  expect reports(night)[10..270].all(report => report == "Sky steady")
 }

@@ -102,7 +102,7 @@ fn verdict_line(app: App) {
   faults = words.of_faults(verdict, app.night.station)
   var runs: List<Run> = [
     Run { text: "{times.clock(app.night.tallies[shown].from)}  " },
-    Run { text: words.of_sky(verdict.sky), style: styles.of_sky(verdict.sky) },
+    Run { text: words.of_verdict(verdict), style: styles.of_sky(verdict.shown_sky()) },
   ]
   if not faults.is_empty() {
     runs.push(Run { text: "  Fault: {faults}", style: styles.fault })

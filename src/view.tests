@@ -403,6 +403,19 @@ test "a detector that returns on time after over an hour isn't ahead, and a wron
   expect panel.press("").lines().has("Ahead, after a break of over an hour: A B")
 }
 
+test "a slow change is announced, marked and found, and is saved from the start of its span" {
+  var panel = Panel.showing(ridge_night_with(helpers.ridge_sky(0.92), 40, 50, 50))
+  screen = panel.press("p")
+  expect has_words(screen, "00:47:00 SKY CHANGE: most detectors fell 6.8% over 10 min")
+  expect screen.contains("──▼▼▼…")
+  expect has_words(panel.press("{left}{left}n"), "00:47:00 SKY CHANGE")
+
+  expect panel.press("{right}s").contains("Wrote saved/2027-01-07_003800-005000.csv")
+  saved = io.read_text("peak/saved/2027-01-07_003800-005000.csv")
+  expect saved.contains("# 00:38:00 Sky steady; ")
+    and saved.contains("# 00:47:00 SKY CHANGE: most detectors fell 6.8% over 10 min; ")
+}
+
 fn ridge_in_pairs(window_ns: Int) -> Night {
   settings = helpers.ridge_json()
     .replace(`"window_ns": 2000`, "\"window_ns\": {window_ns}, \"min_detectors\": 2")

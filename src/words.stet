@@ -1,10 +1,27 @@
 // How verdicts and rates are put into words.
 import ./sky { Sky, Verdict }
+import ./spans { Span }
 import ./station { Station }
 import ./tally { Tally }
 import ./times
 
-pub fn of_sky(sky: Sky) -> Text {
+// What's shown and saved about the sky.
+pub fn of_verdict(verdict: Verdict) -> Text {
+  claim result.starts_with("SKY CHANGE") == (verdict.shown_sky() is :changed(_, _))
+
+  if verdict.shown_span() is some(span) { of_span(span) } else { of_sky(verdict.sky) }
+}
+
+fn of_span(span: Span) -> Text {
+  seconds = (span.to - span.from) / times.second
+  length = if seconds % 60 == 0 { "{seconds / 60} min" } else { "{seconds} s" }
+  :changed(direction, sign) = span.sky else return "{of_sky(span.sky)}, over {length}"
+  rates = if sign is :hits { "most detectors" } else { "showers" }
+  size = span.ratio.map(ratio => " {(100.0 * (ratio - 1.0).abs()).to_fixed(1)}%") else ""
+  "SKY CHANGE: {rates} {direction.name}{size} over {length}"
+}
+
+fn of_sky(sky: Sky) -> Text {
   // Nothing else is announced as one.
   claim result.starts_with("SKY CHANGE") == (sky is :changed(_, _))
 
