@@ -352,6 +352,21 @@ fn Verdict.is_unusual_for(self, id: DetectorId) -> Bool {
   @sky is :changed(_, _) | :unclear(_, _) or @calls_noisy_or_weak(id)
 }
 
+// For each interval, whether it's in a span that was a change or unclear. That's looked up, and not
+// noted in the interval's verdict, since a late hit can undo the span and leave the interval.
+fn in_unusual_spans(history: History) -> List<Bool> {
+  var found = List.filled(history.verdicts.size, false), earliest: Int? = none
+  for at, verdict in reverse history.verdicts {
+    for span in verdict.spans {
+      if span.is_unusual() { earliest = min(earliest else span.from, span.from) }
+    }
+
+    found[at] = earliest is some(from) and from <= history.tallies[at].from
+  }
+
+  found
+}
+
 // The intervals that teach a detector's usual hit rate. If what was reported did, it would be
 // dropped while it lasted, and its end would be an alarm.
 pub fn lessons_for(id: DetectorId, history: History) -> List<read Tally> {
@@ -366,9 +381,10 @@ pub fn lessons_for(id: DetectorId, history: History) -> List<read Tally> {
   // All of the others do.
   claim result.size == history.verdicts.count(verdict => not verdict.is_unusual_for(id))
 
+  is_spoiled = in_unusual_spans(history)
   var lessons = List<read Tally>()
   for at, verdict in history.verdicts {
-    if not verdict.is_unusual_for(id) { lessons.push(history.tallies[at]) }
+    if not verdict.is_unusual_for(id) and not is_spoiled[at] { lessons.push(history.tallies[at]) }
   }
 
   lessons
@@ -386,9 +402,11 @@ pub fn calm_samples(history: History, now: Tally) -> List<read Sample> {
     }
   }
 
+  is_spoiled = in_unusual_spans(history)
   var calm = List<read Sample>()
   for at, verdict in history.verdicts {
     if verdict.sky is :steady | :learning
+        and not is_spoiled[at]
         and history.tallies[at].is_comparable_with(now)
         and verdict.sample is some(sample) {
       calm.push(sample)

@@ -20,6 +20,8 @@ pub data Span {
   ratio: F64? = none,
 }
 
+pub fn Span.is_unusual(self) -> Bool { @sky is :changed(_, _) | :unclear(_, _) }
+
 // Judges the spans that end with the last interval of `history`, which has been judged alone. They
 // come shortest first.
 pub fn judge_all(station: Station, kept: [DetectorId], history: History) -> List<Span> {

@@ -256,3 +256,55 @@ test "a fall of 8% isn't seen with no spans, a high slow_percent or no pressure"
   night = night_of(minutes, 1, ridge_json_with(settings), midnight)
   expect reports(night)[10..270].all(report => report == "Sky steady")
 }
+
+test "a span that's reported teaches nothing from then on, so a change outlasts what came before" {
+  (changed, report) = each(
+    (all_at(337), "SKY CHANGE: most detectors fell 15.0% over 10 s"),
+    (Exact { hits: [380; 5], showers: 40 }, "SKY CHANGE: showers rose 100.0% over 10 s"),
+  )
+  night = exact_night(usual(30) + List.filled(80, changed) + usual(20), `"spans": [10]`)
+  expect reports(night)[39..110].all(it => it == report)
+  expect reports(night)[119..130].all(it => it == "Sky steady")
+  expect night.verdicts[10..130].all(verdict => verdict.sky is :steady)
+}
+
+test "a span's report leaves the earlier verdicts as they were" {
+  seconds = usual(30) + List.filled(10, all_at(337))
+  whole = exact_night(seconds, `"spans": [10]`)
+  count = each(31..36)
+  expect exact_night(seconds[..count], `"spans": [10]`).verdicts[..count] == whole.verdicts[..count]
+}
+
+test "a fall of 8% for an hour is reported over 10 minutes, and its end isn't a rise" {
+  set_time_limit(120s)
+  night = ridge_night_with(ridge_sky(0.92), 120, 180, 270)
+  all = reports(night)
+  first = all.find_where(report => report.starts_with("SKY CHANGE")) else panic("it's missed")
+  expect 120 <= first <= 130 and periods.around(night, 150).from == midnight + (first - 9) * minute
+  for report in all[first..180] {
+    size = report.strip_prefix("SKY CHANGE: most detectors fell ")?.strip_suffix("% over 10 min")
+    expect size?.to_float() is some(percent) and 5.0 <= percent <= 11.0
+  }
+
+  expect all[240..270].all(report => report == "Sky steady")
+  expect all.all(report => not report.contains("rose"))
+}
+
+test "a fall of 3.5% is reported over 60 minutes" {
+  set_time_limit(120s)
+  all = reports(ridge_night_with(ridge_sky(0.965), 180, 301, 301))
+  first = all.find_where(report => report.starts_with("SKY CHANGE")) else panic("it's missed")
+  expect 205 <= first <= 235 and all[first].ends_with("over 60 min")
+  expect all[240..301].all(report => report.starts_with("SKY CHANGE"))
+}
+
+test "a rise of 40% in just the showers is reported for as long as it lasts" {
+  set_time_limit(120s)
+  raised = Minute { ..at_ridge, showers_per_second: 1.4 * at_ridge.showers_per_second }
+  all = reports(ridge_night_with(raised, 120, 211, 211))
+  expect all[120..135].any(report => {
+    report.starts_with("SKY CHANGE: showers rose") and report.ends_with("over 10 min")
+  })
+
+  expect all[150..211].all(report => report != "Sky steady")
+}
