@@ -2,7 +2,7 @@
 import extra/term_ui as ui
 import extra/tui { Style }
 import ./app { App }
-import ./health { Checkup }
+import ./health { Checkup, Health }
 import ./station { DetectorId }
 import ./styles
 import ./times
@@ -33,6 +33,10 @@ fn checkup_of(app: App, id: DetectorId) -> Checkup? {
   app.night.verdicts[try app.shown()].checkups.get(id)
 }
 
+fn health_of(app: App, id: DetectorId) -> Health? {
+  app.night.verdicts[try app.shown()].shown_healths().get(id)
+}
+
 fn hit_rate(app: App, id: DetectorId) -> Text? {
   (try app.night.tallies[try app.shown()].detectors[id].per_second()).to_fixed(1)
 }
@@ -50,8 +54,8 @@ pub fn status_of(app: App, id: DetectorId) -> Status {
     return Status { text: "silent {times.roughly(length)}", symbol: "?", style: styles.warning }
   }
 
-  unjudged = if app.night.kept.has(id) { health.Health.learning } else { :removed }
-  match checkup_of(app, id)?.health else unjudged {
+  unjudged = if app.night.kept.has(id) { Health.learning } else { :removed }
+  match health_of(app, id) else unjudged {
     :removed => Status { text: "removed", symbol: "×", style: styles.faint }
     :silent => Status { text: "silent", symbol: "?", style: styles.warning }
     :learning | :ok if app.cursor is none and app.night.is_ahead(id) => Status {
@@ -63,5 +67,6 @@ pub fn status_of(app: App, id: DetectorId) -> Status {
     :ok => Status { text: "ok", symbol: "○", style: styles.good }
     :noisy => Status { text: "noisy", symbol: "!", style: styles.fault }
     :weak => Status { text: "weak", symbol: "!", style: styles.fault }
+    :drifting => Status { text: "drifting", symbol: "!", style: styles.fault }
   }
 }

@@ -36,7 +36,7 @@ fn mark_of(verdict: Verdict, has_pressure: Bool) -> Mark {
     :unclear(_, _) => :unclear
     :too_few_detectors => :too_few
     :counting => :counting
-    _ if verdict.checkups.any(checkup => checkup.health.is_fault) => :fault
+    _ if not verdict.faults().is_empty() => :fault
     :too_few_sound => :too_few
     :learning | :steady => if has_pressure { :usual } else { :uncorrected }
   }

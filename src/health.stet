@@ -10,6 +10,7 @@ import ./times
 // How many earlier intervals it takes to know what's usual.
 const min_history = 10
 
+// `drifting` is how a detector is shown if just a span finds it noisy or weak.
 pub table Health | is_fault: Bool {
   removed        | false
   silent         | true
@@ -17,6 +18,7 @@ pub table Health | is_fault: Bool {
   ok             | false
   noisy          | true
   weak           | true
+  drifting       | true
 }
 
 // `trend` and `ratio` compare the detector's hit rate with its usual one.
@@ -97,13 +99,18 @@ pub fn check_span(
   lessons: [List<read Tally>],
   min_lessons: Int,
 ) -> List<Checkup> {
+  usual = List.filled_by(pooled.size, id => {
+    usual_count(lessons[id].filter_map(tally => hit_count(tally, id)), min_lessons)
+  })
+
   comparisons = List.filled_by(pooled.size, id => {
-    if not kept.has(id) or pooled[id].size < min_pooled { return none }
-    compare_span(station, id, pooled[id], lessons[id], min_lessons)
+    if pooled[id].size < min_pooled { return none }
+    compare_span(station, id, pooled[id], try usual[id])
   })
 
   List.filled_by(pooled.size, id => {
     if not kept.has(id) { return Checkup { health: :removed } }
+    if usual[id] is none { return Checkup { health: :learning } }
     if pooled[id].size < min_pooled { return Checkup { health: :silent } }
     check_among(id, kept, faulty, comparisons)
   })
@@ -163,13 +170,12 @@ fn compare_span(
   station: Station,
   id: DetectorId,
   pooled: [read Tally],
-  earlier: [read Tally],
-  needed: Int,
-) -> Comparison? {
+  usual: Count,
+) -> Comparison {
   working_time = pooled.sum(tally => tally.detectors[id].working_time)
   Comparison {
     now: total(pooled.filter_map(tally => hit_count(tally, id))),
-    usual: try usual_count(earlier_counts(id, try pooled.first(), earlier), needed),
+    usual,
     unseen_pause: F64(station.silence()) / F64(working_time),
     min_percent: station.slow_percent,
   }

@@ -1,6 +1,7 @@
 // Finds unusual periods, which are runs of intervals with the same thing to report.
 import ./health { Health }
 import ./night { Night }
+import ./sky { Verdict }
 import ./station { DetectorId }
 import ./statistics { Direction }
 
@@ -16,11 +17,7 @@ fn story_at(night: Night, at: Size) -> Story? {
     return :rates(direction)
   }
 
-  var faults = List<(DetectorId, Health)>()
-  for id, checkup in verdict.checkups {
-    if checkup.health.is_fault { faults.push((id, checkup.health)) }
-  }
-
+  faults = verdict.faults()
   if faults.is_empty() { none } else { :faults(faults) }
 }
 
@@ -45,6 +42,13 @@ pub fn around(night: Night, at: Size) -> Period {
   var first = at, last = at
   while continues(night, first) { first -= 1 }
   while continues(night, last + 1) { last += 1 }
-  from = night.verdicts[first].shown_span()?.from else night.tallies[first].from
+  from = onset(night.verdicts[first]) else night.tallies[first].from
   Period { from, to: night.tallies[last].to }
+}
+
+// The start of the span, if any, that an interval's story comes from.
+fn onset(verdict: Verdict) -> Int? {
+  if verdict.shown_sky() is :changed(_, _) | :unclear(_, _) { return verdict.shown_span()?.from }
+  drifting = verdict.faults().filter(((_, health)) => health is :drifting)
+  verdict.spans.first_where(span => drifting.any(((id, _)) => span.finds_drifting(id)))?.from
 }

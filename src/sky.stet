@@ -1,5 +1,5 @@
 // Decides whether the sky has changed.
-import ./health { Checkup }
+import ./health { Checkup, Health }
 import ./hits { Hit, in_order }
 import ./sample { Sample, Trends }
 import ./showers { Rule }
@@ -44,6 +44,23 @@ pub fn Verdict.shown_span(self) -> read Span? {
 }
 
 pub fn Verdict.shown_sky(self) -> Sky { @shown_span()?.sky else @sky }
+
+// Each detector's health as it's shown. A fault in the interval itself comes before a drift.
+pub fn Verdict.shown_healths(self) -> List<Health> {
+  List.filled_by(@checkups.size, id => {
+    own = @checkups[id].health
+    if not own.is_fault and @spans.any(span => span.finds_drifting(id)) { :drifting } else { own }
+  })
+}
+
+pub fn Verdict.faults(self) -> List<(DetectorId, Health)> {
+  var faults = List<(DetectorId, Health)>()
+  for id, health in @shown_healths() {
+    if health.is_fault { faults.push((id, health)) }
+  }
+
+  faults
+}
 
 // Any other detector is shown as removed, has no trend, and isn't in the sample of showers.
 pub spec fn Verdict.uses_only(self, kept: [DetectorId]) -> Bool {
@@ -295,7 +312,10 @@ pub fn judge(
       ) is :steady
   }
 
-  faulty = kept.filter(id => has_standing_fault(id, history.verdicts))
+  faulty = kept.filter(id => {
+    has_standing_fault(id, history.verdicts) or spans.has_standing_drift(id, history.verdicts)
+  })
+
   lessons = List.filled_by(now.detectors.size, id => lessons_for(id, history))
   checkups = health.check_all(station, kept, faulty, now, lessons)
   if not now.is_mostly(now.live_time) { return Verdict { sky: :too_few_detectors, checkups } }
@@ -352,13 +372,14 @@ fn Verdict.is_unusual_for(self, id: DetectorId) -> Bool {
   @sky is :changed(_, _) | :unclear(_, _) or @calls_noisy_or_weak(id)
 }
 
-// For each interval, whether it's in a span that was a change or unclear. That's looked up, and not
-// noted in the interval's verdict, since a late hit can undo the span and leave the interval.
-fn in_unusual_spans(history: History) -> List<Bool> {
+// For each interval, whether it's in a span that was a change or unclear, or that found the given
+// detector drifting. That's looked up, and not noted in the interval's verdict, since a late hit
+// can undo the span and leave the interval.
+fn in_unusual_spans(history: History, detector: DetectorId?) -> List<Bool> {
   var found = List.filled(history.verdicts.size, false), earliest: Int? = none
   for at, verdict in reverse history.verdicts {
     for span in verdict.spans {
-      if span.is_unusual() { earliest = min(earliest else span.from, span.from) }
+      if span.is_unusual_for(detector) { earliest = min(earliest else span.from, span.from) }
     }
 
     found[at] = earliest is some(from) and from <= history.tallies[at].from
@@ -381,7 +402,7 @@ pub fn lessons_for(id: DetectorId, history: History) -> List<read Tally> {
   // All of the others do.
   claim result.size == history.verdicts.count(verdict => not verdict.is_unusual_for(id))
 
-  is_spoiled = in_unusual_spans(history)
+  is_spoiled = in_unusual_spans(history, id)
   var lessons = List<read Tally>()
   for at, verdict in history.verdicts {
     if not verdict.is_unusual_for(id) and not is_spoiled[at] { lessons.push(history.tallies[at]) }
@@ -402,7 +423,7 @@ pub fn calm_samples(history: History, now: Tally) -> List<read Sample> {
     }
   }
 
-  is_spoiled = in_unusual_spans(history)
+  is_spoiled = in_unusual_spans(history, none)
   var calm = List<read Sample>()
   for at, verdict in history.verdicts {
     if verdict.sky is :steady | :learning

@@ -20,7 +20,30 @@ pub data Span {
   ratio: F64? = none,
 }
 
-pub fn Span.is_unusual(self) -> Bool { @sky is :changed(_, _) | :unclear(_, _) }
+pub fn Span.is_unusual_for(self, detector: DetectorId?) -> Bool {
+  @sky is :changed(_, _) | :unclear(_, _) or (detector is some(id) and @finds_drifting(id))
+}
+
+pub fn Span.finds_drifting(self, id: DetectorId) -> Bool {
+  @checkups.get(id)?.health is some(:noisy | :weak)
+}
+
+// Whether a span has found the detector drifting, and none of the same length has since found it
+// usual, or had to learn it afresh.
+pub fn has_standing_drift(id: DetectorId, earlier: [Verdict]) -> Bool {
+  for place in 0..(earlier.last()?.spans.size else 0) {
+    last =
+      earlier.last_where(verdict => verdict.spans.get(place) is some(span) and span.settles(id))
+    if last is some(verdict) and verdict.spans[place].finds_drifting(id) { return true }
+  }
+
+  false
+}
+
+fn Span.settles(self, id: DetectorId) -> Bool {
+  checkup = @checkups.get(id) else return false
+  checkup.health is :noisy | :weak | :learning or checkup.trend is :steady
+}
 
 // Judges the spans that end with the last interval of `history`, which has been judged alone. They
 // come shortest first.
@@ -30,7 +53,12 @@ pub fn judge_all(station: Station, kept: [DetectorId], history: History) -> List
 
   // One that's called noisy or weak beside a span's verdict mustn't be the evidence for it.
   suspects = kept.filter(id => last.calls_noisy_or_weak(id))
-  faulty = kept.filter(id => suspects.has(id) or sky.has_standing_fault(id, history.verdicts))
+  faulty = kept.filter(id => {
+    suspects.has(id)
+      or sky.has_standing_fault(id, history.verdicts)
+      or has_standing_drift(id, history.verdicts[..history.verdicts.size - 1])
+  })
+
   lessons = List.filled_by(station.detectors.size, id => sky.lessons_for(id, history))
   station.spans.sorted()
     .map(length => judge(station, kept, suspects, faulty, length, history, lessons))
@@ -55,7 +83,7 @@ fn judge(
     faulty,
     List.filled_by(lessons.size, id => tallies_for(id, pooled)),
     half,
-    lessons.map(own => own.filter(tally => tally.to <= from)),
+    lessons.map(own => own.filter(tally => tally.to <= from and tally.hpa is not none)),
     needed,
   )
 

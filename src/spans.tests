@@ -308,3 +308,113 @@ test "a rise of 40% in just the showers is reported for as long as it lasts" {
 
   expect all[150..211].all(report => report != "Sky steady")
 }
+
+const c_drifted = Exact { hits: [400, 400, 463, 400, 400] }
+
+fn healths_of_c(night: Night) -> List<Health> {
+  night.verdicts.filter_map(verdict => verdict.shown_healths().get(2))
+}
+
+test "a drift is reported for as long as it lasts, and its end isn't another" {
+  rate = each(463, 337)
+  drifted = Exact { hits: [400, 400, rate, 400, 400] }
+  night = exact_night(usual(30) + List.filled(80, drifted) + usual(20), `"spans": [10]`)
+  expect healths_of_c(night)[39..110].all(health => health is :drifting)
+  expect healths_of_c(night)[119..130].all(health => health is :ok)
+  expect is_near(night.verdicts[109].checkups[2].ratio else 0.0, F64(rate + 20) / 420.0, 0.002)
+  expect reports(night)[10..130].all(report => report == "Sky steady")
+}
+
+test "a fault of the interval's own comes before a drift" {
+  (rate, health) = each((900, Health.noisy), (200, Health.weak), (0, Health.silent))
+  seconds = usual(30) + List.filled(10, c_drifted) + [Exact { hits: [400, 400, rate, 400, 400] }]
+  verdict = copy exact_night(seconds, `"spans": [10]`).verdicts[40]
+  expect verdict.spans[0].finds_drifting(2) and verdict.faults() == [(2, health)]
+}
+
+test "a drift is already a fault from the next interval, until a span of that length finds it usual" {
+  slight = Exact { hits: [400, 400, 440, 400, 400] }
+
+  // While the array is all but stopped, the longer span has no verdict, and the shorter one has.
+  stopped = List.filled(20, Exact { hits: [400, 400, 0, 0, 0] })
+  night = exact_night(usual(60) + List.filled(30, slight) + stopped + usual(20), `"spans": [2, 30]`)
+  expect night.verdicts.all(verdict => verdict.spans.first()?.finds_drifting(2) != true)
+  first = healths_of_c(night).find(:drifting) else panic("it's missed")
+  cleared =
+    night.verdicts[110..].find_where(verdict => verdict.spans[1].checkups[2].trend is :steady)
+  expect first < 90 and cleared == 14
+  for at in 60..130 {
+    if 90 <= at < 112 { continue }
+    verdict = night.verdicts[at]
+    expect verdict.checkups[2].was_faulty == (first < at <= 124)
+    expect verdict.spans[0].checkups[2].was_faulty == (first < at <= 124)
+  }
+}
+
+test "a drift that outlasts the history is learned afresh, and is then no fault" {
+  set_time_limit(120s)
+  night = exact_night(usual(30) + List.filled(390, c_drifted), `"spans": [10]`)
+  learned =
+    healths_of_c(night).find_last_where(health => health is :learning) else panic("it isn't")
+  expect learned > 360 and healths_of_c(night)[39..learned - 9].all(health => health is :drifting)
+  expect night.verdicts[learned + 1..420].all(verdict => {
+    verdict.faults().is_empty() and not verdict.checkups[2].was_faulty
+  })
+}
+
+test "a drifting detector's showers aren't counted in the span" {
+  // Without two of the five, each of the others is needed for a shower.
+  seconds = usual(40) + List.filled(10, Exact { hits: [380, 380, 380, 450, 450], showers: 40 })
+  span = last_span(seconds)
+  expect span.healths() == [:ok, :ok, :ok, :noisy, :noisy]
+  expect span.sky == :unclear(:rose, :one_detector)
+}
+
+test "however one detector drifts, the sky doesn't change" (seed: u32) {
+  var rng = random.new(seed), now = Minute { showers_per_second: 4.0, efficiency: [0.5; 4] }
+  var minutes = List.filled(18, now)
+  id = rng.below(4)
+  (hit_step, efficiency_step) = (1.4 * rng.float() - 0.5, 0.08 * rng.float() - 0.04)
+  for _ in 0..12 {
+    now.background[id] += hit_step
+    now.efficiency[id] += efficiency_step
+    minutes.push(now)
+  }
+
+  rule = each(`"window_ns": 1000`, `"window_ns": 1000000, "min_detectors": 2`)
+  settings =
+    station_json.replace(`"window_ns": 1000`, rule + `, "spans": [3, 8], "slow_percent": 0`)
+  for verdict in night_of(minutes, seed, settings).verdicts {
+    expect verdict.sky is not :changed(_, _)
+      and verdict.spans.all(span => span.sky is not :changed(_, _))
+  }
+}
+
+// At the ridge, each of the first detectors has 8% more hits from its own minute on.
+fn ridge_drifting(starts: [Int?], length: Size) -> Night {
+  ridge_night(List.filled_by(length, at => {
+    var now = at_ridge
+    for id, start in starts {
+      if start is some(from) and at >= from { now.background[id] += 1.6 }
+    }
+
+    now
+  }))
+}
+
+test "one detector that's up 8% is drifting, and with it removed nothing is unusual" {
+  set_time_limit(120s)
+  var night = ridge_drifting([none, none, 120], 241)
+  expect healths_of_c(night)[135..241].all(health => health is :drifting | :noisy)
+  expect reports(night)[10..241].all(report => report == "Sky steady")
+  night.toggle(2)
+  night.update()
+  expect periods.starts(night).is_empty()
+}
+
+test "four drifts that start one at a time don't add up to a change in the sky" {
+  set_time_limit(120s)
+  all = reports(ridge_drifting([120, 140, 160, 180], 300))
+  expect all.all(report => not report.starts_with("SKY CHANGE"))
+  expect all[..200].has("Unclear: rates rose, maybe from faults, over 10 min")
+}

@@ -416,6 +416,22 @@ test "a slow change is announced, marked and found, and is saved from the start 
     and saved.contains("# 00:47:00 SKY CHANGE: most detectors fell 6.8% over 10 min; ")
 }
 
+test "a drifting detector is named after the other faults, marked, and saved with its onset" {
+  var drifted = at_ridge
+  drifted.background[2] = 21.7
+  minutes = List.filled(30, at_ridge)
+    + List.filled(10, drifted)
+    + [Minute { ..drifted, seconds_off: [0, 0, 0, 60] }]
+  var panel = Panel.showing(helpers.ridge_night(minutes))
+  expect has_words(panel.press(""), "00:40:00 Sky steady Fault: D silent, C drifting")
+
+  screen = panel.press("pps")
+  expect has_words(screen, "00:36:00 Sky steady Fault: C drifting")
+  expect screen.contains("% drifting") and screen.contains("! C") and screen.contains("─!!!!!…")
+  expect io.read_text("peak/saved/2027-01-07_002700-004000.csv")
+    .contains("# 00:36:00 Sky steady; C drifting; ")
+}
+
 fn ridge_in_pairs(window_ns: Int) -> Night {
   settings = helpers.ridge_json()
     .replace(`"window_ns": 2000`, "\"window_ns\": {window_ns}, \"min_detectors\": 2")

@@ -40,16 +40,12 @@ fn of_sky(sky: Sky) -> Text {
   }
 }
 
-// As in "B noisy, D silent". It's empty if nothing is at fault.
+// As in "B noisy, D silent, A drifting". It's empty if nothing is at fault.
 pub fn of_faults(verdict: Verdict, station: Station) -> Text {
-  var faults = List<Text>()
-  for id, checkup in verdict.checkups {
-    if checkup.health.is_fault {
-      faults.push("{station.detectors[id].name} {checkup.health.name}")
-    }
-  }
-
-  faults.join(", ")
+  verdict.faults()
+    .sorted_by(((_, health)) => health is :drifting)
+    .map(((id, health)) => "{station.detectors[id].name} {health.name}")
+    .join(", ")
 }
 
 // An interval's shower rate, with the working that leads to it.
