@@ -28,6 +28,8 @@ pub data App {
   notice: Text = "",
   // How many intervals a column of the graph covers.
   zoom: Size = 1,
+  // Whether the graph is of the hit rates, and not the showers.
+  graphs_hits: Bool = false,
   // The night's latest time, and when that last moved on.
   latest: Int? = none,
   latest_moved_at: Duration = 0s,

@@ -1,8 +1,12 @@
-// The graph of the shower rate: a bar for each span of time, a row of marks, and a time axis.
+// The graph of the shower rate or the hit rates: a bar for each stretch of time, a row of marks,
+// and a time axis.
+import math
 import extra/term_ui as ui
 import extra/tui { Frame, Style }
 import ./app { App }
+import ./percent_scale { PercentScale }
 import ./sky { Verdict }
+import ./statistics
 import ./styles
 import ./tally { Rate }
 import ./times
@@ -42,12 +46,23 @@ fn mark_of(verdict: Verdict, has_pressure: Bool) -> Mark {
   }
 }
 
-data Bar { from: Int, rate: Rate?, mark: Mark, is_chosen: Bool }
+// `percent` is the detectors' hit rate, of usual.
+data Bar { from: Int, rate: Rate?, percent: F64? = none, mark: Mark, is_chosen: Bool }
+
+fn Bar.style(self) -> Style {
+  if @is_chosen { styles.title } else { @mark.bar_style }
+}
 
 fn bar_length(app: App) -> Int { app.zoom * app.night.station.interval() }
 
 pub fn title(app: App) -> Text {
-  "Showers a minute, less chance, corrected for pressure ({times.roughly(bar_length(app))} a bar)"
+  subject = if app.graphs_hits {
+    "Hit rate of usual, median of the sound detectors"
+  } else {
+    "Showers a minute, less chance, corrected for pressure"
+  }
+
+  "{subject} ({times.roughly(bar_length(app))} a bar)"
 }
 
 pub fn show(app: App) {
@@ -79,23 +94,51 @@ fn bar_at(app: App, from: Int, shown: Size) -> Bar {
   Bar {
     from,
     rate: tally.rate(night.tallies[first..end]),
+    percent: if app.graphs_hits { percent_of_usual(night.verdicts[first..end]) } else { none },
     // An interval is missing if no detector worked in it.
     mark: marks.min_by(mark => Int(mark)) else :too_few,
     is_chosen: app.cursor is not none and first <= shown < end,
   }
 }
 
+// The mean of those of the intervals that have a figure.
+fn percent_of_usual(verdicts: [Verdict]) -> F64? {
+  ratios = verdicts.filter_map(verdict => median_ratio(verdict))
+  if ratios.is_empty() {
+    none
+  } else {
+    100.0 * math.sum_of(ratios, ratio => ratio) / F64(ratios.size)
+  }
+}
+
+// Of the detectors that aren't at fault. One that's removed or learning has no ratio.
+fn median_ratio(verdict: Verdict) -> F64? {
+  var ratios = List<F64>()
+  for id, health in verdict.shown_healths() {
+    if not health.is_fault and verdict.checkups[id].ratio is some(ratio) { ratios.push(ratio) }
+  }
+
+  statistics.median(ratios)
+}
+
 fn draw(edit frame: Frame, app: App, shown: Size) {
   height = frame.rows - 2
   if height < 1 or frame.columns <= axis_width { return }
   bars = bars_around(app, shown, frame.columns - axis_width)
-  top = scale_top(bars)
-  draw_axis(edit frame, top, height)
+  if bars.find_where(bar => bar.is_chosen) is some(n) {
+    for row in 0..height { frame.put(axis_width + n, row, "┊", styles.title) }
+  }
+
+  if app.graphs_hits {
+    draw_hits(edit frame, bars, height)
+  } else {
+    draw_showers(edit frame, bars, height)
+  }
+
   length = bar_length(app)
   marked = app.marked_period()
   for n, bar in bars {
     column = axis_width + n
-    draw_bar(edit frame, column, bar, top, height)
     is_marked = marked is some(period) and period.from < bar.from + length and bar.from < period.to
     style = Style { ..bar.mark.style, reverse: bar.is_chosen or is_marked }
     frame.put(column, height, bar.mark.symbol, style)
@@ -107,6 +150,22 @@ fn draw(edit frame: Frame, app: App, shown: Size) {
       }
     }
   }
+}
+
+fn draw_hits(edit frame: Frame, bars: [Bar], height: Int) {
+  scale = PercentScale.fitting(bars.filter_map(bar => bar.percent), height)
+  scale.draw_axis(edit frame, axis_width)
+  for n, bar in bars {
+    if bar.percent is some(percent) {
+      scale.draw_bar(edit frame, axis_width + n, percent, bar.style())
+    }
+  }
+}
+
+fn draw_showers(edit frame: Frame, bars: [Bar], height: Int) {
+  top = scale_top(bars)
+  draw_axis(edit frame, top, height)
+  for n, bar in bars { draw_bar(edit frame, axis_width + n, bar, top, height) }
 }
 
 // A round number that the bars fit under. A rate from a moment of live time can be wild, so those
@@ -132,12 +191,8 @@ fn draw_axis(edit frame: Frame, top: F64, height: Int) {
 }
 
 fn draw_bar(edit frame: Frame, column: Int, bar: Bar, top: F64, height: Int) {
-  if bar.is_chosen {
-    for row in 0..height { frame.put(column, row, "┊", styles.title) }
-  }
-
   rate = bar.rate else return
-  style = if bar.is_chosen { styles.title } else { bar.mark.bar_style }
+  style = bar.style()
   filled = to_eighths(rate.corrected, top, height)
   for level in 0..filled.ceil_div(8) {
     frame.put(column, height - 1 - level, eighths[min(filled - 8 * level, 8)], style)

@@ -60,3 +60,41 @@ test "a wide bar's rate is over the live time of all its intervals" {
   expected = F64(live.sum(it => it.showers)) / 2.0
   expect helpers.is_near(bar.rate?.measured else 0.0, expected, 0.01)
 }
+
+test "the hit rate graph has the same marks, and is blank where there's no figure" {
+  expect drawn(App { ..eventful_app(), graphs_hits: true }, 30).lines() == [
+    "  160%┤            ▄",
+    "  140%┤            █",
+    "  120%┤            █",
+    "  100%┤┄┄┄┄┄┄┄┄┄┄━━▀━┄┄━┄┄┄┄┄┄",
+    "      └────────────▲─××!…",
+    "       ╵03:00         ╵03:15",
+  ]
+}
+
+test "its figure is the median of the detectors that aren't removed or at fault" {
+  var drifted = Minute { background: [400.0; 4] }
+  calm = List.filled(20, drifted)
+  drifted.background[0] = 410.0
+  var last = drifted
+  last.background[1] = 500.0
+  var night = night_of(calm + List.filled(9, drifted) + [last], 1, helpers.seven_detectors())
+  night.toggle(2)
+  night.update()
+  verdict = night.verdicts[29]
+  expect verdict.faults() == [(0, :drifting), (1, :noisy)]
+
+  ratios = verdict.checkups[3..].filter_map(checkup => checkup.ratio).sorted_by(ratio => ratio)
+  bar = bar_at(App { ..App.new(night), graphs_hits: true }, helpers.dusk + 29 * times.minute, 0)
+  expect helpers.is_near(bar.percent else 0.0, 50.0 * (ratios[1] + ratios[2]), 1e-9)
+}
+
+test "a wide bar's figure is the mean of those of its intervals that have one" {
+  var app = App { ..eventful_app(), graphs_hits: true }
+  [raised, usual] = [12, 13].filter_map(
+    at => bar_at(app, helpers.dusk + at * times.minute, 0).percent
+  ) else panic("both have one")
+  app.zoom = 4
+  wide = bar_at(app, helpers.dusk + 12 * times.minute, 0)
+  expect raised > 150.0 and helpers.is_near(wide.percent else 0.0, (raised + usual) / 2.0, 1e-9)
+}

@@ -13,6 +13,9 @@ import ./words
 const notice_time = 6s
 const problem_time = 3s
 
+// The columns that the help line takes with two spaces between its entries.
+const roomy_help_width = 88
+
 // `folder` is the station's, where periods are saved.
 pub fn show(edit app: App, folder: Path) {
   title_line(app)
@@ -37,6 +40,7 @@ fn handle_keys(edit app: App, folder: Path) {
   if ui.is_pressed(:char('p')) { app.go_to_previous_period() }
   if ui.is_pressed(:char('+')) or ui.is_pressed(:char('=')) { app.zoom_in() }
   if ui.is_pressed(:char('-')) { app.zoom_out() }
+  if ui.is_pressed(:char('g')) { app.graphs_hits = not app.graphs_hits }
   if ui.is_pressed(:char('l')) { app.cursor = none }
   if ui.is_pressed(:char('m')) { app.toggle_mark() }
   if ui.is_pressed(:char('s')) { app.notice = save(edit app, folder) }
@@ -63,18 +67,22 @@ fn help_line(app: App) {
     ("←→", "time"),
     ("n/p", "event"),
     ("+-", "zoom"),
+    ("g", "graph"),
     ("l", "live"),
     ("m", "mark"),
     ("s", "save"),
     ("q", "quit"),
   ]
-  var runs = List<Run>()
-  for (keys, action) in entries {
-    runs.push(Run { text: if runs.is_empty() { keys } else { "  {keys}" }, style: styles.title })
-    runs.push(Run { text: " {action}", style: styles.faint })
-  }
+  ui.with_size(height: :fixed(1), (columns, _) => {
+    gap = if columns < roomy_help_width { " " } else { "  " }
+    var runs = List<Run>()
+    for (keys, action) in entries {
+      runs.push(Run { text: if runs.is_empty() { keys } else { gap + keys }, style: styles.title })
+      runs.push(Run { text: " {action}", style: styles.faint })
+    }
 
-  ui.styled_text(runs, wraps: false)
+    ui.styled_text(runs, wraps: false)
+  })
 }
 
 fn title_line(app: App) {

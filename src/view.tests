@@ -432,6 +432,25 @@ test "a drifting detector is named after the other faults, marked, and saved wit
     .contains("# 00:36:00 Sky steady; C drifting; ")
 }
 
+test "g shows a fall of 8% as a step in the hit rates, and then the showers again" {
+  set_time_limit(120s)
+  var panel = Panel.showing(ridge_night_with(helpers.ridge_sky(0.92), 120, 180, 270))
+  showers = panel.press("--")
+  screen = panel.press("g")
+  expect screen.contains("Hit rate of usual") and screen.contains("100%┤")
+
+  // Each bar is four minutes, and just those from 02:00 to 03:00 reach down to 94%.
+  row = screen.lines().first_where(line => line.contains(" 94%┤")) else panic("it's missing")
+  expect row.contains("┤{" ".repeat(30)}{"█".repeat(15)}{" ".repeat(26)}│")
+  expect showers.contains("Showers a minute") and panel.press("g") == showers
+}
+
+test "the help line has every key, even at 80 columns" {
+  var panel = Panel.new([Minute {}], (each(80, 87, 88), 24))
+  help = "↑↓ pick x restore ←→ time n/p event +- zoom g graph l live m mark s save q quit"
+  expect has_words(panel.press("x"), help)
+}
+
 fn ridge_in_pairs(window_ns: Int) -> Night {
   settings = helpers.ridge_json()
     .replace(`"window_ns": 2000`, "\"window_ns\": {window_ns}, \"min_detectors\": 2")
