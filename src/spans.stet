@@ -32,9 +32,11 @@ pub fn Span.finds_drifting(self, id: DetectorId) -> Bool {
 // usual, or had to learn it afresh.
 pub fn has_standing_drift(id: DetectorId, earlier: [Verdict]) -> Bool {
   for place in 0..(earlier.last()?.spans.size else 0) {
-    last =
-      earlier.last_where(verdict => verdict.spans.get(place) is some(span) and span.settles(id))
-    if last is some(verdict) and verdict.spans[place].finds_drifting(id) { return true }
+    last = earlier.find_last_where(verdict => {
+      verdict.spans.get(place) is some(span) and span.settles(id)
+    })
+
+    if last is some(at) and earlier[at].spans[place].finds_drifting(id) { return true }
   }
 
   false

@@ -1,7 +1,15 @@
 // The statistics that the panel needs.
+import sorted
 
 pub fn median(values: [F64]) -> F64? {
-  if values.is_empty() { none } else { middle(values.sorted_by(value => value)) }
+  if values.is_empty() { return none }
+
+  // A usual rate is a median of hundreds, and sorting them all would be much of the panel's work.
+  half = values.size / 2
+  var split = copy values
+  sorted.select_nth(edit split, half, (one, other) => one < other)
+  lower = split[..(values.size + 1) / 2].max_by(value => value) else panic("there's at least one")
+  (lower + split[half]) / 2.0
 }
 
 // The median of values that are already in order.
