@@ -8,6 +8,7 @@ import ./hits { Hit, HitTimes, was_read }
 import ./pressure { Barometer, Reading }
 import ./showers { Rule, Shower, ShowerLog }
 import ./sky { History, Verdict }
+import ./span_showers { Recounts }
 import ./spans
 import ./station { DetectorId, Station }
 import ./tally { Tally, is_live }
@@ -165,8 +166,9 @@ pub fn Night.update(edit self) {
   extent = found else return
 
   from = max(from, extent.from)
+  var recounts = List.filled(@station.spans.size, Recounts.new())
   while @next_interval_with_hits(from) is some(start) and start <= extent.latest {
-    @work_out(start, extent.latest)
+    @work_out(start, extent.latest, edit recounts)
     from = start + @station.interval()
   }
 }
@@ -231,7 +233,7 @@ fn Night.next_interval_with_hits(self, from: Int) -> Int? {
   @interval_start(try next_hits.min())
 }
 
-fn Night.work_out(edit self, from: Int, latest: Int) {
+fn Night.work_out(edit self, from: Int, latest: Int, edit recounts: [Recounts]) {
   proved require from.floor_mod(@station.interval()) == 0
   proved require @extent is some(extent) and extent.from <= from
   proved require every tally in @tallies { tally.to <= from }
@@ -276,16 +278,16 @@ fn Night.work_out(edit self, from: Int, latest: Int) {
 
   @tallies.push(tally)
   @verdicts.push(verdict)
-  if to + @reach() <= latest { @judge_spans() }
+  if to + @reach() <= latest { @judge_spans(edit recounts) }
 }
 
 // Judges the spans that end with the last interval.
-fn Night.judge_spans(edit self) {
+fn Night.judge_spans(edit self, edit recounts: [Recounts]) {
   history = History {
     tallies: @tallies.last_items(max_history + 1),
     verdicts: @verdicts.last_items(max_history + 1),
   }
 
-  judged = spans.judge_all(@station, @kept, history)
+  judged = spans.judge_all(@station, @kept, history, edit recounts)
   @verdicts[@verdicts.size - 1].spans = judged
 }

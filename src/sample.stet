@@ -15,7 +15,7 @@ import ./times
 
 // How many earlier samples a comparison uses.
 const min_history = 5
-const max_history = 60
+pub const max_history = 60
 
 // What the sound detectors saw in an interval, while all of them were working.
 pub type Sample {
@@ -24,8 +24,8 @@ pub type Sample {
   digest: Digest,
   // When the interval ended, and for how much of it they were all working.
   pub readonly to: Int,
-  time: Int,
-  exposure: F64,
+  pub readonly time: Int,
+  pub readonly exposure: F64,
   unseen_pause: F64,
   counts: Counts,
 }
@@ -182,67 +182,6 @@ pub fn Sample.trends(
   Trends { all, without }
 }
 
-// The same for a span's samples together, with their rate as a share of the usual one. It takes
-// `needed` of the earlier samples.
-pub fn span_trends(
-  pooled: [read Sample],
-  compared: [DetectorId],
-  station: Station,
-  earlier: [read Sample],
-  needed: Size,
-) -> (Trends, F64?) {
-  size = station.detectors.size
-  (now, usable) = (with_all_of(compared, pooled), with_all_of(compared, earlier))
-  if compared.size < station.min_detectors or usable.size < needed {
-    return (Trends { all: :unknown, without: List.filled(size, Trend.unknown) }, none)
-  }
-
-  recent = usable.last_items(max(max_history, needed))
-  exposures = Exposures.of(station, now, recent)
-  (seen, usual) = (total_with(now, compared), total_with(recent, compared))
-  all = exposures.trend(seen, usual)
-  if all is not :moved(_) {
-    return (Trends { all, without: List.filled(size, Trend.unknown) }, none)
-  }
-
-  now_counts = now.map(sample => sample.counts_with(size, compared))
-  usual_counts = recent.map(sample => sample.counts_with(size, compared))
-  without = List.filled_by(size, id => {
-    exposures.trend(total_without(now_counts, id), total_without(usual_counts, id))
-  })
-
-  (Trends { all, without }, exposures.ratio(seen, usual))
-}
-
-fn with_all_of(compared: [DetectorId], samples: [read Sample]) -> List<read Sample> {
-  samples.filter(sample => compared.all(id => sample.detectors.has(id)))
-}
-
-// All that it takes to compare a span's count of showers with the usual one.
-data Exposures { now: F64, usual: F64, unseen_pause: F64, min_percent: F64 }
-
-fn Exposures.of(station: Station, now: [read Sample], usual: [read Sample]) -> Exposures {
-  Exposures {
-    now: total_exposure(now),
-    usual: total_exposure(usual),
-    unseen_pause: min(F64(station.silence()) / F64(now.sum(sample => sample.time)), 1.0),
-    min_percent: station.slow_percent,
-  }
-}
-
-fn Exposures.trend(self, seen: Int, usual: Int) -> Trend {
-  statistics.trend_of_at_least(
-    @min_percent,
-    Count { events: F64(seen), exposure: @now },
-    Count { events: F64(usual), exposure: @usual },
-    @unseen_pause,
-  )
-}
-
-fn Exposures.ratio(self, seen: Int, usual: Int) -> F64? {
-  if usual == 0 { none } else { F64(seen) / @now / (F64(usual) / @usual) }
-}
-
 fn total_with(samples: [read Sample], chosen: [DetectorId]) -> Int {
   claim result == samples.sum(sample => sample.showers_seen_by(chosen))
 
@@ -264,7 +203,7 @@ fn Sample.count_with(self, chosen: [DetectorId]) -> Size {
   if chosen == @detectors { @counts.all } else { @digest.count(chosen) }
 }
 
-fn Sample.counts_with(self, station_size: Size, chosen: [DetectorId]) -> Counts {
+pub fn Sample.counts_with(self, station_size: Size, chosen: [DetectorId]) -> Counts {
   claim @digest.has_counts(result, chosen)
 
   if chosen == @detectors { @counts } else { @digest.counts(station_size, chosen) }

@@ -2,6 +2,7 @@
 import ./health { Checkup }
 import ./sample { Sample }
 import ./sky { Evidence, History, Sky, Verdict }
+import ./span_showers { Recounts }
 import ./station { DetectorId, SpanLength, Station }
 import ./statistics
 import ./tally { Tally }
@@ -48,8 +49,13 @@ fn Span.settles(self, id: DetectorId) -> Bool {
 }
 
 // Judges the spans that end with the last interval of `history`, which has been judged alone. They
-// come shortest first.
-pub fn judge_all(station: Station, kept: [DetectorId], history: History) -> List<Span> {
+// come shortest first, and `recounts` has one for each.
+pub fn judge_all(
+  station: Station,
+  kept: [DetectorId],
+  history: History,
+  edit recounts: [Recounts],
+) -> List<Span> {
   if station.spans.is_empty() { return [] }
   last = history.verdicts[history.verdicts.size - 1]
 
@@ -62,8 +68,14 @@ pub fn judge_all(station: Station, kept: [DetectorId], history: History) -> List
   })
 
   lessons = List.filled_by(station.detectors.size, id => sky.lessons_for(id, history))
-  station.spans.sorted()
-    .map(length => judge(station, kept, suspects, faulty, length, history, lessons))
+  var judged = List<Span>()
+  for place, length in station.spans.sorted() {
+    judged.push(
+      judge(station, kept, suspects, faulty, length, history, lessons, edit recounts[place])
+    )
+  }
+
+  judged
 }
 
 fn judge(
@@ -74,6 +86,7 @@ fn judge(
   length: SpanLength,
   history: History,
   lessons: [List<read Tally>],
+  edit recounts: Recounts,
 ) -> Span {
   to = history.tallies[history.tallies.size - 1].to
   from = to - length * station.interval()
@@ -98,7 +111,8 @@ fn judge(
   sound = sample.shared_detectors(healthy, samples, max(samples.size - samples.size / 10, half))
   calm = sky.calm_samples(history, pooled[0].tally).filter(earlier => earlier.to <= from)
   compared = sample.shared_detectors(sound, calm, needed)
-  (showers, shower_ratio) = sample.span_trends(samples, compared, station, calm, needed)
+  (showers, shower_ratio) =
+    span_showers.trends(station, compared, samples, calm, needed, edit recounts)
   verdict = sky.decide(Evidence {
     min_detectors: station.min_detectors,
     has_pressure: true,

@@ -418,3 +418,59 @@ test "four drifts that start one at a time don't add up to a change in the sky" 
   expect all.all(report => not report.starts_with("SKY CHANGE"))
   expect all[..200].has("Unclear: rates rose, maybe from faults, over 10 min")
 }
+
+// Spells in which all of the hit rates move, or one does, or the showers do, or detectors stop.
+// Most are too small for an interval to find.
+fn eventful_seconds(edit rng: random.Rng) -> List<Exact> {
+  var seconds = usual(14)
+  while seconds.size < 50 {
+    var now = Exact {}
+    for _ in 0..rng.below(3) {
+      rate = [0, 200, 330, 330, 470, 470, 800][rng.below(7)]
+      match rng.below(4) {
+        0 => now.hits = [rate; 5]
+        1 => now.showers = [8, 36, 80][rng.below(3)]
+        else => now.hits[rng.below(5)] = rate
+      }
+    }
+
+    seconds += List.filled(1 + rng.below(8), now)
+  }
+
+  seconds
+}
+
+const short_spans = `"spans": [3, 12]`
+
+test "following the files gives the spans that reading them at the end does" (seed: u32) {
+  set_time_limit(120s)
+  var rng = random.new(seed)
+  whole = exact_night(eventful_seconds(edit rng), short_spans)
+  var followed = Night.new(whole.station), reached = [0; 5]
+  has_late_readings = rng.chance(0.5)
+  readings = List.filled_by(60, at => Reading { time: at * second, hpa: 650.0 })
+  if not has_late_readings { followed.add_readings(readings) }
+  while reached.any(at => at < 60 * second) {
+    id = rng.below(5)
+    to = reached[id] + rng.below(20 * second)
+    followed.add_hits(id, whole.detectors[id].between(reached[id], to))
+    reached[id] = to
+    followed.update()
+  }
+
+  if has_late_readings { followed.add_readings(readings) }
+  followed.update()
+  expect followed.verdicts == whole.verdicts
+}
+
+test "a removed detector makes no difference to a span" (seed: u32) {
+  var rng = random.new(seed), seconds = eventful_seconds(edit rng)
+  var with_hits = exact_night(seconds, short_spans)
+  for edit now in seconds { now.hits[4] = 0 }
+  var without_hits = exact_night(seconds, short_spans)
+  with_hits.toggle(4)
+  without_hits.toggle(4)
+  with_hits.update()
+  without_hits.update()
+  expect with_hits.verdicts == without_hits.verdicts
+}
