@@ -322,12 +322,20 @@ fn unusual_minute(edit rng: random.Rng, usual: Minute) -> Minute {
 }
 
 // The median of a detector's hit rates in those of the first `count` intervals that reported
-// neither a change nor a fault of its own.
+// neither a change nor a fault of its own, alone or in a span.
 fn unreported_rate(night: Night, id: DetectorId, count: Size) -> F64? {
   var rates = List<F64>()
   for at, verdict in night.verdicts[..count] {
     if verdict.sky is :changed(_, _) | :unclear(_, _) { continue }
     if verdict.checkups[id].health is :noisy | :weak | :silent { continue }
+    from = night.tallies[at].from
+    is_in_reported_span = night.verdicts[at..count].any(later => later.spans.any(span => {
+      span.from <= from
+        and (span.sky is :changed(_, _) | :unclear(_, _)
+          or span.checkups[id].health is :noisy | :weak)
+    }))
+
+    if is_in_reported_span { continue }
     rates.push(try night.tallies[at].detectors[id].per_second())
   }
 

@@ -474,3 +474,109 @@ test "a removed detector makes no difference to a span" (seed: u32) {
   without_hits.update()
   expect with_hits.verdicts == without_hits.verdicts
 }
+
+// A plain model of what a span is made of, from the ticket's words. It takes the intervals' own
+// verdicts and the earlier spans' as given, and shares no code with the panel.
+data Model {
+  // The starts of the intervals that no longer teach each detector's usual rate.
+  spoiled: List<Set<Int>> = List.filled(5, Set<Int>()),
+  // Each detector that's already faulty by drifting, with the length of the span that found it.
+  drifts: Set<(Int, Int)> = Set(),
+}
+
+fn Model.usual_rate(self, night: Night, id: Size, before: Int, needed: Int) -> F64? {
+  var rates = List<F64>()
+  for at, tally in night.tallies {
+    verdict = night.verdicts[at]
+    if tally.to > before or @spoiled[id].has(tally.from) { continue }
+    if verdict.sky is :changed(_, _) | :unclear(_, _) { continue }
+    if verdict.checkups[id].health is :noisy | :weak | :silent { continue }
+    rates.push(F64(tally.detectors[id].hits) * 1e9 / F64(tally.detectors[id].working_time))
+  }
+
+  if rates.size < needed { return none }
+  rates.sort_by(rate => rate)
+  (rates[(rates.size - 1) / 2] + rates[rates.size / 2]) / 2.0
+}
+
+fn pooled_rate(night: Night, id: Size, to: Int, length: Int) -> F64? {
+  var count = 0, hits = 0, time = 0
+  for at, tally in night.tallies {
+    verdict = night.verdicts[at]
+    if not (to - length * second <= tally.from < to) or verdict.sky is not :steady { continue }
+    if verdict.checkups[id].health is :noisy | :weak | :silent { continue }
+    count += 1
+    hits += tally.detectors[id].hits
+    time += tally.detectors[id].working_time
+  }
+
+  if 2 * count < length { none } else { F64(hits) * 1e9 / F64(time) }
+}
+
+fn Model.note(edit self, span: Span) {
+  for id, checkup in span.checkups {
+    is_drifting = checkup.health is :noisy | :weak
+    if is_drifting or span.sky is :changed(_, _) | :unclear(_, _) {
+      for from in span.from..span.to by second { @spoiled[id].add(from) }
+    }
+
+    drift = (Int(id), span.to - span.from)
+    if is_drifting { @drifts.add(drift) }
+    if checkup.trend is :steady or checkup.health is :learning { _ = @drifts.swap_remove(drift) }
+  }
+}
+
+fn is_ratio(ratio: F64?, rate: F64?, usual_rate: F64?) -> Bool {
+  (some(now), some(before)) = (rate, usual_rate) else return ratio is none
+  ratio is some(found) and is_near(found, now / before, 1e-9)
+}
+
+test "whatever happens, spans pool and learn from the intervals that a plain model does" (
+  seed: u32,
+) {
+  var rng = random.new(seed), model = Model {}
+  night = exact_night(eventful_seconds(edit rng), short_spans)
+  for at, verdict in night.verdicts {
+    if verdict.sky is :counting { continue }
+    tally = night.tallies[at]
+    for id, alone in verdict.checkups {
+      rate = if alone.health is :silent { none } else { tally.detectors[id].per_second() }
+      expect is_ratio(alone.ratio, rate, model.usual_rate(night, id, tally.from, 10))
+      for place, length in [3, 12] {
+        checkup = verdict.spans[place].checkups[id]
+        usual_rate = model.usual_rate(night, id, tally.to - length * second, max(length, 10))
+        expect is_ratio(checkup.ratio, pooled_rate(night, id, tally.to, length), usual_rate)
+        if model.drifts.any(drift => drift.0 == id) {
+          expect alone.trusted_trend() is :unknown and checkup.trusted_trend() is :unknown
+        }
+      }
+    }
+
+    for span in verdict.spans { model.note(span) }
+  }
+}
+
+test "a span's shower rate is right as detectors come and go" {
+  // The detectors that are compared change at the stop, and again once it has left the span.
+  var seconds = usual(30) + List.filled(40, Exact { hits: [380; 5], showers: 40 })
+  for at in 45..50 { seconds[at].hits[1] = 0 }
+  night = exact_night(seconds, `"spans": [10]`)
+  for at in 39..70 {
+    // B's last hit is 3 ms before its stop. That time is cut out, and happens to have no shower.
+    size = if 44 <= at < 54 { "100.1%" } else { "100.0%" }
+    expect reports(night)[at] == "SKY CHANGE: showers rose {size} over 10 s"
+  }
+}
+
+test "showers that one detector adds over a span aren't a change in the sky" {
+  dull = Minute { background: [60.0; 4], showers_per_second: 3.0, efficiency: [0.5, 0.5, 0.5, 0.2] }
+  keen = Minute { ..dull, background: [60.0, 60.0, 60.0, 59.1], efficiency: [0.5, 0.5, 0.5, 0.5] }
+  all = reports(night_of(List.filled(20, dull) + List.filled(10, keen)))
+  expect all[29] == "Unclear: showers rose, maybe from one detector, over 10 min"
+  expect all.all(report => not report.starts_with("SKY CHANGE"))
+}
+
+test "the size of a change is the median over the sound detectors" {
+  span = last_span(usual(30) + List.filled(10, Exact { hits: [470, 337, 337, 316, 316] }))
+  expect span.sky == :changed(:fell, :hits) and is_near(span.ratio else 0.0, 0.825, 0.002)
+}
