@@ -99,6 +99,15 @@ pub fn check_span(
   lessons: [List<read Tally>],
   min_lessons: Int,
 ) -> List<Checkup> {
+  claim result.size == pooled.size
+  claim every id, checkup in result {
+    (checkup.health is :removed) == not kept.has(id)
+      and (checkup.trend is :unknown
+        or (kept.has(id)
+          and pooled[id].size >= min_pooled
+          and checkup.was_faulty == faulty.has(id)))
+  }
+
   usual = List.filled_by(pooled.size, id => {
     usual_count(lessons[id].filter_map(tally => hit_count(tally, id)), min_lessons)
   })

@@ -59,6 +59,9 @@ pub type Night {
   }
   // A removed detector has no say in any verdict, and a change in the hit rates is in two or more.
   claim every verdict in @verdicts { verdict.uses_only(@kept) and verdict.has_a_second_witness() }
+  claim every verdict in @verdicts, span in verdict.spans {
+    sky.has_only(span.checkups, @kept) and span.has_a_second_witness()
+  }
 
 // Its live time is when enough detectors were working, and it has just the showers of that time.
 spec fn is_counted_right(

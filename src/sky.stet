@@ -43,7 +43,17 @@ pub fn Verdict.shown_span(self) -> read Span? {
     else @spans.first_where(span => span.sky is :unclear(_, _))
 }
 
-pub fn Verdict.shown_sky(self) -> Sky { @shown_span()?.sky else @sky }
+pub fn Verdict.shown_sky(self) -> Sky {
+  // A span never hides the interval's own report, and a steady one never hides a span's.
+  claim if @sky is not :steady { result == @sky }
+  claim result == @sky or @spans.any(span => span.sky == result)
+  claim if @sky is :steady {
+    (result is :changed(_, _)) == @spans.any(span => span.sky is :changed(_, _))
+      and (result is :steady) == @spans.all(span => span.sky is not :changed(_, _) | :unclear(_, _))
+  }
+
+  @shown_span()?.sky else @sky
+}
 
 // Each detector's health as it's shown. A fault in the interval itself comes before a drift.
 pub fn Verdict.shown_healths(self) -> List<Health> {
@@ -64,9 +74,14 @@ pub fn Verdict.faults(self) -> List<(DetectorId, Health)> {
 
 // Any other detector is shown as removed, has no trend, and isn't in the sample of showers.
 pub spec fn Verdict.uses_only(self, kept: [DetectorId]) -> Bool {
-  (every id, checkup in @checkups {
+  has_only(@checkups, kept)
+    and if @sample is some(sample) { sample.detectors.all(id => kept.has(id)) } else { true }
+}
+
+pub spec fn has_only(checkups: [Checkup], kept: [DetectorId]) -> Bool {
+  every id, checkup in checkups {
     kept.has(id) or (checkup.health is :removed and checkup.trend is :unknown)
-  }) and if @sample is some(sample) { sample.detectors.all(id => kept.has(id)) } else { true }
+  }
 }
 
 // If it says that the hit rates have changed, more than one has, besides any that were faulty or
@@ -76,7 +91,7 @@ pub spec fn Verdict.has_a_second_witness(self) -> Bool {
   @checkups.count(checkup => is_sound(checkup) and checkup.trend == :moved(direction)) >= 2
 }
 
-spec fn is_sound(checkup: Checkup) -> Bool {
+pub spec fn is_sound(checkup: Checkup) -> Bool {
   not checkup.was_faulty and checkup.health is not :noisy | :weak
 }
 
@@ -97,7 +112,7 @@ spec fn stands_without(evidence: Evidence, suspect: Int, direction: Direction) -
     or any other, trend in evidence.hits { other != suspect and trend == :moved(direction) }
 }
 
-spec fn most_moved(trends: [Trend], at_least: Int, direction: Direction) -> Bool {
+pub spec fn most_moved(trends: [Trend], at_least: Int, direction: Direction) -> Bool {
   moved = trends.count(trend => trend == :moved(direction))
   moved >= at_least and moved > trends.count(trend => trend is :moved(_) | :steady) - moved
 }
@@ -209,7 +224,7 @@ pub fn judge(
   claim (result.sample is none) == (result.sky is :too_few_detectors)
     and result.sky is not :counting
 
-  claim result.uses_only(kept) and result.has_a_second_witness()
+  claim result.uses_only(kept) and result.has_a_second_witness() and result.spans.is_empty()
 
   // A detector's trend is its own, and a removed one has none.
   claim result.checkups.size == now.detectors.size and every id, checkup in result.checkups {
@@ -224,6 +239,13 @@ pub fn judge(
   // One that the last verdict blamed for moving by itself is no witness now.
   claim every id, checkup in result.checkups {
     if history.verdicts.last() is some(last) and last.blames(id) {
+      checkup.trusted_trend() is :unknown
+    }
+  }
+
+  // Nor is one that a span of the last interval found drifting.
+  claim every id, checkup in result.checkups {
+    if history.verdicts.last() is some(last) and last.spans.any(span => span.finds_drifting(id)) {
       checkup.trusted_trend() is :unknown
     }
   }
@@ -372,12 +394,40 @@ fn Verdict.is_unusual_for(self, id: DetectorId) -> Bool {
   @sky is :changed(_, _) | :unclear(_, _) or @calls_noisy_or_weak(id)
 }
 
-// For each interval, whether it's in a span that was a change or unclear, or that found the given
-// detector drifting. That's looked up, and not noted in the interval's verdict, since a late hit
-// can undo the span and leave the interval.
+// Whether the interval at this position is in a span, ending with it or later, that was a
+// change or unclear, or found the given detector drifting.
+spec fn is_in_unusual_span(history: History, at: Int, detector: DetectorId?) -> Bool {
+  any later, verdict in history.verdicts, span in verdict.spans {
+    later >= at
+      and history.tallies.get(at) is some(tally)
+      and span.from <= tally.from
+      and (span.sky is :changed(_, _) | :unclear(_, _)
+        or (detector is some(id) and span.checkups.get(id)?.health is some(:noisy | :weak)))
+  }
+}
+
+// That, for each interval. It's looked up, and not noted in the interval's verdict, since a late
+// hit can undo the span and leave the interval.
 fn in_unusual_spans(history: History, detector: DetectorId?) -> List<Bool> {
+  claim result.size == history.verdicts.size
+    and every at, is_in in result { is_in == is_in_unusual_span(history, at, detector) }
+
   var found = List.filled(history.verdicts.size, false), earliest: Int? = none
   for at, verdict in reverse history.verdicts {
+    invariant found.size == history.verdicts.size and every done in at..found.size {
+      found[done] == is_in_unusual_span(history, done, detector)
+    }
+
+    invariant every later in at..found.size, span in history.verdicts[later].spans {
+      if span.is_unusual_for(detector) { earliest is some(from) and from <= span.from }
+    }
+
+    invariant if earliest is some(from) {
+      any later in at..found.size, span in history.verdicts[later].spans {
+        span.is_unusual_for(detector) and span.from == from
+      }
+    }
+
     for span in verdict.spans {
       if span.is_unusual_for(detector) { earliest = min(earliest else span.from, span.from) }
     }
@@ -396,11 +446,16 @@ pub fn lessons_for(id: DetectorId, history: History) -> List<read Tally> {
       identical(history.tallies[at], tally)
         and verdict.sky is not :changed(_, _) | :unclear(_, _)
         and verdict.checkups.get(id)?.health is not some(:noisy | :weak)
+        and not is_in_unusual_span(history, at, id)
     }
   }
 
   // All of the others do.
-  claim result.size == history.verdicts.count(verdict => not verdict.is_unusual_for(id))
+  claim result.size == range_list(0, history.verdicts.size).count(at => {
+    history.verdicts.get(at) is some(verdict)
+      and not verdict.is_unusual_for(id)
+      and not is_in_unusual_span(history, at, id)
+  })
 
   is_spoiled = in_unusual_spans(history, id)
   var lessons = List<read Tally>()
@@ -419,6 +474,7 @@ pub fn calm_samples(history: History, now: Tally) -> List<read Sample> {
       verdict.sample is some(own)
         and identical(own, sample)
         and verdict.sky is :steady | :learning
+        and not is_in_unusual_span(history, at, none)
         and (history.tallies[at].hpa is none) == (now.hpa is none)
     }
   }

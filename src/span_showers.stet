@@ -42,6 +42,8 @@ pub fn trends(
   needed: Size,
   edit recounts: Recounts,
 ) -> (Trends, F64?) {
+  claim result.0.without.size == station.detectors.size
+
   size = station.detectors.size
   usable = with_all_of(compared, earlier)
   if compared.size < station.min_detectors or usable.size < needed {

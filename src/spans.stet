@@ -1,10 +1,10 @@
 // Looks for changes that are too small to show in one interval, by pooling the latest intervals.
 import ./health { Checkup }
 import ./sample { Sample }
-import ./sky { Evidence, History, Sky, Verdict }
+import ./sky { Evidence, History, Sky, Verdict, has_only, is_sound }
 import ./span_showers { Recounts }
 import ./station { DetectorId, SpanLength, Station }
-import ./statistics
+import ./statistics { Direction }
 import ./tally { Tally }
 
 // The fewest earlier intervals that a span's usual rates are learned from, however short it is.
@@ -21,6 +21,13 @@ pub data Span {
   ratio: F64? = none,
 }
 
+// If it says that the hit rates have changed, more than one has, besides any that are drifting or
+// were faulty.
+pub spec fn Span.has_a_second_witness(self) -> Bool {
+  :changed(direction, :hits) = @sky else return true
+  @checkups.count(checkup => is_sound(checkup) and checkup.trend == :moved(direction)) >= 2
+}
+
 pub fn Span.is_unusual_for(self, detector: DetectorId?) -> Bool {
   @sky is :changed(_, _) | :unclear(_, _) or (detector is some(id) and @finds_drifting(id))
 }
@@ -32,6 +39,10 @@ pub fn Span.finds_drifting(self, id: DetectorId) -> Bool {
 // Whether a span has found the detector drifting, and none of the same length has since found it
 // usual, or had to learn it afresh.
 pub fn has_standing_drift(id: DetectorId, earlier: [Verdict]) -> Bool {
+  claim if earlier.last() is some(last) and last.spans.any(span => span.finds_drifting(id)) {
+    result
+  }
+
   for place in 0..(earlier.last()?.spans.size else 0) {
     last = earlier.find_last_where(verdict => {
       verdict.spans.get(place) is some(span) and span.settles(id)
@@ -56,10 +67,22 @@ pub fn judge_all(
   history: History,
   edit recounts: [Recounts],
 ) -> List<Span> {
+  claim every span in result {
+    span.has_a_second_witness() and has_only(span.checkups, kept)
+  }
+
+  // One that's called noisy or weak beside a span's verdict is never the evidence for it. Nor is
+  // one that a span of the interval before found drifting.
+  claim every span in result, id, checkup in span.checkups {
+    if history.verdicts.last()?.calls_noisy_or_weak(id) == true
+        or (history.verdicts.get(history.verdicts.size - 2) is some(before)
+          and before.spans.any(other => other.finds_drifting(id))) {
+      checkup.trusted_trend() is :unknown
+    }
+  }
+
   if station.spans.is_empty() { return [] }
   last = history.verdicts[history.verdicts.size - 1]
-
-  // One that's called noisy or weak beside a span's verdict mustn't be the evidence for it.
   suspects = kept.filter(id => last.calls_noisy_or_weak(id))
   faulty = kept.filter(id => {
     suspects.has(id)
@@ -88,6 +111,11 @@ fn judge(
   lessons: [List<read Tally>],
   edit recounts: Recounts,
 ) -> Span {
+  claim result.has_a_second_witness() and has_only(result.checkups, kept)
+  claim every id, checkup in result.checkups {
+    if faulty.has(id) { checkup.trusted_trend() is :unknown }
+  }
+
   to = history.tallies[history.tallies.size - 1].to
   from = to - length * station.interval()
   (half, needed) = (length.ceil_div(2), max(length, min_history))
@@ -122,6 +150,11 @@ fn judge(
     sound_count: sound.size,
   })
 
+  prove every direction: Direction {
+    checkups.map(checkup => checkup.trusted_trend()).count(trend => trend == :moved(direction))
+      == checkups.count(checkup => is_sound(checkup) and checkup.trend == :moved(direction))
+  }
+
   ratio = match verdict {
     :changed(_, :hits) => median_of_sound(checkups)
     :changed(_, :showers) => shower_ratio
@@ -135,6 +168,16 @@ data Interval { tally: read Tally, verdict: read Verdict }
 
 // The intervals from `from` on that count in a span.
 fn pool(history: History, from: Int) -> List<Interval> {
+  // Nothing that an interval reported about the sky is in it.
+  claim every interval in result {
+    interval.verdict.sky is :steady
+      and interval.tally.hpa is not none
+      and interval.tally.from >= from
+      and any at, tally in history.tallies {
+        identical(tally, interval.tally) and identical(history.verdicts[at], interval.verdict)
+      }
+  }
+
   var pooled = List<Interval>()
   for at, tally in history.tallies {
     verdict = history.verdicts[at]
@@ -148,6 +191,13 @@ fn pool(history: History, from: Int) -> List<Interval> {
 
 // Those of the pooled intervals that count for this detector.
 fn tallies_for(id: DetectorId, pooled: [Interval]) -> List<read Tally> {
+  claim every tally in result {
+    any interval in pooled {
+      identical(interval.tally, tally)
+        and interval.verdict.checkups.get(id)?.health is not some(:noisy | :weak | :silent)
+    }
+  }
+
   var own = List<read Tally>()
   for interval in pooled {
     if not interval.verdict.checkups[id].health.is_fault { own.push(interval.tally) }
