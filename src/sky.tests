@@ -14,12 +14,12 @@ fn verdicts_after_calm(minutes: [Minute]) -> List<Verdict> {
 }
 
 fn skies_after_calm(minutes: [Minute]) -> List<Sky> {
-  verdicts_after_calm(minutes).map(verdict => verdict.sky)
+  verdicts_after_calm(minutes).map(verdict => verdict.shown_sky())
 }
 
 test "a calm night is learned, and then steady" {
   night = night_of(List.filled(30, Minute {}))
-  expect night.verdicts.map(verdict => verdict.sky)
+  expect night.verdicts.map(verdict => verdict.shown_sky())
     == List.filled(10, Sky.learning) + List.filled(20, Sky.steady) + [Sky.counting]
   expect night.verdicts.all(verdict => verdict.checkups.all(it => not it.health.is_fault))
 }
@@ -45,7 +45,7 @@ test "three detectors of seven aren't most of them, but four are" {
   three = Minute { background: [30.0, 30.0, 30.0, 10.0] }
   four = Minute { background: [30.0; 4] }
   night = night_of(after_calm([three, Minute {}, four]), 1, seven_detectors())
-  expect night.verdicts[12..15].map(verdict => verdict.sky)
+  expect night.verdicts[12..15].map(verdict => verdict.shown_sky())
     == [:steady, :steady, :unclear(:rose, :faults)]
 }
 
@@ -79,7 +79,7 @@ const burst = Minute { ..busy, showers_per_second: 3.5 }
 
 test "a burst of showers is a change in the sky, and its end isn't another" {
   night = night_of(List.filled(10, busy) + List.filled(8, burst) + [busy])
-  expect night.verdicts[10..19].map(verdict => verdict.sky)
+  expect night.verdicts[10..19].map(verdict => verdict.shown_sky())
     == List.filled(8, Sky.changed(:rose, :showers)) + [Sky.steady]
 }
 
@@ -114,7 +114,7 @@ test "noise that swamps the showers is never a change in the sky, however long i
   minutes = after_calm(List.filled(16, noisy) + List.filled(4, Minute {}))
   night = night_of(minutes, 1, pairs_within(2_000_000))
   expect night.tallies[12].showers > 5 * night.tallies[11].showers
-  expect night.verdicts.all(verdict => verdict.sky is not :changed(_, _))
+  expect night.verdicts.all(verdict => verdict.shown_sky() is not :changed(_, _))
 }
 
 type OneOfFour = Int where 0 <= it < 4
@@ -135,7 +135,7 @@ test "however one detector rises, the sky doesn't change" (
   }
 
   night = night_of(minutes, seed, if is_in_pairs { pairs_within(1_000_000) } else { station_json })
-  expect night.verdicts.all(verdict => verdict.sky is not :changed(_, _))
+  expect night.verdicts.all(verdict => verdict.shown_sky() is not :changed(_, _))
 }
 
 test "with no barometer, a burst of showers could be the weather" {
@@ -168,7 +168,7 @@ test "showers that detectors add by starting late aren't a rise" {
   early = Minute { ..dense, efficiency: [0.5; 4], seconds_off: each([0, 0, 0, 60], [0, 0, 60, 60]) }
   late = Minute { ..early, seconds_off: [0; 4] }
   night = night_of(List.filled(10, early) + List.filled(8, late), 1, pairs_within(1000))
-  expect night.verdicts[10..18].all(verdict => verdict.sky is :steady)
+  expect night.verdicts[10..18].all(verdict => verdict.shown_sky() is :steady)
 }
 
 test "a barometer that starts or stops doesn't change the shower rate" {
@@ -178,7 +178,7 @@ test "a barometer that starts or stops doesn't change the shower rate" {
 
   // The last reading stands in for an hour.
   night = night_of(List.filled(2, thin) + List.filled(61, unmeasured))
-  expect night.verdicts[61..63].map(verdict => verdict.sky) == [:steady, :learning]
+  expect night.verdicts[61..63].map(verdict => verdict.shown_sky()) == [:steady, :learning]
 }
 
 test "the sky isn't called steady until enough detectors' usual rates are known" {
@@ -209,7 +209,7 @@ test "faults that start one at a time never add up to a change in the sky" (seed
   }
 
   night = night_of(minutes, seed, settings)
-  expect night.verdicts.all(verdict => verdict.sky is not :changed(_, _))
+  expect night.verdicts.all(verdict => verdict.shown_sky() is not :changed(_, _))
 }
 
 test "a change in the sky is still seen beside a noisy detector, and after one has recovered" {
@@ -230,7 +230,7 @@ test "a detector that was noisy only during a change is a witness again once it'
   minutes =
     [[50.0, 15.0, 15.0, 15.0], [15.0, 15.0, 15.0, 10.0]].map(background => Minute { background })
   verdicts = verdicts_after_calm(minutes)
-  expect verdicts.all(verdict => verdict.sky == :changed(:rose, :hits))
+  expect verdicts.all(verdict => verdict.shown_sky() == :changed(:rose, :hits))
   expect verdicts.map(verdict => verdict.checkups[0].health) == [:noisy, :ok]
 }
 
@@ -253,14 +253,15 @@ test "however the array pauses, a burst is reported, and nothing else is" (seed:
   minutes = List.filled(6, usual) + [Minute { ..usual, showers_per_second: 5.0 }, usual]
   night = night_of(minutes.map(minute => with_pause(edit rng, minute)), seed)
   expect night.verdicts[6].sky == :changed(:rose, :showers)
-  expect night.verdicts.count(verdict => verdict.sky is :changed(_, _) | :unclear(_, _)) == 1
+  expect night.verdicts.count(verdict => verdict.shown_sky() is :changed(_, _) | :unclear(_, _))
+    == 1
 }
 
 test "a burst is seen as a detector joins the array, and its end isn't a fall" {
   early = Minute { ..busy, seconds_off: [0, 0, 0, 60] }
   strong = Minute { ..busy, showers_per_second: 5.0 }
   night = night_of(List.filled(10, early) + List.filled(7, strong) + [busy], 1, pairs_within(1000))
-  expect night.verdicts[10..18].map(verdict => verdict.sky)
+  expect night.verdicts[10..18].map(verdict => verdict.shown_sky())
     == List.filled(7, Sky.changed(:rose, :showers)) + [Sky.steady]
 }
 
@@ -273,7 +274,8 @@ test "whenever detectors join the array, a burst is reported, and nothing else i
 
   night = night_of(minutes, seed, seven_detectors())
   expect night.verdicts[7].sky == :changed(:rose, :showers)
-  expect night.verdicts.count(verdict => verdict.sky is :changed(_, _) | :unclear(_, _)) == 1
+  expect night.verdicts.count(verdict => verdict.shown_sky() is :changed(_, _) | :unclear(_, _))
+    == 1
 }
 
 test "the sky isn't called steady when too few detectors are sound to compare the showers" {
@@ -284,7 +286,7 @@ test "the sky isn't called steady when too few detectors are sound to compare th
 test "a long change is reported to its end, and its end isn't another" {
   raised = Minute { ..ridge_times(1.3), showers_per_second: 1.3 * at_ridge.showers_per_second }
   night = ridge_night_with(raised, 15, 60, 90)
-  expect night.verdicts[15..90].map(verdict => verdict.sky)
+  expect night.verdicts[15..90].map(verdict => verdict.shown_sky())
     == List.filled(45, Sky.changed(:rose, :hits)) + List.filled(30, Sky.steady)
 }
 
@@ -294,7 +296,7 @@ test "a detector is noisy until it's repaired, and then ok" {
   verdicts = copy ridge_night_with(noisy, 15, 60, 90).verdicts[15..90]
   expect verdicts.map(verdict => verdict.checkups[2].health)
     == List.filled(45, Health.noisy) + List.filled(30, Health.ok)
-  expect verdicts.all(verdict => verdict.sky is :steady)
+  expect verdicts.all(verdict => verdict.shown_sky() is :steady)
 }
 
 test "a change that outlasts the history is learned afresh" {
@@ -302,7 +304,7 @@ test "a change that outlasts the history is learned afresh" {
   night = ridge_night_with(ridge_times(1.5), 30, 400, 400)
 
   // It's a change up to and including 06:20, and steady from 06:31.
-  expect night.verdicts[30..400].map(verdict => verdict.sky)
+  expect night.verdicts[30..400].map(verdict => verdict.shown_sky())
     == List.filled(351, Sky.changed(:rose, :hits))
       + List.filled(10, Sky.learning)
       + List.filled(9, Sky.steady)
@@ -369,7 +371,7 @@ test "four noisy detectors of seven aren't the sky" {
     expect words.of_faults(verdict, night.station) == "A noisy, B noisy, C noisy, D noisy"
   }
 
-  expect night.verdicts[45..50].all(verdict => verdict.sky is :steady)
+  expect night.verdicts[45..50].all(verdict => verdict.shown_sky() is :steady)
 }
 
 test "a change in six detectors is the sky, though the seventh is noisy" {

@@ -120,6 +120,16 @@ test "a detector that the last interval calls noisy is no witness in its spans" 
   expect span.checkups[0].trend == :moved(:rose) and span.checkups[0].trusted_trend() is :unknown
 }
 
+test "nor are its showers counted in them" {
+  raised = Exact { hits: [380, 380, 380, 380, 0], showers: 40 }
+  before = usual(30) + List.filled(9, raised)
+  expect last_span(before + [raised]).sky == :changed(:rose, :showers)
+
+  // Each of the other three is needed for a shower.
+  noisy = Exact { ..raised, hits: [380, 380, 380, 900, 0] }
+  expect last_span(before + [noisy]).sky == :unclear(:rose, :one_detector)
+}
+
 // So many showers that a comparison which isn't like for like would show as a change.
 const dense = Minute { showers_per_second: 6.0, efficiency: [0.5; 4] }
 

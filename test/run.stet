@@ -44,6 +44,8 @@ fn main() {
   terminal = Exec.stream(child, :input) else panic("it has no terminal")
   var screen = tui.Pane.new(80, 24, 0)
   wait_for(terminal, edit screen, "▲▲▲▲▲")
+  terminal.add("g".bytes)
+  wait_for(terminal, edit screen, "100%┤")
 
   // A second of hits from 2200 doesn't move the present, but a minute of them does.
   add_showers(0, 2)
