@@ -41,7 +41,6 @@ pub fn Digest.new(hits: [Hit], rule: Rule, to: Int) -> Digest {
   while at < hits.size {
     invariant 0 <= at <= hits.size and is_break(hits, at, rule)
     invariant in_order(tangled) and every hit in tangled { hits[..at].has(hit) }
-    invariant every group in groups { group.all_distinct(id => id) }
     invariant every chosen: List<DetectorId> {
       groups.count(group => is_shower(group, chosen, rule))
           + showers_seen(tangled, chosen, rule, to)

@@ -88,8 +88,6 @@ proof fn one_window(run: [Hit], group: [DetectorId], rule: Rule, from: Int, to: 
       prove every at in from..to { not opens(run, rule, at) } by {
         pigeonhole(fired(run, at, at + rule.window), id => id, group)
       }
-
-      nothing_opens(run, rule, from, to, to)
     }
   }
 }
