@@ -98,7 +98,8 @@
   one that the span's last interval found noisy or weak, since they're reported together (rule 9).
 - From the next interval, a drifting detector is "already faulty" in intervals and in every span. That
   lasts until a span of the same length finds it usual, or has too few intervals left to know its usual
-  rate, and so learns it afresh.
+  rate, and so learns it afresh. As with any that's already faulty, its showers are still counted by an
+  interval or a span that doesn't itself find it at fault.
 - A detector is shown as drifting while a span that ends with the interval finds it so, unless it's
   noisy, weak or silent. A list of faults has those first.
 - A span's change or unclear verdict is shown only in place of "Sky steady": a change first, and then
