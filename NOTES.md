@@ -1,9 +1,10 @@
 # Notes
 
 ## Open questions
-- **Should `s` catch the onset of a drift too?** I took "drifting" to be a span's verdict on a
-  detector, so a period of faults that begins with one is saved from the start of that span. The
-  alternative is to do so only for a verdict on the sky.
+- **Should a save have the corrected times too?** The ticket on delays goes by the corrected time, but
+  doesn't name saves, and rule 7 asks for raw hits. So a row has the time that the detector's file gave,
+  and a delay that turns out to be wrong spoils none of them. The alternative is a fourth column, with
+  the corrected time.
 
 ## Rules that must always hold
 1. A hit belongs to at most one shower.
@@ -18,9 +19,14 @@
 9. A detector that a report calls noisy or weak is never its evidence for a sky change.
 10. Hits that an interval alone reported, as a change or a fault, never count in a span.
 11. One detector drifting alone is never a change in the sky.
+12. If a detector's hits are all late by just its delay, I see the same showers, rates and verdicts as
+    if they had been on time.
 
 ## Other rules
-- All detectors are taken to share one clock, with their cable delays already subtracted.
+- All detectors are taken to share one clock. A detector's `delay_ns` is taken off each of its hits as
+  it's read, and the rules here go by that corrected time. Pressure readings have no delay.
+- A hit's line is bad if its time is before 1970, or 9,000,000,000 seconds or more, either as it's
+  written or once it's corrected.
 - "Several" detectors and "enough" are both the station's `min_detectors`, which is never less than 2.
 - A detector is working between any two of its hits that are at most a silence apart.
 - Times are shown in UTC, and intervals start at whole multiples of their length since 1970.
@@ -72,6 +78,9 @@
   detector's are over the time when it was working, as in the table.
 - A removal changes the past too, and lasts until the panel is closed. A removed detector's hits are
   still read and saved.
+- The corrected times decide which hits a save has, their order, and the start that names a shower. But
+  each row's own time is the one that the detector's file gave, so it can be out of order, or outside
+  the period, by as much as the delays. The save's `# Station:` line has those.
 - A save takes in the end of a shower that starts within its period. A second save of the same
   period gets a number after its name.
 - A save names, after "May be incomplete", each detector that has had no hit since the period ended,
@@ -104,6 +113,6 @@
   noisy, weak or silent. A list of faults has those first.
 - A span's change or unclear verdict is shown only in place of "Sky steady": a change first, and then
   the shortest span. A change in the showers has no size if the usual count is 0.
-- An unusual period that begins with a span's verdict is saved from the start of that span. If several
-  spans find a drift, it's the shortest.
+- An unusual period that begins with a span's verdict, on the sky or that a detector is drifting, is
+  saved from the start of that span. If several spans find a drift, it's the shortest.
 - In the hit rate graph, a bar of several intervals is the mean of those that have a figure.
