@@ -19,6 +19,11 @@ pub const station_json = `
   }
   `
 
+// These settings, with a delay for one detector.
+pub fn with_delay(settings: Str, name: Str, delay_ns: Str) -> Text {
+  settings.replace("\"name\": \"{name}\"", "\"name\": \"{name}\", \"delay_ns\": {delay_ns}")
+}
+
 pub fn is_near(value: F64, expected: F64, fraction: F64) -> Bool {
   (value - expected).abs() <= expected.abs() * fraction
 }

@@ -2,7 +2,7 @@
 import sockets { FakeSignals }
 import system { FakeDisk, FakeEnv, FakeLog, FakeStdin, FakeStdout }
 import unix { FakeTerminal }
-import ./helpers { station_json }
+import ./helpers { station_json, with_delay }
 
 fn disk_with_station() -> FakeDisk {
   var disk = FakeDisk.new()
@@ -67,4 +67,18 @@ test "it refuses spans and percentages that are out of bounds, and names the set
   Fs.write_file("peak/station.json", settings)
   Stdin.after(1s, "q")
   expect main() == 2 and Log.lines.any(line => line.contains(name))
+}
+
+test "it refuses a delay that isn't a whole number within bounds, and names the setting" {
+  delay = each("1000001", "-1000001", "2.5", `"3000"`, "null", "true", "[3000]", "1e30")
+  Fs.write_file("peak/station.json", with_delay(station_json, "C", delay))
+  Stdin.after(1s, "q")
+  expect main() == 2 and Log.lines.any(line => line.contains("delay_ns"))
+}
+
+test "it starts with a delay of a millisecond either way" {
+  run_as_written()  // If the q were lost, the program would rightly keep running.
+  Fs.write_file("peak/station.json", with_delay(station_json, "C", each("1000000", "-1000000")))
+  Stdin.after(1s, "q")
+  expect main() == 0 and Stdout.out.contains("Test Peak")
 }

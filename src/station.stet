@@ -11,7 +11,15 @@ pub type DetectorName = Text where is_plain_name(it), "must be letters, digits, 
 // No array is as large as the Earth.
 type Meters = F64 where -10_000_000.0 <= it <= 10_000_000.0, "must be within 10,000 km"
 
-pub data Detector is Json { name: DetectorName, east: Meters, north: Meters }
+type DelayNs = Int where -1_000_000 <= it <= 1_000_000, "must be -1000000 to 1000000"
+
+pub data Detector is Json {
+  name: DetectorName,
+  east: Meters,
+  north: Meters,
+  // How late its hits are stamped. It's negative for a detector that's early.
+  delay_ns: DelayNs = 0,
+}
 
 type Detectors = List<Detector> where has_different_names(it), "two detectors have the same name"
 

@@ -11,6 +11,7 @@ test "settings that are left out take their defaults" {
   expect station.detectors.map(detector => detector.name).join(" ") == "A B C D"
   expect (station.min_detectors, station.silence_ms, station.interval_seconds) == (3, 2000, 60)
   expect station.spans == [10, 60] and station.slow_percent == 1.0
+  expect station.detectors.all(detector => detector.delay_ns == 0)
 }
 
 test "a station that can't work is refused, with the reason" {
