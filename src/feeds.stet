@@ -1,4 +1,5 @@
 // Reads the station's hit files and pressure file into a night, and keeps track of their problems.
+// A detector's delay is taken off here, so the night has only corrected times.
 import ./follow { Follower }
 import ./night { Night }
 import ./pressure
@@ -54,7 +55,11 @@ pub fn Feeds.new(folder: Path, station: Station) -> Feeds {
 
 // Reads whatever is new, and brings the night up to date.
 pub fn Feeds.poll(edit self, edit night: Night) {
-  for id, edit feed in @detectors { night.add_hits(id, feed.read_new(times.parse)) }
+  for id, edit feed in @detectors {
+    detector = night.station.detectors[id]
+    night.add_hits(id, feed.read_new(line => detector.corrected(try times.parse(line))))
+  }
+
   correction = night.station.pressure
   night.add_readings(@barometer.read_new(line => pressure.parse(line, correction)))
   night.update()

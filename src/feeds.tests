@@ -1,6 +1,6 @@
 import io
 import system { FakeDisk }
-import ./helpers { station_json }
+import ./helpers { station_json, with_delay }
 import ./times { second }
 
 with Fs, Disk, FileInfo, FileControl = FakeDisk.new()
@@ -33,4 +33,19 @@ test "a file that's mended stops being a problem, and its hits aren't counted tw
   feeds.poll(edit night)
   expect feeds.problems().is_empty() and night.log.showers.size == 3
   expect night.detectors.all(detector => detector.times.size == 3)
+}
+
+test "a line is bad if its time is out of range, as it's written or once it's corrected" {
+  (delay, bad, good, corrected) = each(
+    ("3000", "0.000002999", "0.000003000", 0),
+    ("-3000", "8999999999.999997000", "8999999999.999996999", 9_000_000_000 * second - 1),
+    ("3000", "9000000000", "8999999999.999999999", 9_000_000_000 * second - 3001),
+    ("-3000", "-0.000000001", "0", 3000),
+  )
+  Fs.write_file("peak/hits/C.txt", "{bad}\n{good}\n")
+  var night = Night.new(station.parse(with_delay(station_json, "C", delay)))
+  var feeds = Feeds.new("peak", night.station)
+  feeds.poll(edit night)
+  expect night.detectors[2].times == [corrected]
+  expect feeds.problems().has("hits/C.txt: 1 bad line skipped, the last at line 1")
 }

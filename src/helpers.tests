@@ -24,6 +24,9 @@ pub fn with_delay(settings: Str, name: Str, delay_ns: Str) -> Text {
   settings.replace("\"name\": \"{name}\"", "\"name\": \"{name}\", \"delay_ns\": {delay_ns}")
 }
 
+// The text of a hit file that has these times.
+pub fn hit_file(stamps: [Int]) -> Text { stamps.map(stamp => "{times.format(stamp)}\n").join("") }
+
 pub fn is_near(value: F64, expected: F64, fraction: F64) -> Bool {
   (value - expected).abs() <= expected.abs() * fraction
 }

@@ -98,11 +98,13 @@ fn next_hit(detectors: [HitTimes], at: Int) -> Time? {
   detectors.filter_map(detector => detector.first_from(at)).min()
 }
 
-// A shower is named by its start, which is the same in every save.
+// A row is raw, so it has the time that the detector's file gave. A shower is named by its
+// corrected start, which is the same in every save.
 fn add_row<E>(night: Night, hit: Hit, add: fn([u8]) fails E) {
   start = if night.kept.has(hit.detector) { night.log.start_of_shower_at(hit.time) } else { none }
   shower = start.map(time => times.format(time)) else ""
-  add("{times.format(hit.time)},{night.station.detectors[hit.detector].name},{shower}\n")
+  detector = night.station.detectors[hit.detector]
+  add("{times.format(detector.stamp_of(hit.time))},{detector.name},{shower}\n")
 }
 
 fn report(night: Night, period: Period) -> Text {

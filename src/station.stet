@@ -1,6 +1,6 @@
 // The station's settings, as station.json gives them.
 import json { Json }
-import ./times
+import ./times { Time }
 
 // A detector's position in the station's list.
 pub type DetectorId = Size
@@ -20,6 +20,13 @@ pub data Detector is Json {
   // How late its hits are stamped. It's negative for a detector that's early.
   delay_ns: DelayNs = 0,
 }
+
+// The time that the panel goes by, for a hit that's stamped with this one. None if that would be
+// earlier or later than any that a file may give.
+pub fn Detector.corrected(self, stamp: Time) -> Time? { Time.of(stamp - @delay_ns) }
+
+// The opposite of `corrected`: the time that its file gave for a hit.
+pub fn Detector.stamp_of(self, time: Time) -> Int { time + @delay_ns }
 
 type Detectors = List<Detector> where has_different_names(it), "two detectors have the same name"
 

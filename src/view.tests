@@ -3,8 +3,10 @@ import io
 import system { FakeDisk }
 import ./feeds { Feeds }
 import ./helpers { Minute, after_calm, at_ridge, midnight, night_of, ridge_night_with, ridge_times }
+import ./helpers { hit_file, with_delay }
 import ./night { Night }
 import ./periods
+import ./station
 import ./times { Time }
 
 with Fs, Disk, FileInfo, FileControl = FakeDisk.new()
@@ -468,4 +470,113 @@ test "a wide window's rate comes with a warning, on the screen and in a save" {
     expect text.contains(rate)
     expect text.contains("chance is overestimated and the rate runs low") == is_wide
   }
+}
+
+// Four detectors with a window of 2000 ns, and these delays.
+fn delayed_station(delays: [(Str, Int)]) -> Text {
+  var settings = helpers.station_json.replace(`"window_ns": 1000`, `"window_ns": 2000`)
+  for (name, delay) in delays { settings = with_delay(settings, name, "{delay}") }
+  settings
+}
+
+// A detector's stamps from 00:00 to 00:08: ten a second, far from any other's, and these too.
+fn stamps_with(id: Int, more: [Int]) -> List<Int> {
+  (List.filled_by(4800, n => midnight + (100 * n + 10 * (id + 1)) * 1_000_000) + more).sorted()
+}
+
+// Writes the files, in which A, B and C each have one of these hits.
+fn write_hits(a: Int, b: Int, c: Int) {
+  Fs.write_file("peak/hits/A.txt", hit_file(stamps_with(0, [a])))
+  Fs.write_file("peak/hits/B.txt", hit_file(stamps_with(1, [b])))
+  Fs.write_file("peak/hits/C.txt", hit_file(stamps_with(2, [c])))
+  Fs.write_file("peak/hits/D.txt", hit_file(stamps_with(3, [])))
+}
+
+fn Panel.poll(edit self, edit feeds: Feeds) {
+  feeds.poll(edit @app.night)
+  @app.note_poll(feeds.problems(), 0s)
+}
+
+// A panel that has just read the station's files.
+fn Panel.open(settings: Str) -> Panel {
+  var night = Night.new(station.parse(settings)), feeds = Feeds.new("peak", night.station)
+  feeds.poll(edit night)
+  Panel.showing(night)
+}
+
+fn Panel.shower_counts(self) -> List<Int> { @app.night.tallies.map(tally => tally.showers) }
+
+const one_at_five_past: List<Int> = [0, 0, 0, 0, 0, 1, 0, 0]
+
+test "a late detector's hit makes a shower once its delay is given" {
+  at = at_clock(0, 5, 30)
+  write_hits(at, at, at + 3000)
+  var panel = Panel.open(delayed_station([("C", 3000)]))
+  expect panel.shower_counts() == one_at_five_past
+  expect panel.press("").contains("Last shower 00:05:30: A B C")
+
+  expect Panel.open(delayed_station([])).app.night.log.showers.is_empty()
+  expect Panel.open(delayed_station([("C", 0)])).app.night.log.showers.is_empty()
+}
+
+test "a delay is taken off to the nanosecond, whichever its sign" {
+  (delay, after, showers) = each(
+    (3000, 5000, 1),
+    (3000, 1000, 1),
+    (3000, 5001, 0),
+    (3000, 999, 0),
+    (-3000, -3000, 1),
+    (3000, -3000, 0),
+  )
+  at = at_clock(0, 5, 30)
+  write_hits(at, at, at + after)
+  expect Panel.open(delayed_station([("C", delay)])).app.night.log.showers.size == showers
+}
+
+test "a shower is counted and shown at its corrected time" {
+  at = at_clock(0, 6) + 1000
+  write_hits(at, at, at)
+  var panel = Panel.open(delayed_station([("A", 3000), ("B", 3000), ("C", 3000)]))
+  expect panel.shower_counts() == one_at_five_past
+  expect panel.press("").contains("Last shower 00:05:59: A B C")
+}
+
+test "hits that arrive later are corrected too, and stay so through a removal" {
+  at = at_clock(0, 5, 30)
+  write_hits(at, at, at + 3000)
+  stamps = stamps_with(2, [at + 3000])
+  Fs.write_file("peak/hits/C.txt", hit_file(stamps.filter(stamp => stamp < at_clock(0, 5))))
+  var panel = Panel.showing(Night.new(station.parse(delayed_station([("C", 3000)]))))
+  var feeds = Feeds.new("peak", panel.app.night.station)
+  panel.poll(edit feeds)
+  expect panel.press("").contains("No shower yet")
+
+  io.append_lines("peak/hits/C.txt", hit_file(stamps.filter(stamp => stamp >= at_clock(0, 5))))
+  panel.poll(edit feeds)
+  expect panel.press("").contains("Last shower 00:05:30: A B C")
+  expect panel.press("{down}{down}x").contains("No shower yet")
+  expect panel.press("x").contains("Last shower 00:05:30: A B C")
+  expect panel.shower_counts() == one_at_five_past
+}
+
+test "a save has the hits of the corrected period, each with the time that its file gave" {
+  at = at_clock(0, 6) - 2500
+  write_hits(at, at, at + 3000)
+
+  // D is early, so the first of these is in the minute at 00:05, and the second isn't.
+  edges = [at_clock(0, 5) - 40_000, at_clock(0, 6) - 40_000]
+  Fs.write_file("peak/hits/D.txt", hit_file(stamps_with(3, edges)))
+  settings = delayed_station([("C", 3000), ("D", -40_000)])
+  var panel = Panel.open(settings)
+  expect panel.press("{left}s").contains("Wrote saved/2027-01-07_000500-000600.csv")
+
+  saved = io.read_text("peak/saved/2027-01-07_000500-000600.csv")
+  expect station.parse(saved.lines()[0].trim_prefix("# Station: ")) == station.parse(settings)
+  expect saved.contains("time,detector,shower\n1799280299.999960000,D,\n1799280300.010000000,A,\n")
+  expect saved.lines().last_items(4) == [
+    "1799280359.940000000,D,",
+    "1799280359.999997500,A,1799280359.999997500",
+    "1799280359.999997500,B,1799280359.999997500",
+    "1799280360.000000500,C,1799280359.999997500",
+  ]
 }
