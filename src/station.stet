@@ -23,7 +23,16 @@ pub data Detector is Json {
 
 // The time that the panel goes by, for a hit that's stamped with this one. None if that would be
 // earlier or later than any that a file may give.
-pub fn Detector.corrected(self, stamp: Time) -> Time? { Time.of(stamp - @delay_ns) }
+pub fn Detector.corrected(self, stamp: Time) -> Time? {
+  // A hit that's late by just the delay gets its true time back, and no other stamp gets a time.
+  claim every on_time: Time { (result == on_time) == (stamp == on_time + @delay_ns) }
+
+  // The raw time is never lost, and with no delay nothing changes.
+  claim if result is some(time) { @stamp_of(time) == stamp }
+  claim if @delay_ns == 0 { result == stamp }
+
+  Time.of(stamp - @delay_ns)
+}
 
 // The opposite of `corrected`: the time that its file gave for a hit.
 pub fn Detector.stamp_of(self, time: Time) -> Int { time + @delay_ns }
