@@ -1,9 +1,11 @@
 // What the tests of several modules share.
+import json
 import random
 import ./night { Night }
 import ./pressure { Reading }
 import ./station
 import ./times { Time }
+import ./words
 
 pub const station_json = `
   {
@@ -58,9 +60,14 @@ pub data Minute {
   showers_per_second: F64 = 1.0,
   // The share of showers that each detector sees.
   efficiency: [F64; 4] = [0.8; 4],
+  others_efficiency: F64 = 0.8,
   // How long each detector is off for, at the start of the minute.
   seconds_off: [Int; 4] = [0; 4],
   hpa: F64? = 650.0,
+}
+
+fn Minute.of_others(self) -> Minute {
+  Minute { background: [@others_background; 4], efficiency: [@others_efficiency; 4] }
 }
 
 // 2027-01-07 at 03:00 UTC.
@@ -79,14 +86,16 @@ pub fn night_of(
     to = from + times.minute + if at == minutes.size - 1 { 5 * times.second } else { 0 }
     showers = random_times(edit rng, minute.showers_per_second, from, to)
     for id in 0..night.detectors.size {
-      own = if id < 4 { minute } else { Minute { background: [minute.others_background; 4] } }
+      own = if id < 4 { minute } else { minute.of_others() }
       on = from + own.seconds_off[id % 4] * times.second
-      night.add_hits(id, random_times(edit rng, own.background[id % 4], on, to))
+      var hits = random_times(edit rng, own.background[id % 4], on, to)
       for start in showers {
         if start >= on and rng.chance(own.efficiency[id % 4]) {
-          night.add_hits(id, [start + rng.below(night.station.window_ns)])
+          hits.push(start + rng.below(night.station.window_ns))
         }
       }
+
+      night.add_hits(id, hits)
     }
 
     if minute.hpa is some(hpa) { night.add_readings([Reading { time: from, hpa }]) }
@@ -122,7 +131,7 @@ pub fn ridge_times(scale: F64) -> Minute {
 
 // A night there that's usual apart from the minutes from `from` up to `to`.
 pub fn ridge_night_with(unusual: Minute, from: Size, to: Size, length: Size) -> Night {
-  ridge_night(List.filled_by(length, at => if from <= at < to { unusual } else { at_ridge }))
+  ridge_night(spell(at_ridge, unusual, from, to, length))
 }
 
 // The same, with the showers multiplied too.
@@ -133,4 +142,42 @@ pub fn ridge_sky(scale: F64) -> Minute {
 // The ridge's settings, with more of them.
 pub fn ridge_json_with(settings: Str) -> Text {
   ridge_json().replace(`"window_ns"`, "{settings}, \"window_ns\"")
+}
+
+// The owner's station with just its first `count` detectors, of which `needed` make a shower.
+pub fn ridge_of(count: Size, needed: Int = 3) -> Text {
+  var ridge = station.parse(ridge_json_with("\"min_detectors\": {needed}"))
+  ridge.detectors.truncate(count)
+  json.encode(ridge)
+}
+
+// A minute with this many hits a second in each detector, which is in half of the showers.
+pub fn at_rate(hits: F64) -> Minute {
+  Minute {
+    background: [hits - 0.6; 4],
+    others_background: hits - 0.6,
+    showers_per_second: 1.2,
+    efficiency: [0.5; 4],
+    others_efficiency: 0.5,
+  }
+}
+
+// The same minute, with the first four detectors' hit rates multiplied.
+pub fn Minute.times(self, scales: [F64; 4]) -> Minute {
+  var scaled = self
+  for id, edit rate in scaled.background { rate *= scales[id] }
+  scaled
+}
+
+// `length` minutes that are usual, apart from those from `from` up to `to`.
+pub fn spell(usual: Minute, unusual: Minute, from: Size, to: Size, length: Size) -> List<Minute> {
+  List.filled_by(length, at => if from <= at < to { unusual } else { usual })
+}
+
+// What's shown for each interval, as in "Sky steady; C noisy".
+pub fn shown(night: Night) -> List<Text> {
+  night.verdicts.map(verdict => {
+    faults = words.of_faults(verdict, night.station)
+    words.of_verdict(verdict) + if faults.is_empty() { "" } else { "; {faults}" }
+  })
 }

@@ -2,8 +2,8 @@
 import random
 import ./health { Health }
 import ./helpers {
-  Minute, after_calm, at_ridge, night_of, ridge_night_with, ridge_times, seven_detectors,
-  station_json,
+  Minute, after_calm, at_rate, at_ridge, midnight, night_of, ridge_night_with, ridge_of,
+  ridge_times, seven_detectors, shown, spell, station_json,
 }
 import ./night { Night }
 import ./times { second }
@@ -381,4 +381,18 @@ test "a change in six detectors is the sky, though the seventh is noisy" {
     expect verdict.sky == :changed(:rose, :hits)
     expect words.of_faults(verdict, night.station) == "A noisy"
   }
+}
+
+const rose_together = "SKY CHANGE: most detectors rose together"
+
+test "a rise that four detectors see a little unequally is the sky, and no fault" {
+  set_time_limit(120s)
+  (rate, scales, report) = each(
+    (600.0, [1.24, 1.28, 1.32, 1.36], rose_together),
+    (20.0, [2.0, 2.3, 2.6, 2.9], rose_together),
+    (600.0, [1.24, 1.28, 1.32, 1.7], "SKY CHANGE: most detectors rose together; D noisy"),
+  )
+  minutes = spell(at_rate(rate), at_rate(rate).times(scales), 40, 60, 66)
+  expect shown(night_of(minutes, 1, ridge_of(4), midnight))[40..66]
+    == List.filled(20, Text(report)) + List.filled(6, Text("Sky steady"))
 }

@@ -1,8 +1,8 @@
 import random
 import ./health { Health }
 import ./helpers {
-  Minute, at_ridge, is_near, midnight, night_of, ridge_json_with, ridge_night, ridge_night_with,
-  ridge_sky, station_json,
+  Minute, at_rate, at_ridge, is_near, midnight, night_of, ridge_json_with, ridge_night,
+  ridge_night_with, ridge_of, ridge_sky, shown, spell, station_json,
 }
 import ./night { Night }
 import ./pressure { Reading }
@@ -589,4 +589,13 @@ test "showers that one detector adds over a span aren't a change in the sky" {
 test "the size of a change is the median over the sound detectors" {
   span = last_span(usual(30) + List.filled(10, Exact { hits: [470, 337, 337, 316, 316] }))
   expect span.sky == :changed(:fell, :hits) and is_near(span.ratio else 0.0, 0.825, 0.002)
+}
+
+test "a slow fall that four detectors see a little unequally is the sky, and no drift" {
+  set_time_limit(120s)
+  fallen = at_rate(200.0).times([0.98, 0.975, 0.97, 0.965])
+  all = shown(night_of(spell(at_rate(200.0), fallen, 150, 240, 240), 1, ridge_of(4), midnight))
+  expect all[165..240].all(report => report.starts_with("SKY CHANGE: most detectors fell"))
+  expect all.all(report => not report.contains(";") or report.ends_with("; D drifting"))
+  expect all.count(report => report.contains(";")) <= 5
 }
