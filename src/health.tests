@@ -107,3 +107,19 @@ test "detectors of any sizes that move together are never at fault" (seed: u32) 
   expect healths(minute_with(now.map(hits => hits.to_int_clamped(0, 1_000_000))), earlier)
     == [:ok, :ok, :ok, :ok]
 }
+
+test "a detector that goes further is at fault unless most others show half of its change" {
+  (a, b, c, expected) = each(
+    (120_000, 110_000, 220_000, Health.ok),
+    (120_000, 110_000, 219_999, Health.noisy),
+    (120_000, 110_000, 180_000, Health.noisy),
+    (80_000, 90_000, 180_000, Health.ok),
+    (80_000, 90_001, 180_000, Health.weak),
+    // B and C don't count as moved.
+    (101_800, 100_900, 201_800, Health.ok),
+  )
+  expect healths(minute_with([a, b, c, 50_000]))[0] == expected
+
+  // With D silent, one of the other two is only half of them.
+  expect healths(minute_with([120_000, 110_000, 200_000, 0]))[0] is :noisy
+}

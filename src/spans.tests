@@ -599,3 +599,41 @@ test "a slow fall that four detectors see a little unequally is the sky, and no 
   expect all.all(report => not report.contains(";") or report.ends_with("; D drifting"))
   expect all.count(report => report.contains(";")) <= 5
 }
+
+// Whether over half of the detectors that this one is measured against show at least half of its
+// change, going by the table's "Of usual".
+fn is_widely_seen(id: Size, checkups: [Checkup]) -> Bool {
+  own = checkups[id].ratio else return false
+  var others = 0, alike = 0
+  for other, checkup in checkups {
+    if other == id or checkup.was_faulty { continue }
+    ratio = checkup.ratio else continue
+    others += 1
+    if (ratio - 1.0) / (own - 1.0) >= 0.5 { alike += 1 }
+  }
+
+  2 * alike > others
+}
+
+test "whatever happens, no detector is blamed for a change that most others show half of" (
+  seed: u32,
+) {
+  var rng = random.new(seed), seconds = usual(14)
+  for _ in 0..6 {
+    var now = Exact {}
+    size = [-300.0, -120.0, 150.0, 900.0][rng.below(4)]
+    for edit rate in now.hits {
+      rate += (size * rng.float().sqrt()).to_int_clamped(-400, 1000)
+    }
+
+    seconds += List.filled(1 + rng.below(8), now) + usual(rng.below(3))
+  }
+
+  for verdict in exact_night(seconds, short_spans).verdicts {
+    for checkups in [copy verdict.checkups] + verdict.spans.map(span => copy span.checkups) {
+      for id, checkup in checkups {
+        expect checkup.health is not :noisy | :weak or not is_widely_seen(id, checkups)
+      }
+    }
+  }
+}
