@@ -21,6 +21,7 @@
 11. One detector drifting alone is never a change in the sky.
 12. If a detector's hits are all late by just its delay, I see the same showers, rates and verdicts as
     if they had been on time.
+13. A detector isn't blamed for a change of which most of the others show at least half.
 
 ## Other rules
 - All detectors are taken to share one clock. A detector's `delay_ns` is taken off each of its hits as
@@ -63,6 +64,9 @@
   with them, the verdict is "Unclear", "maybe from faults", unless the showers have moved too.
 - A detector has moved further than the others if it's five standard deviations from their median.
   If most of them moved too, it has to be that far from their combined count as well.
+- It isn't noisy, weak or drifting if over half of those that it's measured against have changed the
+  same way by at least half its percentage, whether or not they count as moved. Those are the others
+  that have an "Of usual", and aren't already faulty. They're "the others" of rule 13.
 - A detector that's found noisy or weak is "already faulty" until an interval finds it at its usual
   rate, and the others aren't measured against it. That doesn't start in an interval whose verdict is
   that most detectors moved together, or that rates moved with no pressure reading.

@@ -10,6 +10,9 @@ import ./times
 // How many earlier intervals it takes to know what's usual.
 const min_history = 10
 
+// The billionth keeps rounding from ruling out a change that's exactly half of another.
+const min_share = 0.5 - 1e-9
+
 // `drifting` is how a detector is shown if just a span finds it noisy or weak.
 pub table Health | is_fault: Bool {
   removed        | false
@@ -142,13 +145,20 @@ fn check(own: Comparison, others: [Comparison]) -> Checkup {
   trend = own.trend()
   middle = statistics.median(others.map(other => other.ratio())) else 1.0
   health: Health = match (trend, own.trend_against(middle)) {
-    _ if is_in_step(own, others) => :ok
+    _ if is_shared(own, others) or is_in_step(own, others) => :ok
     (:moved(:rose), :moved(:rose)) => :noisy
     (:moved(:fell), :moved(:fell)) => :weak
     else => :ok
   }
 
   Checkup { health, trend, ratio: own.ratio() }
+}
+
+// Whether most of the others have changed the same way by at least half as much, even if that's too
+// little to count as a move. Detectors needn't have the same share of their hits from the sky.
+fn is_shared(own: Comparison, others: [Comparison]) -> Bool {
+  change = own.ratio() - 1.0
+  2 * others.count(other => (other.ratio() - 1.0) / change >= min_share) > others.size
 }
 
 // Whether most of the others have moved the same way, and by as much as their counts can tell. The
