@@ -181,3 +181,27 @@ pub fn shown(night: Night) -> List<Text> {
     words.of_verdict(verdict) + if faults.is_empty() { "" } else { "; {faults}" }
   })
 }
+
+// The same minute under other air. Its hits and showers follow the station's two percentages.
+pub fn Minute.under(self, hpa: F64) -> Minute {
+  (hits, showers) = ((-0.002 * (hpa - 650.0)).exp(), (-0.007 * (hpa - 650.0)).exp())
+
+  // A detector's hits take in those of the showers.
+  spare = @showers_per_second * (hits - showers)
+  var changed = Minute { ..self, showers_per_second: @showers_per_second * showers, hpa }
+  for id, edit rate in changed.background { rate = rate * hits + spare * @efficiency[id] }
+  changed.others_background = @others_background * hits + spare * @others_efficiency
+  changed
+}
+
+// A minute in which the station is shut down.
+pub const shut = Minute {
+  background: [0.0; 4],
+  others_background: 0.0,
+  showers_per_second: 0.0,
+  hpa: none,
+}
+
+pub fn is_unusual(report: Str) -> Bool {
+  report.starts_with("SKY CHANGE") or report.starts_with("Unclear")
+}

@@ -2,8 +2,8 @@
 import random
 import ./health { Health }
 import ./helpers {
-  Minute, after_calm, at_rate, at_ridge, midnight, night_of, ridge_night_with, ridge_of,
-  ridge_times, seven_detectors, shown, spell, station_json,
+  Minute, after_calm, at_rate, at_ridge, is_unusual, midnight, night_of, ridge_night_with, ridge_of,
+  ridge_times, seven_detectors, shown, shut, spell, station_json,
 }
 import ./night { Night }
 import ./times { second }
@@ -395,4 +395,24 @@ test "a rise that four detectors see a little unequally is the sky, and no fault
   minutes = spell(at_rate(rate), at_rate(rate).times(scales), 40, 60, 66)
   expect shown(night_of(minutes, 1, ridge_of(4), midnight))[40..66]
     == List.filled(20, Text(report)) + List.filled(6, Text("Sky steady"))
+}
+
+// Nearly all of this station's groupings are by chance.
+test "a busy station's next night is steady under other air, apart from a burst" {
+  set_time_limit(300s)
+  (first, next, boost) = each((658.0, 642.0, 1.0), (642.0, 658.0, 1.0), (658.0, 642.0, 10.0))
+  usual = at_rate(600.0).under(next)
+  raised = Minute { ..usual, showers_per_second: boost * usual.showers_per_second }
+  minutes = List.filled(120, at_rate(600.0).under(first))
+    + List.filled(22 * 60, shut)
+    + spell(usual, raised, 10, 25, 180)
+  night = night_of(minutes, 1, ridge_of(7, 2), midnight)
+  burst_at = night.position_of(midnight + (24 * 60 + 10) * times.minute)
+  for at, report in shown(night) {
+    if boost > 1.0 and burst_at <= at < burst_at + 15 {
+      expect report == "SKY CHANGE: showers rose"
+    } else {
+      expect not is_unusual(report)
+    }
+  }
 }
