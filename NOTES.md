@@ -22,6 +22,7 @@
 12. If a detector's hits are all late by just its delay, I see the same showers, rates and verdicts as
     if they had been on time.
 13. A detector isn't blamed for a change of which most of the others show at least half.
+14. The weather that's allowed for is never a change in the sky.
 
 ## Other rules
 - All detectors are taken to share one clock. A detector's `delay_ns` is taken off each of its hits as
@@ -59,6 +60,10 @@
 - The usual shower rate is from the last 60 calm intervals of those 360, counted with just the
   detectors that are sound now, less any that has been sound in too few of them. An interval isn't calm
   once a span that it's in is a change or unclear. The graph counts every detector that isn't removed.
+- For that comparison, each kind of grouping is corrected for pressure by its share of the usual ones:
+  showers by their percentage, chance groupings by the hits' once for each of `min_detectors`, and real
+  groups that a chance hit completes by both. Where the shares are uncertain, a rate has to have moved
+  for the least correction and for the greatest. A span's size is for the one halfway between.
 - "Most detectors" is more than half of those whose usual rate is known, and at least `min_detectors`.
   It has to hold both with and without those that are noisy, weak or already faulty. If it only holds
   with them, the verdict is "Unclear", "maybe from faults", unless the showers have moved too.

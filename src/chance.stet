@@ -10,7 +10,7 @@ import ./times
 // it takes no account of the time that showers use up, and the rates include the showers' own hits.
 pub fn groupings_per_second(hit_rates: [F64], rule: Rule) -> F64 {
   window = times.in_seconds(rule.window)
-  fires = hit_rates.map(rate => 1.0 - (-rate * window).exp())
+  fires = fire_chances(hit_rates, window)
   var total = 0.0
   for opener, probability in fires {
     others = fires[..opener] + fires[opener + 1..]
@@ -20,7 +20,19 @@ pub fn groupings_per_second(hit_rates: [F64], rule: Rule) -> F64 {
   total
 }
 
-// Whether that estimate is too high to go by, as it is once there's a hit in more than one window
+// An upper bound on them, which is as close for a narrow window, and much quicker for a large
+// array.
+pub fn most_per_second(hit_rates: [F64], rule: Rule) -> F64 {
+  window = times.in_seconds(rule.window)
+  F64(rule.min_detectors) / window * at_least(rule.min_detectors, fire_chances(hit_rates, window))
+}
+
+// How likely each detector is to have a hit in a window of this many seconds.
+fn fire_chances(hit_rates: [F64], window: F64) -> List<F64> {
+  hit_rates.map(rate => 1.0 - (-rate * window).exp())
+}
+
+// Whether the estimate is too high to go by, as it is once there's a hit in more than one window
 // in a hundred.
 pub fn is_overestimated(hit_rates: [F64], rule: Rule) -> Bool {
   math.sum_of(hit_rates, rate => rate) * F64(100 * rule.window) > F64(times.second)

@@ -29,3 +29,9 @@ test "it predicts what the search finds among unrelated hits" {
   expected = 600.0 * groupings_per_second(rates, rule)
   expect expected > 300.0 and (F64(log.showers.size) - expected).abs() < 3.0 * expected.sqrt()
 }
+
+test "the quick bound is close to the estimate for a narrow window" {
+  rule = Rule { window: 2000, min_detectors: each(2, 3, 4) }
+  rates = [400.0, 600.0, 1000.0, 50.0, 500.0]
+  expect is_near(most_per_second(rates, rule), groupings_per_second(rates, rule), 0.005)
+}

@@ -4,14 +4,13 @@
 // both sides of a comparison are searched again, with just the detectors that are sound now.
 part proofs/sample
 
-import math
 import ./digest { Counts, Digest, showers_seen }
+import ./exposure { Exposure }
 import ./hits { Hit, in_order, of_detectors }
 import ./showers { Rule }
 import ./station { DetectorId, Station }
-import ./statistics { Count, Trend }
+import ./statistics { Trend }
 import ./tally { Tally }
-import ./times
 
 // How many earlier samples a comparison uses.
 const min_history = 5
@@ -25,7 +24,7 @@ pub type Sample {
   // When the interval ended, and for how much of it they were all working.
   pub readonly to: Int,
   pub readonly time: Int,
-  pub readonly exposure: F64,
+  pub readonly exposure: Exposure,
   unseen_pause: F64,
   counts: Counts,
 }
@@ -75,7 +74,7 @@ pub fn Sample.new(
     detectors: sound,
     to: tally.to,
     time,
-    exposure: times.in_seconds(time) / tally.factors.showers,
+    exposure: Exposure.new(station, sound, tally, time),
     unseen_pause: min(F64(station.silence()) / F64(time), 1.0),
     counts: digest.counts(station.detectors.size, sound),
     digest,
@@ -129,7 +128,7 @@ pub spec fn Sample.trend_seen_by(
   seen = @showers_seen_by(chosen)
   usual = recent.sum(other => other.showers_seen_by(chosen))
   if not (0 <= seen <= Int.max_value() and 0 <= usual <= Int.max_value()) { return :unknown }
-  @trend(seen, usual, total_exposure(recent))
+  @trend(station, chosen, seen, usual, total_exposure(station, recent))
 }
 
 // `earlier` has the samples of calm intervals, oldest first.
@@ -157,8 +156,8 @@ pub fn Sample.trends(
   }
 
   recent = usable.last_items(max_history)
-  exposure = total_exposure(recent)
-  all = @trend(@count_with(compared), total_with(recent, compared), exposure)
+  total = total_exposure(station, recent)
+  all = @trend(station, compared, @count_with(compared), total_with(recent, compared), total)
   prove identical(recent, usable[max(usable.size - max_history, 0)..])
   prove all == @trend_seen_by(compared, compared, station, earlier)
   if all is not :moved(_) {
@@ -167,7 +166,10 @@ pub fn Sample.trends(
 
   now = @counts_with(size, compared)
   usual = recent.map(other => other.counts_with(size, compared))
-  without = List.filled_by(size, id => @trend(now.without[id], total_without(usual, id), exposure))
+  without = List.filled_by(size, left_out => {
+    others = compared.filter(id => id != left_out)
+    @trend(station, others, now.without[left_out], total_without(usual, left_out), total)
+  })
 
   prove every left_out in 0..size {
     without[left_out]
@@ -195,7 +197,11 @@ fn total_without(usual: [Counts], left_out: Size) -> Int {
   usual.sum(counts => counts.without[left_out])
 }
 
-fn total_exposure(samples: [read Sample]) -> F64 { math.sum_of(samples, sample => sample.exposure) }
+fn total_exposure(station: Station, samples: [read Sample]) -> Exposure {
+  var total = Exposure.of_nothing(station)
+  for sample in samples { total.add(sample.exposure) }
+  total
+}
 
 fn Sample.count_with(self, chosen: [DetectorId]) -> Size {
   claim result == @showers_seen_by(chosen)
@@ -209,10 +215,13 @@ pub fn Sample.counts_with(self, station_size: Size, chosen: [DetectorId]) -> Cou
   if chosen == @detectors { @counts } else { @digest.counts(station_size, chosen) }
 }
 
-fn Sample.trend(self, seen: Int, usual: Int, usual_exposure: F64) -> Trend {
-  statistics.trend(
-    Count { events: F64(seen), exposure: @exposure },
-    Count { events: F64(usual), exposure: usual_exposure },
-    @unseen_pause,
-  )
+fn Sample.trend(
+  self,
+  station: Station,
+  chosen: [DetectorId],
+  seen: Int,
+  usual: Int,
+  earlier: Exposure,
+) -> Trend {
+  exposure.compare(station, chosen, seen, @exposure, usual, earlier).trend(@unseen_pause)
 }

@@ -7,7 +7,7 @@ const peak = station.parse(station_json)
 // A minute in which all four detectors saw this many showers, and nothing else.
 fn sample_of(count: Size, hpa: F64 = 650.0) -> Sample {
   merged = List.filled_by(4 * count, n => Hit { time: n / 4 * 2000, detector: n % 4 })
-  tally = Tally.count(peak, [], [], [], hpa, 0)
+  tally = Tally.count(peak, Night.new(peak).detectors, [], [], hpa, 0)
   Sample.new(peak, [0, 1, 2, 3], minute, tally, merged.sorted_by(hit => hit.time))
 }
 
@@ -59,7 +59,13 @@ test "a large array with a faulty detector is quick to judge while nothing moves
   detectors = everyone.map(id => station.Detector { name: "D{id}", east: 0.0, north: 0.0 })
   large = Station { ..peak, detectors }
   merged = List.filled_by(6000, n => Hit { time: n / 30 * 2000, detector: n % 100 })
-  sample = Sample.new(large, everyone, minute, Tally.count(large, [], [], [], 650.0, 0), merged)
+  sample = Sample.new(
+    large,
+    everyone,
+    minute,
+    Tally.count(large, Night.new(large).detectors, [], [], 650.0, 0),
+    merged,
+  )
   var earlier = List<read Sample>()
   for _ in 0..60 { earlier.push(sample) }
   for faulty in 0..40 {

@@ -1,8 +1,9 @@
 // Compares the showers of a span's samples, together, with earlier ones.
 import ./digest { Counts }
+import ./exposure { Exposure }
 import ./sample { Sample, Trends }
 import ./station { DetectorId, Station }
-import ./statistics { Count, Trend }
+import ./statistics { Trend }
 
 // Remembers what the chosen detectors saw in each sample, by the time that it ends, since a span
 // has nearly the same samples as the one before. It mustn't be kept while samples are made anew.
@@ -11,21 +12,26 @@ pub type Recounts { chosen: List<DetectorId> = [], known: Map<Int, Counts> = Map
 pub fn Recounts.new() -> Recounts { Recounts {} }
 
 // What several samples come to.
-data Total { counts: Counts, exposure: F64 = 0.0, time: Int = 0 }
+data Total { counts: Counts, exposure: Exposure, time: Int = 0 }
 
 fn Recounts.total(
   edit self,
-  station_size: Size,
+  station: Station,
   chosen: [DetectorId],
   samples: [read Sample],
 ) -> Total {
   if chosen != @chosen { self = Recounts { chosen } }
-  var total = Total { counts: Counts { all: 0, without: List.filled(station_size, Size(0)) } }
+  size = station.detectors.size
+  var total = Total {
+    counts: Counts { all: 0, without: List.filled(size, Size(0)) },
+    exposure: Exposure.of_nothing(station),
+  }
+
   for sample in samples {
-    counts = @known.get_or_insert_by(sample.to, () => sample.counts_with(station_size, chosen))
+    counts = @known.get_or_insert_by(sample.to, () => sample.counts_with(size, chosen))
     total.counts.all += counts.all
     for id, edit sum in total.counts.without { sum += counts.without[id] }
-    total.exposure += sample.exposure
+    total.exposure.add(sample.exposure)
     total.time += sample.time
   }
 
@@ -50,24 +56,24 @@ pub fn trends(
     return (Trends { all: :unknown, without: List.filled(size, Trend.unknown) }, none)
   }
 
-  now = recounts.total(size, compared, with_all_of(compared, pooled))
-  usual = recounts.total(size, compared, usable.last_items(max(sample.max_history, needed)))
+  now = recounts.total(station, compared, with_all_of(compared, pooled))
+  usual = recounts.total(station, compared, usable.last_items(max(sample.max_history, needed)))
   unseen_pause = min(F64(station.silence()) / F64(now.time), 1.0)
-  (seen, expected) = (now.count_without(none), usual.count_without(none))
-  all = statistics.trend_of_at_least(station.slow_percent, seen, expected, unseen_pause)
-  without = List.filled_by(size, id => {
-    (others, usually) = (now.count_without(id), usual.count_without(id))
-    statistics.trend_of_at_least(station.slow_percent, others, usually, unseen_pause)
+  whole = exposure.compare(
+    station, compared, now.counts.all, now.exposure, usual.counts.all, usual.exposure,
+  )
+  all = whole.trend(unseen_pause, station.slow_percent)
+  without = List.filled_by(size, left_out => {
+    if all is not :moved(_) { return Trend.unknown }
+    others = compared.filter(id => id != left_out)
+    (seen, usually) = (now.counts.without[left_out], usual.counts.without[left_out])
+    comparison = exposure.compare(station, others, seen, now.exposure, usually, usual.exposure)
+    comparison.trend(unseen_pause, station.slow_percent)
   })
 
-  (Trends { all, without }, if usual.counts.all > 0 { seen.rate() / expected.rate() } else { none })
+  (Trends { all, without }, whole.ratio())
 }
 
 fn with_all_of(compared: [DetectorId], samples: [read Sample]) -> List<read Sample> {
   samples.filter(sample => compared.all(id => sample.detectors.has(id)))
-}
-
-fn Total.count_without(self, left_out: DetectorId?) -> Count {
-  events = if left_out is some(id) { @counts.without[id] } else { @counts.all }
-  Count { events: F64(events), exposure: @exposure }
 }
