@@ -1,7 +1,11 @@
 // These tests judge simulated nights under changing air, from the hits up.
 import json
 import random
-import ./helpers { Minute, at_rate, is_near, is_unusual, midnight, night_of, ridge_of, shown, shut }
+import ./health { Health }
+import ./helpers {
+  Minute, at_rate, is_near, is_unusual, midnight, night_of, ridge_night, ridge_of, shown, shut,
+  spell,
+}
 import ./night { Night }
 import ./spans { Span }
 import ./station { Station }
@@ -54,4 +58,27 @@ test "nor does it hide a change in the showers, or alter its size" {
     .last_span()
   expect span.sky == :changed(if sign > 0.0 { :rose } else { :fell }, :showers)
   expect is_near(span.ratio else 0.0, 1.0 + sign * expected, 0.02)
+}
+
+test "a rise that's under way when the barometer starts stays unclear, and its end is steady" {
+  usual = at_rate(20.0)
+  raised = each(at_rate(26.0), Minute { ..usual, showers_per_second: 4.8 })
+  var minutes = spell(usual, raised, 40, 90, 130)
+  for edit minute in minutes[..60] { minute.hpa = none }
+  all = shown(ridge_night(minutes))
+  expect all[40..90].all(
+    report => report.starts_with("Unclear: rates rose, but there's no pressure")
+  )
+  expect all[90..130].all(report => report == "Sky steady")
+  expect all.all(report => not report.starts_with("SKY CHANGE"))
+}
+
+test "a detector that's noisy when the barometer stops stays so until it's mended" {
+  var noisy = at_rate(20.0)
+  noisy.background[2] = 300.0
+  var minutes = spell(at_rate(20.0), noisy, 40, 120, 150)
+  for edit minute in minutes[31..] { minute.hpa = none }
+  night = ridge_night(minutes)
+  expect night.verdicts[40..150].map(verdict => verdict.shown_healths()[2])
+    == List.filled(80, Health.noisy) + List.filled(30, Health.ok)
 }
