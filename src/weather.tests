@@ -3,12 +3,16 @@ import json
 import random
 import ./health { Health }
 import ./helpers {
-  Minute, at_rate, is_near, is_unusual, midnight, night_of, ridge_night, ridge_of, shown, shut,
-  spell,
+  Minute, at_rate, dusk, is_near, is_unusual, midnight, night_of, ridge_night, ridge_of, shown,
+  shut, spell,
 }
 import ./night { Night }
+import ./pressure { Reading }
+import ./sky { Verdict }
 import ./spans { Span }
 import ./station { Station }
+import ./statistics { Direction }
+import ./times
 
 // Two spells with a break between them, which lets the barometer's jump be believed. The only span
 // is as long as the second.
@@ -81,4 +85,47 @@ test "a detector that's noisy when the barometer stops stays so until it's mende
   night = ridge_night(minutes)
   expect night.verdicts[40..150].map(verdict => verdict.shown_healths()[2])
     == List.filled(80, Health.noisy) + List.filled(30, Health.ok)
+}
+
+// Whether the verdict is right for a minute in which the sky or one detector did this.
+fn is_right(verdict: Verdict, minute: Minute, usual: Minute) -> Bool {
+  odd = [0, 1, 2, 3].filter(id => minute.background[id] != usual.background[id])
+  if odd.size == 1 {
+    health = if minute.background[odd[0]] > usual.background[0] { Health.noisy } else { :weak }
+    return verdict.sky is :steady and verdict.faults() == [(odd[0], health)]
+  }
+
+  if minute == usual {
+    return verdict.sky is :steady and verdict.faults().is_empty()
+  }
+
+  direction = if minute.background[0] < usual.background[0] { Direction.fell } else { :rose }
+  verdict.sky is :changed(way, _) | :unclear(way, :no_pressure) and way == direction
+}
+
+test "whenever the barometer stops and starts, what's unusual is reported, and nothing else" (
+  seed: u32,
+) {
+  usual = Minute { background: [40.0; 4] }
+  var rng = random.new(seed), unusual = copy usual
+  rate = [15.0, 90.0][rng.below(2)]
+  match rng.below(3) {
+    0 => unusual.background = [rate; 4]
+    1 => unusual.background[rng.below(4)] = rate
+    else => unusual.showers_per_second = 5.0
+  }
+
+  from = 10 + rng.below(4)
+  minutes = spell(usual, unusual, from, from + rng.below(18), 34)
+  var night = night_of(minutes.map(minute => Minute { ..minute, hpa: none }), seed)
+
+  // A reading stands in for an hour, so one from before the night runs out during it.
+  (stop, start) = (rng.below(40) - 20, rng.below(40))
+  night.add_readings([stop - 60, start].map(at => Reading {
+    time: dusk + at * times.minute,
+    hpa: 630.0,
+  }))
+
+  night.update()
+  for at in 10..34 { expect is_right(night.verdicts[at], minutes[at], usual) }
 }
