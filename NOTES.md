@@ -1,6 +1,10 @@
 # Notes
 
 ## Open questions
+- **Should one rate with too few intervals of its own kind make every move "Unclear"?** The ticket on
+  the barometer can be read so. The panel goes rate by rate instead, so that a detector that joins, or was
+  noisy when the barometer started, doesn't hide a change in the others. So a burst of showers is a SKY
+  CHANGE from five calm intervals after the barometer starts, and a move of the hit rates from ten.
 - **Should a save have the corrected times too?** The ticket on delays goes by the corrected time, but
   doesn't name saves, and rule 7 asks for raw hits. So a row has the time that the detector's file gave,
   and a delay that turns out to be wrong spoils none of them. The alternative is a fourth column, with
@@ -22,7 +26,8 @@
 12. If a detector's hits are all late by just its delay, I see the same showers, rates and verdicts as
     if they had been on time.
 13. A detector isn't blamed for a change of which most of the others show at least half.
-14. The weather that's allowed for is never a change in the sky.
+14. Neither the weather that's allowed for, nor the barometer's starting or stopping, is a change in
+    the sky.
 
 ## Other rules
 - All detectors are taken to share one clock. A detector's `delay_ns` is taken off each of its hits as
@@ -78,7 +83,13 @@
 - A fall isn't reported if one pause, too short to count as a silence, would explain it.
 - An interval's pressure is the median of its readings, or else the last one of the hour before. A
   reading more than 100 hPa from the reference is a bad line. Intervals with no pressure are left
-  uncorrected, marked `~`, and compared only with each other.
+  uncorrected, and marked `~`.
+- An interval is compared with earlier ones of its own kind, with or without a pressure. While there are
+  too few of those to know a usual rate, that rate is compared with both kinds, all uncorrected. A fault
+  is then named as ever, but a move of the sky is "Unclear", as with no pressure. Neither is learned.
+- That goes rate by rate, and "most detectors" also has to hold without those that are compared with both
+  kinds. Such a detector is measured against the others' uncorrected rates. For any that has enough of its
+  own kind, that's over the intervals that both learn from, if there are enough.
 - A reading is skipped if it's more than 5 hPa from the median of those from 30 minutes before it up to
   its own time. That median takes in the reading itself and other skipped ones, but no bad lines. The
   screen says how many were skipped. Of two readings for the same time, the file's first is taken.

@@ -22,6 +22,8 @@ pub data Exposure {
   // How many hits each of the station's detectors would have had at the reference pressure. Only
   // the sound ones' are counted.
   hits: List<F64>,
+  // Whether all of the time had a pressure.
+  has_pressure: Bool = true,
 }
 
 // Of the `time` in an interval for which the `sound` detectors all worked.
@@ -39,6 +41,7 @@ pub fn Exposure.new(station: Station, sound: [DetectorId], tally: Tally, time: I
     chance: seconds / factors.hits.powi(station.min_detectors),
     completed: if station.min_detectors > 2 { showers / factors.hits } else { showers },
     hits,
+    has_pressure: tally.hpa is not none,
   }
 }
 
@@ -52,13 +55,15 @@ pub fn Exposure.add(edit self, other: Exposure) {
   @chance += other.chance
   @completed += other.completed
   for id, edit hits in @hits { hits += other.hits[id] }
+  @has_pressure = @has_pressure and other.has_pressure
 }
 
 // The groupings that were `seen`, and the `usual` ones. If just the pressure has changed, the first
 // should be between `least` and `most` times the second.
 pub data Comparison { seen: F64, usual: F64, least: F64, most: F64 }
 
-// Compares the groupings that the chosen detectors saw in two exposures.
+// Compares the groupings that the chosen detectors saw in two exposures. Unless both had a pressure
+// throughout, neither is corrected.
 pub fn compare(
   station: Station,
   chosen: [DetectorId],
@@ -67,9 +72,14 @@ pub fn compare(
   usual: Int,
   earlier: Exposure,
 ) -> Comparison {
+  unchanged = now.seconds / earlier.seconds
+  if not (now.has_pressure and earlier.has_pressure) {
+    return Comparison { seen: F64(seen), usual: F64(usual), least: unchanged, most: unchanged }
+  }
+
   shares = shares_of(max(F64(usual), 1.0), earlier, chosen, Rule.of(station))
   (showers, completed) = (now.showers / earlier.showers, now.completed / earlier.completed)
-  (by_chance, unchanged) = (now.chance / earlier.chance, now.seconds / earlier.seconds)
+  by_chance = now.chance / earlier.chance
   known = shares.showers * showers + shares.chance * by_chance
   (low, high) = (min(showers, completed), max(showers, completed))
   Comparison {

@@ -31,6 +31,8 @@ pub data Checkup {
   ratio: F64? = none,
   // It had gone wrong by itself before this interval.
   was_faulty: Bool = false,
+  // It was compared with intervals both with and without a pressure, and so all uncorrected.
+  is_mixed: Bool = false,
 }
 
 // What the detector says about the sky, which is nothing if it has gone wrong, now or earlier.
@@ -38,8 +40,19 @@ pub fn Checkup.trusted_trend(self) -> Trend {
   if @was_faulty or @health is :noisy | :weak { :unknown } else { @trend }
 }
 
+// The same, but also nothing if it may only be following the weather since the barometer started.
+pub fn Checkup.unmixed_trend(self) -> Trend {
+  if @is_mixed { :unknown } else { @trusted_trend() }
+}
+
 // A rate that's less than `min_percent` from usual hasn't moved.
-data Comparison { now: Count, usual: Count, unseen_pause: F64, min_percent: F64 = 0.0 }
+data Comparison {
+  now: Count,
+  usual: Count,
+  unseen_pause: F64,
+  min_percent: F64 = 0.0,
+  is_mixed: Bool = false,
+}
 
 fn Comparison.ratio(self) -> F64 { @now.rate() / @usual.rate() }
 
@@ -87,8 +100,20 @@ pub fn check_all(
   List.filled_by(now.detectors.size, id => {
     if not kept.has(id) { return Checkup { health: :removed } }
     if hit_count(now, id) is none { return Checkup { health: :silent } }
-    check_among(id, kept, faulty, comparisons)
+    own = comparisons[id] else return Checkup { health: :learning }
+    check_among(id, own, kept, faulty, other => {
+      theirs = try comparisons[other]
+      if theirs.is_mixed or not own.is_mixed { return theirs }
+
+      // This one's ratio has the weather in it, so it's measured against ratios that have the same.
+      compare_mixed(station, other, now, in_both(lessons[id], lessons[other])) else theirs
+    })
   })
+}
+
+fn in_both(one: [read Tally], other: [read Tally]) -> List<read Tally> {
+  starts = Set.of(one.map(tally => tally.from))
+  other.filter(tally => starts.has(tally.from))
 }
 
 // The same for a span. `pooled` has, for each detector, the intervals that count for it. It takes
@@ -123,20 +148,20 @@ pub fn check_span(
   List.filled_by(pooled.size, id => {
     if not kept.has(id) { return Checkup { health: :removed } }
     if usual[id] is none { return Checkup { health: :learning } }
-    if pooled[id].size < min_pooled { return Checkup { health: :silent } }
-    check_among(id, kept, faulty, comparisons)
+    own = comparisons[id] else return Checkup { health: :silent }
+    check_among(id, own, kept, faulty, other => comparisons[other])
   })
 }
 
 fn check_among(
   id: DetectorId,
+  own: Comparison,
   kept: [DetectorId],
   faulty: [DetectorId],
-  comparisons: [Comparison?],
+  comparison_of: fn(DetectorId) -> Comparison?,
 ) -> Checkup {
-  own = comparisons[id] else return Checkup { health: :learning }
   others = kept.filter(other => other != id and not faulty.has(other))
-  checkup = check(own, others.filter_map(other => comparisons[other]))
+  checkup = check(own, others.filter_map(other => comparison_of(other)))
   Checkup { ..checkup, was_faulty: faulty.has(id) }
 }
 
@@ -151,7 +176,7 @@ fn check(own: Comparison, others: [Comparison]) -> Checkup {
     else => :ok
   }
 
-  Checkup { health, trend, ratio: own.ratio() }
+  Checkup { health, trend, ratio: own.ratio(), is_mixed: own.is_mixed }
 }
 
 // Whether most of the others have changed the same way by at least half as much, even if that's too
@@ -177,12 +202,30 @@ fn total(counts: [Count]) -> Count {
   }
 }
 
+// With the earlier intervals of its own kind, with or without a pressure, if there are enough.
+// Otherwise whatever was going on when the barometer started or stopped would be learned.
 fn compare(station: Station, id: DetectorId, now: Tally, earlier: [read Tally]) -> Comparison? {
+  usual = usual_count(earlier_counts(id, now, earlier), min_history)
+    else return compare_mixed(station, id, now, earlier)
+  Comparison { now: try hit_count(now, id), usual, unseen_pause: unseen_pause(station, id, now) }
+}
+
+fn compare_mixed(
+  station: Station,
+  id: DetectorId,
+  now: Tally,
+  earlier: [read Tally],
+) -> Comparison? {
   Comparison {
-    now: try hit_count(now, id),
-    usual: try usual_count(earlier_counts(id, now, earlier), min_history),
-    unseen_pause: F64(station.silence()) / F64(now.detectors[id].working_time),
+    now: try raw_count(now, id),
+    usual: try usual_count(raw_counts(id, earlier), min_history),
+    unseen_pause: unseen_pause(station, id, now),
+    is_mixed: true,
   }
+}
+
+fn unseen_pause(station: Station, id: DetectorId, now: Tally) -> F64 {
+  F64(station.silence()) / F64(now.detectors[id].working_time)
 }
 
 fn compare_span(
@@ -201,16 +244,23 @@ fn compare_span(
 }
 
 // None if the detector was silent for most of the interval.
-fn hit_count(tally: Tally, id: DetectorId) -> Count? {
+fn raw_count(tally: Tally, id: DetectorId) -> Count? {
   detector = tally.detectors[id]
   if detector.hits == 0 or not tally.is_mostly(detector.working_time) { return none }
-  Count {
-    events: F64(detector.hits),
-    exposure: times.in_seconds(detector.working_time) / tally.factors.hits,
-  }
+  Count { events: F64(detector.hits), exposure: times.in_seconds(detector.working_time) }
 }
 
-// Its counts in those of the earlier intervals that can be compared with this one.
+// The same, corrected for pressure.
+fn hit_count(tally: Tally, id: DetectorId) -> Count? {
+  raw = try raw_count(tally, id)
+  Count { ..raw, exposure: raw.exposure / tally.factors.hits }
+}
+
+fn raw_counts(id: DetectorId, earlier: [read Tally]) -> List<Count> {
+  earlier.filter_map(tally => raw_count(tally, id))
+}
+
+// Its counts in those of the earlier intervals that are of the same kind as this one.
 fn earlier_counts(id: DetectorId, now: Tally, earlier: [read Tally]) -> List<Count> {
   earlier.filter_map(tally => comparable_count(id, now, tally))
 }

@@ -1,5 +1,5 @@
 import random
-import ./helpers { station_json }
+import ./helpers { is_near, station_json }
 import ./tally { DetectorTally }
 import ./times { minute }
 import ./pressure
@@ -51,10 +51,48 @@ test "a rise that the pressure explains isn't a trend" {
   expect checkups([0, 1, 2, 3], thin_air, usual_minutes(10)).all(it => it.trend is :steady)
 }
 
-test "it takes ten comparable intervals to learn what's usual" {
+test "it takes ten intervals to learn what's usual" {
   counts = [100_000, 150_000, 200_000, 50_000]
   expect healths(minute_with(counts), usual_minutes(9)).all(health => health is :learning)
-  expect healths(minute_with(counts, none)).all(health => health is :learning)
+  expect healths(minute_with(counts, none), usual_minutes(9)).all(health => health is :learning)
+}
+
+test "with fewer than ten of its own kind, a minute is compared with both kinds, all uncorrected" {
+  counts = [100_000, 100_000, 200_000, 50_000]
+  (own, other) = each((620.0, none), (none, 620.0))
+  earlier =
+    List.filled(9, minute_with(counts, own)) + List.filled(each(1, 20), minute_with(counts, other))
+  now = minute_with([100_000, 150_000, 200_000, 50_000], own)
+  found = checkups([0, 1, 2, 3], now, earlier)
+  expect found.map(checkup => checkup.health) == [:ok, :noisy, :ok, :ok]
+  expect found.all(checkup => checkup.is_mixed) and is_near(found[0].ratio else 0.0, 1.0, 1e-9)
+  expect checkups([0, 1, 2, 3], now, earlier + [earlier[0]]).all(checkup => not checkup.is_mixed)
+}
+
+test "a detector that's left uncorrected isn't blamed for the weather" {
+  // B was at fault from when the barometer started, and the air has got thinner since.
+  thin_air = [106_184, 106_184, 212_367, 53_092]
+  earlier = List.filled_by(40, at => Tally {
+    ..if at < 10 {
+      minute_with([100_000, 100_000, 200_000, 50_000], none)
+    } else {
+      minute_with(thin_air, 620.0)
+    },
+    from: at * minute,
+    to: (at + 1) * minute,
+  })
+
+  var lessons = List.filled(4, List<read Tally>())
+  for at, tally in earlier {
+    for id in 0..4 {
+      if id != 1 or at < 10 { lessons[id].push(tally) }
+    }
+  }
+
+  (hits, health) = each((106_184, Health.ok), (120_000, Health.noisy))
+  now = minute_with([106_184, hits, 212_367, 53_092], 620.0)
+  expect check_all(peak, [0, 1, 2, 3], [], now, lessons).map(checkup => checkup.health)
+    == [:ok, health, :ok, :ok]
 }
 
 test "a spell of noise doesn't make a detector look weak afterward" {

@@ -102,7 +102,11 @@ pub data Evidence {
   hits: List<Trend>,
   // The same, but unknown for a detector that has gone wrong, now or earlier.
   trusted_hits: List<Trend>,
+  // That again, but also unknown if it's against intervals both with and without a pressure.
+  unmixed_hits: List<Trend>,
   showers: Trends,
+  // Whether the showers were compared with intervals of both kinds.
+  are_showers_mixed: Bool = false,
   sound_count: Size,
 } where showers.without.size == hits.size
 
@@ -124,13 +128,16 @@ pub fn decide(evidence: Evidence) -> Sky {
       and every suspect in 0..evidence.hits.size { stands_without(evidence, suspect, direction) }
   }
 
+  claim if result is :changed(_, :showers) { not evidence.are_showers_mixed }
+
   // The hit rates show a change just when most of those that are known have moved the same way,
-  // both with and without the detectors that have gone wrong.
+  // both with and without the detectors that have gone wrong, and without those left uncorrected.
   claim every direction: Direction {
     (result == :changed(direction, :hits))
       == (evidence.has_pressure
         and most_moved(evidence.hits, evidence.min_detectors, direction)
-        and most_moved(evidence.trusted_hits, evidence.min_detectors, direction))
+        and most_moved(evidence.trusted_hits, evidence.min_detectors, direction)
+        and most_moved(evidence.unmixed_hits, evidence.min_detectors, direction))
   }
 
   // A change that every detector sees is always reported, if none has gone wrong.
@@ -138,13 +145,15 @@ pub fn decide(evidence: Evidence) -> Sky {
     if evidence.has_pressure
         and evidence.hits.size >= evidence.min_detectors
         and evidence.hits.all(trend => trend == :moved(direction))
-        and evidence.trusted_hits == evidence.hits {
+        and evidence.trusted_hits == evidence.hits
+        and evidence.unmixed_hits == evidence.hits {
       result == :changed(direction, :hits)
     }
   }
 
   // So is a change in the showers that's there without any one detector.
   claim if evidence.has_pressure
+      and not evidence.are_showers_mixed
       and evidence.showers.all is :moved(_)
       and evidence.showers.without.all(trend => trend == evidence.showers.all) {
     result is :changed(_, _)
@@ -159,26 +168,39 @@ pub fn decide(evidence: Evidence) -> Sky {
 
   proof most_cannot_go_both_ways(evidence.hits)
   proof most_cannot_go_both_ways(evidence.trusted_hits)
+  proof most_cannot_go_both_ways(evidence.unmixed_hits)
   common = common_direction(evidence.hits, evidence.min_detectors)
+  by_showers = from_showers(evidence)
   if common is some(direction)
       and common_direction(evidence.trusted_hits, evidence.min_detectors) == direction {
-    if not evidence.has_pressure { return :unclear(direction, :no_pressure) }
-    return :changed(direction, :hits)
-  }
-
-  if evidence.showers.all is :moved(direction) {
-    if evidence.showers.without.any(trend => trend != :moved(direction)) {
-      return :unclear(direction, :one_detector)
+    if evidence.has_pressure
+        and common_direction(evidence.unmixed_hits, evidence.min_detectors) == direction {
+      return :changed(direction, :hits)
     }
 
-    if not evidence.has_pressure { return :unclear(direction, :no_pressure) }
-    return :changed(direction, :showers)
+    // After the barometer starts, the showers can be corrected sooner than the hit rates.
+    if by_showers is not some(:changed(_, _)) { return :unclear(direction, :no_pressure) }
   }
 
+  if by_showers is some(sky) { return sky }
   if common is some(direction) { return :unclear(direction, :faults) }
   if evidence.sound_count < evidence.min_detectors { return :too_few_sound }
   if evidence.showers.all is :unknown { return :learning }
   if known_count(evidence.hits) >= evidence.min_detectors { :steady } else { :learning }
+}
+
+// What the showers say, if they've moved.
+fn from_showers(evidence: Evidence) -> Sky? {
+  :moved(direction) = evidence.showers.all else return none
+  if evidence.showers.without.any(trend => trend != :moved(direction)) {
+    return :unclear(direction, :one_detector)
+  }
+
+  if evidence.are_showers_mixed or not evidence.has_pressure {
+    return :unclear(direction, :no_pressure)
+  }
+
+  :changed(direction, :showers)
 }
 
 // The way that most of the hit rates have moved, if they're of enough detectors.
@@ -308,13 +330,18 @@ pub fn judge(
           result.checkups.map(checkup => checkup.trusted_trend()),
           station.min_detectors,
           direction,
+        )
+        and most_moved(
+          result.checkups.map(checkup => checkup.unmixed_trend()),
+          station.min_detectors,
+          direction,
         ))
   }
 
   // So is a change in the showers that's there without any one detector.
   claim if now.hpa is not none and result.sample is some(sample) {
     calm = calm_samples(history, now)
-    compared = result.compared
+    compared = sample.detectors_with_history(calm)
     trend = sample.trend_seen_by(compared, compared, station, calm)
     if trend is :moved(_) and every suspect in 0..station.detectors.size {
       sample.trend_seen_by(compared.filter(id => id != suspect), compared, station, calm) == trend
@@ -330,7 +357,7 @@ pub fn judge(
         result.compared,
         result.compared,
         station,
-        calm_samples(history, now),
+        calm_samples(history, now, needs_both_kinds(station, sample, history, now)),
       ) is :steady
   }
 
@@ -345,14 +372,17 @@ pub fn judge(
   watched = watch_of(kept, checkups, live)
   sample =
     Sample.new(station, watched.detectors, watched.length(), now, watched.hits_in(merged, now.to))
-  calm = calm_samples(history, now)
+  are_showers_mixed = needs_both_kinds(station, sample, history, now)
+  calm = calm_samples(history, now, are_showers_mixed)
   compared = sample.detectors_with_history(calm)
   evidence = Evidence {
     min_detectors: station.min_detectors,
     has_pressure: now.hpa is not none,
     hits: checkups.map(checkup => checkup.trend),
     trusted_hits: checkups.map(checkup => checkup.trusted_trend()),
+    unmixed_hits: checkups.map(checkup => checkup.unmixed_trend()),
     showers: sample.trends(compared, station, calm),
+    are_showers_mixed,
     sound_count: sample.detectors.size,
   }
 
@@ -362,6 +392,12 @@ pub fn judge(
   }
 
   Verdict { sky: decide(evidence), checkups, sample, compared }
+}
+
+// Whether there are too few calm intervals of this one's kind, with or without a pressure, to know
+// its usual shower rate.
+fn needs_both_kinds(station: Station, sample: Sample, history: History, now: Tally) -> Bool {
+  sample.detectors_with_history(calm_samples(history, now)).size < station.min_detectors
 }
 
 fn watch_of(kept: [DetectorId], checkups: [Checkup], live: [Stretch]) -> Watch {
@@ -467,15 +503,20 @@ pub fn lessons_for(id: DetectorId, history: History) -> List<read Tally> {
 }
 
 // A burst mustn't become part of what's usual, or its end would be reported as a fall.
-pub fn calm_samples(history: History, now: Tally) -> List<read Sample> {
-  // Each is of a calm interval, and is corrected for pressure just if this one is.
+pub fn calm_samples(
+  history: History,
+  now: Tally,
+  of_both_kinds: Bool = false,
+) -> List<read Sample> {
+  // Each is of a calm interval, and unless both kinds are wanted, has a pressure just if this one
+  // has.
   claim every sample in result {
     any at, verdict in history.verdicts {
       verdict.sample is some(own)
         and identical(own, sample)
         and verdict.sky is :steady | :learning
         and not is_in_unusual_span(history, at, none)
-        and (history.tallies[at].hpa is none) == (now.hpa is none)
+        and (of_both_kinds or (history.tallies[at].hpa is none) == (now.hpa is none))
     }
   }
 
@@ -484,7 +525,7 @@ pub fn calm_samples(history: History, now: Tally) -> List<read Sample> {
   for at, verdict in history.verdicts {
     if verdict.sky is :steady | :learning
         and not is_spoiled[at]
-        and history.tallies[at].is_comparable_with(now)
+        and (of_both_kinds or history.tallies[at].is_comparable_with(now))
         and verdict.sample is some(sample) {
       calm.push(sample)
     }

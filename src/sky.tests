@@ -174,11 +174,11 @@ test "showers that detectors add by starting late aren't a rise" {
 test "a barometer that starts or stops doesn't change the shower rate" {
   thin = Minute { ..dense, hpa: 560.0 }
   unmeasured = Minute { ..dense, hpa: none }
-  expect night_of(List.filled(10, unmeasured) + [thin]).verdicts[10].sky is :learning
+  expect night_of(List.filled(10, unmeasured) + [thin]).verdicts[10].sky is :steady
 
   // The last reading stands in for an hour.
   night = night_of(List.filled(2, thin) + List.filled(61, unmeasured))
-  expect night.verdicts[61..63].map(verdict => verdict.shown_sky()) == [:steady, :learning]
+  expect night.verdicts[61..63].map(verdict => verdict.shown_sky()) == [:steady, :steady]
 }
 
 test "the sky isn't called steady until enough detectors' usual rates are known" {

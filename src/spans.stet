@@ -146,6 +146,7 @@ fn judge(
     has_pressure: true,
     hits: checkups.map(checkup => checkup.trend),
     trusted_hits: checkups.map(checkup => checkup.trusted_trend()),
+    unmixed_hits: checkups.map(checkup => checkup.unmixed_trend()),
     showers,
     sound_count: sound.size,
   })

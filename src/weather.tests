@@ -8,7 +8,7 @@ import ./helpers {
 }
 import ./night { Night }
 import ./pressure { Reading }
-import ./sky { Verdict }
+import ./sky { Sign, Sky, Verdict }
 import ./spans { Span }
 import ./station { Station }
 import ./statistics { Direction }
@@ -128,4 +128,23 @@ test "whenever the barometer stops and starts, what's unusual is reported, and n
 
   night.update()
   for at in 10..34 { expect is_right(night.verdicts[at], minutes[at], usual) }
+}
+
+test "after the barometer starts, it takes five intervals to report the showers, and ten the hits" {
+  usual = Minute { background: [40.0; 4] }
+  (unusual, needed, sign) = each(
+    (Minute { ..usual, showers_per_second: 5.0 }, 5, Sign.showers),
+    (Minute { background: [90.0; 4], showers_per_second: 5.0 }, 5, Sign.showers),
+    (Minute { background: [90.0; 4] }, 10, Sign.hits),
+  )
+  (count, expected) =
+    each((needed - 1, Sky.unclear(:rose, :no_pressure)), (needed, Sky.changed(:rose, sign)))
+  minutes = List.filled(10, Minute { ..usual, hpa: none }) + List.filled(count, usual) + [unusual]
+  expect night_of(minutes).verdicts[10 + count].sky == expected
+}
+
+test "a detector that's been noisy since before the barometer started doesn't hide a change" {
+  noisy = Minute { background: [50.0, 10.0, 10.0, 10.0] }
+  minutes = List.filled(10, Minute { hpa: none }) + List.filled(10, noisy) + [noisy.times([1.5; 4])]
+  expect shown(night_of(minutes))[20] == "SKY CHANGE: most detectors rose together; A noisy"
 }
