@@ -1,7 +1,10 @@
 // These tests judge simulated nights in which something happens before the usual rates are known.
+import random
+import ./health { Health }
 import ./helpers {
   Minute, at_rate, is_unusual, midnight, night_of, ridge_night, ridge_of, shown, spell,
 }
+import ./sky { Sky }
 
 fn reports(minutes: [Minute], detectors: Size) -> List<Text> {
   shown(night_of(minutes, 1, ridge_of(detectors, 2), midnight))
@@ -41,4 +44,40 @@ test "a burst from 00:07 is reported, and its end isn't" {
   all = shown(ridge_night(spell(at_rate(20.0), burst, 7, 20, 60)))
   expect all[7..20].all(report => report == "SKY CHANGE: showers rose")
   expect all[20..60].all(report => not is_unusual(report))
+}
+
+// A, which may join late, goes noisy or weak after five to twelve intervals, and is later mended.
+// So may B. Meanwhile there may be a burst, which adds to the hit rates too.
+test "a fault is named from its detector's eleventh interval, and only a burst is the sky" (
+  seed: u32,
+) {
+  set_time_limit(120s)
+  var rng = random.new(seed)
+  var minutes = List.filled(32, Minute { background: [40.0; 4], others_background: 40.0 })
+  joined = [0, 0, 3, 9][rng.below(4)]
+  (broken, mended) = (joined + 5 + rng.below(8), 24)
+  faulty = [0, 1].first_items(1 + rng.below(2))
+  (rate, health) = [(400.0, Health.noisy), (10.0, Health.weak)][rng.below(2)]
+  burst_from = if joined == 0 and rng.chance(0.5) { 5 + rng.below(6) } else { 32 }
+  burst_to = burst_from + 1 + rng.below(14)
+  for at, edit minute in minutes {
+    if burst_from <= at < burst_to { minute.showers_per_second = 12.0 }
+    for id in faulty {
+      if at < joined { minute.seconds_off[id] = 60 }
+      if broken <= at < mended { minute.background[id] = rate }
+    }
+  }
+
+  settings = ridge_of(5, 2).replace(`"window_ns":2000`, `"window_ns":20000`)
+  for at, verdict in night_of(minutes, seed, settings).verdicts[..32] {
+    if burst_from <= at < burst_to {
+      expect verdict.shown_sky() is :changed(:rose, _)
+    } else {
+      expect verdict.shown_sky() == if at < 10 { Sky.learning } else { :steady }
+    }
+
+    if at < joined + 10 { continue }
+    expect verdict.faults()
+      == if broken <= at < mended { faulty.map(id => (Size(id), health)) } else { [] }
+  }
 }
