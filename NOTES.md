@@ -56,9 +56,12 @@
   detector whose file is behind shows as silent until it catches up.
 - An interval with less than half of its time live has a rate, but no verdict on the sky.
 - A detector's usual hit rate is its median over the last 360 intervals, less those whose verdict is a
-  change or unclear, those that found it noisy, weak or silent, and those of any earlier span that was
-  a change or unclear, or found it drifting. With fewer than ten left, it's "learning" until there are
-  ten again.
+  change or unclear, those that found it noisy, weak, suspect or silent, and those of any earlier span
+  that was a change or unclear, or found it drifting. With fewer than ten left, it's "learning". But five
+  will do once it has been learning in ten of the 360, so an early fault is named in its eleventh interval.
+- A detector that's learning is suspect if it has five of those intervals, and would be noisy or weak by
+  them. It's still shown as "learning", but is otherwise treated as at fault: its showers aren't counted
+  to judge the sky, and it becomes "already faulty".
 - To judge the sky, showers are counted with the sound detectors, over the time when they all worked.
   A detector is sound if it isn't at fault, and taking it in, in the station's order, leaves nine
   tenths of the live time.

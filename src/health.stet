@@ -8,7 +8,11 @@ import ./tally { Tally }
 import ./times
 
 // How many earlier intervals it takes to know what's usual.
-const min_history = 10
+pub const min_history = 10
+
+// How many it takes to know it roughly. The showers are judged from this many too, and a fault that
+// went unnoticed meanwhile would pass for a change in them.
+const min_rough_history = 5
 
 // The billionth keeps rounding from ruling out a change that's exactly half of another.
 const min_share = 0.5 - 1e-9
@@ -33,6 +37,8 @@ pub data Checkup {
   was_faulty: Bool = false,
   // It was compared with intervals both with and without a pressure, and so all uncorrected.
   is_mixed: Bool = false,
+  // It's still learning, but looks noisy or weak by what's known so far.
+  is_suspect: Bool = false,
 }
 
 // What the detector says about the sky, which is nothing if it has gone wrong, now or earlier.
@@ -52,6 +58,8 @@ data Comparison {
   unseen_pause: F64,
   min_percent: F64 = 0.0,
   is_mixed: Bool = false,
+  // The usual rate is only roughly known, and it's too soon to report anything by it.
+  is_tentative: Bool = false,
 }
 
 fn Comparison.ratio(self) -> F64 { @now.rate() / @usual.rate() }
@@ -71,17 +79,26 @@ fn Comparison.trend_against(self, scale: F64) -> Trend {
 }
 
 // How a detector's hit rate compares with its usual one.
-pub fn own_trend(station: Station, id: DetectorId, now: Tally, earlier: [read Tally]) -> Trend {
-  (compare(station, id, now, earlier) else return :unknown).trend()
+pub fn own_trend(
+  station: Station,
+  id: DetectorId,
+  now: Tally,
+  earlier: [read Tally],
+  has_waited: Bool,
+) -> Trend {
+  comparison = compare(station, id, now, earlier, has_waited) else return :unknown
+  if comparison.is_tentative { :unknown } else { comparison.trend() }
 }
 
 // Returns a checkup for each of the station's detectors. `faulty` has those that had already gone
-// wrong, which are no measure for the others. `lessons` has, for each detector, the earlier
+// wrong, which are no measure for the others. `waited` has those that have been learning for long
+// enough to be judged by a rough usual rate. `lessons` has, for each detector, the earlier
 // intervals that its usual rate is learned from.
 pub fn check_all(
   station: Station,
   kept: [DetectorId],
   faulty: [DetectorId],
+  waited: [DetectorId],
   now: Tally,
   lessons: [List<read Tally>],
 ) -> List<Checkup> {
@@ -89,25 +106,34 @@ pub fn check_all(
   claim every id, checkup in result {
     (checkup.health is :removed) == not kept.has(id)
       and checkup.trend
-        == if kept.has(id) { own_trend(station, id, now, lessons[id]) } else { :unknown }
+        == if kept.has(id) {
+          own_trend(station, id, now, lessons[id], waited.has(id))
+        } else {
+          :unknown
+        }
       and (checkup.trend is :unknown or checkup.was_faulty == faulty.has(id))
   }
 
   comparisons = List.filled_by(now.detectors.size, id => {
-    if kept.has(id) { compare(station, id, now, lessons[id]) } else { none }
+    if kept.has(id) { compare(station, id, now, lessons[id], waited.has(id)) } else { none }
   })
 
   List.filled_by(now.detectors.size, id => {
     if not kept.has(id) { return Checkup { health: :removed } }
     if hit_count(now, id) is none { return Checkup { health: :silent } }
     own = comparisons[id] else return Checkup { health: :learning }
-    check_among(id, own, kept, faulty, other => {
+    checkup = check_among(id, own, kept, faulty, other => {
       theirs = try comparisons[other]
+      if theirs.is_tentative and not own.is_tentative { return none }
       if theirs.is_mixed or not own.is_mixed { return theirs }
 
       // This one's ratio has the weather in it, so it's measured against ratios that have the same.
-      compare_mixed(station, other, now, in_both(lessons[id], lessons[other])) else theirs
+      compare_mixed(station, other, now, in_both(lessons[id], lessons[other]), min_rough_history)
+        else theirs
     })
+
+    if not own.is_tentative { return checkup }
+    Checkup { health: :learning, is_suspect: checkup.health.is_fault }
   })
 }
 
@@ -202,11 +228,29 @@ fn total(counts: [Count]) -> Count {
   }
 }
 
+fn compare(
+  station: Station,
+  id: DetectorId,
+  now: Tally,
+  earlier: [read Tally],
+  has_waited: Bool,
+) -> Comparison? {
+  if compare_with(station, id, now, earlier, min_history) is some(full) { return full }
+  rough = try compare_with(station, id, now, earlier, min_rough_history)
+  Comparison { ..rough, is_tentative: not has_waited }
+}
+
 // With the earlier intervals of its own kind, with or without a pressure, if there are enough.
 // Otherwise whatever was going on when the barometer started or stopped would be learned.
-fn compare(station: Station, id: DetectorId, now: Tally, earlier: [read Tally]) -> Comparison? {
-  usual = usual_count(earlier_counts(id, now, earlier), min_history)
-    else return compare_mixed(station, id, now, earlier)
+fn compare_with(
+  station: Station,
+  id: DetectorId,
+  now: Tally,
+  earlier: [read Tally],
+  needed: Int,
+) -> Comparison? {
+  usual = usual_count(earlier_counts(id, now, earlier), needed)
+    else return compare_mixed(station, id, now, earlier, needed)
   Comparison { now: try hit_count(now, id), usual, unseen_pause: unseen_pause(station, id, now) }
 }
 
@@ -215,10 +259,11 @@ fn compare_mixed(
   id: DetectorId,
   now: Tally,
   earlier: [read Tally],
+  needed: Int,
 ) -> Comparison? {
   Comparison {
     now: try raw_count(now, id),
-    usual: try usual_count(raw_counts(id, earlier), min_history),
+    usual: try usual_count(raw_counts(id, earlier), needed),
     unseen_pause: unseen_pause(station, id, now),
     is_mixed: true,
   }

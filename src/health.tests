@@ -29,7 +29,7 @@ fn usual_minutes(count: Size) -> List<Tally> {
 fn checkups(kept: [DetectorId], now: Tally, earlier: [Tally]) -> List<Checkup> {
   var lessons = List<read Tally>()
   for tally in earlier { lessons.push(tally) }
-  check_all(peak, kept, [], now, List.filled(4, lessons))
+  check_all(peak, kept, [], [], now, List.filled(4, lessons))
 }
 
 fn healths(now: Tally, earlier: [Tally] = usual_minutes(10)) -> List<Health> {
@@ -91,7 +91,7 @@ test "a detector that's left uncorrected isn't blamed for the weather" {
 
   (hits, health) = each((106_184, Health.ok), (120_000, Health.noisy))
   now = minute_with([106_184, hits, 212_367, 53_092], 620.0)
-  expect check_all(peak, [0, 1, 2, 3], [], now, lessons).map(checkup => checkup.health)
+  expect check_all(peak, [0, 1, 2, 3], [], [], now, lessons).map(checkup => checkup.health)
     == [:ok, health, :ok, :ok]
 }
 
@@ -160,4 +160,22 @@ test "a detector that goes further is at fault unless most others show half of i
 
   // With D silent, one of the other two is only half of them.
   expect healths(minute_with([120_000, 110_000, 200_000, 0]))[0] is :noisy
+}
+
+test "from five intervals a detector can be suspect, and it's named once it has waited" {
+  (count, has_waited, health, is_suspect) = each(
+    (4, false, Health.learning, false),
+    (4, true, Health.learning, false),
+    (5, false, Health.learning, true),
+    (9, false, Health.learning, true),
+    (5, true, Health.noisy, false),
+  )
+  earlier = usual_minutes(count)
+  var lessons = List<read Tally>()
+  for tally in earlier { lessons.push(tally) }
+  waited: List<DetectorId> = if has_waited { [1] } else { [] }
+  now = minute_with([100_000, 150_000, 200_000, 50_000])
+  found = check_all(peak, [0, 1, 2, 3], [], waited, now, List.filled(4, lessons))
+  expect found[1].health == health and found[1].is_suspect == is_suspect
+  expect found[0] == Checkup { health: :learning }
 }

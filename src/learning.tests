@@ -68,7 +68,7 @@ test "a fault is named from its detector's eleventh interval, and only a burst i
     }
   }
 
-  settings = ridge_of(5, 2).replace(`"window_ns":2000`, `"window_ns":20000`)
+  settings = ridge_of(6, 2).replace(`"window_ns":2000`, `"window_ns":20000`)
   for at, verdict in night_of(minutes, seed, settings).verdicts[..32] {
     if burst_from <= at < burst_to {
       expect verdict.shown_sky() is :changed(:rose, _)

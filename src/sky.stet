@@ -227,7 +227,7 @@ proof fn most_cannot_go_both_ways(trends: [Trend]) {
 pub data History { tallies: [Tally], verdicts: [Verdict] } where tallies.size == verdicts.size
 
 spec fn was_healthy(checkups: [Checkup], id: DetectorId) -> Bool {
-  checkups.get(id)?.health is some(:ok | :learning)
+  checkups.get(id) is some(checkup) and checkup.health is :ok | :learning and not checkup.is_suspect
 }
 
 // Judges an interval that's over. `merged` has its hits, and those of one window more.
@@ -252,7 +252,13 @@ pub fn judge(
   claim result.checkups.size == now.detectors.size and every id, checkup in result.checkups {
     checkup.trend
       == if kept.has(id) {
-        health.own_trend(station, id, now, lessons_for(id, history))
+        health.own_trend(
+          station,
+          id,
+          now,
+          lessons_for(id, history),
+          has_waited(id, history.verdicts),
+        )
       } else {
         :unknown
       }
@@ -281,7 +287,8 @@ pub fn judge(
     )
   }
 
-  // Showers are counted with no detector that's at fault, and with every other that never stopped.
+  // Showers are counted with no detector that's at fault or suspect, and with every other that
+  // never stopped.
   claim if result.sample is some(sample) {
     (every id in sample.detectors { kept.has(id) and was_healthy(result.checkups, id) })
       and (every id in result.compared { sample.detectors.has(id) })
@@ -366,7 +373,8 @@ pub fn judge(
   })
 
   lessons = List.filled_by(now.detectors.size, id => lessons_for(id, history))
-  checkups = health.check_all(station, kept, faulty, now, lessons)
+  waited = kept.filter(id => has_waited(id, history.verdicts))
+  checkups = health.check_all(station, kept, faulty, waited, now, lessons)
   if not now.is_mostly(now.live_time) { return Verdict { sky: :too_few_detectors, checkups } }
 
   watched = watch_of(kept, checkups, live)
@@ -401,16 +409,27 @@ fn needs_both_kinds(station: Station, sample: Sample, history: History, now: Tal
 }
 
 fn watch_of(kept: [DetectorId], checkups: [Checkup], live: [Stretch]) -> Watch {
-  watch.choose(kept.filter(id => not checkups[id].health.is_fault), live)
+  watch.choose(
+    kept.filter(id => not checkups[id].health.is_fault and not checkups[id].is_suspect),
+    live,
+  )
 }
 
-pub fn Verdict.calls_noisy_or_weak(self, id: DetectorId) -> Bool {
-  @checkups.get(id)?.health is some(:noisy | :weak)
+// Whether the detector has been learning for as long as that should take. It may have learned from
+// fewer intervals, if it was suspect in some, or the sky was unusual.
+fn has_waited(id: DetectorId, earlier: [Verdict]) -> Bool {
+  earlier.count(verdict => verdict.checkups.get(id)?.health is some(:learning))
+    >= health.min_history
 }
 
-// Whether it found this detector noisy or weak, other than while most of them moved together.
+// Whether it found this detector noisy or weak, or suspects that it is.
+pub fn Verdict.distrusts(self, id: DetectorId) -> Bool {
+  @checkups.get(id) is some(checkup) and (checkup.health is :noisy | :weak or checkup.is_suspect)
+}
+
+// Whether it distrusts this detector, other than while most of them moved together.
 fn Verdict.blames(self, id: DetectorId) -> Bool {
-  @sky is not :changed(_, :hits) | :unclear(_, :no_pressure) and @calls_noisy_or_weak(id)
+  @sky is not :changed(_, :hits) | :unclear(_, :no_pressure) and @distrusts(id)
 }
 
 // Whether the detector has been blamed, and hasn't been back to its usual rate since. Otherwise
@@ -425,9 +444,9 @@ pub fn has_standing_fault(id: DetectorId, earlier: [Verdict]) -> Bool {
   last is some(at) and earlier[at].blames(id)
 }
 
-// Whether it reported a change or a doubt about one, or found this detector noisy or weak.
+// Whether it reported a change or a doubt about one, or distrusts this detector.
 fn Verdict.is_unusual_for(self, id: DetectorId) -> Bool {
-  @sky is :changed(_, _) | :unclear(_, _) or @calls_noisy_or_weak(id)
+  @sky is :changed(_, _) | :unclear(_, _) or @distrusts(id)
 }
 
 // Whether the interval at this position is in a span, ending with it or later, that was a
@@ -482,6 +501,7 @@ pub fn lessons_for(id: DetectorId, history: History) -> List<read Tally> {
       identical(history.tallies[at], tally)
         and verdict.sky is not :changed(_, _) | :unclear(_, _)
         and verdict.checkups.get(id)?.health is not some(:noisy | :weak)
+        and verdict.checkups.get(id)?.is_suspect != true
         and not is_in_unusual_span(history, at, id)
     }
   }

@@ -74,7 +74,7 @@ pub fn judge_all(
   // One that's called noisy or weak beside a span's verdict is never the evidence for it. Nor is
   // one that a span of the interval before found drifting.
   claim every span in result, id, checkup in span.checkups {
-    if history.verdicts.last()?.calls_noisy_or_weak(id) == true
+    if history.verdicts.last()?.distrusts(id) == true
         or (history.verdicts.get(history.verdicts.size - 2) is some(before)
           and before.spans.any(other => other.finds_drifting(id))) {
       checkup.trusted_trend() is :unknown
@@ -83,7 +83,7 @@ pub fn judge_all(
 
   if station.spans.is_empty() { return [] }
   last = history.verdicts[history.verdicts.size - 1]
-  suspects = kept.filter(id => last.calls_noisy_or_weak(id))
+  suspects = kept.filter(id => last.distrusts(id))
   faulty = kept.filter(id => {
     suspects.has(id)
       or sky.has_standing_fault(id, history.verdicts)

@@ -20,11 +20,12 @@ pub proof fn trend_ignores_other_detectors(
   earlier: [read Tally],
   other_now: Tally,
   other_earlier: [read Tally],
+  has_waited: Bool,
 ) {
   require agree_on(id, now, other_now) and earlier.size == other_earlier.size
   require every i in 0..earlier.size { agree_on(id, earlier[i], other_earlier[i]) }
-  claim if own_trend(station, id, now, earlier) returns one {
-    if own_trend(station, id, other_now, other_earlier) returns other { one == other }
+  claim if own_trend(station, id, now, earlier, has_waited) returns one {
+    if own_trend(station, id, other_now, other_earlier, has_waited) returns other { one == other }
   }
 
   same_counts(id, now, earlier, other_now, other_earlier)
