@@ -1,8 +1,11 @@
 // These tests run the real main on a fake terminal. Time is simulated, so waiting takes no time.
 import sockets { FakeSignals }
 import system { FakeDisk, FakeEnv, FakeLog, FakeStdin, FakeStdout }
+import tasks
 import unix { FakeTerminal }
-import ./helpers { station_json, with_delay }
+import extra/tui
+import ./helpers { hit_file, station_json, with_delay }
+import ./times
 
 fn disk_with_station() -> FakeDisk {
   var disk = FakeDisk.new()
@@ -81,4 +84,51 @@ test "it starts with a delay of a millisecond either way" {
   Fs.write_file("peak/station.json", with_delay(station_json, "C", each("1000000", "-1000000")))
   Stdin.after(1s, "q")
   expect main() == 0 and Stdout.out.contains("Test Peak")
+}
+
+// A, B and C work for just over three minutes, and D stops in the second.
+fn write_hits() {
+  for name, seconds in Map.of_pairs([("A", 185), ("B", 185), ("C", 185), ("D", 100)]) {
+    Fs.write_file("peak/hits/{name}.txt", hit_file(List.filled_by(seconds, n => n * times.second)))
+  }
+}
+
+// Runs the panel for half a minute, while another holds up its saves until `free_at`. Returns the
+// screen at each tenth of a second.
+fn screens_with_saves_held(free_at: Duration) -> List<Text> {
+  run_as_written()
+  write_hits()
+  io.make_folders("peak/saved")
+  Stdin.after(31s, "q")
+  var screens = List<Text>()
+  _ = tasks.all(
+    () => {
+      var held: io.Lock? = io.lock("peak/saved/"), pane = tui.Pane.new(80, 24, 0), seen = 0
+      for tenth in 0..300 {
+        if 100ms * tenth >= free_at { held = none }
+        out = Stdout.out
+        _ = pane.push(out[seen..])
+        seen = out.size
+        screens.push(pane.frame(0).text())
+        _ = tasks.sleep(100ms)
+      }
+    },
+    () => main(),
+  )
+
+  screens
+}
+
+// For how many tenths of a second the screen had this text, to within two.
+fn is_shown_for(screens: [Text], text: Str, tenths: Int) -> Bool {
+  (screens.count(screen => screen.contains(text)) - tenths).abs() <= 2
+}
+
+test "a slow save's answer is shown for six seconds from when it ends" {
+  (free_at, answer) = each(
+    (5s, "Wrote saved/1970-01-01_000200-000300.csv. May be incomplete: D"),
+    (30s, "NOT SAVED: it's busy"),
+  )
+  Stdin.after(1s, "s")
+  expect is_shown_for(screens_with_saves_held(free_at), answer, 60)
 }
