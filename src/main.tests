@@ -1,4 +1,5 @@
 // These tests run the real main on a fake terminal. Time is simulated, so waiting takes no time.
+import random
 import sockets { FakeSignals }
 import system { FakeDisk, FakeEnv, FakeLog, FakeStdin, FakeStdout }
 import tasks
@@ -131,4 +132,30 @@ test "a slow save's answer is shown for six seconds from when it ends" {
   )
   Stdin.after(1s, "s")
   expect is_shown_for(screens_with_saves_held(free_at), answer, 60)
+}
+
+test "whatever is typed during a save, every save's answer is shown for six seconds" (seed: u32) {
+  var rng = random.new(seed)
+  free_at = 100ms * (25 + rng.below(130))
+  Stdin.after(1s, "s")
+  for press in 0..rng.below(4) {
+    Stdin.after(1100ms + 400ms * press, ["s", "s", "m", "n", "x", "\x1b[D"][rng.below(6)])
+  }
+
+  screens = screens_with_saves_held(free_at)
+  var answers = io.list_names("peak/saved").map(name => "Wrote saved/{name}")
+  if free_at > 6100ms { answers.push("NOT SAVED") }
+  for answer in answers {
+    expect screens.count(screen => screen.contains(answer)) >= 58
+  }
+
+  expect screens[299].contains("pressure.txt: no such file")
+}
+
+test "a save's answer is printed if the panel is closed before it could be read" {
+  (quit_at, is_printed) = each((2s, true), (20s, false))
+  Stdin.after(1s, "s")
+  Stdin.after(quit_at, each("q", "\x03"))
+  _ = screens_with_saves_held(30s)
+  expect Log.lines.any(line => line.contains("NOT SAVED: it's busy")) == is_printed
 }
