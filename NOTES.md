@@ -28,6 +28,7 @@
 13. A detector isn't blamed for a change of which most of the others show at least half.
 14. Neither the weather that's allowed for, nor the barometer's starting or stopping, is a change in
     the sky.
+15. Every save tells me whether it worked.
 
 ## Other rules
 - All detectors are taken to share one clock. A detector's `delay_ns` is taken off each of its hits as
@@ -109,6 +110,10 @@
 - A save names, after "May be incomplete", each detector that has had no hit since the period ended,
   whether it has stopped or its file is behind. Hits that are ahead of the present don't count. It says
   so both on the screen and in the file.
+- A save's whole answer is shown for six seconds from when it ends, on as many lines as it takes, and
+  above any other key's. A later save's takes its place only once it has been shown for as long as its own
+  save took, since until then the key may have been pressed during the save. If the panel is closed that
+  soon, the answer is printed on standard error.
 - The panel follows no link that leads out of the station's folder.
 - It exits with 0 after `q`, 1 if there's no terminal, 2 for bad settings and 130 after Ctrl-C.
 

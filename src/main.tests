@@ -3,7 +3,7 @@ import random
 import sockets { FakeSignals }
 import system { FakeDisk, FakeEnv, FakeLog, FakeStdin, FakeStdout }
 import tasks
-import unix { FakeTerminal }
+import unix { FakeStderr, FakeTerminal }
 import extra/tui
 import ./helpers { hit_file, station_json, with_delay }
 import ./times
@@ -18,6 +18,7 @@ with Env = FakeEnv { vars: Map(), arguments: ["peak"] },
   Fs, Disk, FileInfo, FileControl = disk_with_station(),
   Log = FakeLog.new(),
   Signals = FakeSignals.new(),
+  Stderr = FakeStderr {},
   Stdin = FakeStdin { input: [], stays_open: true },
   Stdout, Console = FakeStdout.new(),
   Terminal = FakeTerminal.new()
@@ -157,5 +158,5 @@ test "a save's answer is printed if the panel is closed before it could be read"
   Stdin.after(1s, "s")
   Stdin.after(quit_at, each("q", "\x03"))
   _ = screens_with_saves_held(30s)
-  expect Log.lines.any(line => line.contains("NOT SAVED: it's busy")) == is_printed
+  expect Stderr.bytes.contains("NOT SAVED: it's busy") == is_printed
 }

@@ -1,7 +1,7 @@
 // What the screen shows, and what each key does.
 import extra/term_ui as ui
 import extra/tui { Run }
-import ./app { App }
+import ./app { App, notice_time }
 import ./array_map
 import ./detector_list
 import ./graph
@@ -10,7 +10,7 @@ import ./styles
 import ./times
 import ./words
 
-const notice_time = 6s
+const answer_tick = 20ms
 const problem_time = 3s
 
 // The columns that the help line takes with two spaces between its entries.
@@ -43,7 +43,7 @@ fn handle_keys(edit app: App, folder: Path) {
   if ui.is_pressed(:char('g')) { app.graphs_hits = not app.graphs_hits }
   if ui.is_pressed(:char('l')) { app.cursor = none }
   if ui.is_pressed(:char('m')) { app.toggle_mark() }
-  if ui.is_pressed(:char('s')) { app.notice = save(edit app, folder) }
+  if ui.is_pressed(:char('s')) { app.answer_save(save(edit app, folder), ui.elapsed()) }
   if ui.is_pressed(:char('q')) { ui.quit() }
 }
 
@@ -120,6 +120,15 @@ fn verdict_line(app: App) {
 }
 
 fn message_line(edit app: App) {
+  if app.save_answer is not none and ui.every("answer", answer_tick) {
+    app.age_answer(ui.elapsed())
+  }
+
+  if app.save_answer is some(answer) {
+    ui.text(answer.text, style: styles.title)
+    if app.notice.is_empty() { return }
+  }
+
   if not app.notice.is_empty() {
     ui.label(app.notice, style: styles.title)
 

@@ -582,8 +582,8 @@ test "a save has the hits of the corrected period, each with the time that its f
 }
 
 test "the whole of a save's answer is shown, even if it takes two lines" {
-  var panel =
-    Panel.showing(ridge_night_with(Minute { ..at_ridge, seconds_off: [60; 4] }, 1, 3, 3), (60, 24))
+  stopped = Minute { ..at_ridge, background: [0.0; 4], efficiency: [0.0; 4] }
+  var panel = Panel.showing(ridge_night_with(stopped, 1, 3, 3), (60, 24))
   screen = panel.press("s").words().list().join(" ")
   expect screen.contains("Wrote saved/2027-01-07_000100-000300.csv. May be incomplete: A B C D")
 }
