@@ -153,3 +153,14 @@ test "any delays give the night that was on time, and a save has the files' own 
     expect rows.map(row => "{row.cut(',').0}\n").join("") == hit_file(stamps)
   }
 }
+
+test "a file that's emptied stops being a problem" {
+  Fs.write_file("peak/hits/A.txt", "1\noops\n2\n")
+  var night = Night.new(station.parse(station_json)), feeds = Feeds.new("peak", night.station)
+  feeds.poll(edit night)
+  expect feeds.problems().has("hits/A.txt: 1 bad line skipped, the last at line 2")
+
+  io.open_to_write("peak/hits/A.txt").resize(0)
+  feeds.poll(edit night)
+  expect feeds.problems().all(problem => not problem.starts_with("hits/A.txt"))
+}
