@@ -164,3 +164,35 @@ test "a file that's emptied stops being a problem" {
   feeds.poll(edit night)
   expect feeds.problems().all(problem => not problem.starts_with("hits/A.txt"))
 }
+
+type Edit = add_good | add_bad | add_half | empty | replace_with_empty | replace_with_bad
+
+test "however a file is edited, the message is about the bad lines that it has now" (
+  edits: List<Edit>,
+  is_barometer: Bool,
+) {
+  (name, good) = if is_barometer { ("pressure.txt", "1 650\n") } else { ("hits/A.txt", "1\n") }
+  path: Path = if is_barometer { "peak/pressure.txt" } else { "peak/hits/A.txt" }
+  Fs.write_file("peak/{name}", "")
+  var night = Night.new(station.parse(station_json)), feeds = Feeds.new("peak", night.station)
+  for change in edits.first_items(12) {
+    match change {
+      :add_good => io.open_to_write(path).add(good)
+      :add_bad => io.open_to_write(path).add("oops\n")
+      :add_half => io.open_to_write(path).add("oo")
+      :empty => io.open_to_write(path).resize(0)
+      :replace_with_empty => io.save(path, "")
+      :replace_with_bad => io.save(path, "{good}oops\n")
+    }
+
+    feeds.poll(edit night)
+    text = io.read_text(path)
+    lines = text.split('\n').list()
+    finished = lines[..lines.size - 1]
+    count = finished.count(line => line.starts_with("oo")).with_noun("bad line", "bad lines")
+    expected = finished
+      .find_last_where(line => line.starts_with("oo"))
+      .map(at => "{name}: {count} skipped, the last at line {at + 1}")
+    expect feeds.problems().filter(problem => problem.starts_with(name)).first() == expected
+  }
+}
