@@ -44,8 +44,9 @@
 - Blank lines and those that start with `#` are ignored. Any other line that can't be read is skipped
   and reported, as is a missing file. A line isn't used until its newline has been written.
 - A file that's replaced or emptied is read again from the top, and the hits already read are kept.
-  One that's moved aside is followed until the new one has something in it. Rule 6 doesn't cover
-  such a file, since a panel that's started later can't know of the hits that were in it.
+  The message about its bad lines goes at once. One that's moved aside is followed until the new one
+  has something in it. Rule 6 doesn't cover such a file, since a panel that's started later can't know
+  of the hits that were in it.
 - The present is the latest time that two detectors have reached, and not the computer's clock. The
   panel says STALLED if that stands still for 3 seconds longer than the station's silence.
 - When a detector starts working more than an hour after it last worked, those hits don't move the

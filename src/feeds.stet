@@ -20,6 +20,7 @@ type Feed {
 fn Feed.read_new<T: Owned>(edit self, parse: fn([u8]) -> T?) -> List<T> {
   var items = List<T>()
   @failure = none
+  was_empty = @follower.is_empty()
   @follower.poll((number, raw_line) => {
     if number == 1 { @skipped_lines = 0 }
     line = raw_line.trim()
@@ -31,6 +32,8 @@ fn Feed.read_new<T: Owned>(edit self, parse: fn([u8]) -> T?) -> List<T> {
     @failure = "{e.reason}"
   }
 
+  // A file that's been moved aside may still get bad lines after this, and those are reported.
+  if @follower.is_empty() and not was_empty { @skipped_lines = 0 }
   items
 }
 

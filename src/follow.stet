@@ -14,22 +14,32 @@ type Reader {
   unfinished: List<u8> = [],
 }
 
-pub type Follower { path: Path, reader: Reader? = none }
+pub type Follower {
+  path: Path,
+  reader: Reader? = none,
+  // Whether the reader's file has been moved aside, and an empty one has its name.
+  is_aside: Bool = false,
+}
 
 pub fn Follower.new(path: Path) -> Follower { Follower { path } }
+
+// Whether the file that has the name had no finished line at the last poll.
+pub fn Follower.is_empty(self) -> Bool { @is_aside or @reader?.lines == 0 }
 
 // Passes on each line that has been finished since the last call, with its number. If the file has
 // been replaced or rewritten, it begins again at line 1.
 pub fn Follower.poll(edit self, on_line: fn(Size, [u8])) {
   @read_open_file(on_line)
   named = io.stat(@path) else fail io.error(@path, :missing)
+  @is_aside = false
   if @reader is some(reader) and reader.file.stat().is_same_file(named) { return }
 
   // Opening a pipe would freeze the screen until someone wrote to it.
   if named.kind is not :file { fail io.error(@path, :not_file) }
 
   // A file that's been moved aside may be written to right up until the new one is.
-  if @reader is not none and named.size == 0 { return }
+  @is_aside = @reader is not none and named.size == 0
+  if @is_aside { return }
   @read_open_file(on_line)
   @reader = Reader { file: io.open(@path) }
   @read_open_file(on_line)
