@@ -5,10 +5,6 @@
   the barometer can be read so. The panel goes rate by rate instead, so that a detector that joins, or was
   noisy when the barometer started, doesn't hide a change in the others. So a burst of showers is a SKY
   CHANGE from five calm intervals after the barometer starts, and a move of the hit rates from ten.
-- **Should a save have the corrected times too?** The ticket on delays goes by the corrected time, but
-  doesn't name saves, and rule 7 asks for raw hits. So a row has the time that the detector's file gave,
-  and a delay that turns out to be wrong spoils none of them. The alternative is a fourth column, with
-  the corrected time.
 
 ## Rules that must always hold
 1. A hit belongs to at most one shower.
@@ -105,7 +101,8 @@
   still read and saved.
 - The corrected times decide which hits a save has, their order, and the start that names a shower. But
   each row's own time is the one that the detector's file gave, so it can be out of order, or outside
-  the period, by as much as the delays. The save's `# Station:` line has those.
+  the period, by as much as the delays. The save's `# Station:` line has those. A save has just its
+  three columns, and so no hit's corrected time.
 - A save takes in the end of a shower that starts within its period. A second save of the same
   period gets a number after its name.
 - A save names, after "May be incomplete", each detector that has had no hit since the period ended,
@@ -115,7 +112,8 @@
   above any other key's. A later save's takes its place only once it has been shown for as long as its own
   save took, since until then the key may have been pressed during the save. If the panel is closed that
   soon, the answer is printed on standard error.
-- The panel follows no link that leads out of the station's folder.
+- `saved` may be a link to a folder elsewhere, as on another disk. The panel follows no other link that
+  leads out of the station's folder.
 - It exits with 0 after `q`, 1 if there's no terminal, 2 for bad settings and 130 after Ctrl-C.
 
 ### Spans
