@@ -323,6 +323,17 @@ pub fn judge(
       }
   }
 
+  // A change in the showers is never against intervals that have no pressure.
+  claim if result.sky is :changed(direction, :showers) {
+    result.sample is some(sample)
+      and sample.trend_seen_by(
+        result.compared,
+        result.compared,
+        station,
+        calm_samples(history, now),
+      ) == :moved(direction)
+  }
+
   // Given a pressure reading, a change in most of the hit rates is reported, and no other in them.
   claim every direction: Direction {
     (result.sky == :changed(direction, :hits))
