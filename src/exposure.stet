@@ -3,7 +3,6 @@
 // They don't all follow the showers' percentage. One that's by chance follows that of the hits,
 // once for each detector that it takes. So each kind is allowed for by its share of the groupings,
 // and where that isn't known exactly, a rate has to have moved either way.
-import arrays
 import math
 import ./chance
 import ./showers { Rule }
@@ -120,17 +119,13 @@ fn shares_of(groupings: F64, exposure: Exposure, chosen: [DetectorId], rule: Rul
 
 // A rate that's less than `min_percent` from usual hasn't moved.
 pub fn Comparison.trend(self, unseen_pause: F64, min_percent: F64 = 0.0) -> Trend {
-  usual = Count { events: @usual, exposure: 1.0 }
-  [one, other] = arrays.map([@least, @most], exposure => {
-    statistics.trend_of_at_least(
-      min_percent,
-      Count { events: @seen, exposure },
-      usual,
-      unseen_pause,
-    )
-  })
+  trend = @trend_for(@least, unseen_pause, min_percent)
+  if trend == @trend_for(@most, unseen_pause, min_percent) { trend } else { :steady }
+}
 
-  if one == other { one } else { :steady }
+fn Comparison.trend_for(self, exposure: F64, unseen_pause: F64, min_percent: F64) -> Trend {
+  (now, usual) = (Count { events: @seen, exposure }, Count { events: @usual, exposure: 1.0 })
+  statistics.trend_of_at_least(min_percent, now, usual, unseen_pause)
 }
 
 // The rate as a share of the usual one, unless that's 0.
