@@ -1,7 +1,7 @@
 import io
 import random
 import system { FakeDisk }
-import ./helpers { hit_file, midnight, random_times, station_json, with_delay }
+import ./helpers { hit_file, midnight, peak, random_times, ridge, with_delays }
 import ./periods { Period }
 import ./saving
 import ./times { Time, minute, second }
@@ -13,7 +13,7 @@ test "good lines are used, and the rest are reported" {
   Fs.write_file("peak/hits/B.txt", "100.0\nGPS lost\n-4\n101.0\n102.0")
   Fs.write_file("peak/hits/C.txt", "100.000001\n101.5\n")
   Fs.write_file("peak/pressure.txt", "90 651.5\n95 0\n")
-  var night = Night.new(station.parse(station_json)), feeds = Feeds.new("peak", night.station)
+  var night = Night.new(peak), feeds = Feeds.new("peak", night.station)
   feeds.poll(edit night)
   expect night.detectors.map(detector => detector.times.size) == [2, 2, 2, 0]
   expect night.log.showers.map(shower => shower.start) == [100 * second]
@@ -27,7 +27,7 @@ test "good lines are used, and the rest are reported" {
 
 test "a file that's mended stops being a problem, and its hits aren't counted twice" {
   for name in ["A", "B", "C"] { Fs.write_file("peak/hits/{name}.txt", "1\noops\n2\n") }
-  var night = Night.new(station.parse(station_json)), feeds = Feeds.new("peak", night.station)
+  var night = Night.new(peak), feeds = Feeds.new("peak", night.station)
   feeds.poll(edit night)
   expect feeds.problems().size == 5
 
@@ -40,21 +40,21 @@ test "a file that's mended stops being a problem, and its hits aren't counted tw
 
 test "a line is bad if its time is out of range, as it's written or once it's corrected" {
   (delay, bad, good, corrected) = each(
-    ("3000", "0.000002999", "0.000003000", 0),
-    ("-3000", "8999999999.999997000", "8999999999.999996999", 9_000_000_000 * second - 1),
-    ("3000", "9000000000", "8999999999.999999999", 9_000_000_000 * second - 3001),
-    ("-3000", "-0.000000001", "0", 3000),
+    (3000, "0.000002999", "0.000003000", 0),
+    (-3000, "8999999999.999997000", "8999999999.999996999", 9_000_000_000 * second - 1),
+    (3000, "9000000000", "8999999999.999999999", 9_000_000_000 * second - 3001),
+    (-3000, "-0.000000001", "0", 3000),
   )
   Fs.write_file("peak/hits/C.txt", "{bad}\n{good}\n")
-  var night = Night.new(station.parse(with_delay(station_json, "C", delay)))
+  var night = Night.new(with_delays(peak, [0, 0, delay]))
   var feeds = Feeds.new("peak", night.station)
   feeds.poll(edit night)
   expect night.detectors[2].times == [corrected]
   expect feeds.problems().has("hits/C.txt: 1 bad line skipped, the last at line 1")
 }
 
-fn read_night(settings: Str) -> Night {
-  var night = Night.new(station.parse(settings)), feeds = Feeds.new("peak", night.station)
+fn read_night(station: Station) -> Night {
+  var night = Night.new(station), feeds = Feeds.new("peak", night.station)
   feeds.poll(edit night)
   night
 }
@@ -88,14 +88,14 @@ test "an hour with one late detector and one early is the same as if they'd been
 
   readings = List.filled_by(60, n => "{times.format(midnight + n * minute)} 651\n")
   Fs.write_file("peak/pressure.txt", readings.join(""))
-  on_time = read_night(helpers.ridge_json())
+  on_time = read_night(ridge)
   expect 50 * 60 < on_time.log.showers.size < 60 * 60 and on_time.verdicts[59].sky is :steady
 
   Fs.write_file("peak/hits/C.txt", hit_file(hour[2].map(time => time + 3000)))
   Fs.write_file("peak/hits/E.txt", hit_file(hour[4].map(time => time - 40_000)))
-  expect read_night(helpers.ridge_json()).log.showers.size < 40 * 60
+  expect read_night(ridge).log.showers.size < 40 * 60
 
-  delayed = with_delay(with_delay(helpers.ridge_json(), "C", "3000"), "E", "-40000")
+  delayed = with_delays(ridge, [0, 0, 3000, 0, -40_000])
   expect_same_findings(read_night(delayed), on_time)
 }
 
@@ -109,13 +109,12 @@ fn hits_near_edges(edit rng: random.Rng) -> List<Time> {
 
 test "any delays give the night that was on time, and a save has the files' own lines" (seed: u32) {
   var rng = random.new(seed)
-  var settings =
-    station_json.replace(`"window_ns"`, `"silence_ms": 500, "interval_seconds": 1, "window_ns"`)
-  var on_time = Night.new(station.parse(settings)), files = List<List<Int>>()
+  var station = Station { ..peak, silence_ms: 500, interval_seconds: 1 }
+  var on_time = Night.new(station), files = List<List<Int>>()
   names = ["A", "B", "C", "D"]
   for id, name in names {
     delay = [-1_000_000, -1, 0, 1, 1_000_000, rng.below(2_000_001) - 1_000_000][rng.below(6)]
-    settings = with_delay(settings, name, "{delay}")
+    station.detectors[id].delay_ns = delay
     own = hits_near_edges(edit rng)
     on_time.add_hits(id, own)
     files.push(own.map(time => time + delay))
@@ -135,7 +134,7 @@ test "any delays give the night that was on time, and a save has the files' own 
   on_time.update()
 
   // Each file is written at its own pace.
-  var night = Night.new(station.parse(settings)), feeds = Feeds.new("peak", night.station)
+  var night = Night.new(station), feeds = Feeds.new("peak", night.station)
   var unwritten = copy files
   while unwritten.any(stamps => not stamps.is_empty()) {
     id = rng.below(4)
@@ -156,7 +155,7 @@ test "any delays give the night that was on time, and a save has the files' own 
 
 test "a file that's emptied stops being a problem" {
   Fs.write_file("peak/hits/A.txt", "1\noops\n2\n")
-  var night = Night.new(station.parse(station_json)), feeds = Feeds.new("peak", night.station)
+  var night = Night.new(peak), feeds = Feeds.new("peak", night.station)
   feeds.poll(edit night)
   expect feeds.problems().has("hits/A.txt: 1 bad line skipped, the last at line 2")
 
@@ -174,7 +173,7 @@ test "however a file is edited, the message is about the bad lines that it has n
   (name, good) = if is_barometer { ("pressure.txt", "1 650\n") } else { ("hits/A.txt", "1\n") }
   path: Path = if is_barometer { "peak/pressure.txt" } else { "peak/hits/A.txt" }
   Fs.write_file("peak/{name}", "")
-  var night = Night.new(station.parse(station_json)), feeds = Feeds.new("peak", night.station)
+  var night = Night.new(peak), feeds = Feeds.new("peak", night.station)
   for change in edits.first_items(12) {
     match change {
       :add_good => io.open_to_write(path).add(good)

@@ -1,4 +1,4 @@
-import ./helpers { Minute, after_calm, night_of }
+import ./helpers { Minute, after_calm, dusk, is_near, night_of, shown, station_of }
 
 const dead = Minute { background: [0.0; 4], showers_per_second: 0.0 }
 
@@ -36,7 +36,7 @@ test "zooming out keeps what's unusual in sight" {
 }
 
 test "the graph scrolls to keep the cursor in sight" {
-  app = App { ..eventful_app(), cursor: helpers.dusk }
+  app = App { ..eventful_app(), cursor: dusk }
   shown = each(0..app.night.tallies.size)
   bars = bars_around(app, shown, 5)
   expect bars.size == 5
@@ -55,10 +55,10 @@ test "a wide bar's rate is over the live time of all its intervals" {
   app.zoom = 4
 
   // Two of these four minutes were dead.
-  bar = bar_at(app, helpers.dusk + 12 * times.minute, 0)
+  bar = bar_at(app, dusk + 12 * times.minute, 0)
   live = app.night.tallies[12..14]
   expected = F64(live.sum(it => it.showers)) / 2.0
-  expect helpers.is_near(bar.rate?.measured else 0.0, expected, 0.01)
+  expect is_near(bar.rate?.measured else 0.0, expected, 0.01)
 }
 
 test "the hit rate graph has the same marks, and is blank where there's no figure" {
@@ -78,23 +78,22 @@ test "its figure is the median of the detectors that aren't removed or at fault"
   drifted.background[0] = 410.0
   var last = drifted
   last.background[1] = 500.0
-  var night = night_of(calm + List.filled(9, drifted) + [last], 1, helpers.seven_detectors())
+  var night = night_of(calm + List.filled(9, drifted) + [last], 1, station_of(7, 1000))
   night.toggle(2)
   night.update()
   verdict = night.verdicts[29]
   expect verdict.faults() == [(0, :drifting), (1, :noisy)]
 
   ratios = verdict.checkups[3..].filter_map(checkup => checkup.ratio).sorted_by(ratio => ratio)
-  bar = bar_at(App { ..App.new(night), graphs_hits: true }, helpers.dusk + 29 * times.minute, 0)
-  expect helpers.is_near(bar.percent else 0.0, 50.0 * (ratios[1] + ratios[2]), 1e-9)
+  bar = bar_at(App { ..App.new(night), graphs_hits: true }, dusk + 29 * times.minute, 0)
+  expect is_near(bar.percent else 0.0, 50.0 * (ratios[1] + ratios[2]), 1e-9)
 }
 
 test "a wide bar's figure is the mean of those of its intervals that have one" {
   var app = App { ..eventful_app(), graphs_hits: true }
-  [raised, usual] = [12, 13].filter_map(
-    at => bar_at(app, helpers.dusk + at * times.minute, 0).percent
-  ) else panic("both have one")
+  [raised, usual] = [12, 13].filter_map(at => bar_at(app, dusk + at * times.minute, 0).percent)
+    else panic("both have one")
   app.zoom = 4
-  wide = bar_at(app, helpers.dusk + 12 * times.minute, 0)
-  expect raised > 150.0 and helpers.is_near(wide.percent else 0.0, (raised + usual) / 2.0, 1e-9)
+  wide = bar_at(app, dusk + 12 * times.minute, 0)
+  expect raised > 150.0 and is_near(wide.percent else 0.0, (raised + usual) / 2.0, 1e-9)
 }

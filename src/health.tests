@@ -1,10 +1,8 @@
 import random
-import ./helpers { is_near, station_json }
+import ./helpers { is_near, peak }
 import ./tally { DetectorTally }
 import ./times { minute }
 import ./pressure
-
-const peak = station.parse(station_json)
 
 // A minute in which the detectors had these hits. One with none was silent.
 fn minute_with(counts: [Int], hpa: F64? = 650.0) -> Tally {

@@ -1,12 +1,37 @@
 // What the tests of several modules share.
-import json
 import random
 import ./night { Night }
 import ./pressure { Reading }
-import ./station
+import ./station { Detector, MinDetectors, PressureCorrection, Station, WindowNs }
 import ./times { Time }
 import ./words
 
+// A station with up to seven detectors, from A on. The first four are at the corners of a square.
+pub fn station_of(
+  count: Size,
+  window_ns: WindowNs = 2000,
+  min_detectors: MinDetectors = 3,
+) -> Station {
+  detectors = List.filled_by(count, id => Detector {
+    name: ["A", "B", "C", "D", "E", "F", "G"][id],
+    east: if id < 4 { F64(id % 2 * 40) } else { 80.0 },
+    north: if id < 4 { F64(id / 2 * 40) } else { 0.0 },
+  })
+
+  pressure = PressureCorrection {
+    reference_hpa: 650.0,
+    shower_percent_per_hpa: -0.7,
+    hit_percent_per_hpa: -0.2,
+  }
+
+  Station { name: "Test Peak", detectors, window_ns, min_detectors, pressure }
+}
+
+// The small station that most tests use, and the owner's.
+pub const peak = station_of(4, 1000)
+pub const ridge = station_of(7)
+
+// The peak's settings as they're written, for the tests of reading them.
 pub const station_json = `
   {
     "name": "Test Peak",
@@ -21,9 +46,11 @@ pub const station_json = `
   }
   `
 
-// These settings, with a delay for one detector.
-pub fn with_delay(settings: Str, name: Str, delay_ns: Str) -> Text {
-  settings.replace("\"name\": \"{name}\"", "\"name\": \"{name}\", \"delay_ns\": {delay_ns}")
+// The same station, with these delays for its first detectors.
+pub fn with_delays(station: Station, delays_ns: [Int]) -> Station {
+  var delayed = station
+  for id, delay_ns in delays_ns { delayed.detectors[id].delay_ns = delay_ns }
+  delayed
 }
 
 // The text of a hit file that has these times.
@@ -42,13 +69,6 @@ pub fn random_times(edit rng: random.Rng, rate: F64, from: Time, to: Time) -> Li
     at += 1 + (gap.to_int() else panic("the gap is less than the period"))
     drawn.push(at)
   }
-}
-
-// The test station with three more detectors, which never stop and see a usual share of showers.
-pub fn seven_detectors() -> Text {
-  more = ["E", "F", "G"].map(name => `, {"name": "` + name + `", "east": 80, "north": 0}`)
-  last = `"east": 40, "north": 40}`
-  station_json.replace(last, last + more.join(""))
 }
 
 // What the test station's four detectors go through in one minute.
@@ -73,14 +93,14 @@ fn Minute.of_others(self) -> Minute {
 // 2027-01-07 at 03:00 UTC.
 pub const dusk = 1_799_290_800 * times.second
 
-// The test station's night. A few more seconds follow, so that every minute is judged.
+// A few more seconds follow, so that every minute is judged.
 pub fn night_of(
   minutes: [Minute],
   seed: Int = 1,
-  settings: Str = station_json,
+  station: Station = peak,
   begin: Int = dusk,
 ) -> Night {
-  var rng = random.new(seed), night = Night.new(station.parse(settings))
+  var rng = random.new(seed), night = Night.new(station)
   for at, minute in minutes {
     from = begin + at * times.minute
     to = from + times.minute + if at == minutes.size - 1 { 5 * times.second } else { 0 }
@@ -108,14 +128,10 @@ pub fn night_of(
 // Twelve usual minutes, and then these.
 pub fn after_calm(minutes: [Minute]) -> List<Minute> { List.filled(12, Minute {}) + minutes }
 
-// The owner's station has seven detectors, and its nights start at 00:00.
-pub fn ridge_json() -> Text {
-  seven_detectors().replace(`"window_ns": 1000`, `"window_ns": 2000`)
-}
-
+// The owner's nights start at 00:00.
 pub const midnight = dusk - 180 * times.minute
 
-pub fn ridge_night(minutes: [Minute]) -> Night { night_of(minutes, 1, ridge_json(), midnight) }
+pub fn ridge_night(minutes: [Minute]) -> Night { night_of(minutes, 1, ridge, midnight) }
 
 // Its usual minute has 20 hits a second in each detector, and about 55 showers.
 pub const at_ridge = Minute {
@@ -137,18 +153,6 @@ pub fn ridge_night_with(unusual: Minute, from: Size, to: Size, length: Size) -> 
 // The same, with the showers multiplied too.
 pub fn ridge_sky(scale: F64) -> Minute {
   Minute { ..ridge_times(scale), showers_per_second: scale * at_ridge.showers_per_second }
-}
-
-// The ridge's settings, with more of them.
-pub fn ridge_json_with(settings: Str) -> Text {
-  ridge_json().replace(`"window_ns"`, "{settings}, \"window_ns\"")
-}
-
-// The owner's station with just its first `count` detectors, of which `needed` make a shower.
-pub fn ridge_of(count: Size, needed: Int = 3) -> Text {
-  var ridge = station.parse(ridge_json_with("\"min_detectors\": {needed}"))
-  ridge.detectors.truncate(count)
-  json.encode(ridge)
 }
 
 // A minute with this many hits a second in each detector, which is in half of the showers.

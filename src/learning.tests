@@ -2,12 +2,12 @@
 import random
 import ./health { Health }
 import ./helpers {
-  Minute, at_rate, is_unusual, midnight, night_of, ridge_night, ridge_of, shown, spell,
+  Minute, at_rate, is_unusual, midnight, night_of, ridge_night, shown, spell, station_of,
 }
 import ./sky { Sky }
 
 fn reports(minutes: [Minute], detectors: Size) -> List<Text> {
-  shown(night_of(minutes, 1, ridge_of(detectors, 2), midnight))
+  shown(night_of(minutes, 1, station_of(detectors, min_detectors: 2), midnight))
 }
 
 const usual = at_rate(100.0)
@@ -68,8 +68,7 @@ test "a fault is named from its detector's eleventh interval, and only a burst i
     }
   }
 
-  settings = ridge_of(6, 2).replace(`"window_ns":2000`, `"window_ns":20000`)
-  for at, verdict in night_of(minutes, seed, settings).verdicts[..32] {
+  for at, verdict in night_of(minutes, seed, station_of(6, 20_000, 2)).verdicts[..32] {
     if burst_from <= at < burst_to {
       expect verdict.shown_sky() is :changed(:rose, _)
     } else {

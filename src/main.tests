@@ -5,7 +5,7 @@ import system { FakeDisk, FakeEnv, FakeLog, FakeStdin, FakeStdout }
 import tasks
 import unix { FakeStderr, FakeTerminal }
 import extra/tui
-import ./helpers { hit_file, station_json, with_delay }
+import ./helpers { hit_file, station_json }
 import ./times
 
 fn disk_with_station() -> FakeDisk {
@@ -74,16 +74,20 @@ test "it refuses spans and percentages that are out of bounds, and names the set
   expect main() == 2 and Log.lines.any(line => line.contains(name))
 }
 
+fn with_delay_for_c(delay_ns: Str) -> Text {
+  station_json.replace(`"name": "C"`, "\"name\": \"C\", \"delay_ns\": {delay_ns}")
+}
+
 test "it refuses a delay that isn't a whole number within bounds, and names the setting" {
   delay = each("1000001", "-1000001", "2.5", `"3000"`, "null", "true", "[3000]", "1e30")
-  Fs.write_file("peak/station.json", with_delay(station_json, "C", delay))
+  Fs.write_file("peak/station.json", with_delay_for_c(delay))
   Stdin.after(1s, "q")
   expect main() == 2 and Log.lines.any(line => line.contains("delay_ns"))
 }
 
 test "it starts with a delay of a millisecond either way" {
   run_as_written()  // If the q were lost, the program would rightly keep running.
-  Fs.write_file("peak/station.json", with_delay(station_json, "C", each("1000000", "-1000000")))
+  Fs.write_file("peak/station.json", with_delay_for_c(each("1000000", "-1000000")))
   Stdin.after(1s, "q")
   expect main() == 0 and Stdout.out.contains("Test Peak")
 }

@@ -1,6 +1,6 @@
 import random
 import ./health { Health }
-import ./helpers { station_json }
+import ./helpers { peak, station_of }
 import ./times { second }
 
 // The window and the silence are in tenths of a second.
@@ -8,9 +8,8 @@ data Setup { window: Int = 1, silence: Int = 4, needed: Int = 2 }
 
 // Its intervals are a second long, so that a few hits make a night.
 fn tiny_night(setup: Setup = Setup {}) -> Night {
-  settings = "\"window_ns\": {setup.window * second / 10}, \"min_detectors\": {setup.needed}, "
-    + "\"silence_ms\": {100 * setup.silence}, \"interval_seconds\": 1"
-  Night.new(station.parse(station_json.replace(`"window_ns": 1000`, settings)))
+  station = station_of(4, setup.window * second / 10, setup.needed)
+  Night.new(Station { ..station, silence_ms: 100 * setup.silence, interval_seconds: 1 })
 }
 
 fn tenths(counts: [Int]) -> List<Time> { counts.map(count => Time(count * (second / 10))) }
@@ -302,7 +301,7 @@ fn random_spells(edit rng: random.Rng) -> List<(Int, List<Int>)> {
 test "whatever the breaks, and in any order, the present is where a plain model has it" (
   seed: u32,
 ) {
-  var rng = random.new(seed), night = Night.new(station.parse(station_json)), unread = copy night
+  var rng = random.new(seed), night = Night.new(peak), unread = copy night
   var fired = List.filled(4, Set<Int>())
   for (id, seconds) in random_spells(edit rng) {
     fired[id].extend(seconds)
@@ -332,7 +331,7 @@ test "whatever the breaks, and in any order, the present is where a plain model 
 }
 
 test "a detector that returns after a long break is ahead from just over a silence beyond" {
-  var night = Night.new(station.parse(station_json))
+  var night = Night.new(peak)
   for id in 0..2 {
     night.add_hits(id, List.filled_by(4001, n => Time(n * second)))
   }

@@ -1,8 +1,6 @@
-import ./helpers { station_json }
+import ./helpers { peak }
 import ./night { Night }
 import ./times { Time, minute, second }
-
-const peak = station.parse(station_json)
 
 // A minute in which all four detectors saw this many showers, and nothing else.
 fn sample_of(count: Size, hpa: F64 = 650.0) -> Sample {

@@ -2,7 +2,7 @@ import random
 import sim
 import system { FakeDisk }
 import tasks
-import ./helpers { station_json }
+import ./helpers { Minute, dusk, night_of, peak, station_of }
 import ./station
 import ./times { minute, second }
 
@@ -12,7 +12,7 @@ const second_minute = Period { from: minute, to: 2 * minute }
 
 // One shower crosses each end of the second minute. D has been removed.
 fn small_night() -> Night {
-  var night = Night.new(station.parse(station_json))
+  var night = Night.new(peak)
   for id in 0..4 {
     night.add_hits(id, [second, 2 * second, 200 * second, 201 * second])
   }
@@ -30,7 +30,7 @@ test "a saved period has its report and every raw hit, even a removed detector's
   expect save("peak", small_night(), second_minute) == "saved/1970-01-01_000100-000200.csv"
   text = io.read_text("peak/saved/1970-01-01_000100-000200.csv")
   lines = text.lines()
-  expect station.parse(lines[0].trim_prefix("# Station: ")) == station.parse(station_json)
+  expect station.parse(lines[0].trim_prefix("# Station: ")) == peak
   expect lines[1..] == [
     "# Period: 1970-01-01 00:01:00 to 1970-01-01 00:02:00 UTC",
     "# Removed: D",
@@ -48,8 +48,8 @@ test "a saved period has its report and every raw hit, even a removed detector's
 }
 
 test "a long period loses no hit and repeats none" {
-  night = helpers.night_of(List.filled(4, helpers.Minute {}))
-  period = Period { from: helpers.dusk, to: helpers.dusk + 5 * minute }
+  night = night_of(List.filled(4, Minute {}))
+  period = Period { from: dusk, to: dusk + 5 * minute }
   text = io.read_text("peak/saved/{save("peak", night, period).trim_prefix("saved/")}")
   for id, detector in night.station.detectors {
     rows = text.lines().filter(line => line.contains(",{detector.name},"))
@@ -89,7 +89,7 @@ test "a shower is saved to the last nanosecond of its window" {
 }
 
 test "a period in which only a removed detector had hits still has them" {
-  var night = Night.new(station.parse(station_json))
+  var night = Night.new(peak)
   night.add_hits(3, [minute - 1, minute, 2 * minute - 1, 2 * minute])
   night.toggle(3)
   night.update()
@@ -99,7 +99,7 @@ test "a period in which only a removed detector had hits still has them" {
 test "a save has all of a detector's hits, or else names it, however far its file has got" (
   seed: u32,
 ) {
-  var rng = random.new(seed), night = Night.new(station.parse(station_json))
+  var rng = random.new(seed), night = Night.new(peak)
   whole = List.filled_by(180, n => Time(n * second))
   reached = List.filled_by(4, id => if id < 2 { 179 } else { 110 + rng.below(20) })
   for id, last in reached { night.add_hits(id, whole[..last + 1]) }
@@ -123,8 +123,7 @@ test "a save has all of a detector's hits, or else names it, however far its fil
 test "an interval is saved with a warning just when over 1% of its windows have a hit" (seed: u32) {
   var rng = random.new(seed)
   window_ns = [2000, 100_000, 125_000, 250_000, 1_000_000][rng.below(5)]
-  settings = station_json.replace(`"window_ns": 1000`, "\"window_ns\": {window_ns}")
-  var night = Night.new(station.parse(settings)), totals = [0, 0]
+  var night = Night.new(station_of(4, window_ns)), totals = [0, 0]
   for id in 0..4 {
     is_removed = id >= 2 and rng.chance(0.3)
     if is_removed { night.toggle(id) }

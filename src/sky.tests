@@ -2,8 +2,8 @@
 import random
 import ./health { Health }
 import ./helpers {
-  Minute, after_calm, at_rate, at_ridge, is_unusual, midnight, night_of, ridge_night_with, ridge_of,
-  ridge_times, seven_detectors, shown, shut, spell, station_json,
+  Minute, after_calm, at_rate, at_ridge, is_near, is_unusual, midnight, night_of, peak,
+  ridge_night_with, ridge_times, shown, shut, spell, station_of,
 }
 import ./night { Night }
 import ./times { second }
@@ -44,19 +44,19 @@ test "half of the detectors aren't enough" {
 test "three detectors of seven aren't most of them, but four are" {
   three = Minute { background: [30.0, 30.0, 30.0, 10.0] }
   four = Minute { background: [30.0; 4] }
-  night = night_of(after_calm([three, Minute {}, four]), 1, seven_detectors())
+  night = night_of(after_calm([three, Minute {}, four]), 1, station_of(7, 1000))
   expect night.verdicts[12..15].map(verdict => verdict.shown_sky())
     == [:steady, :steady, :unclear(:rose, :faults)]
 }
 
 test "exactly half of the detectors aren't most of them, even if they could make a shower" {
   minutes = after_calm([Minute { background: [30.0, 30.0, 10.0, 10.0] }])
-  expect night_of(minutes, 1, pairs_within(1000)).verdicts[12].sky is :steady
+  expect night_of(minutes, 1, station_of(4, 1000, 2)).verdicts[12].sky is :steady
 }
 
 test "three detectors are most of seven once two have been removed" {
   three = Minute { background: [30.0, 30.0, 30.0, 10.0] }
-  var night = night_of(after_calm([three]), 1, seven_detectors())
+  var night = night_of(after_calm([three]), 1, station_of(7, 1000))
   for id in [5, 6] { night.toggle(id) }
   night.update()
   expect night.verdicts[12].sky == :unclear(:rose, :faults)
@@ -85,7 +85,7 @@ test "a burst of showers is a change in the sky, and its end isn't another" {
 
 test "a burst is seen as a detector fails" {
   minute = Minute { ..burst, background: [60.0, 60.0, 60.0, 600.0] }
-  verdict = night_of(List.filled(10, busy) + [minute], 1, pairs_within(1000)).verdicts[10]
+  verdict = night_of(List.filled(10, busy) + [minute], 1, station_of(4, 1000, 2)).verdicts[10]
   expect verdict.sky == :changed(:rose, :showers) and verdict.checkups[3].health is :noisy
 }
 
@@ -104,15 +104,11 @@ test "more showers under thinner air aren't a change in the sky" {
   expect night.verdicts[40].sky is :steady
 }
 
-fn pairs_within(window_ns: Int) -> Text {
-  station_json.replace(`"window_ns": 1000`, "\"window_ns\": {window_ns}, \"min_detectors\": 2")
-}
-
 // With pairs and a wide window, noise makes showers of the others' hits and splits the real ones.
 test "noise that swamps the showers is never a change in the sky, however long it lasts" {
   noisy = Minute { background: [10.0, 10.0, 10.0, 300.0] }
   minutes = after_calm(List.filled(16, noisy) + List.filled(4, Minute {}))
-  night = night_of(minutes, 1, pairs_within(2_000_000))
+  night = night_of(minutes, 1, station_of(4, 2_000_000, 2))
   expect night.tallies[12].showers > 5 * night.tallies[11].showers
   expect night.verdicts.all(verdict => verdict.shown_sky() is not :changed(_, _))
 }
@@ -134,7 +130,7 @@ test "however one detector rises, the sky doesn't change" (
     minutes.push(minute)
   }
 
-  night = night_of(minutes, seed, if is_in_pairs { pairs_within(1_000_000) } else { station_json })
+  night = night_of(minutes, seed, if is_in_pairs { station_of(4, 1_000_000, 2) } else { peak })
   expect night.verdicts.all(verdict => verdict.shown_sky() is not :changed(_, _))
 }
 
@@ -167,7 +163,7 @@ test "showers that were missed while detectors were off aren't a fall" {
 test "showers that detectors add by starting late aren't a rise" {
   early = Minute { ..dense, efficiency: [0.5; 4], seconds_off: each([0, 0, 0, 60], [0, 0, 60, 60]) }
   late = Minute { ..early, seconds_off: [0; 4] }
-  night = night_of(List.filled(10, early) + List.filled(8, late), 1, pairs_within(1000))
+  night = night_of(List.filled(10, early) + List.filled(8, late), 1, station_of(4, 1000, 2))
   expect night.verdicts[10..18].all(verdict => verdict.shown_sky() is :steady)
 }
 
@@ -197,7 +193,7 @@ test "a detector that rises alone isn't the sky because two others were already 
 
 // In each minute another detector goes noisy or weak, and stays so. Some follow a power cut.
 test "faults that start one at a time never add up to a change in the sky" (seed: u32) {
-  settings = each(station_json, pairs_within(1000))
+  settings = each(peak, station_of(4, 1000, 2))
   var rng = random.new(seed), minute = Minute { background: [30.0; 4] }
   var minutes = List.filled(12, minute), order = [0, 1, 2, 3]
   rng.shuffle(edit order)
@@ -260,7 +256,8 @@ test "however the array pauses, a burst is reported, and nothing else is" (seed:
 test "a burst is seen as a detector joins the array, and its end isn't a fall" {
   early = Minute { ..busy, seconds_off: [0, 0, 0, 60] }
   strong = Minute { ..busy, showers_per_second: 5.0 }
-  night = night_of(List.filled(10, early) + List.filled(7, strong) + [busy], 1, pairs_within(1000))
+  night =
+    night_of(List.filled(10, early) + List.filled(7, strong) + [busy], 1, station_of(4, 1000, 2))
   expect night.verdicts[10..18].map(verdict => verdict.shown_sky())
     == List.filled(7, Sky.changed(:rose, :showers)) + [Sky.steady]
 }
@@ -272,7 +269,7 @@ test "whenever detectors join the array, a burst is reported, and nothing else i
     for at in 0..rng.below(9) { minutes[at].seconds_off[id] = 60 }
   }
 
-  night = night_of(minutes, seed, seven_detectors())
+  night = night_of(minutes, seed, station_of(7, 1000))
   expect night.verdicts[7].sky == :changed(:rose, :showers)
   expect night.verdicts.count(verdict => verdict.shown_sky() is :changed(_, _) | :unclear(_, _))
     == 1
@@ -356,7 +353,7 @@ test "whatever is reported, and for however long, it doesn't become the usual" (
     for id, checkup in night.verdicts[at].checkups {
       rate = night.tallies[at].detectors[id].per_second() else panic("it never stops")
       usual_rate = unreported_rate(night, id, at) else panic("the night starts calm")
-      expect helpers.is_near(checkup.ratio else 0.0, rate / usual_rate, 1e-9)
+      expect is_near(checkup.ratio else 0.0, rate / usual_rate, 1e-9)
       if minutes[at] == usual {
         expect checkup.health is :ok and night.verdicts[at].sky is :steady
       }
@@ -393,7 +390,7 @@ test "a rise that four detectors see a little unequally is the sky, and no fault
     (600.0, [1.24, 1.28, 1.32, 1.7], "SKY CHANGE: most detectors rose together; D noisy"),
   )
   minutes = spell(at_rate(rate), at_rate(rate).times(scales), 40, 60, 66)
-  expect shown(night_of(minutes, 1, ridge_of(4), midnight))[40..66]
+  expect shown(night_of(minutes, 1, station_of(4), midnight))[40..66]
     == List.filled(20, Text(report)) + List.filled(6, Text("Sky steady"))
 }
 
@@ -406,7 +403,7 @@ test "a busy station's next night is steady under other air, apart from a burst"
   minutes = List.filled(120, at_rate(600.0).under(first))
     + List.filled(22 * 60, shut)
     + spell(usual, raised, 10, 25, 180)
-  night = night_of(minutes, 1, ridge_of(7, 2), midnight)
+  night = night_of(minutes, 1, station_of(7, min_detectors: 2), midnight)
   burst_at = night.position_of(midnight + (24 * 60 + 10) * times.minute)
   for at, report in shown(night) {
     if boost > 1.0 and burst_at <= at < burst_at + 15 {

@@ -1,8 +1,8 @@
 import random
 import ./health { Health }
 import ./helpers {
-  Minute, at_rate, at_ridge, is_near, midnight, night_of, ridge_json_with, ridge_night,
-  ridge_night_with, ridge_of, ridge_sky, shown, spell, station_json,
+  Minute, at_rate, at_ridge, is_near, midnight, night_of, peak, ridge, ridge_night,
+  ridge_night_with, ridge_sky, ridge_times, shown, spell, station_of,
 }
 import ./night { Night }
 import ./pressure { Reading }
@@ -17,12 +17,16 @@ data Exact { hits: [Int; 5] = [400; 5], showers: Int = 20, has_pressure: Bool = 
 fn all_at(hits: Int) -> Exact { Exact { hits: [hits; 5] } }
 
 // Five detectors, with intervals of a second. Alone, one shows a move of about 27% in the hits.
-fn exact_night(seconds: [Exact], settings: Str) -> Night {
-  last = `"east": 40, "north": 40}`
-  source = station_json
-    .replace(last, last + `, {"name": "E", "east": 80, "north": 0}`)
-    .replace(`"window_ns"`, settings + `, "silence_ms": 20, "interval_seconds": 1, "window_ns"`)
-  var night = Night.new(station.parse(source))
+fn exact_night(seconds: [Exact], spans: [SpanLength] = [10], slow_percent: F64 = 1.0) -> Night {
+  station = Station {
+    ..station_of(5, 1000),
+    silence_ms: 20,
+    interval_seconds: 1,
+    spans,
+    slow_percent,
+  }
+
+  var night = Night.new(station)
   for at, exact in seconds + [Exact {}] {
     for id, rate in exact.hits {
       if rate == 0 { continue }
@@ -46,14 +50,14 @@ fn evenly(at: Int, count: Int, offset: Int) -> List<Time> {
 fn usual(count: Size) -> List<Exact> { List.filled(count, Exact {}) }
 
 // The last interval's only span.
-fn last_span(seconds: [Exact], settings: Str = `"spans": [10]`) -> Span {
-  exact_night(seconds, settings).verdicts[seconds.size - 1].spans[0]
+fn last_span(seconds: [Exact], length: SpanLength = 10, slow_percent: F64 = 1.0) -> Span {
+  exact_night(seconds, [length], slow_percent).verdicts[seconds.size - 1].spans[0]
 }
 
 fn Span.healths(self) -> List<Health> { @checkups.map(checkup => checkup.health) }
 
 test "a span finds a change that no interval does, and its size" {
-  night = exact_night(usual(20) + List.filled(10, all_at(337)), `"spans": [10]`)
+  night = exact_night(usual(20) + List.filled(10, all_at(337)))
   expect night.verdicts[10..30].all(verdict => verdict.sky is :steady)
   span = night.verdicts[29].spans[0]
   expect (span.from, span.to, span.sky) == (20 * second, 30 * second, :changed(:fell, :hits))
@@ -62,26 +66,26 @@ test "a span finds a change that no interval does, and its size" {
 
 test "a rate has to be slow_percent from usual" {
   (changed, percent, expected) = each(
-    (all_at(337), "14.9", Sky.changed(:fell, :hits)),
-    (all_at(337), "15.1", Sky.steady),
-    (Exact { hits: [570; 5], showers: 130 }, "29.9", Sky.changed(:rose, :showers)),
-    (Exact { hits: [570; 5], showers: 130 }, "30.1", Sky.steady),
+    (all_at(337), 14.9, Sky.changed(:fell, :hits)),
+    (all_at(337), 15.1, Sky.steady),
+    (Exact { hits: [570; 5], showers: 130 }, 29.9, Sky.changed(:rose, :showers)),
+    (Exact { hits: [570; 5], showers: 130 }, 30.1, Sky.steady),
   )
   before = if changed.showers == 20 { Exact {} } else { Exact { hits: [600; 5], showers: 100 } }
   seconds = List.filled(40, before) + List.filled(10, changed)
-  expect last_span(seconds, "\"spans\": [10], \"slow_percent\": {percent}").sky == expected
+  expect last_span(seconds, 10, percent).sky == expected
 }
 
 test "a span needs as many earlier intervals as it's long, and at least ten" {
   (length, first) = each((2, 11), (10, 19), (25, 49))
-  night = exact_night(usual(50), "\"spans\": [{length}]")
+  night = exact_night(usual(50), [length])
   expect night.verdicts.find_where(verdict => verdict.spans.any(it => it.sky is :steady)) == first
 }
 
 test "the longest span just fits in the history" {
   set_time_limit(120s)
   seconds = List.filled(380, Exact { hits: [60; 5], showers: 2 })
-  night = exact_night(seconds, `"spans": [180]`)
+  night = exact_night(seconds, [180])
   expect night.verdicts[358..380].map(verdict => verdict.spans[0].sky)
     == [Sky.learning] + List.filled(21, Sky.steady)
 }
@@ -90,9 +94,7 @@ test "there's no verdict with less than half of the span left" {
   unpooled = each(all_at(0), all_at(800), Exact { hits: [400, 400, 0, 0, 0] })
   (length, left, is_judged) = each((10, 5, true), (10, 4, false), (9, 5, true), (9, 4, false))
   seconds = usual(30) + List.filled(length - left, unpooled) + usual(left)
-  span = exact_night(seconds, "\"spans\": [{length}]").verdicts
-    .last_where(it => it.sky is :steady)?.spans
-    .first()
+  span = exact_night(seconds, [length]).verdicts.last_where(it => it.sky is :steady)?.spans.first()
   expect span?.sky == if is_judged { Sky.steady } else { :too_few_detectors }
 }
 
@@ -142,7 +144,7 @@ test "however detectors stop and return, no span is unusual" (seed: u32) {
     }
   }
 
-  night = night_of(minutes, seed, ridge_json_with(`"spans": [4, 10]`))
+  night = night_of(minutes, seed, Station { ..ridge, spans: [4, 10] })
   expect night.verdicts[..26].all(verdict => verdict.spans.all(span => is_quiet(span)))
   expect night.verdicts.any(verdict => verdict.spans.any(span => span.sky is :steady))
 }
@@ -155,7 +157,7 @@ fn is_quiet(span: Span) -> Bool {
 test "a change in the showers is found though each detector misses an interval of the span" {
   var seconds = usual(60) + List.filled(50, Exact { hits: [390; 5], showers: 30 })
   for id in 0..5 { seconds[70 + 5 * id].hits[id] = 0 }
-  span = last_span(seconds, `"spans": [50]`)
+  span = last_span(seconds, 50)
   expect span.sky == :changed(:rose, :showers) and is_near(span.ratio else 0.0, 1.5, 0.01)
 }
 
@@ -183,13 +185,13 @@ test "the weather, a dead detector and a stop of the whole array are no change a
   night = ridge_night(List.filled_by(300, at => {
     fall = 15.0 * F64(at) / 300.0
     var now = Minute {
-      ..helpers.ridge_times((0.002 * fall).exp()),
+      ..ridge_times((0.002 * fall).exp()),
       showers_per_second: at_ridge.showers_per_second * (0.007 * fall).exp(),
       hpa: 650.0 - fall,
     }
 
     if 120 <= at < 180 { now.seconds_off[2] = 60 }
-    if 210 <= at < 220 { now = Minute { ..helpers.ridge_sky(0.0), hpa: now.hpa } }
+    if 210 <= at < 220 { now = Minute { ..ridge_sky(0.0), hpa: now.hpa } }
     now
   }))
 
@@ -241,29 +243,32 @@ test "an interval's own verdict stands, and then come a change and the shortest 
 }
 
 test "the shortest span is shown, in whatever order the settings have them" {
-  night = exact_night(usual(40) + List.filled(15, all_at(337)), `"spans": [15, 5, 10]`)
+  night = exact_night(usual(40) + List.filled(15, all_at(337)), [15, 5, 10])
   expect reports(night)[54] == "SKY CHANGE: most detectors fell 15.0% over 5 s"
 }
 
 test "showers where there were none have no size" {
   seconds = List.filled(40, Exact { showers: 0 }) + List.filled(10, Exact { showers: 2 })
-  expect reports(exact_night(seconds, `"spans": [10]`))[49] == "SKY CHANGE: showers rose over 10 s"
+  expect reports(exact_night(seconds))[49] == "SKY CHANGE: showers rose over 10 s"
 }
 
 test "a period that begins with an interval's own verdict is saved from that interval" {
   seconds = usual(30) + [all_at(200)] + List.filled(9, all_at(337))
-  night = exact_night(seconds, `"spans": [10]`)
+  night = exact_night(seconds)
   expect night.verdicts[30].sky is :changed(_, _) and night.verdicts[39].shown_span() is not none
   expect periods.around(night, 30).from == 30 * second
 }
 
 test "a fall of 8% isn't seen with no spans, a high slow_percent or no pressure" {
   set_time_limit(120s)
-  (settings, hpa) =
-    each((`"spans": []`, 650.0), (`"slow_percent": 25`, 650.0), (`"spans": [10, 60]`, none))
+  (station, hpa) = each<(Station, F64?)>(
+    (Station { ..ridge, spans: [] }, 650.0),
+    (Station { ..ridge, slow_percent: 25.0 }, 650.0),
+    (ridge, none),
+  )
   minutes =
     List.filled_by(270, at => Minute { ..ridge_sky(if 120 <= at < 180 { 0.92 } else { 1.0 }), hpa })
-  night = night_of(minutes, 1, ridge_json_with(settings), midnight)
+  night = night_of(minutes, 1, station, midnight)
   expect reports(night)[10..270].all(report => report == "Sky steady")
 }
 
@@ -272,7 +277,7 @@ test "a span that's reported teaches nothing from then on, so a change outlasts 
     (all_at(337), "SKY CHANGE: most detectors fell 15.0% over 10 s"),
     (Exact { hits: [380; 5], showers: 40 }, "SKY CHANGE: showers rose 100.0% over 10 s"),
   )
-  night = exact_night(usual(30) + List.filled(80, changed) + usual(20), `"spans": [10]`)
+  night = exact_night(usual(30) + List.filled(80, changed) + usual(20))
   expect reports(night)[39..110].all(it => it == report)
   expect reports(night)[119..130].all(it => it == "Sky steady")
   expect night.verdicts[10..130].all(verdict => verdict.sky is :steady)
@@ -280,9 +285,9 @@ test "a span that's reported teaches nothing from then on, so a change outlasts 
 
 test "a span's report leaves the earlier verdicts as they were" {
   seconds = usual(30) + List.filled(10, all_at(337))
-  whole = exact_night(seconds, `"spans": [10]`)
+  whole = exact_night(seconds)
   count = each(31..36)
-  expect exact_night(seconds[..count], `"spans": [10]`).verdicts[..count] == whole.verdicts[..count]
+  expect exact_night(seconds[..count]).verdicts[..count] == whole.verdicts[..count]
 }
 
 test "a fall of 8% for an hour is reported over 10 minutes, and its end isn't a rise" {
@@ -328,7 +333,7 @@ fn healths_of_c(night: Night) -> List<Health> {
 test "a drift is reported for as long as it lasts, and its end isn't another" {
   rate = each(463, 337)
   drifted = Exact { hits: [400, 400, rate, 400, 400] }
-  night = exact_night(usual(30) + List.filled(80, drifted) + usual(20), `"spans": [10]`)
+  night = exact_night(usual(30) + List.filled(80, drifted) + usual(20))
   expect healths_of_c(night)[39..110].all(health => health is :drifting)
   expect healths_of_c(night)[119..130].all(health => health is :ok)
   expect is_near(night.verdicts[109].checkups[2].ratio else 0.0, F64(rate + 20) / 420.0, 0.002)
@@ -338,7 +343,7 @@ test "a drift is reported for as long as it lasts, and its end isn't another" {
 test "a fault of the interval's own comes before a drift" {
   (rate, health) = each((900, Health.noisy), (200, Health.weak), (0, Health.silent))
   seconds = usual(30) + List.filled(10, c_drifted) + [Exact { hits: [400, 400, rate, 400, 400] }]
-  verdict = copy exact_night(seconds, `"spans": [10]`).verdicts[40]
+  verdict = copy exact_night(seconds).verdicts[40]
   expect verdict.spans[0].finds_drifting(2) and verdict.faults() == [(2, health)]
 }
 
@@ -347,7 +352,7 @@ test "a drift is already a fault from the next interval, until a span of that le
 
   // While the array is all but stopped, the longer span has no verdict, and the shorter one has.
   stopped = List.filled(20, Exact { hits: [400, 400, 0, 0, 0] })
-  night = exact_night(usual(60) + List.filled(30, slight) + stopped + usual(20), `"spans": [2, 30]`)
+  night = exact_night(usual(60) + List.filled(30, slight) + stopped + usual(20), [2, 30])
   expect night.verdicts.all(verdict => verdict.spans.first()?.finds_drifting(2) != true)
   first = healths_of_c(night).find(:drifting) else panic("it's missed")
   cleared =
@@ -363,7 +368,7 @@ test "a drift is already a fault from the next interval, until a span of that le
 
 test "a drift that outlasts the history is learned afresh, and is then no fault" {
   set_time_limit(120s)
-  night = exact_night(usual(30) + List.filled(390, c_drifted), `"spans": [10]`)
+  night = exact_night(usual(30) + List.filled(390, c_drifted))
   learned =
     healths_of_c(night).find_last_where(health => health is :learning) else panic("it isn't")
   expect learned > 360 and healths_of_c(night)[39..learned - 9].all(health => health is :drifting)
@@ -391,10 +396,9 @@ test "however one detector drifts, the sky doesn't change" (seed: u32) {
     minutes.push(now)
   }
 
-  rule = each(`"window_ns": 1000`, `"window_ns": 1000000, "min_detectors": 2`)
-  settings =
-    station_json.replace(`"window_ns": 1000`, rule + `, "spans": [3, 8], "slow_percent": 0`)
-  for verdict in night_of(minutes, seed, settings).verdicts {
+  base = each(peak, station_of(4, 1_000_000, 2))
+  station = Station { ..base, spans: [3, 8], slow_percent: 0.0 }
+  for verdict in night_of(minutes, seed, station).verdicts {
     expect verdict.sky is not :changed(_, _)
       and verdict.spans.all(span => span.sky is not :changed(_, _))
   }
@@ -450,7 +454,7 @@ fn eventful_seconds(edit rng: random.Rng) -> List<Exact> {
   seconds
 }
 
-const short_spans = `"spans": [3, 12]`
+const short_spans: List<SpanLength> = [3, 12]
 
 test "following the files gives the spans that reading them at the end does" (seed: u32) {
   set_time_limit(120s)
@@ -570,7 +574,7 @@ test "a span's shower rate is right as detectors come and go" {
   // The detectors that are compared change at the stop, and again once it has left the span.
   var seconds = usual(30) + List.filled(40, Exact { hits: [380; 5], showers: 40 })
   for at in 45..50 { seconds[at].hits[1] = 0 }
-  night = exact_night(seconds, `"spans": [10]`)
+  night = exact_night(seconds)
   for at in 39..70 {
     // B's last hit is 3 ms before its stop. That time is cut out, and happens to have no shower.
     size = if 44 <= at < 54 { "100.1%" } else { "100.0%" }
@@ -594,7 +598,7 @@ test "the size of a change is the median over the sound detectors" {
 test "a slow fall that four detectors see a little unequally is the sky, and no drift" {
   set_time_limit(120s)
   fallen = at_rate(200.0).times([0.98, 0.975, 0.97, 0.965])
-  all = shown(night_of(spell(at_rate(200.0), fallen, 150, 240, 240), 1, ridge_of(4), midnight))
+  all = shown(night_of(spell(at_rate(200.0), fallen, 150, 240, 240), 1, station_of(4), midnight))
   expect all[165..240].all(report => report.starts_with("SKY CHANGE: most detectors fell"))
   expect all.all(report => not report.contains(";") or report.ends_with("; D drifting"))
   expect all.count(report => report.contains(";")) <= 5

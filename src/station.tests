@@ -1,4 +1,4 @@
-import ./helpers { station_json }
+import ./helpers { peak, station_json, station_of, with_delays }
 
 // Returns why the test station is refused once `from` has been replaced.
 fn refusal(from: Str, to: Str) -> Text {
@@ -12,6 +12,23 @@ test "settings that are left out take their defaults" {
   expect (station.min_detectors, station.silence_ms, station.interval_seconds) == (3, 2000, 60)
   expect station.spans == [10, 60] and station.slow_percent == 1.0
   expect station.detectors.all(detector => detector.delay_ns == 0)
+}
+
+test "every setting is read" {
+  expect parse(station_json) == peak
+
+  more = `"min_detectors": 2, "silence_ms": 500, "interval_seconds": 1, "spans": [15, 5], `
+    + `"slow_percent": 14.9, "window_ns": 2000`
+  source = station_json
+    .replace(`"window_ns": 1000`, more)
+    .replace(`"name": "B"`, `"name": "B", "delay_ns": -3000`)
+  expect parse(source) == Station {
+    ..with_delays(station_of(4, 2000, 2), [0, -3000]),
+    silence_ms: 500,
+    interval_seconds: 1,
+    spans: [15, 5],
+    slow_percent: 14.9,
+  }
 }
 
 test "a station that can't work is refused, with the reason" {

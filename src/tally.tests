@@ -1,4 +1,4 @@
-import ./helpers { is_near, station_json }
+import ./helpers { is_near, peak }
 import ./times { Time, second }
 
 // A hit every half second, from the start up to this second.
@@ -15,7 +15,7 @@ fn first_minute(kept: [DetectorId], hpa: F64? = none) -> Tally {
     Shower { start: Time(at * second), end: at * second + 1000, detectors: [0, 1, 2] }
   })
 
-  Tally.count(station.parse(station_json), detectors, kept, found, hpa, 0)
+  Tally.count(peak, detectors, kept, found, hpa, 0)
 }
 
 test "a rate counts only the time when enough detectors were working" {

@@ -2,11 +2,13 @@
 import io
 import system { FakeDisk }
 import ./feeds { Feeds }
-import ./helpers { Minute, after_calm, at_ridge, midnight, night_of, ridge_night_with, ridge_times }
-import ./helpers { hit_file, with_delay }
+import ./helpers {
+  Minute, after_calm, at_ridge, dusk, hit_file, midnight, night_of, ridge, ridge_night,
+  ridge_night_with, ridge_sky, ridge_times, station_of, with_delays,
+}
 import ./night { Night }
 import ./periods
-import ./station
+import ./station { Station }
 import ./times { Time }
 
 with Fs, Disk, FileInfo, FileControl = FakeDisk.new()
@@ -69,7 +71,7 @@ test "a change in the sky is announced" {
 test "a detector that stops is shown at once" {
   var panel = Panel.new([Minute {}])
   for id in 0..3 {
-    panel.app.night.add_hits(id, List.filled_by(8, n => helpers.dusk + (66 + n) * times.second))
+    panel.app.night.add_hits(id, List.filled_by(8, n => dusk + (66 + n) * times.second))
   }
 
   panel.app.night.update()
@@ -100,9 +102,7 @@ test "a new shower flashes its detectors on the map, for a moment" {
   var panel = Panel.new([Minute {}])
   expect not panel.press("").contains("*")
 
-  for id in [0, 1, 3] {
-    panel.app.night.add_hits(id, [helpers.dusk + 65 * times.second])
-  }
+  for id in [0, 1, 3] { panel.app.night.add_hits(id, [dusk + 65 * times.second]) }
 
   panel.app.night.update()
   panel.app.note_poll([], 0s)
@@ -206,7 +206,7 @@ test "a fall in the showers is announced and marked as a fall" {
 
 // Adds a hit for each of these detectors, just after the first minute's last, and polls.
 fn Panel.fire(edit self, ids: [Int], now: Duration) {
-  for id in ids { @app.night.add_hits(id, [helpers.dusk + 65 * times.second]) }
+  for id in ids { @app.night.add_hits(id, [dusk + 65 * times.second]) }
   @app.night.update()
   @app.note_poll([], now)
 }
@@ -230,7 +230,7 @@ test "a detector whose file is behind flashes when its hit joins the last shower
 test "a save says so if a detector's file hasn't reached the end of the period" {
   var panel = Panel.new([Minute {}])
   for id in 0..3 {
-    panel.app.night.add_hits(id, List.filled_by(60, n => helpers.dusk + (65 + n) * times.second))
+    panel.app.night.add_hits(id, List.filled_by(60, n => dusk + (65 + n) * times.second))
   }
 
   panel.app.night.update()
@@ -241,7 +241,7 @@ test "a save says so if a detector's file hasn't reached the end of the period" 
 
 test "a shower that a late file completes flashes, though a later one has been found" {
   var panel = Panel.new([Minute {}])
-  earlier = helpers.dusk + 64 * times.second
+  earlier = dusk + 64 * times.second
   for id in [0, 1] { panel.app.night.add_hits(id, [earlier]) }
   panel.fire([0, 1, 2], 0s)
   panel.session.advance(1s)
@@ -274,7 +274,7 @@ test "a rise in most detectors that are called noisy is put down to faults" {
 
 // The ridge's night up to 00:35, read from a pressure file with these readings from 00:30 on.
 fn panel_with_readings(unusual: [F64]) -> Panel {
-  var night = helpers.ridge_night(List.filled(35, Minute { ..at_ridge, hpa: none })), lines = ""
+  var night = ridge_night(List.filled(35, Minute { ..at_ridge, hpa: none })), lines = ""
   for at in 0..35 {
     lines.add("{midnight / times.second + 60 * at} {unusual.get(at - 30) else 650.0}\n")
   }
@@ -339,7 +339,7 @@ fn with_glitch(id: Int, time: Time) -> Time {
 }
 
 test "a second of hits from next month doesn't end the night" {
-  source = helpers.ridge_night(List.filled(30, at_ridge))
+  source = ridge_night(List.filled(30, at_ridge))
   var panel = Panel.showing(Night.new(source.station))
   panel.read(source, midnight, at_clock(0, 29, 50), 0s, with_glitch)
   panel.session.advance(15s)
@@ -365,7 +365,7 @@ test "a second of hits from next month doesn't end the night" {
 
 // The whole array stopped at 00:30.
 fn stopped_panel() -> Panel {
-  source = helpers.ridge_night(List.filled(30, at_ridge))
+  source = ridge_night(List.filled(30, at_ridge))
   var panel = Panel.showing(Night.new(source.station))
   panel.read(source, midnight, at_clock(0, 30), 0s, (_, time) => time)
   panel
@@ -374,7 +374,7 @@ fn stopped_panel() -> Panel {
 test "after a stop of over an hour, the present follows once the array has worked for a minute" {
   var panel = stopped_panel()
   before = panel.app.night.extent
-  resumed = night_of([at_ridge, at_ridge], 2, helpers.ridge_json(), at_clock(2, 0))
+  resumed = night_of([at_ridge, at_ridge], 2, ridge, at_clock(2, 0))
   panel.read(resumed, at_clock(2, 0), at_clock(2, 0, 50), 0s, (_, time) => time)
   waiting = panel.press("")
   expect panel.app.night.extent == before and waiting.contains("00:29:59 UTC")
@@ -389,7 +389,7 @@ test "after a stop of over an hour, the present follows once the array has worke
 
 test "after a stop of under an hour, the present follows at once" {
   var panel = stopped_panel()
-  resumed = night_of([at_ridge], 2, helpers.ridge_json(), at_clock(1, 20))
+  resumed = night_of([at_ridge], 2, ridge, at_clock(1, 20))
   panel.read(resumed, at_clock(1, 20), at_clock(1, 20, 2), 0s, (_, time) => time)
   screen = panel.press("")
   expect screen.contains("01:20:01 UTC") and not screen.lower_ascii().contains("ahead")
@@ -406,7 +406,7 @@ test "a detector that returns on time after over an hour isn't ahead, and a wron
 }
 
 test "a slow change is announced, marked and found, and is saved from the start of its span" {
-  var panel = Panel.showing(ridge_night_with(helpers.ridge_sky(0.92), 40, 50, 50))
+  var panel = Panel.showing(ridge_night_with(ridge_sky(0.92), 40, 50, 50))
   screen = panel.press("p")
   expect has_words(screen, "00:47:00 SKY CHANGE: most detectors fell 6.8% over 10 min")
   expect screen.contains("──▼▼▼…")
@@ -424,7 +424,7 @@ test "a drifting detector is named after the other faults, marked, and saved wit
   minutes = List.filled(30, at_ridge)
     + List.filled(10, drifted)
     + [Minute { ..drifted, seconds_off: [0, 0, 0, 60] }]
-  var panel = Panel.showing(helpers.ridge_night(minutes))
+  var panel = Panel.showing(ridge_night(minutes))
   expect has_words(panel.press(""), "00:40:00 Sky steady Fault: D silent, C drifting")
 
   screen = panel.press("pps")
@@ -436,7 +436,7 @@ test "a drifting detector is named after the other faults, marked, and saved wit
 
 test "g shows a fall of 8% as a step in the hit rates, and then the showers again" {
   set_time_limit(120s)
-  var panel = Panel.showing(ridge_night_with(helpers.ridge_sky(0.92), 120, 180, 270))
+  var panel = Panel.showing(ridge_night_with(ridge_sky(0.92), 120, 180, 270))
   showers = panel.press("--")
   screen = panel.press("g")
   expect screen.contains("Hit rate of usual") and screen.contains("100%┤")
@@ -453,16 +453,10 @@ test "the help line has every key, even at 80 columns" {
   expect has_words(panel.press("x"), help)
 }
 
-fn ridge_in_pairs(window_ns: Int) -> Night {
-  settings = helpers.ridge_json()
-    .replace(`"window_ns": 2000`, "\"window_ns\": {window_ns}, \"min_detectors\": 2")
-  night_of([at_ridge], 1, settings, midnight)
-}
-
 test "a wide window's rate comes with a warning, on the screen and in a save" {
   (window_ns, rate, is_wide) =
     each((1_000_000, "-58.9 ± 30.1/min", true), (2000, "52.0 ± 7.4/min", false))
-  var panel = Panel.showing(ridge_in_pairs(window_ns))
+  var panel = Panel.showing(night_of([at_ridge], 1, station_of(7, window_ns, 2), midnight))
   screen = panel.press("s")
   saved = io.read_text("peak/saved/2027-01-07_000000-000100.csv")
   line = saved.lines().first_where(it => it.starts_with("# 00:00:00")) else panic("it's missing")
@@ -470,13 +464,6 @@ test "a wide window's rate comes with a warning, on the screen and in a save" {
     expect text.contains(rate)
     expect text.contains("chance is overestimated and the rate runs low") == is_wide
   }
-}
-
-// Four detectors with a window of 2000 ns, and these delays.
-fn delayed_station(delays: [(Str, Int)]) -> Text {
-  var settings = helpers.station_json.replace(`"window_ns": 1000`, `"window_ns": 2000`)
-  for (name, delay) in delays { settings = with_delay(settings, name, "{delay}") }
-  settings
 }
 
 // A detector's stamps from 00:00 to 00:08: ten a second, far from any other's, and these too.
@@ -497,9 +484,10 @@ fn Panel.poll(edit self, edit feeds: Feeds) {
   @app.note_poll(feeds.problems(), 0s)
 }
 
-// A panel that has just read the station's files.
-fn Panel.open(settings: Str) -> Panel {
-  var night = Night.new(station.parse(settings)), feeds = Feeds.new("peak", night.station)
+// A panel that has just read the files of four detectors with these delays.
+fn Panel.open(delays_ns: [Int]) -> Panel {
+  var night = Night.new(with_delays(station_of(4), delays_ns))
+  var feeds = Feeds.new("peak", night.station)
   feeds.poll(edit night)
   Panel.showing(night)
 }
@@ -511,12 +499,12 @@ const one_at_five_past: List<Int> = [0, 0, 0, 0, 0, 1, 0, 0]
 test "a late detector's hit makes a shower once its delay is given" {
   at = at_clock(0, 5, 30)
   write_hits(at, at, at + 3000)
-  var panel = Panel.open(delayed_station([("C", 3000)]))
+  var panel = Panel.open([0, 0, 3000])
   expect panel.shower_counts() == one_at_five_past
   expect panel.press("").contains("Last shower 00:05:30: A B C")
 
-  expect Panel.open(delayed_station([])).app.night.log.showers.is_empty()
-  expect Panel.open(delayed_station([("C", 0)])).app.night.log.showers.is_empty()
+  expect Panel.open([]).app.night.log.showers.is_empty()
+  expect Panel.open([0, 0, 0]).app.night.log.showers.is_empty()
 }
 
 test "a delay is taken off to the nanosecond, whichever its sign" {
@@ -530,13 +518,13 @@ test "a delay is taken off to the nanosecond, whichever its sign" {
   )
   at = at_clock(0, 5, 30)
   write_hits(at, at, at + after)
-  expect Panel.open(delayed_station([("C", delay)])).app.night.log.showers.size == showers
+  expect Panel.open([0, 0, delay]).app.night.log.showers.size == showers
 }
 
 test "a shower is counted and shown at its corrected time" {
   at = at_clock(0, 6) + 1000
   write_hits(at, at, at)
-  var panel = Panel.open(delayed_station([("A", 3000), ("B", 3000), ("C", 3000)]))
+  var panel = Panel.open([3000, 3000, 3000])
   expect panel.shower_counts() == one_at_five_past
   expect panel.press("").contains("Last shower 00:05:59: A B C")
 }
@@ -546,7 +534,7 @@ test "hits that arrive later are corrected too, and stay so through a removal" {
   write_hits(at, at, at + 3000)
   stamps = stamps_with(2, [at + 3000])
   Fs.write_file("peak/hits/C.txt", hit_file(stamps.filter(stamp => stamp < at_clock(0, 5))))
-  var panel = Panel.showing(Night.new(station.parse(delayed_station([("C", 3000)]))))
+  var panel = Panel.showing(Night.new(with_delays(station_of(4), [0, 0, 3000])))
   var feeds = Feeds.new("peak", panel.app.night.station)
   panel.poll(edit feeds)
   expect panel.press("").contains("No shower yet")
@@ -566,12 +554,12 @@ test "a save has the hits of the corrected period, each with the time that its f
   // D is early, so the first of these is in the minute at 00:05, and the second isn't.
   edges = [at_clock(0, 5) - 40_000, at_clock(0, 6) - 40_000]
   Fs.write_file("peak/hits/D.txt", hit_file(stamps_with(3, edges)))
-  settings = delayed_station([("C", 3000), ("D", -40_000)])
-  var panel = Panel.open(settings)
+  var panel = Panel.open([0, 0, 3000, -40_000])
   expect panel.press("{left}s").contains("Wrote saved/2027-01-07_000500-000600.csv")
 
   saved = io.read_text("peak/saved/2027-01-07_000500-000600.csv")
-  expect station.parse(saved.lines()[0].trim_prefix("# Station: ")) == station.parse(settings)
+  expect station.parse(saved.lines()[0].trim_prefix("# Station: "))
+    == with_delays(station_of(4), [0, 0, 3000, -40_000])
   expect saved.contains("time,detector,shower\n1799280299.999960000,D,\n1799280300.010000000,A,\n")
   expect saved.lines().last_items(4) == [
     "1799280359.940000000,D,",

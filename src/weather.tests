@@ -1,10 +1,9 @@
 // These tests judge simulated nights under changing air, from the hits up.
-import json
 import random
 import ./health { Health }
 import ./helpers {
-  Minute, at_rate, dusk, is_near, is_unusual, midnight, night_of, ridge_night, ridge_of, shown,
-  shut, spell,
+  Minute, at_rate, dusk, is_near, is_unusual, midnight, night_of, ridge_night, shown, shut, spell,
+  station_of,
 }
 import ./night { Night }
 import ./pressure { Reading }
@@ -16,16 +15,12 @@ import ./times
 
 // Two spells with a break between them, which lets the barometer's jump be believed. The only span
 // is as long as the second.
-fn two_spells(before: [Minute], after: [Minute], seed: Int, settings: Str) -> Night {
-  with_span = Station { ..station.parse(settings), spans: [after.size], slow_percent: 0.0 }
-  night_of(before + List.filled(31, shut) + after, seed, json.encode(with_span), midnight)
+fn two_spells(before: [Minute], after: [Minute], seed: Int, station: Station) -> Night {
+  with_span = Station { ..station, spans: [after.size], slow_percent: 0.0 }
+  night_of(before + List.filled(31, shut) + after, seed, with_span, midnight)
 }
 
 fn Night.last_span(self) -> Span { @verdicts[@verdicts.size - 2].spans[0] }
-
-fn with_window(settings: Str, window_ns: Int) -> Text {
-  json.encode(Station { ..station.parse(settings), window_ns })
-}
 
 // The groupings may be showers, or chance ones in a window that's all but empty or always full, or
 // pairs in two stacked detectors that a third joins by chance.
@@ -33,7 +28,7 @@ test "whatever makes the groupings, the weather is no change in the sky" (seed: 
   set_time_limit(120s)
   var rng = random.new(seed), usual = at_rate(80.0)
   window_ns = [2000, 100_000, 300_000, 1_000_000, 3_000_000, 30_000_000][rng.below(6)]
-  settings = with_window(ridge_of(4 + rng.below(2), 2 + rng.below(3)), window_ns)
+  station = station_of(4 + rng.below(2), window_ns, 2 + rng.below(3))
   usual.showers_per_second = [0.0, 1.0, 5.0, 20.0][rng.below(4)]
   if rng.chance(0.3) {
     (usual.efficiency, usual.others_efficiency) = ([1.0, 1.0, 0.0, 0.0], 0.0)
@@ -41,7 +36,7 @@ test "whatever makes the groupings, the weather is no change in the sky" (seed: 
 
   (first, next) =
     (usual.under(560.0 + 180.0 * rng.float()), usual.under(560.0 + 180.0 * rng.float()))
-  night = two_spells(List.filled(11, first), List.filled(4, next), seed, settings)
+  night = two_spells(List.filled(11, first), List.filled(4, next), seed, station)
   expect shown(night).all(report => not is_unusual(report)) and night.last_span().sky is :steady
 }
 
@@ -57,8 +52,8 @@ test "nor does it hide a change in the showers, or alter its size" {
     showers_per_second: 20.0 + added,
   }
 
-  settings = with_window(ridge_of(4, 2), window_ns)
-  span = two_spells(List.filled(30, usual.under(first)), List.filled(12, changed), 1, settings)
+  station = station_of(4, window_ns, 2)
+  span = two_spells(List.filled(30, usual.under(first)), List.filled(12, changed), 1, station)
     .last_span()
   expect span.sky == :changed(if sign > 0.0 { :rose } else { :fell }, :showers)
   expect is_near(span.ratio else 0.0, 1.0 + sign * expected, 0.02)
