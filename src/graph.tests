@@ -1,4 +1,4 @@
-import ./helpers { Minute, after_calm, dusk, is_near, night_of, shown, station_of }
+import ./helpers { Minute, after_calm, dusk, is_near, night_of, station_of }
 
 const dead = Minute { background: [0.0; 4], showers_per_second: 0.0 }
 
@@ -73,7 +73,7 @@ test "the hit rate graph has the same marks, and is blank where there's no figur
 }
 
 test "its figure is the median of the detectors that aren't removed or at fault" {
-  var drifted = Minute { background: [400.0; 4] }
+  var drifted = Minute { background: [400.0, 400.0, 400.0, 400.0, 10.0, 10.0, 10.0] }
   calm = List.filled(20, drifted)
   drifted.background[0] = 410.0
   var last = drifted

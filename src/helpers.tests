@@ -71,29 +71,61 @@ pub fn random_times(edit rng: random.Rng, rate: F64, from: Time, to: Time) -> Li
   }
 }
 
-// What the test station's four detectors go through in one minute.
+// What a station goes through in one minute. Each list has an item for each detector, from A on,
+// and any beyond the station's last are ignored.
 pub data Minute {
   // Unrelated hits per second.
-  background: [F64; 4] = [10.0; 4],
-  // The same for each of the others, at a station that has more.
-  others_background: F64 = 10.0,
+  background: List<F64> = [10.0; 7],
   showers_per_second: F64 = 1.0,
   // The share of showers that each detector sees.
-  efficiency: [F64; 4] = [0.8; 4],
-  others_efficiency: F64 = 0.8,
+  efficiency: List<F64> = [0.8; 7],
   // How long each detector is off for, at the start of the minute.
-  seconds_off: [Int; 4] = [0; 4],
+  seconds_off: List<Int> = [0; 7],
   hpa: F64? = 650.0,
 }
 
-fn Minute.of_others(self) -> Minute {
-  Minute { background: [@others_background; 4], efficiency: [@others_efficiency; 4] }
+// The owner's usual minute, with this many hits a second in each detector. Each is in half of the
+// showers.
+pub fn at_rate(hits: F64) -> Minute {
+  Minute { background: [hits - 0.6; 7], showers_per_second: 1.2, efficiency: [0.5; 7] }
 }
 
-// 2027-01-07 at 03:00 UTC.
-pub const dusk = 1_799_290_800 * times.second
+pub const at_ridge = Minute { background: [19.3; 7], showers_per_second: 0.92 }
 
-// A few more seconds follow, so that every minute is judged.
+// A minute in which the station is shut down.
+pub const shut = Minute { background: [0.0; 7], showers_per_second: 0.0, hpa: none }
+
+// The same minute, with the first detectors' unrelated hits multiplied, and the showers.
+pub fn Minute.times(self, hits: [F64], showers: F64 = 1.0) -> Minute {
+  var scaled = Minute { ..self, showers_per_second: showers * @showers_per_second }
+  for id, scale in hits { scaled.background[id] *= scale }
+  scaled
+}
+
+// The same minute under other air. Its hits and showers follow the station's two percentages.
+pub fn Minute.under(self, hpa: F64) -> Minute {
+  (hits, showers) = ((-0.002 * (hpa - 650.0)).exp(), (-0.007 * (hpa - 650.0)).exp())
+
+  // A detector's hits take in those of the showers.
+  spare = @showers_per_second * (hits - showers)
+  var changed = Minute { ..self, showers_per_second: @showers_per_second * showers, hpa }
+  for id, edit rate in changed.background { rate = rate * hits + spare * @efficiency[id] }
+  changed
+}
+
+// Twelve usual minutes, and then these.
+pub fn after_calm(minutes: [Minute]) -> List<Minute> { List.filled(12, Minute {}) + minutes }
+
+// `length` minutes that are usual, apart from those from `from` up to `to`.
+pub fn spell(usual: Minute, unusual: Minute, from: Size, to: Size, length: Size) -> List<Minute> {
+  List.filled_by(length, at => if from <= at < to { unusual } else { usual })
+}
+
+// 2027-01-07 at 03:00 UTC, and at 00:00.
+pub const dusk = 1_799_290_800 * times.second
+pub const midnight = dusk - 180 * times.minute
+
+// A few more seconds follow the last minute, so that every one is judged.
 pub fn night_of(
   minutes: [Minute],
   seed: Int = 1,
@@ -106,12 +138,11 @@ pub fn night_of(
     to = from + times.minute + if at == minutes.size - 1 { 5 * times.second } else { 0 }
     showers = random_times(edit rng, minute.showers_per_second, from, to)
     for id in 0..night.detectors.size {
-      own = if id < 4 { minute } else { minute.of_others() }
-      on = from + own.seconds_off[id % 4] * times.second
-      var hits = random_times(edit rng, own.background[id % 4], on, to)
+      on = from + minute.seconds_off[id] * times.second
+      var hits = random_times(edit rng, minute.background[id], on, to)
       for start in showers {
-        if start >= on and rng.chance(own.efficiency[id % 4]) {
-          hits.push(start + rng.below(night.station.window_ns))
+        if start >= on and rng.chance(minute.efficiency[id]) {
+          hits.push(start + rng.below(station.window_ns))
         }
       }
 
@@ -125,85 +156,17 @@ pub fn night_of(
   night
 }
 
-// Twelve usual minutes, and then these.
-pub fn after_calm(minutes: [Minute]) -> List<Minute> { List.filled(12, Minute {}) + minutes }
-
-// The owner's nights start at 00:00.
-pub const midnight = dusk - 180 * times.minute
-
-pub fn ridge_night(minutes: [Minute]) -> Night { night_of(minutes, 1, ridge, midnight) }
-
-// Its usual minute has 20 hits a second in each detector, and about 55 showers.
-pub const at_ridge = Minute {
-  background: [19.3; 4],
-  others_background: 19.3,
-  showers_per_second: 0.92,
-}
-
-// The same, with every detector's hit rate multiplied.
-pub fn ridge_times(scale: F64) -> Minute {
-  Minute { ..at_ridge, background: [19.3 * scale; 4], others_background: 19.3 * scale }
-}
-
-// A night there that's usual apart from the minutes from `from` up to `to`.
-pub fn ridge_night_with(unusual: Minute, from: Size, to: Size, length: Size) -> Night {
-  ridge_night(spell(at_ridge, unusual, from, to, length))
-}
-
-// The same, with the showers multiplied too.
-pub fn ridge_sky(scale: F64) -> Minute {
-  Minute { ..ridge_times(scale), showers_per_second: scale * at_ridge.showers_per_second }
-}
-
-// A minute with this many hits a second in each detector, which is in half of the showers.
-pub fn at_rate(hits: F64) -> Minute {
-  Minute {
-    background: [hits - 0.6; 4],
-    others_background: hits - 0.6,
-    showers_per_second: 1.2,
-    efficiency: [0.5; 4],
-    others_efficiency: 0.5,
-  }
-}
-
-// The same minute, with the first four detectors' hit rates multiplied.
-pub fn Minute.times(self, scales: [F64; 4]) -> Minute {
-  var scaled = self
-  for id, edit rate in scaled.background { rate *= scales[id] }
-  scaled
-}
-
-// `length` minutes that are usual, apart from those from `from` up to `to`.
-pub fn spell(usual: Minute, unusual: Minute, from: Size, to: Size, length: Size) -> List<Minute> {
-  List.filled_by(length, at => if from <= at < to { unusual } else { usual })
+// A night as the owner's cases have it, which starts at 00:00.
+pub fn ridge_night(minutes: [Minute], station: Station = ridge) -> Night {
+  night_of(minutes, 1, station, midnight)
 }
 
 // What's shown for each interval, as in "Sky steady; C noisy".
-pub fn shown(night: Night) -> List<Text> {
+pub fn reports(night: Night) -> List<Text> {
   night.verdicts.map(verdict => {
     faults = words.of_faults(verdict, night.station)
     words.of_verdict(verdict) + if faults.is_empty() { "" } else { "; {faults}" }
   })
-}
-
-// The same minute under other air. Its hits and showers follow the station's two percentages.
-pub fn Minute.under(self, hpa: F64) -> Minute {
-  (hits, showers) = ((-0.002 * (hpa - 650.0)).exp(), (-0.007 * (hpa - 650.0)).exp())
-
-  // A detector's hits take in those of the showers.
-  spare = @showers_per_second * (hits - showers)
-  var changed = Minute { ..self, showers_per_second: @showers_per_second * showers, hpa }
-  for id, edit rate in changed.background { rate = rate * hits + spare * @efficiency[id] }
-  changed.others_background = @others_background * hits + spare * @others_efficiency
-  changed
-}
-
-// A minute in which the station is shut down.
-pub const shut = Minute {
-  background: [0.0; 4],
-  others_background: 0.0,
-  showers_per_second: 0.0,
-  hpa: none,
 }
 
 pub fn is_unusual(report: Str) -> Bool {

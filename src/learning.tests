@@ -1,14 +1,8 @@
 // These tests judge simulated nights in which something happens before the usual rates are known.
 import random
 import ./health { Health }
-import ./helpers {
-  Minute, at_rate, is_unusual, midnight, night_of, ridge_night, shown, spell, station_of,
-}
+import ./helpers { Minute, at_rate, is_unusual, night_of, reports, ridge_night, spell, station_of }
 import ./sky { Sky }
-
-fn reports(minutes: [Minute], detectors: Size) -> List<Text> {
-  shown(night_of(minutes, 1, station_of(detectors, min_detectors: 2), midnight))
-}
 
 const usual = at_rate(100.0)
 const c_is_noisy = usual.times([1.0, 1.0, 20.0, 1.0])
@@ -17,7 +11,7 @@ test "a detector that goes noisy at 00:07 is named at 00:10, and a later rise is
   set_time_limit(120s)
   var minutes = spell(usual, c_is_noisy, 7, 120, 120)
   for edit minute in minutes[100..115] { minute = minute.times([1.5; 4]) }
-  all = reports(minutes, 4)
+  all = reports(ridge_night(minutes, station_of(4, min_detectors: 2)))
   expect all[..10].all(report => report == "Learning the usual rates")
   for at in 10..120 {
     sky = if 100 <= at < 115 { "SKY CHANGE: most detectors rose together" } else { "Sky steady" }
@@ -26,7 +20,8 @@ test "a detector that goes noisy at 00:07 is named at 00:10, and a later rise is
 }
 
 test "two that go noisy at 00:07 are no change in the sky" {
-  all = reports(spell(usual, usual.times([1.0, 1.0, 20.0, 20.0]), 7, 30, 30), 5)
+  minutes = spell(usual, usual.times([1.0, 1.0, 20.0, 20.0]), 7, 30, 30)
+  all = reports(ridge_night(minutes, station_of(5, min_detectors: 2)))
   expect all[..10].all(report => report == "Learning the usual rates")
   expect all[10..30].all(report => report == "Sky steady; C noisy, D noisy")
 }
@@ -34,14 +29,14 @@ test "two that go noisy at 00:07 are no change in the sky" {
 test "one that joins at 00:30 and goes noisy at 00:37 is named at 00:40" {
   var minutes = spell(usual, c_is_noisy, 37, 60, 60)
   for edit minute in minutes[..30] { minute.seconds_off[2] = 60 }
-  all = reports(minutes, 4)
+  all = reports(ridge_night(minutes, station_of(4, min_detectors: 2)))
   expect all[30..40].all(report => report == "Sky steady")
   expect all[40..60].all(report => report == "Sky steady; C noisy")
 }
 
 test "a burst from 00:07 is reported, and its end isn't" {
   burst = Minute { ..at_rate(20.0), showers_per_second: 4.8 }
-  all = shown(ridge_night(spell(at_rate(20.0), burst, 7, 20, 60)))
+  all = reports(ridge_night(spell(at_rate(20.0), burst, 7, 20, 60)))
   expect all[7..20].all(report => report == "SKY CHANGE: showers rose")
   expect all[20..60].all(report => not is_unusual(report))
 }
@@ -53,7 +48,7 @@ test "a fault is named from its detector's eleventh interval, and only a burst i
 ) {
   set_time_limit(120s)
   var rng = random.new(seed)
-  var minutes = List.filled(32, Minute { background: [40.0; 4], others_background: 40.0 })
+  var minutes = List.filled(32, Minute { background: [40.0; 6] })
   joined = [0, 0, 3, 9][rng.below(4)]
   (broken, mended) = (joined + 5 + rng.below(8), 24)
   faulty = [0, 1].first_items(1 + rng.below(2))

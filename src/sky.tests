@@ -2,8 +2,8 @@
 import random
 import ./health { Health }
 import ./helpers {
-  Minute, after_calm, at_rate, at_ridge, is_near, is_unusual, midnight, night_of, peak,
-  ridge_night_with, ridge_times, shown, shut, spell, station_of,
+  Minute, after_calm, at_rate, at_ridge, is_near, is_unusual, midnight, night_of, peak, reports,
+  ridge_night, shut, spell, station_of,
 }
 import ./night { Night }
 import ./times { second }
@@ -42,8 +42,8 @@ test "half of the detectors aren't enough" {
 }
 
 test "three detectors of seven aren't most of them, but four are" {
-  three = Minute { background: [30.0, 30.0, 30.0, 10.0] }
-  four = Minute { background: [30.0; 4] }
+  three = Minute {}.times([3.0; 3])
+  four = Minute {}.times([3.0; 4])
   night = night_of(after_calm([three, Minute {}, four]), 1, station_of(7, 1000))
   expect night.verdicts[12..15].map(verdict => verdict.shown_sky())
     == [:steady, :steady, :unclear(:rose, :faults)]
@@ -55,7 +55,7 @@ test "exactly half of the detectors aren't most of them, even if they could make
 }
 
 test "three detectors are most of seven once two have been removed" {
-  three = Minute { background: [30.0, 30.0, 30.0, 10.0] }
+  three = Minute {}.times([3.0; 3])
   var night = night_of(after_calm([three]), 1, station_of(7, 1000))
   for id in [5, 6] { night.toggle(id) }
   night.update()
@@ -281,8 +281,8 @@ test "the sky isn't called steady when too few detectors are sound to compare th
 }
 
 test "a long change is reported to its end, and its end isn't another" {
-  raised = Minute { ..ridge_times(1.3), showers_per_second: 1.3 * at_ridge.showers_per_second }
-  night = ridge_night_with(raised, 15, 60, 90)
+  raised = at_ridge.times([1.3; 7], 1.3)
+  night = ridge_night(spell(at_ridge, raised, 15, 60, 90))
   expect night.verdicts[15..90].map(verdict => verdict.shown_sky())
     == List.filled(45, Sky.changed(:rose, :hits)) + List.filled(30, Sky.steady)
 }
@@ -290,7 +290,7 @@ test "a long change is reported to its end, and its end isn't another" {
 test "a detector is noisy until it's repaired, and then ok" {
   var noisy = at_ridge
   noisy.background[2] = 100.0
-  verdicts = copy ridge_night_with(noisy, 15, 60, 90).verdicts[15..90]
+  verdicts = copy ridge_night(spell(at_ridge, noisy, 15, 60, 90)).verdicts[15..90]
   expect verdicts.map(verdict => verdict.checkups[2].health)
     == List.filled(45, Health.noisy) + List.filled(30, Health.ok)
   expect verdicts.all(verdict => verdict.shown_sky() is :steady)
@@ -298,7 +298,7 @@ test "a detector is noisy until it's repaired, and then ok" {
 
 test "a change that outlasts the history is learned afresh" {
   set_time_limit(120s)
-  night = ridge_night_with(ridge_times(1.5), 30, 400, 400)
+  night = ridge_night(spell(at_ridge, at_ridge.times([1.5; 7]), 30, 400, 400))
 
   // It's a change up to and including 06:20, and steady from 06:31.
   expect night.verdicts[30..400].map(verdict => verdict.shown_sky())
@@ -362,7 +362,15 @@ test "whatever is reported, and for however long, it doesn't become the usual" (
 }
 
 test "four noisy detectors of seven aren't the sky" {
-  night = ridge_night_with(Minute { ..at_ridge, background: [100.0; 4] }, 30, 45, 50)
+  night = ridge_night(
+    spell(
+      at_ridge,
+      Minute { ..at_ridge, background: [100.0, 100.0, 100.0, 100.0, 19.3, 19.3, 19.3] },
+      30,
+      45,
+      50,
+    )
+  )
   for verdict in night.verdicts[30..45] {
     expect verdict.sky == :unclear(:rose, :faults)
     expect words.of_faults(verdict, night.station) == "A noisy, B noisy, C noisy, D noisy"
@@ -372,8 +380,8 @@ test "four noisy detectors of seven aren't the sky" {
 }
 
 test "a change in six detectors is the sky, though the seventh is noisy" {
-  uneven = Minute { ..at_ridge, background: [39.3, 25.3, 25.3, 25.3], others_background: 25.3 }
-  night = ridge_night_with(uneven, 30, 45, 50)
+  uneven = Minute { ..at_ridge, background: [39.3, 25.3, 25.3, 25.3, 25.3, 25.3, 25.3] }
+  night = ridge_night(spell(at_ridge, uneven, 30, 45, 50))
   for verdict in night.verdicts[30..45] {
     expect verdict.sky == :changed(:rose, :hits)
     expect words.of_faults(verdict, night.station) == "A noisy"
@@ -390,7 +398,7 @@ test "a rise that four detectors see a little unequally is the sky, and no fault
     (600.0, [1.24, 1.28, 1.32, 1.7], "SKY CHANGE: most detectors rose together; D noisy"),
   )
   minutes = spell(at_rate(rate), at_rate(rate).times(scales), 40, 60, 66)
-  expect shown(night_of(minutes, 1, station_of(4), midnight))[40..66]
+  expect reports(ridge_night(minutes, station_of(4)))[40..66]
     == List.filled(20, Text(report)) + List.filled(6, Text("Sky steady"))
 }
 
@@ -399,13 +407,13 @@ test "a busy station's next night is steady under other air, apart from a burst"
   set_time_limit(300s)
   (first, next, boost) = each((658.0, 642.0, 1.0), (642.0, 658.0, 1.0), (658.0, 642.0, 10.0))
   usual = at_rate(600.0).under(next)
-  raised = Minute { ..usual, showers_per_second: boost * usual.showers_per_second }
+  raised = usual.times([], showers: boost)
   minutes = List.filled(120, at_rate(600.0).under(first))
     + List.filled(22 * 60, shut)
     + spell(usual, raised, 10, 25, 180)
-  night = night_of(minutes, 1, station_of(7, min_detectors: 2), midnight)
+  night = ridge_night(minutes, station_of(7, min_detectors: 2))
   burst_at = night.position_of(midnight + (24 * 60 + 10) * times.minute)
-  for at, report in shown(night) {
+  for at, report in reports(night) {
     if boost > 1.0 and burst_at <= at < burst_at + 15 {
       expect report == "SKY CHANGE: showers rose"
     } else {

@@ -1,8 +1,8 @@
 import random
 import ./health { Health }
 import ./helpers {
-  Minute, at_rate, at_ridge, is_near, midnight, night_of, peak, ridge, ridge_night,
-  ridge_night_with, ridge_sky, ridge_times, shown, spell, station_of,
+  Minute, at_rate, at_ridge, is_near, midnight, night_of, peak, reports, ridge, ridge_night, shut,
+  spell, station_of,
 }
 import ./night { Night }
 import ./pressure { Reading }
@@ -133,7 +133,7 @@ test "nor are its showers counted in them" {
 }
 
 // So many showers that a comparison which isn't like for like would show as a change.
-const dense = Minute { showers_per_second: 6.0, efficiency: [0.5; 4] }
+const dense = Minute { showers_per_second: 6.0, efficiency: [0.5, 0.5, 0.5, 0.5, 0.8, 0.8, 0.8] }
 
 test "however detectors stop and return, no span is unusual" (seed: u32) {
   var rng = random.new(seed), minutes = List.filled(26, dense)
@@ -163,7 +163,8 @@ test "a change in the showers is found though each detector misses an interval o
 
 test "a change that intervals report is in no span" {
   set_time_limit(120s)
-  verdicts = copy ridge_night_with(ridge_sky(1.3), 120, 135, 240).verdicts[..240]
+  verdicts =
+    copy ridge_night(spell(at_ridge, at_ridge.times([1.3; 7], 1.3), 120, 135, 240)).verdicts[..240]
   for at, verdict in verdicts {
     expect (verdict.sky == :changed(:rose, :hits)) == (120 <= at < 135)
     expect verdict.spans.all(span => is_quiet(span))
@@ -174,7 +175,7 @@ test "nor is a fault that they report" {
   set_time_limit(120s)
   var noisy = at_ridge
   noisy.background[2] = 99.3
-  verdicts = copy ridge_night_with(noisy, 120, 125, 240).verdicts[120..240]
+  verdicts = copy ridge_night(spell(at_ridge, noisy, 120, 125, 240)).verdicts[120..240]
   expect verdicts.map(verdict => verdict.checkups[2].health)
     == List.filled(5, Health.noisy) + List.filled(115, Health.ok)
   expect verdicts.all(verdict => verdict.spans.all(span => is_quiet(span)))
@@ -185,13 +186,12 @@ test "the weather, a dead detector and a stop of the whole array are no change a
   night = ridge_night(List.filled_by(300, at => {
     fall = 15.0 * F64(at) / 300.0
     var now = Minute {
-      ..ridge_times((0.002 * fall).exp()),
-      showers_per_second: at_ridge.showers_per_second * (0.007 * fall).exp(),
+      ..at_ridge.times([(0.002 * fall).exp(); 7], (0.007 * fall).exp()),
       hpa: 650.0 - fall,
     }
 
     if 120 <= at < 180 { now.seconds_off[2] = 60 }
-    if 210 <= at < 220 { now = Minute { ..ridge_sky(0.0), hpa: now.hpa } }
+    if 210 <= at < 220 { now = Minute { ..shut, hpa: now.hpa } }
     now
   }))
 
@@ -202,8 +202,6 @@ test "the weather, a dead detector and a stop of the whole array are no change a
 
   expect night.verdicts[289].spans.map(span => span.sky) == [:steady, :steady]
 }
-
-fn reports(night: Night) -> List<Text> { night.verdicts.map(verdict => words.of_verdict(verdict)) }
 
 test "an interval's own verdict stands, and then come a change and the shortest span" {
   (alone, short, long, expected) = each(
@@ -266,9 +264,8 @@ test "a fall of 8% isn't seen with no spans, a high slow_percent or no pressure"
     (Station { ..ridge, slow_percent: 25.0 }, 650.0),
     (ridge, none),
   )
-  minutes =
-    List.filled_by(270, at => Minute { ..ridge_sky(if 120 <= at < 180 { 0.92 } else { 1.0 }), hpa })
-  night = night_of(minutes, 1, station, midnight)
+  calm = Minute { ..at_ridge, hpa }
+  night = ridge_night(spell(calm, calm.times([0.92; 7], 0.92), 120, 180, 270), station)
   expect reports(night)[10..270].all(report => report == "Sky steady")
 }
 
@@ -292,7 +289,7 @@ test "a span's report leaves the earlier verdicts as they were" {
 
 test "a fall of 8% for an hour is reported over 10 minutes, and its end isn't a rise" {
   set_time_limit(120s)
-  night = ridge_night_with(ridge_sky(0.92), 120, 180, 270)
+  night = ridge_night(spell(at_ridge, at_ridge.times([0.92; 7], 0.92), 120, 180, 270))
   all = reports(night)
   first = all.find_where(report => report.starts_with("SKY CHANGE")) else panic("it's missed")
   expect 120 <= first <= 130 and periods.around(night, 150).from == midnight + (first - 9) * minute
@@ -307,7 +304,7 @@ test "a fall of 8% for an hour is reported over 10 minutes, and its end isn't a 
 
 test "a fall of 3.5% is reported over 60 minutes" {
   set_time_limit(120s)
-  all = reports(ridge_night_with(ridge_sky(0.965), 180, 301, 301))
+  all = reports(ridge_night(spell(at_ridge, at_ridge.times([0.965; 7], 0.965), 180, 301, 301)))
   first = all.find_where(report => report.starts_with("SKY CHANGE")) else panic("it's missed")
   expect 205 <= first <= 235 and all[first].ends_with("over 60 min")
   expect all[240..301].all(report => report.starts_with("SKY CHANGE"))
@@ -315,13 +312,13 @@ test "a fall of 3.5% is reported over 60 minutes" {
 
 test "a rise of 40% in just the showers is reported for as long as it lasts" {
   set_time_limit(120s)
-  raised = Minute { ..at_ridge, showers_per_second: 1.4 * at_ridge.showers_per_second }
-  all = reports(ridge_night_with(raised, 120, 211, 211))
+  raised = at_ridge.times([], showers: 1.4)
+  all = reports(ridge_night(spell(at_ridge, raised, 120, 211, 211)))
   expect all[120..135].any(report => {
     report.starts_with("SKY CHANGE: showers rose") and report.ends_with("over 10 min")
   })
 
-  expect all[150..211].all(report => report != "Sky steady")
+  expect all[150..211].all(report => not report.starts_with("Sky steady"))
 }
 
 const c_drifted = Exact { hits: [400, 400, 463, 400, 400] }
@@ -337,7 +334,7 @@ test "a drift is reported for as long as it lasts, and its end isn't another" {
   expect healths_of_c(night)[39..110].all(health => health is :drifting)
   expect healths_of_c(night)[119..130].all(health => health is :ok)
   expect is_near(night.verdicts[109].checkups[2].ratio else 0.0, F64(rate + 20) / 420.0, 0.002)
-  expect reports(night)[10..130].all(report => report == "Sky steady")
+  expect night.verdicts[10..130].all(verdict => verdict.shown_sky() is :steady)
 }
 
 test "a fault of the interval's own comes before a drift" {
@@ -420,7 +417,7 @@ test "one detector that's up 8% is drifting, and with it removed nothing is unus
   set_time_limit(120s)
   var night = ridge_drifting([none, none, 120], 241)
   expect healths_of_c(night)[135..241].all(health => health is :drifting | :noisy)
-  expect reports(night)[10..241].all(report => report == "Sky steady")
+  expect night.verdicts[10..241].all(verdict => verdict.shown_sky() is :steady)
   night.toggle(2)
   night.update()
   expect periods.starts(night).is_empty()
@@ -430,7 +427,7 @@ test "four drifts that start one at a time don't add up to a change in the sky" 
   set_time_limit(120s)
   all = reports(ridge_drifting([120, 140, 160, 180], 300))
   expect all.all(report => not report.starts_with("SKY CHANGE"))
-  expect all[..200].has("Unclear: rates rose, maybe from faults, over 10 min")
+  expect all[..200].any(it => it.starts_with("Unclear: rates rose, maybe from faults, over 10 min"))
 }
 
 // Spells in which all of the hit rates move, or one does, or the showers do, or detectors stop.
@@ -578,7 +575,8 @@ test "a span's shower rate is right as detectors come and go" {
   for at in 39..70 {
     // B's last hit is 3 ms before its stop. That time is cut out, and happens to have no shower.
     size = if 44 <= at < 54 { "100.1%" } else { "100.0%" }
-    expect reports(night)[at] == "SKY CHANGE: showers rose {size} over 10 s"
+    fault = if 45 <= at < 50 { "; B silent" } else { "" }
+    expect reports(night)[at] == "SKY CHANGE: showers rose {size} over 10 s{fault}"
   }
 }
 
@@ -598,7 +596,7 @@ test "the size of a change is the median over the sound detectors" {
 test "a slow fall that four detectors see a little unequally is the sky, and no drift" {
   set_time_limit(120s)
   fallen = at_rate(200.0).times([0.98, 0.975, 0.97, 0.965])
-  all = shown(night_of(spell(at_rate(200.0), fallen, 150, 240, 240), 1, station_of(4), midnight))
+  all = reports(ridge_night(spell(at_rate(200.0), fallen, 150, 240, 240), station_of(4)))
   expect all[165..240].all(report => report.starts_with("SKY CHANGE: most detectors fell"))
   expect all.all(report => not report.contains(";") or report.ends_with("; D drifting"))
   expect all.count(report => report.contains(";")) <= 5

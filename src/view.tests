@@ -3,8 +3,8 @@ import io
 import system { FakeDisk }
 import ./feeds { Feeds }
 import ./helpers {
-  Minute, after_calm, at_ridge, dusk, hit_file, midnight, night_of, ridge, ridge_night,
-  ridge_night_with, ridge_sky, ridge_times, station_of, with_delays,
+  Minute, after_calm, at_ridge, dusk, hit_file, midnight, night_of, ridge, ridge_night, spell,
+  station_of, with_delays,
 }
 import ./night { Night }
 import ./periods
@@ -252,8 +252,8 @@ test "a shower that a late file completes flashes, though a later one has been f
 }
 
 test "s saves the whole of a long change, from any of its intervals" {
-  raised = Minute { ..ridge_times(1.3), showers_per_second: 1.3 * at_ridge.showers_per_second }
-  var panel = Panel.showing(ridge_night_with(raised, 15, 60, 90))
+  raised = at_ridge.times([1.3; 7], 1.3)
+  var panel = Panel.showing(ridge_night(spell(at_ridge, raised, 15, 60, 90)))
   whole = periods.Period { from: midnight + 15 * times.minute, to: midnight + 60 * times.minute }
   for at in 15..60 {
     panel.app.cursor = midnight + at * times.minute
@@ -264,8 +264,17 @@ test "s saves the whole of a long change, from any of its intervals" {
 }
 
 test "a rise in most detectors that are called noisy is put down to faults" {
-  var panel =
-    Panel.showing(ridge_night_with(Minute { ..at_ridge, background: [100.0; 4] }, 12, 13, 13))
+  var panel = Panel.showing(
+    ridge_night(
+      spell(
+        at_ridge,
+        Minute { ..at_ridge, background: [100.0, 100.0, 100.0, 100.0, 19.3, 19.3, 19.3] },
+        12,
+        13,
+        13,
+      )
+    )
+  )
   screen = panel.press("")
   expect has_words(screen, "00:12:00 Unclear: rates rose, maybe from faults")
   expect ["A", "B", "C", "D"].all(name => screen.contains("! {name}"))
@@ -396,7 +405,9 @@ test "after a stop of under an hour, the present follows at once" {
 }
 
 test "a detector that returns on time after over an hour isn't ahead, and a wrong clock still is" {
-  source = ridge_night_with(Minute { ..at_ridge, seconds_off: [0, 0, 60, 0] }, 10, 80, 81)
+  source = ridge_night(
+    spell(at_ridge, Minute { ..at_ridge, seconds_off: [0, 0, 60, 0, 0, 0, 0] }, 10, 80, 81)
+  )
   var panel = Panel.showing(Night.new(source.station))
   panel.read(source, midnight, at_clock(1, 20, 30), 0s, (_, time) => time)
   expect not panel.press("").lower_ascii().contains("ahead")
@@ -406,7 +417,8 @@ test "a detector that returns on time after over an hour isn't ahead, and a wron
 }
 
 test "a slow change is announced, marked and found, and is saved from the start of its span" {
-  var panel = Panel.showing(ridge_night_with(ridge_sky(0.92), 40, 50, 50))
+  var panel =
+    Panel.showing(ridge_night(spell(at_ridge, at_ridge.times([0.92; 7], 0.92), 40, 50, 50)))
   screen = panel.press("p")
   expect has_words(screen, "00:47:00 SKY CHANGE: most detectors fell 6.8% over 10 min")
   expect screen.contains("──▼▼▼…")
@@ -423,7 +435,7 @@ test "a drifting detector is named after the other faults, marked, and saved wit
   drifted.background[2] = 21.7
   minutes = List.filled(30, at_ridge)
     + List.filled(10, drifted)
-    + [Minute { ..drifted, seconds_off: [0, 0, 0, 60] }]
+    + [Minute { ..drifted, seconds_off: [0, 0, 0, 60, 0, 0, 0] }]
   var panel = Panel.showing(ridge_night(minutes))
   expect has_words(panel.press(""), "00:40:00 Sky steady Fault: D silent, C drifting")
 
@@ -436,7 +448,8 @@ test "a drifting detector is named after the other faults, marked, and saved wit
 
 test "g shows a fall of 8% as a step in the hit rates, and then the showers again" {
   set_time_limit(120s)
-  var panel = Panel.showing(ridge_night_with(ridge_sky(0.92), 120, 180, 270))
+  var panel =
+    Panel.showing(ridge_night(spell(at_ridge, at_ridge.times([0.92; 7], 0.92), 120, 180, 270)))
   showers = panel.press("--")
   screen = panel.press("g")
   expect screen.contains("Hit rate of usual") and screen.contains("100%┤")
@@ -456,7 +469,7 @@ test "the help line has every key, even at 80 columns" {
 test "a wide window's rate comes with a warning, on the screen and in a save" {
   (window_ns, rate, is_wide) =
     each((1_000_000, "-58.9 ± 30.1/min", true), (2000, "52.0 ± 7.4/min", false))
-  var panel = Panel.showing(night_of([at_ridge], 1, station_of(7, window_ns, 2), midnight))
+  var panel = Panel.showing(ridge_night([at_ridge], station_of(7, window_ns, 2)))
   screen = panel.press("s")
   saved = io.read_text("peak/saved/2027-01-07_000000-000100.csv")
   line = saved.lines().first_where(it => it.starts_with("# 00:00:00")) else panic("it's missing")
@@ -570,8 +583,8 @@ test "a save has the hits of the corrected period, each with the time that its f
 }
 
 test "the whole of a save's answer is shown, even if it takes two lines" {
-  stopped = Minute { ..at_ridge, background: [0.0; 4], efficiency: [0.0; 4] }
-  var panel = Panel.showing(ridge_night_with(stopped, 1, 3, 3), (60, 24))
+  stopped = Minute { ..at_ridge, seconds_off: [65, 65, 65, 65, 0, 0, 0] }
+  var panel = Panel.showing(ridge_night(spell(at_ridge, stopped, 1, 3, 3)), (60, 24))
   screen = panel.press("s").words().list().join(" ")
   expect screen.contains("Wrote saved/2027-01-07_000100-000300.csv. May be incomplete: A B C D")
 }

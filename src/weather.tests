@@ -2,7 +2,7 @@
 import random
 import ./health { Health }
 import ./helpers {
-  Minute, at_rate, dusk, is_near, is_unusual, midnight, night_of, ridge_night, shown, shut, spell,
+  Minute, at_rate, dusk, is_near, is_unusual, midnight, night_of, reports, ridge_night, shut, spell,
   station_of,
 }
 import ./night { Night }
@@ -30,14 +30,12 @@ test "whatever makes the groupings, the weather is no change in the sky" (seed: 
   window_ns = [2000, 100_000, 300_000, 1_000_000, 3_000_000, 30_000_000][rng.below(6)]
   station = station_of(4 + rng.below(2), window_ns, 2 + rng.below(3))
   usual.showers_per_second = [0.0, 1.0, 5.0, 20.0][rng.below(4)]
-  if rng.chance(0.3) {
-    (usual.efficiency, usual.others_efficiency) = ([1.0, 1.0, 0.0, 0.0], 0.0)
-  }
+  if rng.chance(0.3) { usual.efficiency = [1.0, 1.0, 0.0, 0.0, 0.0, 0.0, 0.0] }
 
   (first, next) =
     (usual.under(560.0 + 180.0 * rng.float()), usual.under(560.0 + 180.0 * rng.float()))
   night = two_spells(List.filled(11, first), List.filled(4, next), seed, station)
-  expect shown(night).all(report => not is_unusual(report)) and night.last_span().sky is :steady
+  expect reports(night).all(report => not is_unusual(report)) and night.last_span().sky is :steady
 }
 
 // In the wider window, half of the groupings are by chance, so they change half as much.
@@ -64,7 +62,7 @@ test "a rise that's under way when the barometer starts stays unclear, and its e
   raised = each(at_rate(26.0), Minute { ..usual, showers_per_second: 4.8 })
   var minutes = spell(usual, raised, 40, 90, 130)
   for edit minute in minutes[..60] { minute.hpa = none }
-  all = shown(ridge_night(minutes))
+  all = reports(ridge_night(minutes))
   expect all[40..90].all(
     report => report.starts_with("Unclear: rates rose, but there's no pressure")
   )
@@ -141,5 +139,5 @@ test "after the barometer starts, it takes five intervals to report the showers,
 test "a detector that's been noisy since before the barometer started doesn't hide a change" {
   noisy = Minute { background: [50.0, 10.0, 10.0, 10.0] }
   minutes = List.filled(10, Minute { hpa: none }) + List.filled(10, noisy) + [noisy.times([1.5; 4])]
-  expect shown(night_of(minutes))[20] == "SKY CHANGE: most detectors rose together; A noisy"
+  expect reports(night_of(minutes))[20] == "SKY CHANGE: most detectors rose together; A noisy"
 }
