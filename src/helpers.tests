@@ -90,7 +90,7 @@ pub fn at_rate(hits: F64) -> Minute {
   Minute { background: [hits - 0.6; 7], showers_per_second: 1.2, efficiency: [0.5; 7] }
 }
 
-pub const at_ridge = Minute { background: [19.3; 7], showers_per_second: 0.92 }
+pub const at_ridge = at_rate(20.0)
 
 // A minute in which the station is shut down.
 pub const shut = Minute { background: [0.0; 7], showers_per_second: 0.0, hpa: none }

@@ -1,7 +1,9 @@
 // These tests judge simulated nights in which something happens before the usual rates are known.
 import random
 import ./health { Health }
-import ./helpers { Minute, at_rate, is_unusual, night_of, reports, ridge_night, spell, station_of }
+import ./helpers {
+  Minute, at_rate, at_ridge, is_unusual, night_of, reports, ridge_night, spell, station_of,
+}
 import ./sky { Sky }
 
 const usual = at_rate(100.0)
@@ -35,8 +37,8 @@ test "one that joins at 00:30 and goes noisy at 00:37 is named at 00:40" {
 }
 
 test "a burst from 00:07 is reported, and its end isn't" {
-  burst = Minute { ..at_rate(20.0), showers_per_second: 4.8 }
-  all = reports(ridge_night(spell(at_rate(20.0), burst, 7, 20, 60)))
+  burst = Minute { ..at_ridge, showers_per_second: 4.8 }
+  all = reports(ridge_night(spell(at_ridge, burst, 7, 20, 60)))
   expect all[7..20].all(report => report == "SKY CHANGE: showers rose")
   expect all[20..60].all(report => not is_unusual(report))
 }

@@ -362,15 +362,7 @@ test "whatever is reported, and for however long, it doesn't become the usual" (
 }
 
 test "four noisy detectors of seven aren't the sky" {
-  night = ridge_night(
-    spell(
-      at_ridge,
-      Minute { ..at_ridge, background: [100.0, 100.0, 100.0, 100.0, 19.3, 19.3, 19.3] },
-      30,
-      45,
-      50,
-    )
-  )
+  night = ridge_night(spell(at_ridge, at_ridge.times([5.0; 4]), 30, 45, 50))
   for verdict in night.verdicts[30..45] {
     expect verdict.sky == :unclear(:rose, :faults)
     expect words.of_faults(verdict, night.station) == "A noisy, B noisy, C noisy, D noisy"
@@ -380,7 +372,7 @@ test "four noisy detectors of seven aren't the sky" {
 }
 
 test "a change in six detectors is the sky, though the seventh is noisy" {
-  uneven = Minute { ..at_ridge, background: [39.3, 25.3, 25.3, 25.3, 25.3, 25.3, 25.3] }
+  uneven = at_ridge.times([2.0, 1.3, 1.3, 1.3, 1.3, 1.3, 1.3])
   night = ridge_night(spell(at_ridge, uneven, 30, 45, 50))
   for verdict in night.verdicts[30..45] {
     expect verdict.sky == :changed(:rose, :hits)

@@ -264,17 +264,7 @@ test "s saves the whole of a long change, from any of its intervals" {
 }
 
 test "a rise in most detectors that are called noisy is put down to faults" {
-  var panel = Panel.showing(
-    ridge_night(
-      spell(
-        at_ridge,
-        Minute { ..at_ridge, background: [100.0, 100.0, 100.0, 100.0, 19.3, 19.3, 19.3] },
-        12,
-        13,
-        13,
-      )
-    )
-  )
+  var panel = Panel.showing(ridge_night(spell(at_ridge, at_ridge.times([5.0; 4]), 12, 13, 13)))
   screen = panel.press("")
   expect has_words(screen, "00:12:00 Unclear: rates rose, maybe from faults")
   expect ["A", "B", "C", "D"].all(name => screen.contains("! {name}"))
@@ -416,9 +406,11 @@ test "a detector that returns on time after over an hour isn't ahead, and a wron
   expect panel.press("").lines().has("Ahead, after a break of over an hour: A B")
 }
 
+// The figures that these tests expect are those of this minute's nights.
+const sparse = Minute { background: [19.3; 7], showers_per_second: 0.92 }
+
 test "a slow change is announced, marked and found, and is saved from the start of its span" {
-  var panel =
-    Panel.showing(ridge_night(spell(at_ridge, at_ridge.times([0.92; 7], 0.92), 40, 50, 50)))
+  var panel = Panel.showing(ridge_night(spell(sparse, sparse.times([0.92; 7], 0.92), 40, 50, 50)))
   screen = panel.press("p")
   expect has_words(screen, "00:47:00 SKY CHANGE: most detectors fell 6.8% over 10 min")
   expect screen.contains("──▼▼▼…")
@@ -431,9 +423,9 @@ test "a slow change is announced, marked and found, and is saved from the start 
 }
 
 test "a drifting detector is named after the other faults, marked, and saved with its onset" {
-  var drifted = at_ridge
+  var drifted = sparse
   drifted.background[2] = 21.7
-  minutes = List.filled(30, at_ridge)
+  minutes = List.filled(30, sparse)
     + List.filled(10, drifted)
     + [Minute { ..drifted, seconds_off: [0, 0, 0, 60, 0, 0, 0] }]
   var panel = Panel.showing(ridge_night(minutes))
@@ -469,7 +461,7 @@ test "the help line has every key, even at 80 columns" {
 test "a wide window's rate comes with a warning, on the screen and in a save" {
   (window_ns, rate, is_wide) =
     each((1_000_000, "-58.9 ± 30.1/min", true), (2000, "52.0 ± 7.4/min", false))
-  var panel = Panel.showing(ridge_night([at_ridge], station_of(7, window_ns, 2)))
+  var panel = Panel.showing(ridge_night([sparse], station_of(7, window_ns, 2)))
   screen = panel.press("s")
   saved = io.read_text("peak/saved/2027-01-07_000000-000100.csv")
   line = saved.lines().first_where(it => it.starts_with("# 00:00:00")) else panic("it's missing")

@@ -2,8 +2,8 @@
 import random
 import ./health { Health }
 import ./helpers {
-  Minute, at_rate, dusk, is_near, is_unusual, midnight, night_of, reports, ridge_night, shut, spell,
-  station_of,
+  Minute, at_rate, at_ridge, dusk, is_near, is_unusual, midnight, night_of, reports, ridge_night,
+  shut, spell, station_of,
 }
 import ./night { Night }
 import ./pressure { Reading }
@@ -58,7 +58,7 @@ test "nor does it hide a change in the showers, or alter its size" {
 }
 
 test "a rise that's under way when the barometer starts stays unclear, and its end is steady" {
-  usual = at_rate(20.0)
+  usual = at_ridge
   raised = each(at_rate(26.0), Minute { ..usual, showers_per_second: 4.8 })
   var minutes = spell(usual, raised, 40, 90, 130)
   for edit minute in minutes[..60] { minute.hpa = none }
@@ -71,9 +71,9 @@ test "a rise that's under way when the barometer starts stays unclear, and its e
 }
 
 test "a detector that's noisy when the barometer stops stays so until it's mended" {
-  var noisy = at_rate(20.0)
+  var noisy = at_ridge
   noisy.background[2] = 300.0
-  var minutes = spell(at_rate(20.0), noisy, 40, 120, 150)
+  var minutes = spell(at_ridge, noisy, 40, 120, 150)
   for edit minute in minutes[31..] { minute.hpa = none }
   night = ridge_night(minutes)
   expect night.verdicts[40..150].map(verdict => verdict.shown_healths()[2])
