@@ -125,6 +125,11 @@ pub fn spell(usual: Minute, unusual: Minute, from: Size, to: Size, length: Size)
 pub const dusk = 1_799_290_800 * times.second
 pub const midnight = dusk - 180 * times.minute
 
+// A time on that day.
+pub fn at_clock(hours: Int, minutes: Int, seconds: Int = 0) -> Int {
+  midnight + (3600 * hours + 60 * minutes + seconds) * times.second
+}
+
 // A few more seconds follow the last minute, so that every one is judged.
 pub fn night_of(
   minutes: [Minute],

@@ -1,6 +1,11 @@
 import random
-import ./helpers { is_near }
+import system { FakeDisk }
+import ./feeds { Feeds }
+import ./helpers { Minute, at_ridge, is_near, midnight, ridge_night }
+import ./panel_helpers { Panel, has_words }
 import ./times { minute, second }
+
+with Fs, Disk, FileInfo, FileControl = FakeDisk.new()
 
 const correction = PressureCorrection {
   reference_hpa: 650.0,
@@ -78,4 +83,42 @@ test "in any order and any batches, just the readings that fit the recent ones a
       expect barometer.during(now.at * minute, (now.at + 1) * minute) == latest?.reading().hpa
     }
   }
+}
+
+// The ridge's night up to 00:35, read from a pressure file with these readings from 00:30 on.
+fn panel_with_readings(unusual: [F64]) -> Panel {
+  var night = ridge_night(List.filled(35, Minute { ..at_ridge, hpa: none })), lines = ""
+  for at in 0..35 {
+    lines.add("{midnight / times.second + 60 * at} {unusual.get(at - 30) else 650.0}\n")
+  }
+
+  Fs.write_file("peak/pressure.txt", lines)
+  for detector in night.station.detectors { Fs.write_file("peak/hits/{detector.name}.txt", "") }
+  var feeds = Feeds.new("peak", night.station)
+  feeds.poll(edit night)
+  var panel = Panel.showing(night)
+  panel.app.note_poll(feeds.problems(), 0s)
+  panel.app.cursor = midnight + 30 * times.minute
+  panel
+}
+
+test "one wild reading is skipped, and the screen says so" {
+  var panel = panel_with_readings([560.0])
+  screen = panel.press("")
+  expect has_words(screen, "00:30:00 Sky steady") and screen.contains("for 650.0 hPa")
+  expect screen.contains("pressure.txt: 1 reading skipped")
+}
+
+test "three wild readings in a row are skipped, and the next is used" {
+  var panel = panel_with_readings([720.0, 720.0, 720.0, 650.5])
+  expect panel.press("").contains("pressure.txt: 3 readings skipped")
+  expect panel.app.night.tallies[30..34].map(tally => tally.hpa) == [650.0, 650.0, 650.0, 650.5]
+}
+
+test "a reading may be 5 hPa from the median, and no more" {
+  (hpa, used) = each((655.0, 655.0), (655.1, 650.0), (645.0, 645.0), (644.9, 650.0))
+  var panel = panel_with_readings([hpa])
+  screen = panel.press("")
+  expect screen.contains("for {used.to_fixed(1)} hPa")
+    and screen.contains("skipped") == (used != hpa)
 }

@@ -2,8 +2,8 @@
 import random
 import ./health { Health }
 import ./helpers {
-  Minute, after_calm, at_rate, at_ridge, is_near, is_unusual, midnight, night_of, peak, reports,
-  ridge_night, shut, spell, station_of,
+  Minute, after_calm, at_rate, at_ridge, is_near, night_of, peak, reports, ridge_night, spell,
+  station_of,
 }
 import ./night { Night }
 import ./times { second }
@@ -17,6 +17,15 @@ fn skies_after_calm(minutes: [Minute]) -> List<Sky> {
   verdicts_after_calm(minutes).map(verdict => verdict.shown_sky())
 }
 
+// A burst of showers that's lost among this many other hits.
+const busy = Minute { background: [60.0; 4] }
+const burst = Minute { ..busy, showers_per_second: 3.5 }
+
+// So many showers that a comparison which isn't like for like would show as a change.
+const dense = Minute { showers_per_second: 10.0 }
+
+// ---- Hit rates that move together
+
 test "a calm night is learned, and then steady" {
   night = night_of(List.filled(30, Minute {}))
   expect night.verdicts.map(verdict => verdict.shown_sky())
@@ -27,14 +36,6 @@ test "a calm night is learned, and then steady" {
 test "hit rates that move together are a change in the sky" {
   minutes = [Minute { background: [15.0; 4] }, Minute {}, Minute { background: [6.0; 4] }]
   expect skies_after_calm(minutes) == [:changed(:rose, :hits), :steady, :changed(:fell, :hits)]
-}
-
-test "one detector rising alone is that detector's fault" {
-  id = each(0..4)
-  var minute = Minute {}
-  minute.background[id] = each(20.0, 1000.0)
-  verdict = verdicts_after_calm([minute])[0]
-  expect verdict.sky is :steady and verdict.checkups[id].health is :noisy
 }
 
 test "half of the detectors aren't enough" {
@@ -62,20 +63,21 @@ test "three detectors are most of seven once two have been removed" {
   expect night.verdicts[12].sky == :unclear(:rose, :faults)
 }
 
-test "with no barometer, a change could be the weather" {
-  minutes = List.filled(12, Minute { hpa: none }) + [Minute { hpa: none, background: [15.0; 4] }]
-  expect night_of(minutes).verdicts[12].sky == :unclear(:rose, :no_pressure)
+const rose_together = "SKY CHANGE: most detectors rose together"
+
+test "a rise that four detectors see a little unequally is the sky, and no fault" {
+  set_time_limit(120s)
+  (rate, scales, report) = each(
+    (600.0, [1.24, 1.28, 1.32, 1.36], rose_together),
+    (20.0, [2.0, 2.3, 2.6, 2.9], rose_together),
+    (600.0, [1.24, 1.28, 1.32, 1.7], "SKY CHANGE: most detectors rose together; D noisy"),
+  )
+  minutes = spell(at_rate(rate), at_rate(rate).times(scales), 40, 60, 66)
+  expect reports(ridge_night(minutes, station_of(4)))[40..66]
+    == List.filled(20, Text(report)) + List.filled(6, Text("Sky steady"))
 }
 
-test "the sky isn't blamed when detectors stop" {
-  one_dead = Minute { background: [10.0, 10.0, 10.0, 0.0], efficiency: [0.8, 0.8, 0.8, 0.0] }
-  two_dead = Minute { background: [10.0, 10.0, 0.0, 0.0], efficiency: [0.8, 0.8, 0.0, 0.0] }
-  expect skies_after_calm([one_dead, two_dead, Minute {}]) == [:steady, :too_few_detectors, :steady]
-}
-
-// A burst of showers that's lost among this many other hits.
-const busy = Minute { background: [60.0; 4] }
-const burst = Minute { ..busy, showers_per_second: 3.5 }
+// ---- Bursts of showers
 
 test "a burst of showers is a change in the sky, and its end isn't another" {
   night = night_of(List.filled(10, busy) + List.filled(8, burst) + [busy])
@@ -89,19 +91,25 @@ test "a burst is seen as a detector fails" {
   expect verdict.sky == :changed(:rose, :showers) and verdict.checkups[3].health is :noisy
 }
 
+test "the sky isn't called steady when too few detectors are sound to compare the showers" {
+  minute = Minute { ..burst, background: [60.0, 60.0, 600.0, 600.0] }
+  expect night_of(List.filled(10, busy) + [minute]).verdicts[10].sky is :too_few_sound
+}
+
+// ---- One detector alone
+
+test "one detector rising alone is that detector's fault" {
+  id = each(0..4)
+  var minute = Minute {}
+  minute.background[id] = each(20.0, 1000.0)
+  verdict = verdicts_after_calm([minute])[0]
+  expect verdict.sky is :steady and verdict.checkups[id].health is :noisy
+}
+
 test "showers that one detector adds aren't a change in the sky" {
   dull = Minute { ..busy, showers_per_second: 3.0, efficiency: [0.5, 0.5, 0.5, 0.0] }
   keen = Minute { ..dull, efficiency: [0.5, 0.5, 0.5, 1.0] }
   expect night_of(List.filled(10, dull) + [keen]).verdicts[10].sky == :unclear(:rose, :one_detector)
-}
-
-test "more showers under thinner air aren't a change in the sky" {
-  usual = Minute { ..busy, showers_per_second: 4.0 }
-  thin = Minute { background: [70.0; 4], showers_per_second: 4.0 * 1.878, hpa: 560.0 }
-
-  // After half an hour with no reading, the next is believed whatever it is.
-  night = night_of(List.filled(10, usual) + List.filled(30, Minute { ..usual, hpa: none }) + [thin])
-  expect night.verdicts[40].sky is :steady
 }
 
 // With pairs and a wide window, noise makes showers of the others' hits and splits the real ones.
@@ -134,53 +142,7 @@ test "however one detector rises, the sky doesn't change" (
   expect night.verdicts.all(verdict => verdict.shown_sky() is not :changed(_, _))
 }
 
-test "with no barometer, a burst of showers could be the weather" {
-  minutes = List.filled(10, Minute { ..busy, hpa: none }) + [Minute { ..burst, hpa: none }]
-  expect night_of(minutes).verdicts[10].sky == :unclear(:rose, :no_pressure)
-}
-
-test "an interval with less than half of its time live has a rate, but no verdict" {
-  night = night_of(after_calm([Minute { seconds_off: [0, 0, 35, 35] }]))
-  expect night.verdicts[12].sky is :too_few_detectors
-    and tally.rate([night.tallies[12]]) is not none
-
-  (live_time, expected) =
-    each((30 * second - 1, Sky.too_few_detectors), (30 * second, Sky.learning))
-  now = Tally { ..night.tallies[11], live_time }
-  no_history = History { tallies: night.tallies[..0], verdicts: night.verdicts[..0] }
-  expect judge(night.station, night.kept, now, [], [], no_history).sky == expected
-}
-
-// So many showers that a comparison which isn't like for like would show as a change.
-const dense = Minute { showers_per_second: 10.0 }
-
-test "showers that were missed while detectors were off aren't a fall" {
-  minute = Minute { ..dense, seconds_off: each([0, 0, 0, 29], [0, 0, 25, 25], [25; 4]) }
-  verdict = night_of(List.filled(10, dense) + [minute]).verdicts[10]
-  expect verdict.sky is :steady and verdict.checkups.all(checkup => checkup.health is :ok)
-}
-
-test "showers that detectors add by starting late aren't a rise" {
-  early = Minute { ..dense, efficiency: [0.5; 4], seconds_off: each([0, 0, 0, 60], [0, 0, 60, 60]) }
-  late = Minute { ..early, seconds_off: [0; 4] }
-  night = night_of(List.filled(10, early) + List.filled(8, late), 1, station_of(4, 1000, 2))
-  expect night.verdicts[10..18].all(verdict => verdict.shown_sky() is :steady)
-}
-
-test "a barometer that starts or stops doesn't change the shower rate" {
-  thin = Minute { ..dense, hpa: 560.0 }
-  unmeasured = Minute { ..dense, hpa: none }
-  expect night_of(List.filled(10, unmeasured) + [thin]).verdicts[10].sky is :steady
-
-  // The last reading stands in for an hour.
-  night = night_of(List.filled(2, thin) + List.filled(61, unmeasured))
-  expect night.verdicts[61..63].map(verdict => verdict.shown_sky()) == [:steady, :steady]
-}
-
-test "the sky isn't called steady until enough detectors' usual rates are known" {
-  late = Minute { seconds_off: [0, 0, 60, 60] }
-  expect night_of(List.filled(10, late) + [Minute {}]).verdicts[10].sky is :learning
-}
+// ---- Faults beside a change
 
 test "a detector that rises alone isn't the sky because two others were already noisy" {
   minutes = [[30.0, 10.0, 10.0, 10.0], [30.0, 30.0, 10.0, 10.0], [30.0, 30.0, 30.0, 10.0]].map(
@@ -230,6 +192,63 @@ test "a detector that was noisy only during a change is a witness again once it'
   expect verdicts.map(verdict => verdict.checkups[0].health) == [:noisy, :ok]
 }
 
+test "four noisy detectors of seven aren't the sky" {
+  night = ridge_night(spell(at_ridge, at_ridge.times([5.0; 4]), 30, 45, 50))
+  for verdict in night.verdicts[30..45] {
+    expect verdict.sky == :unclear(:rose, :faults)
+    expect words.of_faults(verdict, night.station) == "A noisy, B noisy, C noisy, D noisy"
+  }
+
+  expect night.verdicts[45..50].all(verdict => verdict.shown_sky() is :steady)
+}
+
+test "a change in six detectors is the sky, though the seventh is noisy" {
+  uneven = at_ridge.times([2.0, 1.3, 1.3, 1.3, 1.3, 1.3, 1.3])
+  night = ridge_night(spell(at_ridge, uneven, 30, 45, 50))
+  for verdict in night.verdicts[30..45] {
+    expect verdict.sky == :changed(:rose, :hits)
+    expect words.of_faults(verdict, night.station) == "A noisy"
+  }
+}
+
+// ---- Detectors that stop, pause and join
+
+test "the sky isn't blamed when detectors stop" {
+  one_dead = Minute { background: [10.0, 10.0, 10.0, 0.0], efficiency: [0.8, 0.8, 0.8, 0.0] }
+  two_dead = Minute { background: [10.0, 10.0, 0.0, 0.0], efficiency: [0.8, 0.8, 0.0, 0.0] }
+  expect skies_after_calm([one_dead, two_dead, Minute {}]) == [:steady, :too_few_detectors, :steady]
+}
+
+test "an interval with less than half of its time live has a rate, but no verdict" {
+  night = night_of(after_calm([Minute { seconds_off: [0, 0, 35, 35] }]))
+  expect night.verdicts[12].sky is :too_few_detectors
+    and tally.rate([night.tallies[12]]) is not none
+
+  (live_time, expected) =
+    each((30 * second - 1, Sky.too_few_detectors), (30 * second, Sky.learning))
+  now = Tally { ..night.tallies[11], live_time }
+  no_history = History { tallies: night.tallies[..0], verdicts: night.verdicts[..0] }
+  expect judge(night.station, night.kept, now, [], [], no_history).sky == expected
+}
+
+test "showers that were missed while detectors were off aren't a fall" {
+  minute = Minute { ..dense, seconds_off: each([0, 0, 0, 29], [0, 0, 25, 25], [25; 4]) }
+  verdict = night_of(List.filled(10, dense) + [minute]).verdicts[10]
+  expect verdict.sky is :steady and verdict.checkups.all(checkup => checkup.health is :ok)
+}
+
+test "showers that detectors add by starting late aren't a rise" {
+  early = Minute { ..dense, efficiency: [0.5; 4], seconds_off: each([0, 0, 0, 60], [0, 0, 60, 60]) }
+  late = Minute { ..early, seconds_off: [0; 4] }
+  night = night_of(List.filled(10, early) + List.filled(8, late), 1, station_of(4, 1000, 2))
+  expect night.verdicts[10..18].all(verdict => verdict.shown_sky() is :steady)
+}
+
+test "the sky isn't called steady until enough detectors' usual rates are known" {
+  late = Minute { seconds_off: [0, 0, 60, 60] }
+  expect night_of(List.filled(10, late) + [Minute {}]).verdicts[10].sky is :learning
+}
+
 test "a burst of showers is seen though the whole array paused for three seconds" {
   paused = Minute { ..burst, seconds_off: [3; 4] }
   expect night_of(List.filled(10, busy) + [paused]).verdicts[10].sky == :changed(:rose, :showers)
@@ -275,10 +294,38 @@ test "whenever detectors join the array, a burst is reported, and nothing else i
     == 1
 }
 
-test "the sky isn't called steady when too few detectors are sound to compare the showers" {
-  minute = Minute { ..burst, background: [60.0, 60.0, 600.0, 600.0] }
-  expect night_of(List.filled(10, busy) + [minute]).verdicts[10].sky is :too_few_sound
+// ---- With and without a barometer
+
+test "with no barometer, a change could be the weather" {
+  minutes = List.filled(12, Minute { hpa: none }) + [Minute { hpa: none, background: [15.0; 4] }]
+  expect night_of(minutes).verdicts[12].sky == :unclear(:rose, :no_pressure)
 }
+
+test "with no barometer, a burst of showers could be the weather" {
+  minutes = List.filled(10, Minute { ..busy, hpa: none }) + [Minute { ..burst, hpa: none }]
+  expect night_of(minutes).verdicts[10].sky == :unclear(:rose, :no_pressure)
+}
+
+test "more showers under thinner air aren't a change in the sky" {
+  usual = Minute { ..busy, showers_per_second: 4.0 }
+  thin = Minute { background: [70.0; 4], showers_per_second: 4.0 * 1.878, hpa: 560.0 }
+
+  // After half an hour with no reading, the next is believed whatever it is.
+  night = night_of(List.filled(10, usual) + List.filled(30, Minute { ..usual, hpa: none }) + [thin])
+  expect night.verdicts[40].sky is :steady
+}
+
+test "a barometer that starts or stops doesn't change the shower rate" {
+  thin = Minute { ..dense, hpa: 560.0 }
+  unmeasured = Minute { ..dense, hpa: none }
+  expect night_of(List.filled(10, unmeasured) + [thin]).verdicts[10].sky is :steady
+
+  // The last reading stands in for an hour.
+  night = night_of(List.filled(2, thin) + List.filled(61, unmeasured))
+  expect night.verdicts[61..63].map(verdict => verdict.shown_sky()) == [:steady, :steady]
+}
+
+// ---- What becomes the usual
 
 test "a long change is reported to its end, and its end isn't another" {
   raised = at_ridge.times([1.3; 7], 1.3)
@@ -357,59 +404,6 @@ test "whatever is reported, and for however long, it doesn't become the usual" (
       if minutes[at] == usual {
         expect checkup.health is :ok and night.verdicts[at].sky is :steady
       }
-    }
-  }
-}
-
-test "four noisy detectors of seven aren't the sky" {
-  night = ridge_night(spell(at_ridge, at_ridge.times([5.0; 4]), 30, 45, 50))
-  for verdict in night.verdicts[30..45] {
-    expect verdict.sky == :unclear(:rose, :faults)
-    expect words.of_faults(verdict, night.station) == "A noisy, B noisy, C noisy, D noisy"
-  }
-
-  expect night.verdicts[45..50].all(verdict => verdict.shown_sky() is :steady)
-}
-
-test "a change in six detectors is the sky, though the seventh is noisy" {
-  uneven = at_ridge.times([2.0, 1.3, 1.3, 1.3, 1.3, 1.3, 1.3])
-  night = ridge_night(spell(at_ridge, uneven, 30, 45, 50))
-  for verdict in night.verdicts[30..45] {
-    expect verdict.sky == :changed(:rose, :hits)
-    expect words.of_faults(verdict, night.station) == "A noisy"
-  }
-}
-
-const rose_together = "SKY CHANGE: most detectors rose together"
-
-test "a rise that four detectors see a little unequally is the sky, and no fault" {
-  set_time_limit(120s)
-  (rate, scales, report) = each(
-    (600.0, [1.24, 1.28, 1.32, 1.36], rose_together),
-    (20.0, [2.0, 2.3, 2.6, 2.9], rose_together),
-    (600.0, [1.24, 1.28, 1.32, 1.7], "SKY CHANGE: most detectors rose together; D noisy"),
-  )
-  minutes = spell(at_rate(rate), at_rate(rate).times(scales), 40, 60, 66)
-  expect reports(ridge_night(minutes, station_of(4)))[40..66]
-    == List.filled(20, Text(report)) + List.filled(6, Text("Sky steady"))
-}
-
-// Nearly all of this station's groupings are by chance.
-test "a busy station's next night is steady under other air, apart from a burst" {
-  set_time_limit(300s)
-  (first, next, boost) = each((658.0, 642.0, 1.0), (642.0, 658.0, 1.0), (658.0, 642.0, 10.0))
-  usual = at_rate(600.0).under(next)
-  raised = usual.times([], showers: boost)
-  minutes = List.filled(120, at_rate(600.0).under(first))
-    + List.filled(22 * 60, shut)
-    + spell(usual, raised, 10, 25, 180)
-  night = ridge_night(minutes, station_of(7, min_detectors: 2))
-  burst_at = night.position_of(midnight + (24 * 60 + 10) * times.minute)
-  for at, report in reports(night) {
-    if boost > 1.0 and burst_at <= at < burst_at + 15 {
-      expect report == "SKY CHANGE: showers rose"
-    } else {
-      expect not is_unusual(report)
     }
   }
 }

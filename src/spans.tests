@@ -56,12 +56,24 @@ fn last_span(seconds: [Exact], length: SpanLength = 10, slow_percent: F64 = 1.0)
 
 fn Span.healths(self) -> List<Health> { @checkups.map(checkup => checkup.health) }
 
+fn is_quiet(span: Span) -> Bool {
+  span.sky is not :changed(_, _) | :unclear(_, _)
+    and span.checkups.all(checkup => checkup.health is not :noisy | :weak)
+}
+
+// ---- Slow changes
+
 test "a span finds a change that no interval does, and its size" {
   night = exact_night(usual(20) + List.filled(10, all_at(337)))
   expect night.verdicts[10..30].all(verdict => verdict.sky is :steady)
   span = night.verdicts[29].spans[0]
   expect (span.from, span.to, span.sky) == (20 * second, 30 * second, :changed(:fell, :hits))
   expect is_near(span.ratio else 0.0, 0.85, 0.002)
+}
+
+test "the size of a change is the median over the sound detectors" {
+  span = last_span(usual(30) + List.filled(10, Exact { hits: [470, 337, 337, 316, 316] }))
+  expect span.sky == :changed(:fell, :hits) and is_near(span.ratio else 0.0, 0.825, 0.002)
 }
 
 test "a rate has to be slow_percent from usual" {
@@ -75,6 +87,52 @@ test "a rate has to be slow_percent from usual" {
   seconds = List.filled(40, before) + List.filled(10, changed)
   expect last_span(seconds, 10, percent).sky == expected
 }
+
+test "a fall of 8% for an hour is reported over 10 minutes, and its end isn't a rise" {
+  set_time_limit(120s)
+  night = ridge_night(spell(at_ridge, at_ridge.times([0.92; 7], 0.92), 120, 180, 270))
+  all = reports(night)
+  first = all.find_where(report => report.starts_with("SKY CHANGE")) else panic("it's missed")
+  expect 120 <= first <= 130 and periods.around(night, 150).from == midnight + (first - 9) * minute
+  for report in all[first..180] {
+    size = report.strip_prefix("SKY CHANGE: most detectors fell ")?.strip_suffix("% over 10 min")
+    expect size?.to_float() is some(percent) and 5.0 <= percent <= 11.0
+  }
+
+  expect all[240..270].all(report => report == "Sky steady")
+  expect all.all(report => not report.contains("rose"))
+}
+
+test "a fall of 3.5% is reported over 60 minutes" {
+  set_time_limit(120s)
+  all = reports(ridge_night(spell(at_ridge, at_ridge.times([0.965; 7], 0.965), 180, 301, 301)))
+  first = all.find_where(report => report.starts_with("SKY CHANGE")) else panic("it's missed")
+  expect 205 <= first <= 235 and all[first].ends_with("over 60 min")
+  expect all[240..301].all(report => report.starts_with("SKY CHANGE"))
+}
+
+test "a fall of 8% isn't seen with no spans, a high slow_percent or no pressure" {
+  set_time_limit(120s)
+  (station, hpa) = each<(Station, F64?)>(
+    (Station { ..ridge, spans: [] }, 650.0),
+    (Station { ..ridge, slow_percent: 25.0 }, 650.0),
+    (ridge, none),
+  )
+  calm = Minute { ..at_ridge, hpa }
+  night = ridge_night(spell(calm, calm.times([0.92; 7], 0.92), 120, 180, 270), station)
+  expect reports(night)[10..270].all(report => report == "Sky steady")
+}
+
+test "a slow fall that four detectors see a little unequally is the sky, and no drift" {
+  set_time_limit(120s)
+  fallen = at_rate(200.0).times([0.98, 0.975, 0.97, 0.965])
+  all = reports(ridge_night(spell(at_rate(200.0), fallen, 150, 240, 240), station_of(4)))
+  expect all[165..240].all(report => report.starts_with("SKY CHANGE: most detectors fell"))
+  expect all.all(report => not report.contains(";") or report.ends_with("; D drifting"))
+  expect all.count(report => report.contains(";")) <= 5
+}
+
+// ---- What a span pools and learns from
 
 test "a span needs as many earlier intervals as it's long, and at least ten" {
   (length, first) = each((2, 11), (10, 19), (25, 49))
@@ -132,35 +190,6 @@ test "nor are its showers counted in them" {
   expect last_span(before + [noisy]).sky == :unclear(:rose, :one_detector)
 }
 
-// So many showers that a comparison which isn't like for like would show as a change.
-const dense = Minute { showers_per_second: 6.0, efficiency: [0.5, 0.5, 0.5, 0.5, 0.8, 0.8, 0.8] }
-
-test "however detectors stop and return, no span is unusual" (seed: u32) {
-  var rng = random.new(seed), minutes = List.filled(26, dense)
-  for id in 0..3 {
-    from = rng.below(26)
-    for at in from..min(from + rng.below(8), 26) {
-      minutes[at].seconds_off[id] = [60, 60, 25, 4][rng.below(4)]
-    }
-  }
-
-  night = night_of(minutes, seed, Station { ..ridge, spans: [4, 10] })
-  expect night.verdicts[..26].all(verdict => verdict.spans.all(span => is_quiet(span)))
-  expect night.verdicts.any(verdict => verdict.spans.any(span => span.sky is :steady))
-}
-
-fn is_quiet(span: Span) -> Bool {
-  span.sky is not :changed(_, _) | :unclear(_, _)
-    and span.checkups.all(checkup => checkup.health is not :noisy | :weak)
-}
-
-test "a change in the showers is found though each detector misses an interval of the span" {
-  var seconds = usual(60) + List.filled(50, Exact { hits: [390; 5], showers: 30 })
-  for id in 0..5 { seconds[70 + 5 * id].hits[id] = 0 }
-  span = last_span(seconds, 50)
-  expect span.sky == :changed(:rose, :showers) and is_near(span.ratio else 0.0, 1.5, 0.01)
-}
-
 test "a change that intervals report is in no span" {
   set_time_limit(120s)
   verdicts =
@@ -179,6 +208,82 @@ test "nor is a fault that they report" {
   expect verdicts.map(verdict => verdict.checkups[2].health)
     == List.filled(5, Health.noisy) + List.filled(115, Health.ok)
   expect verdicts.all(verdict => verdict.spans.all(span => is_quiet(span)))
+}
+
+test "a span that's reported teaches nothing from then on, so a change outlasts what came before" {
+  (changed, report) = each(
+    (all_at(337), "SKY CHANGE: most detectors fell 15.0% over 10 s"),
+    (Exact { hits: [380; 5], showers: 40 }, "SKY CHANGE: showers rose 100.0% over 10 s"),
+  )
+  night = exact_night(usual(30) + List.filled(80, changed) + usual(20))
+  expect reports(night)[39..110].all(it => it == report)
+  expect reports(night)[119..130].all(it => it == "Sky steady")
+  expect night.verdicts[10..130].all(verdict => verdict.sky is :steady)
+}
+
+test "a span's report leaves the earlier verdicts as they were" {
+  seconds = usual(30) + List.filled(10, all_at(337))
+  whole = exact_night(seconds)
+  count = each(31..36)
+  expect exact_night(seconds[..count]).verdicts[..count] == whole.verdicts[..count]
+}
+
+// ---- Showers, as detectors come and go
+
+test "a rise of 40% in just the showers is reported for as long as it lasts" {
+  set_time_limit(120s)
+  raised = at_ridge.times([], showers: 1.4)
+  all = reports(ridge_night(spell(at_ridge, raised, 120, 211, 211)))
+  expect all[120..135].any(report => {
+    report.starts_with("SKY CHANGE: showers rose") and report.ends_with("over 10 min")
+  })
+
+  expect all[150..211].all(report => not report.starts_with("Sky steady"))
+}
+
+test "showers that one detector adds over a span aren't a change in the sky" {
+  dull = Minute { background: [60.0; 4], showers_per_second: 3.0, efficiency: [0.5, 0.5, 0.5, 0.2] }
+  keen = Minute { ..dull, background: [60.0, 60.0, 60.0, 59.1], efficiency: [0.5, 0.5, 0.5, 0.5] }
+  all = reports(night_of(List.filled(20, dull) + List.filled(10, keen)))
+  expect all[29] == "Unclear: showers rose, maybe from one detector, over 10 min"
+  expect all.all(report => not report.starts_with("SKY CHANGE"))
+}
+
+// So many showers that a comparison which isn't like for like would show as a change.
+const dense = Minute { showers_per_second: 6.0, efficiency: [0.5, 0.5, 0.5, 0.5, 0.8, 0.8, 0.8] }
+
+test "however detectors stop and return, no span is unusual" (seed: u32) {
+  var rng = random.new(seed), minutes = List.filled(26, dense)
+  for id in 0..3 {
+    from = rng.below(26)
+    for at in from..min(from + rng.below(8), 26) {
+      minutes[at].seconds_off[id] = [60, 60, 25, 4][rng.below(4)]
+    }
+  }
+
+  night = night_of(minutes, seed, Station { ..ridge, spans: [4, 10] })
+  expect night.verdicts[..26].all(verdict => verdict.spans.all(span => is_quiet(span)))
+  expect night.verdicts.any(verdict => verdict.spans.any(span => span.sky is :steady))
+}
+
+test "a change in the showers is found though each detector misses an interval of the span" {
+  var seconds = usual(60) + List.filled(50, Exact { hits: [390; 5], showers: 30 })
+  for id in 0..5 { seconds[70 + 5 * id].hits[id] = 0 }
+  span = last_span(seconds, 50)
+  expect span.sky == :changed(:rose, :showers) and is_near(span.ratio else 0.0, 1.5, 0.01)
+}
+
+test "a span's shower rate is right as detectors come and go" {
+  // The detectors that are compared change at the stop, and again once it has left the span.
+  var seconds = usual(30) + List.filled(40, Exact { hits: [380; 5], showers: 40 })
+  for at in 45..50 { seconds[at].hits[1] = 0 }
+  night = exact_night(seconds)
+  for at in 39..70 {
+    // B's last hit is 3 ms before its stop. That time is cut out, and happens to have no shower.
+    size = if 44 <= at < 54 { "100.1%" } else { "100.0%" }
+    fault = if 45 <= at < 50 { "; B silent" } else { "" }
+    expect reports(night)[at] == "SKY CHANGE: showers rose {size} over 10 s{fault}"
+  }
 }
 
 test "the weather, a dead detector and a stop of the whole array are no change and no drift" {
@@ -203,123 +308,7 @@ test "the weather, a dead detector and a stop of the whole array are no change a
   expect night.verdicts[289].spans.map(span => span.sky) == [:steady, :steady]
 }
 
-test "an interval's own verdict stands, and then come a change and the shortest span" {
-  (alone, short, long, expected) = each(
-    (Sky.steady, Sky.steady, Sky.too_few_sound, "Sky steady"),
-    (Sky.steady, Sky.learning, Sky.too_few_detectors, "Sky steady"),
-    (Sky.too_few_sound, Sky.changed(:rose, :hits), Sky.steady, "Too few sound detectors to judge"),
-    (
-      Sky.changed(:fell, :showers),
-      Sky.changed(:rose, :hits),
-      Sky.steady,
-      "SKY CHANGE: showers fell",
-    ),
-    (
-      Sky.steady,
-      Sky.changed(:fell, :hits),
-      Sky.changed(:rose, :showers),
-      "SKY CHANGE: most detectors fell 7.9% over 90 s",
-    ),
-    (
-      Sky.steady,
-      Sky.unclear(:rose, :faults),
-      Sky.changed(:rose, :showers),
-      "SKY CHANGE: showers rose 38.2% over 120 min",
-    ),
-    (
-      Sky.steady,
-      Sky.unclear(:rose, :faults),
-      Sky.unclear(:fell, :faults),
-      "Unclear: rates rose, maybe from faults, over 90 s",
-    ),
-  )
-  spans: List<Span> = [
-    Span { from: 0, to: 90 * second, sky: short, checkups: [], ratio: 0.921 },
-    Span { from: 0, to: 120 * minute, sky: long, checkups: [], ratio: 1.382 },
-  ]
-  expect words.of_verdict(Verdict { sky: alone, checkups: [], spans }) == expected
-}
-
-test "the shortest span is shown, in whatever order the settings have them" {
-  night = exact_night(usual(40) + List.filled(15, all_at(337)), [15, 5, 10])
-  expect reports(night)[54] == "SKY CHANGE: most detectors fell 15.0% over 5 s"
-}
-
-test "showers where there were none have no size" {
-  seconds = List.filled(40, Exact { showers: 0 }) + List.filled(10, Exact { showers: 2 })
-  expect reports(exact_night(seconds))[49] == "SKY CHANGE: showers rose over 10 s"
-}
-
-test "a period that begins with an interval's own verdict is saved from that interval" {
-  seconds = usual(30) + [all_at(200)] + List.filled(9, all_at(337))
-  night = exact_night(seconds)
-  expect night.verdicts[30].sky is :changed(_, _) and night.verdicts[39].shown_span() is not none
-  expect periods.around(night, 30).from == 30 * second
-}
-
-test "a fall of 8% isn't seen with no spans, a high slow_percent or no pressure" {
-  set_time_limit(120s)
-  (station, hpa) = each<(Station, F64?)>(
-    (Station { ..ridge, spans: [] }, 650.0),
-    (Station { ..ridge, slow_percent: 25.0 }, 650.0),
-    (ridge, none),
-  )
-  calm = Minute { ..at_ridge, hpa }
-  night = ridge_night(spell(calm, calm.times([0.92; 7], 0.92), 120, 180, 270), station)
-  expect reports(night)[10..270].all(report => report == "Sky steady")
-}
-
-test "a span that's reported teaches nothing from then on, so a change outlasts what came before" {
-  (changed, report) = each(
-    (all_at(337), "SKY CHANGE: most detectors fell 15.0% over 10 s"),
-    (Exact { hits: [380; 5], showers: 40 }, "SKY CHANGE: showers rose 100.0% over 10 s"),
-  )
-  night = exact_night(usual(30) + List.filled(80, changed) + usual(20))
-  expect reports(night)[39..110].all(it => it == report)
-  expect reports(night)[119..130].all(it => it == "Sky steady")
-  expect night.verdicts[10..130].all(verdict => verdict.sky is :steady)
-}
-
-test "a span's report leaves the earlier verdicts as they were" {
-  seconds = usual(30) + List.filled(10, all_at(337))
-  whole = exact_night(seconds)
-  count = each(31..36)
-  expect exact_night(seconds[..count]).verdicts[..count] == whole.verdicts[..count]
-}
-
-test "a fall of 8% for an hour is reported over 10 minutes, and its end isn't a rise" {
-  set_time_limit(120s)
-  night = ridge_night(spell(at_ridge, at_ridge.times([0.92; 7], 0.92), 120, 180, 270))
-  all = reports(night)
-  first = all.find_where(report => report.starts_with("SKY CHANGE")) else panic("it's missed")
-  expect 120 <= first <= 130 and periods.around(night, 150).from == midnight + (first - 9) * minute
-  for report in all[first..180] {
-    size = report.strip_prefix("SKY CHANGE: most detectors fell ")?.strip_suffix("% over 10 min")
-    expect size?.to_float() is some(percent) and 5.0 <= percent <= 11.0
-  }
-
-  expect all[240..270].all(report => report == "Sky steady")
-  expect all.all(report => not report.contains("rose"))
-}
-
-test "a fall of 3.5% is reported over 60 minutes" {
-  set_time_limit(120s)
-  all = reports(ridge_night(spell(at_ridge, at_ridge.times([0.965; 7], 0.965), 180, 301, 301)))
-  first = all.find_where(report => report.starts_with("SKY CHANGE")) else panic("it's missed")
-  expect 205 <= first <= 235 and all[first].ends_with("over 60 min")
-  expect all[240..301].all(report => report.starts_with("SKY CHANGE"))
-}
-
-test "a rise of 40% in just the showers is reported for as long as it lasts" {
-  set_time_limit(120s)
-  raised = at_ridge.times([], showers: 1.4)
-  all = reports(ridge_night(spell(at_ridge, raised, 120, 211, 211)))
-  expect all[120..135].any(report => {
-    report.starts_with("SKY CHANGE: showers rose") and report.ends_with("over 10 min")
-  })
-
-  expect all[150..211].all(report => not report.starts_with("Sky steady"))
-}
+// ---- Drifts
 
 const c_drifted = Exact { hits: [400, 400, 463, 400, 400] }
 
@@ -430,6 +419,64 @@ test "four drifts that start one at a time don't add up to a change in the sky" 
   expect all[..200].any(it => it.starts_with("Unclear: rates rose, maybe from faults, over 10 min"))
 }
 
+// ---- What's shown and saved
+
+test "an interval's own verdict stands, and then come a change and the shortest span" {
+  (alone, short, long, expected) = each(
+    (Sky.steady, Sky.steady, Sky.too_few_sound, "Sky steady"),
+    (Sky.steady, Sky.learning, Sky.too_few_detectors, "Sky steady"),
+    (Sky.too_few_sound, Sky.changed(:rose, :hits), Sky.steady, "Too few sound detectors to judge"),
+    (
+      Sky.changed(:fell, :showers),
+      Sky.changed(:rose, :hits),
+      Sky.steady,
+      "SKY CHANGE: showers fell",
+    ),
+    (
+      Sky.steady,
+      Sky.changed(:fell, :hits),
+      Sky.changed(:rose, :showers),
+      "SKY CHANGE: most detectors fell 7.9% over 90 s",
+    ),
+    (
+      Sky.steady,
+      Sky.unclear(:rose, :faults),
+      Sky.changed(:rose, :showers),
+      "SKY CHANGE: showers rose 38.2% over 120 min",
+    ),
+    (
+      Sky.steady,
+      Sky.unclear(:rose, :faults),
+      Sky.unclear(:fell, :faults),
+      "Unclear: rates rose, maybe from faults, over 90 s",
+    ),
+  )
+  spans: List<Span> = [
+    Span { from: 0, to: 90 * second, sky: short, checkups: [], ratio: 0.921 },
+    Span { from: 0, to: 120 * minute, sky: long, checkups: [], ratio: 1.382 },
+  ]
+  expect words.of_verdict(Verdict { sky: alone, checkups: [], spans }) == expected
+}
+
+test "the shortest span is shown, in whatever order the settings have them" {
+  night = exact_night(usual(40) + List.filled(15, all_at(337)), [15, 5, 10])
+  expect reports(night)[54] == "SKY CHANGE: most detectors fell 15.0% over 5 s"
+}
+
+test "showers where there were none have no size" {
+  seconds = List.filled(40, Exact { showers: 0 }) + List.filled(10, Exact { showers: 2 })
+  expect reports(exact_night(seconds))[49] == "SKY CHANGE: showers rose over 10 s"
+}
+
+test "a period that begins with an interval's own verdict is saved from that interval" {
+  seconds = usual(30) + [all_at(200)] + List.filled(9, all_at(337))
+  night = exact_night(seconds)
+  expect night.verdicts[30].sky is :changed(_, _) and night.verdicts[39].shown_span() is not none
+  expect periods.around(night, 30).from == 30 * second
+}
+
+// ---- Random nights
+
 // Spells in which all of the hit rates move, or one does, or the showers do, or detectors stop.
 // Most are too small for an interval to find.
 fn eventful_seconds(edit rng: random.Rng) -> List<Exact> {
@@ -484,6 +531,44 @@ test "a removed detector makes no difference to a span" (seed: u32) {
   with_hits.update()
   without_hits.update()
   expect with_hits.verdicts == without_hits.verdicts
+}
+
+// Whether over half of the detectors that this one is measured against show at least half of its
+// change, going by the table's "Of usual".
+fn is_widely_seen(id: Size, checkups: [Checkup]) -> Bool {
+  own = checkups[id].ratio else return false
+  var others = 0, alike = 0
+  for other, checkup in checkups {
+    if other == id or checkup.was_faulty { continue }
+    ratio = checkup.ratio else continue
+    others += 1
+    if (ratio - 1.0) / (own - 1.0) >= 0.5 { alike += 1 }
+  }
+
+  2 * alike > others
+}
+
+test "whatever happens, no detector is blamed for a change that most others show half of" (
+  seed: u32,
+) {
+  var rng = random.new(seed), seconds = usual(14)
+  for _ in 0..6 {
+    var now = Exact {}
+    size = [-300.0, -120.0, 150.0, 900.0][rng.below(4)]
+    for edit rate in now.hits {
+      rate += (size * rng.float().sqrt()).to_int_clamped(-400, 1000)
+    }
+
+    seconds += List.filled(1 + rng.below(8), now) + usual(rng.below(3))
+  }
+
+  for verdict in exact_night(seconds, short_spans).verdicts {
+    for checkups in [copy verdict.checkups] + verdict.spans.map(span => copy span.checkups) {
+      for id, checkup in checkups {
+        expect checkup.health is not :noisy | :weak or not is_widely_seen(id, checkups)
+      }
+    }
+  }
 }
 
 // A plain model of what a span is made of, from the ticket's words. It takes the intervals' own
@@ -564,78 +649,5 @@ test "whatever happens, spans pool and learn from the intervals that a plain mod
     }
 
     for span in verdict.spans { model.note(span) }
-  }
-}
-
-test "a span's shower rate is right as detectors come and go" {
-  // The detectors that are compared change at the stop, and again once it has left the span.
-  var seconds = usual(30) + List.filled(40, Exact { hits: [380; 5], showers: 40 })
-  for at in 45..50 { seconds[at].hits[1] = 0 }
-  night = exact_night(seconds)
-  for at in 39..70 {
-    // B's last hit is 3 ms before its stop. That time is cut out, and happens to have no shower.
-    size = if 44 <= at < 54 { "100.1%" } else { "100.0%" }
-    fault = if 45 <= at < 50 { "; B silent" } else { "" }
-    expect reports(night)[at] == "SKY CHANGE: showers rose {size} over 10 s{fault}"
-  }
-}
-
-test "showers that one detector adds over a span aren't a change in the sky" {
-  dull = Minute { background: [60.0; 4], showers_per_second: 3.0, efficiency: [0.5, 0.5, 0.5, 0.2] }
-  keen = Minute { ..dull, background: [60.0, 60.0, 60.0, 59.1], efficiency: [0.5, 0.5, 0.5, 0.5] }
-  all = reports(night_of(List.filled(20, dull) + List.filled(10, keen)))
-  expect all[29] == "Unclear: showers rose, maybe from one detector, over 10 min"
-  expect all.all(report => not report.starts_with("SKY CHANGE"))
-}
-
-test "the size of a change is the median over the sound detectors" {
-  span = last_span(usual(30) + List.filled(10, Exact { hits: [470, 337, 337, 316, 316] }))
-  expect span.sky == :changed(:fell, :hits) and is_near(span.ratio else 0.0, 0.825, 0.002)
-}
-
-test "a slow fall that four detectors see a little unequally is the sky, and no drift" {
-  set_time_limit(120s)
-  fallen = at_rate(200.0).times([0.98, 0.975, 0.97, 0.965])
-  all = reports(ridge_night(spell(at_rate(200.0), fallen, 150, 240, 240), station_of(4)))
-  expect all[165..240].all(report => report.starts_with("SKY CHANGE: most detectors fell"))
-  expect all.all(report => not report.contains(";") or report.ends_with("; D drifting"))
-  expect all.count(report => report.contains(";")) <= 5
-}
-
-// Whether over half of the detectors that this one is measured against show at least half of its
-// change, going by the table's "Of usual".
-fn is_widely_seen(id: Size, checkups: [Checkup]) -> Bool {
-  own = checkups[id].ratio else return false
-  var others = 0, alike = 0
-  for other, checkup in checkups {
-    if other == id or checkup.was_faulty { continue }
-    ratio = checkup.ratio else continue
-    others += 1
-    if (ratio - 1.0) / (own - 1.0) >= 0.5 { alike += 1 }
-  }
-
-  2 * alike > others
-}
-
-test "whatever happens, no detector is blamed for a change that most others show half of" (
-  seed: u32,
-) {
-  var rng = random.new(seed), seconds = usual(14)
-  for _ in 0..6 {
-    var now = Exact {}
-    size = [-300.0, -120.0, 150.0, 900.0][rng.below(4)]
-    for edit rate in now.hits {
-      rate += (size * rng.float().sqrt()).to_int_clamped(-400, 1000)
-    }
-
-    seconds += List.filled(1 + rng.below(8), now) + usual(rng.below(3))
-  }
-
-  for verdict in exact_night(seconds, short_spans).verdicts {
-    for checkups in [copy verdict.checkups] + verdict.spans.map(span => copy span.checkups) {
-      for id, checkup in checkups {
-        expect checkup.health is not :noisy | :weak or not is_widely_seen(id, checkups)
-      }
-    }
   }
 }

@@ -57,6 +57,26 @@ test "nor does it hide a change in the showers, or alter its size" {
   expect is_near(span.ratio else 0.0, 1.0 + sign * expected, 0.02)
 }
 
+// Nearly all of this station's groupings are by chance.
+test "a busy station's next night is steady under other air, apart from a burst" {
+  set_time_limit(300s)
+  (first, next, boost) = each((658.0, 642.0, 1.0), (642.0, 658.0, 1.0), (658.0, 642.0, 10.0))
+  usual = at_rate(600.0).under(next)
+  raised = usual.times([], showers: boost)
+  minutes = List.filled(120, at_rate(600.0).under(first))
+    + List.filled(22 * 60, shut)
+    + spell(usual, raised, 10, 25, 180)
+  night = ridge_night(minutes, station_of(7, min_detectors: 2))
+  burst_at = night.position_of(midnight + (24 * 60 + 10) * times.minute)
+  for at, report in reports(night) {
+    if boost > 1.0 and burst_at <= at < burst_at + 15 {
+      expect report == "SKY CHANGE: showers rose"
+    } else {
+      expect not is_unusual(report)
+    }
+  }
+}
+
 test "a rise that's under way when the barometer starts stays unclear, and its end is steady" {
   usual = at_ridge
   raised = each(at_rate(26.0), Minute { ..usual, showers_per_second: 4.8 })
