@@ -79,6 +79,8 @@ pub data Minute {
   showers_per_second: F64 = 1.0,
   // The share of showers that each detector sees.
   efficiency: List<F64> = [0.8; 7],
+  // How far apart a shower's hits may be, if that's less than the station's window.
+  spread_ns: Int? = none,
   // How long each detector is off for, at the start of the minute.
   seconds_off: List<Int> = [0; 7],
   hpa: F64? = 650.0,
@@ -103,8 +105,10 @@ pub fn Minute.times(self, hits: [F64], showers: F64 = 1.0) -> Minute {
 }
 
 // The same minute under other air. Its hits and showers follow the station's two percentages.
-pub fn Minute.under(self, hpa: F64) -> Minute {
-  (hits, showers) = ((-0.002 * (hpa - 650.0)).exp(), (-0.007 * (hpa - 650.0)).exp())
+pub fn Minute.under(self, hpa: F64, station: Station = ridge) -> Minute {
+  excess = hpa - station.pressure.reference_hpa
+  hits = (station.pressure.hit_percent_per_hpa / 100.0 * excess).exp()
+  showers = (station.pressure.shower_percent_per_hpa / 100.0 * excess).exp()
 
   // A detector's hits take in those of the showers.
   spare = @showers_per_second * (hits - showers)
@@ -147,7 +151,7 @@ pub fn night_of(
       var hits = random_times(edit rng, minute.background[id], on, to)
       for start in showers {
         if start >= on and rng.chance(minute.efficiency[id]) {
-          hits.push(start + rng.below(station.window_ns))
+          hits.push(start + rng.below(minute.spread_ns else station.window_ns))
         }
       }
 

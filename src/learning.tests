@@ -36,6 +36,26 @@ test "one that joins at 00:30 and goes noisy at 00:37 is named at 00:40" {
   expect all[40..60].all(report => report == "Sky steady; C noisy")
 }
 
+test "detectors that are still learning are no measure for one that isn't" {
+  var minutes = spell(at_ridge, at_ridge.times([3.0, 1.0, 3.0, 3.0]), 37, 40, 50)
+  for edit minute in minutes[..30] { minute.seconds_off = [0, 0, 60, 60] }
+  night = ridge_night(minutes, station_of(4, min_detectors: 2))
+  expect night.verdicts[37..40].all(verdict => verdict.faults() == [(0, :noisy)])
+  expect reports(night)[40..50].all(report => report == "Sky steady")
+}
+
+test "noise that's over before 00:10 is never named" {
+  all = reports(ridge_night(spell(at_ridge, at_ridge.times([1.0, 1.0, 10.0]), 6, 8, 40)))
+  expect all[..10].all(report => report == "Learning the usual rates")
+  expect all[10..40].all(report => report == "Sky steady")
+}
+
+test "a rise in the sky from 00:07 is reported from 00:10, and its end isn't" {
+  all = reports(ridge_night(spell(at_ridge, at_ridge.times([1.3; 7], 1.3), 7, 40, 70)))
+  expect all[10..40].all(report => report == "SKY CHANGE: most detectors rose together")
+  expect all[40..70].all(report => report == "Sky steady")
+}
+
 test "a burst from 00:07 is reported, and its end isn't" {
   burst = Minute { ..at_ridge, showers_per_second: 4.8 }
   all = reports(ridge_night(spell(at_ridge, burst, 7, 20, 60)))

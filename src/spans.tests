@@ -103,6 +103,19 @@ test "a fall of 8% for an hour is reported over 10 minutes, and its end isn't a 
   expect all.all(report => not report.contains("rose"))
 }
 
+test "a slow fall is still reported beside a noisy detector, and none is drifting" {
+  set_time_limit(120s)
+  var minutes = spell(at_ridge, at_ridge.times([0.92; 7]), 130, 200, 200)
+  for edit now in minutes[150..170] { now.background[2] *= 3.0 }
+  all = reports(ridge_night(minutes))
+  for at in 140..200 {
+    ending = if 150 <= at < 170 { "% over 10 min; C noisy" } else { "% over 10 min" }
+    expect all[at].starts_with("SKY CHANGE: most detectors fell") and all[at].ends_with(ending)
+  }
+
+  expect all[..140].all(report => not report.contains(";"))
+}
+
 test "a fall of 3.5% is reported over 60 minutes" {
   set_time_limit(120s)
   all = reports(ridge_night(spell(at_ridge, at_ridge.times([0.965; 7], 0.965), 180, 301, 301)))
@@ -283,6 +296,19 @@ test "a span's shower rate is right as detectors come and go" {
     size = if 44 <= at < 54 { "100.1%" } else { "100.0%" }
     fault = if 45 <= at < 50 { "; B silent" } else { "" }
     expect reports(night)[at] == "SKY CHANGE: showers rose {size} over 10 s{fault}"
+  }
+}
+
+// As many detectors are compared after B's stop as during A's, but they see far more showers.
+test "it's no change when one detector stops, and later another that sees fewer showers" {
+  efficiency: List<F64> = [0.95, 0.1, 0.5, 0.5, 0.5, 0.5, 0.5]
+  var minutes = List.filled(100, Minute { ..at_ridge, showers_per_second: 4.0, efficiency })
+  for edit now in minutes[40..60] { now.seconds_off[0] = 60 }
+  for edit now in minutes[68..] { now.seconds_off[1] = 60 }
+  all = reports(ridge_night(minutes, Station { ..ridge, spans: [10] }))
+  for at in 10..100 {
+    fault = if 40 <= at < 60 { "; A silent" } else if at >= 68 { "; B silent" } else { "" }
+    expect all[at] == "Sky steady{fault}"
   }
 }
 

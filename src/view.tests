@@ -214,6 +214,13 @@ test "the arrows look back through the night, and l returns" {
   expect panel.press(right).contains("Still counting") and panel.press(right) == live
 }
 
+test "- zooms out, and = zooms in just as + does" {
+  var panel = Panel.showing(ridge_night(List.filled(60, at_ridge)))
+  expect panel.press("--").contains("(4 min a bar)")
+  expect panel.press(each("=", "+")).contains("(2 min a bar)")
+  expect panel.press("+").contains("(60 s a bar)")
+}
+
 test "n and p step between unusual periods" {
   var panel = Panel.new(after_calm([b_is_noisy, b_is_noisy, Minute {}, b_is_noisy]))
   expect has_words(panel.press("p"), "03:15:00 Sky steady Fault: B noisy")

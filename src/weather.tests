@@ -2,14 +2,14 @@
 import random
 import ./health { Health }
 import ./helpers {
-  Minute, at_rate, at_ridge, dusk, is_near, is_unusual, midnight, night_of, reports, ridge_night,
-  shut, spell, station_of,
+  Minute, at_rate, at_ridge, dusk, is_near, is_unusual, midnight, night_of, reports, ridge,
+  ridge_night, shut, spell, station_of,
 }
 import ./night { Night }
 import ./pressure { Reading }
 import ./sky { Sign, Sky, Verdict }
 import ./spans { Span }
-import ./station { Station }
+import ./station { PressureCorrection, Station }
 import ./statistics { Direction }
 import ./times
 
@@ -75,6 +75,29 @@ test "a busy station's next night is steady under other air, apart from a burst"
       expect not is_unusual(report)
     }
   }
+}
+
+// Most of this station's groupings are of three unrelated hits.
+test "chance groupings follow the hits' percentage once for each detector that they take" {
+  set_time_limit(120s)
+  pressure = PressureCorrection { ..ridge.pressure, hit_percent_per_hpa: -0.7 }
+  station = Station { ..ridge, window_ns: 100_000, pressure }
+  usual = Minute { ..at_rate(200.0), spread_ns: 400 }
+  minutes = List.filled(60, usual.under(665.0, station))
+    + List.filled(23 * 60, shut)
+    + List.filled(60, usual.under(635.0, station))
+  all = reports(ridge_night(minutes, station))
+  expect all.size > 120 and all.all(report => not is_unusual(report))
+}
+
+test "a falling pressure is steady, with a barometer that's only read now and then" {
+  set_time_limit(120s)
+  minutes = List.filled_by(400, at => {
+    now = at_rate(200.0).under(655.0 - 1.5 * F64(at) / 60.0)
+    if 90 <= at < 180 or 270 <= at < 360 { now } else { Minute { ..now, hpa: none } }
+  })
+
+  expect reports(ridge_night(minutes))[10..400].all(report => report == "Sky steady")
 }
 
 test "a rise that's under way when the barometer starts stays unclear, and its end is steady" {
