@@ -5,11 +5,11 @@ import extra/term_ui as ui
 import extra/tui { Frame, Style }
 import ./app { App }
 import ./percent_scale { PercentScale }
-import ./sky { Verdict }
 import ./statistics
 import ./styles
 import ./tally { Rate }
 import ./times
+import ./verdict { Verdict }
 import ./words
 
 pub const legend = "▲▼ sky change  ? unclear  ! faulty detector  × too few  ~ no pressure  · chance"

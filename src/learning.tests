@@ -4,7 +4,7 @@ import ./health { Health }
 import ./helpers {
   Minute, at_rate, at_ridge, is_unusual, night_of, reports, ridge_night, spell, station_of,
 }
-import ./sky { Sky }
+import ./verdict { Sky }
 
 const usual = at_rate(100.0)
 const c_is_noisy = usual.times([1.0, 1.0, 20.0, 1.0])

@@ -4,16 +4,18 @@
 // Rather than wait for it or drop it, the night is worked out again from that interval on.
 part proofs/night
 
+import ./history { History }
 import ./hits { Hit, HitTimes, was_read }
 import ./pressure { Barometer, Reading }
 import ./showers { Rule, Shower, ShowerLog }
-import ./sky { History, Verdict }
+import ./sky
 import ./span_showers { Recounts }
 import ./spans
 import ./station { DetectorId, Station }
 import ./tally { Tally, is_live }
 import ./times { Time }
 import ./uptime
+import ./verdict { Verdict, has_only }
 
 // How many earlier intervals an interval is compared with.
 const max_history = 360
@@ -60,7 +62,7 @@ pub type Night {
   // A removed detector has no say in any verdict, and a change in the hit rates is in two or more.
   claim every verdict in @verdicts { verdict.uses_only(@kept) and verdict.has_a_second_witness() }
   claim every verdict in @verdicts, span in verdict.spans {
-    sky.has_only(span.checkups, @kept) and span.has_a_second_witness()
+    has_only(span.checkups, @kept) and span.has_a_second_witness()
   }
 
 // Its live time is when enough detectors were working, and it has just the showers of that time.

@@ -1,9 +1,9 @@
 // Finds unusual periods, which are runs of intervals with the same thing to report.
 import ./health { Health }
 import ./night { Night }
-import ./sky { Verdict }
 import ./station { DetectorId }
 import ./statistics { Direction }
+import ./verdict { Verdict }
 
 // From `from` up to, but not including, `to`. Both are edges of intervals.
 pub data Period { from: Int, to: Int } where from < to

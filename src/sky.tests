@@ -7,6 +7,7 @@ import ./helpers {
 }
 import ./night { Night }
 import ./times { second }
+import ./verdict { Sky }
 import ./words
 
 fn verdicts_after_calm(minutes: [Minute]) -> List<Verdict> {

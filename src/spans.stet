@@ -1,63 +1,16 @@
 // Looks for changes that are too small to show in one interval, by pooling the latest intervals.
+import ./evidence { Evidence, decide }
 import ./health { Checkup }
+import ./history { History, calm_samples, has_standing_drift, has_standing_fault, lessons_for }
 import ./sample { Sample }
-import ./sky { Evidence, History, Sky, Verdict, has_only, is_sound }
 import ./span_showers { Recounts }
 import ./station { DetectorId, SpanLength, Station }
 import ./statistics { Direction }
 import ./tally { Tally }
+import ./verdict { Span, Verdict, has_only, is_sound }
 
 // The fewest earlier intervals that a span's usual rates are learned from, however short it is.
 const min_history = 10
-
-// The verdict on the time from `from` up to `to`. With less than half of it left to pool, the sky
-// is `too_few_detectors`, and a detector is `silent`.
-pub data Span {
-  from: Int,
-  to: Int,
-  sky: Sky,
-  checkups: List<Checkup>,
-  // The rate that a change showed in, as a share of the usual one.
-  ratio: F64? = none,
-}
-
-// If it says that the hit rates have changed, more than one has, besides any that are drifting or
-// were faulty.
-pub spec fn Span.has_a_second_witness(self) -> Bool {
-  :changed(direction, :hits) = @sky else return true
-  @checkups.count(checkup => is_sound(checkup) and checkup.trend == :moved(direction)) >= 2
-}
-
-pub fn Span.is_unusual_for(self, detector: DetectorId?) -> Bool {
-  @sky is :changed(_, _) | :unclear(_, _) or (detector is some(id) and @finds_drifting(id))
-}
-
-pub fn Span.finds_drifting(self, id: DetectorId) -> Bool {
-  @checkups.get(id)?.health is some(:noisy | :weak)
-}
-
-// Whether a span has found the detector drifting, and none of the same length has since found it
-// usual, or had to learn it afresh.
-pub fn has_standing_drift(id: DetectorId, earlier: [Verdict]) -> Bool {
-  claim if earlier.last() is some(last) and last.spans.any(span => span.finds_drifting(id)) {
-    result
-  }
-
-  for place in 0..(earlier.last()?.spans.size else 0) {
-    last = earlier.find_last_where(verdict => {
-      verdict.spans.get(place) is some(span) and span.settles(id)
-    })
-
-    if last is some(at) and earlier[at].spans[place].finds_drifting(id) { return true }
-  }
-
-  false
-}
-
-fn Span.settles(self, id: DetectorId) -> Bool {
-  checkup = @checkups.get(id) else return false
-  checkup.health is :noisy | :weak | :learning or checkup.trend is :steady
-}
 
 // Judges the spans that end with the last interval of `history`, which has been judged alone. They
 // come shortest first, and `recounts` has one for each.
@@ -86,11 +39,11 @@ pub fn judge_all(
   suspects = kept.filter(id => last.distrusts(id))
   faulty = kept.filter(id => {
     suspects.has(id)
-      or sky.has_standing_fault(id, history.verdicts)
+      or has_standing_fault(id, history.verdicts)
       or has_standing_drift(id, history.verdicts[..history.verdicts.size - 1])
   })
 
-  lessons = List.filled_by(station.detectors.size, id => sky.lessons_for(id, history))
+  lessons = List.filled_by(station.detectors.size, id => lessons_for(id, history))
   var judged = List<Span>()
   for place, length in station.spans.sorted() {
     judged.push(
@@ -137,11 +90,11 @@ fn judge(
   samples = samples_of(pooled)
   healthy = kept.filter(id => not suspects.has(id) and not checkups[id].health.is_fault)
   sound = sample.shared_detectors(healthy, samples, max(samples.size - samples.size / 10, half))
-  calm = sky.calm_samples(history, pooled[0].tally).filter(earlier => earlier.to <= from)
+  calm = calm_samples(history, pooled[0].tally).filter(earlier => earlier.to <= from)
   compared = sample.shared_detectors(sound, calm, needed)
   (showers, shower_ratio) =
     span_showers.trends(station, compared, samples, calm, needed, edit recounts)
-  verdict = sky.decide(Evidence {
+  verdict = decide(Evidence {
     min_detectors: station.min_detectors,
     has_pressure: true,
     hits: checkups.map(checkup => checkup.trend),

@@ -7,6 +7,7 @@ import ./helpers {
 import ./night { Night }
 import ./pressure { Reading }
 import ./times { Time, minute, second }
+import ./verdict { Sky }
 import ./words
 import ./periods
 

@@ -1,6 +1,6 @@
 // The panel's colors. Each goes with a word or a symbol, for terminals that have none.
 import extra/tui { Style }
-import ./sky { Sky }
+import ./verdict { Sky }
 
 pub const plain = Style {}
 pub const faint = Style { dim: true }

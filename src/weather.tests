@@ -7,11 +7,10 @@ import ./helpers {
 }
 import ./night { Night }
 import ./pressure { Reading }
-import ./sky { Sign, Sky, Verdict }
-import ./spans { Span }
 import ./station { PressureCorrection, Station }
 import ./statistics { Direction }
 import ./times
+import ./verdict { Sign, Sky, Span, Verdict }
 
 // Two spells with a break between them, which lets the barometer's jump be believed. The only span
 // is as long as the second.

@@ -1,9 +1,8 @@
 // How verdicts and rates are put into words.
-import ./sky { Sky, Verdict }
-import ./spans { Span }
 import ./station { Station }
 import ./tally { Tally }
 import ./times
+import ./verdict { Sky, Span, Verdict }
 
 // What's shown and saved about the sky.
 pub fn of_verdict(verdict: Verdict) -> Text {

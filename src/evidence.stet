@@ -1,0 +1,133 @@
+// Decides, from which rates have moved, whether the sky has changed.
+import ./sample { Trends }
+import ./station { MinDetectors }
+import ./statistics { Direction, Trend }
+import ./verdict { Sky }
+
+pub data Evidence {
+  min_detectors: MinDetectors,
+  has_pressure: Bool,
+  // The trend of each detector's hit rate.
+  hits: List<Trend>,
+  // The same, but unknown for a detector that has gone wrong, now or earlier.
+  trusted_hits: List<Trend>,
+  // That again, but also unknown if it's against intervals both with and without a pressure.
+  unmixed_hits: List<Trend>,
+  showers: Trends,
+  // Whether the showers were compared with intervals of both kinds.
+  are_showers_mixed: Bool = false,
+  sound_count: Size,
+} where showers.without.size == hits.size
+
+// Whether the change is still there if this detector is ignored.
+spec fn stands_without(evidence: Evidence, suspect: Int, direction: Direction) -> Bool {
+  evidence.showers.without[suspect] == :moved(direction)
+    or any other, trend in evidence.hits { other != suspect and trend == :moved(direction) }
+}
+
+pub spec fn most_moved(trends: [Trend], at_least: Int, direction: Direction) -> Bool {
+  moved = trends.count(trend => trend == :moved(direction))
+  moved >= at_least and moved > trends.count(trend => trend is :moved(_) | :steady) - moved
+}
+
+pub fn decide(evidence: Evidence) -> Sky {
+  // One detector alone is never a change in the sky, and nor is what may be the weather.
+  claim if result is :changed(direction, _) {
+    evidence.has_pressure
+      and every suspect in 0..evidence.hits.size { stands_without(evidence, suspect, direction) }
+  }
+
+  claim if result is :changed(_, :showers) { not evidence.are_showers_mixed }
+
+  // The hit rates show a change just when most of those that are known have moved the same way,
+  // both with and without the detectors that have gone wrong, and without those left uncorrected.
+  claim every direction: Direction {
+    (result == :changed(direction, :hits))
+      == (evidence.has_pressure
+        and most_moved(evidence.hits, evidence.min_detectors, direction)
+        and most_moved(evidence.trusted_hits, evidence.min_detectors, direction)
+        and most_moved(evidence.unmixed_hits, evidence.min_detectors, direction))
+  }
+
+  // A change that every detector sees is always reported, if none has gone wrong.
+  claim every direction: Direction {
+    if evidence.has_pressure
+        and evidence.hits.size >= evidence.min_detectors
+        and evidence.hits.all(trend => trend == :moved(direction))
+        and evidence.trusted_hits == evidence.hits
+        and evidence.unmixed_hits == evidence.hits {
+      result == :changed(direction, :hits)
+    }
+  }
+
+  // So is a change in the showers that's there without any one detector.
+  claim if evidence.has_pressure
+      and not evidence.are_showers_mixed
+      and evidence.showers.all is :moved(_)
+      and evidence.showers.without.all(trend => trend == evidence.showers.all) {
+    result is :changed(_, _)
+  }
+
+  // The sky is only called steady if the showers were compared, and nothing moved together.
+  claim if result is :steady {
+    evidence.showers.all is :steady and every direction: Direction {
+      not most_moved(evidence.hits, evidence.min_detectors, direction)
+    }
+  }
+
+  proof most_cannot_go_both_ways(evidence.hits)
+  proof most_cannot_go_both_ways(evidence.trusted_hits)
+  proof most_cannot_go_both_ways(evidence.unmixed_hits)
+  common = common_direction(evidence.hits, evidence.min_detectors)
+  by_showers = from_showers(evidence)
+  if common is some(direction)
+      and common_direction(evidence.trusted_hits, evidence.min_detectors) == direction {
+    if evidence.has_pressure
+        and common_direction(evidence.unmixed_hits, evidence.min_detectors) == direction {
+      return :changed(direction, :hits)
+    }
+
+    // After the barometer starts, the showers can be corrected sooner than the hit rates.
+    if by_showers is not some(:changed(_, _)) { return :unclear(direction, :no_pressure) }
+  }
+
+  if by_showers is some(sky) { return sky }
+  if common is some(direction) { return :unclear(direction, :faults) }
+  if evidence.sound_count < evidence.min_detectors { return :too_few_sound }
+  if evidence.showers.all is :unknown { return :learning }
+  if known_count(evidence.hits) >= evidence.min_detectors { :steady } else { :learning }
+}
+
+// What the showers say, if they've moved.
+fn from_showers(evidence: Evidence) -> Sky? {
+  :moved(direction) = evidence.showers.all else return none
+  if evidence.showers.without.any(trend => trend != :moved(direction)) {
+    return :unclear(direction, :one_detector)
+  }
+
+  if evidence.are_showers_mixed or not evidence.has_pressure {
+    return :unclear(direction, :no_pressure)
+  }
+
+  :changed(direction, :showers)
+}
+
+// The way that most of the hit rates have moved, if they're of enough detectors.
+fn common_direction(trends: [Trend], at_least: Int) -> Direction? {
+  for direction in [Direction.rose, :fell] {
+    moved = trends.count(trend => trend == :moved(direction))
+    if moved >= at_least and 2 * moved > known_count(trends) { return direction }
+  }
+
+  none
+}
+
+fn known_count(trends: [Trend]) -> Size { trends.count(trend => trend is not :unknown) }
+
+proof fn most_cannot_go_both_ways(trends: [Trend]) {
+  claim trends.count(trend => trend is not :unknown)
+    == trends.count(trend => trend is :moved(_) | :steady)
+  claim trends.count(trend => trend == :moved(:rose))
+      + trends.count(trend => trend == :moved(:fell))
+    <= trends.count(trend => trend is not :unknown)
+}

@@ -1,0 +1,166 @@
+// What the earlier intervals teach: the usual rates, and which detectors are already faulty.
+import ./health
+import ./sample { Sample }
+import ./station { DetectorId }
+import ./tally { Tally }
+import ./verdict { Span, Verdict }
+
+// The intervals before the one that's being judged, oldest first.
+pub data History { tallies: [Tally], verdicts: [Verdict] } where tallies.size == verdicts.size
+
+// Whether the detector has been learning for as long as that should take. It may have learned from
+// fewer intervals, if it was suspect in some, or the sky was unusual.
+pub fn has_waited(id: DetectorId, earlier: [Verdict]) -> Bool {
+  earlier.count(verdict => verdict.checkups.get(id)?.health is some(:learning))
+    >= health.min_history
+}
+
+// Whether it distrusts this detector, other than while most of them moved together.
+pub fn blames(verdict: Verdict, id: DetectorId) -> Bool {
+  verdict.sky is not :changed(_, :hits) | :unclear(_, :no_pressure) and verdict.distrusts(id)
+}
+
+// Whether the detector has been blamed, and hasn't been back to its usual rate since. Otherwise
+// faults that start one at a time would add up to most of the detectors.
+pub fn has_standing_fault(id: DetectorId, earlier: [Verdict]) -> Bool {
+  claim if earlier.last() is some(last) and blames(last, id) { result }
+
+  last = earlier.find_last_where(verdict => {
+    blames(verdict, id) or verdict.checkups.get(id)?.trend is some(:steady)
+  })
+
+  last is some(at) and blames(earlier[at], id)
+}
+
+// Whether a span has found the detector drifting, and none of the same length has since found it
+// usual, or had to learn it afresh.
+pub fn has_standing_drift(id: DetectorId, earlier: [Verdict]) -> Bool {
+  claim if earlier.last() is some(last) and last.spans.any(span => span.finds_drifting(id)) {
+    result
+  }
+
+  for place in 0..(earlier.last()?.spans.size else 0) {
+    last = earlier.find_last_where(verdict => {
+      verdict.spans.get(place) is some(span) and settles(span, id)
+    })
+
+    if last is some(at) and earlier[at].spans[place].finds_drifting(id) { return true }
+  }
+
+  false
+}
+
+fn settles(span: Span, id: DetectorId) -> Bool {
+  checkup = span.checkups.get(id) else return false
+  checkup.health is :noisy | :weak | :learning or checkup.trend is :steady
+}
+
+// Whether it reported a change or a doubt about one, or distrusts this detector.
+fn is_unusual_for(verdict: Verdict, id: DetectorId) -> Bool {
+  verdict.sky is :changed(_, _) | :unclear(_, _) or verdict.distrusts(id)
+}
+
+// Whether the interval at this position is in a span, ending with it or later, that was a
+// change or unclear, or found the given detector drifting.
+spec fn is_in_unusual_span(history: History, at: Int, detector: DetectorId?) -> Bool {
+  any later, verdict in history.verdicts, span in verdict.spans {
+    later >= at
+      and history.tallies.get(at) is some(tally)
+      and span.from <= tally.from
+      and (span.sky is :changed(_, _) | :unclear(_, _)
+        or (detector is some(id) and span.checkups.get(id)?.health is some(:noisy | :weak)))
+  }
+}
+
+// That, for each interval. It's looked up, and not noted in the interval's verdict, since a late
+// hit can undo the span and leave the interval.
+fn in_unusual_spans(history: History, detector: DetectorId?) -> List<Bool> {
+  claim result.size == history.verdicts.size
+    and every at, is_in in result { is_in == is_in_unusual_span(history, at, detector) }
+
+  var found = List.filled(history.verdicts.size, false), earliest: Int? = none
+  for at, verdict in reverse history.verdicts {
+    invariant found.size == history.verdicts.size and every done in at..found.size {
+      found[done] == is_in_unusual_span(history, done, detector)
+    }
+
+    invariant every later in at..found.size, span in history.verdicts[later].spans {
+      if span.is_unusual_for(detector) { earliest is some(from) and from <= span.from }
+    }
+
+    invariant if earliest is some(from) {
+      any later in at..found.size, span in history.verdicts[later].spans {
+        span.is_unusual_for(detector) and span.from == from
+      }
+    }
+
+    for span in verdict.spans {
+      if span.is_unusual_for(detector) { earliest = min(earliest else span.from, span.from) }
+    }
+
+    found[at] = earliest is some(from) and from <= history.tallies[at].from
+  }
+
+  found
+}
+
+// The intervals that teach a detector's usual hit rate. If what was reported did, it would be
+// dropped while it lasted, and its end would be an alarm.
+pub fn lessons_for(id: DetectorId, history: History) -> List<read Tally> {
+  claim every tally in result {
+    any at, verdict in history.verdicts {
+      identical(history.tallies[at], tally)
+        and verdict.sky is not :changed(_, _) | :unclear(_, _)
+        and verdict.checkups.get(id)?.health is not some(:noisy | :weak)
+        and verdict.checkups.get(id)?.is_suspect != true
+        and not is_in_unusual_span(history, at, id)
+    }
+  }
+
+  // All of the others do.
+  claim result.size == range_list(0, history.verdicts.size).count(at => {
+    history.verdicts.get(at) is some(verdict)
+      and not is_unusual_for(verdict, id)
+      and not is_in_unusual_span(history, at, id)
+  })
+
+  is_spoiled = in_unusual_spans(history, id)
+  var lessons = List<read Tally>()
+  for at, verdict in history.verdicts {
+    if not is_unusual_for(verdict, id) and not is_spoiled[at] { lessons.push(history.tallies[at]) }
+  }
+
+  lessons
+}
+
+// A burst mustn't become part of what's usual, or its end would be reported as a fall.
+pub fn calm_samples(
+  history: History,
+  now: Tally,
+  of_both_kinds: Bool = false,
+) -> List<read Sample> {
+  // Each is of a calm interval, and unless both kinds are wanted, has a pressure just if this one
+  // has.
+  claim every sample in result {
+    any at, verdict in history.verdicts {
+      verdict.sample is some(own)
+        and identical(own, sample)
+        and verdict.sky is :steady | :learning
+        and not is_in_unusual_span(history, at, none)
+        and (of_both_kinds or (history.tallies[at].hpa is none) == (now.hpa is none))
+    }
+  }
+
+  is_spoiled = in_unusual_spans(history, none)
+  var calm = List<read Sample>()
+  for at, verdict in history.verdicts {
+    if verdict.sky is :steady | :learning
+        and not is_spoiled[at]
+        and (of_both_kinds or history.tallies[at].is_comparable_with(now))
+        and verdict.sample is some(sample) {
+      calm.push(sample)
+    }
+  }
+
+  calm
+}
