@@ -1,28 +1,27 @@
 // Decides, from which rates have moved, whether the sky has changed.
+import ./health { Checkup }
 import ./sample { Trends }
 import ./station { MinDetectors }
 import ./statistics { Direction, Trend }
-import ./verdict { Sky }
+import ./verdict { Sky, has_a_second_witness, is_witness }
 
+// What's known about an interval or a span.
 pub data Evidence {
   min_detectors: MinDetectors,
   has_pressure: Bool,
-  // The trend of each detector's hit rate.
-  hits: List<Trend>,
-  // The same, but unknown for a detector that has gone wrong, now or earlier.
-  trusted_hits: List<Trend>,
-  // That again, but also unknown if it's against intervals both with and without a pressure.
-  unmixed_hits: List<Trend>,
+  checkups: [Checkup],
   showers: Trends,
   // Whether the showers were compared with intervals of both kinds.
   are_showers_mixed: Bool = false,
   sound_count: Size,
-} where showers.without.size == hits.size
+} where showers.without.size == checkups.size
 
-// Whether the change is still there if this detector is ignored.
-spec fn stands_without(evidence: Evidence, suspect: Int, direction: Direction) -> Bool {
-  evidence.showers.without[suspect] == :moved(direction)
-    or any other, trend in evidence.hits { other != suspect and trend == :moved(direction) }
+// Whether the change is still there if this detector is left out.
+spec fn stands_without(evidence: Evidence, left_out: Int, direction: Direction) -> Bool {
+  evidence.showers.without[left_out] == :moved(direction)
+    or any other, checkup in evidence.checkups {
+      other != left_out and checkup.trend == :moved(direction)
+    }
 }
 
 pub spec fn most_moved(trends: [Trend], at_least: Int, direction: Direction) -> Bool {
@@ -30,32 +29,39 @@ pub spec fn most_moved(trends: [Trend], at_least: Int, direction: Direction) -> 
   moved >= at_least and moved > trends.count(trend => trend is :moved(_) | :steady) - moved
 }
 
+// Most of the known hit rates have moved this way, both with and without the detectors that have
+// gone wrong, and also without those that were compared with both kinds of interval.
+pub spec fn hits_show_a_change(checkups: [Checkup], at_least: Int, direction: Direction) -> Bool {
+  most_moved(checkups.map(checkup => checkup.trend), at_least, direction)
+    and most_moved(checkups.map(checkup => checkup.trusted_trend()), at_least, direction)
+    and most_moved(checkups.map(checkup => checkup.unmixed_trend()), at_least, direction)
+}
+
 pub fn decide(evidence: Evidence) -> Sky {
   // One detector alone is never a change in the sky, and nor is what may be the weather.
   claim if result is :changed(direction, _) {
-    evidence.has_pressure
-      and every suspect in 0..evidence.hits.size { stands_without(evidence, suspect, direction) }
+    evidence.has_pressure and every left_out in 0..evidence.checkups.size {
+      stands_without(evidence, left_out, direction)
+    }
   }
 
+  claim has_a_second_witness(result, evidence.checkups)
   claim if result is :changed(_, :showers) { not evidence.are_showers_mixed }
 
-  // The hit rates show a change just when most of those that are known have moved the same way,
-  // both with and without the detectors that have gone wrong, and without those left uncorrected.
+  // Given a pressure, a change that the hit rates show is reported, and no other in them.
   claim every direction: Direction {
     (result == :changed(direction, :hits))
       == (evidence.has_pressure
-        and most_moved(evidence.hits, evidence.min_detectors, direction)
-        and most_moved(evidence.trusted_hits, evidence.min_detectors, direction)
-        and most_moved(evidence.unmixed_hits, evidence.min_detectors, direction))
+        and hits_show_a_change(evidence.checkups, evidence.min_detectors, direction))
   }
 
   // A change that every detector sees is always reported, if none has gone wrong.
   claim every direction: Direction {
     if evidence.has_pressure
-        and evidence.hits.size >= evidence.min_detectors
-        and evidence.hits.all(trend => trend == :moved(direction))
-        and evidence.trusted_hits == evidence.hits
-        and evidence.unmixed_hits == evidence.hits {
+        and evidence.checkups.size >= evidence.min_detectors
+        and evidence.checkups.all(checkup => {
+          checkup.trend == :moved(direction) and is_witness(checkup) and not checkup.is_mixed
+        }) {
       result == :changed(direction, :hits)
     }
   }
@@ -71,19 +77,31 @@ pub fn decide(evidence: Evidence) -> Sky {
   // The sky is only called steady if the showers were compared, and nothing moved together.
   claim if result is :steady {
     evidence.showers.all is :steady and every direction: Direction {
-      not most_moved(evidence.hits, evidence.min_detectors, direction)
+      not most_moved(
+        evidence.checkups.map(checkup => checkup.trend),
+        evidence.min_detectors,
+        direction,
+      )
     }
   }
 
-  proof most_cannot_go_both_ways(evidence.hits)
-  proof most_cannot_go_both_ways(evidence.trusted_hits)
-  proof most_cannot_go_both_ways(evidence.unmixed_hits)
-  common = common_direction(evidence.hits, evidence.min_detectors)
+  hits = evidence.checkups.map(checkup => checkup.trend)
+  trusted_hits = evidence.checkups.map(checkup => checkup.trusted_trend())
+  unmixed_hits = evidence.checkups.map(checkup => checkup.unmixed_trend())
+  prove every direction: Direction {
+    trusted_hits.count(trend => trend == :moved(direction))
+      == evidence.checkups.count(it => is_witness(it) and it.trend == :moved(direction))
+  }
+
+  proof most_cannot_go_both_ways(hits)
+  proof most_cannot_go_both_ways(trusted_hits)
+  proof most_cannot_go_both_ways(unmixed_hits)
+  common = common_direction(hits, evidence.min_detectors)
   by_showers = from_showers(evidence)
   if common is some(direction)
-      and common_direction(evidence.trusted_hits, evidence.min_detectors) == direction {
+      and common_direction(trusted_hits, evidence.min_detectors) == direction {
     if evidence.has_pressure
-        and common_direction(evidence.unmixed_hits, evidence.min_detectors) == direction {
+        and common_direction(unmixed_hits, evidence.min_detectors) == direction {
       return :changed(direction, :hits)
     }
 
@@ -95,7 +113,7 @@ pub fn decide(evidence: Evidence) -> Sky {
   if common is some(direction) { return :unclear(direction, :faults) }
   if evidence.sound_count < evidence.min_detectors { return :too_few_sound }
   if evidence.showers.all is :unknown { return :learning }
-  if known_count(evidence.hits) >= evidence.min_detectors { :steady } else { :learning }
+  if known_count(hits) >= evidence.min_detectors { :steady } else { :learning }
 }
 
 // What the showers say, if they've moved.

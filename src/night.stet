@@ -15,7 +15,7 @@ import ./station { DetectorId, Station }
 import ./tally { Tally, is_live }
 import ./times { Time }
 import ./uptime
-import ./verdict { Verdict, has_only }
+import ./verdict { Verdict, has_a_second_witness, has_only }
 
 // How many earlier intervals an interval is compared with.
 const max_history = 360
@@ -60,9 +60,11 @@ pub type Night {
       or is_counted_right(tally, @station, @detectors, @kept, @log.showers)
   }
   // A removed detector has no say in any verdict, and a change in the hit rates is in two or more.
-  claim every verdict in @verdicts { verdict.uses_only(@kept) and verdict.has_a_second_witness() }
+  claim every verdict in @verdicts {
+    verdict.uses_only(@kept) and has_a_second_witness(verdict.sky, verdict.checkups)
+  }
   claim every verdict in @verdicts, span in verdict.spans {
-    has_only(span.checkups, @kept) and span.has_a_second_witness()
+    has_only(span.checkups, @kept) and has_a_second_witness(span.sky, span.checkups)
   }
 
 // Its live time is when enough detectors were working, and it has just the showers of that time.

@@ -1,5 +1,5 @@
 // Judges an interval by itself: each detector, and then the sky.
-import ./evidence { Evidence, decide, most_moved }
+import ./evidence { Evidence, decide, hits_show_a_change, most_moved }
 import ./health { Checkup }
 import ./history {
   History, blames, calm_samples, has_standing_drift, has_standing_fault, has_waited, lessons_for,
@@ -11,7 +11,7 @@ import ./station { DetectorId, Station }
 import ./statistics { Direction, Trend }
 import ./tally { Tally }
 import ./uptime { Stretch }
-import ./verdict { Verdict, is_sound }
+import ./verdict { Verdict, has_a_second_witness, is_witness }
 import ./watch { Watch }
 
 spec fn was_healthy(checkups: [Checkup], id: DetectorId) -> Bool {
@@ -34,7 +34,8 @@ pub fn judge(
   claim (result.sample is none) == (result.sky is :too_few_detectors)
     and result.sky is not :counting
 
-  claim result.uses_only(kept) and result.has_a_second_witness() and result.spans.is_empty()
+  claim result.uses_only(kept) and result.spans.is_empty()
+  claim has_a_second_witness(result.sky, result.checkups)
 
   // A detector's trend is its own, and a removed one has none.
   claim result.checkups.size == now.detectors.size and every id, checkup in result.checkups {
@@ -66,10 +67,14 @@ pub fn judge(
     }
   }
 
-  // A change in the hit rates stands on the word of the sound detectors alone.
+  // A change in the hit rates stands on the word of the witnesses alone.
   claim if result.sky is :changed(direction, :hits) {
     most_moved(
-      result.checkups.map(checkup => if is_sound(checkup) { checkup.trend } else { Trend.unknown }),
+      result.checkups.map(checkup => if is_witness(checkup) {
+        checkup.trend
+      } else {
+        Trend.unknown
+      }),
       station.min_detectors,
       direction,
     )
@@ -94,16 +99,16 @@ pub fn judge(
       and sample.stands_for(watched.hits_in(merged, now.to), Rule.of(station), now.to)
   }
 
-  // Whichever detector is suspected, a change shows in another's hits, or in the others' showers.
+  // Whichever detector is left out, a change shows in another's hits, or in the others' showers.
   claim if result.sky is :changed(direction, _) {
     now.hpa is not none
       and result.sample is some(sample)
-      and every suspect in 0..station.detectors.size {
+      and every left_out in 0..station.detectors.size {
         (any other, checkup in result.checkups {
-          other != suspect and checkup.trend == :moved(direction)
+          other != left_out and checkup.trend == :moved(direction)
         })
           or sample.trend_seen_by(
-            result.compared.filter(id => id != suspect),
+            result.compared.filter(id => id != left_out),
             result.compared,
             station,
             calm_samples(history, now),
@@ -127,21 +132,7 @@ pub fn judge(
     (result.sky == :changed(direction, :hits))
       == (now.hpa is not none
         and result.sample is not none
-        and most_moved(
-          result.checkups.map(checkup => checkup.trend),
-          station.min_detectors,
-          direction,
-        )
-        and most_moved(
-          result.checkups.map(checkup => checkup.trusted_trend()),
-          station.min_detectors,
-          direction,
-        )
-        and most_moved(
-          result.checkups.map(checkup => checkup.unmixed_trend()),
-          station.min_detectors,
-          direction,
-        ))
+        and hits_show_a_change(result.checkups, station.min_detectors, direction))
   }
 
   // So is a change in the showers that's there without any one detector.
@@ -149,8 +140,8 @@ pub fn judge(
     calm = calm_samples(history, now)
     compared = sample.detectors_with_history(calm)
     trend = sample.trend_seen_by(compared, compared, station, calm)
-    if trend is :moved(_) and every suspect in 0..station.detectors.size {
-      sample.trend_seen_by(compared.filter(id => id != suspect), compared, station, calm) == trend
+    if trend is :moved(_) and every left_out in 0..station.detectors.size {
+      sample.trend_seen_by(compared.filter(id => id != left_out), compared, station, calm) == trend
     } {
       result.sky is :changed(_, _)
     }
@@ -185,17 +176,10 @@ pub fn judge(
   evidence = Evidence {
     min_detectors: station.min_detectors,
     has_pressure: now.hpa is not none,
-    hits: checkups.map(checkup => checkup.trend),
-    trusted_hits: checkups.map(checkup => checkup.trusted_trend()),
-    unmixed_hits: checkups.map(checkup => checkup.unmixed_trend()),
+    checkups,
     showers: sample.trends(compared, station, calm),
     are_showers_mixed,
     sound_count: sample.detectors.size,
-  }
-
-  prove every direction: Direction {
-    evidence.trusted_hits.count(trend => trend == :moved(direction))
-      == checkups.count(checkup => is_sound(checkup) and checkup.trend == :moved(direction))
   }
 
   Verdict { sky: decide(evidence), checkups, sample, compared }

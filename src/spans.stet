@@ -5,9 +5,9 @@ import ./history { History, calm_samples, has_standing_drift, has_standing_fault
 import ./sample { Sample }
 import ./span_showers { Recounts }
 import ./station { DetectorId, SpanLength, Station }
-import ./statistics { Direction }
+import ./statistics
 import ./tally { Tally }
-import ./verdict { Span, Verdict, has_only, is_sound }
+import ./verdict { Span, Verdict, has_a_second_witness, has_only }
 
 // The fewest earlier intervals that a span's usual rates are learned from, however short it is.
 const min_history = 10
@@ -21,7 +21,7 @@ pub fn judge_all(
   edit recounts: [Recounts],
 ) -> List<Span> {
   claim every span in result {
-    span.has_a_second_witness() and has_only(span.checkups, kept)
+    has_a_second_witness(span.sky, span.checkups) and has_only(span.checkups, kept)
   }
 
   // One that's called noisy or weak beside a span's verdict is never the evidence for it. Nor is
@@ -36,9 +36,9 @@ pub fn judge_all(
 
   if station.spans.is_empty() { return [] }
   last = history.verdicts[history.verdicts.size - 1]
-  suspects = kept.filter(id => last.distrusts(id))
+  distrusted = kept.filter(id => last.distrusts(id))
   faulty = kept.filter(id => {
-    suspects.has(id)
+    distrusted.has(id)
       or has_standing_fault(id, history.verdicts)
       or has_standing_drift(id, history.verdicts[..history.verdicts.size - 1])
   })
@@ -47,7 +47,7 @@ pub fn judge_all(
   var judged = List<Span>()
   for place, length in station.spans.sorted() {
     judged.push(
-      judge(station, kept, suspects, faulty, length, history, lessons, edit recounts[place])
+      judge(station, kept, distrusted, faulty, length, history, lessons, edit recounts[place])
     )
   }
 
@@ -57,14 +57,14 @@ pub fn judge_all(
 fn judge(
   station: Station,
   kept: [DetectorId],
-  suspects: [DetectorId],
+  distrusted: [DetectorId],
   faulty: [DetectorId],
   length: SpanLength,
   history: History,
   lessons: [List<read Tally>],
   edit recounts: Recounts,
 ) -> Span {
-  claim result.has_a_second_witness() and has_only(result.checkups, kept)
+  claim has_a_second_witness(result.sky, result.checkups) and has_only(result.checkups, kept)
   claim every id, checkup in result.checkups {
     if faulty.has(id) { checkup.trusted_trend() is :unknown }
   }
@@ -88,7 +88,7 @@ fn judge(
   // The showers are counted with the same detectors throughout, so that one that stops or returns
   // doesn't move their rate.
   samples = samples_of(pooled)
-  healthy = kept.filter(id => not suspects.has(id) and not checkups[id].health.is_fault)
+  healthy = kept.filter(id => not distrusted.has(id) and not checkups[id].health.is_fault)
   sound = sample.shared_detectors(healthy, samples, max(samples.size - samples.size / 10, half))
   calm = calm_samples(history, pooled[0].tally).filter(earlier => earlier.to <= from)
   compared = sample.shared_detectors(sound, calm, needed)
@@ -97,20 +97,13 @@ fn judge(
   verdict = decide(Evidence {
     min_detectors: station.min_detectors,
     has_pressure: true,
-    hits: checkups.map(checkup => checkup.trend),
-    trusted_hits: checkups.map(checkup => checkup.trusted_trend()),
-    unmixed_hits: checkups.map(checkup => checkup.unmixed_trend()),
+    checkups,
     showers,
     sound_count: sound.size,
   })
 
-  prove every direction: Direction {
-    checkups.map(checkup => checkup.trusted_trend()).count(trend => trend == :moved(direction))
-      == checkups.count(checkup => is_sound(checkup) and checkup.trend == :moved(direction))
-  }
-
   ratio = match verdict {
-    :changed(_, :hits) => median_of_sound(checkups)
+    :changed(_, :hits) => median_of_witnesses(checkups)
     :changed(_, :showers) => shower_ratio
     else => none
   }
@@ -169,7 +162,7 @@ fn samples_of(pooled: [Interval]) -> List<read Sample> {
   samples
 }
 
-fn median_of_sound(checkups: [Checkup]) -> F64? {
-  sound = checkups.filter(checkup => checkup.trusted_trend() is not :unknown)
-  statistics.median(sound.filter_map(checkup => checkup.ratio))
+fn median_of_witnesses(checkups: [Checkup]) -> F64? {
+  witnesses = checkups.filter(checkup => checkup.trusted_trend() is not :unknown)
+  statistics.median(witnesses.filter_map(checkup => checkup.ratio))
 }

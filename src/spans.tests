@@ -72,7 +72,7 @@ test "a span finds a change that no interval does, and its size" {
   expect is_near(span.ratio else 0.0, 0.85, 0.002)
 }
 
-test "the size of a change is the median over the sound detectors" {
+test "the size of a change is the median over the witnesses" {
   span = last_span(usual(30) + List.filled(10, Exact { hits: [470, 337, 337, 316, 316] }))
   expect span.sky == :changed(:fell, :hits) and is_near(span.ratio else 0.0, 0.825, 0.002)
 }

@@ -105,20 +105,13 @@ pub spec fn has_only(checkups: [Checkup], kept: [DetectorId]) -> Bool {
   }
 }
 
-// If it says that the hit rates have changed, more than one has, besides any that were faulty or
-// that it calls faulty itself.
-pub spec fn Verdict.has_a_second_witness(self) -> Bool {
-  :changed(direction, :hits) = @sky else return true
-  @checkups.count(checkup => is_sound(checkup) and checkup.trend == :moved(direction)) >= 2
+// If the sky is a change in the hit rates, more than one witness has seen it.
+pub spec fn has_a_second_witness(sky: Sky, checkups: [Checkup]) -> Bool {
+  :changed(direction, :hits) = sky else return true
+  checkups.count(checkup => is_witness(checkup) and checkup.trend == :moved(direction)) >= 2
 }
 
-// If it says that the hit rates have changed, more than one has, besides any that are drifting or
-// were faulty.
-pub spec fn Span.has_a_second_witness(self) -> Bool {
-  :changed(direction, :hits) = @sky else return true
-  @checkups.count(checkup => is_sound(checkup) and checkup.trend == :moved(direction)) >= 2
-}
-
-pub spec fn is_sound(checkup: Checkup) -> Bool {
+// A witness is a detector that wasn't already faulty, and isn't found to have gone wrong now.
+pub spec fn is_witness(checkup: Checkup) -> Bool {
   not checkup.was_faulty and checkup.health is not :noisy | :weak
 }
