@@ -1,4 +1,5 @@
 // Decides, from which rates have moved, whether the sky has changed.
+import ./basis { Basis }
 import ./health { Checkup }
 import ./sample { Trends }
 import ./station { MinDetectors }
@@ -11,8 +12,7 @@ pub data Evidence {
   has_pressure: Bool,
   checkups: [Checkup],
   showers: Trends,
-  // Whether the showers were compared with intervals of both kinds.
-  are_showers_mixed: Bool = false,
+  shower_basis: Basis,
   sound_count: Size,
 } where showers.without.size == checkups.size
 
@@ -34,7 +34,7 @@ pub spec fn most_moved(trends: [Trend], at_least: Int, direction: Direction) -> 
 pub spec fn hits_show_a_change(checkups: [Checkup], at_least: Int, direction: Direction) -> Bool {
   most_moved(checkups.map(checkup => checkup.trend), at_least, direction)
     and most_moved(checkups.map(checkup => checkup.trusted_trend()), at_least, direction)
-    and most_moved(checkups.map(checkup => checkup.unmixed_trend()), at_least, direction)
+    and most_moved(checkups.map(checkup => checkup.own_kind_trend()), at_least, direction)
 }
 
 pub fn decide(evidence: Evidence) -> Sky {
@@ -46,7 +46,7 @@ pub fn decide(evidence: Evidence) -> Sky {
   }
 
   claim has_a_second_witness(result, evidence.checkups)
-  claim if result is :changed(_, :showers) { not evidence.are_showers_mixed }
+  claim if result is :changed(_, :showers) { evidence.shower_basis is not :both_kinds }
 
   // Given a pressure, a change that the hit rates show is reported, and no other in them.
   claim every direction: Direction {
@@ -60,7 +60,9 @@ pub fn decide(evidence: Evidence) -> Sky {
     if evidence.has_pressure
         and evidence.checkups.size >= evidence.min_detectors
         and evidence.checkups.all(checkup => {
-          checkup.trend == :moved(direction) and is_witness(checkup) and not checkup.is_mixed
+          checkup.trend == :moved(direction)
+            and is_witness(checkup)
+            and checkup.basis != :both_kinds
         }) {
       result == :changed(direction, :hits)
     }
@@ -68,7 +70,7 @@ pub fn decide(evidence: Evidence) -> Sky {
 
   // So is a change in the showers that's there without any one detector.
   claim if evidence.has_pressure
-      and not evidence.are_showers_mixed
+      and evidence.shower_basis is not :both_kinds
       and evidence.showers.all is :moved(_)
       and evidence.showers.without.all(trend => trend == evidence.showers.all) {
     result is :changed(_, _)
@@ -87,7 +89,7 @@ pub fn decide(evidence: Evidence) -> Sky {
 
   hits = evidence.checkups.map(checkup => checkup.trend)
   trusted_hits = evidence.checkups.map(checkup => checkup.trusted_trend())
-  unmixed_hits = evidence.checkups.map(checkup => checkup.unmixed_trend())
+  own_kind_hits = evidence.checkups.map(checkup => checkup.own_kind_trend())
   prove every direction: Direction {
     trusted_hits.count(trend => trend == :moved(direction))
       == evidence.checkups.count(it => is_witness(it) and it.trend == :moved(direction))
@@ -95,13 +97,13 @@ pub fn decide(evidence: Evidence) -> Sky {
 
   proof most_cannot_go_both_ways(hits)
   proof most_cannot_go_both_ways(trusted_hits)
-  proof most_cannot_go_both_ways(unmixed_hits)
+  proof most_cannot_go_both_ways(own_kind_hits)
   common = common_direction(hits, evidence.min_detectors)
   by_showers = from_showers(evidence)
   if common is some(direction)
       and common_direction(trusted_hits, evidence.min_detectors) == direction {
     if evidence.has_pressure
-        and common_direction(unmixed_hits, evidence.min_detectors) == direction {
+        and common_direction(own_kind_hits, evidence.min_detectors) == direction {
       return :changed(direction, :hits)
     }
 
@@ -123,7 +125,7 @@ fn from_showers(evidence: Evidence) -> Sky? {
     return :unclear(direction, :one_detector)
   }
 
-  if evidence.are_showers_mixed or not evidence.has_pressure {
+  if evidence.shower_basis is :both_kinds or not evidence.has_pressure {
     return :unclear(direction, :no_pressure)
   }
 

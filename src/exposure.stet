@@ -4,6 +4,7 @@
 // once for each detector that it takes. So each kind is allowed for by its share of the groupings,
 // and where that isn't known exactly, a rate has to have moved either way.
 import math
+import ./basis { Basis }
 import ./chance
 import ./showers { Rule }
 import ./station { DetectorId, Station }
@@ -21,8 +22,6 @@ pub data Exposure {
   // How many hits each of the station's detectors would have had at the reference pressure. Only
   // the sound ones' are counted.
   hits: List<F64>,
-  // Whether all of the time had a pressure.
-  has_pressure: Bool = true,
 }
 
 // Of the `time` in an interval for which the `sound` detectors all worked.
@@ -40,7 +39,6 @@ pub fn Exposure.new(station: Station, sound: [DetectorId], tally: Tally, time: I
     chance: seconds / factors.hits.powi(station.min_detectors),
     completed: if station.min_detectors > 2 { showers / factors.hits } else { showers },
     hits,
-    has_pressure: tally.hpa is not none,
   }
 }
 
@@ -54,17 +52,16 @@ pub fn Exposure.add(edit self, other: Exposure) {
   @chance += other.chance
   @completed += other.completed
   for id, edit hits in @hits { hits += other.hits[id] }
-  @has_pressure = @has_pressure and other.has_pressure
 }
 
 // The groupings that were `seen`, and the `usual` ones. If just the pressure has changed, the first
 // should be between `least` and `most` times the second.
 pub data Comparison { seen: F64, usual: F64, least: F64, most: F64 }
 
-// Compares the groupings that the chosen detectors saw in two exposures. Unless both had a pressure
-// throughout, neither is corrected.
+// Compares the groupings that the chosen detectors saw in two exposures.
 pub fn compare(
   station: Station,
+  basis: Basis,
   chosen: [DetectorId],
   seen: Int,
   now: Exposure,
@@ -72,7 +69,7 @@ pub fn compare(
   earlier: Exposure,
 ) -> Comparison {
   unchanged = now.seconds / earlier.seconds
-  if not (now.has_pressure and earlier.has_pressure) {
+  if not basis.is_corrected {
     return Comparison { seen: F64(seen), usual: F64(usual), least: unchanged, most: unchanged }
   }
 

@@ -2,6 +2,7 @@
 part proofs/health
 
 import math { pi }
+import ./basis { Basis }
 import ./station { DetectorId, Station }
 import ./statistics { Count, Trend }
 import ./tally { Tally }
@@ -35,8 +36,8 @@ pub data Checkup {
   ratio: F64? = none,
   // It had gone wrong by itself before this interval.
   was_faulty: Bool = false,
-  // It was compared with intervals both with and without a pressure, and so all uncorrected.
-  is_mixed: Bool = false,
+  // Which intervals it was compared with, if any.
+  basis: Basis? = none,
   // It's still learning, but looks noisy or weak by what's known so far.
   is_suspect: Bool = false,
 }
@@ -47,17 +48,17 @@ pub fn Checkup.trusted_trend(self) -> Trend {
 }
 
 // The same, but also nothing if it may only be following the weather since the barometer started.
-pub fn Checkup.unmixed_trend(self) -> Trend {
-  if @is_mixed { :unknown } else { @trusted_trend() }
+pub fn Checkup.own_kind_trend(self) -> Trend {
+  if @basis == :both_kinds { :unknown } else { @trusted_trend() }
 }
 
 // A rate that's less than `min_percent` from usual hasn't moved.
 data Comparison {
   now: Count,
   usual: Count,
+  basis: Basis,
   unseen_pause: F64,
   min_percent: F64 = 0.0,
-  is_mixed: Bool = false,
   // The usual rate is only roughly known, and it's too soon to report anything by it.
   is_tentative: Bool = false,
 }
@@ -120,16 +121,16 @@ pub fn check_all(
 
   List.filled_by(now.detectors.size, id => {
     if not kept.has(id) { return Checkup { health: :removed } }
-    if hit_count(now, id) is none { return Checkup { health: :silent } }
+    if hit_count(now, id, :both_kinds) is none { return Checkup { health: :silent } }
     own = comparisons[id] else return Checkup { health: :learning }
     checkup = check_among(id, own, kept, faulty, other => {
       theirs = try comparisons[other]
       if theirs.is_tentative and not own.is_tentative { return none }
-      if theirs.is_mixed or not own.is_mixed { return theirs }
+      if theirs.basis is :both_kinds or own.basis is not :both_kinds { return theirs }
 
       // This one's ratio has the weather in it, so it's measured against ratios that have the same.
-      compare_mixed(station, other, now, in_both(lessons[id], lessons[other]), min_rough_history)
-        else theirs
+      shared = in_both(lessons[id], lessons[other])
+      compare_on(:both_kinds, station, other, now, shared, min_rough_history) else theirs
     })
 
     if not own.is_tentative { return checkup }
@@ -163,7 +164,7 @@ pub fn check_span(
   }
 
   usual = List.filled_by(pooled.size, id => {
-    usual_count(lessons[id].filter_map(tally => hit_count(tally, id)), min_lessons)
+    usual_count(hit_counts(id, lessons[id], :with_pressure), min_lessons)
   })
 
   comparisons = List.filled_by(pooled.size, id => {
@@ -202,7 +203,7 @@ fn check(own: Comparison, others: [Comparison]) -> Checkup {
     else => :ok
   }
 
-  Checkup { health, trend, ratio: own.ratio(), is_mixed: own.is_mixed }
+  Checkup { health, trend, ratio: own.ratio(), basis: own.basis }
 }
 
 // Whether most of the others have changed the same way by at least half as much, even if that's too
@@ -240,8 +241,6 @@ fn compare(
   Comparison { ..rough, is_tentative: not has_waited }
 }
 
-// With the earlier intervals of its own kind, with or without a pressure, if there are enough.
-// Otherwise whatever was going on when the barometer started or stopped would be learned.
 fn compare_with(
   station: Station,
   id: DetectorId,
@@ -249,12 +248,12 @@ fn compare_with(
   earlier: [read Tally],
   needed: Int,
 ) -> Comparison? {
-  usual = usual_count(earlier_counts(id, now, earlier), needed)
-    else return compare_mixed(station, id, now, earlier, needed)
-  Comparison { now: try hit_count(now, id), usual, unseen_pause: unseen_pause(station, id, now) }
+  compare_on(Basis.own_kind(now), station, id, now, earlier, needed)
+    else compare_on(:both_kinds, station, id, now, earlier, needed)
 }
 
-fn compare_mixed(
+fn compare_on(
+  basis: Basis,
   station: Station,
   id: DetectorId,
   now: Tally,
@@ -262,10 +261,10 @@ fn compare_mixed(
   needed: Int,
 ) -> Comparison? {
   Comparison {
-    now: try raw_count(now, id),
-    usual: try usual_count(raw_counts(id, earlier), needed),
+    now: try hit_count(now, id, basis),
+    usual: try usual_count(hit_counts(id, earlier, basis), needed),
+    basis,
     unseen_pause: unseen_pause(station, id, now),
-    is_mixed: true,
   }
 }
 
@@ -281,37 +280,28 @@ fn compare_span(
 ) -> Comparison {
   working_time = pooled.sum(tally => tally.detectors[id].working_time)
   Comparison {
-    now: total(pooled.filter_map(tally => hit_count(tally, id))),
+    now: total(hit_counts(id, pooled, :with_pressure)),
     usual,
+    basis: :with_pressure,
     unseen_pause: F64(station.silence()) / F64(working_time),
     min_percent: station.slow_percent,
   }
 }
 
-// None if the detector was silent for most of the interval.
-fn raw_count(tally: Tally, id: DetectorId) -> Count? {
+// None if the basis doesn't take the interval, or the detector was silent for most of it.
+fn hit_count(tally: Tally, id: DetectorId, basis: Basis) -> Count? {
   detector = tally.detectors[id]
-  if detector.hits == 0 or not tally.is_mostly(detector.working_time) { return none }
-  Count { events: F64(detector.hits), exposure: times.in_seconds(detector.working_time) }
+  if not basis.takes(tally) or detector.hits == 0 or not tally.is_mostly(detector.working_time) {
+    return none
+  }
+
+  seconds = times.in_seconds(detector.working_time)
+  exposure = if basis.is_corrected { seconds / tally.factors.hits } else { seconds }
+  Count { events: F64(detector.hits), exposure }
 }
 
-// The same, corrected for pressure.
-fn hit_count(tally: Tally, id: DetectorId) -> Count? {
-  raw = try raw_count(tally, id)
-  Count { ..raw, exposure: raw.exposure / tally.factors.hits }
-}
-
-fn raw_counts(id: DetectorId, earlier: [read Tally]) -> List<Count> {
-  earlier.filter_map(tally => raw_count(tally, id))
-}
-
-// Its counts in those of the earlier intervals that are of the same kind as this one.
-fn earlier_counts(id: DetectorId, now: Tally, earlier: [read Tally]) -> List<Count> {
-  earlier.filter_map(tally => comparable_count(id, now, tally))
-}
-
-fn comparable_count(id: DetectorId, now: Tally, earlier: Tally) -> Count? {
-  if earlier.is_comparable_with(now) { hit_count(earlier, id) } else { none }
+fn hit_counts(id: DetectorId, tallies: [read Tally], basis: Basis) -> List<Count> {
+  tallies.filter_map(tally => hit_count(tally, id, basis))
 }
 
 // The usual rate is a median, so that noise that wasn't reported doesn't shift it.

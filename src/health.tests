@@ -63,8 +63,10 @@ test "with fewer than ten of its own kind, a minute is compared with both kinds,
   now = minute_with([100_000, 150_000, 200_000, 50_000], own)
   found = checkups([0, 1, 2, 3], now, earlier)
   expect found.map(checkup => checkup.health) == [:ok, :noisy, :ok, :ok]
-  expect found.all(checkup => checkup.is_mixed) and is_near(found[0].ratio else 0.0, 1.0, 1e-9)
-  expect checkups([0, 1, 2, 3], now, earlier + [earlier[0]]).all(checkup => not checkup.is_mixed)
+  expect found.all(checkup => checkup.basis == :both_kinds)
+    and is_near(found[0].ratio else 0.0, 1.0, 1e-9)
+  expect checkups([0, 1, 2, 3], now, earlier + [earlier[0]])
+    .all(checkup => checkup.basis == Basis.own_kind(now))
 }
 
 test "a detector that's left uncorrected isn't blamed for the weather" {

@@ -1,6 +1,7 @@
 // What the earlier intervals teach: the usual rates, and which detectors are already faulty.
+import ./basis { Basis }
 import ./health
-import ./sample { Sample }
+import ./sample { Calm, Sample }
 import ./station { DetectorId }
 import ./tally { Tally }
 import ./verdict { Span, Verdict }
@@ -134,33 +135,29 @@ pub fn lessons_for(id: DetectorId, history: History) -> List<read Tally> {
 }
 
 // A burst mustn't become part of what's usual, or its end would be reported as a fall.
-pub fn calm_samples(
-  history: History,
-  now: Tally,
-  of_both_kinds: Bool = false,
-) -> List<read Sample> {
-  // Each is of a calm interval, and unless both kinds are wanted, has a pressure just if this one
-  // has.
-  claim every sample in result {
+pub fn calm_samples(history: History, basis: Basis) -> Calm {
+  // Each is of a calm interval, of the kind that's wanted.
+  claim result.basis == basis and every sample in result.samples {
     any at, verdict in history.verdicts {
       verdict.sample is some(own)
         and identical(own, sample)
         and verdict.sky is :steady | :learning
         and not is_in_unusual_span(history, at, none)
-        and (of_both_kinds or (history.tallies[at].hpa is none) == (now.hpa is none))
+        and (basis is :both_kinds
+          or (history.tallies[at].hpa is none) == (basis is :without_pressure))
     }
   }
 
   is_spoiled = in_unusual_spans(history, none)
-  var calm = List<read Sample>()
+  var samples = List<read Sample>()
   for at, verdict in history.verdicts {
     if verdict.sky is :steady | :learning
         and not is_spoiled[at]
-        and (of_both_kinds or history.tallies[at].is_comparable_with(now))
+        and basis.takes(history.tallies[at])
         and verdict.sample is some(sample) {
-      calm.push(sample)
+      samples.push(sample)
     }
   }
 
-  calm
+  Calm { samples, basis }
 }

@@ -4,6 +4,7 @@
 // both sides of a comparison are searched again, with just the detectors that are sound now.
 part proofs/sample
 
+import ./basis { Basis }
 import ./digest { Counts, Digest, showers_seen }
 import ./exposure { Exposure }
 import ./hits { Hit, in_order, of_detectors }
@@ -81,12 +82,15 @@ pub fn Sample.new(
   }
 }
 
+// The samples that a usual shower rate is learned from, oldest first, and which kind they are.
+pub data Calm { samples: List<read Sample>, basis: Basis }
+
 // Those of its detectors that enough of the earlier samples have too. One that has just joined the
 // array is left out, or there would be nothing to compare with.
-pub fn Sample.detectors_with_history(self, earlier: [read Sample]) -> List<DetectorId> {
+pub fn Sample.detectors_with_history(self, calm: Calm) -> List<DetectorId> {
   claim every id in result { @detectors.has(id) }
 
-  shared_detectors(@detectors, earlier, min_history)
+  shared_detectors(@detectors, calm.samples, min_history)
 }
 
 // Takes each of the `candidates` in turn, if that leaves `needed` samples that have all those
@@ -120,46 +124,47 @@ pub spec fn Sample.trend_seen_by(
   chosen: [DetectorId],
   compared: [DetectorId],
   station: Station,
-  earlier: [read Sample],
+  calm: Calm,
 ) -> Trend {
-  usable = earlier.filter(other => compared.all(id => other.detectors.has(id)))
+  usable = calm.samples.filter(other => compared.all(id => other.detectors.has(id)))
   if compared.size < station.min_detectors or usable.size < min_history { return :unknown }
   recent = usable[max(usable.size - max_history, 0)..]
   seen = @showers_seen_by(chosen)
   usual = recent.sum(other => other.showers_seen_by(chosen))
   if not (0 <= seen <= Int.max_value() and 0 <= usual <= Int.max_value()) { return :unknown }
-  @trend(station, chosen, seen, usual, total_exposure(station, recent))
+  @trend(station, calm.basis, chosen, seen, usual, total_exposure(station, recent))
 }
 
-// `earlier` has the samples of calm intervals, oldest first.
-pub fn Sample.trends(
-  self,
-  compared: [DetectorId],
-  station: Station,
-  earlier: [read Sample],
-) -> Trends {
-  claim result.all == @trend_seen_by(compared, compared, station, earlier)
+pub fn Sample.trends(self, compared: [DetectorId], station: Station, calm: Calm) -> Trends {
+  claim result.all == @trend_seen_by(compared, compared, station, calm)
   claim result.without.size == station.detectors.size
   claim every left_out, trend in result.without {
     trend
       == if result.all is :moved(_) {
-        @trend_seen_by(compared.filter(id => id != left_out), compared, station, earlier)
+        @trend_seen_by(compared.filter(id => id != left_out), compared, station, calm)
       } else {
         :unknown
       }
   }
 
   size = station.detectors.size
-  usable = earlier.filter(other => compared.all(id => other.detectors.has(id)))
+  usable = calm.samples.filter(other => compared.all(id => other.detectors.has(id)))
   if compared.size < station.min_detectors or usable.size < min_history {
     return Trends { all: :unknown, without: List.filled(size, Trend.unknown) }
   }
 
   recent = usable.last_items(max_history)
   total = total_exposure(station, recent)
-  all = @trend(station, compared, @count_with(compared), total_with(recent, compared), total)
+  all = @trend(
+    station,
+    calm.basis,
+    compared,
+    @count_with(compared),
+    total_with(recent, compared),
+    total,
+  )
   prove identical(recent, usable[max(usable.size - max_history, 0)..])
-  prove all == @trend_seen_by(compared, compared, station, earlier)
+  prove all == @trend_seen_by(compared, compared, station, calm)
   if all is not :moved(_) {
     return Trends { all, without: List.filled(size, Trend.unknown) }
   }
@@ -168,12 +173,19 @@ pub fn Sample.trends(
   usual = recent.map(other => other.counts_with(size, compared))
   without = List.filled_by(size, left_out => {
     others = compared.filter(id => id != left_out)
-    @trend(station, others, now.without[left_out], total_without(usual, left_out), total)
+    @trend(
+      station,
+      calm.basis,
+      others,
+      now.without[left_out],
+      total_without(usual, left_out),
+      total,
+    )
   })
 
   prove every left_out in 0..size {
     without[left_out]
-      == @trend_seen_by(compared.filter(id => id != left_out), compared, station, earlier)
+      == @trend_seen_by(compared.filter(id => id != left_out), compared, station, calm)
   } by {
     totals_are_right(usual, recent, compared, left_out)
     others = compared.filter(id => id != left_out)
@@ -218,10 +230,11 @@ pub fn Sample.counts_with(self, station_size: Size, chosen: [DetectorId]) -> Cou
 fn Sample.trend(
   self,
   station: Station,
+  basis: Basis,
   chosen: [DetectorId],
   seen: Int,
   usual: Int,
   earlier: Exposure,
 ) -> Trend {
-  exposure.compare(station, chosen, seen, @exposure, usual, earlier).trend(@unseen_pause)
+  exposure.compare(station, basis, chosen, seen, @exposure, usual, earlier).trend(@unseen_pause)
 }

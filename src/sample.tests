@@ -12,7 +12,7 @@ fn sample_of(count: Size, hpa: F64 = 650.0) -> Sample {
 fn trend_after(earlier: [Sample], now: Sample) -> Trend {
   var borrowed = List<read Sample>()
   for sample in earlier { borrowed.push(sample) }
-  now.trends(now.detectors, peak, borrowed).all
+  now.trends(now.detectors, peak, Calm { samples: borrowed, basis: :with_pressure }).all
 }
 
 test "it takes five calm intervals to know the usual shower rate" {
@@ -64,9 +64,9 @@ test "a large array with a faulty detector is quick to judge while nothing moves
     Tally.count(large, Night.new(large).detectors, [], [], 650.0, 0),
     merged,
   )
-  var earlier = List<read Sample>()
-  for _ in 0..60 { earlier.push(sample) }
+  var calm = Calm { samples: [], basis: :with_pressure }
+  for _ in 0..60 { calm.samples.push(sample) }
   for faulty in 0..40 {
-    expect sample.trends(everyone.filter(id => id != faulty), large, earlier).all is :steady
+    expect sample.trends(everyone.filter(id => id != faulty), large, calm).all is :steady
   }
 }

@@ -1,11 +1,12 @@
 // Judges an interval by itself: each detector, and then the sky.
+import ./basis { Basis }
 import ./evidence { Evidence, decide, hits_show_a_change, most_moved }
 import ./health { Checkup }
 import ./history {
   History, blames, calm_samples, has_standing_drift, has_standing_fault, has_waited, lessons_for,
 }
 import ./hits { Hit, in_order }
-import ./sample { Sample }
+import ./sample { Calm, Sample }
 import ./showers { Rule }
 import ./station { DetectorId, Station }
 import ./statistics { Direction, Trend }
@@ -111,7 +112,7 @@ pub fn judge(
             result.compared.filter(id => id != left_out),
             result.compared,
             station,
-            calm_samples(history, now),
+            calm_samples(history, :with_pressure),
           ) == :moved(direction)
       }
   }
@@ -123,7 +124,7 @@ pub fn judge(
         result.compared,
         result.compared,
         station,
-        calm_samples(history, now),
+        calm_samples(history, :with_pressure),
       ) == :moved(direction)
   }
 
@@ -137,7 +138,7 @@ pub fn judge(
 
   // So is a change in the showers that's there without any one detector.
   claim if now.hpa is not none and result.sample is some(sample) {
-    calm = calm_samples(history, now)
+    calm = calm_samples(history, :with_pressure)
     compared = sample.detectors_with_history(calm)
     trend = sample.trend_seen_by(compared, compared, station, calm)
     if trend is :moved(_) and every left_out in 0..station.detectors.size {
@@ -154,7 +155,7 @@ pub fn judge(
         result.compared,
         result.compared,
         station,
-        calm_samples(history, now, needs_both_kinds(station, sample, history, now)),
+        calm_for(sample, now, station, history),
       ) is :steady
   }
 
@@ -170,25 +171,26 @@ pub fn judge(
   watched = watch_of(kept, checkups, live)
   sample =
     Sample.new(station, watched.detectors, watched.length(), now, watched.hits_in(merged, now.to))
-  are_showers_mixed = needs_both_kinds(station, sample, history, now)
-  calm = calm_samples(history, now, are_showers_mixed)
+  calm = calm_for(sample, now, station, history)
   compared = sample.detectors_with_history(calm)
   evidence = Evidence {
     min_detectors: station.min_detectors,
     has_pressure: now.hpa is not none,
     checkups,
     showers: sample.trends(compared, station, calm),
-    are_showers_mixed,
+    shower_basis: calm.basis,
     sound_count: sample.detectors.size,
   }
 
   Verdict { sky: decide(evidence), checkups, sample, compared }
 }
 
-// Whether there are too few calm intervals of this one's kind, with or without a pressure, to know
-// its usual shower rate.
-fn needs_both_kinds(station: Station, sample: Sample, history: History, now: Tally) -> Bool {
-  sample.detectors_with_history(calm_samples(history, now)).size < station.min_detectors
+// The calm intervals of this one's own kind, or of both if those are too few to know its usual
+// shower rate.
+fn calm_for(sample: Sample, now: Tally, station: Station, history: History) -> Calm {
+  own = calm_samples(history, Basis.own_kind(now))
+  if sample.detectors_with_history(own).size >= station.min_detectors { return own }
+  calm_samples(history, :both_kinds)
 }
 
 fn watch_of(kept: [DetectorId], checkups: [Checkup], live: [Stretch]) -> Watch {

@@ -60,14 +60,16 @@ pub fn trends(
   usual = recounts.total(station, compared, usable.last_items(max(sample.max_history, needed)))
   unseen_pause = min(F64(station.silence()) / F64(now.time), 1.0)
   whole = exposure.compare(
-    station, compared, now.counts.all, now.exposure, usual.counts.all, usual.exposure,
+    station, :with_pressure, compared, now.counts.all, now.exposure, usual.counts.all,
+    usual.exposure,
   )
   all = whole.trend(unseen_pause, station.slow_percent)
   without = List.filled_by(size, left_out => {
     if all is not :moved(_) { return Trend.unknown }
     others = compared.filter(id => id != left_out)
     (seen, usually) = (now.counts.without[left_out], usual.counts.without[left_out])
-    comparison = exposure.compare(station, others, seen, now.exposure, usually, usual.exposure)
+    comparison =
+      exposure.compare(station, :with_pressure, others, seen, now.exposure, usually, usual.exposure)
     comparison.trend(unseen_pause, station.slow_percent)
   })
 

@@ -79,7 +79,7 @@ fn judge(
     faulty,
     List.filled_by(lessons.size, id => tallies_for(id, pooled)),
     half,
-    lessons.map(own => own.filter(tally => tally.to <= from and tally.hpa is not none)),
+    lessons.map(own => own.filter(tally => tally.to <= from)),
     needed,
   )
 
@@ -90,7 +90,7 @@ fn judge(
   samples = samples_of(pooled)
   healthy = kept.filter(id => not distrusted.has(id) and not checkups[id].health.is_fault)
   sound = sample.shared_detectors(healthy, samples, max(samples.size - samples.size / 10, half))
-  calm = calm_samples(history, pooled[0].tally).filter(earlier => earlier.to <= from)
+  calm = calm_samples(history, :with_pressure).samples.filter(earlier => earlier.to <= from)
   compared = sample.shared_detectors(sound, calm, needed)
   (showers, shower_ratio) =
     span_showers.trends(station, compared, samples, calm, needed, edit recounts)
@@ -99,6 +99,7 @@ fn judge(
     has_pressure: true,
     checkups,
     showers,
+    shower_basis: :with_pressure,
     sound_count: sound.size,
   })
 

@@ -134,11 +134,6 @@ fn hit_rates(tallies: [DetectorTally], chosen: [DetectorId]) -> List<F64> {
 // Whether this much time is at least half of the interval.
 pub fn Tally.is_mostly(self, time: Int) -> Bool { 2 * time >= @to - @from }
 
-// Whether both have a pressure, or neither has. Otherwise they can only be compared uncorrected.
-pub fn Tally.is_comparable_with(self, other: Tally) -> Bool {
-  (@hpa is none) == (other.hpa is none)
-}
-
 // Each of these is per minute of live time.
 pub data Rate {
   measured: F64,

@@ -28,19 +28,19 @@ pub proof fn trend_ignores_other_detectors(
     if own_trend(station, id, other_now, other_earlier, has_waited) returns other { one == other }
   }
 
-  same_counts(id, now, earlier, other_now, other_earlier)
+  same_counts(id, earlier, other_earlier, Basis.own_kind(now))
+  same_counts(id, earlier, other_earlier, :both_kinds)
 }
 
 proof fn same_counts(
   id: DetectorId,
-  now: Tally,
   earlier: [read Tally],
-  other_now: Tally,
   other_earlier: [read Tally],
+  basis: Basis,
 ) {
-  require agree_on(id, now, other_now) and earlier.size == other_earlier.size
+  require earlier.size == other_earlier.size
   require every i in 0..earlier.size { agree_on(id, earlier[i], other_earlier[i]) }
-  claim if earlier_counts(id, now, earlier) returns one {
-    if earlier_counts(id, other_now, other_earlier) returns other { identical(one, other) }
+  claim if hit_counts(id, earlier, basis) returns one {
+    if hit_counts(id, other_earlier, basis) returns other { identical(one, other) }
   }
 }
