@@ -1,7 +1,7 @@
 // Decides, from which rates have moved, whether the sky has changed.
 import ./basis { Basis }
 import ./health { Checkup }
-import ./sample { Trends }
+import ./shower_rates { Trends }
 import ./station { MinDetectors }
 import ./statistics { Direction, Trend }
 import ./verdict { Sky, has_a_second_witness, is_witness }

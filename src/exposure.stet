@@ -13,6 +13,8 @@ import ./tally { Tally }
 import ./times
 
 pub data Exposure {
+  // How long they were counted for, in nanoseconds and in seconds.
+  time: Int = 0,
   seconds: F64 = 0.0,
   // The same, weighted for how the pressure changes each kind of grouping.
   showers: F64 = 0.0,
@@ -34,6 +36,7 @@ pub fn Exposure.new(station: Station, sound: [DetectorId], tally: Tally, time: I
 
   showers = seconds / factors.showers
   Exposure {
+    time,
     seconds,
     showers,
     chance: seconds / factors.hits.powi(station.min_detectors),
@@ -47,6 +50,7 @@ pub fn Exposure.of_nothing(station: Station) -> Exposure {
 }
 
 pub fn Exposure.add(edit self, other: Exposure) {
+  @time += other.time
   @seconds += other.seconds
   @showers += other.showers
   @chance += other.chance
@@ -56,31 +60,37 @@ pub fn Exposure.add(edit self, other: Exposure) {
 
 // The groupings that were `seen`, and the `usual` ones. If just the pressure has changed, the first
 // should be between `least` and `most` times the second.
-pub data Comparison { seen: F64, usual: F64, least: F64, most: F64 }
+pub data ShowerComparison { seen: F64, usual: F64, least: F64, most: F64, unseen_pause: F64 }
 
-// Compares the groupings that the chosen detectors saw in two exposures.
-pub fn compare(
+// The two sides of a comparison.
+pub data Exposures { now: Exposure, earlier: Exposure, basis: Basis }
+
+// Compares the groupings that the chosen detectors saw on each side.
+pub fn Exposures.compare(
+  self,
   station: Station,
-  basis: Basis,
   chosen: [DetectorId],
   seen: Int,
-  now: Exposure,
   usual: Int,
-  earlier: Exposure,
-) -> Comparison {
-  unchanged = now.seconds / earlier.seconds
-  if not basis.is_corrected {
-    return Comparison { seen: F64(seen), usual: F64(usual), least: unchanged, most: unchanged }
-  }
-
-  shares = shares_of(max(F64(usual), 1.0), earlier, chosen, Rule.of(station))
-  (showers, completed) = (now.showers / earlier.showers, now.completed / earlier.completed)
-  by_chance = now.chance / earlier.chance
-  known = shares.showers * showers + shares.chance * by_chance
-  (low, high) = (min(showers, completed), max(showers, completed))
-  Comparison {
+) -> ShowerComparison {
+  unchanged = @now.seconds / @earlier.seconds
+  uncorrected = ShowerComparison {
     seen: F64(seen),
     usual: F64(usual),
+    least: unchanged,
+    most: unchanged,
+    unseen_pause: station.unseen_pause(@now.time),
+  }
+
+  if not @basis.is_corrected { return uncorrected }
+
+  shares = shares_of(max(F64(usual), 1.0), @earlier, chosen, Rule.of(station))
+  (showers, completed) = (@now.showers / @earlier.showers, @now.completed / @earlier.completed)
+  by_chance = @now.chance / @earlier.chance
+  known = shares.showers * showers + shares.chance * by_chance
+  (low, high) = (min(showers, completed), max(showers, completed))
+  ShowerComparison {
+    ..uncorrected,
     least: known
       + shares.maybe_completed * low
       + shares.crowded * min(low, min(by_chance, unchanged)),
@@ -115,17 +125,17 @@ fn shares_of(groupings: F64, exposure: Exposure, chosen: [DetectorId], rule: Rul
 }
 
 // A rate that's less than `min_percent` from usual hasn't moved.
-pub fn Comparison.trend(self, unseen_pause: F64, min_percent: F64 = 0.0) -> Trend {
-  trend = @trend_for(@least, unseen_pause, min_percent)
-  if trend == @trend_for(@most, unseen_pause, min_percent) { trend } else { :steady }
+pub fn ShowerComparison.trend(self, min_percent: F64) -> Trend {
+  trend = @trend_for(@least, min_percent)
+  if trend == @trend_for(@most, min_percent) { trend } else { :steady }
 }
 
-fn Comparison.trend_for(self, exposure: F64, unseen_pause: F64, min_percent: F64) -> Trend {
+fn ShowerComparison.trend_for(self, exposure: F64, min_percent: F64) -> Trend {
   (now, usual) = (Count { events: @seen, exposure }, Count { events: @usual, exposure: 1.0 })
-  statistics.trend_of_at_least(min_percent, now, usual, unseen_pause)
+  statistics.trend_of_at_least(min_percent, now, usual, @unseen_pause)
 }
 
 // The rate as a share of the usual one, unless that's 0.
-pub fn Comparison.ratio(self) -> F64? {
+pub fn ShowerComparison.ratio(self) -> F64? {
   if @usual > 0.0 { @seen / (@usual * (@least + @most) / 2.0) } else { none }
 }

@@ -264,12 +264,8 @@ fn compare_on(
     now: try hit_count(now, id, basis),
     usual: try usual_count(hit_counts(id, earlier, basis), needed),
     basis,
-    unseen_pause: unseen_pause(station, id, now),
+    unseen_pause: station.unseen_pause(now.detectors[id].working_time),
   }
-}
-
-fn unseen_pause(station: Station, id: DetectorId, now: Tally) -> F64 {
-  F64(station.silence()) / F64(now.detectors[id].working_time)
 }
 
 fn compare_span(
@@ -283,7 +279,7 @@ fn compare_span(
     now: total(hit_counts(id, pooled, :with_pressure)),
     usual,
     basis: :with_pressure,
-    unseen_pause: F64(station.silence()) / F64(working_time),
+    unseen_pause: station.unseen_pause(working_time),
     min_percent: station.slow_percent,
   }
 }

@@ -1,7 +1,8 @@
 // What the earlier intervals teach: the usual rates, and which detectors are already faulty.
 import ./basis { Basis }
 import ./health
-import ./sample { Calm, Sample }
+import ./sample { Sample }
+import ./shower_rates { Calm }
 import ./station { DetectorId }
 import ./tally { Tally }
 import ./verdict { Span, Verdict }

@@ -7,9 +7,9 @@ part proofs/night
 import ./history { History }
 import ./hits { Hit, HitTimes, was_read }
 import ./pressure { Barometer, Reading }
+import ./recounts { Recounts }
 import ./showers { Rule, Shower, ShowerLog }
 import ./sky
-import ./span_showers { Recounts }
 import ./spans
 import ./station { DetectorId, Station }
 import ./tally { Tally, is_live }
@@ -173,7 +173,7 @@ pub fn Night.update(edit self) {
   extent = found else return
 
   from = max(from, extent.from)
-  var recounts = List.filled(@station.spans.size, Recounts.new())
+  var recounts = List.filled(@station.spans.size, Recounts.remembering())
   while @next_interval_with_hits(from) is some(start) and start <= extent.latest {
     @work_out(start, extent.latest, edit recounts)
     from = start + @station.interval()

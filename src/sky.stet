@@ -6,7 +6,9 @@ import ./history {
   History, blames, calm_samples, has_standing_drift, has_standing_fault, has_waited, lessons_for,
 }
 import ./hits { Hit, in_order }
-import ./sample { Calm, Sample }
+import ./recounts { Recounts }
+import ./sample { Sample }
+import ./shower_rates { Calm, Trends, interval_terms }
 import ./showers { Rule }
 import ./station { DetectorId, Station }
 import ./statistics { Direction, Trend }
@@ -108,7 +110,8 @@ pub fn judge(
         (any other, checkup in result.checkups {
           other != left_out and checkup.trend == :moved(direction)
         })
-          or sample.trend_seen_by(
+          or shower_trend(
+            sample,
             result.compared.filter(id => id != left_out),
             result.compared,
             station,
@@ -120,7 +123,8 @@ pub fn judge(
   // A change in the showers is never against intervals that have no pressure.
   claim if result.sky is :changed(direction, :showers) {
     result.sample is some(sample)
-      and sample.trend_seen_by(
+      and shower_trend(
+        sample,
         result.compared,
         result.compared,
         station,
@@ -139,10 +143,10 @@ pub fn judge(
   // So is a change in the showers that's there without any one detector.
   claim if now.hpa is not none and result.sample is some(sample) {
     calm = calm_samples(history, :with_pressure)
-    compared = sample.detectors_with_history(calm)
-    trend = sample.trend_seen_by(compared, compared, station, calm)
+    compared = calm.comparable(sample.detectors, interval_terms)
+    trend = shower_trend(sample, compared, compared, station, calm)
     if trend is :moved(_) and every left_out in 0..station.detectors.size {
-      sample.trend_seen_by(compared.filter(id => id != left_out), compared, station, calm) == trend
+      shower_trend(sample, compared.filter(id => id != left_out), compared, station, calm) == trend
     } {
       result.sky is :changed(_, _)
     }
@@ -151,7 +155,8 @@ pub fn judge(
   // It's only called steady if the showers were compared with earlier ones, and hadn't moved.
   claim if result.sky is :steady {
     result.sample is some(sample)
-      and sample.trend_seen_by(
+      and shower_trend(
+        sample,
         result.compared,
         result.compared,
         station,
@@ -172,12 +177,12 @@ pub fn judge(
   sample =
     Sample.new(station, watched.detectors, watched.length(), now, watched.hits_in(merged, now.to))
   calm = calm_for(sample, now, station, history)
-  compared = sample.detectors_with_history(calm)
+  compared = calm.comparable(sample.detectors, interval_terms)
   evidence = Evidence {
     min_detectors: station.min_detectors,
     has_pressure: now.hpa is not none,
     checkups,
-    showers: sample.trends(compared, station, calm),
+    showers: shower_trends(sample, compared, station, calm),
     shower_basis: calm.basis,
     sound_count: sample.detectors.size,
   }
@@ -185,11 +190,27 @@ pub fn judge(
   Verdict { sky: decide(evidence), checkups, sample, compared }
 }
 
+// The trend of the showers that the chosen detectors saw in one interval.
+spec fn shower_trend(
+  sample: Sample,
+  chosen: [DetectorId],
+  compared: [DetectorId],
+  station: Station,
+  calm: Calm,
+) -> Trend {
+  shower_rates.trend_seen_by(chosen, compared, station, [sample], calm, interval_terms)
+}
+
+fn shower_trends(sample: Sample, compared: [DetectorId], station: Station, calm: Calm) -> Trends {
+  var recounts = Recounts.afresh
+  shower_rates.trends(compared, station, [sample], calm, interval_terms, edit recounts)
+}
+
 // The calm intervals of this one's own kind, or of both if those are too few to know its usual
 // shower rate.
 fn calm_for(sample: Sample, now: Tally, station: Station, history: History) -> Calm {
   own = calm_samples(history, Basis.own_kind(now))
-  if sample.detectors_with_history(own).size >= station.min_detectors { return own }
+  if own.comparable(sample.detectors, interval_terms).size >= station.min_detectors { return own }
   calm_samples(history, :both_kinds)
 }
 

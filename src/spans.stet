@@ -2,8 +2,9 @@
 import ./evidence { Evidence, decide }
 import ./health { Checkup }
 import ./history { History, calm_samples, has_standing_drift, has_standing_fault, lessons_for }
+import ./recounts { Recounts }
 import ./sample { Sample }
-import ./span_showers { Recounts }
+import ./shower_rates { Terms }
 import ./station { DetectorId, SpanLength, Station }
 import ./statistics
 import ./tally { Tally }
@@ -90,22 +91,23 @@ fn judge(
   samples = samples_of(pooled)
   healthy = kept.filter(id => not distrusted.has(id) and not checkups[id].health.is_fault)
   sound = sample.shared_detectors(healthy, samples, max(samples.size - samples.size / 10, half))
-  calm = calm_samples(history, :with_pressure).samples.filter(earlier => earlier.to <= from)
-  compared = sample.shared_detectors(sound, calm, needed)
-  (showers, shower_ratio) =
-    span_showers.trends(station, compared, samples, calm, needed, edit recounts)
+  var calm = calm_samples(history, :with_pressure)
+  calm.samples.retain(earlier => earlier.to <= from)
+  terms = Terms { min_samples: needed, min_percent: station.slow_percent }
+  showers =
+    shower_rates.trends(calm.comparable(sound, terms), station, samples, calm, terms, edit recounts)
   verdict = decide(Evidence {
     min_detectors: station.min_detectors,
     has_pressure: true,
     checkups,
     showers,
-    shower_basis: :with_pressure,
+    shower_basis: calm.basis,
     sound_count: sound.size,
   })
 
   ratio = match verdict {
     :changed(_, :hits) => median_of_witnesses(checkups)
-    :changed(_, :showers) => shower_ratio
+    :changed(_, :showers) => showers.ratio
     else => none
   }
 

@@ -86,6 +86,9 @@ pub fn parse(source: [u8]) -> Station {
 pub fn Station.silence(self) -> Int { @silence_ms * 1_000_000 }
 pub fn Station.interval(self) -> Int { @interval_seconds * times.second }
 
+// The share of this much time for which a detector could have stopped without anyone knowing.
+pub fn Station.unseen_pause(self, time: Int) -> F64 { min(F64(@silence()) / F64(time), 1.0) }
+
 fn is_plain_name(name: Str) -> Bool {
   not name.is_empty() and name.bytes.all(c => c.is_letter() or c.is_digit() or c is '-' | '_')
 }
