@@ -24,10 +24,14 @@ fn usual_minutes(count: Size) -> List<Tally> {
 }
 
 // Every detector learns from all of the earlier minutes.
+fn pasts_of(earlier: [Tally]) -> List<Past> {
+  var past = Past { lessons: [] }
+  for tally in earlier { past.lessons.push(tally) }
+  List.filled(4, past)
+}
+
 fn checkups(kept: [DetectorId], now: Tally, earlier: [Tally]) -> List<Checkup> {
-  var lessons = List<read Tally>()
-  for tally in earlier { lessons.push(tally) }
-  check_all(peak, kept, [], [], now, List.filled(4, lessons))
+  check_all(peak, kept, [], now, pasts_of(earlier))
 }
 
 fn healths(now: Tally, earlier: [Tally] = usual_minutes(10)) -> List<Health> {
@@ -82,16 +86,16 @@ test "a detector that's left uncorrected isn't blamed for the weather" {
     to: (at + 1) * minute,
   })
 
-  var lessons = List.filled(4, List<read Tally>())
+  var pasts = List.filled(4, Past { lessons: [] })
   for at, tally in earlier {
     for id in 0..4 {
-      if id != 1 or at < 10 { lessons[id].push(tally) }
+      if id != 1 or at < 10 { pasts[id].lessons.push(tally) }
     }
   }
 
   (hits, health) = each((106_184, Health.ok), (120_000, Health.noisy))
   now = minute_with([106_184, hits, 212_367, 53_092], 620.0)
-  expect check_all(peak, [0, 1, 2, 3], [], [], now, lessons).map(checkup => checkup.health)
+  expect check_all(peak, [0, 1, 2, 3], [], now, pasts).map(checkup => checkup.health)
     == [:ok, health, :ok, :ok]
 }
 
@@ -163,19 +167,18 @@ test "a detector that goes further is at fault unless most others show half of i
 }
 
 test "from five intervals a detector can be suspect, and it's named once it has waited" {
-  (count, has_waited, health, is_suspect) = each(
-    (4, false, Health.learning, false),
-    (4, true, Health.learning, false),
-    (5, false, Health.learning, true),
-    (9, false, Health.learning, true),
-    (5, true, Health.noisy, false),
+  (count, waited, health, is_suspect) = each(
+    (4, 9, Health.learning, false),
+    (4, 10, Health.learning, false),
+    (5, 9, Health.learning, true),
+    (9, 9, Health.learning, true),
+    (5, 10, Health.noisy, false),
   )
   earlier = usual_minutes(count)
-  var lessons = List<read Tally>()
-  for tally in earlier { lessons.push(tally) }
-  waited: List<DetectorId> = if has_waited { [1] } else { [] }
+  var pasts = pasts_of(earlier)
+  pasts[1].intervals_learning = waited
   now = minute_with([100_000, 150_000, 200_000, 50_000])
-  found = check_all(peak, [0, 1, 2, 3], [], waited, now, List.filled(4, lessons))
+  found = check_all(peak, [0, 1, 2, 3], [], now, pasts)
   expect found[1].health == health and found[1].is_suspect == is_suspect
   expect found[0] == Checkup { health: :learning }
 }

@@ -1,6 +1,6 @@
 // What the earlier intervals teach: the usual rates, and which detectors are already faulty.
 import ./basis { Basis }
-import ./health
+import ./hit_rates { Past }
 import ./sample { Sample }
 import ./shower_rates { Calm }
 import ./station { DetectorId }
@@ -10,11 +10,13 @@ import ./verdict { Span, Verdict }
 // The intervals before the one that's being judged, oldest first.
 pub data History { tallies: [Tally], verdicts: [Verdict] } where tallies.size == verdicts.size
 
-// Whether the detector has been learning for as long as that should take. It may have learned from
-// fewer intervals, if it was suspect in some, or the sky was unusual.
-pub fn has_waited(id: DetectorId, earlier: [Verdict]) -> Bool {
-  earlier.count(verdict => verdict.checkups.get(id)?.health is some(:learning))
-    >= health.min_history
+pub fn past_of(id: DetectorId, history: History) -> Past {
+  Past {
+    lessons: lessons_for(id, history),
+    intervals_learning: history.verdicts.count(verdict => {
+      verdict.checkups.get(id)?.health is some(:learning)
+    }),
+  }
 }
 
 // Whether it distrusts this detector, other than while most of them moved together.

@@ -2,9 +2,8 @@
 import ./basis { Basis }
 import ./evidence { Evidence, decide, hits_show_a_change, most_moved }
 import ./health { Checkup }
-import ./history {
-  History, blames, calm_samples, has_standing_drift, has_standing_fault, has_waited, lessons_for,
-}
+import ./history { History, blames, calm_samples, has_standing_drift, has_standing_fault, past_of }
+import ./hit_rates
 import ./hits { Hit, in_order }
 import ./recounts { Recounts }
 import ./sample { Sample }
@@ -44,13 +43,7 @@ pub fn judge(
   claim result.checkups.size == now.detectors.size and every id, checkup in result.checkups {
     checkup.trend
       == if kept.has(id) {
-        health.own_trend(
-          station,
-          id,
-          now,
-          lessons_for(id, history),
-          has_waited(id, history.verdicts),
-        )
+        hit_rates.own_trend(station, id, now, past_of(id, history))
       } else {
         :unknown
       }
@@ -168,9 +161,8 @@ pub fn judge(
     has_standing_fault(id, history.verdicts) or has_standing_drift(id, history.verdicts)
   })
 
-  lessons = List.filled_by(now.detectors.size, id => lessons_for(id, history))
-  waited = kept.filter(id => has_waited(id, history.verdicts))
-  checkups = health.check_all(station, kept, faulty, waited, now, lessons)
+  pasts = List.filled_by(now.detectors.size, id => past_of(id, history))
+  checkups = health.check_all(station, kept, faulty, now, pasts)
   if not now.is_mostly(now.live_time) { return Verdict { sky: :too_few_detectors, checkups } }
 
   watched = watch_of(kept, checkups, live)

@@ -1,4 +1,5 @@
 // The statistics that the panel needs.
+import math
 import sorted
 
 pub fn median(values: [F64]) -> F64? {
@@ -23,6 +24,13 @@ pub fn middle(ordered: [F64]) -> F64 {
 pub data Count { events: F64, exposure: F64 }
 
 pub fn Count.rate(self) -> F64 { @events / @exposure }
+
+pub fn total(counts: [Count]) -> Count {
+  Count {
+    events: math.sum_of(counts, count => count.events),
+    exposure: math.sum_of(counts, count => count.exposure),
+  }
+}
 
 pub type Direction = rose | fell
 pub type Trend = unknown | steady | moved(Direction)

@@ -134,6 +134,10 @@ fn hit_rates(tallies: [DetectorTally], chosen: [DetectorId]) -> List<F64> {
 // Whether this much time is at least half of the interval.
 pub fn Tally.is_mostly(self, time: Int) -> Bool { 2 * time >= @to - @from }
 
+pub fn Tally.was_silent(self, id: DetectorId) -> Bool {
+  @detectors[id].hits == 0 or not @is_mostly(@detectors[id].working_time)
+}
+
 // Each of these is per minute of live time.
 pub data Rate {
   measured: F64,

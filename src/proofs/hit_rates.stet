@@ -1,5 +1,5 @@
 // Why one detector can't move another's trend.
-part of health
+part of hit_rates
 
 // Two tallies are of the same time and pressure, and have the same row for this detector.
 spec fn agree_on(id: DetectorId, one: Tally, other: Tally) -> Bool {
@@ -17,19 +17,19 @@ pub proof fn trend_ignores_other_detectors(
   station: Station,
   id: DetectorId,
   now: Tally,
-  earlier: [read Tally],
+  past: Past,
   other_now: Tally,
-  other_earlier: [read Tally],
-  has_waited: Bool,
+  other_past: Past,
 ) {
-  require agree_on(id, now, other_now) and earlier.size == other_earlier.size
-  require every i in 0..earlier.size { agree_on(id, earlier[i], other_earlier[i]) }
-  claim if own_trend(station, id, now, earlier, has_waited) returns one {
-    if own_trend(station, id, other_now, other_earlier, has_waited) returns other { one == other }
+  require agree_on(id, now, other_now) and past.lessons.size == other_past.lessons.size
+  require every i in 0..past.lessons.size { agree_on(id, past.lessons[i], other_past.lessons[i]) }
+  require past.intervals_learning == other_past.intervals_learning
+  claim if own_trend(station, id, now, past) returns one {
+    if own_trend(station, id, other_now, other_past) returns other { one == other }
   }
 
-  same_counts(id, earlier, other_earlier, Basis.own_kind(now))
-  same_counts(id, earlier, other_earlier, :both_kinds)
+  same_counts(id, past.lessons, other_past.lessons, Basis.own_kind(now))
+  same_counts(id, past.lessons, other_past.lessons, :both_kinds)
 }
 
 proof fn same_counts(
