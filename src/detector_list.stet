@@ -58,12 +58,16 @@ pub fn status_of(app: App, id: DetectorId) -> Status {
   match health_of(app, id) else unjudged {
     :removed => Status { text: "removed", symbol: "×", style: styles.faint }
     :silent => Status { text: "silent", symbol: "?", style: styles.warning }
-    :learning | :ok if app.cursor is none and app.night.is_ahead(id) => Status {
+    :learning | :suspect | :ok if app.cursor is none and app.night.is_ahead(id) => Status {
       text: "ahead",
       symbol: "○",
       style: styles.warning,
     }
-    :learning => Status { text: "learning", symbol: "○", style: styles.plain }
+    :learning | :suspect | :too_few_intervals => Status {
+      text: "learning",
+      symbol: "○",
+      style: styles.plain,
+    }
     :ok => Status { text: "ok", symbol: "○", style: styles.good }
     :noisy => Status { text: "noisy", symbol: "!", style: styles.fault }
     :weak => Status { text: "weak", symbol: "!", style: styles.fault }

@@ -38,7 +38,7 @@ fn mark_of(verdict: Verdict, has_pressure: Bool) -> Mark {
     :changed(:rose, _) => :sky_rose
     :changed(:fell, _) => :sky_fell
     :unclear(_, _) => :unclear
-    :too_few_detectors => :too_few
+    :too_few_detectors | :too_few_intervals => :too_few
     :counting => :counting
     _ if not verdict.faults().is_empty() => :fault
     :too_few_sound => :too_few

@@ -8,15 +8,22 @@ import ./tally { Tally }
 // The billionth keeps rounding from ruling out a change that's exactly half of another.
 const min_share = 0.5 - 1e-9
 
-// `drifting` is how a detector is shown if just a span finds it noisy or weak.
-pub table Health | is_fault: Bool {
-  removed        | false
-  silent         | true
-  learning       | false
-  ok             | false
-  noisy          | true
-  weak           | true
-  drifting       | true
+// What an interval or a span finds a detector to be. A fault is named on the screen. A detector is
+// distrusted if its hit rate has gone its own way, and only a healthy one's showers are counted.
+//
+// One that's `suspect` is still learning, but looks noisy or weak by what's known so far. The last
+// two are only found by spans: one is `drifting` where an interval would call it noisy or weak, and
+// has `too_few_intervals` if less than half of the span counts for it.
+pub table Health    | is_fault: Bool | is_distrusted: Bool | is_healthy: Bool {
+  removed           | false          | false               | false
+  silent            | true           | false               | false
+  learning          | false          | false               | true
+  suspect           | false          | true                | false
+  ok                | false          | false               | true
+  noisy             | true           | true                | false
+  weak              | true           | true                | false
+  drifting          | true           | true                | false
+  too_few_intervals | false          | false               | false
 }
 
 // `trend` and `ratio` compare the detector's hit rate with its usual one.
@@ -28,13 +35,11 @@ pub data Checkup {
   was_faulty: Bool = false,
   // Which intervals it was compared with, if any.
   basis: Basis? = none,
-  // It's still learning, but looks noisy or weak by what's known so far.
-  is_suspect: Bool = false,
 }
 
 // What the detector says about the sky, which is nothing if it has gone wrong, now or earlier.
 pub fn Checkup.trusted_trend(self) -> Trend {
-  if @was_faulty or @health is :noisy | :weak { :unknown } else { @trend }
+  if @was_faulty or @health.is_distrusted { :unknown } else { @trend }
 }
 
 // The same, but also nothing if it may only be following the weather since the barometer started.
@@ -74,7 +79,7 @@ pub fn check_all(
     })
 
     if not own.is_learning { return checkup }
-    Checkup { health: :learning, is_suspect: checkup.health.is_fault }
+    Checkup { health: if checkup.health.is_distrusted { :suspect } else { :learning } }
   })
 }
 
@@ -127,8 +132,9 @@ pub fn check_span(
   List.filled_by(pooled.size, id => {
     if not kept.has(id) { return Checkup { health: :removed } }
     if usual[id] is none { return Checkup { health: :learning } }
-    own = comparisons[id] else return Checkup { health: :silent }
-    check_among(id, own, kept, faulty, other => comparisons[other])
+    own = comparisons[id] else return Checkup { health: :too_few_intervals }
+    checkup = check_among(id, own, kept, faulty, other => comparisons[other])
+    if checkup.health.is_distrusted { Checkup { ..checkup, health: :drifting } } else { checkup }
   })
 }
 

@@ -55,8 +55,9 @@ test "a rise that the pressure explains isn't a trend" {
 
 test "it takes ten intervals to learn what's usual" {
   counts = [100_000, 150_000, 200_000, 50_000]
-  expect healths(minute_with(counts), usual_minutes(9)).all(health => health is :learning)
-  expect healths(minute_with(counts, none), usual_minutes(9)).all(health => health is :learning)
+  learning: List<Health> = [:learning, :suspect, :learning, :learning]
+  expect healths(minute_with(counts), usual_minutes(9)) == learning
+  expect healths(minute_with(counts, none), usual_minutes(9)) == learning
 }
 
 test "with fewer than ten of its own kind, a minute is compared with both kinds, all uncorrected" {
@@ -167,18 +168,18 @@ test "a detector that goes further is at fault unless most others show half of i
 }
 
 test "from five intervals a detector can be suspect, and it's named once it has waited" {
-  (count, waited, health, is_suspect) = each(
-    (4, 9, Health.learning, false),
-    (4, 10, Health.learning, false),
-    (5, 9, Health.learning, true),
-    (9, 9, Health.learning, true),
-    (5, 10, Health.noisy, false),
+  (count, waited, health) = each(
+    (4, 9, Health.learning),
+    (4, 10, Health.learning),
+    (5, 9, Health.suspect),
+    (9, 9, Health.suspect),
+    (5, 10, Health.noisy),
   )
   earlier = usual_minutes(count)
   var pasts = pasts_of(earlier)
   pasts[1].intervals_learning = waited
   now = minute_with([100_000, 150_000, 200_000, 50_000])
   found = check_all(peak, [0, 1, 2, 3], [], now, pasts)
-  expect found[1].health == health and found[1].is_suspect == is_suspect
+  expect found[1].health == health
   expect found[0] == Checkup { health: :learning }
 }

@@ -14,7 +14,7 @@ pub fn past_of(id: DetectorId, history: History) -> Past {
   Past {
     lessons: lessons_for(id, history),
     intervals_learning: history.verdicts.count(verdict => {
-      verdict.checkups.get(id)?.health is some(:learning)
+      verdict.checkups.get(id)?.health is some(:learning | :suspect)
     }),
   }
 }
@@ -56,7 +56,7 @@ pub fn has_standing_drift(id: DetectorId, earlier: [Verdict]) -> Bool {
 
 fn settles(span: Span, id: DetectorId) -> Bool {
   checkup = span.checkups.get(id) else return false
-  checkup.health is :noisy | :weak | :learning or checkup.trend is :steady
+  checkup.health is :drifting | :learning or checkup.trend is :steady
 }
 
 // Whether it reported a change or a doubt about one, or distrusts this detector.
@@ -72,7 +72,7 @@ spec fn is_in_unusual_span(history: History, at: Int, detector: DetectorId?) -> 
       and history.tallies.get(at) is some(tally)
       and span.from <= tally.from
       and (span.sky is :changed(_, _) | :unclear(_, _)
-        or (detector is some(id) and span.checkups.get(id)?.health is some(:noisy | :weak)))
+        or (detector is some(id) and span.checkups.get(id)?.health is some(:drifting)))
   }
 }
 
@@ -115,8 +115,7 @@ pub fn lessons_for(id: DetectorId, history: History) -> List<read Tally> {
     any at, verdict in history.verdicts {
       identical(history.tallies[at], tally)
         and verdict.sky is not :changed(_, _) | :unclear(_, _)
-        and verdict.checkups.get(id)?.health is not some(:noisy | :weak)
-        and verdict.checkups.get(id)?.is_suspect != true
+        and verdict.checkups.get(id)?.health is not some(:suspect | :noisy | :weak)
         and not is_in_unusual_span(history, at, id)
     }
   }

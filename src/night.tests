@@ -258,7 +258,7 @@ test "a fault is reported until fewer than ten of the last 360 intervals are fre
   night.update()
   expect night.verdicts.count(verdict => verdict.checkups.get(3)?.health == :noisy) == 351
   expect night.verdicts[751..762].map(verdict => verdict.checkups[3].health)
-    == List.filled(10, Health.learning) + [Health.ok]
+    == List.filled(5, Health.suspect) + List.filled(5, Health.learning) + [Health.ok]
 }
 
 // A plain model of the present, for hits at whole seconds and a silence of two. It's apart from the

@@ -17,7 +17,7 @@ import ./verdict { Verdict, has_a_second_witness, is_witness }
 import ./watch { Watch }
 
 spec fn was_healthy(checkups: [Checkup], id: DetectorId) -> Bool {
-  checkups.get(id) is some(checkup) and checkup.health is :ok | :learning and not checkup.is_suspect
+  checkups.get(id) is some(checkup) and checkup.health is :ok | :learning
 }
 
 // Judges an interval that's over. `merged` has its hits, and those of one window more.
@@ -34,7 +34,7 @@ pub fn judge(
   // There's a verdict on the sky just when at least half of the interval was live.
   claim (result.sky is :too_few_detectors) == (2 * now.live_time < now.to - now.from)
   claim (result.sample is none) == (result.sky is :too_few_detectors)
-    and result.sky is not :counting
+    and result.sky is not :counting | :too_few_intervals
 
   claim result.uses_only(kept) and result.spans.is_empty()
   claim has_a_second_witness(result.sky, result.checkups)
@@ -207,8 +207,5 @@ fn calm_for(sample: Sample, now: Tally, station: Station, history: History) -> C
 }
 
 fn watch_of(kept: [DetectorId], checkups: [Checkup], live: [Stretch]) -> Watch {
-  watch.choose(
-    kept.filter(id => not checkups[id].health.is_fault and not checkups[id].is_suspect),
-    live,
-  )
+  watch.choose(kept.filter(id => checkups[id].health.is_healthy), live)
 }

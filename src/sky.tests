@@ -378,8 +378,7 @@ fn unreported_rate(night: Night, id: DetectorId, count: Size) -> F64? {
     from = night.tallies[at].from
     is_in_reported_span = night.verdicts[at..count].any(later => later.spans.any(span => {
       span.from <= from
-        and (span.sky is :changed(_, _) | :unclear(_, _)
-          or span.checkups[id].health is :noisy | :weak)
+        and (span.sky is :changed(_, _) | :unclear(_, _) or span.checkups[id].health is :drifting)
     }))
 
     if is_in_reported_span { continue }

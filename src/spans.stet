@@ -11,7 +11,7 @@ import ./tally { Tally }
 import ./verdict { Span, Verdict, has_a_second_witness, has_only }
 
 // The fewest earlier intervals that a span's usual rates are learned from, however short it is.
-const min_history = 10
+const min_intervals_before = 10
 
 // Judges the spans that end with the last interval of `history`, which has been judged alone. They
 // come shortest first, and `recounts` has one for each.
@@ -72,7 +72,7 @@ fn judge(
 
   to = history.tallies[history.tallies.size - 1].to
   from = to - length * station.interval()
-  (half, needed) = (length.ceil_div(2), max(length, min_history))
+  (half, needed) = (length.ceil_div(2), max(length, min_intervals_before))
   pooled = pool(history, from)
   checkups = health.check_span(
     station,
@@ -84,12 +84,12 @@ fn judge(
     needed,
   )
 
-  if pooled.size < half { return Span { from, to, sky: :too_few_detectors, checkups } }
+  if pooled.size < half { return Span { from, to, sky: :too_few_intervals, checkups } }
 
   // The showers are counted with the same detectors throughout, so that one that stops or returns
   // doesn't move their rate.
   samples = samples_of(pooled)
-  healthy = kept.filter(id => not distrusted.has(id) and not checkups[id].health.is_fault)
+  healthy = kept.filter(id => not distrusted.has(id) and checkups[id].health.is_healthy)
   sound = sample.shared_detectors(healthy, samples, max(samples.size - samples.size / 10, half))
   var calm = calm_samples(history, :with_pressure)
   calm.samples.retain(earlier => earlier.to <= from)

@@ -59,7 +59,7 @@ fn Span.healths(self) -> List<Health> { @checkups.map(checkup => checkup.health)
 
 fn is_quiet(span: Span) -> Bool {
   span.sky is not :changed(_, _) | :unclear(_, _)
-    and span.checkups.all(checkup => checkup.health is not :noisy | :weak)
+    and span.checkups.all(checkup => checkup.health is not :drifting)
 }
 
 // ---- Slow changes
@@ -167,12 +167,12 @@ test "there's no verdict with less than half of the span left" {
   (length, left, is_judged) = each((10, 5, true), (10, 4, false), (9, 5, true), (9, 4, false))
   seconds = usual(30) + List.filled(length - left, unpooled) + usual(left)
   span = exact_night(seconds, [length]).verdicts.last_where(it => it.sky is :steady)?.spans.first()
-  expect span?.sky == if is_judged { Sky.steady } else { :too_few_detectors }
+  expect span?.sky == if is_judged { Sky.steady } else { :too_few_intervals }
 }
 
 test "nor is there one on a detector that's left with less than half" {
   rate = each(0, 200, 800)
-  (left, health) = each((5, Health.ok), (4, Health.silent))
+  (left, health) = each((5, Health.ok), (4, Health.too_few_intervals))
   span = last_span(
     usual(30) + List.filled(10 - left, Exact { hits: [400, rate, 400, 400, 400] }) + usual(left)
   )
@@ -181,7 +181,7 @@ test "nor is there one on a detector that's left with less than half" {
 
 test "intervals with no pressure are neither pooled nor learned from" {
   unmeasured = List.filled(30, Exact { has_pressure: false })
-  expect last_span(unmeasured + usual(4)).sky is :too_few_detectors
+  expect last_span(unmeasured + usual(4)).sky is :too_few_intervals
   expect last_span(unmeasured + usual(19)).sky is not :steady
   expect last_span(unmeasured + usual(20)).sky is :steady
 }
@@ -394,7 +394,8 @@ test "a drifting detector's showers aren't counted in the span" {
   // Without two of the five, each of the others is needed for a shower.
   seconds = usual(40) + List.filled(10, Exact { hits: [380, 380, 380, 450, 450], showers: 40 })
   span = last_span(seconds)
-  expect span.healths() == [:ok, :ok, :ok, :noisy, :noisy]
+  expect span.healths() == [:ok, :ok, :ok, :drifting, :drifting]
+  expect span.checkups[3..].all(checkup => checkup.trend == :moved(:rose))
   expect span.sky == :unclear(:rose, :one_detector)
 }
 
@@ -451,7 +452,7 @@ test "four drifts that start one at a time don't add up to a change in the sky" 
 test "an interval's own verdict stands, and then come a change and the shortest span" {
   (alone, short, long, expected) = each(
     (Sky.steady, Sky.steady, Sky.too_few_sound, "Sky steady"),
-    (Sky.steady, Sky.learning, Sky.too_few_detectors, "Sky steady"),
+    (Sky.steady, Sky.learning, Sky.too_few_intervals, "Sky steady"),
     (Sky.too_few_sound, Sky.changed(:rose, :hits), Sky.steady, "Too few sound detectors to judge"),
     (
       Sky.changed(:fell, :showers),
@@ -592,7 +593,7 @@ test "whatever happens, no detector is blamed for a change that most others show
   for verdict in exact_night(seconds, short_spans).verdicts {
     for checkups in [copy verdict.checkups] + verdict.spans.map(span => copy span.checkups) {
       for id, checkup in checkups {
-        expect checkup.health is not :noisy | :weak or not is_widely_seen(id, checkups)
+        expect checkup.health is not :noisy | :weak | :drifting or not is_widely_seen(id, checkups)
       }
     }
   }
@@ -638,7 +639,7 @@ fn pooled_rate(night: Night, id: Size, to: Int, length: Int) -> F64? {
 
 fn Model.note(edit self, span: Span) {
   for id, checkup in span.checkups {
-    is_drifting = checkup.health is :noisy | :weak
+    is_drifting = checkup.health is :drifting
     if is_drifting or span.sky is :changed(_, _) | :unclear(_, _) {
       for from in span.from..span.to by second { @spoiled[id].add(from) }
     }

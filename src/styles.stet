@@ -18,6 +18,6 @@ pub fn of_sky(sky: Sky) -> Style {
     :too_few_detectors => fault
     :steady => good
     :changed(_, _) => sky_change
-    :unclear(_, _) | :too_few_sound => warning
+    :unclear(_, _) | :too_few_sound | :too_few_intervals => warning
   }
 }

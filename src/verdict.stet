@@ -8,6 +8,7 @@ pub type Sky =
   | counting  // The interval isn't over.
   | too_few_detectors
   | too_few_sound  // Enough were working, but faults and stops left too few to compare the showers.
+  | too_few_intervals  // Less than half of a span is left to pool.
   | learning
   | steady
   | changed(Direction, Sign)
@@ -19,8 +20,7 @@ pub type Sign = hits | showers
 // Why a change can't be put down to the sky.
 pub type Doubt = no_pressure | one_detector | faults
 
-// The verdict on the time from `from` up to `to`. With less than half of it left to pool, the sky
-// is `too_few_detectors`, and a detector is `silent`.
+// The verdict on the time from `from` up to `to`.
 pub data Span {
   from: Int,
   to: Int,
@@ -35,7 +35,7 @@ pub fn Span.is_unusual_for(self, detector: DetectorId?) -> Bool {
 }
 
 pub fn Span.finds_drifting(self, id: DetectorId) -> Bool {
-  @checkups.get(id)?.health is some(:noisy | :weak)
+  @checkups.get(id)?.health is some(:drifting)
 }
 
 // `sky` and `checkups` are of the interval alone.
@@ -54,7 +54,7 @@ pub fn Verdict.pending() -> Verdict { Verdict { sky: :counting, checkups: [] } }
 
 // Whether it found this detector noisy or weak, or suspects that it is.
 pub fn Verdict.distrusts(self, id: DetectorId) -> Bool {
-  @checkups.get(id) is some(checkup) and (checkup.health is :noisy | :weak or checkup.is_suspect)
+  @checkups.get(id) is some(checkup) and checkup.health.is_distrusted
 }
 
 // The span whose verdict is shown in place of the interval's own.
@@ -113,5 +113,5 @@ pub spec fn has_a_second_witness(sky: Sky, checkups: [Checkup]) -> Bool {
 
 // A witness is a detector that wasn't already faulty, and isn't found to have gone wrong now.
 pub spec fn is_witness(checkup: Checkup) -> Bool {
-  not checkup.was_faulty and checkup.health is not :noisy | :weak
+  not checkup.was_faulty and checkup.health is not :suspect | :noisy | :weak | :drifting
 }

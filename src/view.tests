@@ -123,6 +123,13 @@ test "a noisy detector is named, and x removes it and puts it back" {
   expect panel.press("x") == before
 }
 
+test "a suspect detector is shown as learning, and as no fault" {
+  var panel = Panel.new(List.filled(7, Minute {}) + [b_is_noisy])
+  screen = panel.press("")
+  expect panel.app.night.verdicts[7].checkups[1].health is :suspect
+  expect screen.count("learning") == 4 and screen.contains("○ B") and not screen.contains("Fault")
+}
+
 test "with every detector removed, they can still be put back" {
   var panel = Panel.new([Minute {}])
   expect panel.press("x{down}x{down}x{down}x").contains("Waiting for two working detectors")

@@ -28,6 +28,7 @@ fn of_sky(sky: Sky) -> Text {
     :counting => "Still counting"
     :too_few_detectors => "Too few detectors working"
     :too_few_sound => "Too few sound detectors to judge"
+    :too_few_intervals => "Too few intervals to judge"
     :learning => "Learning the usual rates"
     :steady => "Sky steady"
     :changed(direction, :hits) => "SKY CHANGE: most detectors {direction.name} together"
