@@ -7,16 +7,53 @@ import ./station { DetectorId }
 import ./tally { Tally }
 import ./verdict { Span, Verdict }
 
+// How many earlier intervals an interval is compared with.
+const history_length = 360
+
 // The intervals before the one that's being judged, oldest first.
 pub data History { tallies: [Tally], verdicts: [Verdict] } where tallies.size == verdicts.size
 
-pub fn past_of(id: DetectorId, history: History) -> Past {
-  Past {
-    lessons: lessons_for(id, history),
-    intervals_learning: history.verdicts.count(verdict => {
-      verdict.checkups.get(id)?.health is some(:learning | :suspect)
-    }),
+pub fn History.latest(tallies: [Tally], verdicts: [Verdict]) -> History {
+  History {
+    tallies: tallies.last_items(history_length),
+    verdicts: verdicts.last_items(history_length),
   }
+}
+
+// What a history teaches about each of the station's detectors. It's worked out once, for an
+// interval and the spans that end with it.
+pub type Learned {
+  pub readonly history: History,
+  pub readonly pasts: List<Past>,
+  // The two ways to be already faulty.
+  blamed: List<Bool>,
+  drifting: List<Bool>,
+}
+  claim @blamed.size == @pasts.size and @drifting.size == @pasts.size
+  claim every id, past in @pasts { identical(past, past_of(id, @history)) }
+  claim if @history.verdicts.last() is some(last) {
+    every id in 0..@pasts.size {
+      (@blamed[id] or not blames(last, id))
+        and (@drifting[id] or not last.spans.any(span => span.finds_drifting(id)))
+    }
+  }
+
+pub fn Learned.new(history: History, station_size: Size) -> Learned {
+  Learned {
+    history,
+    pasts: List.filled_by(station_size, id => past_of(id, history)),
+    blamed: List.filled_by(station_size, id => has_standing_fault(id, history.verdicts)),
+    drifting: List.filled_by(station_size, id => has_standing_drift(id, history.verdicts)),
+  }
+}
+
+// Whether it's already faulty in the next interval.
+pub fn Learned.is_faulty(self, id: DetectorId) -> Bool { @blamed[id] or @drifting[id] }
+
+// Whether it is in the spans that end with that interval. They're reported beside the interval's
+// own verdict, so they go by what that found too.
+pub fn Learned.is_faulty_after(self, id: DetectorId, latest: Verdict) -> Bool {
+  latest.distrusts(id) or @drifting[id] or (@blamed[id] and not finds_usual(latest, id))
 }
 
 // Whether it distrusts this detector, other than while most of them moved together.
@@ -24,21 +61,22 @@ pub fn blames(verdict: Verdict, id: DetectorId) -> Bool {
   verdict.sky is not :changed(_, :hits) | :unclear(_, :no_pressure) and verdict.distrusts(id)
 }
 
+fn finds_usual(verdict: Verdict, id: DetectorId) -> Bool {
+  verdict.checkups.get(id)?.trend is some(:steady)
+}
+
 // Whether the detector has been blamed, and hasn't been back to its usual rate since. Otherwise
 // faults that start one at a time would add up to most of the detectors.
-pub fn has_standing_fault(id: DetectorId, earlier: [Verdict]) -> Bool {
+fn has_standing_fault(id: DetectorId, earlier: [Verdict]) -> Bool {
   claim if earlier.last() is some(last) and blames(last, id) { result }
 
-  last = earlier.find_last_where(verdict => {
-    blames(verdict, id) or verdict.checkups.get(id)?.trend is some(:steady)
-  })
-
+  last = earlier.find_last_where(verdict => blames(verdict, id) or finds_usual(verdict, id))
   last is some(at) and blames(earlier[at], id)
 }
 
 // Whether a span has found the detector drifting, and none of the same length has since found it
 // usual, or had to learn it afresh.
-pub fn has_standing_drift(id: DetectorId, earlier: [Verdict]) -> Bool {
+fn has_standing_drift(id: DetectorId, earlier: [Verdict]) -> Bool {
   claim if earlier.last() is some(last) and last.spans.any(span => span.finds_drifting(id)) {
     result
   }
@@ -108,9 +146,18 @@ fn in_unusual_spans(history: History, detector: DetectorId?) -> List<Bool> {
   found
 }
 
+pub fn past_of(id: DetectorId, history: History) -> Past {
+  Past {
+    lessons: lessons_for(id, history),
+    intervals_learning: history.verdicts.count(verdict => {
+      verdict.checkups.get(id)?.health is some(:learning | :suspect)
+    }),
+  }
+}
+
 // The intervals that teach a detector's usual hit rate. If what was reported did, it would be
 // dropped while it lasted, and its end would be an alarm.
-pub fn lessons_for(id: DetectorId, history: History) -> List<read Tally> {
+fn lessons_for(id: DetectorId, history: History) -> List<read Tally> {
   claim every tally in result {
     any at, verdict in history.verdicts {
       identical(history.tallies[at], tally)

@@ -4,21 +4,17 @@
 // Rather than wait for it or drop it, the night is worked out again from that interval on.
 part proofs/night
 
-import ./history { History }
-import ./hits { Hit, HitTimes, was_read }
+import ./history { History, Learned }
+import ./hits { Hit, HitTimes, in_order, was_read }
 import ./pressure { Barometer, Reading }
-import ./recounts { Recounts }
 import ./showers { Rule, Shower, ShowerLog }
 import ./sky
-import ./spans
+import ./spans { SpanJudge }
 import ./station { DetectorId, Station }
 import ./tally { Tally, is_live }
 import ./times { Time }
 import ./uptime
-import ./verdict { Verdict, has_a_second_witness, has_only }
-
-// How many earlier intervals an interval is compared with.
-const max_history = 360
+import ./verdict { Span, Verdict, has_a_second_witness, has_only }
 
 // The part of the record that's worked out. `latest` is the panel's idea of the present.
 pub data Extent { from: Int, latest: Int }
@@ -173,9 +169,9 @@ pub fn Night.update(edit self) {
   extent = found else return
 
   from = max(from, extent.from)
-  var recounts = List.filled(@station.spans.size, Recounts.remembering())
+  var span_judges = spans.judges_for(@station)
   while @next_interval_with_hits(from) is some(start) and start <= extent.latest {
-    @work_out(start, extent.latest, edit recounts)
+    @work_out(start, extent.latest, edit span_judges)
     from = start + @station.interval()
   }
 }
@@ -240,7 +236,7 @@ fn Night.next_interval_with_hits(self, from: Int) -> Int? {
   @interval_start(try next_hits.min())
 }
 
-fn Night.work_out(edit self, from: Int, latest: Int, edit recounts: [Recounts]) {
+fn Night.work_out(edit self, from: Int, latest: Int, edit span_judges: [SpanJudge]) {
   proved require from.floor_mod(@station.interval()) == 0
   proved require @extent is some(extent) and extent.from <= from
   proved require every tally in @tallies { tally.to <= from }
@@ -271,30 +267,31 @@ fn Night.work_out(edit self, from: Int, latest: Int, edit recounts: [Recounts]) 
   if @kept.all(id => tally.detectors[id].working_time == 0) { return }
 
   verdict = if to + @reach() <= latest {
-    history = History {
-      tallies: @tallies.last_items(max_history),
-      verdicts: @verdicts.last_items(max_history),
-    }
-
-    stretches = uptime.stretches(@detectors, @station.silence(), from, to)
-    live = uptime.live_stretches(stretches, @kept, @station.min_detectors)
-    sky.judge(@station, @kept, tally, live, merged, history)
+    @judge(tally, merged, edit span_judges)
   } else {
     Verdict.pending()
   }
 
   @tallies.push(tally)
   @verdicts.push(verdict)
-  if to + @reach() <= latest { @judge_spans(edit recounts) }
 }
 
-// Judges the spans that end with the last interval.
-fn Night.judge_spans(edit self, edit recounts: [Recounts]) {
-  history = History {
-    tallies: @tallies.last_items(max_history + 1),
-    verdicts: @verdicts.last_items(max_history + 1),
+// Judges the interval after the last, and the spans that end with it.
+fn Night.judge(self, tally: Tally, merged: [Hit], edit span_judges: [SpanJudge]) -> Verdict {
+  proved require in_order(merged)
+  claim result.uses_only(@kept) and has_a_second_witness(result.sky, result.checkups)
+  claim every span in result.spans {
+    has_only(span.checkups, @kept) and has_a_second_witness(span.sky, span.checkups)
   }
 
-  judged = spans.judge_all(@station, @kept, history, edit recounts)
-  @verdicts[@verdicts.size - 1].spans = judged
+  stretches = uptime.stretches(@detectors, @station.silence(), tally.from, tally.to)
+  live = uptime.live_stretches(stretches, @kept, @station.min_detectors)
+  learned = Learned.new(History.latest(@tallies, @verdicts), @detectors.size)
+  var verdict = sky.judge(@station, @kept, tally, live, merged, learned), judged = List<Span>()
+  for edit span_judge in span_judges {
+    judged.push(span_judge.judge(@station, @kept, learned, spans.Interval { tally, verdict }))
+  }
+
+  verdict.spans = judged
+  verdict
 }

@@ -2,7 +2,7 @@
 import ./basis { Basis }
 import ./evidence { Evidence, decide, hits_show_a_change, most_moved }
 import ./health { Checkup }
-import ./history { History, blames, calm_samples, has_standing_drift, has_standing_fault, past_of }
+import ./history { History, Learned, blames, calm_samples, past_of }
 import ./hit_rates
 import ./hits { Hit, in_order }
 import ./recounts { Recounts }
@@ -27,7 +27,7 @@ pub fn judge(
   now: Tally,
   live: [Stretch],
   merged: [Hit],
-  history: History,
+  learned: Learned,
 ) -> Verdict {
   proved require in_order(merged)
 
@@ -43,7 +43,7 @@ pub fn judge(
   claim result.checkups.size == now.detectors.size and every id, checkup in result.checkups {
     checkup.trend
       == if kept.has(id) {
-        hit_rates.own_trend(station, id, now, past_of(id, history))
+        hit_rates.own_trend(station, id, now, past_of(id, learned.history))
       } else {
         :unknown
       }
@@ -51,14 +51,15 @@ pub fn judge(
 
   // One that the last verdict blamed for moving by itself is no witness now.
   claim every id, checkup in result.checkups {
-    if history.verdicts.last() is some(last) and blames(last, id) {
+    if learned.history.verdicts.last() is some(last) and blames(last, id) {
       checkup.trusted_trend() is :unknown
     }
   }
 
   // Nor is one that a span of the last interval found drifting.
   claim every id, checkup in result.checkups {
-    if history.verdicts.last() is some(last) and last.spans.any(span => span.finds_drifting(id)) {
+    if learned.history.verdicts.last() is some(last)
+        and last.spans.any(span => span.finds_drifting(id)) {
       checkup.trusted_trend() is :unknown
     }
   }
@@ -108,7 +109,7 @@ pub fn judge(
             result.compared.filter(id => id != left_out),
             result.compared,
             station,
-            calm_samples(history, :with_pressure),
+            calm_samples(learned.history, :with_pressure),
           ) == :moved(direction)
       }
   }
@@ -121,7 +122,7 @@ pub fn judge(
         result.compared,
         result.compared,
         station,
-        calm_samples(history, :with_pressure),
+        calm_samples(learned.history, :with_pressure),
       ) == :moved(direction)
   }
 
@@ -135,7 +136,7 @@ pub fn judge(
 
   // So is a change in the showers that's there without any one detector.
   claim if now.hpa is not none and result.sample is some(sample) {
-    calm = calm_samples(history, :with_pressure)
+    calm = calm_samples(learned.history, :with_pressure)
     compared = calm.comparable(sample.detectors, interval_terms)
     trend = shower_trend(sample, compared, compared, station, calm)
     if trend is :moved(_) and every left_out in 0..station.detectors.size {
@@ -153,22 +154,18 @@ pub fn judge(
         result.compared,
         result.compared,
         station,
-        calm_for(sample, now, station, history),
+        calm_for(sample, now, station, learned.history),
       ) is :steady
   }
 
-  faulty = kept.filter(id => {
-    has_standing_fault(id, history.verdicts) or has_standing_drift(id, history.verdicts)
-  })
-
-  pasts = List.filled_by(now.detectors.size, id => past_of(id, history))
-  checkups = health.check_all(station, kept, faulty, now, pasts)
+  faulty = kept.filter(id => learned.is_faulty(id))
+  checkups = health.check_all(station, kept, faulty, now, learned.pasts)
   if not now.is_mostly(now.live_time) { return Verdict { sky: :too_few_detectors, checkups } }
 
   watched = watch_of(kept, checkups, live)
   sample =
     Sample.new(station, watched.detectors, watched.length(), now, watched.hits_in(merged, now.to))
-  calm = calm_for(sample, now, station, history)
+  calm = calm_for(sample, now, station, learned.history)
   compared = calm.comparable(sample.detectors, interval_terms)
   evidence = Evidence {
     min_detectors: station.min_detectors,

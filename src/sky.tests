@@ -228,8 +228,8 @@ test "an interval with less than half of its time live has a rate, but no verdic
   (live_time, expected) =
     each((30 * second - 1, Sky.too_few_detectors), (30 * second, Sky.learning))
   now = Tally { ..night.tallies[11], live_time }
-  no_history = History { tallies: night.tallies[..0], verdicts: night.verdicts[..0] }
-  expect judge(night.station, night.kept, now, [], [], no_history).sky == expected
+  nothing = Learned.new(History.latest(night.tallies[..0], night.verdicts[..0]), 4)
+  expect judge(night.station, night.kept, now, [], [], nothing).sky == expected
 }
 
 test "showers that were missed while detectors were off aren't a fall" {
