@@ -61,6 +61,25 @@ test "a file that's emptied stops being a problem" {
   expect feeds.problems().all(problem => not problem.starts_with("hits/A.txt"))
 }
 
+test "a file that's moved aside has just its later bad lines reported, until the new one has a line" {
+  Fs.write_file("peak/hits/A.txt", "oops\n")
+  var night = Night.new(peak), feeds = Feeds.new("peak", night.station)
+  feeds.poll(edit night)
+  io.rename("peak/hits/A.txt", "peak/hits/A.old")
+  later = "hits/A.txt: 1 bad line skipped, the last at line 2"
+  for (name, added, expected) in [
+    ("A.txt", "", ""),
+    ("A.old", "oops\n", later),
+    ("A.txt", "1", later),
+    ("A.txt", "\n", ""),
+  ] {
+    io.open_to_write("peak/hits/{name}").add(added)
+    feeds.poll(edit night)
+    expect feeds.problems().filter(problem => problem.starts_with("hits/A.txt")).join("")
+      == expected
+  }
+}
+
 type Edit = add_good | add_bad | add_half | empty | replace_with_empty | replace_with_bad
 
 test "however a file is edited, the message is about the bad lines that it has now" (

@@ -315,6 +315,29 @@ test "the files' problems take turns" {
   expect panel.press("").contains("(2/2) second")
 }
 
+test "a notice has six seconds from when it appears, however often its key is pressed" {
+  var panel = Panel.new([Minute {}])
+  _ = panel.press("n")
+  panel.session.advance(4s)
+  _ = panel.press("p")
+  panel.session.advance(5999ms)
+  expect panel.press("p").contains("Nothing unusual before this")
+  panel.session.advance(1ms)
+  expect not panel.press("").contains("Nothing unusual")
+}
+
+test "a save's answer replaces a notice, and a later one is shown below it for its own time" {
+  var panel = Panel.new([Minute {}])
+  expect not panel.press("ns").contains("Nothing unusual")
+  for tenth in 1..100 {
+    panel.session.advance(100ms)
+    screen = panel.press(if tenth == 30 { "n" } else { "" })
+    (has_answer, has_notice) = (screen.contains("Wrote saved/"), screen.contains("Nothing unusual"))
+    expect has_answer == (tenth <= 60) and has_notice == (30 <= tenth < 90)
+    if has_answer and has_notice { expect screen.contains(".csv\nNothing unusual") }
+  }
+}
+
 test "the help line has every key, even at 80 columns" {
   var panel = Panel.new([Minute {}], (each(80, 87, 88), 24))
   help = "↑↓ pick x restore ←→ time n/p event +- zoom g graph l live m mark s save q quit"
