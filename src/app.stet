@@ -1,5 +1,6 @@
 // The state of the panel, and what the observer can do to it. There are no ports here, so the
 // caller says what time it is, as the time since the panel opened.
+import ./messages { Messages }
 import ./night { Night }
 import ./periods { Period }
 import ./showers { Shower }
@@ -14,20 +15,6 @@ const flash_time = 400ms
 // How long before the newest shower one can be, and still flash when a late file brings it.
 const max_lateness = 5 * times.minute
 
-// How long a notice or a save's answer is shown for.
-pub const notice_time = 6s
-
-// What a save came to. The screen and its clock stand still during a save, so the answer's time
-// runs from when the clock next moves.
-pub data SaveAnswer {
-  text: Text,
-  asked_at: Duration,
-  shown_at: Duration? = none,
-  // Whether it has been shown for as long as the screen stood still. Until then, a key may be one
-  // that was pressed during the save.
-  is_seen: Bool = false,
-}
-
 pub data App {
   night: Night,
   // What's wrong with the files, or none before they've been read.
@@ -38,9 +25,7 @@ pub data App {
   cursor: Int? = none,
   // The interval that the observer has marked, as one end of a period to save.
   mark: Period? = none,
-  // The answer to the last key other than `s`.
-  notice: Text = "",
-  save_answer: SaveAnswer? = none,
+  messages: Messages = Messages.new(),
   // How many intervals a column of the graph covers.
   zoom: Size = 1,
   // Whether the graph is of the hit rates, and not the showers.
@@ -143,18 +128,18 @@ pub fn App.go_to_previous_period(edit self) {
 }
 
 fn App.go_to(edit self, position: Size?, otherwise: Str) {
-  if position is some(at) { @cursor = @night.tallies[at].from } else { @notice = otherwise }
+  if position is some(at) { @cursor = @night.tallies[at].from } else { @messages.notify(otherwise) }
 }
 
 pub fn App.toggle_mark(edit self) {
   if @mark.take() is not none {
-    @notice = "Mark cleared"
+    @messages.notify("Mark cleared")
     return
   }
 
   tally = @night.tallies[@shown() else return]
   @mark = Period { from: tally.from, to: tally.to }
-  @notice = "Marked. Move to the other end of the period, and press s"
+  @messages.notify("Marked. Move to the other end of the period, and press s")
 }
 
 // From the mark to the interval that's shown, whichever comes first.
@@ -166,27 +151,6 @@ pub fn App.marked_period(self) -> Period? {
 
 pub fn App.period_to_save(self) -> Period? {
   @marked_period() else periods.around(@night, try @shown())
-}
-
-// `asked_at` is the time before the save. An earlier answer that hasn't been seen stays above it.
-pub fn App.answer_save(edit self, text: Str, asked_at: Duration) {
-  lines: Text = if @unseen_answer() is some(earlier) { "{earlier}\n{text}" } else { text }
-  @save_answer = SaveAnswer { text: lines, asked_at }
-  @notice.clear()
-}
-
-pub fn App.unseen_answer(self) -> Str? {
-  if @save_answer is some(answer) and not answer.is_seen { answer.text[..] } else { none }
-}
-
-// Call this often while there's an answer.
-pub fn App.age_answer(edit self, now: Duration) {
-  edit answer = @save_answer else return
-  if now <= answer.asked_at { return }
-  shown_at = answer.shown_at else now
-  answer.shown_at = shown_at
-  answer.is_seen = now - shown_at >= shown_at - answer.asked_at
-  if now - shown_at >= notice_time { @save_answer = none }
 }
 
 pub fn App.zoom_in(edit self) { @zoom = max(@zoom / 2, 1) }

@@ -51,7 +51,7 @@ fn run_on_screen(folder: Path, settings: Station) -> ui.Ending {
     })
   })
 
-  if app.unseen_answer() is some(answer) { io.print_error(answer) }
+  if app.messages.unseen_answer() is some(answer) { io.print_error(answer) }
 
   // If a signal stopped the program, it exits by that signal once main has returned.
   if received is some(signal) { Signals.exit_with_signal(signal) }

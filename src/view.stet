@@ -1,7 +1,7 @@
 // What the screen shows, and what each key does.
 import extra/term_ui as ui
 import extra/tui { Run }
-import ./app { App, notice_time }
+import ./app { App }
 import ./array_map
 import ./detector_list
 import ./graph
@@ -10,7 +10,6 @@ import ./styles
 import ./times
 import ./words
 
-const answer_tick = 20ms
 const problem_time = 3s
 
 // The columns that the help line takes with two spaces between its entries.
@@ -26,7 +25,8 @@ pub fn show(edit app: App, folder: Path) {
   })
 
   ui.panel(graph.title(app), height: :fill, () => graph.show(app))
-  message_line(edit app)
+  app.messages.expire()
+  message_line(app)
   help_line(app)
   handle_keys(edit app, folder)
 }
@@ -43,7 +43,10 @@ fn handle_keys(edit app: App, folder: Path) {
   if ui.is_pressed(:char('g')) { app.graphs_hits = not app.graphs_hits }
   if ui.is_pressed(:char('l')) { app.cursor = none }
   if ui.is_pressed(:char('m')) { app.toggle_mark() }
-  if ui.is_pressed(:char('s')) { app.answer_save(save(edit app, folder), ui.elapsed()) }
+  if ui.is_pressed(:char('s')) {
+    app.messages.answer_save(save(edit app, folder), ui.elapsed())
+  }
+
   if ui.is_pressed(:char('q')) { ui.quit() }
 }
 
@@ -119,23 +122,11 @@ fn verdict_line(app: App) {
   ui.styled_text(runs, wraps: false)
 }
 
-fn message_line(edit app: App) {
-  if app.save_answer is not none and ui.every("answer", answer_tick) {
-    app.age_answer(ui.elapsed())
-  }
-
-  if app.save_answer is some(answer) {
-    ui.text(answer.text, style: styles.title)
-    if app.notice.is_empty() { return }
-  }
-
-  if not app.notice.is_empty() {
-    ui.label(app.notice, style: styles.title)
-
-    // The timer is named after the notice, so a new one gets its full time.
-    if ui.after(app.notice, notice_time) { app.notice.clear() }
-    return
-  }
+fn message_line(app: App) {
+  (answer, notice) = (app.messages.answer(), app.messages.notice[..])
+  if answer is some(text) { ui.text(text, style: styles.title) }
+  if not notice.is_empty() { return ui.label(notice, style: styles.title) }
+  if answer is not none { return }
 
   // Problems take turns, so that one that lasts can't hide the others.
   problems = app.problems()

@@ -235,7 +235,7 @@ test "n and p step between unusual periods" {
   expect panel.press("p").contains("Nothing unusual before this")
   expect has_words(panel.press("n"), "03:15:00 Sky steady")
 
-  panel.session.advance(notice_time)
+  panel.session.advance(6s)
   expect not panel.press("").contains("Nothing unusual")
 }
 
