@@ -20,20 +20,19 @@ type Feed {
 fn Feed.read_new<T: Owned>(edit self, parse: fn([u8]) -> T?) -> List<T> {
   var items = List<T>()
   @failure = none
-  was_empty = @follower.is_empty()
-  @follower.poll((number, raw_line) => {
-    if number == 1 { @skipped_lines = 0 }
-    line = raw_line.trim()
-    if line.is_empty() or line.starts_with("#") { return }
-    if parse(line) is some(item) { return items.push(item) }
-    @skipped_lines += 1
-    @last_skipped_line = number
+  @follower.poll(news => match news {
+    :fresh_start => @skipped_lines = 0
+    :line(number, raw_line) => {
+      line = raw_line.trim()
+      if line.is_empty() or line.starts_with("#") { return }
+      if parse(line) is some(item) { return items.push(item) }
+      @skipped_lines += 1
+      @last_skipped_line = number
+    }
   }) catch e {
     @failure = "{e.reason}"
   }
 
-  // A file that's been moved aside may still get bad lines after this, and those are reported.
-  if @follower.is_empty() and not was_empty { @skipped_lines = 0 }
   items
 }
 

@@ -23,13 +23,15 @@ pub type Follower {
 
 pub fn Follower.new(path: Path) -> Follower { Follower { path } }
 
-// Whether the file that has the name had no finished line at the last poll.
-pub fn Follower.is_empty(self) -> Bool { @is_aside or @reader?.lines == 0 }
+pub type News =
+  | line(Size, [u8])  // A finished line, with its number.
+  | fresh_start       // The lines so far aren't those of the file that has the name now.
 
-// Passes on each line that has been finished since the last call, with its number. If the file has
-// been replaced or rewritten, it begins again at line 1.
-pub fn Follower.poll(edit self, on_line: fn(Size, [u8])) {
-  @read_open_file(on_line)
+// Tells of each line that has been finished since the last call. If the file has been replaced or
+// rewritten, it begins again at line 1.
+pub fn Follower.poll(edit self, tell: fn(News)) {
+  was_waiting = @is_waiting_for_first_line()
+  @read_open_file(tell)
   named = io.stat(@path) else fail io.error(@path, :missing)
   @is_aside = false
   if @reader is some(reader) and reader.file.stat().is_same_file(named) { return }
@@ -39,20 +41,26 @@ pub fn Follower.poll(edit self, on_line: fn(Size, [u8])) {
 
   // A file that's been moved aside may be written to right up until the new one is.
   @is_aside = @reader is not none and named.size == 0
-  if @is_aside { return }
-  @read_open_file(on_line)
-  @reader = Reader { file: io.open(@path) }
-  @read_open_file(on_line)
+  if not @is_aside {
+    @read_open_file(tell)
+    @reader = Reader { file: io.open(@path) }
+  }
+
+  // A first line is always a fresh start, but it may be long in coming.
+  if not was_waiting { tell(:fresh_start) }
+  if not @is_aside { @read_open_file(tell) }
 }
 
-fn Follower.read_open_file(edit self, on_line: fn(Size, [u8])) {
+fn Follower.is_waiting_for_first_line(self) -> Bool { @is_aside or @reader?.lines == 0 }
+
+fn Follower.read_open_file(edit self, tell: fn(News)) {
   edit reader = @reader else return
-  if reader.is_intact() { reader.read_new(on_line) } else { @reader = none }
+  if reader.is_intact() { reader.read_new(tell) } else { @reader = none }
 }
 
 fn Reader.is_intact(self) -> Bool { @file.read_exact(@at - @tail.size, @tail.size) == @tail }
 
-fn Reader.read_new(edit self, on_line: fn(Size, [u8])) {
+fn Reader.read_new(edit self, tell: fn(News)) {
   // Stopping at the present size keeps a fast writer from holding the screen up for ever.
   size = @file.size()
   while @at < size {
@@ -65,8 +73,9 @@ fn Reader.read_new(edit self, on_line: fn(Size, [u8])) {
     @unfinished.extend(finished)
     if rest is some(next_line) {
       for line in @unfinished.split('\n') {
+        if @lines == 0 { tell(:fresh_start) }
         @lines += 1
-        on_line(@lines, line)
+        tell(:line(@lines, line))
       }
 
       @unfinished = copy next_line

@@ -5,9 +5,13 @@ with Fs, Disk, FileInfo, FileControl = FakeDisk.new()
 
 fn append(path: Path, text: Str) { io.open_to_write(path).add(text) }
 
+fn Follower.each_line(edit self, on_line: fn(Size, [u8])) {
+  @poll(news => if news is :line(number, line) { on_line(number, line) })
+}
+
 fn Follower.new_lines(edit self) -> Text {
   var lines = List<Text>()
-  @poll((number, line) => lines.push("{number}:{line.utf8_lossy()}"))
+  @each_line((number, line) => lines.push("{number}:{line.utf8_lossy()}"))
   lines.join(" ")
 }
 
@@ -51,7 +55,7 @@ test "a file that's emptied is read from the top, even if it has grown past wher
 test "no line is broken by the size of a read" {
   append("log", "0123456\n89\n".repeat(5000))
   var follower = Follower.new("log"), count = 0
-  follower.poll((number, line) => {
+  follower.each_line((number, line) => {
     expect line == if number % 2 == 1 { "0123456" } else { "89" }
     count += 1
   })
@@ -89,7 +93,7 @@ test "whenever the polls fall in a rotation, each line is read once, in order" (
 
       // A file that comes and goes between two polls can't be seen at all.
       if step == 1 or rng.chance(0.5) {
-        follower.poll(
+        follower.each_line(
           (_, line) => seen.push(line.utf8_lossy())
         ) catch io.Error { reason: :missing, .. } {}
       }
@@ -99,6 +103,6 @@ test "whenever the polls fall in a rotation, each line is read once, in order" (
     }
   }
 
-  follower.poll((_, line) => seen.push(line.utf8_lossy()))
+  follower.each_line((_, line) => seen.push(line.utf8_lossy()))
   expect seen == written
 }
