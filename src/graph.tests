@@ -45,7 +45,7 @@ test "the graph scrolls to keep the cursor in sight" {
 
 test "chance groupings are drawn at their own height" {
   var frame = Frame.new((1, 4))
-  rate = Rate { measured: 10.0, chance: 7.0, corrected: 3.0, error: 1.0 }
+  rate = Rate { chance: 7.0, corrected: 3.0, error: 1.0 }
   draw_bar(edit frame, 0, Bar { from: 0, rate, mark: :usual, is_chosen: false }, 8.0, 4)
   expect frame.text().lines() == ["·", "", "▄", "█"]
 }
@@ -58,7 +58,7 @@ test "a wide bar's rate is over the live time of all its intervals" {
   bar = bar_at(app, dusk + 12 * times.minute, 0)
   live = app.night.tallies[12..14]
   expected = F64(live.sum(it => it.showers)) / 2.0
-  expect is_near(bar.rate?.measured else 0.0, expected, 0.01)
+  expect is_near(bar.rate?.corrected else 0.0, expected, 0.01)
 }
 
 test "the hit rate graph has the same marks, and is blank where there's no figure" {

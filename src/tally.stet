@@ -140,7 +140,6 @@ pub fn Tally.was_silent(self, id: DetectorId) -> Bool {
 
 // Each of these is per minute of live time.
 pub data Rate {
-  measured: F64,
   chance: F64,
   // With the chance groupings taken off, and then corrected for pressure.
   corrected: F64,
@@ -153,9 +152,8 @@ pub fn rate(tallies: [Tally]) -> Rate? {
   live_time = tallies.sum(tally => tally.live_time)
   if live_time == 0 { return none }
 
-  var showers = 0.0, by_chance = 0.0, corrected = 0.0, variance = 0.0
+  var by_chance = 0.0, corrected = 0.0, variance = 0.0
   for tally in tallies {
-    showers += F64(tally.showers)
     by_chance += tally.chance
     corrected += (F64(tally.showers) - tally.chance) * tally.factors.showers
     variance += F64(tally.showers) * tally.factors.showers.powi(2)
@@ -163,7 +161,6 @@ pub fn rate(tallies: [Tally]) -> Rate? {
 
   minutes = times.in_seconds(live_time) / 60.0
   Rate {
-    measured: showers / minutes,
     chance: by_chance / minutes,
     corrected: corrected / minutes,
     // Seeing no showers doesn't make the rate exactly 0.

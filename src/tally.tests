@@ -18,10 +18,15 @@ fn first_minute(kept: [DetectorId], hpa: F64? = none) -> Tally {
   Tally.count(peak, detectors, kept, found, hpa, 0)
 }
 
+// The showers a minute before any correction, for intervals that have no pressure.
+fn measured(tallies: [Tally]) -> F64? {
+  rate(tallies.map(tally => Tally { ..tally, chance: 0.0 }))?.corrected
+}
+
 test "a rate counts only the time when enough detectors were working" {
   tally = first_minute([0, 1, 2, 3])
   expect tally.live_time == 30 * second and tally.showers == 2
-  expect rate([tally])?.measured == 4.0
+  expect measured([tally]) == 4.0
   expect tally.detectors.all(detector => detector.per_second() == 2.0)
 
   // Four detectors make four triples for 15 s, and then three make one.
@@ -36,18 +41,14 @@ test "a removed detector doesn't count as working" {
 
 test "intervals are weighed by their live time" {
   half = Tally { ..first_minute([0, 1, 2, 3]), showers: 13 }
-  expect rate([
-    half,
-    first_minute([0, 1]),
-    first_minute([0, 1, 2]),
-    first_minute([0, 1, 2]),
-  ])?.measured == 15.0
+  quarter = first_minute([0, 1, 2])
+  expect measured([half, first_minute([0, 1]), quarter, quarter]) == 15.0
 }
 
 test "chance groupings come off before the pressure correction" {
   tally = Tally { ..first_minute([0, 1, 2, 3], 660.0), showers: 25, chance: 5.0 }
   result = rate([tally]) else panic("it has live time")
-  expect (result.measured, result.chance) == (50.0, 10.0)
+  expect result.chance == 10.0
   expect is_near(result.corrected, 40.0 * 1.072508, 1e-6)
   expect is_near(result.error, 10.0 * 1.072508, 1e-6)
 }
