@@ -95,9 +95,6 @@ pub fn decide(evidence: Evidence) -> Sky {
       == evidence.checkups.count(it => is_witness(it) and it.trend == :moved(direction))
   }
 
-  proof most_cannot_go_both_ways(hits)
-  proof most_cannot_go_both_ways(trusted_hits)
-  proof most_cannot_go_both_ways(own_kind_hits)
   common = common_direction(hits, evidence.min_detectors)
   by_showers = from_showers(evidence)
   if common is some(direction)
@@ -134,6 +131,11 @@ fn from_showers(evidence: Evidence) -> Sky? {
 
 // The way that most of the hit rates have moved, if they're of enough detectors.
 fn common_direction(trends: [Trend], at_least: Int) -> Direction? {
+  claim every direction: Direction {
+    (result == direction) == most_moved(trends, at_least, direction)
+  }
+
+  proof most_cannot_go_both_ways(trends)
   for direction in [Direction.rose, :fell] {
     moved = trends.count(trend => trend == :moved(direction))
     if moved >= at_least and 2 * moved > known_count(trends) { return direction }

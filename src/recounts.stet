@@ -56,7 +56,15 @@ pub fn Recounts.totals_without(
   }
 
   var totals = List.filled(station_size, 0)
-  for sample in samples {
+  for at, sample in samples {
+    invariant totals.size == station_size
+      and if old self is :afresh {
+        self is :afresh and every left_out, total in totals {
+          total
+            == samples[..at].sum(done => done.showers_seen_by(chosen.filter(id => id != left_out)))
+        }
+      }
+
     match edit self {
       :afresh => add(edit totals, sample.counts_with(station_size, chosen))
       :remembered(memory) => add(edit totals, memory.counts_in(sample, station_size, chosen))
@@ -67,5 +75,9 @@ pub fn Recounts.totals_without(
 }
 
 fn add(edit totals: [Int], counts: Counts) {
+  claim every id, total in totals {
+    counts.without.get(id) is some(count) and total == (old totals)[id] + count
+  }
+
   for id, edit total in totals { total += counts.without[id] }
 }

@@ -30,7 +30,7 @@ pub data Trends {
   // What it would be without each of the station's detectors. Those take long to work out for a
   // large array, so they're left unknown unless the rate has moved.
   without: List<Trend>,
-  // The rate as a share of the usual one.
+  // The rate as a share of the usual one, if it has moved.
   ratio: F64? = none,
 }
 
@@ -51,9 +51,7 @@ pub spec fn trend_seen_by(
   seen = now.sum(sample => sample.showers_seen_by(chosen))
   usual = recent.sum(sample => sample.showers_seen_by(chosen))
   if not (0 <= seen <= Int.max_value() and 0 <= usual <= Int.max_value()) { return :unknown }
-  exposures_of(station, now, recent, calm.basis)
-    .compare(station, chosen, seen, usual)
-    .trend(terms.min_percent)
+  trend_of(exposures_of(station, now, recent, calm.basis), station, chosen, seen, usual, terms)
 }
 
 pub fn trends(
@@ -82,31 +80,60 @@ pub fn trends(
   }
 
   size = station.detectors.size
-  var found = Trends { all: :unknown, without: List.filled(size, Trend.unknown) }
+  unknown = List.filled(size, Trend.unknown)
   usable = with_all_of(compared, calm.samples)
-  if compared.size < station.min_detectors or usable.size < terms.min_samples { return found }
+  if compared.size < station.min_detectors or usable.size < terms.min_samples {
+    return Trends { all: :unknown, without: unknown }
+  }
 
   now = with_all_of(compared, samples)
   recent = usable.last_items(max(max_calm_samples, terms.min_samples))
   exposures = exposures_of(station, now, recent, calm.basis)
   (seen, usual) = (recounts.total(now, size, compared), recounts.total(recent, size, compared))
-  whole = exposures.compare(station, compared, seen, usual)
-  (found.all, found.ratio) = (whole.trend(terms.min_percent), whole.ratio())
-  if found.all is not :moved(_) { return found }
+  all = trend_of(exposures, station, compared, seen, usual, terms)
+  prove identical(recent, usable[max(usable.size - max(max_calm_samples, terms.min_samples), 0)..])
+  prove if old recounts is :afresh {
+    all == trend_seen_by(compared, compared, station, samples, calm, terms)
+  }
+
+  if all is not :moved(_) { return Trends { all, without: unknown } }
 
   seen_without = recounts.totals_without(now, size, compared)
   usual_without = recounts.totals_without(recent, size, compared)
-  found.without = List.filled_by(size, left_out => {
+  without = List.filled_by(size, left_out => {
     others = compared.filter(id => id != left_out)
-    exposures.compare(station, others, seen_without[left_out], usual_without[left_out])
-      .trend(terms.min_percent)
+    trend_of(exposures, station, others, seen_without[left_out], usual_without[left_out], terms)
   })
 
-  found
+  prove every left_out in 0..size {
+    others = compared.filter(id => id != left_out)
+    if old recounts is :afresh {
+      without[left_out] == trend_seen_by(others, compared, station, samples, calm, terms)
+    }
+  } by {
+    others = compared.filter(id => id != left_out)
+    if old recounts is :afresh {
+      prove seen_without[left_out] == now.sum(sample => sample.showers_seen_by(others))
+      prove usual_without[left_out] == recent.sum(sample => sample.showers_seen_by(others))
+    }
+  }
+
+  Trends { all, without, ratio: exposures.compare(station, compared, seen, usual).ratio() }
 }
 
 fn with_all_of(compared: [DetectorId], samples: [read Sample]) -> List<read Sample> {
   samples.filter(sample => compared.all(id => sample.detectors.has(id)))
+}
+
+fn trend_of(
+  exposures: Exposures,
+  station: Station,
+  chosen: [DetectorId],
+  seen: Int,
+  usual: Int,
+  terms: Terms,
+) -> Trend {
+  exposures.compare(station, chosen, seen, usual).trend(terms.min_percent)
 }
 
 fn exposures_of(

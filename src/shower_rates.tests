@@ -11,7 +11,7 @@ fn sample_of(count: Size, hpa: F64 = 650.0) -> Sample {
   Sample.new(peak, [0, 1, 2, 3], minute, tally, merged.sorted_by(hit => hit.time))
 }
 
-fn trend_of(now: Sample, compared: [DetectorId], station: Station, calm: Calm) -> Trend {
+fn interval_trend(now: Sample, compared: [DetectorId], station: Station, calm: Calm) -> Trend {
   var recounts = Recounts.afresh
   trends(compared, station, [now], calm, interval_terms, edit recounts).all
 }
@@ -19,7 +19,7 @@ fn trend_of(now: Sample, compared: [DetectorId], station: Station, calm: Calm) -
 fn trend_after(earlier: [Sample], now: Sample) -> Trend {
   var borrowed = List<read Sample>()
   for sample in earlier { borrowed.push(sample) }
-  trend_of(now, now.detectors, peak, Calm { samples: borrowed, basis: :with_pressure })
+  interval_trend(now, now.detectors, peak, Calm { samples: borrowed, basis: :with_pressure })
 }
 
 test "it takes five calm intervals to know the usual shower rate" {
@@ -63,6 +63,6 @@ test "a large array with a faulty detector is quick to judge while nothing moves
   var calm = Calm { samples: [], basis: :with_pressure }
   for _ in 0..60 { calm.samples.push(sample) }
   for faulty in 0..40 {
-    expect trend_of(sample, everyone.filter(id => id != faulty), large, calm) is :steady
+    expect interval_trend(sample, everyone.filter(id => id != faulty), large, calm) is :steady
   }
 }
