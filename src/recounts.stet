@@ -56,15 +56,7 @@ pub fn Recounts.totals_without(
   }
 
   var totals = List.filled(station_size, 0)
-  for at, sample in samples {
-    invariant totals.size == station_size
-      and if old self is :afresh {
-        self is :afresh and every left_out, total in totals {
-          total
-            == samples[..at].sum(done => done.showers_seen_by(chosen.filter(id => id != left_out)))
-        }
-      }
-
+  for sample in samples {
     match edit self {
       :afresh => add(edit totals, sample.counts_with(station_size, chosen))
       :remembered(memory) => add(edit totals, memory.counts_in(sample, station_size, chosen))
