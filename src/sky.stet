@@ -154,7 +154,7 @@ pub fn judge(
         result.compared,
         result.compared,
         station,
-        calm_for(sample, now, station, learned.history),
+        calm_for(sample, now, station, learned.history).0,
       ) is :steady
   }
 
@@ -165,8 +165,7 @@ pub fn judge(
   watched = watch_of(kept, checkups, live)
   sample =
     Sample.new(station, watched.detectors, watched.length(), now, watched.hits_in(merged, now.to))
-  calm = calm_for(sample, now, station, learned.history)
-  compared = calm.comparable(sample.detectors, interval_terms)
+  (calm, compared) = calm_for(sample, now, station, learned.history)
   evidence = Evidence {
     min_detectors: station.min_detectors,
     has_pressure: now.hpa is not none,
@@ -196,11 +195,19 @@ fn shower_trends(sample: Sample, compared: [DetectorId], station: Station, calm:
 }
 
 // The calm intervals of this one's own kind, or of both if those are too few to know its usual
-// shower rate.
-fn calm_for(sample: Sample, now: Tally, station: Station, history: History) -> Calm {
+// shower rate, and the detectors that can be compared with them.
+fn calm_for(
+  sample: Sample,
+  now: Tally,
+  station: Station,
+  history: History,
+) -> (Calm, List<DetectorId>) {
   own = calm_samples(history, Basis.own_kind(now))
-  if own.comparable(sample.detectors, interval_terms).size >= station.min_detectors { return own }
-  calm_samples(history, :both_kinds)
+  compared = own.comparable(sample.detectors, interval_terms)
+  if compared.size >= station.min_detectors { return (own, compared) }
+  both = calm_samples(history, :both_kinds)
+  comparable = both.comparable(sample.detectors, interval_terms)
+  (both, comparable)
 }
 
 fn watch_of(kept: [DetectorId], checkups: [Checkup], live: [Stretch]) -> Watch {
