@@ -78,7 +78,7 @@ These use README.md's words, and leave out what it says.
   found it noisy, weak, suspect or silent, and those of a span that found it drifting. With fewer than ten
   left, it's learning. But five will do once it has been learning in ten of the 360.
 - A detector that's learning is suspect if it has five of those intervals, and would be noisy or weak by
-  them. It's shown as "learning", but otherwise counts as noisy or weak.
+  them. It's shown as "learning", but it isn't sound, and it becomes already faulty as a noisy one does.
 - The usual shower rate is from the last 60 calm intervals of the 360, which are those that were steady
   or learning. It's counted with the detectors that are sound now, less any that has been sound in too few
   of them.
@@ -106,7 +106,8 @@ These use README.md's words, and leave out what it says.
 - Its showers are counted with the same detectors throughout, in the pooled intervals in which they
   were all sound. A detector is taken in, in the station's order, if that leaves nine tenths of the
   pooled intervals and half of the span. One that its last interval found noisy or weak is left out.
-- A drifting detector is already faulty from the next interval on, in intervals and in every span.
+- A drifting detector is already faulty from the next interval on, in intervals and in every span. One that
+  a span's last interval found noisy or weak is already faulty in that span.
 - Where several spans have something to report, a change comes first, and then the shortest span. That's
   also the span that an unusual period is saved from. A change in the showers has no size if the usual
   count is 0.
