@@ -47,11 +47,11 @@ pub fn Learned.new(history: History, station_size: Size) -> Learned {
   }
 }
 
-// Whether it's already faulty in the next interval.
+// Whether the detector is already faulty in the interval after the history.
 pub fn Learned.is_faulty(self, id: DetectorId) -> Bool { @blamed[id] or @drifting[id] }
 
-// Whether it is in the spans that end with that interval. They're reported beside the interval's
-// own verdict, so they go by what that found too.
+// Whether it's already faulty in the spans that end with the `latest` interval. They're reported
+// beside that interval's own verdict, so they go by what it found too.
 pub fn Learned.is_faulty_after(self, id: DetectorId, latest: Verdict) -> Bool {
   latest.distrusts(id) or @drifting[id] or (@blamed[id] and not finds_usual(latest, id))
 }

@@ -37,7 +37,12 @@ pub fn SpanJudge.judge(
 
   claim has_a_second_witness(result.sky, result.checkups) and has_only(result.checkups, kept)
 
-  // One that's called noisy or weak beside a span's verdict is never the evidence for it. Nor is
+  // One that's already faulty is no witness.
+  claim every id, checkup in result.checkups {
+    if learned.is_faulty_after(id, latest.verdict) { checkup.trusted_trend() is :unknown }
+  }
+
+  // So one that's called noisy or weak beside a span's verdict is never the evidence for it. Nor is
   // one that a span of the interval before found drifting.
   claim every id, checkup in result.checkups {
     if latest.verdict.distrusts(id)
